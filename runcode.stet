@@ -3,7 +3,10 @@
 pub module
 
 import ./src/fields
+import ./src/grammar { Grammar }
 import ./src/mistakes
+import ./src/readings
+import ./src/search { Search }
 
 pub type Field = fields.Field
 pub type Content = fields.Content
@@ -11,11 +14,29 @@ pub type Row = fields.Row
 pub type Run = fields.Run
 pub type SchemeError = mistakes.SchemeError
 pub type Mistake = mistakes.Mistake
+pub type Reading = readings.Reading
+pub type Part = readings.Part
+pub type Value = readings.Value
 
-// A description that has no mistakes.
-pub type Scheme { pub readonly fields: List<Field> }
+pub type Outcome =
+  | valid(Reading)
+  | ambiguous(Reading, Reading)  // There may be more than these two.
+  | unexplained
+
+// A description that has no mistakes, ready to read any number of codes.
+pub type Scheme { grammar: Grammar }
 
 pub fn Scheme.new(description: [Field]) -> Scheme fails SchemeError {
   mistakes.check_fields(description)
-  Scheme { fields: description }
+  Scheme { grammar: Grammar(description) }
+}
+
+// Reads a code exactly as it's given, without trimming it or changing its case.
+pub fn Scheme.parse(self, code: Str) -> Outcome {
+  search = Search.run(@grammar, code)
+  match search.splits.map(cuts => readings.describe(@grammar, code, cuts)) {
+    [] => :unexplained
+    [only] => :valid(only)
+    [first, second, ..] => :ambiguous(first, second)
+  }
 }

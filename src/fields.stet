@@ -19,3 +19,8 @@ pub fn Field.codes(name: Str, rows: [Row]) -> Field { Field { name, content: :co
 pub fn Field.digits(name: Str, count: Int, up_to: Int? = none) -> Field {
   Field { name, content: :digits(Run { shortest: count, longest: up_to else count }) }
 }
+
+// Returns the rows of a table. Other fields have none.
+pub fn Field.rows(self) -> [Row] {
+  if @content is :codes(rows) { rows } else { [] }
+}

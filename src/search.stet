@@ -1,0 +1,28 @@
+// Looks for the splits of a code, depth first.
+
+import ./grammar { Grammar }
+
+// Two splits are enough to show that a code is ambiguous, so the search stops there.
+pub type Search { pub readonly splits: List<List<Size>> = [] }
+
+pub fn Search.run(grammar: Grammar, code: [u8]) -> Search {
+  var search = Search {}, cuts: List<Size> = [0]
+  search.extend(grammar, code, edit cuts)
+  search
+}
+
+// Records the splits that begin with these cuts.
+fn Search.extend(edit self, grammar: Grammar, code: [u8], edit cuts: List<Size>) {
+  index = cuts.size - 1
+  if index == grammar.fields.size {
+    if cuts[index] == code.size { @splits.push(cuts) }
+    return
+  }
+
+  for end in grammar.ends(code, cuts) {
+    cuts.push(end)
+    @extend(grammar, code, edit cuts)
+    _ = cuts.pop()
+    if @splits.size == 2 { return }
+  }
+}
