@@ -2,6 +2,7 @@
 
 pub module
 
+import ./src/conditions
 import ./src/fields
 import ./src/grammar { Grammar }
 import ./src/mistakes
@@ -12,6 +13,7 @@ pub type Field = fields.Field
 pub type Content = fields.Content
 pub type Row = fields.Row
 pub type Run = fields.Run
+pub type Condition = conditions.Condition
 pub type SchemeError = mistakes.SchemeError
 pub type Mistake = mistakes.Mistake
 pub type Reading = readings.Reading

@@ -1,16 +1,28 @@
 // What the owner writes to describe a scheme: a list of fields, in the order that they're printed.
 
+import ./conditions { Condition }
+
 // One line of a table.
-pub data Row { code: Text, meaning: Text }
+pub data Row { code: Text, meaning: Text, conditions: List<Condition> = [] }
 
 pub fn Row.new(code: Str, meaning: Str) -> Row { Row { code, meaning } }
+
+// The row only counts where this holds, along with any conditions that it already has.
+pub fn Row.when(self, condition: Condition) -> Row {
+  Row { ..self, conditions: @conditions + [condition] }
+}
 
 // The least and the most digits that a run may have.
 pub data Run { shortest: Int, longest: Int }
 
 pub type Content = codes(List<Row>) | digits(Run)
 
-pub data Field { name: Text, content: Content }
+pub data Field {
+  name: Text,
+  content: Content,
+  is_optional: Bool = false,
+  conditions: List<Condition> = [],
+}
 
 // A field that holds one of a table's codes. They can differ in length, and one can begin another.
 pub fn Field.codes(name: Str, rows: [Row]) -> Field { Field { name, content: :codes(rows) } }
@@ -18,6 +30,20 @@ pub fn Field.codes(name: Str, rows: [Row]) -> Field { Field { name, content: :co
 // A run of the digits 0 to 9. Leave out `up_to` for a run whose length is fixed.
 pub fn Field.digits(name: Str, count: Int, up_to: Int? = none) -> Field {
   Field { name, content: :digits(Run { shortest: count, longest: up_to else count }) }
+}
+
+// The field may be left out.
+pub fn Field.optional(self) -> Field { Field { ..self, is_optional: true } }
+
+// The field is left out unless this holds, along with any conditions that it already has. Fields
+// that share a condition make a branch.
+pub fn Field.when(self, condition: Condition) -> Field {
+  Field { ..self, conditions: @conditions + [condition] }
+}
+
+// Returns the conditions on a field and on its rows.
+pub fn conditions_in(field: Field) -> List<Condition> {
+  field.conditions + field.rows().flat_map(row => row.conditions)
 }
 
 // Returns the rows of a table. Other fields have none.

@@ -1,8 +1,10 @@
 // Says what may come next in a code.
 //
 // A split is a list of `cuts` that starts with 0. Field i holds code[cuts[i]..cuts[i + 1]], so a
-// list that's still being built also says which field is next, and where it starts.
+// list that's still being built also says which field is next, and where it starts. A field that's
+// left out ends where it starts.
 
+import ./conditions { Condition, accepts }
 import ./fields { Field, Row }
 
 const digits = ascii_set("0123456789")
@@ -27,10 +29,13 @@ fn Lookup.new(rows: [Row]) -> Lookup {
 pub fn Grammar.ends(self, code: [u8], cuts: [Size]) -> List<Size> {
   index = cuts.size - 1
   start = cuts[index]
-  var ends = List<Size>()
-  match @fields[index].content {
+  field = @fields[index]
+  if not @all_hold(field.conditions, code, cuts) { return [start] }
+
+  var ends: List<Size> = if field.is_optional { [start] } else { [] }
+  match field.content {
     :codes(_) => for size in 1..=min(@lookups[index].longest, code.size - start) {
-      if @row(index, code[start..start + size]) is not none { ends.push(start + size) }
+      if @row(code, cuts, start + size) is not none { ends.push(start + size) }
     }
     :digits(run) => for size in 1..=min(run.longest, code.size - start) {
       if not digits.has(code[start + size - 1]) { break }
@@ -41,7 +46,22 @@ pub fn Grammar.ends(self, code: [u8], cuts: [Size]) -> List<Size> {
   ends
 }
 
-// Returns the row that gives a field's text its meaning.
-pub fn Grammar.row(self, index: Size, text: [u8]) -> read Row? {
-  (try @lookups[index].rows.get(text)).first()
+// Returns the row that lets the next field end at `end`.
+pub fn Grammar.row(self, code: [u8], cuts: [Size], end: Size) -> read Row? {
+  index = cuts.size - 1
+  rows = try @lookups[index].rows.get(code[cuts[index]..end])
+  rows.first_where(row => @all_hold(row.conditions, code, cuts))
+}
+
+// True if the fields that have been read meet all of these conditions.
+pub fn Grammar.all_hold(self, conditions: [Condition], code: [u8], cuts: [Size]) -> Bool {
+  conditions.all(condition => accepts(condition, @text_of(condition.field, code, cuts)))
+}
+
+fn Grammar.text_of(self, name: Str, code: [u8], cuts: [Size]) -> [u8] {
+  index = @fields[..cuts.size - 1].find_where(field => field.name == name) else {
+    panic("a condition names an earlier field")
+  }
+
+  code[cuts[index]..cuts[index + 1]]
 }

@@ -19,7 +19,7 @@ pub fn Part.number(self) -> Int? {
   if @value is :digits { @text.to_int() } else { none }
 }
 
-// The fields that a code has, in order.
+// The fields that a code has, in order. Those that were left out aren't listed.
 pub type Reading { pub readonly parts: List<Part> }
 
 Reading is Shown {
@@ -33,8 +33,14 @@ pub fn describe(grammar: Grammar, code: Str, cuts: [Size]) -> Reading {
   for index in 0..cuts.size - 1 {
     field = grammar.fields[index]
     text = code[cuts[index]..cuts[index + 1]]
+    if text.is_empty() { continue }
+
     value: Value = match field.content {
-      :codes(_) => :code(grammar.row(index, text)?.meaning else panic("the search found this row"))
+      :codes(_) => {
+        row = grammar.row(code, cuts[..index + 1], cuts[index + 1])
+          else panic("a split has its rows")
+        :code(row.meaning)
+      }
       :digits(_) => :digits
     }
 

@@ -1,4 +1,4 @@
-import runcode { Field, Mistake, Row, Scheme, SchemeError }
+import runcode { Condition, Field, Mistake, Row, Scheme, SchemeError }
 
 fn mistake_in(fields: [Field]) -> Mistake? {
   _ = Scheme(fields) catch error { return error.mistake }
@@ -30,4 +30,37 @@ test "an error names its field" {
   }
 
   panic("the scheme was accepted")
+}
+
+test "a condition names an earlier field, and codes that it has" {
+  serial = Field.digits("serial", 2)
+  expect mistake_in([serial.when(Condition.present("size")), sizes(["S"])])
+    == :unknown_field("size")
+  expect mistake_in([serial.when(Condition.absent("serial"))]) == :unknown_field("serial")
+  expect mistake_in([sizes(["S"]), serial.when(Condition.none_of("size", ["Z"]))])
+    == :unknown_code("Z")
+
+  fit = Field.codes("fit", [Row("N", "narrow").when(Condition.one_of("serial", ["01"]))])
+  expect mistake_in([serial, fit]) == :unknown_code("01")
+}
+
+fn mistake_in_pair(first: Condition, second: Condition) -> Mistake? {
+  fit = Field.codes("fit", [Row("N", "narrow").when(first), Row("N", "normal").when(second)])
+  mistake_in([sizes(["S", "M", "L"]), Field.digits("serial", 1).optional(), fit])
+}
+
+test "rows may share a code only if their conditions conflict" {
+  small = Condition.one_of("size", ["S"])
+  expect mistake_in_pair(small, Condition.one_of("size", ["M", "L"])) is none
+  expect mistake_in_pair(small, Condition.none_of("size", ["S", "M"])) is none
+  expect mistake_in_pair(Condition.present("serial"), Condition.absent("serial")) is none
+
+  overlapping = each(
+    Condition.one_of("size", ["M", "S"]),
+    Condition.none_of("size", ["M"]),
+    Condition.absent("serial"),
+  )
+
+  expect mistake_in_pair(small, overlapping) == :repeated_code("N")
+  expect mistake_in_pair(overlapping, small) == :repeated_code("N")
 }

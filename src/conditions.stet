@@ -1,0 +1,31 @@
+// How an earlier field decides what may follow.
+
+// A test of an earlier field's text. A field that was left out has the text "".
+pub data Condition { field: Text, codes: List<Text>, is_negated: Bool }
+
+// The earlier table gave one of these codes.
+pub fn Condition.one_of(field: Str, codes: [Str]) -> Condition {
+  Condition { field, codes: codes.map(code => copy code), is_negated: false }
+}
+
+// The earlier table gave some other code, or was left out.
+pub fn Condition.none_of(field: Str, codes: [Str]) -> Condition {
+  Condition { ..Condition.one_of(field, codes), is_negated: true }
+}
+
+pub fn Condition.present(field: Str) -> Condition { Condition.none_of(field, [""]) }
+
+pub fn Condition.absent(field: Str) -> Condition { Condition.one_of(field, [""]) }
+
+pub fn accepts(condition: Condition, text: [u8]) -> Bool {
+  condition.codes.any(code => code.bytes == text) != condition.is_negated
+}
+
+// True if the two conditions alone show that no code can meet both.
+pub fn conflict(a: Condition, b: Condition) -> Bool {
+  a.field == b.field and (rules_out(a, b) or rules_out(b, a))
+}
+
+fn rules_out(a: Condition, b: Condition) -> Bool {
+  not a.is_negated and a.codes.all(code => not accepts(b, code))
+}

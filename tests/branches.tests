@@ -1,0 +1,51 @@
+import runcode { Condition, Field, Row, Scheme }
+import ./helpers { codes, parsed }
+
+fn clothes() -> List<Field> {
+  is_trousers = Condition.one_of("family", ["TR"])
+  is_other = Condition.none_of("family", ["TR"])
+  [
+    codes("family", ["TS", "TR"]),
+    codes("color", ["NV", "R"]).optional(),
+    Field.digits("waist", 2).when(is_trousers),
+    Field.codes("size", [
+      Row("S", "short").when(is_trousers),
+      Row("S", "small").when(is_other),
+      Row("XL", "extra large").when(is_other),
+    ]),
+  ]
+}
+
+test "an optional field may be left out" {
+  expect parsed(clothes(), "TSNVXL") == "family=TS color=NV size=XL"
+  expect parsed(clothes(), "TSXL") == "family=TS size=XL"
+}
+
+test "an earlier field decides which fields and rows may follow" {
+  expect parsed(clothes(), "TRR32S") == "family=TR color=R waist=32 size=S"
+  expect parsed(clothes(), each("TRRS", "TSR32S", "TR32XL")).starts_with("unexplained")
+}
+
+test "an earlier field decides what a code means" {
+  (code, meaning) = each(("TSS", "small"), ("TR32S", "short"))
+  :valid(reading) = Scheme(clothes()).parse(code) else panic("no reading")
+  expect reading.get("size")?.meaning() == meaning
+}
+
+test "a field can stand in for one that's absent, or come only with it" {
+  fields = [
+    codes("lab", ["L"]).optional(),
+    Field.digits("bench", 1).when(Condition.present("lab")),
+    Field.digits("van", 2).when(Condition.absent("lab")),
+  ]
+
+  expect parsed(fields, "L1") == "lab=L bench=1"
+  expect parsed(fields, "12") == "van=12"
+  expect parsed(fields, each("L12", "1", "L")).starts_with("unexplained")
+}
+
+test "the same text in different fields is two readings" {
+  fields = [codes("left", ["X"]).optional(), codes("right", ["X"]).optional()]
+  expect parsed(fields, "X") == "right=X or left=X"
+  expect parsed(fields, "") == ""
+}
