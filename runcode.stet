@@ -2,6 +2,7 @@
 
 pub module
 
+import ./src/checks
 import ./src/conditions
 import ./src/fields
 import ./src/grammar { Grammar }
@@ -14,6 +15,9 @@ pub type Content = fields.Content
 pub type Row = fields.Row
 pub type Run = fields.Run
 pub type Condition = conditions.Condition
+pub type Check = checks.Check
+pub type Direction = checks.Direction
+pub type Formula = checks.Formula
 pub type SchemeError = mistakes.SchemeError
 pub type Mistake = mistakes.Mistake
 pub type Reading = readings.Reading

@@ -1,5 +1,6 @@
 // What the owner writes to describe a scheme: a list of fields, in the order that they're printed.
 
+import ./checks { Check }
 import ./conditions { Condition }
 
 // One line of a table.
@@ -15,7 +16,7 @@ pub fn Row.when(self, condition: Condition) -> Row {
 // The least and the most digits that a run may have.
 pub data Run { shortest: Int, longest: Int }
 
-pub type Content = codes(List<Row>) | digits(Run)
+pub type Content = codes(List<Row>) | digits(Run) | check(Check)
 
 pub data Field {
   name: Text,
@@ -31,6 +32,9 @@ pub fn Field.codes(name: Str, rows: [Row]) -> Field { Field { name, content: :co
 pub fn Field.digits(name: Str, count: Int, up_to: Int? = none) -> Field {
   Field { name, content: :digits(Run { shortest: count, longest: up_to else count }) }
 }
+
+// One character, which has to match the weighted sum of those that it covers.
+pub fn Field.check(name: Str, check: Check) -> Field { Field { name, content: :check(check) } }
 
 // The field may be left out.
 pub fn Field.optional(self) -> Field { Field { ..self, is_optional: true } }

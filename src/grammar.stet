@@ -4,6 +4,7 @@
 // list that's still being built also says which field is next, and where it starts. A field that's
 // left out ends where it starts.
 
+import ./checks { Check, covers, symbol_for }
 import ./conditions { Condition, accepts }
 import ./fields { Field, Row }
 
@@ -41,6 +42,9 @@ pub fn Grammar.ends(self, code: [u8], cuts: [Size]) -> List<Size> {
       if not digits.has(code[start + size - 1]) { break }
       if size >= run.shortest { ends.push(start + size) }
     }
+    :check(check) => if code.get(start) is some(symbol) {
+      if symbol_for(check, @covered(check, code, cuts)) == symbol { ends.push(start + 1) }
+    }
   }
 
   ends
@@ -64,4 +68,14 @@ fn Grammar.text_of(self, name: Str, code: [u8], cuts: [Size]) -> [u8] {
   }
 
   code[cuts[index]..cuts[index + 1]]
+}
+
+// Joins the text of the fields that a check covers.
+fn Grammar.covered(self, check: Check, code: [u8], cuts: [Size]) -> List<u8> {
+  var covered = List<u8>()
+  for index in 0..cuts.size - 1 {
+    if covers(check, @fields[index].name) { covered.extend(code[cuts[index]..cuts[index + 1]]) }
+  }
+
+  covered
 }

@@ -1,5 +1,6 @@
 // Finds the mistakes in a scheme's description, before any code is read by it.
 
+import ./checks { Check, covers }
 import ./conditions { Condition, conflict }
 import ./fields { Field, Row, conditions_in }
 
@@ -13,6 +14,11 @@ pub type Mistake =
   | bad_length
   | unknown_field(Text)
   | unknown_code(Text)
+  | no_weights
+  | bad_modulus
+  | bad_symbols
+  | nothing_covered
+  | no_value(Text)
 
 SchemeError is Shown {
   fn text(self) -> Text { "field \"{@field}\": {explain(@mistake)}" }
@@ -27,34 +33,52 @@ fn explain(mistake: Mistake) -> Text {
     :bad_length => "a run needs at least one digit, and can't end below its shortest length"
     :unknown_field(name) => "no earlier field is named \"{name}\""
     :unknown_code(code) => "a condition lists \"{code}\", which isn't in the table that it tests"
+    :no_weights => "a check needs at least one weight"
+    :bad_modulus => "a check's modulus has to be at least 2"
+    :bad_symbols => "a check needs ASCII symbols, and no more of them than its modulus"
+    :nothing_covered => "the check covers no field"
+    :no_value(name) => "the check covers \"{name}\", which can hold a character that has no value"
   }
+}
+
+// What a field can hold, for checking the later fields that name it.
+type Earlier { codes: Set<Text>, characters: Set<u8> }
+
+fn Earlier.new(field: Field) -> Earlier {
+  characters = match field.content {
+    :codes(rows) => Set.of(rows.flat_map(row => copy row.code.bytes))
+    :digits(_) => Set.of("0123456789".bytes)
+    :check(check) => Set.of(check.symbols.bytes)
+  }
+
+  Earlier { codes: Set.of(field.rows().map(row => row.code)), characters }
 }
 
 // Fails with the first mistake.
 pub fn check_fields(fields: [Field]) fails SchemeError {
-  var earlier = Map<Text, Set<Text>>()
+  var earlier = Map<Text, Earlier>()
   for field in fields {
     check_field(field, earlier) catch mistake { fail SchemeError { field: field.name, mistake } }
 
-    earlier[field.name] = Set.of(field.rows().map(row => row.code))
+    earlier[field.name] = Earlier(field)
   }
 }
 
-// `earlier` has the codes of each field before this one.
-fn check_field(field: Field, earlier: Map<Text, Set<Text>>) fails Mistake {
+fn check_field(field: Field, earlier: Map<Text, Earlier>) fails Mistake {
   if earlier.has(field.name) { fail :repeated_name }
   for condition in conditions_in(field) { check_condition(condition, earlier) }
   match field.content {
     :codes(rows) => check_rows(rows)
     :digits(run) => if not (1 <= run.shortest <= run.longest) { fail :bad_length }
+    :check(check) => check_formula(check, earlier)
   }
 }
 
 // A misspelled name or code would silently switch a branch off.
-fn check_condition(condition: Condition, earlier: Map<Text, Set<Text>>) fails Mistake {
+fn check_condition(condition: Condition, earlier: Map<Text, Earlier>) fails Mistake {
   known = earlier.get(condition.field) else fail :unknown_field(condition.field)
   for code in condition.codes {
-    if not code.is_empty() and not known.has(code) { fail :unknown_code(code) }
+    if not code.is_empty() and not known.codes.has(code) { fail :unknown_code(code) }
   }
 }
 
@@ -72,4 +96,25 @@ fn check_rows(rows: [Row]) fails Mistake {
 
 fn are_exclusive(a: Row, b: Row) -> Bool {
   a.conditions.any(mine => b.conditions.any(theirs => conflict(mine, theirs)))
+}
+
+fn check_formula(check: Check, earlier: Map<Text, Earlier>) fails Mistake {
+  if check.weights.is_empty() { fail :no_weights }
+  if check.modulus < 2 { fail :bad_modulus }
+  if not (check.symbols.is_ascii() and 1 <= check.symbols.size <= check.modulus) {
+    fail :bad_symbols
+  }
+
+  if check.over is some(names) and names.first_where(name => not earlier.has(name)) is some(name) {
+    fail :unknown_field(name)
+  }
+
+  if not earlier.any((name, _) => covers(check, name)) { fail :nothing_covered }
+
+  // Skipping such a character would let a typo in it through.
+  for name, field in earlier {
+    if covers(check, name) and not field.characters.all(byte => check.values.has(byte)) {
+      fail :no_value(name)
+    }
+  }
 }

@@ -5,6 +5,7 @@ import ./grammar { Grammar }
 pub type Value =
   | code(Text)  // The meaning that the table gives it.
   | digits
+  | check
 
 // One field of a code. `start` counts bytes from 0.
 pub data Part { name: Text, start: Size, text: Text, value: Value }
@@ -42,6 +43,7 @@ pub fn describe(grammar: Grammar, code: Str, cuts: [Size]) -> Reading {
         :code(row.meaning)
       }
       :digits(_) => :digits
+      :check(_) => :check
     }
 
     parts.push(Part { name: field.name, start: cuts[index], text, value })

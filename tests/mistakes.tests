@@ -1,4 +1,4 @@
-import runcode { Condition, Field, Mistake, Row, Scheme, SchemeError }
+import runcode { Check, Condition, Field, Mistake, Row, Scheme, SchemeError }
 
 fn mistake_in(fields: [Field]) -> Mistake? {
   _ = Scheme(fields) catch error { return error.mistake }
@@ -63,4 +63,20 @@ test "rows may share a code only if their conditions conflict" {
 
   expect mistake_in_pair(small, overlapping) == :repeated_code("N")
   expect mistake_in_pair(overlapping, small) == :repeated_code("N")
+}
+
+fn mistake_in_check(check: Check) -> Mistake? {
+  mistake_in([sizes(["s"]), Field.digits("serial", 2), Field.check("check", check)])
+}
+
+test "a check has to be one that can be worked out" {
+  good = Check { weights: [1], over: ["serial"] }
+  expect mistake_in_check(good) is none
+  expect mistake_in_check(Check { ..good, weights: [] }) == :no_weights
+  expect mistake_in_check(Check { ..good, modulus: each(0, 1) }) == :bad_modulus
+  expect mistake_in_check(Check { ..good, symbols: each("", "é", "0123456789X") }) == :bad_symbols
+  expect mistake_in_check(Check { ..good, over: ["check"] }) == :unknown_field("check")
+  expect mistake_in_check(Check { ..good, over: [] }) == :nothing_covered
+  expect mistake_in_check(Check { ..good, over: none }) == :no_value("size")
+  expect mistake_in_check(Check { ..good, values: Map() }) == :no_value("serial")
 }

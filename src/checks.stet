@@ -1,0 +1,44 @@
+// Weighted check digits.
+
+// The end of the covered characters that gets the first weight.
+pub type Direction = from_left | from_right
+
+// The check is either the total's remainder, or what would bring it to a multiple of the modulus.
+pub type Formula = remainder | complement
+
+pub data Check {
+  // These repeat if there are more characters than weights.
+  weights: List<u32>,
+  modulus: u32 = 10,
+  direction: Direction = :from_left,
+  formula: Formula = :remainder,
+  // How to write 0, 1, 2 and so on. If a result has no symbol, no check digit is right.
+  symbols: Text = "0123456789",
+  // What each character counts as.
+  values: Map<u8, u32> = digits_then_letters,
+  // The fields that it covers. With none, it covers everything before it.
+  over: List<Text>? = none,
+}
+
+const digits_then_letters: Map<u8, u32> = Map.of(
+  "0123456789ABCDEFGHIJKLMNOPQRSTUVWXYZ".bytes,
+  byte => (byte, u32(byte.to_digit(36) else panic("these are the digits of base 36"))),
+)
+
+pub fn covers(check: Check, name: Str) -> Bool {
+  names = check.over else return true
+  names.any(each => each == name)
+}
+
+// Returns the check digit that belongs after these characters, if there is one.
+pub fn symbol_for(check: Check, covered: [u8]) -> u8? {
+  var total: i128 = 0
+  for at, byte in covered {
+    place = if check.direction is :from_left { at } else { covered.size - 1 - at }
+    value = check.values.get(byte) else panic("every covered character has a value")
+    total += i128(value) * check.weights[place % check.weights.size]
+  }
+
+  signed = if check.formula is :remainder { total } else { -total }
+  check.symbols.get(Int(signed.floor_mod(check.modulus)))
+}

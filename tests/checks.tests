@@ -1,0 +1,102 @@
+// Where a test names a standard, its numbers are well-known examples of it.
+
+import runcode { Check, Field, Scheme }
+import ./helpers { codes, parsed }
+
+// Returns each character that's accepted as the check digit of `body`.
+fn accepted(fields: [Field], body: Str) -> Text {
+  scheme = Scheme(fields)
+  var found = ""
+  for symbol in "0123456789X".chars {
+    if scheme.parse("{body}{symbol}") is :valid(_) { found.push_char(symbol) }
+  }
+
+  found
+}
+
+fn checked_run(check: Check) -> List<Field> {
+  [Field.digits("body", 1, up_to: 13), Field.check("check", check)]
+}
+
+test "GTINs of any length are weighted from the right" {
+  gtin = checked_run(Check { weights: [3, 1], direction: :from_right, formula: :complement })
+  expect accepted(gtin, "400638133393") == "1"
+  expect accepted(gtin, "03600029145") == "2"
+  expect accepted(gtin, "7351353") == "7"
+}
+
+test "an ISBN-10 can end in X" {
+  isbn =
+    checked_run(Check { weights: [1, 2, 3, 4, 5, 6, 7, 8, 9], modulus: 11, symbols: "0123456789X" })
+  expect accepted(isbn, "030640615") == "2"
+  expect accepted(isbn, "080442957") == "X"
+}
+
+test "an NHS number whose result has no symbol is never valid" {
+  nhs = checked_run(Check {
+    weights: [10, 9, 8, 7, 6, 5, 4, 3, 2],
+    modulus: 11,
+    formula: :complement,
+  })
+
+  expect accepted(nhs, "943476591") == "9"
+  expect accepted(nhs, "123456789") == ""
+}
+
+test "letters count from 10, as in a passport's number" {
+  fields = [
+    codes("series", ["L"]),
+    Field.digits("serial", 6),
+    codes("office", ["C"]),
+    Field.digits("book", 1),
+    Field.check("check", Check { weights: [7, 3, 1] }),
+  ]
+
+  expect accepted(fields, "L898902C3") == "6"
+}
+
+test "letters can have values of their own, as on a shipping container" {
+  var values = Check { weights: [] }.values
+  for (letter, value) in [('C', 13), ('S', 30), ('Q', 28), ('U', 32)] {
+    values[u8(letter)] = u32(value)
+  }
+
+  weights: List<u32> = [1, 2, 4, 8, 16, 32, 64, 128, 256, 512]
+  fields = [
+    codes("owner", ["CSQU"]),
+    Field.digits("serial", 6),
+    Field.check("check", Check { weights, modulus: 11, symbols: "01234567890", values }),
+  ]
+
+  expect accepted(fields, "CSQU305438") == "3"
+}
+
+test "a check can cover just some fields" {
+  fields = [
+    Field.digits("year", 2),
+    codes("dash", ["-"]),
+    Field.digits("serial", 2),
+    Field.check("check", Check { weights: [1, 2, 3], over: ["year", "serial"] }),
+  ]
+
+  expect accepted(fields, "27-15") == "4"
+}
+
+test "a split whose check digit fails isn't a reading" {
+  fields = [
+    codes("rack", ["A", "A1"]),
+    Field.digits("bin", 1, up_to: 2),
+    Field.check("check", Check { weights: [1], over: ["bin"] }),
+  ]
+
+  expect parsed(fields, "A123") == "rack=A bin=12 check=3"
+  expect parsed(fields, "A122") == "rack=A1 bin=2 check=2"
+}
+
+test "the largest weights and values don't overflow" {
+  most = u32.max_value()
+  values = Map.of("0123456789".bytes, byte => (byte, most))
+
+  // The total is 13 * (2^32 - 1)^2, and that square ends in 5.
+  expect accepted(checked_run(Check { weights: [most], values }), "9999999999999") == "5"
+}
