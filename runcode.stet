@@ -7,6 +7,7 @@ import ./src/conditions
 import ./src/fields
 import ./src/grammar { Grammar }
 import ./src/mistakes
+import ./src/progress
 import ./src/readings
 import ./src/search { Search }
 
@@ -23,11 +24,13 @@ pub type Mistake = mistakes.Mistake
 pub type Reading = readings.Reading
 pub type Part = readings.Part
 pub type Value = readings.Value
+pub type Stop = progress.Stop
 
 pub type Outcome =
   | valid(Reading)
   | ambiguous(Reading, Reading)  // There may be more than these two.
-  | unexplained
+  | wrong_check(Stop)            // The code would have a reading, but for a check digit.
+  | unexplained(Stop)
 
 // A description that has no mistakes, ready to read any number of codes.
 pub type Scheme { grammar: Grammar }
@@ -39,9 +42,13 @@ pub fn Scheme.new(description: [Field]) -> Scheme fails SchemeError {
 
 // Reads a code exactly as it's given, without trimming it or changing its case.
 pub fn Scheme.parse(self, code: Str) -> Outcome {
-  search = Search.run(@grammar, code)
+  search = Search.run(@grammar, code, :enforced)
   match search.splits.map(cuts => readings.describe(@grammar, code, cuts)) {
-    [] => :unexplained
+    [] => {
+      stop = search.progress.stop(@grammar, code)
+      has_split = not Search.run(@grammar, code, :aside).splits.is_empty()
+      if has_split { :wrong_check(stop) } else { :unexplained(stop) }
+    }
     [only] => :valid(only)
     [first, second, ..] => :ambiguous(first, second)
   }

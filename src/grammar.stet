@@ -10,6 +10,9 @@ import ./fields { Field, Row }
 
 const digits = ascii_set("0123456789")
 
+// With check digits set aside, any of a check's symbols will do.
+pub type Checking = enforced | aside
+
 // A field's rows by their codes, and the size of the longest code.
 type Lookup { rows: Map<List<u8>, List<Row>>, longest: Size }
 
@@ -27,7 +30,7 @@ fn Lookup.new(rows: [Row]) -> Lookup {
 }
 
 // Returns every position at which the next field can end, in rising order.
-pub fn Grammar.ends(self, code: [u8], cuts: [Size]) -> List<Size> {
+pub fn Grammar.ends(self, code: [u8], cuts: [Size], checking: Checking) -> List<Size> {
   index = cuts.size - 1
   start = cuts[index]
   field = @fields[index]
@@ -43,7 +46,12 @@ pub fn Grammar.ends(self, code: [u8], cuts: [Size]) -> List<Size> {
       if size >= run.shortest { ends.push(start + size) }
     }
     :check(check) => if code.get(start) is some(symbol) {
-      if symbol_for(check, @covered(check, code, cuts)) == symbol { ends.push(start + 1) }
+      is_allowed = match checking {
+        :enforced => symbol_for(check, @covered(check, code, cuts)) == symbol
+        :aside => check.symbols.bytes.has(symbol)
+      }
+
+      if is_allowed { ends.push(start + 1) }
     }
   }
 

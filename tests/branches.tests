@@ -26,6 +26,11 @@ test "an earlier field decides which fields and rows may follow" {
   expect parsed(clothes(), each("TRRS", "TSR32S", "TR32XL")).starts_with("unexplained")
 }
 
+test "a refusal only expects the fields of the branch that was taken" {
+  expect parsed(clothes(), "TS?") == "unexplained at 2: expected color or size"
+  expect parsed(clothes(), "TR?") == "unexplained at 2: expected color or waist"
+}
+
 test "an earlier field decides what a code means" {
   (code, meaning) = each(("TSS", "small"), ("TR32S", "short"))
   :valid(reading) = Scheme(clothes()).parse(code) else panic("no reading")

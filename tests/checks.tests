@@ -91,6 +91,8 @@ test "a split whose check digit fails isn't a reading" {
 
   expect parsed(fields, "A123") == "rack=A bin=12 check=3"
   expect parsed(fields, "A122") == "rack=A1 bin=2 check=2"
+  expect parsed(fields, "A129") == "wrong check at 4: expected check"
+  expect parsed(fields, "A12X") == "unexplained at 3: expected check"
 }
 
 test "the largest weights and values don't overflow" {

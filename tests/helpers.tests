@@ -10,6 +10,7 @@ pub fn parsed(fields: [Field], code: Str) -> Text {
   match Scheme(fields).parse(code) {
     :valid(reading) => "{reading}"
     :ambiguous(first, second) => "{first} or {second}"
-    :unexplained => "unexplained"
+    :wrong_check(stop) => "wrong check {stop}"
+    :unexplained(stop) => "unexplained {stop}"
   }
 }

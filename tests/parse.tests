@@ -26,8 +26,18 @@ test "the longest code isn't taken when only a shorter one leads to the end" {
 }
 
 test "a code has to be explained to its last character" {
-  code = each("", "TSXLNV04", "TSXLNV0421", "TSXLNV042 ", "tsxlnv042", "TSXLNV+42", "TSXLNV٤2")
-  expect parsed(shirts(), code) == "unexplained"
+  expect parsed(shirts(), each("", "tsxlnv042")) == "unexplained at 0: expected family"
+  expect parsed(shirts(), each("TSXLNV04", "TSXLNV+42", "TSXLNV٤2"))
+    == "unexplained at 6: expected style"
+  expect parsed(shirts(), each("TSXLNV0421", "TSXLNV042 ")) == "unexplained at 9: expected the end"
+}
+
+test "a refusal has the furthest position, with all that could have come there" {
+  expect parsed(shirts(), "TSQ") == "unexplained at 2: expected size or color"
+
+  :unexplained(stop) = Scheme(shirts()).parse("TSXLQ042") else panic("it was explained")
+  expect stop.position == 4 and "{stop.so_far}" == "family=TS size=XL"
+  expect stop.expected == ["color"] and not stop.could_end
 }
 
 test "a code with two readings is ambiguous" {
