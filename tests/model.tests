@@ -1,0 +1,73 @@
+// A slow model. It doesn't parse anything: it writes out every code that a scheme can make, whole
+// or in part. Its runs use only 0 and 1, since the samples' tables have no other digits.
+
+import runcode { Check, Condition, Field, Part, Value }
+
+// The first `field_count` fields of a code.
+pub data Draft { code: Text, parts: List<Part>, field_count: Int, has_right_checks: Bool }
+
+pub fn all_drafts(fields: [Field]) -> List<Draft> {
+  var latest: List<Draft> = [Draft { code: "", parts: [], field_count: 0, has_right_checks: true }]
+  var all = copy latest
+  for field in fields {
+    latest = latest.flat_map(draft => continuations(draft, field))
+    all.extend(latest)
+  }
+
+  all
+}
+
+pub fn meets(draft: Draft, conditions: [Condition]) -> Bool {
+  conditions.all(condition => {
+    text = draft.parts.first_where(part => part.name == condition.field)?.text else ""
+    if condition.is_negated { not condition.codes.has(text) } else { condition.codes.has(text) }
+  })
+}
+
+fn continuations(draft: Draft, field: Field) -> List<Draft> {
+  skipped = Draft { ..draft, field_count: draft.field_count + 1 }
+  if not meets(draft, field.conditions) { return [skipped] }
+
+  var next = List<Draft>()
+  if field.is_optional { next.push(skipped) }
+  match field.content {
+    :codes(rows) => for row in rows {
+      if meets(draft, row.conditions) {
+        next.push(added(skipped, field, row.code, :code(row.meaning)))
+      }
+    }
+    :digits(run) => for size in run.shortest..=run.longest {
+      for number in 0..1 << size {
+        next.push(added(skipped, field, number.to_radix(2, size), :digits))
+      }
+    }
+    :check(check) => for position, symbol in check.symbols.char_list() {
+      has_right_checks = draft.has_right_checks and is_right(check, draft, position)
+      next.push(Draft { ..added(skipped, field, "{symbol}", :check), has_right_checks })
+    }
+  }
+
+  next
+}
+
+fn added(draft: Draft, field: Field, text: Str, value: Value) -> Draft {
+  part = Part { name: field.name, start: draft.code.size, text, value }
+  Draft { ..draft, code: draft.code + text, parts: draft.parts + [part] }
+}
+
+fn is_right(check: Check, draft: Draft, digit: Int) -> Bool {
+  var covered = List<u8>(), total = 0
+  for part in draft.parts {
+    if check.over is none or check.over?.has(part.name) == true { covered.extend(part.text) }
+  }
+
+  if check.direction is :from_right { covered.reverse() }
+  for at, byte in covered {
+    total += Int(check.values[byte]) * check.weights[at % check.weights.size]
+  }
+
+  match check.formula {
+    :remainder => total % check.modulus == digit
+    :complement => (total + digit) % check.modulus == 0
+  }
+}
