@@ -25,11 +25,6 @@ const digits_then_letters: Map<u8, u32> = Map.of(
   byte => (byte, u32(byte.to_digit(36) else panic("these are the digits of base 36"))),
 )
 
-pub fn covers(check: Check, name: Str) -> Bool {
-  names = check.over else return true
-  names.any(each => each == name)
-}
-
 // Returns the check digit that belongs after these characters, if there is one.
 pub fn symbol_for(check: Check, covered: [u8]) -> u8? {
   var total: i128 = 0

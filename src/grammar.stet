@@ -4,9 +4,9 @@
 // list that's still being built also says which field is next, and where it starts. A field that's
 // left out ends where it starts.
 
-import ./checks { Check, covers, symbol_for }
+import ./checks { Check, symbol_for }
 import ./conditions { Condition, accepts }
-import ./fields { Field, Row }
+import ./fields { Field, Row, conditions_in }
 
 const digits = ascii_set("0123456789")
 
@@ -16,10 +16,32 @@ pub type Checking = enforced | aside
 // A field's rows by their codes, and the size of the longest code.
 type Lookup { rows: Map<List<u8>, List<Row>>, longest: Size }
 
-pub type Grammar { pub readonly fields: List<Field>, lookups: List<Lookup> }
+pub type Grammar {
+  pub readonly fields: List<Field>,
+  lookups: List<Lookup>,
+  // For each field, and for the end, the earlier fields that it or a later one looks back at.
+  pub readonly remembered: List<List<Size>>,
+}
+
+// All that the rest of a code's reading can depend on. `spans` is for the remembered fields.
+pub data Situation { index: Size, start: Size, spans: List<(Size, Size)> }
 
 pub fn Grammar.new(fields: [Field]) -> Grammar {
-  Grammar { fields, lookups: fields.map(field => Lookup(field.rows())) }
+  lookups = fields.map(field => Lookup(field.rows()))
+  Grammar { fields, lookups, remembered: remembered_fields(fields) }
+}
+
+fn remembered_fields(fields: [Field]) -> List<List<Size>> {
+  var remembered = List.filled(fields.size + 1, List<Size>()), names = Set<Text>()
+  for index in reverse 0..fields.size {
+    for condition in conditions_in(fields[index]) { names.add(condition.field) }
+    if fields[index].content is :check(check) and check.over is some(over) { names.extend(over) }
+    for earlier in 0..index {
+      if names.has(fields[earlier].name) { remembered[index].push(earlier) }
+    }
+  }
+
+  remembered
 }
 
 fn Lookup.new(rows: [Row]) -> Lookup {
@@ -27,6 +49,12 @@ fn Lookup.new(rows: [Row]) -> Lookup {
     rows: rows.group_by(row => copy row.code.bytes),
     longest: rows.map(row => row.code.size).max() else 0,
   }
+}
+
+pub fn Grammar.situation(self, cuts: [Size]) -> Situation {
+  index = cuts.size - 1
+  spans = @remembered[index].map(earlier => (cuts[earlier], cuts[earlier + 1]))
+  Situation { index, start: cuts[index], spans }
 }
 
 // Returns every position at which the next field can end, in rising order.
@@ -80,9 +108,10 @@ fn Grammar.text_of(self, name: Str, code: [u8], cuts: [Size]) -> [u8] {
 
 // Joins the text of the fields that a check covers.
 fn Grammar.covered(self, check: Check, code: [u8], cuts: [Size]) -> List<u8> {
+  names = check.over else return copy code[..cuts[cuts.size - 1]]
   var covered = List<u8>()
   for index in 0..cuts.size - 1 {
-    if covers(check, @fields[index].name) { covered.extend(code[cuts[index]..cuts[index + 1]]) }
+    if names.has(@fields[index].name) { covered.extend(code[cuts[index]..cuts[index + 1]]) }
   }
 
   covered

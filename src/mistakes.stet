@@ -1,6 +1,6 @@
 // Finds the mistakes in a scheme's description, before any code is read by it.
 
-import ./checks { Check, covers }
+import ./checks { Check }
 import ./conditions { Condition, conflict }
 import ./fields { Field, Row, conditions_in }
 
@@ -117,4 +117,9 @@ fn check_formula(check: Check, earlier: Map<Text, Earlier>) fails Mistake {
       fail :no_value(name)
     }
   }
+}
+
+fn covers(check: Check, name: Str) -> Bool {
+  names = check.over else return true
+  names.any(each => each == name)
 }

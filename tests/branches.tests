@@ -54,3 +54,14 @@ test "the same text in different fields is two readings" {
   expect parsed(fields, "X") == "right=X or left=X"
   expect parsed(fields, "") == ""
 }
+
+test "a dead end on one branch doesn't hide the reading on another" {
+  fields = [
+    codes("family", ["A", "AB"]),
+    codes("line", ["B"]).optional(),
+    Field.digits("serial", 1),
+    codes("grade", ["X"]).when(Condition.one_of("family", ["AB"])),
+  ]
+
+  expect parsed(fields, "AB1X") == "family=AB serial=1 grade=X"
+}

@@ -60,3 +60,12 @@ test "a run that's too long for an Int keeps its text" {
 
   expect reading.parts[0].text == code and reading.parts[0].number() is none
 }
+
+test "a code that can be begun in countless ways is still answered" {
+  runs = List.filled_by(60, index => Field.digits("run {index}", 1, up_to: 3).optional())
+  scheme = Scheme(runs + [codes("last", ["Z"])])
+  digits = "7".repeat(90)
+  expect scheme.parse(digits + "?") is :unexplained(stop) and stop.position == 90
+  expect scheme.parse(digits + "Z") is :ambiguous(_, _)
+  expect scheme.parse(digits + digits + "Z") is :valid(_)
+}
