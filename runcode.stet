@@ -1,7 +1,10 @@
-// Splits part numbers and other codes without separators into typed fields.
+// Splits part numbers and other codes without separators into typed fields, and audits schemes
+// for double readings.
 
 pub module
 
+import ./src/audit { shortest_double }
+import ./src/automaton { Automaton }
 import ./src/checks
 import ./src/conditions
 import ./src/fields
@@ -32,6 +35,9 @@ pub type Outcome =
   | wrong_check(Stop)            // The code would have a reading, but for a check digit.
   | unexplained(Stop)
 
+// A code that splits in two ways. Its check digits needn't be right.
+pub data Ambiguity { code: Text, first: Reading, second: Reading }
+
 // A description that has no mistakes, ready to read any number of codes.
 pub type Scheme { grammar: Grammar }
 
@@ -52,4 +58,17 @@ pub fn Scheme.parse(self, code: Str) -> Outcome {
     [only] => :valid(only)
     [first, second, ..] => :ambiguous(first, second)
   }
+}
+
+// Returns one of the shortest codes that split in two ways, check digits aside. If it returns none,
+// `parse` will never find a code ambiguous.
+pub fn Scheme.audit(self) -> Ambiguity? {
+  code = try shortest_double(Automaton(@grammar))
+
+  // The parser has the last word, so that a slip in the audit can't lead to a false example.
+  search = Search.run(@grammar, code, :aside)
+  [one, other] = search.splits else panic("the audit's example has two splits")
+  first = readings.describe(@grammar, code, one)
+  second = readings.describe(@grammar, code, other)
+  Ambiguity { code, first, second }
 }

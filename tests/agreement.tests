@@ -71,3 +71,23 @@ test "the parser agrees with the model" (seed: u64) {
     }
   }
 }
+
+test "the audit finds a shortest double reading whenever the model has one" (seed: u64) {
+  var rng = random.new(seed)
+  for _ in 0..20 {
+    fields = sample_scheme(edit rng)
+    whole = all_drafts(fields).filter(draft => draft.field_count == fields.size)
+    var doubles = whole.group_by(draft => draft.code)
+    doubles.retain((_, drafts) => drafts.size > 1)
+
+    ambiguity = Scheme(fields).audit() else {
+      expect doubles.is_empty()
+      continue
+    }
+
+    expect doubles.keys().map(code => code.size).min() == ambiguity.code.size
+    splits = doubles[ambiguity.code].map(draft => draft.parts)
+    expect ambiguity.first.parts != ambiguity.second.parts
+    expect splits.has(ambiguity.first.parts) and splits.has(ambiguity.second.parts)
+  }
+}

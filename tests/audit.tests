@@ -1,0 +1,73 @@
+import runcode { Check, Condition, Field, Row, Scheme }
+import ./helpers { codes }
+
+fn audited(fields: [Field]) -> Text {
+  ambiguity = Scheme(fields).audit() else return "clean"
+  "{ambiguity.code}: {ambiguity.first} or {ambiguity.second}"
+}
+
+test "overlapping codes are fine if what follows tells them apart" {
+  expect audited([codes("rack", ["A", "A1"]), Field.digits("bin", 2)]) == "clean"
+  expect audited([]) == "clean"
+}
+
+test "a digit can belong to a code or to a run" {
+  fields = [codes("rack", ["A", "A7"]), Field.digits("bin", 1, up_to: 2)]
+  expect audited(fields) == "A70: rack=A bin=70 or rack=A7 bin=0"
+}
+
+test "two readings can stay apart for several fields" {
+  fields = [
+    codes("a", ["X", "XY"]),
+    codes("b", ["YZ", "ZW"]),
+    codes("c", ["WVU", "V"]),
+    codes("d", ["U"]).optional(),
+  ]
+  expect audited(fields) == "XYZWVU: a=X b=YZ c=WVU or a=XY b=ZW c=V d=U"
+}
+
+test "a condition far down the code can settle it" {
+  start = [codes("rack", ["A", "A7"]), Field.digits("bin", 1, up_to: 2)]
+  is_seven = Condition.one_of("rack", ["A7"])
+  expect audited(start + [codes("shelf", ["S"]).when(is_seven)]) == "clean"
+  expect audited(start + [codes("shelf", ["S"]).when(is_seven).optional()]).starts_with("A70:")
+
+  shelves = [Row("S", "side").when(is_seven), Row("T", "top")]
+  expect audited(start + [Field.codes("shelf", shelves)]).starts_with("A70T:")
+}
+
+test "a table's code 0 isn't mistaken for its other codes" {
+  fields = [
+    codes("zone", ["0", "1"]),
+    codes("left", ["X"]).optional().when(Condition.none_of("zone", ["0"])),
+    codes("right", ["X"]).optional(),
+  ]
+
+  expect audited(fields) == "1X: zone=1 right=X or zone=1 left=X"
+}
+
+test "a check digit's value is set aside, but its place isn't" {
+  check = Field.check("check", Check { weights: [1] })
+  expect audited([codes("rack", ["B"]), check, Field.digits("bin", 1).optional()]) == "clean"
+
+  // B counts as 11, so the right check digit would be 1.
+  fields = [codes("rack", ["B"]), check.optional(), Field.digits("bin", 1).optional()]
+  expect audited(fields) == "B0: rack=B bin=0 or rack=B check=0"
+  expect Scheme(fields).parse("B0") is :valid(_)
+}
+
+test "an example can be long" {
+  fields = [Field.digits("a", 200, up_to: 201), Field.digits("b", 300, up_to: 301)]
+  expect Scheme(fields).audit()?.code.size == 501
+}
+
+test "rows that no condition tells apart don't multiply" {
+  rows = List.filled_by(200, number => Row(number.zero_pad(3), "a row"))
+  var last = codes("last", ["Z"]), fields = List<Field>()
+  for name in ["a", "b", "c", "d", "e"] {
+    fields.push(Field.codes(name, rows))
+    last = last.when(Condition.one_of(name, ["007"]))
+  }
+
+  expect audited(fields + [last]) == "clean"
+}
