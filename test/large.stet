@@ -1,0 +1,59 @@
+// Runs schemes and codes that are far larger than real ones, and prints how long each took.
+
+import runcode { Check, Condition, Field, Row, Scheme }
+
+fn timed(title: Str, work: fn() -> Bool) {
+  start = Clock.monotonic()
+  if not work() { panic("wrong answer: {title}") }
+  Console.print("{title}: {(Clock.monotonic() - start).ms()} ms")
+}
+
+// 300 makers with 30 models each, and 3,000 finishes that any of them can have.
+fn catalog() -> Scheme {
+  makers = List.filled_by(300, maker => Row("M{maker}", "maker {maker}"))
+  models = makers.flat_map(maker => List.filled_by(30, model => {
+    Row("T{model}", "model {model}").when(Condition.one_of("maker", [maker.code]))
+  }))
+
+  Scheme([
+    Field.codes("maker", makers),
+    Field.codes("finish", List.filled_by(3_000, finish => Row("F{finish}", "finish {finish}"))),
+    Field.codes("model", models),
+    Field.digits("serial", 6),
+    Field.check("check", Check { weights: [1], over: ["serial"] }),
+  ]) catch error {
+    panic("{error}")
+  }
+}
+
+fn optional_runs(count: Size) -> Scheme {
+  runs = List.filled_by(count, index => Field.digits("run {index}", 1, up_to: 3).optional())
+  Scheme(runs) catch error { panic("{error}") }
+}
+
+fn main() {
+  scheme = catalog()
+  timed("audit 12,300 rows", () => scheme.audit() is none)
+  timed("parse 20,000 codes", () => {
+    for number in 0..20_000 {
+      code = "M{number % 300}F{number % 3_000}T{number % 30}1234561"
+      if scheme.parse(code) is not :valid(_) { return false }
+    }
+
+    true
+  })
+
+  long = "7".repeat(1_000_000)
+  timed("refuse a megabyte", () => scheme.parse(long) is :unexplained(_))
+
+  open_run = Scheme([Field.digits("id", 1, up_to: long.size)])
+  timed("read a run of a million digits", () => open_run.parse(long) is :valid(_))
+  timed("audit that run", () => open_run.audit() is none)
+
+  runs = optional_runs(300)
+  timed(
+    "refuse by 300 optional runs",
+    () => runs.parse(long) is :unexplained(stop) and stop.position == 900,
+  )
+  timed("audit those runs", () => runs.audit()?.code == "0")
+}
