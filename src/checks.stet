@@ -1,5 +1,7 @@
 // Weighted check digits.
 
+import ./rules { is_right, weighted_total }
+
 // The end of the covered characters that gets the first weight.
 pub type Direction = from_left | from_right
 
@@ -27,8 +29,12 @@ const digits_then_letters: Map<u8, u32> = Map.of(
 
 // Returns the check digit that belongs after these characters, if there is one.
 pub fn symbol_for(check: Check, covered: [u8]) -> u8? {
+  claim every symbol: u8 { (result == symbol) == is_right(check, covered, symbol) }
+
   var total: i128 = 0
   for at, byte in covered {
+    invariant total == weighted_total(check, covered, at)
+
     place = if check.direction is :from_left { at } else { covered.size - 1 - at }
     value = check.values.get(byte) else panic("every covered character has a value")
     total += i128(value) * check.weights[place % check.weights.size]

@@ -1,5 +1,7 @@
 // How an earlier field decides what may follow.
 
+import ./rules { is_met }
+
 // A test of an earlier field's text. A field that was left out has the text "".
 pub data Condition { field: Text, codes: List<Text>, is_negated: Bool }
 
@@ -18,6 +20,8 @@ pub fn Condition.present(field: Str) -> Condition { Condition.none_of(field, [""
 pub fn Condition.absent(field: Str) -> Condition { Condition.one_of(field, [""]) }
 
 pub fn accepts(condition: Condition, text: [u8]) -> Bool {
+  claim result == is_met(condition, text)
+
   condition.codes.any(code => code.bytes == text) != condition.is_negated
 }
 

@@ -7,6 +7,7 @@
 import ./checks { Check, symbol_for }
 import ./conditions { Condition, accepts }
 import ./fields { Field, Row, conditions_in }
+import ./rules { are_met, covered_by, may_end, text_named, texts_named }
 
 const digits = ascii_set("0123456789")
 
@@ -22,11 +23,29 @@ pub type Grammar {
   // For each field, and for the end, the earlier fields that it or a later one looks back at.
   pub readonly remembered: List<List<Size>>,
 }
+  claim @lookups.size == @fields.size
+  claim every index, field in @fields {
+    if field.content is :codes(rows) { is_lookup_of(@lookups[index], rows) }
+  }
+
+// The lookup has all of these rows, each under its own code, and no others.
+spec fn is_lookup_of(lookup: Lookup, rows: [Row]) -> Bool {
+  (every row in rows {
+    row.code.size <= lookup.longest
+      and lookup.rows.get(row.code.bytes) is some(group)
+      and group.has(row)
+  })
+    and every code, group in lookup.rows {
+      every row in group { row.code.bytes == code and rows.has(row) }
+    }
+}
 
 // All that the rest of a code's reading can depend on. `spans` is for the remembered fields.
 pub data Situation { index: Size, start: Size, spans: List<(Size, Size)> }
 
 pub fn Grammar.new(fields: [Field]) -> Grammar {
+  claim identical(result.fields, fields)
+
   lookups = fields.map(field => Lookup(field.rows()))
   Grammar { fields, lookups, remembered: remembered_fields(fields) }
 }
@@ -45,6 +64,8 @@ fn remembered_fields(fields: [Field]) -> List<List<Size>> {
 }
 
 fn Lookup.new(rows: [Row]) -> Lookup {
+  claim is_lookup_of(result, rows)
+
   Lookup {
     rows: rows.group_by(row => copy row.code.bytes),
     longest: rows.map(row => row.code.size).max() else 0,
@@ -59,6 +80,11 @@ pub fn Grammar.situation(self, cuts: [Size]) -> Situation {
 
 // Returns every position at which the next field can end, in rising order.
 pub fn Grammar.ends(self, code: [u8], cuts: [Size], checking: Checking) -> List<Size> {
+  require 1 <= cuts.size <= @fields.size and cuts[cuts.size - 1] <= code.size
+  claim every end: Size {
+    result.has(end) == may_end(@fields, code, cuts, end, checking)
+  }
+
   index = cuts.size - 1
   start = cuts[index]
   field = @fields[index]
@@ -67,9 +93,18 @@ pub fn Grammar.ends(self, code: [u8], cuts: [Size], checking: Checking) -> List<
   var ends: List<Size> = if field.is_optional { [start] } else { [] }
   match field.content {
     :codes(_) => for size in 1..=min(@lookups[index].longest, code.size - start) {
+      invariant every end: Size {
+        ends.has(end) == (end < start + size and may_end(@fields, code, cuts, end, checking))
+      }
+
       if @row(code, cuts, start + size) is not none { ends.push(start + size) }
     }
     :digits(run) => for size in 1..=min(run.longest, code.size - start) {
+      invariant every at in start..start + size - 1 { '0' <= code[at] <= '9' }
+      invariant every end: Size {
+        ends.has(end) == (end < start + size and may_end(@fields, code, cuts, end, checking))
+      }
+
       if not digits.has(code[start + size - 1]) { break }
       if size >= run.shortest { ends.push(start + size) }
     }
@@ -88,6 +123,20 @@ pub fn Grammar.ends(self, code: [u8], cuts: [Size], checking: Checking) -> List<
 
 // Returns the row that lets the next field end at `end`.
 pub fn Grammar.row(self, code: [u8], cuts: [Size], end: Size) -> read Row? {
+  require 1 <= cuts.size <= @fields.size and cuts[cuts.size - 1] <= end <= code.size
+  spec text = code[cuts[cuts.size - 1]..end]
+  claim if @fields[cuts.size - 1].content is :codes(rows) {
+    if result is some(found) {
+      rows.has(found)
+        and found.code.bytes == text
+        and are_met(found.conditions, @fields, code, cuts)
+    } else {
+      every other in rows {
+        not (other.code.bytes == text and are_met(other.conditions, @fields, code, cuts))
+      }
+    }
+  }
+
   index = cuts.size - 1
   rows = try @lookups[index].rows.get(code[cuts[index]..end])
   rows.first_where(row => @all_hold(row.conditions, code, cuts))
@@ -95,10 +144,14 @@ pub fn Grammar.row(self, code: [u8], cuts: [Size], end: Size) -> read Row? {
 
 // True if the fields that have been read meet all of these conditions.
 pub fn Grammar.all_hold(self, conditions: [Condition], code: [u8], cuts: [Size]) -> Bool {
+  claim result == are_met(conditions, @fields, code, cuts)
+
   conditions.all(condition => accepts(condition, @text_of(condition.field, code, cuts)))
 }
 
 fn Grammar.text_of(self, name: Str, code: [u8], cuts: [Size]) -> [u8] {
+  claim result == text_named(name, @fields, code, cuts)
+
   index = @fields[..cuts.size - 1].find_where(field => field.name == name) else {
     panic("a condition names an earlier field")
   }
@@ -108,9 +161,13 @@ fn Grammar.text_of(self, name: Str, code: [u8], cuts: [Size]) -> [u8] {
 
 // Joins the text of the fields that a check covers.
 fn Grammar.covered(self, check: Check, code: [u8], cuts: [Size]) -> List<u8> {
+  claim result == covered_by(check, @fields, code, cuts)
+
   names = check.over else return copy code[..cuts[cuts.size - 1]]
   var covered = List<u8>()
   for index in 0..cuts.size - 1 {
+    invariant covered == texts_named(names, @fields, code, cuts, index)
+
     if names.has(@fields[index].name) { covered.extend(code[cuts[index]..cuts[index + 1]]) }
   }
 
