@@ -6,6 +6,7 @@
 
 import ./checks { Check, symbol_for }
 import ./conditions { Condition, accepts }
+import ./dead_ends { are_alike, is_needed, looks_at }
 import ./fields { Field, Row, conditions_in }
 import ./rules { are_met, covered_by, may_end, text_named, texts_named }
 
@@ -27,6 +28,20 @@ pub type Grammar {
   claim every index, field in @fields {
     if field.content is :codes(rows) { is_lookup_of(@lookups[index], rows) }
   }
+  claim remembers_enough(@remembered, @fields)
+
+spec fn remembers_enough(remembered: [List<Size>], fields: [Field]) -> Bool {
+  remembered.size == fields.size + 1
+    and every index in 0..remembered.size { has_needed(remembered[index], fields, index) }
+}
+
+spec fn has_needed(indexes: [Size], fields: [Field], index: Int) -> Bool {
+  index <= fields.size
+    and (every earlier in indexes { earlier < index })
+    and every earlier in 0..index {
+      if is_needed(fields, index, fields[earlier].name) { indexes.has(earlier) }
+    }
+}
 
 // The lookup has all of these rows, each under its own code, and no others.
 spec fn is_lookup_of(lookup: Lookup, rows: [Row]) -> Bool {
@@ -51,16 +66,46 @@ pub fn Grammar.new(fields: [Field]) -> Grammar {
 }
 
 fn remembered_fields(fields: [Field]) -> List<List<Size>> {
+  claim remembers_enough(result, fields)
+
   var remembered = List.filled(fields.size + 1, List<Size>()), names = Set<Text>()
   for index in reverse 0..fields.size {
-    for condition in conditions_in(fields[index]) { names.add(condition.field) }
-    if fields[index].content is :check(check) and check.over is some(over) { names.extend(over) }
-    for earlier in 0..index {
-      if names.has(fields[earlier].name) { remembered[index].push(earlier) }
+    invariant remembered.size == fields.size + 1
+    invariant every name: Text {
+      if is_needed(fields, index, name) { names.has(name) }
     }
+
+    invariant every done in index..fields.size + 1 { has_needed(remembered[done], fields, done) }
+
+    add_names(edit names, fields[index])
+    remembered[index] = indexes_named(fields[..index], names)
   }
 
   remembered
+}
+
+// Adds the names that a field looks back at.
+fn add_names(edit names: Set<Text>, field: Field) {
+  claim every name: Text {
+    if (old names).has(name) or looks_at(field, name) { names.has(name) }
+  }
+
+  names.extend(conditions_in(field).map(condition => condition.field))
+  if field.content is :check(check) and check.over is some(over) { names.extend(over) }
+}
+
+fn indexes_named(fields: [Field], names: Set<Text>) -> List<Size> {
+  claim every index in result { index < fields.size }
+  claim every index in 0..fields.size {
+    if names.has(fields[index].name) { result.has(index) }
+  }
+
+  var indexes = List<Size>()
+  for index, field in fields {
+    if names.has(field.name) { indexes.push(index) }
+  }
+
+  indexes
 }
 
 fn Lookup.new(rows: [Row]) -> Lookup {
@@ -73,9 +118,27 @@ fn Lookup.new(rows: [Row]) -> Lookup {
 }
 
 pub fn Grammar.situation(self, cuts: [Size]) -> Situation {
+  claim @is_in(result, cuts)
+
   index = cuts.size - 1
   spans = @remembered[index].map(earlier => (cuts[earlier], cuts[earlier + 1]))
   Situation { index, start: cuts[index], spans }
+}
+
+pub spec fn Grammar.is_in(self, situation: Situation, cuts: [Size]) -> Bool {
+  index = situation.index
+  cuts.size == index + 1
+    and index < @remembered.size
+    and cuts[index] == situation.start
+    and situation.spans.size == @remembered[index].size
+    and every at, earlier in @remembered[index] {
+      earlier < index and situation.spans[at] == (cuts[earlier], cuts[earlier + 1])
+    }
+}
+
+pub proof fn one_situation_is_alike(grammar: Grammar, situation: Situation, a: [Size], b: [Size]) {
+  require grammar.is_in(situation, a) and grammar.is_in(situation, b)
+  claim are_alike(grammar.fields, a, b)
 }
 
 // Returns every position at which the next field can end, in rising order.
