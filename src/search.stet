@@ -1,7 +1,9 @@
 // Looks for the splits of a code, depth first.
 
-import ./grammar { Checking, Grammar, Situation }
+import ./dead_ends { alike_finish_alike, can_finish, split_can_finish }
+import ./grammar { Checking, Grammar, Situation, one_situation_is_alike }
 import ./progress { Progress }
+import ./rules { is_beginning, is_split }
 
 // Two splits are enough to show that a code is ambiguous, so the search stops there.
 pub type Search {
@@ -13,30 +15,129 @@ pub type Search {
 }
 
 pub fn Search.run(grammar: Grammar, code: [u8], checking: Checking) -> Search {
+  claim every split in result.splits { is_split(grammar.fields, code, split, checking) }
+  claim result.splits.size <= 2
+  claim if result.splits.size == 2 {
+    result.splits[0] != result.splits[1]
+  } else {
+    every split: List<Size> {
+      if is_split(grammar.fields, code, split, checking) { result.splits.has(split) }
+    }
+  }
+
   var search = Search { checking }, cuts: List<Size> = [0]
   _ = search.extend(grammar, code, edit cuts)
   search
 }
 
 // Records the splits that begin with these cuts, and returns true if there are any.
+// allow(deep-input): it goes one level deeper for each field of the scheme, whatever the code is.
 fn Search.extend(edit self, grammar: Grammar, code: [u8], edit cuts: List<Size>) -> Bool {
-  if not @dead_ends.is_empty() and @dead_ends.has(grammar.situation(cuts)) { return false }
+  require 1 <= cuts.size <= grammar.fields.size + 1
+  proved require is_beginning(grammar.fields, code, cuts, @checking)
+  proved require @is_sound(grammar, code) and @splits.size < 2
+  claim cuts == old cuts and @checking == old @checking
+  claim @is_sound(grammar, code) and (old @splits).is_prefix_of(@splits)
+  claim if not result { not can_finish(grammar.fields, code, cuts, @checking) }
+  claim @splits.size == 2 or @has_all_from(grammar, code, cuts)
+  decreases grammar.fields.size + 1 - cuts.size
+
+  if not @dead_ends.is_empty() and @dead_ends.has(grammar.situation(cuts)) {
+    prove not can_finish(grammar.fields, code, cuts, @checking)
+    prove every split: List<Size> {
+      if is_split(grammar.fields, code, split, @checking) { not cuts.is_prefix_of(split) }
+    } by {
+      split_can_finish(grammar.fields, code, split, cuts.size, @checking)
+    }
+
+    return false
+  }
 
   @progress.note(grammar, code, cuts)
   index = cuts.size - 1
   if index == grammar.fields.size {
-    if cuts[index] == code.size { @splits.push(cuts) }
+    if cuts[index] == code.size { @splits.push_unique(cuts) }
     return cuts[index] == code.size
   }
 
   var has_split = false
-  for end in grammar.ends(code, cuts, @checking) {
+  ends = grammar.ends(code, cuts, @checking)
+  for at, end in ends {
+    invariant cuts == old cuts and @checking == old @checking
+    invariant @is_sound(grammar, code) and (old @splits).is_prefix_of(@splits) and @splits.size < 2
+    invariant every tried in ends[..at] { @has_all_from(grammar, code, cuts + [tried]) }
+    invariant has_split or every tried in ends[..at] {
+      not can_finish(grammar.fields, code, cuts + [tried], @checking)
+    }
+
     cuts.push(end)
     if @extend(grammar, code, edit cuts) { has_split = true }
     _ = cuts.pop()
     if @splits.size == 2 { return true }
   }
 
-  if not has_split { @dead_ends.add(grammar.situation(cuts)) }
+  prove every split: List<Size> {
+    if is_split(grammar.fields, code, split, @checking) and cuts.is_prefix_of(split) {
+      @splits.has(split)
+    }
+  } by {
+    prove split[..cuts.size] == cuts
+    prove ends.has(split[cuts.size])
+    prove (cuts + [split[cuts.size]]).is_prefix_of(split)
+  }
+
+  if not has_split {
+    situation = grammar.situation(cuts)
+    prove not can_finish(grammar.fields, code, cuts, @checking)
+    proof leads_nowhere(grammar, code, situation, cuts, @checking)
+    @dead_ends.add(situation)
+  }
+
   has_split
+}
+
+// All that it has recorded is true.
+spec fn Search.is_sound(self, grammar: Grammar, code: [u8]) -> Bool {
+  (@splits.size < 2 or (@splits.size == 2 and @splits[0] != @splits[1]))
+    and (every split in @splits { is_split(grammar.fields, code, split, @checking) })
+    and every situation in @dead_ends { is_dead_end(grammar, code, situation, @checking) }
+}
+
+spec fn Search.has_all_from(self, grammar: Grammar, code: [u8], cuts: [Size]) -> Bool {
+  every split: List<Size> {
+    if is_split(grammar.fields, code, split, @checking) and cuts.is_prefix_of(split) {
+      @splits.has(split)
+    }
+  }
+}
+
+spec fn is_dead_end(
+  grammar: Grammar,
+  code: [u8],
+  situation: Situation,
+  checking: Checking,
+) -> Bool {
+  every cuts: List<Size> {
+    if grammar.is_in(situation, cuts) { not can_finish(grammar.fields, code, cuts, checking) }
+  }
+}
+
+proof fn leads_nowhere(
+  grammar: Grammar,
+  code: [u8],
+  situation: Situation,
+  cuts: [Size],
+  checking: Checking,
+) {
+  require grammar.is_in(situation, cuts) and not can_finish(grammar.fields, code, cuts, checking)
+  claim is_dead_end(grammar, code, situation, checking)
+
+  prove every other: List<Size> {
+    if grammar.is_in(situation, other) { not can_finish(grammar.fields, code, other, checking) }
+  } by {
+    one_situation_is_alike(grammar, situation, other, cuts)
+    if can_finish(grammar.fields, code, other, checking) {
+      alike_finish_alike(grammar.fields, code, other, cuts, checking)
+    }
+  }
 }
