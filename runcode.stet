@@ -8,10 +8,11 @@ import ./src/automaton { Automaton }
 import ./src/checks
 import ./src/conditions
 import ./src/fields
-import ./src/grammar { Grammar }
+import ./src/grammar { Checking, Grammar }
 import ./src/mistakes
 import ./src/progress
 import ./src/readings
+import ./src/rules { is_split, joined, lists_fields }
 import ./src/search { Search }
 
 pub type Field = fields.Field
@@ -42,12 +43,50 @@ pub data Ambiguity { code: Text, first: Reading, second: Reading }
 pub type Scheme { grammar: Grammar }
 
 pub fn Scheme.new(description: [Field]) -> Scheme fails SchemeError {
+  claim if succeeds { identical(result.grammar.fields, description) }
+
   mistakes.check_fields(description)
   Scheme { grammar: Grammar(description) }
 }
 
 // Reads a code exactly as it's given, without trimming it or changing its case.
 pub fn Scheme.parse(self, code: Str) -> Outcome {
+  // A code with two valid readings is always reported as ambiguous.
+  claim every a: List<Size> {
+    every b: List<Size> {
+      if a != b and @splits(code, a, :enforced) and @splits(code, b, :enforced) {
+        result is :ambiguous(_, _)
+      }
+    }
+  }
+
+  // A code is refused only if it has no valid reading.
+  claim every cuts: List<Size> {
+    if @splits(code, cuts, :enforced) { result is :valid(_) | :ambiguous(_, _) }
+  }
+
+  // Every reading that's returned follows the scheme, with the right check digits.
+  claim if result is :valid(reading) {
+    any cuts: List<Size> { @reads(code, cuts, reading, :enforced) }
+  }
+
+  claim if result is :ambiguous(first, second) { @reads_twice(code, first, second, :enforced) }
+
+  // The fields of a reading concatenate to exactly the input.
+  claim if result is :valid(reading) { joined(reading.parts) == code.bytes }
+  claim if result is :ambiguous(first, second) {
+    joined(first.parts) == code.bytes and joined(second.parts) == code.bytes
+  }
+
+  // A refusal blames a check digit exactly when nothing else is wrong.
+  claim if result is :wrong_check(_) {
+    any cuts: List<Size> { @splits(code, cuts, :aside) }
+  }
+
+  claim if result is :unexplained(_) {
+    every cuts: List<Size> { not @splits(code, cuts, :aside) }
+  }
+
   search = Search.run(@grammar, code, :enforced)
   match search.splits.map(cuts => readings.describe(@grammar, code, cuts)) {
     [] => {
@@ -63,6 +102,9 @@ pub fn Scheme.parse(self, code: Str) -> Outcome {
 // Returns one of the shortest codes that split in two ways, check digits aside. If it returns none,
 // `parse` will never find a code ambiguous.
 pub fn Scheme.audit(self) -> Ambiguity? {
+  // An example really has two splits. This holds because it's checked on every call.
+  claim if result is some(found) { @reads_twice(found.code, found.first, found.second, :aside) }
+
   code = try shortest_double(Automaton(@grammar))
 
   // The parser has the last word, so that a slip in the audit can't lead to a false example.
@@ -71,4 +113,26 @@ pub fn Scheme.audit(self) -> Ambiguity? {
   first = readings.describe(@grammar, code, one)
   second = readings.describe(@grammar, code, other)
   Ambiguity { code, first, second }
+}
+
+spec fn Scheme.splits(self, code: [u8], cuts: [Size], checking: Checking) -> Bool {
+  is_split(@grammar.fields, code, cuts, checking)
+}
+
+spec fn Scheme.reads(self, code: [u8], cuts: [Size], reading: Reading, checking: Checking) -> Bool {
+  @splits(code, cuts, checking) and lists_fields(reading.parts, @grammar.fields, code, cuts)
+}
+
+spec fn Scheme.reads_twice(
+  self,
+  code: [u8],
+  first: Reading,
+  second: Reading,
+  checking: Checking,
+) -> Bool {
+  any a: List<Size> {
+    any b: List<Size> {
+      a != b and @reads(code, a, first, checking) and @reads(code, b, second, checking)
+    }
+  }
 }

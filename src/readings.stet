@@ -1,6 +1,7 @@
 // What a split means: its fields, with their types and meanings.
 
 import ./grammar { Grammar }
+import ./rules { is_part, joined, lists_fields }
 
 pub type Value =
   | code(Text)  // The meaning that the table gives it.
@@ -30,24 +31,34 @@ Reading is Shown {
 pub fn Reading.get(self, name: Str) -> read Part? { @parts.first_where(part => part.name == name) }
 
 pub fn describe(grammar: Grammar, code: Str, cuts: [Size]) -> Reading {
+  require 1 <= cuts.size <= grammar.fields.size + 1 and cuts[0] == 0
+  claim lists_fields(result.parts, grammar.fields, code, cuts)
+  claim cuts[cuts.size - 1] <= code.size
+    and joined(result.parts) == code.bytes[..cuts[cuts.size - 1]]
+
   var parts = List<Part>()
   for index in 0..cuts.size - 1 {
-    field = grammar.fields[index]
-    text = code[cuts[index]..cuts[index + 1]]
-    if text.is_empty() { continue }
+    invariant lists_fields(parts, grammar.fields, code, cuts[..index + 1])
+    invariant cuts[index] <= code.size and joined(parts) == code.bytes[..cuts[index]]
 
-    value: Value = match field.content {
-      :codes(_) => {
-        row = grammar.row(code, cuts[..index + 1], cuts[index + 1])
-          else panic("a split has its rows")
-        :code(row.meaning)
-      }
-      :digits(_) => :digits
-      :check(_) => :check
-    }
-
-    parts.push(Part { name: field.name, start: cuts[index], text, value })
+    end = cuts[index + 1]
+    if end != cuts[index] { parts.push(next_part(grammar, code, cuts[..index + 1], end)) }
   }
 
   Reading { parts }
+}
+
+fn next_part(grammar: Grammar, code: Str, cuts: [Size], end: Size) -> Part {
+  require 1 <= cuts.size <= grammar.fields.size and cuts[cuts.size - 1] <= end <= code.size
+  claim is_part(result, grammar.fields, code, cuts, end)
+
+  field = grammar.fields[cuts.size - 1]
+  start = cuts[cuts.size - 1]
+  value: Value = match field.content {
+    :codes(_) => :code(grammar.row(code, cuts, end)?.meaning else panic("a split has its rows"))
+    :digits(_) => :digits
+    :check(_) => :check
+  }
+
+  Part { name: field.name, start, text: code[start..end], value }
 }

@@ -7,6 +7,7 @@ import ./checks { Check }
 import ./conditions { Condition }
 import ./fields { Field, Row }
 import ./grammar { Checking }
+import ./readings { Part }
 
 // The cuts divide the whole code among all the fields, and each field may hold what it gets.
 pub spec fn is_split(fields: [Field], code: [u8], cuts: [Size], checking: Checking) -> Bool {
@@ -122,3 +123,38 @@ pub spec fn weighted_total(check: Check, covered: [u8], count: Int) -> Int {
   value = Int(check.values.get(covered[count - 1]) else 0)
   weighted_total(check, covered, count - 1) + value * check.weights[place % check.weights.size]
 }
+
+// There's one part for each field that isn't left out, in order.
+pub spec fn lists_fields(parts: [Part], fields: [Field], code: [u8], cuts: [Size]) -> Bool {
+  if cuts.size <= 1 { return parts.size == 0 }
+  before = cuts[..cuts.size - 1]
+  end = cuts[cuts.size - 1]
+  if end == before[before.size - 1] { return lists_fields(parts, fields, code, before) }
+  parts.size > 0
+    and is_part(parts[parts.size - 1], fields, code, before, end)
+    and lists_fields(parts[..parts.size - 1], fields, code, before)
+}
+
+// The part is the field after those in `cuts`, and has the meaning of a row that counts there.
+pub spec fn is_part(part: Part, fields: [Field], code: [u8], cuts: [Size], end: Int) -> Bool {
+  if not (1 <= cuts.size <= fields.size and cuts[cuts.size - 1] <= end <= code.size) {
+    return false
+  }
+
+  field = fields[cuts.size - 1]
+  start = cuts[cuts.size - 1]
+  part.name == field.name
+    and part.start == start
+    and part.text.bytes == code[start..end]
+    and match field.content {
+      :codes(rows) => any row in rows {
+        row.code == part.text
+          and part.value == :code(row.meaning)
+          and are_met(row.conditions, fields, code, cuts)
+      }
+      :digits(_) => part.value is :digits
+      :check(_) => part.value is :check
+    }
+}
+
+pub spec fn joined(parts: [Part]) -> [u8] { parts.flat_map(part => part.text.bytes) }
