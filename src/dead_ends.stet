@@ -4,7 +4,7 @@
 import ./conditions { Condition }
 import ./fields { Field }
 import ./grammar { Checking }
-import ./rules { are_met, covered_by, is_split, may_end, text_named, texts_named }
+import ./rules { are_met, is_split, may_end, texts_named }
 
 pub spec fn can_finish(fields: [Field], code: [u8], cuts: [Size], checking: Checking) -> Bool {
   decreases fields.size + 1 - cuts.size
@@ -61,7 +61,6 @@ pub proof fn alike_finish_alike(
       }
     } by {
       alike_step_alike(fields, code, a, b, end, checking)
-      prove are_alike(fields, a + [end], b + [end])
       alike_finish_alike(fields, code, a + [end], b + [end], checking)
     }
   }
@@ -80,6 +79,8 @@ proof fn alike_step_alike(
 
   field = fields[a.size - 1]
   alike_meet_alike(field.conditions, fields, code, a, b)
+
+  // The same rows count after either beginning.
   if field.content is :codes(rows) {
     prove every row in rows {
       are_met(row.conditions, fields, code, a) == are_met(row.conditions, fields, code, b)
@@ -90,7 +91,6 @@ proof fn alike_step_alike(
 
   if field.content is :check(check) {
     if check.over is some(names) { alike_cover_alike(names, fields, code, a, b, a.size - 1) }
-    prove covered_by(check, fields, code, a) == covered_by(check, fields, code, b)
   }
 }
 
@@ -104,12 +104,6 @@ proof fn alike_meet_alike(
   require are_alike(fields, a, b) and a.size <= fields.size
   require every condition in conditions { looks_at(fields[a.size - 1], condition.field) }
   claim are_met(conditions, fields, code, a) == are_met(conditions, fields, code, b)
-
-  prove every condition in conditions {
-    text_named(condition.field, fields, code, a) == text_named(condition.field, fields, code, b)
-  } by {
-    prove is_needed(fields, a.size - 1, condition.field)
-  }
 }
 
 proof fn alike_cover_alike(
@@ -124,15 +118,10 @@ proof fn alike_cover_alike(
   require every name in names { looks_at(fields[a.size - 1], name) }
   claim texts_named(names, fields, code, a, count) == texts_named(names, fields, code, b, count)
 
-  if count > 0 {
-    alike_cover_alike(names, fields, code, a, b, count - 1)
-    prove if names.has(fields[count - 1].name) {
-      is_needed(fields, a.size - 1, fields[count - 1].name)
-    }
-  }
+  if count > 0 { alike_cover_alike(names, fields, code, a, b, count - 1) }
 }
 
-// So a beginning that can't be finished belongs to no split.
+// Every beginning of a split can be finished, so one that can't be belongs to no split.
 pub proof fn split_can_finish(
   fields: [Field],
   code: [u8],
@@ -144,9 +133,5 @@ pub proof fn split_can_finish(
   claim can_finish(fields, code, split[..size], checking)
   decreases split.size - size
 
-  if size < split.size {
-    split_can_finish(fields, code, split, size + 1, checking)
-    prove split[..size] + [split[size]] == split[..size + 1]
-    prove may_end(fields, code, split[..size], split[size], checking)
-  }
+  if size < split.size { split_can_finish(fields, code, split, size + 1, checking) }
 }

@@ -70,12 +70,9 @@ fn remembered_fields(fields: [Field]) -> List<List<Size>> {
 
   var remembered = List.filled(fields.size + 1, List<Size>()), names = Set<Text>()
   for index in reverse 0..fields.size {
-    invariant remembered.size == fields.size + 1
     invariant every name: Text {
       if is_needed(fields, index, name) { names.has(name) }
     }
-
-    invariant every done in index..fields.size + 1 { has_needed(remembered[done], fields, done) }
 
     add_names(edit names, fields[index])
     remembered[index] = indexes_named(fields[..index], names)
@@ -163,7 +160,6 @@ pub fn Grammar.ends(self, code: [u8], cuts: [Size], checking: Checking) -> List<
       if @row(code, cuts, start + size) is not none { ends.push(start + size) }
     }
     :digits(run) => for size in 1..=min(run.longest, code.size - start) {
-      invariant every at in start..start + size - 1 { '0' <= code[at] <= '9' }
       invariant every end: Size {
         ends.has(end) == (end < start + size and may_end(@fields, code, cuts, end, checking))
       }

@@ -38,9 +38,6 @@ pub fn describe(grammar: Grammar, code: Str, cuts: [Size]) -> Reading {
 
   var parts = List<Part>()
   for index in 0..cuts.size - 1 {
-    invariant lists_fields(parts, grammar.fields, code, cuts[..index + 1])
-    invariant cuts[index] <= code.size and joined(parts) == code.bytes[..cuts[index]]
-
     end = cuts[index + 1]
     if end != cuts[index] { parts.push(next_part(grammar, code, cuts[..index + 1], end)) }
   }

@@ -43,7 +43,6 @@ fn Search.extend(edit self, grammar: Grammar, code: [u8], edit cuts: List<Size>)
   decreases grammar.fields.size + 1 - cuts.size
 
   if not @dead_ends.is_empty() and @dead_ends.has(grammar.situation(cuts)) {
-    prove not can_finish(grammar.fields, code, cuts, @checking)
     prove every split: List<Size> {
       if is_split(grammar.fields, code, split, @checking) { not cuts.is_prefix_of(split) }
     } by {
@@ -64,7 +63,6 @@ fn Search.extend(edit self, grammar: Grammar, code: [u8], edit cuts: List<Size>)
   ends = grammar.ends(code, cuts, @checking)
   for at, end in ends {
     invariant cuts == old cuts and @checking == old @checking
-    invariant @is_sound(grammar, code) and (old @splits).is_prefix_of(@splits) and @splits.size < 2
     invariant every tried in ends[..at] { @has_all_from(grammar, code, cuts + [tried]) }
     invariant has_split or every tried in ends[..at] {
       not can_finish(grammar.fields, code, cuts + [tried], @checking)
@@ -81,14 +79,11 @@ fn Search.extend(edit self, grammar: Grammar, code: [u8], edit cuts: List<Size>)
       @splits.has(split)
     }
   } by {
-    prove split[..cuts.size] == cuts
     prove ends.has(split[cuts.size])
-    prove (cuts + [split[cuts.size]]).is_prefix_of(split)
   }
 
   if not has_split {
     situation = grammar.situation(cuts)
-    prove not can_finish(grammar.fields, code, cuts, @checking)
     proof leads_nowhere(grammar, code, situation, cuts, @checking)
     @dead_ends.add(situation)
   }
@@ -135,6 +130,7 @@ proof fn leads_nowhere(
   prove every other: List<Size> {
     if grammar.is_in(situation, other) { not can_finish(grammar.fields, code, other, checking) }
   } by {
+    // If another beginning in this situation could be finished, then so could this one.
     one_situation_is_alike(grammar, situation, other, cuts)
     if can_finish(grammar.fields, code, other, checking) {
       alike_finish_alike(grammar.fields, code, other, cuts, checking)
