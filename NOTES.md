@@ -13,3 +13,16 @@
 5. Every example from the audit really has two splits, check digit aside.
 6. If the audit finds nothing, no code has two splits.
 7. A refused code comes with the furthest position that the scheme can explain.
+
+## Other rules
+- Codes are compared byte for byte. Nothing is trimmed or changed in case, and only ASCII digits make a run.
+- Each field of a scheme has its own name.
+- A table can't be empty, and nor can a code or a run. Use an optional field for that.
+- Two rows of a table may share a code only if a condition on one plainly conflicts with a condition on the other, as `one_of` does with `none_of` the same codes. Otherwise one split could have two meanings.
+- `none_of` holds if its field was left out. In a condition's list, the code "" stands for that.
+- A condition can only ask if a run or a check digit is present, and not what it holds.
+- A check covers earlier fields only, in the scheme's order, whatever order `over` lists them in.
+- A check digit is one ASCII character. If the result has no symbol, as when 10 comes up with modulus 11 and only digits, no check digit is right.
+- A character that isn't the right check digit may still be read as another field, if the check is optional and the scheme allows that.
+- `number()` is none for a run that's too large for an Int. Its text is still there.
+- The empty code is valid if every field can be left out.

@@ -1,2 +1,88 @@
 # runcode
-Splits part numbers and other codes without separators into typed fields, and audits schemes for double readings.
+Splits part numbers and other codes without separators into typed fields. You describe the scheme with tables, in which earlier fields decide what may follow. It can also audit the scheme for a code that splits in two ways.
+
+Add it to your project with `stet add PATH/TO/runcode local/runcode`.
+
+```stet
+import local/runcode { Condition, Field, Row, Scheme }
+
+fn main() {
+  scheme = Scheme([
+    Field.codes("family", [Row("TS", "T-shirt"), Row("TR", "trousers")]),
+    Field.digits("waist", 2).when(Condition.one_of("family", ["TR"])),
+    Field.codes("size", [Row("S", "small"), Row("L", "large"), Row("XL", "extra large")]),
+    Field.codes("color", [Row("NV", "navy"), Row("R", "red")]).optional(),
+    Field.digits("style", 3),
+  ])
+
+  if scheme.audit() is some(found) {
+    Console.print("{found.code} is either {found.first} or {found.second}")
+  }
+
+  for code in ["TSXLNV042", "TSXLQ042"] {
+    match scheme.parse(code) {
+      :valid(reading) => Console.print("{reading} ({reading.get("size")?.meaning() else "no size"})")
+      :ambiguous(first, second) => Console.print("{code} is either {first} or {second}")
+      :wrong_check(_) => Console.print("{code} has a wrong check digit")
+      :unexplained(stop) => Console.print("{code} stops {stop}")
+    }
+  }
+}
+```
+```text
+family=TS size=XL color=NV style=042 (extra large)
+TSXLQ042 stops at 4: expected color or style
+```
+demo/main.stet has a fuller scheme, and an audit that finds something. Build it with `stet build demo/main.stet -o tmp/demo`, and run `tmp/demo`, with or without codes of your own.
+
+## Describing a scheme
+A scheme is a list of fields, in the order that they're printed. `Scheme(fields)` fails with a `SchemeError` that names the field if the description has a mistake, such as a condition on a misspelled name or code.
+
+| Write | For |
+|-|-|
+| `Field.codes(name, rows)` | One of a table's codes. Each is a `Row(code, meaning)`, and one may begin another |
+| `Field.digits(name, 3)`, `Field.digits(name, 1, up_to: 4)` | A run of digits |
+| `Field.check(name, Check { weights: [7, 3, 1] })` | A weighted check digit |
+| `field.optional()` | A field that may be left out |
+| `field.when(condition)` | A field that's left out unless the condition holds. Fields that share one make a branch |
+| `row.when(condition)` | A row that only counts if the condition holds |
+
+A condition is about any earlier field: `Condition.one_of(name, codes)`, `none_of(name, codes)`, `present(name)` or `absent(name)`. Call `when` again to require several. For "either this field or that one", make the first optional, and give the second `Condition.absent` of the first.
+
+A `Check` multiplies each character's value by its weight, and adds them up. There's no adding of a product's digits, so it can't do Luhn.
+
+| Setting | Default | Meaning |
+|-|-|-|
+| `weights` | | They repeat if there are more characters than weights |
+| `modulus` | 10 | |
+| `direction` | `:from_left` | Or `:from_right`, as in a GTIN |
+| `formula` | `:remainder` | Or `:complement`, which brings the total to a multiple of the modulus |
+| `symbols` | `"0123456789"` | How each result is written. An ISBN-10 adds `X` |
+| `values` | 0 to 9, and A to Z as 10 to 35 | Every character that's covered needs one |
+| `over` | Everything before it | Or the names of the earlier fields that it covers |
+
+## What you get back
+| `parse(code)` returns | When |
+|-|-|
+| `:valid(reading)` | There's exactly one reading. Each of `reading.parts` has a `name`, `start`, `text` and typed `value`, which `meaning()` and `number()` read. `reading.get(name)` finds one |
+| `:ambiguous(first, second)` | There are at least two |
+| `:wrong_check(stop)` | There would be one, but for a check digit |
+| `:unexplained(stop)` | There's none. The stop has the furthest `position` in bytes, the reading `so_far`, the fields `expected` there, and whether the code `could_end` there |
+
+`audit()` returns one of the shortest codes that split in two ways, with both splits, or none. It lets a check digit be any of its symbols, so the example's may be wrong.
+
+## What's proved
+These hold for every scheme that's accepted and every code. src/rules.stet says what a valid reading is.
+- A code with two valid readings is always reported as ambiguous, and only such a code is.
+- A code is refused only if it has no valid reading. The refusal blames a check digit exactly when nothing else is wrong.
+- A reading follows the scheme: its fields, conditions and meanings. A failed check digit is never accepted in it.
+- The fields of a reading concatenate to exactly the input.
+
+The proofs are about calls that return, so they don't rule out a panic.
+
+**Checked on every call:** an example from the audit really has two splits, check digit aside. The proved parser confirms it, and the audit would panic if it didn't.
+
+**Only tested:** that the audit misses nothing and finds a shortest example, and all that a stop says. Those are compared with a model that writes out every code of small random schemes. Examples test which schemes are accepted, a check's default settings, the helpers that build fields and conditions, and those that read or print a result.
+
+## Speed
+With 12,300 rows in its tables, a scheme takes about 3 µs to parse a code and 0.1 s to audit (test/large.stet). The audit's time and memory grow with a run's greatest length, so give runs their real limits. Both calls can take exponential time if dozens of fields can each be read in several ways, and later conditions or an `over` list look back at all of them.
