@@ -7,17 +7,35 @@ pub data Condition { field: Text, codes: List<Text>, is_negated: Bool }
 
 // The earlier table gave one of these codes.
 pub fn Condition.one_of(field: Str, codes: [Str]) -> Condition {
+  claim result.field == field
+  claim every text: List<u8> {
+    is_met(result, text) == any code in codes { code.bytes == text }
+  }
+
   Condition { field, codes: codes.map(code => copy code), is_negated: false }
 }
 
 // The earlier table gave some other code, or was left out.
 pub fn Condition.none_of(field: Str, codes: [Str]) -> Condition {
+  claim result.field == field
+  claim every text: List<u8> {
+    is_met(result, text) == every code in codes { code.bytes != text }
+  }
+
   Condition { ..Condition.one_of(field, codes), is_negated: true }
 }
 
-pub fn Condition.present(field: Str) -> Condition { Condition.none_of(field, [""]) }
+pub fn Condition.present(field: Str) -> Condition {
+  claim result.field == field and every text: List<u8> { is_met(result, text) == (text.size > 0) }
 
-pub fn Condition.absent(field: Str) -> Condition { Condition.one_of(field, [""]) }
+  Condition.none_of(field, [""])
+}
+
+pub fn Condition.absent(field: Str) -> Condition {
+  claim result.field == field and every text: List<u8> { is_met(result, text) == (text.size == 0) }
+
+  Condition.one_of(field, [""])
+}
 
 pub fn accepts(condition: Condition, text: [u8]) -> Bool {
   claim result == is_met(condition, text)

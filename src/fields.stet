@@ -6,10 +6,17 @@ import ./conditions { Condition }
 // One line of a table.
 pub data Row { code: Text, meaning: Text, conditions: List<Condition> = [] }
 
-pub fn Row.new(code: Str, meaning: Str) -> Row { Row { code, meaning } }
+pub fn Row.new(code: Str, meaning: Str) -> Row {
+  claim result.code == code and result.meaning == meaning and result.conditions.is_empty()
+
+  Row { code, meaning }
+}
 
 // The row only counts where this holds, along with any conditions that it already has.
 pub fn Row.when(self, condition: Condition) -> Row {
+  claim result.conditions == @conditions + [condition]
+  claim result.code == @code and result.meaning == @meaning
+
   Row { ..self, conditions: @conditions + [condition] }
 }
 
@@ -26,22 +33,48 @@ pub data Field {
 }
 
 // A field that holds one of a table's codes. They can differ in length, and one can begin another.
-pub fn Field.codes(name: Str, rows: [Row]) -> Field { Field { name, content: :codes(rows) } }
+pub fn Field.codes(name: Str, rows: [Row]) -> Field {
+  claim is_plain(result, name) and result.content is :codes(listed) and listed == rows
+
+  Field { name, content: :codes(rows) }
+}
 
 // A run of the digits 0 to 9. Leave out `up_to` for a run whose length is fixed.
 pub fn Field.digits(name: Str, count: Int, up_to: Int? = none) -> Field {
+  claim is_plain(result, name)
+    and result.content is :digits(run)
+    and run.shortest == count
+    and run.longest == (up_to else count)
+
   Field { name, content: :digits(Run { shortest: count, longest: up_to else count }) }
 }
 
 // One character, which has to match the weighted sum of those that it covers.
-pub fn Field.check(name: Str, check: Check) -> Field { Field { name, content: :check(check) } }
+pub fn Field.check(name: Str, check: Check) -> Field {
+  claim is_plain(result, name) and result.content is :check(kept) and identical(kept, check)
+
+  Field { name, content: :check(check) }
+}
+
+// The field has this name, and is in every code.
+spec fn is_plain(field: Field, name: Str) -> Bool {
+  field.name == name and not field.is_optional and field.conditions.size == 0
+}
 
 // The field may be left out.
-pub fn Field.optional(self) -> Field { Field { ..self, is_optional: true } }
+pub fn Field.optional(self) -> Field {
+  claim result.is_optional and result.conditions == @conditions
+  claim result.name == @name and identical(result.content, @content)
+
+  Field { ..self, is_optional: true }
+}
 
 // The field is left out unless this holds, along with any conditions that it already has. Fields
 // that share a condition make a branch.
 pub fn Field.when(self, condition: Condition) -> Field {
+  claim result.conditions == @conditions + [condition] and result.is_optional == @is_optional
+  claim result.name == @name and identical(result.content, @content)
+
   Field { ..self, conditions: @conditions + [condition] }
 }
 

@@ -65,3 +65,17 @@ test "a dead end on one branch doesn't hide the reading on another" {
 
   expect parsed(fields, "AB1X") == "family=AB serial=1 grade=X"
 }
+
+test "a row or a field with several conditions needs them all" {
+  is_red = Condition.one_of("color", ["R"])
+  is_small = Condition.one_of("size", ["S"])
+  sale = each(
+    Field.codes("sale", [Row("X", "on sale").when(is_red).when(is_small)]).optional(),
+    codes("sale", ["X"]).when(is_red).optional().when(is_small),
+  )
+
+  fields = [codes("color", ["R", "G"]), codes("size", ["S", "L"]), sale]
+  expect parsed(fields, "RSX") == "color=R size=S sale=X"
+  expect parsed(fields, "RS") == "color=R size=S"
+  expect parsed(fields, each("RLX", "GSX", "GLX")).starts_with("unexplained at 2")
+}
