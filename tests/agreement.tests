@@ -1,17 +1,18 @@
 // Compares the package with the model, on random schemes.
 
 import random { Rng }
-import runcode { Field, Scheme, Stop }
+import runcode { Field, Part, Scheme, Stop }
 import ./model { Draft, all_drafts, meets }
 import ./samples { sample_scheme }
 
 // Starts from a code that the scheme can make, and sometimes spoils it.
-fn sample_code(edit rng: Rng, drafts: [Draft]) -> Text {
+fn sample_code(edit rng: Rng, drafts: [Draft], digits: [Text]) -> Text {
   // The whole codes are at the end of the list.
   at = max(rng.below(drafts.size), rng.below(drafts.size))
   var characters = drafts[at].code.char_list()
   if rng.below(3) == 0 {
-    characters.insert(rng.below(characters.size + 1), "AB01é?".char_list()[rng.below(6)])
+    extra = "AB{digits.join("")}é?".char_list()[rng.below(6)]
+    characters.insert(rng.below(characters.size + 1), extra)
   }
 
   if rng.below(5) == 0 and not characters.is_empty() {
@@ -63,31 +64,50 @@ fn expect_outcome(scheme: Scheme, fields: [Field], drafts: [Draft], code: Str) {
 test "the parser agrees with the model" (seed: u64) {
   var rng = random.new(seed)
   for _ in 0..10 {
-    fields = sample_scheme(edit rng)
-    scheme = Scheme(fields)
-    drafts = all_drafts(fields)
+    sample = sample_scheme(edit rng)
+    scheme = Scheme(sample.fields)
+    drafts = all_drafts(sample)
     for _ in 0..20 {
-      expect_outcome(scheme, fields, drafts, sample_code(edit rng, drafts))
+      expect_outcome(scheme, sample.fields, drafts, sample_code(edit rng, drafts, sample.digits))
     }
   }
+}
+
+// Only a run can hold a digit that isn't one of the sample's two, and there any other does as well.
+fn respelled(text: Str, digits: [Text]) -> Text {
+  text.char_list()
+    .map(character => {
+      if character.is_digit() and not digits.has("{character}") {
+        copy digits[0]
+      } else {
+        "{character}"
+      }
+    })
+    .join("")
 }
 
 test "the audit finds a shortest double reading whenever the model has one" (seed: u64) {
   var rng = random.new(seed)
   for _ in 0..20 {
-    fields = sample_scheme(edit rng)
-    whole = all_drafts(fields).filter(draft => draft.field_count == fields.size)
+    sample = sample_scheme(edit rng)
+    whole = all_drafts(sample).filter(draft => draft.field_count == sample.fields.size)
     var doubles = whole.group_by(draft => draft.code)
     doubles.retain((_, drafts) => drafts.size > 1)
 
-    ambiguity = Scheme(fields).audit() else {
+    ambiguity = Scheme(sample.fields).audit() else {
       expect doubles.is_empty()
       continue
     }
 
     expect doubles.keys().map(code => code.size).min() == ambiguity.code.size
-    splits = doubles[ambiguity.code].map(draft => draft.parts)
     expect ambiguity.first.parts != ambiguity.second.parts
-    expect splits.has(ambiguity.first.parts) and splits.has(ambiguity.second.parts)
+    splits = doubles[respelled(ambiguity.code, sample.digits)].map(draft => draft.parts)
+    for reading in [ambiguity.first, ambiguity.second] {
+      expect reading.parts.map(part => part.text).join("") == ambiguity.code
+      expect splits.has(reading.parts.map(part => Part {
+        ..part,
+        text: respelled(part.text, sample.digits),
+      }))
+    }
   }
 }

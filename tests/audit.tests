@@ -71,3 +71,47 @@ test "rows that no condition tells apart don't multiply" {
 
   expect audited(fields + [last]) == "clean"
 }
+
+test "a run can hold every digit, and nothing else" {
+  byte = u8(each(1..128))
+  fields = [codes("mark", ["{Char(byte)}"]).optional(), Field.digits("bin", 1).optional()]
+  expect (audited(fields) != "clean") == byte.is_digit()
+}
+
+test "a run can have every length from its shortest to its longest, and no other" {
+  size = each(1..=8)
+  fields = [
+    codes("lot", ["7".repeat(size)]).optional(),
+    Field.digits("bin", 3, up_to: 6).when(Condition.absent("lot")),
+  ]
+
+  expect (audited(fields) != "clean") == (3 <= size <= 6)
+}
+
+test "a check can be any of its symbols, and no other" {
+  symbol = each("0", "9", "X", "Y")
+  fields = [
+    Field.digits("body", 1),
+    Field.check("check", Check { weights: [1], modulus: 11, symbols: "0123456789X" }).optional(),
+    codes("mark", [symbol]).optional(),
+  ]
+
+  double = "0{symbol}: body=0 mark={symbol} or body=0 check={symbol}"
+  expect audited(fields) == if symbol == "Y" { "clean" } else { double }
+}
+
+test "a row counts only where all of its conditions hold" {
+  is_red = Condition.one_of("color", ["R"])
+  is_small = Condition.one_of("size", ["S"])
+  start = [
+    codes("color", ["G", "R"]),
+    codes("size", ["L", "S"]),
+    Field.codes("sale", [Row("X", "on sale").when(is_red).when(is_small)]).optional(),
+  ]
+
+  mark = codes("mark", ["X"]).optional()
+  expect audited(start + [mark]).starts_with("RSX:")
+
+  other = each(Condition.one_of("color", ["G"]), Condition.one_of("size", ["L"]))
+  expect audited(start + [mark.when(other)]) == "clean"
+}

@@ -1,16 +1,17 @@
 // A slow model. It doesn't parse anything: it writes out every code that a scheme can make, whole
-// or in part. Its runs use only 0 and 1, since the samples' tables have no other digits.
+// or in part. Its runs use only the sample's two digits, since no table or check has any others.
 
 import runcode { Check, Condition, Field, Part, Value }
+import ./samples { Sample }
 
 // The first `field_count` fields of a code.
 pub data Draft { code: Text, parts: List<Part>, field_count: Int, has_right_checks: Bool }
 
-pub fn all_drafts(fields: [Field]) -> List<Draft> {
+pub fn all_drafts(sample: Sample) -> List<Draft> {
   var latest: List<Draft> = [Draft { code: "", parts: [], field_count: 0, has_right_checks: true }]
   var all = copy latest
-  for field in fields {
-    latest = latest.flat_map(draft => continuations(draft, field))
+  for field in sample.fields {
+    latest = latest.flat_map(draft => continuations(draft, field, sample.digits))
     all.extend(latest)
   }
 
@@ -24,7 +25,7 @@ pub fn meets(draft: Draft, conditions: [Condition]) -> Bool {
   })
 }
 
-fn continuations(draft: Draft, field: Field) -> List<Draft> {
+fn continuations(draft: Draft, field: Field, digits: [Text]) -> List<Draft> {
   skipped = Draft { ..draft, field_count: draft.field_count + 1 }
   if not meets(draft, field.conditions) { return [skipped] }
 
@@ -38,12 +39,13 @@ fn continuations(draft: Draft, field: Field) -> List<Draft> {
     }
     :digits(run) => for size in run.shortest..=run.longest {
       for number in 0..1 << size {
-        next.push(added(skipped, field, number.to_radix(2, size), :digits))
+        text = List.filled_by(size, bit => digits[(number >> bit) & 1]).join("")
+        next.push(added(skipped, field, text, :digits))
       }
     }
-    :check(check) => for position, symbol in check.symbols.char_list() {
-      has_right_checks = draft.has_right_checks and is_right(check, draft, position)
-      next.push(Draft { ..added(skipped, field, "{symbol}", :check), has_right_checks })
+    :check(check) => for symbol in Set.of(check.symbols.bytes) {
+      has_right_checks = draft.has_right_checks and is_right(check, draft, symbol)
+      next.push(Draft { ..added(skipped, field, "{Char(symbol)}", :check), has_right_checks })
     }
   }
 
@@ -55,7 +57,7 @@ fn added(draft: Draft, field: Field, text: Str, value: Value) -> Draft {
   Draft { ..draft, code: draft.code + text, parts: draft.parts + [part] }
 }
 
-fn is_right(check: Check, draft: Draft, digit: Int) -> Bool {
+fn is_right(check: Check, draft: Draft, symbol: u8) -> Bool {
   var covered = List<u8>(), total = 0
   for part in draft.parts {
     if check.over is none or check.over?.has(part.name) == true { covered.extend(part.text) }
@@ -66,8 +68,10 @@ fn is_right(check: Check, draft: Draft, digit: Int) -> Bool {
     total += Int(check.values[byte]) * check.weights[at % check.weights.size]
   }
 
-  match check.formula {
-    :remainder => total % check.modulus == digit
-    :complement => (total + digit) % check.modulus == 0
+  any digit in 0..check.symbols.size {
+    check.symbols[digit] == symbol and match check.formula {
+      :remainder => total % check.modulus == digit
+      :complement => (total + digit) % check.modulus == 0
+    }
   }
 }

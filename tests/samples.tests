@@ -3,41 +3,61 @@
 import random { Rng }
 import runcode { Check, Condition, Field, Row }
 
-const table_codes: List<Text> = ["A", "B", "AB", "BA", "AA", "ABA", "0", "1", "A1", "10", "é", "è"]
+// A scheme's tables and checks use no digits but these two, which differ from scheme to scheme.
+pub data Sample { fields: List<Field>, digits: List<Text> }
 
-pub fn sample_scheme(edit rng: Rng) -> List<Field> {
-  var fields = List<Field>()
-  for index in 0..1 + rng.below(5) {
+pub fn sample_scheme(edit rng: Rng) -> Sample {
+  var digits = List.filled_by(10, digit => "{digit}")
+  rng.shuffle(edit digits)
+  digits.truncate(2)
+
+  // Only one run can be long, since the model writes out all that it can hold.
+  count = 1 + rng.below(5)
+  long_run = rng.below(count)
+  var sample = Sample { fields: [], digits }
+  for index in 0..count {
     name = "f{index}"
+    longest = if index == long_run { 2 + rng.below(3) } else { 2 }
     var field = match rng.below(7) {
-      0 | 1 => Field.digits(name, 1 + rng.below(2), up_to: 2)
-      2 if index > 0 => Field.check(name, sample_check(edit rng, fields))
-      else => Field.codes(name, sample_rows(edit rng, fields))
+      0 | 1 => Field.digits(name, 1 + rng.below(2), up_to: longest)
+      2 if index > 0 => Field.check(name, sample_check(edit rng, sample))
+      else => Field.codes(name, sample_rows(edit rng, sample))
     }
 
     if rng.below(3) == 0 { field = field.optional() }
-    while index > 0 and rng.below(4) == 0 { field = field.when(sample_condition(edit rng, fields)) }
-    fields.push(field)
+    while index > 0 and rng.below(4) == 0 {
+      field = field.when(sample_condition(edit rng, sample.fields))
+    }
+
+    sample.fields.push(field)
   }
 
-  fields
+  sample
 }
 
-fn sample_rows(edit rng: Rng, earlier: [Field]) -> List<Row> {
-  var rows = List<Row>(), pool = copy table_codes
+fn sample_rows(edit rng: Rng, earlier: Sample) -> List<Row> {
+  (x, y) = (earlier.digits[0], earlier.digits[1])
+  var pool: List<Text> = ["A", "B", "AB", "BA", "AA", "ABA", x, y, "A{y}", "{y}{x}", "é", "è"]
+  var rows = List<Row>()
   rng.shuffle(edit pool)
   for code in pool[..1 + rng.below(4)] {
-    row = Row(code, "meaning {rows.size}")
-    if earlier.is_empty() or rng.below(3) > 0 {
-      rows.push(row)
+    if earlier.fields.is_empty() or rng.below(3) > 0 {
+      rows.push(Row(code, "meaning {rows.size}"))
       continue
     }
 
-    condition = sample_condition(edit rng, earlier)
-    rows.push(row.when(condition))
-    if rng.below(2) == 0 {
-      opposite = Condition { ..condition, is_negated: not condition.is_negated }
-      rows.push(Row(code, "meaning {rows.size}").when(opposite))
+    // The next row with this code meets the opposite of this row's last condition.
+    var conditions = List<Condition>()
+    loop {
+      last = sample_condition(edit rng, earlier.fields)
+      rows.push(Row { code, meaning: "meaning {rows.size}", conditions: conditions + [last] })
+      conditions.push(Condition { ..last, is_negated: not last.is_negated })
+      if rng.below(2) == 0 { continue }
+      if rng.below(2) == 0 {
+        rows.push(Row { code, meaning: "meaning {rows.size}", conditions })
+      }
+
+      break
     }
   }
 
@@ -55,20 +75,24 @@ fn sample_condition(edit rng: Rng, earlier: [Field]) -> Condition {
   Condition { field: field.name, codes, is_negated: rng.below(2) == 0 }
 }
 
-fn sample_check(edit rng: Rng, earlier: [Field]) -> Check {
+fn sample_check(edit rng: Rng, earlier: Sample) -> Check {
   var weights = List<u32>(), values = Map<u8, u32>(), names = List<Text>()
   for _ in 0..1 + rng.below(3) { weights.push(u32(rng.below(5))) }
   for byte in "0123456789ABéè".bytes { values[byte] = u32(rng.below(7)) }
-  for field in earlier {
+  for field in earlier.fields {
     if rng.below(2) == 0 { names.push(field.name) }
   }
 
+  // Repeating the first symbol puts the last one far down the list, and adds no codes to the model.
+  (x, y) = (earlier.digits[0], earlier.digits[1])
+  repeats = if rng.below(2) == 0 { 1 } else { 1 + rng.below(36) }
+  symbols = if rng.below(2) == 0 { x.repeat(repeats) + y } else { "A".repeat(repeats) + x }
   Check {
     weights,
-    modulus: u32(2 + rng.below(2)),
+    modulus: u32(symbols.size + rng.below(2)),
     direction: if rng.below(2) == 0 { :from_left } else { :from_right },
     formula: if rng.below(2) == 0 { :remainder } else { :complement },
-    symbols: if rng.below(2) == 0 { "01" } else { "A0" },
+    symbols,
     values,
     over: if names.is_empty() { none } else { names },
   }
