@@ -9,6 +9,7 @@ import ./src/checks
 import ./src/conditions
 import ./src/fields
 import ./src/grammar { Checking, Grammar }
+import ./src/meanings { has_distinct_rows, one_split_has_one_meaning }
 import ./src/mistakes
 import ./src/progress
 import ./src/readings
@@ -41,6 +42,7 @@ pub data Ambiguity { code: Text, first: Reading, second: Reading }
 
 // A description that has no mistakes, ready to read any number of codes.
 pub type Scheme { grammar: Grammar }
+  claim every field in @grammar.fields { has_distinct_rows(field) }
 
 pub fn Scheme.new(description: [Field]) -> Scheme fails SchemeError {
   claim if succeeds { identical(result.grammar.fields, description) }
@@ -56,6 +58,15 @@ pub fn Scheme.parse(self, code: Str) -> Outcome {
     every b: List<Size> {
       if a != b and @splits(code, a, :enforced) and @splits(code, b, :enforced) {
         result is :ambiguous(_, _)
+      }
+    }
+  }
+
+  // A code that's called valid has no other meaning, even with the same cuts.
+  claim if result is :valid(reading) {
+    every cuts: List<Size> {
+      every other: Reading {
+        if @reads(code, cuts, other, :enforced) { other.parts == reading.parts }
       }
     }
   }
@@ -94,7 +105,15 @@ pub fn Scheme.parse(self, code: Str) -> Outcome {
       has_split = not Search.run(@grammar, code, :aside).splits.is_empty()
       if has_split { :wrong_check(stop) } else { :unexplained(stop) }
     }
-    [only] => :valid(only)
+    [only] => {
+      prove every other: Reading {
+        if @reads(code, search.splits[0], other, :enforced) { other.parts == only.parts }
+      } by {
+        one_split_has_one_meaning(@grammar.fields, code, search.splits[0], other.parts, only.parts)
+      }
+
+      :valid(only)
+    }
     [first, second, ..] => :ambiguous(first, second)
   }
 }

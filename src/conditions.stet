@@ -45,6 +45,10 @@ pub fn accepts(condition: Condition, text: [u8]) -> Bool {
 
 // True if the two conditions alone show that no code can meet both.
 pub fn conflict(a: Condition, b: Condition) -> Bool {
+  claim if result {
+    a.field == b.field and every text: List<u8> { not (is_met(a, text) and is_met(b, text)) }
+  }
+
   a.field == b.field and (rules_out(a, b) or rules_out(b, a))
 }
 

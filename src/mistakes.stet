@@ -3,6 +3,7 @@
 import ./checks { Check }
 import ./conditions { Condition, conflict }
 import ./fields { Field, Row, conditions_in }
+import ./meanings { are_distinct, has_distinct_rows, never_both }
 
 pub data SchemeError { field: Text, mistake: Mistake }
 
@@ -56,6 +57,10 @@ fn Earlier.new(field: Field) -> Earlier {
 
 // Fails with the first mistake.
 pub fn check_fields(fields: [Field]) fails SchemeError {
+  claim if succeeds {
+    every field in fields { has_distinct_rows(field) }
+  }
+
   var earlier = Map<Text, Earlier>()
   for field in fields {
     check_field(field, earlier) catch mistake { fail SchemeError { field: field.name, mistake } }
@@ -65,6 +70,8 @@ pub fn check_fields(fields: [Field]) fails SchemeError {
 }
 
 fn check_field(field: Field, earlier: Map<Text, Earlier>) fails Mistake {
+  claim if succeeds { has_distinct_rows(field) }
+
   if earlier.has(field.name) { fail :repeated_name }
   for condition in conditions_in(field) { check_condition(condition, earlier) }
   match field.content {
@@ -83,18 +90,37 @@ fn check_condition(condition: Condition, earlier: Map<Text, Earlier>) fails Mist
 }
 
 fn check_rows(rows: [Row]) fails Mistake {
+  claim if succeeds { are_distinct(rows) }
+
   if rows.is_empty() { fail :empty_table }
-  for code, group in rows.group_by(row => row.code) {
+  groups = rows.group_by(row => row.code)
+  for code, group in groups {
     if code.is_empty() { fail :empty_code }
 
     // If two rows could count at once, one split would have two meanings.
-    for index, row in group {
-      if not group[..index].all(other => are_exclusive(row, other)) { fail :repeated_code(code) }
-    }
+    if not are_all_exclusive(group) { fail :repeated_code(code) }
+  }
+
+  prove every row in rows {
+    groups.get(row.code) is some(group) and group.has(row) and are_distinct(group)
   }
 }
 
+fn are_all_exclusive(rows: [Row]) -> Bool {
+  claim if result { are_distinct(rows) }
+
+  for index, row in rows {
+    invariant are_distinct(rows[..index])
+
+    if not rows[..index].all(other => are_exclusive(row, other)) { return false }
+  }
+
+  true
+}
+
 fn are_exclusive(a: Row, b: Row) -> Bool {
+  claim if result { never_both(a, b) and never_both(b, a) }
+
   a.conditions.any(mine => b.conditions.any(theirs => conflict(mine, theirs)))
 }
 

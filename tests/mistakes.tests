@@ -65,6 +65,22 @@ test "rows may share a code only if their conditions conflict" {
   expect mistake_in_pair(overlapping, small) == :repeated_code("N")
 }
 
+test "every two rows with one code have to conflict, however far apart they are" {
+  // Each row counts for one size, or with none for all of them.
+  choices: List<Text?> = ["S", "M", "L", none]
+  picked = [each(0..4), each(0..4), each(0..4)].map(at => choices[at])
+  var rows = List<Row>()
+  for at, size in picked {
+    row = Row("N", "fit {at}")
+    rows.push(if size is some(code) { row.when(Condition.one_of("size", [code])) } else { row })
+    rows.push(Row("W{at}", "another fit"))
+  }
+
+  mistake = mistake_in([sizes(["S", "M", "L"]), Field.codes("fit", rows)])
+  are_apart = Set.of(picked.filter_map(size => size)).size == 3
+  expect if are_apart { mistake is none } else { mistake == :repeated_code("N") }
+}
+
 fn mistake_in_check(check: Check) -> Mistake? {
   mistake_in([sizes(["s"]), Field.digits("serial", 2), Field.check("check", check)])
 }
