@@ -9,12 +9,13 @@ import ./src/checks
 import ./src/conditions
 import ./src/fields
 import ./src/grammar { Checking, Grammar }
-import ./src/meanings { has_distinct_rows, one_split_has_one_meaning }
+import ./src/meanings { one_split_has_one_meaning }
 import ./src/mistakes
 import ./src/progress
 import ./src/readings
 import ./src/rules { is_split, joined, lists_fields }
 import ./src/search { Search }
+import ./src/well_formed { is_well_formed }
 
 pub type Field = fields.Field
 pub type Content = fields.Content
@@ -42,7 +43,7 @@ pub data Ambiguity { code: Text, first: Reading, second: Reading }
 
 // A description that has no mistakes, ready to read any number of codes.
 pub type Scheme { grammar: Grammar }
-  claim every field in @grammar.fields { has_distinct_rows(field) }
+  claim is_well_formed(@grammar.fields)
 
 pub fn Scheme.new(description: [Field]) -> Scheme fails SchemeError {
   claim if succeeds { identical(result.grammar.fields, description) }

@@ -80,7 +80,14 @@ pub fn Field.when(self, condition: Condition) -> Field {
 
 // Returns the conditions on a field and on its rows.
 pub fn conditions_in(field: Field) -> List<Condition> {
+  claim every condition: Condition { result.has(condition) == has_condition(field, condition) }
+
   field.conditions + field.rows().flat_map(row => row.conditions)
+}
+
+pub spec fn has_condition(field: Field, condition: Condition) -> Bool {
+  field.conditions.has(condition)
+    or (field.content is :codes(rows) and any row in rows { row.conditions.has(condition) })
 }
 
 // Returns the rows of a table. Other fields have none.

@@ -2,8 +2,9 @@
 
 import ./checks { Check }
 import ./conditions { Condition, conflict }
-import ./fields { Field, Row, conditions_in }
+import ./fields { Field, Row, conditions_in, has_condition }
 import ./meanings { are_distinct, has_distinct_rows, never_both }
+import ./well_formed { is_well_formed }
 
 pub data SchemeError { field: Text, mistake: Mistake }
 
@@ -45,7 +46,13 @@ fn explain(mistake: Mistake) -> Text {
 // What a field can hold, for checking the later fields that name it.
 type Earlier { codes: Set<Text>, characters: Set<u8> }
 
+spec fn Earlier.describes(self, field: Field) -> Bool {
+  field.content is :codes(_) or every code: Text { not @codes.has(code) }
+}
+
 fn Earlier.new(field: Field) -> Earlier {
+  claim result.describes(field)
+
   characters = match field.content {
     :codes(rows) => Set.of(rows.flat_map(row => copy row.code.bytes))
     :digits(_) => Set.of("0123456789".bytes)
@@ -57,12 +64,16 @@ fn Earlier.new(field: Field) -> Earlier {
 
 // Fails with the first mistake.
 pub fn check_fields(fields: [Field]) fails SchemeError {
-  claim if succeeds {
-    every field in fields { has_distinct_rows(field) }
-  }
+  claim if succeeds { is_well_formed(fields) }
 
   var earlier = Map<Text, Earlier>()
-  for field in fields {
+  for index, field in fields {
+    invariant is_well_formed(fields[..index])
+    invariant every other in fields[..index] { earlier.has(other.name) }
+    invariant every name, known in earlier {
+      any other in fields[..index] { other.name == name and known.describes(other) }
+    }
+
     check_field(field, earlier) catch mistake { fail SchemeError { field: field.name, mistake } }
 
     earlier[field.name] = Earlier(field)
@@ -70,7 +81,12 @@ pub fn check_fields(fields: [Field]) fails SchemeError {
 }
 
 fn check_field(field: Field, earlier: Map<Text, Earlier>) fails Mistake {
-  claim if succeeds { has_distinct_rows(field) }
+  claim if succeeds { has_distinct_rows(field) and not earlier.has(field.name) }
+  claim if succeeds {
+    every condition: Condition {
+      if has_condition(field, condition) { is_known(condition, earlier) }
+    }
+  }
 
   if earlier.has(field.name) { fail :repeated_name }
   for condition in conditions_in(field) { check_condition(condition, earlier) }
@@ -83,10 +99,17 @@ fn check_field(field: Field, earlier: Map<Text, Earlier>) fails Mistake {
 
 // A misspelled name or code would silently switch a branch off.
 fn check_condition(condition: Condition, earlier: Map<Text, Earlier>) fails Mistake {
+  claim succeeds == is_known(condition, earlier)
+
   known = earlier.get(condition.field) else fail :unknown_field(condition.field)
   for code in condition.codes {
     if not code.is_empty() and not known.codes.has(code) { fail :unknown_code(code) }
   }
+}
+
+spec fn is_known(condition: Condition, earlier: Map<Text, Earlier>) -> Bool {
+  earlier.get(condition.field) is some(known)
+    and every code in condition.codes { code.size == 0 or known.codes.has(code) }
 }
 
 fn check_rows(rows: [Row]) fails Mistake {

@@ -1,0 +1,32 @@
+// What the proofs may assume of a scheme that was accepted.
+
+import ./conditions { Condition }
+import ./fields { Field, has_condition }
+import ./meanings { has_distinct_rows }
+
+pub spec fn is_well_formed(fields: [Field]) -> Bool {
+  has_distinct_names(fields) and every index, field in fields {
+    has_distinct_rows(field) and asks_only(field, fields[..index])
+  }
+}
+
+pub spec fn has_distinct_names(fields: [Field]) -> Bool {
+  every later in 0..fields.size {
+    every earlier in 0..later { fields[earlier].name != fields[later].name }
+  }
+}
+
+// Each condition on the field or its rows is one that an earlier field can answer.
+pub spec fn asks_only(field: Field, earlier: [Field]) -> Bool {
+  every condition: Condition {
+    if has_condition(field, condition) {
+      any other in earlier { can_answer(other, condition) }
+    }
+  }
+}
+
+// A run or a check digit can only be asked if it's present.
+pub spec fn can_answer(field: Field, condition: Condition) -> Bool {
+  field.name == condition.field
+    and (field.content is :codes(_) or every code in condition.codes { code.size == 0 })
+}
