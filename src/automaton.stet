@@ -2,8 +2,9 @@
 // is one split of one code, check digits aside.
 
 import ./conditions { Condition, accepts }
-import ./fields { Field, Run, conditions_in }
+import ./fields { Field, Run }
 import ./grammar { Grammar }
+import ./stand_ins { any_text, stand_ins }
 
 // Gives any byte from `low` to `high` to the field with this index.
 pub data Edge { low: u8, high: u8, field: Size, target: Size }
@@ -44,29 +45,6 @@ pub fn Automaton.can_end(self, state: Size) -> Bool {
 
 // The start of a field. `texts` has a stand-in for each field that the grammar remembers there.
 type Entry { index: Size, texts: List<Text> }
-
-// For each field, maps its texts to the first one that no condition can tell apart from them. So
-// the graph grows with a scheme's branches, and not with every combination of its rows.
-fn stand_ins(fields: [Field]) -> List<Map<Text, Text>> {
-  var listed_by = Map<(Text, Text), List<Size>>()
-  for number, condition in fields.flat_map(field => conditions_in(field)) {
-    for code in condition.codes {
-      listed_by.get_or_insert((condition.field, code), []).push(number)
-    }
-  }
-
-  fields.map(field => {
-    var firsts = Map<List<Size>, Text>(), stand_ins = Map<Text, Text>()
-    for text in ["", any_text] + field.rows().map(row => row.code) {
-      stand_ins[text] = firsts.get_or_insert(listed_by.get((field.name, text)) else [], text)
-    }
-
-    stand_ins
-  })
-}
-
-// Stands for whatever a run or a check digit holds. A condition can only ask if those are present.
-const any_text: Text = "0"
 
 type Builder {
   fields: [Field],

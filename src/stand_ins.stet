@@ -1,0 +1,101 @@
+// Picks one text to stand for all those that no condition can tell apart. So the audit's graph
+// grows with a scheme's branches, and not with every combination of its rows.
+
+import ./conditions { Condition }
+import ./fields { Field, conditions_in, has_condition }
+import ./rules { is_met }
+
+// Stands for whatever a run or a check digit holds. A condition can only ask if those are present.
+pub const any_text: Text = "0"
+
+// For each field's name and code, the positions of the conditions that list it.
+type Listings = Map<(Text, Text), List<Size>>
+
+// For each field, maps its texts to the first one that no condition can tell apart from them.
+pub fn stand_ins(fields: [Field]) -> List<Map<Text, Text>> {
+  claim are_stand_ins(result, fields)
+
+  conditions = fields.flat_map(field => conditions_in(field))
+  listed_by = listings(conditions)
+  fields.map(field => stand_ins_for(field, listed_by))
+}
+
+fn listings(conditions: [Condition]) -> Listings {
+  claim are_listings(result, conditions, conditions.size)
+
+  var listed_by = Listings()
+  for number, condition in conditions {
+    invariant are_listings(listed_by, conditions, number)
+
+    for at, code in condition.codes {
+      invariant every key: (Text, Text) {
+        every other: Size {
+          is_new = other == number and condition.field == key.0 and condition.codes[..at].has(key.1)
+          has_listing(listed_by, key, other)
+            == (is_new or (other < number and lists(conditions[other], key)))
+        }
+      }
+
+      listed_by.get_or_insert((condition.field, code), []).push(number)
+    }
+  }
+
+  listed_by
+}
+
+fn stand_ins_for(field: Field, listed_by: Listings) -> Map<Text, Text> {
+  claim every text, stand_in in result { are_listed_alike(listed_by, field.name, text, stand_in) }
+
+  var firsts = Map<List<Size>, Text>(), stand_ins = Map<Text, Text>()
+  for text in ["", any_text] + field.rows().map(row => row.code) {
+    invariant every numbers, first in firsts {
+      numbers == (listed_by.get((field.name, first)) else [])
+    }
+
+    stand_ins[text] = firsts.get_or_insert(listed_by.get((field.name, text)) else [], text)
+  }
+
+  stand_ins
+}
+
+pub spec fn are_stand_ins(stand_ins: [Map<Text, Text>], fields: [Field]) -> Bool {
+  stand_ins.size == fields.size and every index, field in fields {
+    every text, stand_in in stand_ins[index] { look_alike(fields, field.name, text, stand_in) }
+  }
+}
+
+// No condition in the scheme can tell which of these texts the named field has.
+pub spec fn look_alike(fields: [Field], name: Str, a: [u8], b: [u8]) -> Bool {
+  every condition: Condition {
+    if condition.field == name and is_used(fields, condition) {
+      is_met(condition, a) == is_met(condition, b)
+    }
+  }
+}
+
+pub spec fn is_used(fields: [Field], condition: Condition) -> Bool {
+  any field in fields { has_condition(field, condition) }
+}
+
+spec fn lists(condition: Condition, key: (Text, Text)) -> Bool {
+  condition.field == key.0 and condition.codes.has(key.1)
+}
+
+spec fn has_listing(listed_by: Listings, key: (Text, Text), number: Size) -> Bool {
+  listed_by.get(key) is some(numbers) and numbers.has(number)
+}
+
+// The listings are exactly those of the first `count` conditions.
+spec fn are_listings(listed_by: Listings, conditions: [Condition], count: Int) -> Bool {
+  count <= conditions.size and every key: (Text, Text) {
+    every number: Size {
+      has_listing(listed_by, key, number) == (number < count and lists(conditions[number], key))
+    }
+  }
+}
+
+spec fn are_listed_alike(listed_by: Listings, name: Text, a: Text, b: Text) -> Bool {
+  every number: Size {
+    has_listing(listed_by, (name, a), number) == has_listing(listed_by, (name, b), number)
+  }
+}
