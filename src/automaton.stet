@@ -2,27 +2,47 @@
 // is one split of one code, check digits aside.
 
 import ./conditions { Condition, accepts }
-import ./fields { Field, Run }
+import ./entries {
+  Graph, comes_after, follows, grows, has_code, holds, is_built, is_remembered, is_whole,
+  stays_built, text_in,
+}
+import ./fields { Run }
 import ./grammar { Grammar }
-import ./stand_ins { any_text, stand_ins }
+import ./paths { has_run, has_step, one_more_byte, one_more_digit, spells, spells_digits }
+import ./stand_ins { any_text, are_stand_ins, stand_ins }
 
 // Gives any byte from `low` to `high` to the field with this index.
 pub data Edge { low: u8, high: u8, field: Size, target: Size }
 
 // `skip` is where to go if the field that starts here is left out.
-type State { edges: List<Edge> = [], skip: Size? = none, is_end: Bool = false }
+pub data State { edges: List<Edge> = [], skip: Size? = none, is_end: Bool = false }
 
 pub type Automaton { states: List<State> }
 
 pub fn Automaton.new(grammar: Grammar) -> Automaton {
-  var builder = Builder {
-    fields: grammar.fields,
-    remembered: grammar.remembered,
-    stand_ins: stand_ins(grammar.fields),
+  claim any entries: Map<Entry, Size> {
+    is_whole(grammar, Graph { states: result.states, entries })
   }
 
-  _ = builder.state_for(Entry { index: 0, texts: [] })
-  while builder.waiting.pop() is some((entry, state)) { builder.add_field(entry, state) }
+  var builder = Builder { grammar, stand_ins: stand_ins(grammar.fields) }
+  first = Entry { index: 0, texts: [] }
+  _ = builder.state_for(first)
+  while builder.waiting.pop() is some((entry, state)) {
+    invariant builder.entries.get(first) == 0
+    invariant every known, at in builder.entries {
+      builder.waiting.has((known, at)) or is_built(grammar, builder.graph(), known, at)
+    }
+
+    spec before = builder.graph()
+    builder.add_field(entry, state)
+    prove every known, at in before.entries {
+      if is_built(grammar, before, known, at) { is_built(grammar, builder.graph(), known, at) }
+    } by {
+      stays_built(grammar, before, builder.graph(), known, at)
+    }
+  }
+
+  prove is_whole(grammar, builder.graph())
   Automaton { states: take builder.states }
 }
 
@@ -44,24 +64,57 @@ pub fn Automaton.can_end(self, state: Size) -> Bool {
 }
 
 // The start of a field. `texts` has a stand-in for each field that the grammar remembers there.
-type Entry { index: Size, texts: List<Text> }
+pub data Entry { index: Size, texts: List<Text> }
 
 type Builder {
-  fields: [Field],
-  remembered: [List<Size>],
+  grammar: read Grammar,
   stand_ins: List<Map<Text, Text>>,
   states: List<State> = [],
   entries: Map<Entry, Size> = Map(),
   // The entries whose states have no edges yet.
   waiting: List<(Entry, Size)> = [],
 }
+  claim are_stand_ins(@stand_ins, @grammar.fields)
+  claim every item in @waiting { @is_blank(item.1) }
+  claim every later in 0..@waiting.size {
+    every earlier in 0..later { @waiting[earlier].1 < @waiting[later].1 }
+  }
+
+spec fn Builder.graph(self) -> Graph { Graph { states: @states, entries: @entries } }
+
+spec fn Builder.is_blank(self, state: Size) -> Bool {
+  state < @states.size and @states[state].skip is none and not @states[state].is_end
+}
+
+// Nothing has been lost, and each new entry is waiting.
+spec fn Builder.extends(self, before: Builder) -> Bool {
+  grows(before.graph(), @graph())
+    and (every item in before.waiting { @waiting.has(item) })
+    and every entry, state in @entries {
+      before.entries.get(entry) == state or @waiting.has((entry, state))
+    }
+}
 
 fn Builder.add_state(edit self) -> Size {
+  claim @extends(old self)
+
   @states.push(State {})
   @states.size - 1
 }
 
+fn Builder.add_edge(edit self, from: Size, edge: Edge) {
+  claim @extends(old self)
+  claim every byte: u8 {
+    if edge.low <= byte <= edge.high { has_step(@states, from, byte, edge.field, edge.target) }
+  }
+
+  @states[from].edges.push(edge)
+}
+
 fn Builder.state_for(edit self, entry: Entry) -> Size {
+  claim @extends(old self) and @entries.get(entry) == result
+  claim (old @entries).has(entry) or result == old @states.size
+
   if @entries.get(entry) is some(state) { return state }
   state = @add_state()
   @entries[entry] = state
@@ -71,28 +124,45 @@ fn Builder.state_for(edit self, entry: Entry) -> Size {
 
 // Returns the state that comes after the entry's field, when that holds this text.
 fn Builder.state_after(edit self, entry: Entry, text: Str) -> Size {
-  texts = @remembered[entry.index + 1].map(index => {
+  claim @extends(old self) and comes_after(@grammar, @entries, entry, text, result)
+  claim (old @states).is_prefix_of(@states)
+  claim every item in @waiting { (old @waiting).has(item) or item.1 >= old @states.size }
+
+  @state_for(@entry_after(entry, text))
+}
+
+fn Builder.entry_after(self, entry: Entry, text: Str) -> Entry {
+  claim follows(@grammar, entry, text, result)
+
+  texts = @grammar.remembered[entry.index + 1].map(index => {
     if index == entry.index {
       copy @stand_ins[index][text]
     } else {
-      copy @text_of(entry, @fields[index].name)
+      copy @text_of(entry, @grammar.fields[index].name)
     }
   })
 
-  @state_for(Entry { index: entry.index + 1, texts })
+  Entry { index: entry.index + 1, texts }
 }
 
 fn Builder.text_of(self, entry: Entry, name: Str) -> read Text {
-  at = @remembered[entry.index].find_where(index => @fields[index].name == name)
+  claim is_remembered(@grammar, entry, name) and result.bytes == text_in(@grammar, entry, name)
+
+  at = @grammar.remembered[entry.index].find_where(index => @grammar.fields[index].name == name)
   entry.texts[at else panic("a field is remembered until its last use")]
 }
 
 fn Builder.all_hold(self, entry: Entry, conditions: [Condition]) -> Bool {
+  claim result == holds(@grammar, entry, conditions)
+
   conditions.all(condition => accepts(condition, @text_of(entry, condition.field)))
 }
 
 fn Builder.add_field(edit self, entry: Entry, state: Size) {
-  field = @fields.get(entry.index) else {
+  proved require @is_blank(state) and every item in @waiting { item.1 != state }
+  claim @extends(old self) and is_built(@grammar, @graph(), entry, state)
+
+  field = @grammar.fields.get(entry.index) else {
     @states[state].is_end = true
     return
   }
@@ -108,44 +178,102 @@ fn Builder.add_field(edit self, entry: Entry, state: Size) {
       rows.filter(row => @all_hold(entry, row.conditions)).map(row => row.code),
     )
     :digits(run) => @add_run(entry, state, run)
-    :check(check) => {
-      target = @state_after(entry, any_text)
-      for symbol in check.symbols.bytes {
-        @states[state].edges.push(Edge { low: symbol, high: symbol, field: entry.index, target })
-      }
-    }
+    :check(check) => @add_symbols(entry, state, check.symbols)
   }
 }
 
 // Codes that begin alike share their states, as in a trie.
 fn Builder.add_codes(edit self, entry: Entry, start: Size, codes: [Text]) {
-  var children = Map<(Size, u8), Size>()
-  for code in codes {
-    var state = start
-    for at, byte in code.bytes {
-      is_last = at == code.size - 1
-      if not is_last and children.get((state, byte)) is some(child) {
-        state = child
-        continue
-      }
+  claim @extends(old self)
+  claim every code in codes { has_code(@grammar, @graph(), entry, start, code) }
 
-      target = if is_last { @state_after(entry, code) } else { @add_state() }
-      if not is_last { children[(state, byte)] = target }
-      @states[state].edges.push(Edge { low: byte, high: byte, field: entry.index, target })
+  var children = Map<(Size, u8), Size>()
+  for number, code in codes {
+    invariant @extends(old self)
+    invariant every key, child in children { has_step(@states, key.0, key.1, entry.index, child) }
+    invariant every done in codes[..number] { has_code(@grammar, @graph(), entry, start, done) }
+
+    @add_code(entry, start, code, edit children)
+  }
+}
+
+fn Builder.add_code(
+  edit self,
+  entry: Entry,
+  start: Size,
+  code: Str,
+  edit children: Map<(Size, u8), Size>,
+) {
+  proved require every key, child in children {
+    has_step(@states, key.0, key.1, entry.index, child)
+  }
+
+  claim every key, child in children { has_step(@states, key.0, key.1, entry.index, child) }
+  claim @extends(old self) and has_code(@grammar, @graph(), entry, start, code)
+
+  var state = start
+  for at, byte in code.bytes {
+    invariant @extends(old self)
+    invariant every key, child in children { has_step(@states, key.0, key.1, entry.index, child) }
+    invariant spells(@states, start, code.bytes[..at], entry.index, state)
+    invariant if 0 < at and at == code.size { comes_after(@grammar, @entries, entry, code, state) }
+
+    is_last = at == code.size - 1
+    if not is_last and children.get((state, byte)) is some(child) {
+      proof one_more_byte(@states, start, code.bytes, at, entry.index, state, child)
+      state = child
+      continue
+    }
+
+    target = if is_last { @state_after(entry, code) } else { @add_state() }
+    if not is_last { children[(state, byte)] = target }
+    @add_edge(state, Edge { low: byte, high: byte, field: entry.index, target })
+    proof one_more_byte(@states, start, code.bytes, at, entry.index, state, target)
+    state = target
+  }
+}
+
+fn Builder.add_run(edit self, entry: Entry, start: Size, run: Run) {
+  claim @extends(old self)
+  claim any target: Size {
+    comes_after(@grammar, @entries, entry, any_text, target)
+      and has_run(@states, start, run, entry.index, target)
+  }
+
+  last = Edge { low: '0', high: '9', field: entry.index, target: @state_after(entry, any_text) }
+  var state = start
+  for before in 0..run.longest {
+    invariant @extends(old self) and comes_after(@grammar, @entries, entry, any_text, last.target)
+    invariant has_run(@states, start, Run { ..run, longest: before }, entry.index, last.target)
+    invariant before >= run.longest or spells_digits(@states, start, before, entry.index, state)
+
+    size = before + 1
+    if size >= run.shortest {
+      @add_edge(state, last)
+      proof one_more_digit(@states, start, before, entry.index, state, last.target)
+    }
+
+    if size < run.longest {
+      target = @add_state()
+      @add_edge(state, Edge { ..last, target })
+      proof one_more_digit(@states, start, before, entry.index, state, target)
       state = target
     }
   }
 }
 
-fn Builder.add_run(edit self, entry: Entry, start: Size, run: Run) {
-  last = Edge { low: '0', high: '9', field: entry.index, target: @state_after(entry, any_text) }
-  var state = start
-  for size in 1..=run.longest {
-    if size >= run.shortest { @states[state].edges.push(last) }
-    if size < run.longest {
-      target = @add_state()
-      @states[state].edges.push(Edge { ..last, target })
-      state = target
-    }
+fn Builder.add_symbols(edit self, entry: Entry, start: Size, symbols: [u8]) {
+  claim @extends(old self)
+  claim any target: Size {
+    comes_after(@grammar, @entries, entry, any_text, target)
+      and every symbol in symbols { has_step(@states, start, symbol, entry.index, target) }
+  }
+
+  target = @state_after(entry, any_text)
+  for at, symbol in symbols {
+    invariant @extends(old self)
+    invariant every done in symbols[..at] { has_step(@states, start, done, entry.index, target) }
+
+    @add_edge(start, Edge { low: symbol, high: symbol, field: entry.index, target })
   }
 }

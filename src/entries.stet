@@ -1,0 +1,111 @@
+// What the audit's graph needs at the start of each field. Nothing here runs.
+
+import ./automaton { Entry, State }
+import ./conditions { Condition }
+import ./grammar { Grammar }
+import ./paths { has_run, has_step, is_final, keeps_paths, spells }
+import ./rules { is_met }
+import ./stand_ins { any_text, look_alike }
+
+pub spec data Graph { states: List<State>, entries: Map<Entry, Size> }
+
+// Reading starts at state 0, and no entry is left unbuilt.
+pub spec fn is_whole(grammar: Grammar, graph: Graph) -> Bool {
+  graph.entries.get(Entry { index: 0, texts: [] }) == 0
+    and every entry, state in graph.entries { is_built(grammar, graph, entry, state) }
+}
+
+// The entry's state has a path for all that its field may hold, and a skip if it may be left out.
+pub spec fn is_built(grammar: Grammar, graph: Graph, entry: Entry, state: Size) -> Bool {
+  opaque
+
+  if state >= graph.states.size { return false }
+  field = grammar.fields.get(entry.index) else return is_final(graph.states[state])
+  applies = holds(grammar, entry, field.conditions)
+  can_skip = graph.states[state].skip is some(target)
+    and comes_after(grammar, graph.entries, entry, "", target)
+  if not applies { return can_skip }
+  (can_skip or not field.is_optional) and match field.content {
+    :codes(rows) => every row in rows {
+      if holds(grammar, entry, row.conditions) { has_code(grammar, graph, entry, state, row.code) }
+    }
+    :digits(run) => any target: Size {
+      comes_after(grammar, graph.entries, entry, any_text, target)
+        and has_run(graph.states, state, run, entry.index, target)
+    }
+    :check(check) => any target: Size {
+      comes_after(grammar, graph.entries, entry, any_text, target)
+        and every symbol in check.symbols.bytes {
+          has_step(graph.states, state, symbol, entry.index, target)
+        }
+    }
+  }
+}
+
+pub spec fn has_code(
+  grammar: Grammar,
+  graph: Graph,
+  entry: Entry,
+  state: Size,
+  code: [u8],
+) -> Bool {
+  code.size == 0 or any target: Size {
+    comes_after(grammar, graph.entries, entry, code, target)
+      and spells(graph.states, state, code, entry.index, target)
+  }
+}
+
+// The target is the state of an entry that follows this one, when its field holds this text.
+pub spec fn comes_after(
+  grammar: Grammar,
+  entries: Map<Entry, Size>,
+  entry: Entry,
+  text: [u8],
+  target: Size,
+) -> Bool {
+  any next: Entry {
+    entries.get(next) == target and follows(grammar, entry, text, next)
+  }
+}
+
+pub spec fn follows(grammar: Grammar, entry: Entry, text: [u8], next: Entry) -> Bool {
+  opaque
+
+  next.index == entry.index + 1
+    and next.index <= grammar.fields.size
+    and next.texts.size == grammar.remembered[next.index].size
+    and every at, earlier in grammar.remembered[next.index] {
+      name = grammar.fields[earlier].name
+      if earlier == entry.index {
+        look_alike(grammar.fields, name, text, next.texts[at])
+      } else {
+        is_remembered(grammar, entry, name)
+          and next.texts[at].bytes == text_in(grammar, entry, name)
+      }
+    }
+}
+
+pub spec fn holds(grammar: Grammar, entry: Entry, conditions: [Condition]) -> Bool {
+  every condition in conditions { is_met(condition, text_in(grammar, entry, condition.field)) }
+}
+
+pub spec fn is_remembered(grammar: Grammar, entry: Entry, name: Str) -> Bool {
+  entry.index <= grammar.fields.size
+    and any earlier in grammar.remembered[entry.index] { grammar.fields[earlier].name == name }
+}
+
+pub spec fn text_in(grammar: Grammar, entry: Entry, name: Str) -> [u8] {
+  indexes = grammar.remembered.get(entry.index) else return []
+  at = indexes.find_where(index => grammar.fields[index].name == name) else return []
+  if at < entry.texts.size { entry.texts[at].bytes } else { [] }
+}
+
+pub spec fn grows(before: Graph, after: Graph) -> Bool {
+  keeps_paths(before.states, after.states)
+    and every entry, state in before.entries { after.entries.get(entry) == state }
+}
+
+pub proof fn stays_built(grammar: Grammar, before: Graph, after: Graph, entry: Entry, state: Size) {
+  require grows(before, after) and is_built(grammar, before, entry, state)
+  claim is_built(grammar, after, entry, state)
+}

@@ -1,0 +1,127 @@
+// Paths through the audit's graph. Nothing here runs.
+
+import ./automaton { State }
+import ./fields { Run }
+
+pub spec fn has_step(states: [State], from: Size, byte: u8, field: Size, to: Size) -> Bool {
+  from < states.size and any edge in states[from].edges {
+    edge.low <= byte <= edge.high and edge.field == field and edge.target == to
+  }
+}
+
+// Some path gives all of this text to one field.
+pub spec fn spells(states: [State], from: Size, text: [u8], field: Size, to: Size) -> Bool {
+  if text.size == 0 { return from == to }
+  any middle: Size {
+    has_step(states, middle, text[text.size - 1], field, to)
+      and spells(states, from, text[..text.size - 1], field, middle)
+  }
+}
+
+// There's such a path for every text of `count` digits.
+pub spec fn spells_digits(states: [State], from: Size, count: Int, field: Size, to: Size) -> Bool {
+  opaque
+
+  every text: List<u8> {
+    if text.size == count and every byte in text { '0' <= byte <= '9' } {
+      spells(states, from, text, field, to)
+    }
+  }
+}
+
+pub spec fn has_run(states: [State], from: Size, run: Run, field: Size, to: Size) -> Bool {
+  every count in 1..run.longest + 1 {
+    count < run.shortest or spells_digits(states, from, count, field, to)
+  }
+}
+
+pub spec fn is_final(state: State) -> Bool { state.is_end and state.skip is none }
+
+// The graph has lost no edge, skip or end.
+pub spec fn keeps_paths(before: [State], after: [State]) -> Bool {
+  before.size <= after.size and every at, state in before {
+    (every edge in state.edges { after[at].edges.has(edge) })
+      and (state.skip is none or after[at].skip == state.skip)
+      and (not is_final(state) or is_final(after[at]))
+  }
+}
+
+pub proof fn still_spells(
+  before: [State],
+  after: [State],
+  from: Size,
+  text: [u8],
+  field: Size,
+  to: Size,
+) {
+  about keeps_paths(before, after), spells(before, from, text, field, to)
+
+  require keeps_paths(before, after) and spells(before, from, text, field, to)
+
+  claim spells(after, from, text, field, to)
+
+  decreases text.size
+
+  if text.size > 0 {
+    prove every middle: Size {
+      if spells(before, from, text[..text.size - 1], field, middle) {
+        spells(after, from, text[..text.size - 1], field, middle)
+      }
+    } by {
+      still_spells(before, after, from, text[..text.size - 1], field, middle)
+    }
+  }
+}
+
+pub proof fn still_spells_digits(
+  before: [State],
+  after: [State],
+  from: Size,
+  count: Int,
+  field: Size,
+  to: Size,
+) {
+  about keeps_paths(before, after), spells_digits(before, from, count, field, to)
+
+  require keeps_paths(before, after) and spells_digits(before, from, count, field, to)
+
+  claim spells_digits(after, from, count, field, to)
+}
+
+pub proof fn one_more_byte(
+  states: [State],
+  from: Size,
+  text: [u8],
+  at: Size,
+  field: Size,
+  middle: Size,
+  to: Size,
+) {
+  require at < text.size and spells(states, from, text[..at], field, middle)
+  require has_step(states, middle, text[at], field, to)
+  claim spells(states, from, text[..at + 1], field, to)
+}
+
+pub proof fn one_more_digit(
+  states: [State],
+  from: Size,
+  count: Int,
+  field: Size,
+  middle: Size,
+  to: Size,
+) {
+  require count >= 0 and spells_digits(states, from, count, field, middle)
+  require every byte: u8 {
+    if '0' <= byte <= '9' { has_step(states, middle, byte, field, to) }
+  }
+
+  claim spells_digits(states, from, count + 1, field, to)
+
+  prove every text: List<u8> {
+    if text.size == count + 1 and every byte in text { '0' <= byte <= '9' } {
+      spells(states, from, text, field, to)
+    }
+  } by {
+    one_more_byte(states, from, text, count, field, middle, to)
+  }
+}
