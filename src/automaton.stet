@@ -2,6 +2,7 @@
 // is one split of one code, check digits aside.
 
 import ./conditions { Condition, accepts }
+import ./coverage { Split, can_read, every_split_is_a_path }
 import ./entries {
   Graph, comes_after, follows, grows, has_code, holds, is_built, is_remembered, is_whole,
   stays_built, text_in,
@@ -9,7 +10,9 @@ import ./entries {
 import ./fields { Run }
 import ./grammar { Grammar }
 import ./paths { has_run, has_step, one_more_byte, one_more_digit, spells, spells_digits }
+import ./rules { is_split }
 import ./stand_ins { any_text, are_stand_ins, stand_ins }
+import ./well_formed { is_well_formed }
 
 // Gives any byte from `low` to `high` to the field with this index.
 pub data Edge { low: u8, high: u8, field: Size, target: Size }
@@ -20,8 +23,9 @@ pub data State { edges: List<Edge> = [], skip: Size? = none, is_end: Bool = fals
 pub type Automaton { states: List<State> }
 
 pub fn Automaton.new(grammar: Grammar) -> Automaton {
-  claim any entries: Map<Entry, Size> {
-    is_whole(grammar, Graph { states: result.states, entries })
+  proved require is_well_formed(grammar.fields)
+  claim every split: Split {
+    if is_split(grammar.fields, split.code, split.cuts, :aside) { result.reads(0, split, 0) }
   }
 
   var builder = Builder { grammar, stand_ins: stand_ins(grammar.fields) }
@@ -42,8 +46,20 @@ pub fn Automaton.new(grammar: Grammar) -> Automaton {
     }
   }
 
-  prove is_whole(grammar, builder.graph())
+  prove every split: Split {
+    if is_split(grammar.fields, split.code, split.cuts, :aside) {
+      can_read(builder.states, 0, split, 0)
+    }
+  } by {
+    every_split_is_a_path(grammar, builder.graph(), split)
+  }
+
   Automaton { states: take builder.states }
+}
+
+// From this state, the graph can read the split's code from `at` on, just as the split does.
+pub spec fn Automaton.reads(self, state: Size, split: Split, at: Int) -> Bool {
+  can_read(@states, state, split, at)
 }
 
 // Returns the edges that can be taken next, including those beyond fields that can be left out.
