@@ -3,10 +3,12 @@
 
 pub module
 
-import ./src/audit { shortest_double }
+import ./src/audit { shortest_double, start }
 import ./src/automaton { Automaton }
 import ./src/checks
 import ./src/conditions
+import ./src/coverage { Split }
+import ./src/doubles { leads_to_double, reading_is_a_split, two_splits_are_a_double }
 import ./src/fields
 import ./src/grammar { Checking, Grammar }
 import ./src/meanings { one_split_has_one_meaning }
@@ -84,6 +86,9 @@ pub fn Scheme.parse(self, code: Str) -> Outcome {
 
   claim if result is :ambiguous(first, second) { @reads_twice(code, first, second, :enforced) }
 
+  // An ambiguous code is one that the audit has to account for.
+  claim if result is :ambiguous(_, _) { @splits_twice(code) }
+
   // The fields of a reading concatenate to exactly the input.
   claim if result is :valid(reading) { joined(reading.parts) == code.bytes }
   claim if result is :ambiguous(first, second) {
@@ -115,7 +120,11 @@ pub fn Scheme.parse(self, code: Str) -> Outcome {
 
       :valid(only)
     }
-    [first, second, ..] => :ambiguous(first, second)
+    [first, second, ..] => {
+      proof reading_is_a_split(@grammar.fields, code, search.splits[0])
+      proof reading_is_a_split(@grammar.fields, code, search.splits[1])
+      :ambiguous(first, second)
+    }
   }
 }
 
@@ -125,7 +134,30 @@ pub fn Scheme.audit(self) -> Ambiguity? {
   // An example really has two splits. This holds because it's checked on every call.
   claim if result is some(found) { @reads_twice(found.code, found.first, found.second, :aside) }
 
-  code = try shortest_double(Automaton(@grammar))
+  // If any code has two splits, the audit finds an example that's no longer than it.
+  claim every double: List<u8> {
+    if @splits_twice(double) { result is some(found) and found.code.size <= double.size }
+  }
+
+  automaton = Automaton(@grammar)
+  prove every double: List<u8> {
+    every a: List<Size> {
+      every b: List<Size> {
+        if a != b and @splits(double, a, :aside) and @splits(double, b, :aside) {
+          leads_to_double(automaton, start, double.size)
+        }
+      }
+    }
+  } by {
+    two_splits_are_a_double(
+      @grammar.fields,
+      automaton,
+      Split { code: double, cuts: a },
+      Split { code: double, cuts: b },
+    )
+  }
+
+  code = try shortest_double(automaton)
 
   // The parser has the last word, so that a slip in the audit can't lead to a false example.
   search = Search.run(@grammar, code, :aside)
@@ -137,6 +169,15 @@ pub fn Scheme.audit(self) -> Ambiguity? {
 
 spec fn Scheme.splits(self, code: [u8], cuts: [Size], checking: Checking) -> Bool {
   is_split(@grammar.fields, code, cuts, checking)
+}
+
+// The code has two splits, check digits aside.
+spec fn Scheme.splits_twice(self, code: [u8]) -> Bool {
+  any a: List<Size> {
+    any b: List<Size> {
+      a != b and @splits(code, a, :aside) and @splits(code, b, :aside)
+    }
+  }
 }
 
 spec fn Scheme.reads(self, code: [u8], cuts: [Size], reading: Reading, checking: Checking) -> Bool {

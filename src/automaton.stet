@@ -2,7 +2,7 @@
 // is one split of one code, check digits aside.
 
 import ./conditions { Condition, accepts }
-import ./coverage { Split, can_read, every_split_is_a_path }
+import ./coverage { Split, can_read, every_split_is_a_path, each_first_step, goes_on_by }
 import ./entries {
   Graph, comes_after, follows, grows, has_code, holds, is_built, is_remembered, is_whole,
   stays_built, text_in,
@@ -62,11 +62,38 @@ pub spec fn Automaton.reads(self, state: Size, split: Split, at: Int) -> Bool {
   can_read(@states, state, split, at)
 }
 
+// It can do so by way of one of these edges.
+pub spec fn Automaton.goes_on_by(self, edges: [Edge], split: Split, at: Int) -> Bool {
+  goes_on_by(edges, @states, split, at)
+}
+
+// Whatever can be read from this state, and isn't at its end, goes on by one of these edges.
+pub spec fn Automaton.lists_edges(self, edges: [Edge], state: Size) -> Bool {
+  every split: Split {
+    every at in 0..split.code.size {
+      if @reads(state, split, at) { @goes_on_by(edges, split, at) }
+    }
+  }
+}
+
 // Returns the edges that can be taken next, including those beyond fields that can be left out.
 pub fn Automaton.edges_from(self, state: Size) -> List<Edge> {
+  claim @lists_edges(result, state)
+
   var edges = copy @states[state].edges, at = state
+  proof each_first_step(@states, at)
   while @states[at].skip is some(next) {
+    invariant every split: Split {
+      every done in 0..split.code.size {
+        if @reads(state, split, done) {
+          @goes_on_by(edges, split, done)
+            or (@states[at].skip is some(later) and @reads(later, split, done))
+        }
+      }
+    }
+
     edges.extend(@states[next].edges)
+    proof each_first_step(@states, next)
     at = next
   }
 
@@ -74,8 +101,21 @@ pub fn Automaton.edges_from(self, state: Size) -> List<Edge> {
 }
 
 pub fn Automaton.can_end(self, state: Size) -> Bool {
+  claim every split: Split {
+    if @reads(state, split, split.code.size) { result }
+  }
+
   var at = state
-  while @states[at].skip is some(next) { at = next }
+  while @states[at].skip is some(next) {
+    invariant every split: Split {
+      if @reads(state, split, split.code.size) { @reads(at, split, split.code.size) }
+    }
+
+    proof each_first_step(@states, at)
+    at = next
+  }
+
+  proof each_first_step(@states, at)
   @states[at].is_end
 }
 

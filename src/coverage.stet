@@ -43,6 +43,27 @@ spec fn reads_within(states: [State], state: Size, split: Split, at: Int, skips:
     }
 }
 
+// A path ends here, or it begins with the skip or an edge.
+pub proof fn each_first_step(states: [State], state: Size) {
+  require state < states.size
+  claim every split: Split {
+    every at: Size {
+      if can_read(states, state, split, at) {
+        (at == split.code.size and is_final(states[state]))
+          or (states[state].skip is some(next) and can_read(states, next, split, at))
+          or goes_on_by(states[state].edges, states, split, at)
+      }
+    }
+  }
+}
+
+// Such a path begins with one of these edges.
+pub spec fn goes_on_by(edges: [Edge], states: [State], split: Split, at: Int) -> Bool {
+  any edge in edges {
+    takes(edge, split, at) and can_read(states, edge.target, split, at + 1)
+  }
+}
+
 pub proof fn every_split_is_a_path(grammar: Grammar, graph: Graph, split: Split) {
   require is_well_formed(grammar.fields) and is_whole(grammar, graph)
   require is_split(grammar.fields, split.code, split.cuts, :aside)
