@@ -15,7 +15,7 @@ import ./src/meanings { one_split_has_one_meaning }
 import ./src/mistakes
 import ./src/progress
 import ./src/readings
-import ./src/rules { is_split, joined, lists_fields }
+import ./src/rules { is_beginning, is_split, joined, lists_fields }
 import ./src/search { Search }
 import ./src/well_formed { is_well_formed }
 
@@ -103,6 +103,9 @@ pub fn Scheme.parse(self, code: Str) -> Outcome {
   claim if result is :unexplained(_) {
     every cuts: List<Size> { not @splits(code, cuts, :aside) }
   }
+
+  // A refusal comes with the furthest position that the scheme can explain.
+  claim if result is :wrong_check(stop) | :unexplained(stop) { @is_furthest(code, stop) }
 
   search = Search.run(@grammar, code, :enforced)
   match search.splits.map(cuts => readings.describe(@grammar, code, cuts)) {
@@ -196,4 +199,18 @@ spec fn Scheme.reads_twice(
       a != b and @reads(code, a, first, checking) and @reads(code, b, second, checking)
     }
   }
+}
+
+// The stop's reading is of whole fields that end at its position, and no such reading goes further.
+spec fn Scheme.is_furthest(self, code: [u8], stop: Stop) -> Bool {
+  (any cuts: List<Size> {
+    is_beginning(@grammar.fields, code, cuts, :enforced)
+      and cuts[cuts.size - 1] == stop.position
+      and lists_fields(stop.so_far.parts, @grammar.fields, code, cuts)
+  })
+    and every cuts: List<Size> {
+      if is_beginning(@grammar.fields, code, cuts, :enforced) {
+        cuts[cuts.size - 1] <= stop.position
+      }
+    }
 }

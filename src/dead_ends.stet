@@ -1,17 +1,48 @@
 // Why the search may skip a situation that has led nowhere before: two beginnings that agree on all
-// that later fields look back at can be finished in just the same ways.
+// that later fields look back at can go on in just the same ways.
 
 import ./conditions { Condition }
 import ./fields { Field }
 import ./grammar { Checking }
-import ./rules { are_met, is_split, may_end, texts_named }
+import ./rules { are_met, is_beginning, may_end, texts_named }
+
+// These cuts can be continued until there are `count`, with the last one at `position`.
+pub spec fn can_reach(
+  fields: [Field],
+  code: [u8],
+  cuts: [Size],
+  count: Int,
+  position: Int,
+  checking: Checking,
+) -> Bool {
+  decreases count - cuts.size
+
+  if cuts.size >= count {
+    return cuts.size == count >= 1 and cuts[count - 1] == position
+  }
+
+  any end: Size {
+    may_end(fields, code, cuts, end, checking)
+      and can_reach(fields, code, cuts + [end], count, position, checking)
+  }
+}
 
 pub spec fn can_finish(fields: [Field], code: [u8], cuts: [Size], checking: Checking) -> Bool {
-  decreases fields.size + 1 - cuts.size
+  can_reach(fields, code, cuts, fields.size + 1, code.size, checking)
+}
 
-  if cuts.size > fields.size { return cuts[fields.size] == code.size }
-  any end: Size {
-    may_end(fields, code, cuts, end, checking) and can_finish(fields, code, cuts + [end], checking)
+// However these cuts are continued, they don't pass `limit`.
+pub spec fn stays_within(
+  fields: [Field],
+  code: [u8],
+  cuts: [Size],
+  limit: Int,
+  checking: Checking,
+) -> Bool {
+  every count: Size {
+    every position: Size {
+      if can_reach(fields, code, cuts, count, position, checking) { position <= limit }
+    }
   }
 }
 
@@ -43,25 +74,29 @@ pub spec fn are_alike(fields: [Field], a: [Size], b: [Size]) -> Bool {
     }
 }
 
-pub proof fn alike_finish_alike(
+pub proof fn alike_reach_alike(
   fields: [Field],
   code: [u8],
   a: [Size],
   b: [Size],
+  count: Int,
+  position: Int,
   checking: Checking,
 ) {
-  require are_alike(fields, a, b) and can_finish(fields, code, a, checking)
-  claim can_finish(fields, code, b, checking)
-  decreases fields.size + 1 - a.size
+  require are_alike(fields, a, b) and can_reach(fields, code, a, count, position, checking)
+  claim can_reach(fields, code, b, count, position, checking)
+  decreases count - a.size
 
-  if a.size <= fields.size {
+  if a.size < count {
     prove every end: Size {
-      if may_end(fields, code, a, end, checking) and can_finish(fields, code, a + [end], checking) {
-        may_end(fields, code, b, end, checking) and can_finish(fields, code, b + [end], checking)
+      if may_end(fields, code, a, end, checking)
+          and can_reach(fields, code, a + [end], count, position, checking) {
+        may_end(fields, code, b, end, checking)
+          and can_reach(fields, code, b + [end], count, position, checking)
       }
     } by {
       alike_step_alike(fields, code, a, b, end, checking)
-      alike_finish_alike(fields, code, a + [end], b + [end], checking)
+      alike_reach_alike(fields, code, a + [end], b + [end], count, position, checking)
     }
   }
 }
@@ -121,17 +156,17 @@ proof fn alike_cover_alike(
   if count > 0 { alike_cover_alike(names, fields, code, a, b, count - 1) }
 }
 
-// Every beginning of a split can be finished, so one that can't be belongs to no split.
-pub proof fn split_can_finish(
+// A beginning can be reached from each shorter one that it starts with.
+pub proof fn beginning_is_reached(
   fields: [Field],
   code: [u8],
-  split: [Size],
+  cuts: [Size],
   size: Int,
   checking: Checking,
 ) {
-  require is_split(fields, code, split, checking) and 1 <= size <= split.size
-  claim can_finish(fields, code, split[..size], checking)
-  decreases split.size - size
+  require is_beginning(fields, code, cuts, checking) and 1 <= size <= cuts.size
+  claim can_reach(fields, code, cuts[..size], cuts.size, cuts[cuts.size - 1], checking)
+  decreases cuts.size - size
 
-  if size < split.size { split_can_finish(fields, code, split, size + 1, checking) }
+  if size < cuts.size { beginning_is_reached(fields, code, cuts, size + 1, checking) }
 }

@@ -2,6 +2,7 @@
 
 import ./grammar { Grammar }
 import ./readings { Reading, describe }
+import ./rules { lists_fields }
 
 // The furthest that a code can be explained by whole fields.
 pub data Stop {
@@ -24,12 +25,20 @@ Stop is Shown {
 }
 
 // `expected` has the indexes of fields. The one after the last field stands for the end.
-pub type Progress { position: Size, cuts: List<Size>, expected: List<Size> }
+pub type Progress {
+  pub readonly position: Size,
+  pub readonly cuts: List<Size>,
+  expected: List<Size>,
+}
+  claim @cuts.last() == @position
 
 pub fn Progress.new() -> Progress { Progress { position: 0, cuts: [0], expected: [] } }
 
 // Notes that the search has read the fields in `cuts`.
 pub fn Progress.note(edit self, grammar: Grammar, code: [u8], cuts: [Size]) {
+  claim cuts.last() is some(end) and @position == max(end, old @position)
+  claim @cuts == cuts or @cuts == old @cuts
+
   index = cuts.size - 1
   if cuts[index] < @position { return }
   if cuts[index] > @position {
@@ -46,6 +55,9 @@ pub fn Progress.note(edit self, grammar: Grammar, code: [u8], cuts: [Size]) {
 }
 
 pub fn Progress.stop(self, grammar: Grammar, code: Str) -> Stop {
+  claim result.position == @position
+  claim lists_fields(result.so_far.parts, grammar.fields, code, @cuts)
+
   indexes = @expected.filter(index => index < grammar.fields.size).sorted()
   Stop {
     position: @position,

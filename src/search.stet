@@ -1,6 +1,7 @@
 // Looks for the splits of a code, depth first.
 
-import ./dead_ends { alike_finish_alike, can_finish, split_can_finish }
+import ./dead_ends { alike_reach_alike, beginning_is_reached, can_finish, can_reach, stays_within }
+import ./fields { Field }
 import ./grammar { Checking, Grammar, Situation, one_situation_is_alike }
 import ./progress { Progress }
 import ./rules { is_beginning, is_split }
@@ -25,8 +26,23 @@ pub fn Search.run(grammar: Grammar, code: [u8], checking: Checking) -> Search {
     }
   }
 
+  claim is_beginning(grammar.fields, code, result.progress.cuts, checking)
+  claim result.splits.size == 2 or every other: List<Size> {
+    if is_beginning(grammar.fields, code, other, checking) {
+      other[other.size - 1] <= result.progress.position
+    }
+  }
+
   var search = Search { checking }, cuts: List<Size> = [0]
   _ = search.extend(grammar, code, edit cuts)
+  prove every other: List<Size> {
+    if search.splits.size < 2 and is_beginning(grammar.fields, code, other, checking) {
+      other[other.size - 1] <= search.progress.position
+    }
+  } by {
+    beginning_is_reached(grammar.fields, code, other, 1, checking)
+  }
+
   search
 }
 
@@ -40,13 +56,15 @@ fn Search.extend(edit self, grammar: Grammar, code: [u8], edit cuts: List<Size>)
   claim @is_sound(grammar, code) and (old @splits).is_prefix_of(@splits)
   claim if not result { not can_finish(grammar.fields, code, cuts, @checking) }
   claim @splits.size == 2 or @has_all_from(grammar, code, cuts)
+  claim @progress.position >= old @progress.position
+  claim @splits.size == 2 or stays_within(grammar.fields, code, cuts, @progress.position, @checking)
   decreases grammar.fields.size + 1 - cuts.size
 
   if not @dead_ends.is_empty() and @dead_ends.has(grammar.situation(cuts)) {
     prove every split: List<Size> {
       if is_split(grammar.fields, code, split, @checking) { not cuts.is_prefix_of(split) }
     } by {
-      split_can_finish(grammar.fields, code, split, cuts.size, @checking)
+      beginning_is_reached(grammar.fields, code, split, cuts.size, @checking)
     }
 
     return false
@@ -64,6 +82,11 @@ fn Search.extend(edit self, grammar: Grammar, code: [u8], edit cuts: List<Size>)
   for at, end in ends {
     invariant cuts == old cuts and @checking == old @checking
     invariant every tried in ends[..at] { @has_all_from(grammar, code, cuts + [tried]) }
+    invariant @progress.position >= max(cuts[index], old @progress.position)
+    invariant every tried in ends[..at] {
+      stays_within(grammar.fields, code, cuts + [tried], @progress.position, @checking)
+    }
+
     invariant has_split or every tried in ends[..at] {
       not can_finish(grammar.fields, code, cuts + [tried], @checking)
     }
@@ -82,9 +105,10 @@ fn Search.extend(edit self, grammar: Grammar, code: [u8], edit cuts: List<Size>)
     prove ends.has(split[cuts.size])
   }
 
+  prove stays_within(grammar.fields, code, cuts, @progress.position, @checking)
   if not has_split {
     situation = grammar.situation(cuts)
-    proof leads_nowhere(grammar, code, situation, cuts, @checking)
+    proof leads_nowhere(grammar, code, situation, cuts, @progress.position, @checking)
     @dead_ends.add(situation)
   }
 
@@ -95,7 +119,10 @@ fn Search.extend(edit self, grammar: Grammar, code: [u8], edit cuts: List<Size>)
 spec fn Search.is_sound(self, grammar: Grammar, code: [u8]) -> Bool {
   (@splits.size < 2 or (@splits.size == 2 and @splits[0] != @splits[1]))
     and (every split in @splits { is_split(grammar.fields, code, split, @checking) })
-    and every situation in @dead_ends { is_dead_end(grammar, code, situation, @checking) }
+    and is_beginning(grammar.fields, code, @progress.cuts, @checking)
+    and every situation in @dead_ends {
+      is_dead_end(grammar, code, situation, @progress.position, @checking)
+    }
 }
 
 spec fn Search.has_all_from(self, grammar: Grammar, code: [u8], cuts: [Size]) -> Bool {
@@ -106,15 +133,27 @@ spec fn Search.has_all_from(self, grammar: Grammar, code: [u8], cuts: [Size]) ->
   }
 }
 
+// No beginning in this situation can be finished, or get past `limit`.
 spec fn is_dead_end(
   grammar: Grammar,
   code: [u8],
   situation: Situation,
+  limit: Int,
   checking: Checking,
 ) -> Bool {
   every cuts: List<Size> {
-    if grammar.is_in(situation, cuts) { not can_finish(grammar.fields, code, cuts, checking) }
+    if grammar.is_in(situation, cuts) { is_stuck(grammar.fields, code, cuts, limit, checking) }
   }
+}
+
+spec fn is_stuck(
+  fields: [Field],
+  code: [u8],
+  cuts: [Size],
+  limit: Int,
+  checking: Checking,
+) -> Bool {
+  not can_finish(fields, code, cuts, checking) and stays_within(fields, code, cuts, limit, checking)
 }
 
 proof fn leads_nowhere(
@@ -122,18 +161,25 @@ proof fn leads_nowhere(
   code: [u8],
   situation: Situation,
   cuts: [Size],
+  limit: Int,
   checking: Checking,
 ) {
-  require grammar.is_in(situation, cuts) and not can_finish(grammar.fields, code, cuts, checking)
-  claim is_dead_end(grammar, code, situation, checking)
+  require grammar.is_in(situation, cuts) and is_stuck(grammar.fields, code, cuts, limit, checking)
+  claim is_dead_end(grammar, code, situation, limit, checking)
 
   prove every other: List<Size> {
-    if grammar.is_in(situation, other) { not can_finish(grammar.fields, code, other, checking) }
+    if grammar.is_in(situation, other) { is_stuck(grammar.fields, code, other, limit, checking) }
   } by {
-    // If another beginning in this situation could be finished, then so could this one.
+    // Wherever another beginning in this situation can go, so can this one.
     one_situation_is_alike(grammar, situation, other, cuts)
-    if can_finish(grammar.fields, code, other, checking) {
-      alike_finish_alike(grammar.fields, code, other, cuts, checking)
+    prove every count: Size {
+      every position: Size {
+        if can_reach(grammar.fields, code, other, count, position, checking) {
+          can_reach(grammar.fields, code, cuts, count, position, checking)
+        }
+      }
+    } by {
+      alike_reach_alike(grammar.fields, code, other, cuts, count, position, checking)
     }
   }
 }
