@@ -85,4 +85,19 @@ The proofs are about calls that return, so they don't rule out a panic.
 **Only tested:** that the audit misses nothing and finds a shortest example, and all that a stop says. Those are compared with a model that writes out every code of small random schemes. Examples test which schemes are accepted, a check's default settings, the helpers that build fields and conditions, and those that read or print a result.
 
 ## Speed
-With 12,300 rows in its tables, a scheme takes about 3 µs to parse a code and 0.1 s to audit (test/large.stet). The audit's time and memory grow with a run's greatest length, so give runs their real limits. Both calls can take exponential time if dozens of fields can each be read in several ways, and later conditions or an `over` list look back at all of them.
+With 12,300 rows in its tables, a scheme takes a few µs to parse a code and about 0.2 s to audit (test/large.stet). But a small scheme of the wrong shape can take exponential time and memory, and neither call has a limit of its own. So don't run a scheme from someone you don't trust.
+
+**The audit** follows every combination of the earlier fields that later conditions still look back at, even if no code can be read in two ways. At any one place, multiply together the number of groups into which conditions divide each such field's codes. A product of 100,000 is quick, and **about a million is the practical limit.** It can be lower if codes overlap, since the audit follows pairs of readings.
+
+| n tables, and then n more whose rows each count for one code of the matching table | Product | Audit |
+|-|-|-|
+| n = 5, ten codes each | 100,000 | 0.1 s, 50 MB |
+| n = 6, ten codes each | 1,000,000 | 2 to 3 s, 500 MB |
+| n = 8, ten codes each, which is only 160 rows | 100,000,000 | Out of reach: each further pair costs at least ten times as much |
+| n = 19, two codes each | 524,288 | 4 s, 1.4 GB |
+
+A field stops counting after the last condition on it, so 100 such pairs are quick if each pair is side by side.
+
+The audit also spells out every length of a run, so give runs their real limits. One run of up to a million digits takes 0.3 s and 220 MB, and one with no real limit exhausts the memory. Adjacent runs multiply: one of 1 to 3,000 digits, and then one of 3,000, take 2 s and 620 MB.
+
+**Parsing** is only slow if the code itself can be cut in many ways among fields that later conditions or an `over` list look back at. Those ways multiply, and again about a million is the limit. Refusing one code took 0.8 s and 350 MB with 6 adjacent runs of 1 to 10 digits in an `over` list, and 2 s and 1.3 GB with 13 runs of 1 to 3. With 20 optional digits that conditions ask about, it took 4 s and 2.3 GB. The tables above parse at once.

@@ -31,6 +31,34 @@ fn optional_runs(count: Size) -> Scheme {
   Scheme(runs) catch error { panic("{error}") }
 }
 
+// Two tables of ten codes. Each row of the second counts for just one code of the first.
+fn linked_tables(number: Size) -> (Field, Field) {
+  rows = "ABCDEFGHIJ".char_list().map(letter => Row("{letter}", "a letter"))
+  linked = rows.map(row => row.when(Condition.one_of("first {number}", [row.code])))
+  (Field.codes("first {number}", rows), Field.codes("second {number}", linked))
+}
+
+// These are the shapes that README.md warns of, at sizes that are still quick.
+fn time_costly_shapes() {
+  pairs = List.filled_by(100, number => linked_tables(number))
+  close = Scheme(pairs.flat_map(pair => [pair.0, pair.1]))
+  timed("audit 100 pairs of linked tables, side by side", () => close.audit() is none)
+
+  apart = Scheme(pairs[..5].map(pair => pair.0) + pairs[..5].map(pair => pair.1))
+  timed("audit 5 such pairs, with the first tables first", () => apart.audit() is none)
+
+  adjacent = Scheme([Field.digits("a", 1, up_to: 1_000), Field.digits("b", 1_000)])
+  timed("audit two adjacent runs of 1,000 digits", () => adjacent.audit() is none)
+
+  runs = List.filled_by(5, index => Field.digits("run {index}", 1, up_to: 10))
+  check = Check { weights: [1], over: runs.map(run => run.name) }
+  covered = Scheme(runs + [Field.check("check", check)])
+  timed(
+    "refuse by 5 runs that a check lists",
+    () => covered.parse("7".repeat(50) + "?") is :unexplained(stop) and stop.position == 50,
+  )
+}
+
 fn main() {
   scheme = catalog()
   timed("audit 12,300 rows", () => scheme.audit() is none)
@@ -56,4 +84,6 @@ fn main() {
     () => runs.parse(long) is :unexplained(stop) and stop.position == 900,
   )
   timed("audit those runs", () => runs.audit()?.code == "0")
+
+  time_costly_shapes()
 }
