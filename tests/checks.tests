@@ -102,3 +102,14 @@ test "the largest weights and values don't overflow" {
   // The total is 13 * (2^32 - 1)^2, and that square ends in 5.
   expect accepted(checked_run(Check { weights: [most], values }), "9999999999999") == "5"
 }
+
+test "by default, each digit counts as itself and A to Z count as 10 to 35" {
+  symbols = "0123456789ABCDEFGHIJKLMNOPQRSTUVWXYZ"
+  at = each(0..36)
+  symbol = symbols[at..at + 1]
+  fields = [
+    codes("body", [symbol]),
+    Field.check("check", Check { weights: [1], modulus: 36, symbols }),
+  ]
+  expect parsed(fields, symbol.repeat(2)) == "body={symbol} check={symbol}"
+}

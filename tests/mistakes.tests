@@ -96,3 +96,18 @@ test "a check has to be one that can be worked out" {
   expect mistake_in_check(Check { ..good, over: none }) == :no_value("size")
   expect mistake_in_check(Check { ..good, values: Map() }) == :no_value("serial")
 }
+
+test "every character that a check covers needs a value, or parsing would have none to add" {
+  covered = each(
+    sizes(["S", "Mx"]),
+    sizes(["S", "x", "M"]),
+    Field.check("size", Check { weights: [1], modulus: 11, symbols: "0123456789x" }),
+  )
+
+  fields = [Field.digits("serial", 2), covered, Field.check("check", Check { weights: [1] })]
+  expect mistake_in(fields) == :no_value("size")
+
+  var values = Check { weights: [] }.values
+  _ = values.swap_remove(u8(each('0'..='9')))
+  expect mistake_in_check(Check { weights: [1], over: ["serial"], values }) == :no_value("serial")
+}
