@@ -124,8 +124,11 @@ pub fn Scheme.parse(self, code: Str) -> Outcome {
       :valid(only)
     }
     [first, second, ..] => {
-      proof reading_is_a_split(@grammar.fields, code, search.splits[0])
-      proof reading_is_a_split(@grammar.fields, code, search.splits[1])
+      // Both readings are also splits with their check digits set aside.
+      prove every cuts in search.splits { @splits(code, cuts, :aside) } by {
+        reading_is_a_split(@grammar.fields, code, cuts)
+      }
+
       :ambiguous(first, second)
     }
   }

@@ -2,7 +2,7 @@
 
 import ./automaton { Automaton, Edge }
 import ./doubles {
-  has_joint_step, some_step_goes_on, is_explored, is_in_order, leads_to_double,
+  has_joint_step, is_explored, is_in_order, leads_to_double, some_step_goes_on,
   some_visit_is_waiting,
 }
 

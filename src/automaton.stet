@@ -2,14 +2,14 @@
 // is one split of one code, check digits aside.
 
 import ./conditions { Condition, accepts }
-import ./coverage { Split, can_read, every_split_is_a_path, each_first_step, goes_on_by }
+import ./coverage { Split, can_read, each_first_step, every_split_is_a_path, goes_on_by }
 import ./entries {
-  Graph, comes_after, follows, grows, has_code, holds, is_built, is_remembered, is_whole,
-  stays_built, text_in,
+  Graph, comes_after, follows, grows, has_code, holds, is_built, is_remembered, stays_built,
+  text_in,
 }
 import ./fields { Run }
 import ./grammar { Grammar }
-import ./paths { has_run, has_step, one_more_byte, one_more_digit, spells, spells_digits }
+import ./paths { has_run, has_step, one_more_digit, spells, spells_digits }
 import ./rules { is_split }
 import ./stand_ins { any_text, are_stand_ins, stand_ins }
 import ./well_formed { is_well_formed }
@@ -81,7 +81,6 @@ pub fn Automaton.edges_from(self, state: Size) -> List<Edge> {
   claim @lists_edges(result, state)
 
   var edges = copy @states[state].edges, at = state
-  proof each_first_step(@states, at)
   while @states[at].skip is some(next) {
     invariant every split: Split {
       every done in 0..split.code.size {
@@ -106,16 +105,7 @@ pub fn Automaton.can_end(self, state: Size) -> Bool {
   }
 
   var at = state
-  while @states[at].skip is some(next) {
-    invariant every split: Split {
-      if @reads(state, split, split.code.size) { @reads(at, split, split.code.size) }
-    }
-
-    proof each_first_step(@states, at)
-    at = next
-  }
-
-  proof each_first_step(@states, at)
+  while @states[at].skip is some(next) { at = next }
   @states[at].is_end
 }
 
@@ -245,8 +235,6 @@ fn Builder.add_codes(edit self, entry: Entry, start: Size, codes: [Text]) {
 
   var children = Map<(Size, u8), Size>()
   for number, code in codes {
-    invariant @extends(old self)
-    invariant every key, child in children { has_step(@states, key.0, key.1, entry.index, child) }
     invariant every done in codes[..number] { has_code(@grammar, @graph(), entry, start, done) }
 
     @add_code(entry, start, code, edit children)
@@ -276,7 +264,6 @@ fn Builder.add_code(
 
     is_last = at == code.size - 1
     if not is_last and children.get((state, byte)) is some(child) {
-      proof one_more_byte(@states, start, code.bytes, at, entry.index, state, child)
       state = child
       continue
     }
@@ -284,7 +271,6 @@ fn Builder.add_code(
     target = if is_last { @state_after(entry, code) } else { @add_state() }
     if not is_last { children[(state, byte)] = target }
     @add_edge(state, Edge { low: byte, high: byte, field: entry.index, target })
-    proof one_more_byte(@states, start, code.bytes, at, entry.index, state, target)
     state = target
   }
 }

@@ -8,7 +8,7 @@ import ./grammar { Grammar }
 import ./paths { has_step, is_final, spells, spells_digits }
 import ./rules { are_met, is_met, is_split, may_end, text_at, text_named }
 import ./stand_ins { any_text, is_used, look_alike }
-import ./well_formed { can_answer, is_well_formed }
+import ./well_formed { is_well_formed }
 
 pub data Split { code: List<u8>, cuts: List<Size> }
 
@@ -69,7 +69,6 @@ pub proof fn every_split_is_a_path(grammar: Grammar, graph: Graph, split: Split)
   require is_split(grammar.fields, split.code, split.cuts, :aside)
   claim can_read(graph.states, 0, split, 0)
 
-  cuts_rise(grammar.fields, split.code, split.cuts)
   rest_is_a_path(grammar, graph, split, Entry { index: 0, texts: [] }, 0, grammar.fields.size)
 }
 
@@ -102,8 +101,6 @@ proof fn rest_is_a_path(
   claim reads_within(graph.states, state, split, split.cuts[entry.index], skips)
   decreases grammar.fields.size - entry.index
 
-  prove is_built(grammar, graph, entry, state)
-
   if entry.index < grammar.fields.size {
     start = split.cuts[entry.index]
     end = split.cuts[entry.index + 1]
@@ -121,7 +118,8 @@ proof fn rest_is_a_path(
             and reads_within(graph.states, target, split, end, skips - 1)
         }
       } by {
-        next_stands_for(grammar, split, entry, next)
+        // The next entry still stands for the split, so the induction can go on from there.
+        prove next.index == entry.index + 1 and stands_for(grammar, next, split)
         rest_is_a_path(grammar, graph, split, next, target, skips)
         rest_is_a_path(grammar, graph, split, next, target, skips - 1)
       }
@@ -177,12 +175,6 @@ proof fn field_is_a_path(grammar: Grammar, graph: Graph, split: Split, entry: En
             spells(graph.states, state, text, entry.index, target)
           }
         }
-      } else {
-        prove every target: Size {
-          if has_step(graph.states, state, text[0], entry.index, target) {
-            spells(graph.states, state, text, entry.index, target)
-          }
-        }
       }
     }
   }
@@ -199,11 +191,6 @@ proof fn any_text_will_do(
   require grammar.fields[entry.index].content is not :codes(_) and text.size > 0
   require comes_after(grammar, entries, entry, any_text, target)
   claim comes_after(grammar, entries, entry, text, target)
-
-  prove look_alike(grammar.fields, grammar.fields[entry.index].name, text, any_text)
-  prove every next: Entry {
-    if follows(grammar, entry, any_text, next) { follows(grammar, entry, text, next) }
-  }
 }
 
 proof fn conditions_agree(grammar: Grammar, split: Split, entry: Entry, conditions: [Condition]) {
@@ -222,12 +209,6 @@ proof fn conditions_agree(grammar: Grammar, split: Split, entry: Entry, conditio
     prove any earlier in 0..entry.index { grammar.fields[earlier].name == condition.field }
     prove is_remembered(grammar, entry, condition.field)
   }
-}
-
-proof fn next_stands_for(grammar: Grammar, split: Split, entry: Entry, next: Entry) {
-  require is_well_formed(grammar.fields) and stands_for(grammar, entry, split)
-  require follows(grammar, entry, text_at(entry.index, split.code, split.cuts), next)
-  claim next.index == entry.index + 1 and stands_for(grammar, next, split)
 }
 
 // A path for the field's text up to `end`, and one from there on, make a path from the field's
@@ -270,6 +251,4 @@ pub spec fn are_rising(cuts: [Size]) -> Bool {
 pub proof fn cuts_rise(fields: [Field], code: [u8], cuts: [Size]) {
   require is_split(fields, code, cuts, :aside)
   claim are_rising(cuts)
-
-  prove every next in 1..cuts.size { cuts[next - 1] <= cuts[next] }
 }

@@ -2,9 +2,9 @@
 
 import ./audit { Pair, Visit, start }
 import ./automaton { Automaton, Edge }
-import ./coverage { Split, cuts_rise, owns, takes }
+import ./coverage { Split, cuts_rise, owns }
 import ./fields { Field }
-import ./rules { is_split, may_end }
+import ./rules { is_split }
 
 // From this pair, two different splits of one code can each read its last `left` bytes and end.
 pub spec fn leads_to_double(automaton: Automaton, pair: Pair, left: Int) -> Bool {
@@ -41,8 +41,6 @@ pub proof fn two_splits_are_a_double(fields: [Field], automaton: Automaton, a: S
   } by {
     prove differ_at(a.cuts, b.cuts, min(a.cuts[index], b.cuts[index]))
   }
-
-  prove is_double(automaton, start, a, b, 0)
 }
 
 // If the two edges have a byte in common, the pair that they lead to is among the steps.
@@ -69,20 +67,6 @@ pub proof fn some_step_goes_on(
   }
 
   claim any step in steps { leads_to_double(automaton, step.0, left - 1) }
-
-  prove every a: Split {
-    every b: Split {
-      if is_double(automaton, pair, a, b, a.code.size - left) {
-        any step in steps { leads_to_double(automaton, step.0, left - 1) }
-      }
-    }
-  } by {
-    at = a.code.size - left
-    prove automaton.goes_on_by(ones, a, at) and automaton.goes_on_by(others, b, at)
-    prove any step in steps {
-      is_double(automaton, step.0, a, b, at + 1) or is_double(automaton, step.0, b, a, at + 1)
-    }
-  }
 }
 
 // The visits are in breadth-first order, and none is more than one byte past the one at `at`.
@@ -121,7 +105,6 @@ pub proof fn some_visit_is_waiting(
   decreases left
 
   if from < at {
-    prove is_explored(automaton, visits, from)
     prove every next in 0..visits.size {
       if leads_to_double(automaton, visits[next].pair, left - 1) {
         at < visits.size and visits[at].depth <= visits[next].depth + left - 1
@@ -136,6 +119,4 @@ pub proof fn some_visit_is_waiting(
 pub proof fn reading_is_a_split(fields: [Field], code: [u8], cuts: [Size]) {
   require is_split(fields, code, cuts, :enforced)
   claim is_split(fields, code, cuts, :aside)
-
-  prove every next in 1..cuts.size { may_end(fields, code, cuts[..next], cuts[next], :aside) }
 }

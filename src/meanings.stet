@@ -2,7 +2,7 @@
 
 import ./fields { Field, Row }
 import ./readings { Part }
-import ./rules { are_met, is_met, is_part, lists_fields }
+import ./rules { is_met, lists_fields }
 
 pub spec fn has_distinct_rows(field: Field) -> Bool {
   if field.content is :codes(rows) { are_distinct(rows) } else { true }
@@ -46,14 +46,6 @@ pub proof fn one_split_has_one_meaning(
     if end == before[before.size - 1] {
       one_split_has_one_meaning(fields, code, before, first, second)
     } else {
-      one_field_has_one_meaning(
-        fields,
-        code,
-        before,
-        end,
-        first[first.size - 1],
-        second[second.size - 1],
-      )
       one_split_has_one_meaning(
         fields,
         code,
@@ -63,17 +55,4 @@ pub proof fn one_split_has_one_meaning(
       )
     }
   }
-}
-
-proof fn one_field_has_one_meaning(
-  fields: [Field],
-  code: List<u8>,
-  cuts: [Size],
-  end: Size,
-  first: Part,
-  second: Part,
-) {
-  require every field in fields { has_distinct_rows(field) }
-  require is_part(first, fields, code, cuts, end) and is_part(second, fields, code, cuts, end)
-  claim first == second
 }

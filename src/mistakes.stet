@@ -116,16 +116,11 @@ fn check_rows(rows: [Row]) fails Mistake {
   claim if succeeds { are_distinct(rows) }
 
   if rows.is_empty() { fail :empty_table }
-  groups = rows.group_by(row => row.code)
-  for code, group in groups {
+  for code, group in rows.group_by(row => row.code) {
     if code.is_empty() { fail :empty_code }
 
     // If two rows could count at once, one split would have two meanings.
     if not are_all_exclusive(group) { fail :repeated_code(code) }
-  }
-
-  prove every row in rows {
-    groups.get(row.code) is some(group) and group.has(row) and are_distinct(group)
   }
 }
 
@@ -133,8 +128,6 @@ fn are_all_exclusive(rows: [Row]) -> Bool {
   claim if result { are_distinct(rows) }
 
   for index, row in rows {
-    invariant are_distinct(rows[..index])
-
     if not rows[..index].all(other => are_exclusive(row, other)) { return false }
   }
 

@@ -88,20 +88,6 @@ pub proof fn still_spells_digits(
   claim spells_digits(after, from, count, field, to)
 }
 
-pub proof fn one_more_byte(
-  states: [State],
-  from: Size,
-  text: [u8],
-  at: Size,
-  field: Size,
-  middle: Size,
-  to: Size,
-) {
-  require at < text.size and spells(states, from, text[..at], field, middle)
-  require has_step(states, middle, text[at], field, to)
-  claim spells(states, from, text[..at + 1], field, to)
-}
-
 pub proof fn one_more_digit(
   states: [State],
   from: Size,
@@ -116,12 +102,4 @@ pub proof fn one_more_digit(
   }
 
   claim spells_digits(states, from, count + 1, field, to)
-
-  prove every text: List<u8> {
-    if text.size == count + 1 and every byte in text { '0' <= byte <= '9' } {
-      spells(states, from, text, field, to)
-    }
-  } by {
-    one_more_byte(states, from, text, count, field, middle, to)
-  }
 }

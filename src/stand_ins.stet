@@ -25,8 +25,6 @@ fn listings(conditions: [Condition]) -> Listings {
 
   var listed_by = Listings()
   for number, condition in conditions {
-    invariant are_listings(listed_by, conditions, number)
-
     for at, code in condition.codes {
       invariant every key: (Text, Text) {
         every other: Size {
