@@ -7,11 +7,11 @@
 
 ## Rules that must always hold
 1. A code with two valid readings is always reported as ambiguous.
-2. A code with just one valid reading gets that reading.
+2. A code with just one valid reading gets that reading, and one split never has two meanings.
 3. The fields of a reading concatenate to exactly the input.
 4. A failed check digit is never accepted.
 5. Every example from the audit really has two splits, check digit aside.
-6. If the audit finds nothing, no code has two splits.
+6. If the audit finds nothing, no code has two splits. If it finds one, none is shorter.
 7. A refused code comes with the furthest position that the scheme can explain.
 
 ## Other rules

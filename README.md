@@ -74,15 +74,22 @@ A `Check` multiplies each character's value by its weight, and adds them up. The
 ## What's proved
 These hold for every scheme that's accepted and every code. src/rules.stet says what a valid reading is.
 - A code with two valid readings is always reported as ambiguous, and only such a code is.
+- A code that's called valid has no other meaning, since two rows with one code can never count at once.
 - A code is refused only if it has no valid reading. The refusal blames a check digit exactly when nothing else is wrong.
-- A reading follows the scheme: its fields, conditions and meanings. A failed check digit is never accepted in it.
+- A refusal's `position` is the furthest that whole fields can explain, and `so_far` is a reading up to there.
+- A reading follows the scheme: its fields, conditions and meanings. A failed check digit is never accepted in a reading from `parse`.
 - The fields of a reading concatenate to exactly the input.
+- If any code has two splits, check digit aside, the audit finds an example, and no such code is shorter than it. So after a clean audit, `parse` never calls a code ambiguous (proved.stet).
+- The helpers that build rows, fields and conditions keep all that they're given, and `when` keeps the earlier conditions.
 
-The proofs are about calls that return, so they don't rule out a panic.
+The proofs are about calls that return, so they don't rule out a panic, or a call that runs out of time or memory (see Speed).
 
 **Checked on every call:** an example from the audit really has two splits, check digit aside. The proved parser confirms it, and the audit would panic if it didn't.
 
-**Only tested:** that the audit misses nothing and finds a shortest example, and all that a stop says. Those are compared with a model that writes out every code of small random schemes. Examples test which schemes are accepted, a check's default settings, the helpers that build fields and conditions, and those that read or print a result.
+**Only tested:**
+- That neither call panics, and a stop's `expected` and `could_end`. Those are compared with a model that writes out every code of small random schemes.
+- That a scheme with no mistakes is accepted, and which mistake is reported otherwise. The proofs only show that an accepted scheme has distinct names, conditions on earlier fields, and no two rows that could both count for one code.
+- A check's default settings, and the helpers that read or print a result.
 
 ## Speed
 With 12,300 rows in its tables, a scheme takes a few µs to parse a code and about 0.2 s to audit (test/large.stet). But a small scheme of the wrong shape can take exponential time and memory, and neither call has a limit of its own. So don't run a scheme from someone you don't trust.
@@ -96,7 +103,7 @@ With 12,300 rows in its tables, a scheme takes a few µs to parse a code and abo
 | n = 8, ten codes each, which is only 160 rows | 100,000,000 | Out of reach: each further pair costs at least ten times as much |
 | n = 19, two codes each | 524,288 | 4 s, 1.4 GB |
 
-A field stops counting after the last condition on it, so 100 such pairs are quick if each pair is side by side.
+A field stops counting after the last condition or `over` list that names it, so 100 such pairs are quick if each pair is side by side.
 
 The audit also spells out every length of a run, so give runs their real limits. One run of up to a million digits takes 0.3 s and 220 MB, and one with no real limit exhausts the memory. Adjacent runs multiply: one of 1 to 3,000 digits, and then one of 3,000, take 2 s and 620 MB.
 
