@@ -84,7 +84,7 @@ These hold for every scheme that's accepted and every code. src/rules.stet says 
 
 The proofs are about calls that return, so they don't rule out a panic, or a call that runs out of time or memory (see Speed).
 
-**Checked on every call:** an example from the audit really has two splits, check digit aside. The proved parser confirms it, and the audit would panic if it didn't.
+**Checked on every call:** an example from the audit really has two splits, check digit aside. The proved parser confirms it, and the audit would panic if it didn't. That its search never proposes a false example is only tested.
 
 **Only tested:**
 - That neither call panics, and a stop's `expected` and `could_end`. Those are compared with a model that writes out every code of small random schemes.
