@@ -31,6 +31,16 @@ test "a refusal only expects the fields of the branch that was taken" {
   expect parsed(clothes(), "TR?") == "unexplained at 2: expected color or waist"
 }
 
+test "a refusal doesn't offer an optional table that has no row for this branch" {
+  color = codes("color", ["R", "G"])
+  sale = Field.codes("sale", [Row("X", "on sale").when(Condition.one_of("color", ["R"]))])
+  expect parsed([color, sale.optional()], "R?") == "unexplained at 1: expected sale or the end"
+  expect parsed([color, sale.optional()], "GX") == "unexplained at 1: expected the end"
+
+  // If it can't be left out, it's still what stands in the way.
+  expect parsed([color, sale], "GX") == "unexplained at 1: expected sale"
+}
+
 test "an earlier field decides what a code means" {
   (code, meaning) = each(("TSS", "small"), ("TR32S", "short"))
   :valid(reading) = Scheme(clothes()).parse(code) else panic("no reading")

@@ -43,6 +43,13 @@ test "an NHS number whose result has no symbol is never valid" {
   expect accepted(nhs, "123456789") == ""
 }
 
+test "a refusal doesn't offer an optional check whose result has no symbol" {
+  check = Field.check("check", Check { weights: [1], modulus: 11 })
+  fields = [Field.digits("body", 2), check.optional()]
+  expect parsed(fields, "540") == "wrong check at 2: expected check or the end"
+  expect parsed(fields, "550") == "wrong check at 2: expected the end"
+}
+
 test "letters count from 10, as in a passport's number" {
   fields = [
     codes("series", ["L"]),
