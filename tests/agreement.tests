@@ -30,11 +30,15 @@ fn expect_stop(stop: Stop, fields: [Field], drafts: [Draft], code: Str) {
   expect furthest.any(draft => draft.parts == stop.so_far.parts)
   expect stop.could_end == furthest.any(draft => draft.field_count == fields.size)
 
+  // A field is expected if some code really goes on with it, or if it can't be left out.
+  next_names = drafts
+    .filter(draft => draft.has_right_checks and draft.code.starts_with(code[..stop.position]))
+    .filter_map(draft => draft.parts.first_where(part => part.start == stop.position)?.name)
   var expected = List<Text>()
   for index, field in fields {
-    if furthest.any(draft => draft.field_count == index and meets(draft, field.conditions)) {
-      expected.push(field.name)
-    }
+    is_needed = not field.is_optional
+      and furthest.any(draft => draft.field_count == index and meets(draft, field.conditions))
+    if is_needed or next_names.has(field.name) { expected.push(field.name) }
   }
 
   expect stop.expected == expected
