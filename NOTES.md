@@ -24,5 +24,6 @@
 - A check covers earlier fields only, in the scheme's order, whatever order `over` lists them in.
 - A check digit is one ASCII character. If the result has no symbol, as when 10 comes up with modulus 11 and only digits, no check digit is right.
 - A character that isn't the right check digit may still be read as another field, if the check is optional and the scheme allows that.
+- A refusal expects an optional field only if some text would fit there. It expects a required one even if none would, as when no row counts, since that's what stands in the way.
 - `number()` is none for a run that's too large for an Int. Its text is still there.
 - The empty code is valid if every field can be left out.

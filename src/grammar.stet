@@ -180,6 +180,18 @@ pub fn Grammar.ends(self, code: [u8], cuts: [Size], checking: Checking) -> List<
   ends
 }
 
+// True if the next field has to be there, or has some text that it could hold.
+pub fn Grammar.expects_next(self, code: [u8], cuts: [Size]) -> Bool {
+  field = @fields[cuts.size - 1]
+  if not @all_hold(field.conditions, code, cuts) { return false }
+
+  not field.is_optional or match field.content {
+    :codes(rows) => rows.any(row => @all_hold(row.conditions, code, cuts))
+    :digits(_) => true
+    :check(check) => symbol_for(check, @covered(check, code, cuts)) is not none
+  }
+}
+
 // Returns the row that lets the next field end at `end`.
 pub fn Grammar.row(self, code: [u8], cuts: [Size], end: Size) -> read Row? {
   require 1 <= cuts.size <= @fields.size and cuts[cuts.size - 1] <= end <= code.size
@@ -202,7 +214,7 @@ pub fn Grammar.row(self, code: [u8], cuts: [Size], end: Size) -> read Row? {
 }
 
 // True if the fields that have been read meet all of these conditions.
-pub fn Grammar.all_hold(self, conditions: [Condition], code: [u8], cuts: [Size]) -> Bool {
+fn Grammar.all_hold(self, conditions: [Condition], code: [u8], cuts: [Size]) -> Bool {
   claim result == are_met(conditions, @fields, code, cuts)
 
   conditions.all(condition => accepts(condition, @text_of(condition.field, code, cuts)))

@@ -10,7 +10,7 @@ pub data Stop {
   position: Size,
   // One way to read the code up to there.
   so_far: Reading,
-  // The fields that could start there, by any such reading, in the scheme's order.
+  // The fields that could or must start there, by any such reading, in the scheme's order.
   expected: List<Text>,
   // True if the code could have ended there.
   could_end: Bool,
@@ -24,45 +24,45 @@ Stop is Shown {
   }
 }
 
-// `expected` has the indexes of fields. The one after the last field stands for the end.
-pub type Progress {
-  pub readonly position: Size,
-  pub readonly cuts: List<Size>,
-  expected: List<Size>,
-}
-  claim @cuts.last() == @position
+// `beginnings` has the cuts of the partial readings that reached `position`.
+pub type Progress { pub readonly position: Size, pub readonly beginnings: List<List<Size>> }
+  claim @beginnings.size > 0 and every cuts in @beginnings { cuts.last() == @position }
 
-pub fn Progress.new() -> Progress { Progress { position: 0, cuts: [0], expected: [] } }
+pub fn Progress.new() -> Progress { Progress { position: 0, beginnings: [[0]] } }
 
 // Notes that the search has read the fields in `cuts`.
-pub fn Progress.note(edit self, grammar: Grammar, code: [u8], cuts: [Size]) {
+pub fn Progress.note(edit self, cuts: [Size]) {
   claim cuts.last() is some(end) and @position == max(end, old @position)
-  claim @cuts == cuts or @cuts == old @cuts
+  claim every kept in @beginnings { kept == cuts or (old @beginnings).has(kept) }
 
-  index = cuts.size - 1
-  if cuts[index] < @position { return }
-  if cuts[index] > @position {
-    @position = cuts[index]
-    @cuts.clear()
-    @cuts.extend(cuts)
-    @expected.clear()
+  position = cuts[cuts.size - 1]
+  if position < @position { return }
+  if position > @position {
+    @position = position
+    @beginnings.clear()
   }
 
-  if index == grammar.fields.size
-      or grammar.all_hold(grammar.fields[index].conditions, code, cuts) {
-    @expected.push_unique(index)
-  }
+  @beginnings.push(cuts)
 }
 
 pub fn Progress.stop(self, grammar: Grammar, code: Str) -> Stop {
   claim result.position == @position
-  claim lists_fields(result.so_far.parts, grammar.fields, code, @cuts)
+  claim lists_fields(result.so_far.parts, grammar.fields, code, @beginnings[0])
 
-  indexes = @expected.filter(index => index < grammar.fields.size).sorted()
+  var expected = Set<Size>(), could_end = false
+  for cuts in @beginnings {
+    index = cuts.size - 1
+    if index == grammar.fields.size {
+      could_end = true
+    } else if not expected.has(index) and grammar.expects_next(code, cuts) {
+      expected.add(index)
+    }
+  }
+
   Stop {
     position: @position,
-    so_far: describe(grammar, code, @cuts),
-    expected: indexes.map(index => grammar.fields[index].name),
-    could_end: @expected.has(grammar.fields.size),
+    so_far: describe(grammar, code, @beginnings[0]),
+    expected: expected.keys().sorted().map(index => grammar.fields[index].name),
+    could_end,
   }
 }

@@ -26,7 +26,10 @@ pub fn Search.run(grammar: Grammar, code: [u8], checking: Checking) -> Search {
     }
   }
 
-  claim is_beginning(grammar.fields, code, result.progress.cuts, checking)
+  claim every furthest in result.progress.beginnings {
+    is_beginning(grammar.fields, code, furthest, checking)
+  }
+
   claim result.splits.size == 2 or every other: List<Size> {
     if is_beginning(grammar.fields, code, other, checking) {
       other[other.size - 1] <= result.progress.position
@@ -70,7 +73,7 @@ fn Search.extend(edit self, grammar: Grammar, code: [u8], edit cuts: List<Size>)
     return false
   }
 
-  @progress.note(grammar, code, cuts)
+  @progress.note(cuts)
   index = cuts.size - 1
   if index == grammar.fields.size {
     if cuts[index] == code.size { @splits.push_unique(cuts) }
@@ -119,7 +122,7 @@ fn Search.extend(edit self, grammar: Grammar, code: [u8], edit cuts: List<Size>)
 spec fn Search.is_sound(self, grammar: Grammar, code: [u8]) -> Bool {
   (@splits.size < 2 or (@splits.size == 2 and @splits[0] != @splits[1]))
     and (every split in @splits { is_split(grammar.fields, code, split, @checking) })
-    and is_beginning(grammar.fields, code, @progress.cuts, @checking)
+    and (every cuts in @progress.beginnings { is_beginning(grammar.fields, code, cuts, @checking) })
     and every situation in @dead_ends {
       is_dead_end(grammar, code, situation, @progress.position, @checking)
     }
