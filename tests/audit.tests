@@ -88,6 +88,20 @@ test "a run can have every length from its shortest to its longest, and no other
   expect (audited(fields) != "clean") == (3 <= size <= 6)
 }
 
+test "the limits of a long run count to the digit" {
+  size = each(1, 2, 3, 4, 63, 64, 65, 66, 67, 68, 69, 200, 201)
+  up_to = each(size, size + 300)
+  (shortest, longest) = (each(1, 3), each(64, 65, 66, 68, 200))
+  fields = [
+    Field.digits("lot", size, up_to).optional(),
+    Field.digits("bin", shortest, up_to: longest).when(Condition.absent("lot")),
+  ]
+
+  found = Scheme(fields).audit()
+  least = max(size, shortest)
+  expect if least <= min(up_to, longest) { found?.code.size == least } else { found is none }
+}
+
 test "a check can be any of its symbols, and no other" {
   symbol = each("0", "9", "X", "Y")
   fields = [

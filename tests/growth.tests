@@ -1,8 +1,10 @@
 // Schemes that are simple, however many codes they have, and so need little memory to audit.
 
-import runcode { Ambiguity, Field, Scheme }
+import random
+import runcode { Ambiguity, Field, Run, Scheme }
 import tasks
 import ./helpers { codes }
+import ./samples { sample_scheme }
 
 fn audit_cheaply(fields: [Field]) -> Ambiguity? {
   scheme = Scheme(fields)
@@ -13,4 +15,28 @@ test "a run with no real limit can be audited" {
   serial = Field.digits("serial", 1, up_to: each(99_999_999, Int.max_value()))
   expect audit_cheaply([codes("rack", ["A", "B"]), serial]) is none
   expect audit_cheaply([codes("rack", ["A", "A7"]), serial])?.code == "A70"
+}
+
+// Gives this limit to the runs that the seed picks.
+fn with_limit(fields: [Field], seed: u64, longest: Int) -> List<Field> {
+  var rng = random.new(seed), changed = copy fields
+  for edit field in changed {
+    if field.content is :digits(run) and rng.below(2) == 0 {
+      field.content = :digits(Run { ..run, longest })
+    }
+  }
+
+  changed
+}
+
+test "a limit that no example reaches changes neither the audit's answer nor its cost" (seed: u64) {
+  var rng = random.new(seed)
+  for _ in 0..10 {
+    fields = sample_scheme(edit rng).fields
+
+    // A sample's fields, at their shortest, have fewer than 20 bytes between them.
+    low = audit_cheaply(with_limit(fields, seed, 20))
+    high = audit_cheaply(with_limit(fields, seed, 20 + (1 << rng.below(63))))
+    expect high?.code.size == low?.code.size
+  }
 }
