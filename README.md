@@ -105,6 +105,6 @@ With 12,300 rows in its tables, a scheme takes a few µs to parse a code and abo
 
 A field stops counting after the last condition or `over` list that names it, so 100 such pairs are quick if each pair is side by side.
 
-The audit also spells out every length of a run, so give runs their real limits. One run of up to a million digits takes 0.3 s and 220 MB, and one with no real limit exhausts the memory. Adjacent runs multiply: one of 1 to 3,000 digits, and then one of 3,000, take 2 s and 620 MB.
+A high `up_to` costs the audit nothing, but it spells out the digits that a run has to have. Right after a run that varies in length, that cost can be squared: a run of 3,000 there takes 2 s and 620 MB.
 
 **Parsing** is only slow if the code itself can be cut in many ways among fields that later conditions or an `over` list look back at. Those ways multiply, and again about a million is the limit. Refusing one code took 0.8 s and 350 MB with 6 adjacent runs of 1 to 10 digits in an `over` list, and 2 s and 1.3 GB with 13 runs of 1 to 3. With 20 optional digits that conditions ask about, it took 4 s and 2.3 GB. The tables above parse at once.

@@ -34,6 +34,9 @@ pub type Part = readings.Part
 pub type Value = readings.Value
 pub type Stop = progress.Stop
 
+// This only affects the audit's speed. Real codes are shorter, so one search is usually enough.
+const first_horizon = 64
+
 pub type Outcome =
   | valid(Reading)
   | ambiguous(Reading, Reading)  // There may be more than these two.
@@ -145,7 +148,33 @@ pub fn Scheme.audit(self) -> Ambiguity? {
     if @splits_twice(double) { result is some(found) and found.code.size <= double.size }
   }
 
-  automaton = Automaton(@grammar)
+  // Spelling out every length of a run could take any amount of memory. So its limit is set aside
+  // until a code turns up that's long enough for it to matter.
+  var horizon: Size = first_horizon, code = try @find_double(horizon)
+  while code.size > horizon {
+    invariant every double: List<u8> {
+      if @splits_twice(double) { code.size <= double.size }
+    }
+
+    horizon = code.size
+    code = try @find_double(horizon)
+  }
+
+  // The parser has the last word, so that a slip in the audit can't lead to a false example.
+  search = Search.run(@grammar, code, :aside)
+  [one, other] = search.splits else panic("the audit's example has two splits")
+  first = readings.describe(@grammar, code, one)
+  second = readings.describe(@grammar, code, other)
+  Ambiguity { code, first, second }
+}
+
+// A result that's longer than `horizon` may only split in two ways by giving a run too many digits.
+fn Scheme.find_double(self, horizon: Size) -> Text? {
+  claim every double: List<u8> {
+    if @splits_twice(double) { result is some(code) and code.size <= double.size }
+  }
+
+  automaton = Automaton(@grammar, horizon)
   prove every double: List<u8> {
     every a: List<Size> {
       every b: List<Size> {
@@ -163,14 +192,7 @@ pub fn Scheme.audit(self) -> Ambiguity? {
     )
   }
 
-  code = try shortest_double(automaton)
-
-  // The parser has the last word, so that a slip in the audit can't lead to a false example.
-  search = Search.run(@grammar, code, :aside)
-  [one, other] = search.splits else panic("the audit's example has two splits")
-  first = readings.describe(@grammar, code, one)
-  second = readings.describe(@grammar, code, other)
-  Ambiguity { code, first, second }
+  shortest_double(automaton)
 }
 
 spec fn Scheme.splits(self, code: [u8], cuts: [Size], checking: Checking) -> Bool {

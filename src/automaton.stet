@@ -1,5 +1,6 @@
-// Spells a scheme out as a graph whose edges each take one byte. Each path from state 0 to an end
-// is one split of one code, check digits aside.
+// Spells a scheme out as a graph whose edges each take one byte. Each split of a code, check digits
+// aside, is one path from state 0 to an end. The reverse holds for paths of up to `horizon` bytes.
+// A longer one may give a run too many digits.
 
 import ./conditions { Condition, accepts }
 import ./coverage { Split, can_read, each_first_step, every_split_is_a_path, goes_on_by }
@@ -9,7 +10,9 @@ import ./entries {
 }
 import ./fields { Run }
 import ./grammar { Grammar }
-import ./paths { has_run, has_step, one_more_digit, spells, spells_digits }
+import ./paths {
+  has_run, has_step, loop_spells_more, one_more_digit, spells, spells_digits, takes_digits,
+}
 import ./rules { is_split }
 import ./stand_ins { any_text, are_stand_ins, stand_ins }
 import ./well_formed { is_well_formed }
@@ -22,13 +25,13 @@ pub data State { edges: List<Edge> = [], skip: Size? = none, is_end: Bool = fals
 
 pub type Automaton { states: List<State> }
 
-pub fn Automaton.new(grammar: Grammar) -> Automaton {
+pub fn Automaton.new(grammar: Grammar, horizon: Size) -> Automaton {
   proved require is_well_formed(grammar.fields)
   claim every split: Split {
     if is_split(grammar.fields, split.code, split.cuts, :aside) { result.reads(0, split, 0) }
   }
 
-  var builder = Builder { grammar, stand_ins: stand_ins(grammar.fields) }
+  var builder = Builder { grammar, horizon, stand_ins: stand_ins(grammar.fields) }
   first = Entry { index: 0, texts: [] }
   _ = builder.state_for(first)
   while builder.waiting.pop() is some((entry, state)) {
@@ -114,6 +117,7 @@ pub data Entry { index: Size, texts: List<Text> }
 
 type Builder {
   grammar: read Grammar,
+  horizon: Size,
   stand_ins: List<Map<Text, Text>>,
   states: List<State> = [],
   entries: Map<Entry, Size> = Map(),
@@ -276,6 +280,7 @@ fn Builder.add_code(
 }
 
 fn Builder.add_run(edit self, entry: Entry, start: Size, run: Run) {
+  require 1 <= run.shortest <= run.longest
   claim @extends(old self)
   claim any target: Size {
     comes_after(@grammar, @entries, entry, any_text, target)
@@ -283,11 +288,15 @@ fn Builder.add_run(edit self, entry: Entry, start: Size, run: Run) {
   }
 
   last = Edge { low: '0', high: '9', field: entry.index, target: @state_after(entry, any_text) }
+
+  // A run whose limit is far off ends in a loop. That can't be at `start`, which may have a skip.
+  spelled = if run.longest - run.shortest > @horizon { run.shortest + 1 } else { run.longest }
   var state = start
-  for before in 0..run.longest {
+  for before in 0..spelled {
     invariant @extends(old self) and comes_after(@grammar, @entries, entry, any_text, last.target)
     invariant has_run(@states, start, Run { ..run, longest: before }, entry.index, last.target)
-    invariant before >= run.longest or spells_digits(@states, start, before, entry.index, state)
+    invariant spells_digits(@states, start, min(before, spelled - 1), entry.index, state)
+    invariant before < spelled or takes_digits(@states, state, entry.index, last.target)
 
     size = before + 1
     if size >= run.shortest {
@@ -295,12 +304,25 @@ fn Builder.add_run(edit self, entry: Entry, start: Size, run: Run) {
       proof one_more_digit(@states, start, before, entry.index, state, last.target)
     }
 
-    if size < run.longest {
+    if size < spelled {
       target = @add_state()
       @add_edge(state, Edge { ..last, target })
       proof one_more_digit(@states, start, before, entry.index, state, target)
       state = target
     }
+  }
+
+  if spelled < run.longest {
+    @add_edge(state, Edge { ..last, target: state })
+    proof loop_spells_more(
+      @states,
+      start,
+      spelled - 1,
+      run.longest,
+      entry.index,
+      state,
+      last.target,
+    )
   }
 }
 

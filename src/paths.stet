@@ -9,6 +9,12 @@ pub spec fn has_step(states: [State], from: Size, byte: u8, field: Size, to: Siz
   }
 }
 
+pub spec fn takes_digits(states: [State], from: Size, field: Size, to: Size) -> Bool {
+  every byte: u8 {
+    if '0' <= byte <= '9' { has_step(states, from, byte, field, to) }
+  }
+}
+
 // Some path gives all of this text to one field.
 pub spec fn spells(states: [State], from: Size, text: [u8], field: Size, to: Size) -> Bool {
   if text.size == 0 { return from == to }
@@ -97,9 +103,28 @@ pub proof fn one_more_digit(
   to: Size,
 ) {
   require count >= 0 and spells_digits(states, from, count, field, middle)
-  require every byte: u8 {
-    if '0' <= byte <= '9' { has_step(states, middle, byte, field, to) }
-  }
-
+  require takes_digits(states, middle, field, to)
   claim spells_digits(states, from, count + 1, field, to)
+}
+
+// A state that takes any digit back to itself, and also on to `to`, allows every greater count.
+pub proof fn loop_spells_more(
+  states: [State],
+  from: Size,
+  count: Int,
+  most: Int,
+  field: Size,
+  middle: Size,
+  to: Size,
+) {
+  require count >= 0 and spells_digits(states, from, count, field, middle)
+  require takes_digits(states, middle, field, middle) and takes_digits(states, middle, field, to)
+  claim every more in count + 1..most + 1 { spells_digits(states, from, more, field, to) }
+  decreases most - count
+
+  if count < most {
+    one_more_digit(states, from, count, field, middle, to)
+    one_more_digit(states, from, count, field, middle, middle)
+    loop_spells_more(states, from, count + 1, most, field, middle, to)
+  }
 }
