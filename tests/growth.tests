@@ -1,7 +1,7 @@
 // Schemes that are simple, however many codes they have, and so need little memory to audit.
 
 import random
-import runcode { Ambiguity, Field, Run, Scheme }
+import runcode { Ambiguity, Check, Condition, Field, Row, Run, Scheme }
 import tasks
 import ./helpers { codes }
 import ./samples { sample_scheme }
@@ -39,4 +39,22 @@ test "a limit that no example reaches changes neither the audit's answer nor its
     high = audit_cheaply(with_limit(fields, seed, 20 + (1 << rng.below(63))))
     expect high?.code.size == low?.code.size
   }
+}
+
+// Eight pairs of tables. Each row of a pair's second counts for just one code of its first.
+fn linked_pairs() -> List<Field> {
+  rows = "ABCDEFGHIJ".char_list().map(letter => Row("{letter}", "a letter"))
+  var fields = List<Field>()
+  for number in 0..8 {
+    linked = rows.map(row => row.when(Condition.one_of("first {number}", [row.code])))
+    fields += [Field.codes("first {number}", rows), Field.codes("second {number}", linked)]
+  }
+
+  fields
+}
+
+test "a check that lists the fields that it covers doesn't make them multiply" {
+  pairs = linked_pairs()
+  check = Field.check("check", Check { weights: [1], over: pairs.map(field => field.name) })
+  expect audit_cheaply(pairs + [check]) is none
 }
