@@ -58,3 +58,27 @@ test "a check that lists the fields that it covers doesn't make them multiply" {
   check = Field.check("check", Check { weights: [1], over: pairs.map(field => field.name) })
   expect audit_cheaply(pairs + [check]) is none
 }
+
+test "codes only multiply as far as the conditions that are still ahead tell them apart" (
+  seed: u64,
+) {
+  var rng = random.new(seed), over: List<Text> = ["second 0"], conditions = List<Condition>()
+  for number in 0..8 {
+    name = "first {number}"
+    if rng.below(2) == 0 { over.push(name) }
+    match rng.below(4) {
+      0 => conditions.push(Condition.present(name))
+      1 => conditions.push(Condition.one_of(name, ["C", "D"]))
+      2 => conditions.push(Condition.none_of(name, ["A"]))
+      else => {}
+    }
+  }
+
+  mark = each(Field { ..codes("mark", ["X"]), conditions }, Field.codes("mark", [
+    Row { code: "X", meaning: "a mark", conditions },
+  ]))
+
+  fields = linked_pairs() + [Field.check("check", Check { weights: [1], over }), mark.optional()]
+  expect audit_cheaply(fields) is none
+  expect audit_cheaply(fields + [codes("other", ["X"]).optional()])?.code.size == 18
+}
