@@ -94,7 +94,7 @@ The proofs are about calls that return, so they don't rule out a panic, or a cal
 ## Speed
 With 12,300 rows in its tables, a scheme takes a few µs to parse a code and about 0.2 s to audit (test/large.stet). But a small scheme of the wrong shape can take exponential time and memory, and neither call has a limit of its own. So don't run a scheme from someone you don't trust.
 
-**The audit** follows every combination of the earlier fields that later conditions still look back at, even if no code can be read in two ways. At any one place, multiply together the number of groups into which conditions divide each such field's codes. A product of 100,000 is quick, and **about a million is the practical limit.** It can be lower if codes overlap, since the audit follows pairs of readings.
+**The audit** follows every combination of the earlier fields that later conditions still look back at, even if no code can be read in two ways. At any one place, multiply together the number of groups into which those conditions divide each such field's codes. A product of 100,000 is quick, and **about a million is the practical limit.** It can be lower if codes overlap, since the audit follows pairs of readings.
 
 | n tables, and then n more whose rows each count for one code of the matching table | Product | Audit |
 |-|-|-|
@@ -103,7 +103,7 @@ With 12,300 rows in its tables, a scheme takes a few µs to parse a code and abo
 | n = 8, ten codes each, which is only 160 rows | 100,000,000 | Out of reach: each further pair costs at least ten times as much |
 | n = 19, two codes each | 524,288 | 4 s, 1.4 GB |
 
-A field stops counting after the last condition or `over` list that names it, so 100 such pairs are quick if each pair is side by side.
+A condition stops counting once its field has been passed, and an `over` list never counts. So 100 such pairs are quick if each pair is side by side.
 
 A high `up_to` costs the audit nothing, but it spells out the digits that a run has to have. Right after a run that varies in length, that cost can be squared: a run of 3,000 there takes 2 s and 620 MB.
 

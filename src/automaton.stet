@@ -14,7 +14,7 @@ import ./paths {
   has_run, has_step, loop_spells_more, one_more_digit, spells, spells_digits, takes_digits,
 }
 import ./rules { is_split }
-import ./stand_ins { any_text, are_stand_ins, stand_ins }
+import ./stand_ins { StandIns, any_text, are_stand_ins, stand_ins_at }
 import ./well_formed { is_well_formed }
 
 // Gives any byte from `low` to `high` to the field with this index.
@@ -31,7 +31,8 @@ pub fn Automaton.new(grammar: Grammar, horizon: Size) -> Automaton {
     if is_split(grammar.fields, split.code, split.cuts, :aside) { result.reads(0, split, 0) }
   }
 
-  var builder = Builder { grammar, horizon, stand_ins: stand_ins(grammar.fields) }
+  stand_ins = List.filled_by(grammar.fields.size + 1, index => stand_ins_at(grammar, index))
+  var builder = Builder { grammar, horizon, stand_ins }
   first = Entry { index: 0, texts: [] }
   _ = builder.state_for(first)
   while builder.waiting.pop() is some((entry, state)) {
@@ -118,13 +119,14 @@ pub data Entry { index: Size, texts: List<Text> }
 type Builder {
   grammar: read Grammar,
   horizon: Size,
-  stand_ins: List<Map<Text, Text>>,
+  // These are for the start of each field, and for the end.
+  stand_ins: List<StandIns>,
   states: List<State> = [],
   entries: Map<Entry, Size> = Map(),
   // The entries whose states have no edges yet.
   waiting: List<(Entry, Size)> = [],
 }
-  claim are_stand_ins(@stand_ins, @grammar.fields)
+  claim every index, stand_ins in @stand_ins { are_stand_ins(stand_ins, @grammar, index) }
   claim every item in @waiting { @is_blank(item.1) }
   claim every later in 0..@waiting.size {
     every earlier in 0..later { @waiting[earlier].1 < @waiting[later].1 }
@@ -184,15 +186,19 @@ fn Builder.state_after(edit self, entry: Entry, text: Str) -> Size {
 fn Builder.entry_after(self, entry: Entry, text: Str) -> Entry {
   claim follows(@grammar, entry, text, result)
 
-  texts = @grammar.remembered[entry.index + 1].map(index => {
-    if index == entry.index {
-      copy @stand_ins[index][text]
+  index = entry.index + 1
+  texts = List.filled_by(@grammar.remembered[index].size, at => {
+    earlier = @grammar.remembered[index][at]
+    held: Str = if earlier == entry.index {
+      text
     } else {
-      copy @text_of(entry, @grammar.fields[index].name)
+      @text_of(entry, @grammar.fields[earlier].name)
     }
+
+    copy @stand_ins[index][at][held]
   })
 
-  Entry { index: entry.index + 1, texts }
+  Entry { index, texts }
 }
 
 fn Builder.text_of(self, entry: Entry, name: Str) -> read Text {

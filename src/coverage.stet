@@ -72,12 +72,12 @@ pub proof fn every_split_is_a_path(grammar: Grammar, graph: Graph, split: Split)
   rest_is_a_path(grammar, graph, split, Entry { index: 0, texts: [] }, 0, grammar.fields.size)
 }
 
-// No condition can tell what the entry remembers from what the split's earlier fields hold.
+// No later condition can tell what the entry remembers from what the split's earlier fields hold.
 spec fn stands_for(grammar: Grammar, entry: Entry, split: Split) -> Bool {
   entry.index <= grammar.fields.size and every earlier, field in grammar.fields {
     if is_remembered(grammar, entry, field.name) {
       look_alike(
-        grammar.fields,
+        grammar.fields[entry.index..],
         field.name,
         text_in(grammar, entry, field.name),
         text_at(earlier, split.code, split.cuts),
@@ -205,7 +205,7 @@ proof fn conditions_agree(grammar: Grammar, split: Split, entry: Entry, conditio
     is_met(condition, text_in(grammar, entry, condition.field))
       == is_met(condition, text_named(condition.field, grammar.fields, split.code, before))
   } by {
-    prove is_used(grammar.fields, condition)
+    prove is_used(grammar.fields[entry.index..], condition)
     prove any earlier in 0..entry.index { grammar.fields[earlier].name == condition.field }
     prove is_remembered(grammar, entry, condition.field)
   }

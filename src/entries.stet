@@ -76,11 +76,12 @@ pub spec fn follows(grammar: Grammar, entry: Entry, text: [u8], next: Entry) -> 
     and next.texts.size == grammar.remembered[next.index].size
     and every at, earlier in grammar.remembered[next.index] {
       name = grammar.fields[earlier].name
+      ahead = grammar.fields[next.index..]
       if earlier == entry.index {
-        look_alike(grammar.fields, name, text, next.texts[at])
+        look_alike(ahead, name, text, next.texts[at])
       } else {
         is_remembered(grammar, entry, name)
-          and next.texts[at].bytes == text_in(grammar, entry, name)
+          and look_alike(ahead, name, text_in(grammar, entry, name), next.texts[at])
       }
     }
 }

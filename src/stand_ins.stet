@@ -1,8 +1,9 @@
-// Picks one text to stand for all those that no condition can tell apart. So the audit's graph
-// grows with a scheme's branches, and not with every combination of its rows.
+// Picks one text to stand for all those that no later condition can tell apart. So the audit's
+// graph grows with a scheme's open branches, and not with every combination of its rows.
 
 import ./conditions { Condition }
 import ./fields { Field, conditions_in, has_condition }
+import ./grammar { Grammar }
 import ./rules { is_met }
 
 // Stands for whatever a run or a check digit holds. A condition can only ask if those are present.
@@ -11,13 +12,27 @@ pub const any_text: Text = "0"
 // For each field's name and code, the positions of the conditions that list it.
 type Listings = Map<(Text, Text), List<Size>>
 
-// For each field, maps its texts to the first one that no condition can tell apart from them.
-pub fn stand_ins(fields: [Field]) -> List<Map<Text, Text>> {
-  claim are_stand_ins(result, fields)
+// For each field that's remembered at some place, maps its texts to their stand-ins there.
+pub type StandIns = List<Map<Text, Text>>
 
-  conditions = fields.flat_map(field => conditions_in(field))
-  listed_by = listings(conditions)
-  fields.map(field => stand_ins_for(field, listed_by))
+// A text's stand-in is the first one that no condition from `index` on can tell apart from it.
+pub fn stand_ins_at(grammar: Grammar, index: Size) -> StandIns {
+  claim are_stand_ins(result, grammar, index)
+
+  listed_by = listings_in(grammar.fields[index..])
+  grammar.remembered[index].map(earlier => stand_ins_for(grammar.fields[earlier], listed_by))
+}
+
+fn listings_in(fields: [Field]) -> Listings {
+  claim every name: Text {
+    every a: Text {
+      every b: Text {
+        if are_listed_alike(result, name, a, b) { look_alike(fields, name, a, b) }
+      }
+    }
+  }
+
+  listings(fields.flat_map(field => conditions_in(field)))
 }
 
 fn listings(conditions: [Condition]) -> Listings {
@@ -56,13 +71,17 @@ fn stand_ins_for(field: Field, listed_by: Listings) -> Map<Text, Text> {
   stand_ins
 }
 
-pub spec fn are_stand_ins(stand_ins: [Map<Text, Text>], fields: [Field]) -> Bool {
-  stand_ins.size == fields.size and every index, field in fields {
-    every text, stand_in in stand_ins[index] { look_alike(fields, field.name, text, stand_in) }
-  }
+pub spec fn are_stand_ins(stand_ins: StandIns, grammar: Grammar, index: Int) -> Bool {
+  0 <= index <= grammar.fields.size
+    and stand_ins.size == grammar.remembered[index].size
+    and every at, earlier in grammar.remembered[index] {
+      every text, stand_in in stand_ins[at] {
+        look_alike(grammar.fields[index..], grammar.fields[earlier].name, text, stand_in)
+      }
+    }
 }
 
-// No condition in the scheme can tell which of these texts the named field has.
+// No condition on these fields can tell which of the texts the named field has.
 pub spec fn look_alike(fields: [Field], name: Str, a: [u8], b: [u8]) -> Bool {
   every condition: Condition {
     if condition.field == name and is_used(fields, condition) {
