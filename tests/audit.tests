@@ -102,6 +102,16 @@ test "the limits of a long run count to the digit" {
   expect if least <= min(up_to, longest) { found?.code.size == least } else { found is none }
 }
 
+test "a run with no real limit isn't absent once it has a digit" {
+  fields = [
+    Field.digits("serial", 1, up_to: Int.max_value()).optional(),
+    codes("left", ["X"]).when(Condition.absent("serial")),
+    codes("right", ["X"]).when(Condition.present("serial")),
+  ]
+
+  expect audited(fields) == "clean"
+}
+
 test "a check can be any of its symbols, and no other" {
   symbol = each("0", "9", "X", "Y")
   fields = [

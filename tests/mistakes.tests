@@ -97,6 +97,13 @@ test "a check has to be one that can be worked out" {
   expect mistake_in_check(Check { ..good, values: Map() }) == :no_value("serial")
 }
 
+test "every name in a check's list is looked at, wherever it stands" {
+  (name, mistake) =
+    each(("sise", Mistake.unknown_field("sise")), ("size", Mistake.no_value("size")))
+  expect mistake_in_check(Check { weights: [1], over: ["serial", name] }) == mistake
+  expect mistake_in_check(Check { weights: [1], over: [name, "serial"] }) == mistake
+}
+
 test "every character that a check covers needs a value, or parsing would have none to add" {
   covered = each(
     sizes(["S", "Mx"]),

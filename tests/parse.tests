@@ -21,6 +21,13 @@ test "a code is split into typed fields with their meanings" {
   expect reading.get("weight") is none
 }
 
+test "a part is found by its whole name, and a table's code is never a number" {
+  fields = [codes("bin row", ["7"]), Field.digits("bin", 1)]
+  :valid(reading) = Scheme(fields).parse("72") else panic("no reading")
+  expect reading.get("bin")?.number() == 2
+  expect reading.get("bin row") is some(row) and row.text == "7" and row.number() is none
+}
+
 test "the longest code isn't taken when only a shorter one leads to the end" {
   expect parsed(shirts(), "TSR001") == "family=T size=S color=R style=001"
 }
