@@ -4,6 +4,9 @@
 - **May a check digit settle which of two splits is meant?** The spec only speaks of two *valid* readings, so it may: a split whose check digit fails isn't a reading. The audit still reports such a scheme.
 - **Is a field that's partly there "explained"?** Taken as no. The furthest position is the end of the last whole field, so two digits of a three-digit run don't count.
 - **Are two splits different if they cut in the same places, but give the text to different fields?** Taken as yes, since they mean different things.
+- **Should `parse` and `audit` give up after some amount of work?** They don't, so an answer is never "too hard", but the shapes under Speed in README.md can use up time or memory. The alternative is a limit and a further outcome.
+- **Should a condition that can never hold be refused?** It's accepted, and switches its field or row off. Examples are `one_of` with an empty list, and two `when` calls that want different codes of one field.
+- **How should a check weigh a character that isn't ASCII?** By its UTF-8 bytes, each of which needs a value and takes a weight, so Å takes two. The alternative is one value and one weight for each character.
 
 ## Rules that must always hold
 1. A code with two valid readings is always reported as ambiguous.

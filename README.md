@@ -92,7 +92,7 @@ The proofs are about calls that return, so they don't rule out a panic, or a cal
 - A check's default settings, and the helpers that read or print a result.
 
 ## Speed
-With 12,300 rows in its tables, a scheme takes a few µs to parse a code and about 0.2 s to audit (test/large.stet). But a small scheme of the wrong shape can take exponential time and memory, and neither call has a limit of its own. So don't run a scheme from someone you don't trust.
+With 12,300 rows in its tables, a scheme takes a few µs to parse a code and about 0.2 s to audit (test/large.stet). But a small scheme of the wrong shape can take exponential time and memory, and neither call has a limit of its own. So if a scheme or a long code comes from someone you don't trust, set one around the call, as in `tasks.isolated(tasks.Limits { cpu: :total(1s), memory: 64 << 20 }, () => scheme.audit())`.
 
 **The audit** follows every combination of the earlier fields that later conditions still look back at, even if no code can be read in two ways. At any one place, multiply together the number of groups into which those conditions divide each such field's codes. A product of 100,000 is quick, and **about a million is the practical limit.** It can be lower if codes overlap, since the audit follows pairs of readings.
 
@@ -103,8 +103,12 @@ With 12,300 rows in its tables, a scheme takes a few µs to parse a code and abo
 | n = 8, ten codes each, which is only 160 rows | 100,000,000 | Out of reach: each further pair costs at least ten times as much |
 | n = 19, two codes each | 524,288 | 4 s, 1.4 GB |
 
-A condition stops counting once its field has been passed, and an `over` list never counts. So 100 such pairs are quick if each pair is side by side.
+A condition stops counting after the field or table that it's on, and an `over` list never counts. So 100 such pairs are quick if each pair is side by side.
 
-A high `up_to` costs the audit nothing, but it spells out the digits that a run has to have. Right after a run that varies in length, that cost can be squared: a run of 3,000 there takes 2 s and 620 MB.
+A high `up_to` costs the audit nothing, but it spells out the digits that a run has to have. Right after a run that varies in length, that cost can be squared: a run of 3,000 there takes 1 s and 310 MB.
 
-**Parsing** is only slow if the code itself can be cut in many ways among fields that later conditions or an `over` list look back at. Those ways multiply, and again about a million is the limit. Refusing one code took 0.8 s and 350 MB with 6 adjacent runs of 1 to 10 digits in an `over` list, and 2 s and 1.3 GB with 13 runs of 1 to 3. With 20 optional digits that conditions ask about, it took 4 s and 2.3 GB. The tables above parse at once.
+If each code of one table has rows of its own in a later one, the time grows with the square of those codes. With 3,000 makers of 30 models each, `Scheme` takes 2 s and the audit 3 s.
+
+**Parsing** takes time in the square of a code's length if a run with no real limit is followed by a check digit, or by another such run. With a check digit, 10,000 digits take 0.3 s and 100,000 take over 30 s. So give runs their real limits.
+
+It's also slow if the code itself can be cut in many ways among fields that later conditions or an `over` list look back at. Those ways multiply, and again about a million is the limit. Refusing one code took 0.8 s and 350 MB with 6 adjacent runs of 1 to 10 digits in an `over` list, and 2 s and 1.3 GB with 13 runs of 1 to 3. With 20 optional digits that conditions ask about, it took 4 s and 2.3 GB. The tables above parse at once.

@@ -50,6 +50,15 @@ fn time_costly_shapes() {
   adjacent = Scheme([Field.digits("a", 1, up_to: 1_000), Field.digits("b", 1_000)])
   timed("audit two adjacent runs of 1,000 digits", () => adjacent.audit() is none)
 
+  any_length = Scheme([
+    Field.digits("id", 1, up_to: Int.max_value()),
+    Field.check("check", Check { weights: [1] }),
+  ])
+  timed(
+    "check 5,000 digits of a run with no limit",
+    () => any_length.parse("7".repeat(5_000) + "0") is :valid(_),
+  )
+
   runs = List.filled_by(5, index => Field.digits("run {index}", 1, up_to: 10))
   check = Check { weights: [1], over: runs.map(run => run.name) }
   covered = Scheme(runs + [Field.check("check", check)])

@@ -1,7 +1,8 @@
-// Schemes that are simple, however many codes they have, and so need little memory to audit.
+// How much memory the audit needs. A simple scheme takes little, however many codes it has.
 
 import random
 import runcode { Ambiguity, Check, Condition, Field, Row, Run, Scheme }
+import sim
 import tasks
 import ./helpers { codes }
 import ./samples { sample_scheme }
@@ -81,4 +82,10 @@ test "codes only multiply as far as the conditions that are still ahead tell the
   fields = linked_pairs() + [Field.check("check", Check { weights: [1], over }), mark.optional()]
   expect audit_cheaply(fields) is none
   expect audit_cheaply(fields + [codes("other", ["X"]).optional()])?.code.size == 18
+}
+
+test "a caller's limit stops an audit that's out of reach" {
+  sim.allow_panics(1)
+  firsts_then_seconds = linked_pairs().sorted_by(field => field.name[..])
+  expect audit_cheaply(firsts_then_seconds) fails tasks.StopReport { reason: :memory, .. }
 }
