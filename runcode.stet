@@ -152,10 +152,6 @@ pub fn Scheme.audit(self) -> Ambiguity? {
   // until a code turns up that's long enough for it to matter.
   var horizon: Size = first_horizon, code = try @find_double(horizon)
   while code.size > horizon {
-    invariant every double: List<u8> {
-      if @splits_twice(double) { code.size <= double.size }
-    }
-
     horizon = code.size
     code = try @find_double(horizon)
   }

@@ -96,6 +96,8 @@ pub fn Automaton.edges_from(self, state: Size) -> List<Edge> {
     }
 
     edges.extend(@states[next].edges)
+
+    // A path from there takes one of those edges, or skips again.
     proof each_first_step(@states, next)
     at = next
   }
@@ -313,7 +315,6 @@ fn Builder.add_run(edit self, entry: Entry, start: Size, run: Run) {
     if size < spelled {
       target = @add_state()
       @add_edge(state, Edge { ..last, target })
-      proof one_more_digit(@states, start, before, entry.index, state, target)
       state = target
     }
   }

@@ -123,7 +123,10 @@ pub proof fn loop_spells_more(
   decreases most - count
 
   if count < most {
+    // The next digit can leave the loop.
     one_more_digit(states, from, count, field, middle, to)
+
+    // Or it can go round once more.
     one_more_digit(states, from, count, field, middle, middle)
     loop_spells_more(states, from, count + 1, most, field, middle, to)
   }
