@@ -1,12 +1,7 @@
 # Notes
 
 ## Open questions
-- **May a check digit settle which of two splits is meant?** The spec only speaks of two *valid* readings, so it may: a split whose check digit fails isn't a reading. The audit still reports such a scheme.
-- **Is a field that's partly there "explained"?** Taken as no. The furthest position is the end of the last whole field, so two digits of a three-digit run don't count.
-- **Are two splits different if they cut in the same places, but give the text to different fields?** Taken as yes, since they mean different things.
-- **Should `parse` and `audit` give up after some amount of work?** They don't, so an answer is never "too hard", but the shapes under Speed in README.md can use up time or memory. The alternative is a limit and a further outcome.
-- **Should a condition that can never hold be refused?** It's accepted, and switches its field or row off. Examples are `one_of` with an empty list, and two `when` calls that want different codes of one field.
-- **How should a check weigh a character that isn't ASCII?** By its UTF-8 bytes, each of which needs a value and takes a weight, so Å takes two. The alternative is one value and one weight for each character.
+None.
 
 ## Rules that must always hold
 1. A code with two valid readings is always reported as ambiguous.
@@ -16,8 +11,15 @@
 5. Every example from the audit really has two splits, check digit aside.
 6. If the audit finds nothing, no code has two splits. If it finds one, none is shorter.
 7. A refused code comes with the furthest position that the scheme can explain.
+8. A scheme is refused for conditions that can never hold only if no code could ever meet them.
+9. The check digit that's blamed is really wrong in the split that's given, and the character offered for it is really right there.
 
 ## Other rules
+- A check digit may settle which split is meant, since a split whose check digit fails isn't a reading. The audit still reports such a scheme.
+- A field that's partly there isn't explained. The furthest position is the end of the last whole field, so two digits of a three-digit run don't count.
+- The same cuts, with the text given to different fields, are two splits.
+- Neither `parse` nor `audit` has a work limit of its own, so an answer is never "too hard".
+- A check weighs each UTF-8 byte.
 - Codes are compared byte for byte. Nothing is trimmed or changed in case, and only ASCII digits make a run.
 - Each field of a scheme has its own name.
 - A table can't be empty, and nor can a code or a run. Use an optional field for that.

@@ -49,7 +49,7 @@ A scheme is a list of fields, in the order that they're printed. `Scheme(fields)
 
 A condition is about any earlier field: `Condition.one_of(name, codes)`, `none_of(name, codes)`, `present(name)` or `absent(name)`. Call `when` again to require several. For "either this field or that one", make the first optional, and give the second `Condition.absent` of the first.
 
-A `Check` multiplies each character's value by its weight, and adds them up. There's no adding of a product's digits, so it can't do Luhn.
+A `Check` multiplies each character's value by its weight, and adds them up. There's no adding of a product's digits, so it can't do Luhn. It weighs each UTF-8 byte, so a character such as Å takes two weights, and each of its bytes needs a value.
 
 | Setting | Default | Meaning |
 |-|-|-|

@@ -120,3 +120,17 @@ test "by default, each digit counts as itself and A to Z count as 10 to 35" {
   ]
   expect parsed(fields, symbol.repeat(2)) == "body={symbol} check={symbol}"
 }
+
+test "a check weighs each UTF-8 byte" {
+  var values = Check { weights: [] }.values
+  values["Å"[0]] = 1
+  values["Å"[1]] = 2
+  fields = [
+    codes("site", ["Å"]),
+    Field.digits("bin", 1),
+    Field.check("check", Check { weights: [1, 2, 3], values }),
+  ]
+
+  // The total is 1 * 1 + 2 * 2 + 4 * 3.
+  expect accepted(fields, "Å4") == "7"
+}
