@@ -6,6 +6,7 @@ pub module
 import ./src/audit { shortest_double, start }
 import ./src/automaton { Automaton }
 import ./src/checks
+import ./src/clashes { are_free_of_clashes }
 import ./src/conditions
 import ./src/coverage { Split }
 import ./src/doubles { leads_to_double, reading_is_a_split, two_splits_are_a_double }
@@ -52,6 +53,9 @@ pub type Scheme { grammar: Grammar }
 
 pub fn Scheme.new(description: [Field]) -> Scheme fails SchemeError {
   claim if succeeds { identical(result.grammar.fields, description) }
+
+  // No field or row is switched off by what its conditions ask of one earlier field.
+  claim if succeeds { are_free_of_clashes(description) }
 
   mistakes.check_fields(description)
   Scheme { grammar: Grammar(description) }

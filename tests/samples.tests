@@ -16,23 +16,51 @@ pub fn sample_scheme(edit rng: Rng) -> Sample {
   long_run = rng.below(count)
   var sample = Sample { fields: [], digits }
   for index in 0..count {
-    name = "f{index}"
     longest = if index == long_run { 2 + rng.below(3) } else { 2 }
-    var field = match rng.below(7) {
-      0 | 1 => Field.digits(name, 1 + rng.below(2), up_to: longest)
-      2 if index > 0 => Field.check(name, sample_check(edit rng, sample))
-      else => Field.codes(name, sample_rows(edit rng, sample))
-    }
-
-    if rng.below(3) == 0 { field = field.optional() }
-    while index > 0 and rng.below(4) == 0 {
-      field = field.when(sample_condition(edit rng, sample.fields))
-    }
-
-    sample.fields.push(field)
+    sample.fields.push(sample_field(edit rng, sample, longest))
   }
 
   sample
+}
+
+// Returns a field to follow these. Its conditions may clash, but it has no other mistake.
+pub fn sample_field(edit rng: Rng, earlier: Sample, longest: Int) -> Field {
+  index = earlier.fields.size
+  name = "f{index}"
+  var field = match rng.below(7) {
+    0 | 1 => Field.digits(name, 1 + rng.below(2), up_to: longest)
+    2 if index > 0 => Field.check(name, sample_check(edit rng, earlier))
+    else => Field.codes(name, sample_rows(edit rng, earlier))
+  }
+
+  if rng.below(3) == 0 { field = field.optional() }
+  while index > 0 and rng.below(4) == 0 {
+    field = field.when(sample_condition(edit rng, earlier.fields))
+  }
+
+  field
+}
+
+// Lists each earlier field that can't be anything that the conditions ask for, with the code of the
+// row that has them, if it's a row.
+pub fn clashes_in(field: Field, earlier: [Field]) -> List<(Text, Text?)> {
+  var clashes = List<(Text, Text?)>()
+  for other in earlier {
+    if not can_meet(other, field.conditions) { clashes.push((other.name, none)) }
+    for row in field.rows() {
+      if not can_meet(other, row.conditions) { clashes.push((other.name, row.code)) }
+    }
+  }
+
+  clashes
+}
+
+fn can_meet(field: Field, conditions: [Condition]) -> Bool {
+  var texts = field.rows().map(row => row.code)
+  if field.content is not :codes(_) { texts.push("present") }
+  if field.is_optional or not field.conditions.is_empty() { texts.push("") }
+  asked = conditions.filter(condition => condition.field == field.name)
+  texts.any(text => asked.all(condition => condition.codes.has(text) != condition.is_negated))
 }
 
 fn sample_rows(edit rng: Rng, earlier: Sample) -> List<Row> {
