@@ -24,6 +24,7 @@ None.
 - Each field of a scheme has its own name.
 - A table can't be empty, and nor can a code or a run. Use an optional field for that.
 - Two rows of a table may share a code only if a condition on one plainly conflicts with a condition on the other, as `one_of` does with `none_of` the same codes. Otherwise one split could have two meanings.
+- The first field that has a mistake is the one that's reported. Within it, conditions that can never hold come after every other mistake.
 - `none_of` holds if its field was left out. In a condition's list, the code "" stands for that.
 - A condition can only ask if a run or a check digit is present, and not what it holds.
 - A check covers earlier fields only, in the scheme's order, whatever order `over` lists them in.

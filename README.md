@@ -49,6 +49,10 @@ A scheme is a list of fields, in the order that they're printed. `Scheme(fields)
 
 A condition is about any earlier field: `Condition.one_of(name, codes)`, `none_of(name, codes)`, `present(name)` or `absent(name)`. Call `when` again to require several. For "either this field or that one", make the first optional, and give the second `Condition.absent` of the first.
 
+`Scheme` fails with `:never_holds(clash)` if nothing that an earlier field could be meets all the conditions that one field, or one row, puts on it. So for "TS or TR", list both in one `one_of`. The earlier field could be any code in its table, or present if it's a run or a check digit. It could be left out only if it's optional or has a condition of its own. The error names the `field` at fault, and the clash has the `earlier` field, and for a `row` its code.
+
+It looks no further than that. It doesn't combine a row's conditions with its field's, or follow a clash through a third field, so an accepted scheme may still have a field or a row that no code can use.
+
 A `Check` multiplies each character's value by its weight, and adds them up. There's no adding of a product's digits, so it can't do Luhn. It weighs each UTF-8 byte, so a character such as Å takes two weights, and each of its bytes needs a value.
 
 | Setting | Default | Meaning |

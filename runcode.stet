@@ -30,6 +30,7 @@ pub type Direction = checks.Direction
 pub type Formula = checks.Formula
 pub type SchemeError = mistakes.SchemeError
 pub type Mistake = mistakes.Mistake
+pub type Clash = clashes.Clash
 pub type Reading = readings.Reading
 pub type Part = readings.Part
 pub type Value = readings.Value

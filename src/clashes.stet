@@ -1,9 +1,50 @@
-// What it means for conditions to clash, so that they can never hold.
+// Conditions that clash over an earlier field, so that they can never hold.
 
 import ./conditions { Condition }
 import ./dead_ends { mentions }
 import ./fields { Field }
 import ./rules { is_met }
+import ./stand_ins { any_text }
+
+// `row` is the code of the row that has the conditions, or none if they're the field's own.
+pub data Clash { earlier: Text, row: Text? }
+
+// Returns all that a field could be, as far as a condition can tell.
+pub fn possible_texts(field: Field) -> Set<Text> {
+  claim every text in result { could_be(field, text) }
+
+  var texts = Set.of(field.rows().map(row => row.code))
+  if field.content is not :codes(_) { texts.add(any_text) }
+  if field.is_optional or not field.conditions.is_empty() { texts.add("") }
+  texts
+}
+
+// True if one of the texts meets all of the conditions. Each row of a large table may ask this of
+// another large one, so the time depends on the conditions' lists, and not on the number of texts.
+pub fn can_all_hold(conditions: [Condition], texts: Set<Text>) -> Bool {
+  claim result == any text in texts {
+    every condition in conditions { is_met(condition, text) }
+  }
+
+  var wanted = List<Set<Text>>(), barred = Set<Text>()
+  for at, condition in conditions {
+    invariant every text: Text {
+      (not barred.has(text) and every codes in wanted { codes.has(text) })
+        == every done in conditions[..at] { is_met(done, text) }
+    }
+
+    if condition.is_negated {
+      barred.extend(condition.codes)
+    } else {
+      wanted.push(Set.of(condition.codes))
+    }
+  }
+
+  candidates = wanted.first() else texts
+  candidates.any(text => {
+    texts.has(text) and not barred.has(text) and wanted.all(codes => codes.has(text))
+  })
+}
 
 // Going by its own description alone, the field could have this text.
 pub spec fn could_be(field: Field, text: [u8]) -> Bool {

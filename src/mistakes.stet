@@ -1,6 +1,7 @@
 // Finds the mistakes in a scheme's description, before any code is read by it.
 
 import ./checks { Check }
+import ./clashes { Clash, allow, are_free_of_clashes, can_all_hold, could_be, possible_texts }
 import ./conditions { Condition, conflict }
 import ./fields { Field, Row, conditions_in, has_condition }
 import ./meanings { are_distinct, has_distinct_rows, never_both }
@@ -21,6 +22,7 @@ pub type Mistake =
   | bad_symbols
   | nothing_covered
   | no_value(Text)
+  | never_holds(Clash)
 
 SchemeError is Shown {
   fn text(self) -> Text { "field \"{@field}\": {explain(@mistake)}" }
@@ -40,14 +42,24 @@ fn explain(mistake: Mistake) -> Text {
     :bad_symbols => "a check needs ASCII symbols, and no more of them than its modulus"
     :nothing_covered => "the check covers no field"
     :no_value(name) => "the check covers \"{name}\", which can hold a character that has no value"
+    :never_holds(clash) => {
+      whose = if clash.row is some(code) {
+        "the conditions of row \"{code}\""
+      } else {
+        "its conditions"
+      }
+
+      "{whose} can never hold, whatever \"{clash.earlier}\" is"
+    }
   }
 }
 
 // What a field can hold, for checking the later fields that name it.
-type Earlier { codes: Set<Text>, characters: Set<u8> }
+type Earlier { codes: Set<Text>, texts: Set<Text>, characters: Set<u8> }
 
 spec fn Earlier.describes(self, field: Field) -> Bool {
-  field.content is :codes(_) or every code: Text { not @codes.has(code) }
+  (field.content is :codes(_) or every code: Text { not @codes.has(code) })
+    and every text in @texts { could_be(field, text) }
 }
 
 fn Earlier.new(field: Field) -> Earlier {
@@ -59,16 +71,20 @@ fn Earlier.new(field: Field) -> Earlier {
     :check(check) => Set.of(check.symbols.bytes)
   }
 
-  Earlier { codes: Set.of(field.rows().map(row => row.code)), characters }
+  Earlier {
+    codes: Set.of(field.rows().map(row => row.code)),
+    texts: possible_texts(field),
+    characters,
+  }
 }
 
 // Fails with the first mistake.
 pub fn check_fields(fields: [Field]) fails SchemeError {
-  claim if succeeds { is_well_formed(fields) }
+  claim if succeeds { is_well_formed(fields) and are_free_of_clashes(fields) }
 
   var earlier = Map<Text, Earlier>()
   for index, field in fields {
-    invariant is_well_formed(fields[..index])
+    invariant is_well_formed(fields[..index]) and are_free_of_clashes(fields[..index])
     invariant every other in fields[..index] { earlier.has(other.name) }
     invariant every name, known in earlier {
       any other in fields[..index] { other.name == name and known.describes(other) }
@@ -88,6 +104,11 @@ fn check_field(field: Field, earlier: Map<Text, Earlier>) fails Mistake {
     }
   }
 
+  claim if succeeds {
+    can_hold(field.conditions, earlier)
+      and every row in field.rows() { can_hold(row.conditions, earlier) }
+  }
+
   if earlier.has(field.name) { fail :repeated_name }
   for condition in conditions_in(field) { check_condition(condition, earlier) }
   match field.content {
@@ -95,6 +116,9 @@ fn check_field(field: Field, earlier: Map<Text, Earlier>) fails Mistake {
     :digits(run) => if not (1 <= run.shortest <= run.longest) { fail :bad_length }
     :check(check) => check_formula(check, earlier)
   }
+
+  check_together(field.conditions, none, earlier)
+  for row in field.rows() { check_together(row.conditions, row.code, earlier) }
 }
 
 // A misspelled name or code would silently switch a branch off.
@@ -110,6 +134,24 @@ fn check_condition(condition: Condition, earlier: Map<Text, Earlier>) fails Mist
 spec fn is_known(condition: Condition, earlier: Map<Text, Earlier>) -> Bool {
   earlier.get(condition.field) is some(known)
     and every code in condition.codes { code.size == 0 or known.codes.has(code) }
+}
+
+// Conditions that can never hold would silently switch their field or row off.
+fn check_together(conditions: [Condition], row: Str?, earlier: Map<Text, Earlier>) fails Mistake {
+  claim if succeeds { can_hold(conditions, earlier) }
+
+  for name, group in conditions.group_by(condition => condition.field) {
+    if not can_all_hold(group, earlier[name].texts) {
+      fail :never_holds(Clash { earlier: name, row })
+    }
+  }
+}
+
+spec fn can_hold(conditions: [Condition], earlier: Map<Text, Earlier>) -> Bool {
+  every condition in conditions {
+    earlier.get(condition.field) is some(known)
+      and any text in known.texts { allow(conditions, condition.field, text) }
+  }
 }
 
 fn check_rows(rows: [Row]) fails Mistake {

@@ -17,7 +17,12 @@ pub fn sample_scheme(edit rng: Rng) -> Sample {
   var sample = Sample { fields: [], digits }
   for index in 0..count {
     longest = if index == long_run { 2 + rng.below(3) } else { 2 }
-    sample.fields.push(sample_field(edit rng, sample, longest))
+    var field = sample_field(edit rng, sample, longest)
+    while not clashes_in(field, sample.fields).is_empty() {
+      field = sample_field(edit rng, sample, longest)
+    }
+
+    sample.fields.push(field)
   }
 
   sample
