@@ -14,6 +14,7 @@ import ./src/fields
 import ./src/grammar { Checking, Grammar }
 import ./src/meanings { one_split_has_one_meaning }
 import ./src/mistakes
+import ./src/never_met { is_real_clash }
 import ./src/progress
 import ./src/readings
 import ./src/rules { is_beginning, is_split, joined, lists_fields }
@@ -57,6 +58,13 @@ pub fn Scheme.new(description: [Field]) -> Scheme fails SchemeError {
 
   // No field or row is switched off by what its conditions ask of one earlier field.
   claim if succeeds { are_free_of_clashes(description) }
+
+  // Conditions that are refused really clash, and no code could ever meet them.
+  claim if fails SchemeError { field: name, mistake: :never_holds(clash) } {
+    any index in 0..description.size {
+      description[index].name == name and is_real_clash(clash, description, index)
+    }
+  }
 
   mistakes.check_fields(description)
   Scheme { grammar: Grammar(description) }

@@ -9,9 +9,12 @@ import ./stand_ins { any_text }
 // `row` is the code of the row that has the conditions, or none if they're the field's own.
 pub data Clash { earlier: Text, row: Text? }
 
+// What each earlier field could be, by its name.
+pub type PossibleTexts = Map<Text, Set<Text>>
+
 // Returns all that a field could be, as far as a condition can tell.
 pub fn possible_texts(field: Field) -> Set<Text> {
-  claim every text in result { could_be(field, text) }
+  claim are_texts_of(result, field)
 
   var texts = Set.of(field.rows().map(row => row.code))
   if field.content is not :codes(_) { texts.add(any_text) }
@@ -19,9 +22,46 @@ pub fn possible_texts(field: Field) -> Set<Text> {
   texts
 }
 
+// Looks at the field's own conditions, and then at each row's. They have to name earlier fields.
+pub fn clash_in(field: Field, possible: PossibleTexts) -> Clash? {
+  claim if result is some(clash) {
+    is_found(clash, field, possible)
+  } else {
+    can_hold(field.conditions, possible)
+      and every row in field.rows() { can_hold(row.conditions, possible) }
+  }
+
+  if field_ruled_out(field.conditions, possible) is some(name) {
+    return Clash { earlier: name, row: none }
+  }
+
+  for row in field.rows() {
+    if field_ruled_out(row.conditions, possible) is some(name) {
+      return Clash { earlier: name, row: row.code }
+    }
+  }
+
+  none
+}
+
+// Returns the name of an earlier field that can't be anything that these conditions allow.
+fn field_ruled_out(conditions: [Condition], possible: PossibleTexts) -> Text? {
+  claim if result is some(name) {
+    rule_out(conditions, name, possible)
+  } else {
+    can_hold(conditions, possible)
+  }
+
+  for name, group in conditions.group_by(condition => condition.field) {
+    if not can_all_hold(group, possible[name]) { return name }
+  }
+
+  none
+}
+
 // True if one of the texts meets all of the conditions. Each row of a large table may ask this of
 // another large one, so the time depends on the conditions' lists, and not on the number of texts.
-pub fn can_all_hold(conditions: [Condition], texts: Set<Text>) -> Bool {
+fn can_all_hold(conditions: [Condition], texts: Set<Text>) -> Bool {
   claim result == any text in texts {
     every condition in conditions { is_met(condition, text) }
   }
@@ -55,6 +95,16 @@ pub spec fn could_be(field: Field, text: [u8]) -> Bool {
   }
 }
 
+pub spec fn are_texts_of(texts: Set<Text>, field: Field) -> Bool {
+  (every text in texts { could_be(field, text) })
+    and (not could_be(field, "") or texts.has(""))
+    and if field.content is :codes(rows) {
+      every row in rows { texts.has(row.code) }
+    } else {
+      texts.has(any_text)
+    }
+}
+
 // Nothing that the earlier field could be meets all of the conditions that name it.
 pub spec fn clash_over(conditions: [Condition], earlier: Field) -> Bool {
   mentions(conditions, earlier.name) and every text: List<u8> {
@@ -77,5 +127,25 @@ pub spec fn has_clash(field: Field, earlier: Field) -> Bool {
 pub spec fn are_free_of_clashes(fields: [Field]) -> Bool {
   every later in 0..fields.size {
     every earlier in 0..later { not has_clash(fields[later], fields[earlier]) }
+  }
+}
+
+spec fn can_hold(conditions: [Condition], possible: PossibleTexts) -> Bool {
+  every condition in conditions {
+    possible.get(condition.field) is some(texts)
+      and any text in texts { allow(conditions, condition.field, text) }
+  }
+}
+
+pub spec fn rule_out(conditions: [Condition], name: Text, possible: PossibleTexts) -> Bool {
+  mentions(conditions, name)
+    and possible.get(name) is some(texts)
+    and every text in texts { not allow(conditions, name, text) }
+}
+
+pub spec fn is_found(clash: Clash, field: Field, possible: PossibleTexts) -> Bool {
+  code = clash.row else return rule_out(field.conditions, clash.earlier, possible)
+  field.content is :codes(rows) and any row in rows {
+    row.code == code and rule_out(row.conditions, clash.earlier, possible)
   }
 }

@@ -1,10 +1,13 @@
 // Finds the mistakes in a scheme's description, before any code is read by it.
 
 import ./checks { Check }
-import ./clashes { Clash, allow, are_free_of_clashes, can_all_hold, could_be, possible_texts }
+import ./clashes {
+  Clash, PossibleTexts, are_free_of_clashes, are_texts_of, clash_in, possible_texts,
+}
 import ./conditions { Condition, conflict }
 import ./fields { Field, Row, conditions_in, has_condition }
 import ./meanings { are_distinct, has_distinct_rows, never_both }
+import ./never_met { found_clash_is_real, is_real_clash }
 import ./well_formed { is_well_formed }
 
 pub data SchemeError { field: Text, mistake: Mistake }
@@ -55,11 +58,10 @@ fn explain(mistake: Mistake) -> Text {
 }
 
 // What a field can hold, for checking the later fields that name it.
-type Earlier { codes: Set<Text>, texts: Set<Text>, characters: Set<u8> }
+type Earlier { codes: Set<Text>, characters: Set<u8> }
 
 spec fn Earlier.describes(self, field: Field) -> Bool {
-  (field.content is :codes(_) or every code: Text { not @codes.has(code) })
-    and every text in @texts { could_be(field, text) }
+  field.content is :codes(_) or every code: Text { not @codes.has(code) }
 }
 
 fn Earlier.new(field: Field) -> Earlier {
@@ -71,18 +73,19 @@ fn Earlier.new(field: Field) -> Earlier {
     :check(check) => Set.of(check.symbols.bytes)
   }
 
-  Earlier {
-    codes: Set.of(field.rows().map(row => row.code)),
-    texts: possible_texts(field),
-    characters,
-  }
+  Earlier { codes: Set.of(field.rows().map(row => row.code)), characters }
 }
 
 // Fails with the first mistake.
 pub fn check_fields(fields: [Field]) fails SchemeError {
   claim if succeeds { is_well_formed(fields) and are_free_of_clashes(fields) }
+  claim if fails SchemeError { field: name, mistake: :never_holds(clash) } {
+    any index in 0..fields.size {
+      fields[index].name == name and is_real_clash(clash, fields, index)
+    }
+  }
 
-  var earlier = Map<Text, Earlier>()
+  var earlier = Map<Text, Earlier>(), possible = PossibleTexts()
   for index, field in fields {
     invariant is_well_formed(fields[..index]) and are_free_of_clashes(fields[..index])
     invariant every other in fields[..index] { earlier.has(other.name) }
@@ -90,9 +93,20 @@ pub fn check_fields(fields: [Field]) fails SchemeError {
       any other in fields[..index] { other.name == name and known.describes(other) }
     }
 
+    invariant every name, texts in possible {
+      any other in fields[..index] { other.name == name and are_texts_of(texts, other) }
+    }
+
     check_field(field, earlier) catch mistake { fail SchemeError { field: field.name, mistake } }
 
+    // Conditions that can never hold would silently switch their field or row off.
+    if clash_in(field, possible) is some(clash) {
+      proof found_clash_is_real(clash, possible, fields, index)
+      fail SchemeError { field: field.name, mistake: :never_holds(clash) }
+    }
+
     earlier[field.name] = Earlier(field)
+    possible[field.name] = possible_texts(field)
   }
 }
 
@@ -104,10 +118,7 @@ fn check_field(field: Field, earlier: Map<Text, Earlier>) fails Mistake {
     }
   }
 
-  claim if succeeds {
-    can_hold(field.conditions, earlier)
-      and every row in field.rows() { can_hold(row.conditions, earlier) }
-  }
+  claim never (fails :never_holds(_))
 
   if earlier.has(field.name) { fail :repeated_name }
   for condition in conditions_in(field) { check_condition(condition, earlier) }
@@ -116,14 +127,12 @@ fn check_field(field: Field, earlier: Map<Text, Earlier>) fails Mistake {
     :digits(run) => if not (1 <= run.shortest <= run.longest) { fail :bad_length }
     :check(check) => check_formula(check, earlier)
   }
-
-  check_together(field.conditions, none, earlier)
-  for row in field.rows() { check_together(row.conditions, row.code, earlier) }
 }
 
 // A misspelled name or code would silently switch a branch off.
 fn check_condition(condition: Condition, earlier: Map<Text, Earlier>) fails Mistake {
   claim succeeds == is_known(condition, earlier)
+  claim never (fails :never_holds(_))
 
   known = earlier.get(condition.field) else fail :unknown_field(condition.field)
   for code in condition.codes {
@@ -134,24 +143,6 @@ fn check_condition(condition: Condition, earlier: Map<Text, Earlier>) fails Mist
 spec fn is_known(condition: Condition, earlier: Map<Text, Earlier>) -> Bool {
   earlier.get(condition.field) is some(known)
     and every code in condition.codes { code.size == 0 or known.codes.has(code) }
-}
-
-// Conditions that can never hold would silently switch their field or row off.
-fn check_together(conditions: [Condition], row: Str?, earlier: Map<Text, Earlier>) fails Mistake {
-  claim if succeeds { can_hold(conditions, earlier) }
-
-  for name, group in conditions.group_by(condition => condition.field) {
-    if not can_all_hold(group, earlier[name].texts) {
-      fail :never_holds(Clash { earlier: name, row })
-    }
-  }
-}
-
-spec fn can_hold(conditions: [Condition], earlier: Map<Text, Earlier>) -> Bool {
-  every condition in conditions {
-    earlier.get(condition.field) is some(known)
-      and any text in known.texts { allow(conditions, condition.field, text) }
-  }
 }
 
 fn check_rows(rows: [Row]) fails Mistake {
