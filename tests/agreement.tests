@@ -23,7 +23,7 @@ fn sample_code(edit rng: Rng, drafts: [Draft], digits: [Text]) -> Text {
 }
 
 fn expect_stop(stop: Stop, fields: [Field], drafts: [Draft], code: Str) {
-  beginnings = drafts.filter(draft => draft.has_right_checks and code.starts_with(draft.code))
+  beginnings = drafts.filter(draft => draft.has_right_checks() and code.starts_with(draft.code))
   expect beginnings.map(draft => draft.code.size).max() == stop.position
 
   furthest = beginnings.filter(draft => draft.code.size == stop.position)
@@ -32,7 +32,7 @@ fn expect_stop(stop: Stop, fields: [Field], drafts: [Draft], code: Str) {
 
   // A field is expected if some code really goes on with it, or if it can't be left out.
   next_names = drafts
-    .filter(draft => draft.has_right_checks and draft.code.starts_with(code[..stop.position]))
+    .filter(draft => draft.has_right_checks() and draft.code.starts_with(code[..stop.position]))
     .filter_map(draft => draft.parts.first_where(part => part.start == stop.position)?.name)
   var expected = List<Text>()
   for index, field in fields {
@@ -47,7 +47,7 @@ fn expect_stop(stop: Stop, fields: [Field], drafts: [Draft], code: Str) {
 
 fn expect_outcome(scheme: Scheme, fields: [Field], drafts: [Draft], code: Str) {
   splits = drafts.filter(draft => draft.field_count == fields.size and draft.code == code)
-  readings = splits.filter(draft => draft.has_right_checks).map(draft => draft.parts)
+  readings = splits.filter(draft => draft.has_right_checks()).map(draft => draft.parts)
   match scheme.parse(code) {
     :valid(reading) => expect readings == [reading.parts]
     :ambiguous(first, second) => {
@@ -56,6 +56,7 @@ fn expect_outcome(scheme: Scheme, fields: [Field], drafts: [Draft], code: Str) {
     }
     :wrong_check(stop) => {
       expect readings.is_empty() and not splits.is_empty()
+      expect splits.any(draft => draft.wrong_digits[0].position == stop.position)
       expect_stop(stop, fields, drafts, code)
     }
     :unexplained(stop) => {

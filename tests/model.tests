@@ -5,10 +5,14 @@ import runcode { Check, Condition, Field, Part, Value }
 import ./samples { Sample }
 
 // The first `field_count` fields of a code.
-pub data Draft { code: Text, parts: List<Part>, field_count: Int, has_right_checks: Bool }
+pub data Draft { code: Text, parts: List<Part>, field_count: Int, wrong_digits: List<WrongDigit> }
+
+pub data WrongDigit { field: Text, position: Size, found: Char, right: Char? }
+
+pub fn Draft.has_right_checks(self) -> Bool { @wrong_digits.is_empty() }
 
 pub fn all_drafts(sample: Sample) -> List<Draft> {
-  var latest: List<Draft> = [Draft { code: "", parts: [], field_count: 0, has_right_checks: true }]
+  var latest: List<Draft> = [Draft { code: "", parts: [], field_count: 0, wrong_digits: [] }]
   var all = copy latest
   for field in sample.fields {
     latest = latest.flat_map(draft => continuations(draft, field, sample.digits))
@@ -44,8 +48,21 @@ fn continuations(draft: Draft, field: Field, digits: [Text]) -> List<Draft> {
       }
     }
     :check(check) => for symbol in Set.of(check.symbols.bytes) {
-      has_right_checks = draft.has_right_checks and is_right(check, draft, symbol)
-      next.push(Draft { ..added(skipped, field, "{Char(symbol)}", :check), has_right_checks })
+      found = Char(symbol)
+      var longer = added(skipped, field, "{found}", :check)
+      if not is_right(check, draft, symbol) {
+        right = check.symbols.bytes
+          .first_where(other => is_right(check, draft, other))
+          .map(byte => Char(byte))
+        longer.wrong_digits.push(WrongDigit {
+          field: field.name,
+          position: draft.code.size,
+          found,
+          right,
+        })
+      }
+
+      next.push(longer)
     }
   }
 
