@@ -29,6 +29,7 @@ None.
 - A condition can only ask if a run or a check digit is present, and not what it holds.
 - A check covers earlier fields only, in the scheme's order, whatever order `over` lists them in.
 - A check digit is one ASCII character. If the result has no symbol, as when 10 comes up with modulus 11 and only digits, no check digit is right.
+- Only one of a check's symbols can be blamed as a wrong check digit, so a GTIN that ends in a letter is unexplained.
 - A character that isn't the right check digit may still be read as another field, if the check is optional and the scheme allows that.
 - A refusal expects an optional field only if some text would fit there. It expects a required one even if none would, as when no row counts, since that's what stands in the way.
 - `number()` is none for a run that's too large for an Int. Its text is still there.

@@ -23,7 +23,7 @@ fn main() {
     match scheme.parse(code) {
       :valid(reading) => Console.print("{reading} ({reading.get("size")?.meaning() else "no size"})")
       :ambiguous(first, second) => Console.print("{code} is either {first} or {second}")
-      :wrong_check(_) => Console.print("{code} has a wrong check digit")
+      :wrong_check(wrong) => Console.print("{code} has a wrong check digit {wrong}")
       :unexplained(stop) => Console.print("{code} stops {stop}")
     }
   }
@@ -70,8 +70,10 @@ A `Check` multiplies each character's value by its weight, and adds them up. The
 |-|-|
 | `:valid(reading)` | There's exactly one reading. Each of `reading.parts` has a `name`, `start`, `text` and typed `value`, which `meaning()` and `number()` read. `reading.get(name)` finds one |
 | `:ambiguous(first, second)` | There are at least two |
-| `:wrong_check(stop)` | There would be one, but for a check digit |
+| `:wrong_check(wrong)` | There would be one, but for a check digit. `wrong` has a `split` of the whole code, check digits aside, and that split's first wrong check digit: its `field`, its `position` in bytes, the character `found`, and the `right` one, which is none if the result has no symbol. It also has a `stop`, as below |
 | `:unexplained(stop)` | There's none. The stop has the furthest `position` in bytes, the reading `so_far`, the fields `expected` there, and whether the code `could_end` there |
+
+A wrong check prints as `at 12: k is 2 where 1 is right (body=400638133393 k=2)`. If the code has several splits, it gives any one of them, and another might blame a different digit or offer a different character. Its `stop` may be past the wrong digit, since a run can take that digit for its own.
 
 `audit()` returns one of the shortest codes that split in two ways, with both splits, or none. It lets a check digit be any of its symbols, so the example's may be wrong.
 

@@ -20,6 +20,7 @@ import ./src/readings
 import ./src/rules { is_beginning, is_split, joined, lists_fields }
 import ./src/search { Search }
 import ./src/well_formed { is_well_formed }
+import ./src/wrong_checks { blame, is_first_wrong }
 
 pub type Field = fields.Field
 pub type Content = fields.Content
@@ -36,6 +37,7 @@ pub type Reading = readings.Reading
 pub type Part = readings.Part
 pub type Value = readings.Value
 pub type Stop = progress.Stop
+pub type WrongCheck = wrong_checks.WrongCheck
 
 // This only affects the audit's speed. Real codes are shorter, so one search is usually enough.
 const first_horizon = 64
@@ -43,7 +45,7 @@ const first_horizon = 64
 pub type Outcome =
   | valid(Reading)
   | ambiguous(Reading, Reading)  // There may be more than these two.
-  | wrong_check(Stop)            // The code would have a reading, but for a check digit.
+  | wrong_check(WrongCheck)      // The code would have a reading, but for a check digit.
   | unexplained(Stop)
 
 // A code that splits in two ways. Its check digits needn't be right.
@@ -107,6 +109,7 @@ pub fn Scheme.parse(self, code: Str) -> Outcome {
 
   // The fields of a reading concatenate to exactly the input.
   claim if result is :valid(reading) { joined(reading.parts) == code.bytes }
+  claim if result is :wrong_check(wrong) { joined(wrong.split.parts) == code.bytes }
   claim if result is :ambiguous(first, second) {
     joined(first.parts) == code.bytes and joined(second.parts) == code.bytes
   }
@@ -120,15 +123,25 @@ pub fn Scheme.parse(self, code: Str) -> Outcome {
     every cuts: List<Size> { not @splits(code, cuts, :aside) }
   }
 
+  // The check digit that's blamed is the first wrong one in the split that's given, and the
+  // character offered for it is right there.
+  claim if result is :wrong_check(wrong) {
+    any cuts: List<Size> {
+      @reads(code, cuts, wrong.split, :aside) and is_first_wrong(wrong, @grammar.fields, code, cuts)
+    }
+  }
+
   // A refusal comes with the furthest position that the scheme can explain.
-  claim if result is :wrong_check(stop) | :unexplained(stop) { @is_furthest(code, stop) }
+  claim if result is :wrong_check(wrong) { @is_furthest(code, wrong.stop) }
+  claim if result is :unexplained(stop) { @is_furthest(code, stop) }
 
   search = Search.run(@grammar, code, :enforced)
   match search.splits.map(cuts => readings.describe(@grammar, code, cuts)) {
     [] => {
       stop = search.progress.stop(@grammar, code)
-      has_split = not Search.run(@grammar, code, :aside).splits.is_empty()
-      if has_split { :wrong_check(stop) } else { :unexplained(stop) }
+      aside = Search.run(@grammar, code, :aside)
+      cuts = aside.splits.first() else return :unexplained(stop)
+      :wrong_check(blame(@grammar, code, cuts, stop))
     }
     [only] => {
       prove every other: Reading {

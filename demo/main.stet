@@ -40,7 +40,7 @@ fn print_outcome(scheme: Scheme, code: Str) {
   match scheme.parse(code) {
     :valid(reading) => print_parts(reading)
     :ambiguous(first, second) => Console.print("  is either {first}\n  or        {second}")
-    :wrong_check(_) => Console.print("  has a wrong check digit")
+    :wrong_check(wrong) => Console.print("{" ".repeat(wrong.position)}^ {wrong}")
     :unexplained(stop) => Console.print("{" ".repeat(stop.position)}^ {stop}")
   }
 }

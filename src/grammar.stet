@@ -8,7 +8,7 @@ import ./checks { Check, symbol_for }
 import ./conditions { Condition, accepts }
 import ./dead_ends { are_alike, is_needed, looks_at }
 import ./fields { Field, Row, conditions_in }
-import ./rules { are_met, covered_by, may_end, text_named, texts_named }
+import ./rules { are_met, covered_by, is_right, may_end, text_named, texts_named }
 
 const digits = ascii_set("0123456789")
 
@@ -169,7 +169,7 @@ pub fn Grammar.ends(self, code: [u8], cuts: [Size], checking: Checking) -> List<
     }
     :check(check) => if code.get(start) is some(symbol) {
       is_allowed = match checking {
-        :enforced => symbol_for(check, @covered(check, code, cuts)) == symbol
+        :enforced => @right_symbol(check, code, cuts) == symbol
         :aside => check.symbols.bytes.has(symbol)
       }
 
@@ -188,7 +188,7 @@ pub fn Grammar.expects_next(self, code: [u8], cuts: [Size]) -> Bool {
   not field.is_optional or match field.content {
     :codes(rows) => rows.any(row => @all_hold(row.conditions, code, cuts))
     :digits(_) => true
-    :check(check) => symbol_for(check, @covered(check, code, cuts)) is not none
+    :check(check) => @right_symbol(check, code, cuts) is not none
   }
 }
 
@@ -228,6 +228,15 @@ fn Grammar.text_of(self, name: Str, code: [u8], cuts: [Size]) -> [u8] {
   }
 
   code[cuts[index]..cuts[index + 1]]
+}
+
+// Returns the check digit that belongs after the fields that have been read, if there is one.
+pub fn Grammar.right_symbol(self, check: Check, code: [u8], cuts: [Size]) -> u8? {
+  claim every symbol: u8 {
+    (result == symbol) == is_right(check, covered_by(check, @fields, code, cuts), symbol)
+  }
+
+  symbol_for(check, @covered(check, code, cuts))
 }
 
 // Joins the text of the fields that a check covers.

@@ -2,7 +2,7 @@
 
 import random { Rng }
 import runcode { Field, Part, Scheme, Stop }
-import ./model { Draft, all_drafts, meets }
+import ./model { Draft, WrongDigit, all_drafts, meets }
 import ./samples { sample_scheme }
 
 // Starts from a code that the scheme can make, and sometimes spoils it.
@@ -54,10 +54,19 @@ fn expect_outcome(scheme: Scheme, fields: [Field], drafts: [Draft], code: Str) {
       expect first.parts != second.parts
       expect readings.has(first.parts) and readings.has(second.parts)
     }
-    :wrong_check(stop) => {
+    :wrong_check(wrong) => {
       expect readings.is_empty() and not splits.is_empty()
-      expect splits.any(draft => draft.wrong_digits[0].position == stop.position)
-      expect_stop(stop, fields, drafts, code)
+      blamed = WrongDigit {
+        field: wrong.field,
+        position: wrong.position,
+        found: wrong.found,
+        right: wrong.right,
+      }
+
+      expect splits.any(
+        draft => draft.parts == wrong.split.parts and draft.wrong_digits[0] == blamed
+      )
+      expect_stop(wrong.stop, fields, drafts, code)
     }
     :unexplained(stop) => {
       expect splits.is_empty()

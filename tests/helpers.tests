@@ -10,7 +10,7 @@ pub fn parsed(fields: [Field], code: Str) -> Text {
   match Scheme(fields).parse(code) {
     :valid(reading) => "{reading}"
     :ambiguous(first, second) => "{first} or {second}"
-    :wrong_check(stop) => "wrong check {stop}"
+    :wrong_check(wrong) => "wrong check {wrong.stop}"
     :unexplained(stop) => "unexplained {stop}"
   }
 }
