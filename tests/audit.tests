@@ -1,4 +1,5 @@
-import runcode { Check, Condition, Field, Row, Scheme }
+import random
+import runcode { Check, Condition, Field, Row, Run, Scheme }
 import ./helpers { codes }
 
 fn audited(fields: [Field]) -> Text {
@@ -138,4 +139,46 @@ test "a row counts only where all of its conditions hold" {
 
   other = each(Condition.one_of("color", ["G"]), Condition.one_of("size", ["L"]))
   expect audited(start + [mark.when(other)]) == "clean"
+}
+
+// A prefix is a letter, alone or with this many 1s, and either is followed by the run.
+data Branch { ones: Int, run: Run }
+
+fn long_prefixes(branches: [Branch]) -> List<Field> {
+  var rows = List<Row>(), runs = List<Field>()
+  for at, branch in branches {
+    short = "ABCDE"[at..at + 1]
+    long = short + "1".repeat(branch.ones)
+    rows += [Row(short, "short"), Row(long, "long")]
+    run = Field { name: "after {short}", content: :digits(branch.run) }
+    runs.push(run.when(Condition.one_of("prefix", [short, long])))
+  }
+
+  [Field.codes("prefix", rows)] + runs
+}
+
+test "two long runs can each be a digit too short for a double reading" {
+  fields = long_prefixes([
+    Branch { ones: 70, run: Run { shortest: 1, longest: 70 } },
+    Branch { ones: 100, run: Run { shortest: 1, longest: 100 } },
+  ])
+
+  expect audited(fields) == "clean"
+}
+
+// Each run that's a digit too short can cost the audit another search.
+test "an example keeps to every run's limit, however many searches that takes" (seed: u64) {
+  var rng = random.new(seed), branches = List<Branch>(), double_sizes = List<Int>()
+  for _ in 0..2 + rng.below(4) {
+    (ones, shortest) = (55 + rng.below(60), 1 + rng.below(3))
+
+    // There's a double only if the run can hold the 1s as well as the digits that it needs.
+    has_room = rng.below(5) == 0
+    longest = if has_room { ones + shortest } else { ones + shortest - 1 }
+    branches.push(Branch { ones, run: Run { shortest, longest } })
+    if has_room { double_sizes.push(1 + longest) }
+  }
+
+  found = Scheme(long_prefixes(branches)).audit()
+  expect found.map(ambiguity => Int(ambiguity.code.size)) == double_sizes.min()
 }
