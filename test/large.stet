@@ -68,6 +68,31 @@ fn time_costly_shapes() {
   )
 }
 
+// Looking for a clash mustn't go through a whole table for each row, or a whole list for each code.
+fn time_clashes() {
+  rows = List.filled_by(100_000, number => Row("M{number}", "a maker"))
+  makers = Field.codes("maker", rows)
+  linked = rows.map(row => row.when(Condition.one_of("maker", [row.code])))
+  timed("accept 100,000 rows that each ask for one of 100,000 codes", () => {
+    not has_clash([makers, Field.codes("model", linked)])
+  })
+
+  serial = Field.digits("serial", 6)
+  is_other = Condition.none_of("maker", rows.map(row => row.code[..]))
+  timed("refuse a condition that bars them all", () => has_clash([makers, serial.when(is_other)]))
+
+  conditions = rows.map(row => Condition.none_of("maker", [row.code]))
+  timed("refuse conditions that each bar one", () => has_clash([
+    makers,
+    Field { ..serial, conditions },
+  ]))
+}
+
+fn has_clash(fields: [Field]) -> Bool {
+  _ = Scheme(fields) catch error { return error.mistake is :never_holds(_) or panic("{error}") }
+  false
+}
+
 fn main() {
   scheme = catalog()
   timed("audit 12,300 rows", () => scheme.audit() is none)
@@ -87,6 +112,13 @@ fn main() {
   timed("read a run of a million digits", () => open_run.parse(long) is :valid(_))
   timed("audit that run", () => open_run.audit() is none)
 
+  checked = Scheme([Field.digits("id", long.size), Field.check("check", Check { weights: [1] })])
+  timed("blame the check digit of a million digits", () => {
+    checked.parse(long + "1") is :wrong_check(wrong)
+      and wrong.position == long.size
+      and wrong.right == '0'
+  })
+
   runs = optional_runs(300)
   timed(
     "refuse by 300 optional runs",
@@ -95,4 +127,5 @@ fn main() {
   timed("audit those runs", () => runs.audit()?.code == "0")
 
   time_costly_shapes()
+  time_clashes()
 }
