@@ -1,13 +1,11 @@
 // Why no code could ever meet the conditions that a scheme is refused for.
 
-import ./clashes {
-  Clash, PossibleTexts, allow, are_texts_of, clash_over, could_be, is_found, rule_out,
-}
+import ./clashes { Clash, PossibleTexts, allow, are_texts_of, clash_over, is_found, rule_out }
 import ./conditions { Condition }
 import ./dead_ends { mentions }
 import ./fields { Field, has_condition }
-import ./rules { are_met, is_beginning, may_end, text_at, text_named }
-import ./well_formed { can_answer, is_well_formed }
+import ./rules { are_met, is_beginning }
+import ./well_formed { is_well_formed }
 
 // The field at `index`, or its row, really has this clash.
 pub spec fn is_real_clash(clash: Clash, fields: [Field], index: Int) -> Bool {
@@ -48,23 +46,8 @@ proof fn ruled_out_never_hold(
   require every text in texts { not allow(conditions, fields[earlier].name, text) }
   claim never_hold(conditions, fields[earlier].name, fields, index)
 
-  other = fields[earlier]
-  prove every condition in conditions {
-    if condition.field == other.name { can_answer(other, condition) }
-  }
-
-  prove clash_over(conditions, other)
-  prove every code: List<u8> {
-    every cuts: List<Size> {
-      if cuts.size == index + 1 and is_beginning(fields, code, cuts, :aside) {
-        not are_met(conditions, fields, code, cuts)
-      }
-    }
-  } by {
-    prove may_end(fields, code, cuts[..earlier + 1], cuts[earlier + 1], :aside)
-    prove text_named(other.name, fields, code, cuts) == text_at(earlier, code, cuts)
-    prove could_be(other, text_at(earlier, code, cuts))
-  }
+  // The texts stand for all that the field could be, and in any code it's one of those.
+  prove clash_over(conditions, fields[earlier])
 }
 
 pub proof fn found_clash_is_real(

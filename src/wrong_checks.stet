@@ -52,14 +52,13 @@ pub fn blame(grammar: Grammar, code: Str, cuts: [Size], take stop: Stop) -> Wron
         stop,
       }
 
-      prove cuts[index + 1] == position + 1
+      // The character that's offered is the same symbol, as a Char.
       prove if right is some(symbol) {
         wrong.right is some(offered)
           and Int(offered) == symbol
           and is_right(check, covered_by(check, grammar.fields, code, cuts[..index + 1]), symbol)
       }
 
-      prove is_wrong_after(wrong, grammar.fields, code, cuts[..index + 1])
       return wrong
     }
   }
