@@ -82,11 +82,16 @@ These hold for every scheme that's accepted and every code. src/rules.stet says 
 - A code with two valid readings is always reported as ambiguous, and only such a code is.
 - A code that's called valid has no other meaning, since two rows with one code can never count at once.
 - A code is refused only if it has no valid reading. The refusal blames a check digit exactly when nothing else is wrong.
-- A refusal's `position` is the furthest that whole fields can explain, and `so_far` is a reading up to there.
+- A wrong check's `split` follows the scheme, check digits aside, and covers the whole code. The digit that's blamed is the first wrong one in it, and the character offered is right there. If none is offered, none is right.
+- A stop's `position` is the furthest that whole fields can explain, and `so_far` is a reading up to there.
 - A reading follows the scheme: its fields, conditions and meanings. A failed check digit is never accepted in a reading from `parse`.
 - The fields of a reading concatenate to exactly the input.
 - If any code has two splits, check digit aside, the audit finds an example, and no such code is shorter than it. So after a clean audit, `parse` never calls a code ambiguous (proved.stet).
 - The helpers that build rows, fields and conditions keep all that they're given, and `when` keeps the earlier conditions.
+
+These hold for every description. src/clashes.stet says what a clash is.
+- A scheme is never accepted if the conditions on one field, or on one row, clash over an earlier field.
+- If it's refused with `:never_holds`, the field or row that's named really has that clash, and no code could meet its conditions.
 
 The proofs are about calls that return, so they don't rule out a panic, or a call that runs out of time or memory (see Speed).
 
@@ -94,8 +99,8 @@ The proofs are about calls that return, so they don't rule out a panic, or a cal
 
 **Only tested:**
 - That neither call panics, and a stop's `expected` and `could_end`. Those are compared with a model that writes out every code of small random schemes.
-- That a scheme with no mistakes is accepted, and which mistake is reported otherwise. The proofs only show that an accepted scheme has distinct names, conditions on earlier fields, and no two rows that could both count for one code.
-- A check's default settings, and the helpers that read or print a result.
+- That a scheme with no mistakes is accepted, and which mistake is reported otherwise. The proofs only show that an accepted scheme has distinct names, conditions on earlier fields, no clash, and no two rows that could both count for one code.
+- A check's default settings, and the helpers that read or print a result or an error.
 
 ## Speed
 With 12,300 rows in its tables, a scheme takes a few µs to parse a code and about 0.2 s to audit (test/large.stet). But a small scheme of the wrong shape can take exponential time and memory, and neither call has a limit of its own. So if a scheme or a long code comes from someone you don't trust, set one around the call, as in `tasks.isolated(tasks.Limits { cpu: :total(1s), memory: 64 << 20 }, () => scheme.audit())`.
