@@ -13,24 +13,28 @@ None.
 7. A refused code comes with the furthest position that the scheme can explain.
 8. A scheme is refused for conditions that can never hold only if no code could ever meet them.
 9. The check digit that's blamed is really wrong in the split that's given, and the character offered for it is really right there.
+10. No split that's given, by the parser or the audit, has a run with a character outside its alphabet or a number outside its range.
 
 ## Other rules
 - A check digit may settle which split is meant, since a split whose check digit fails isn't a reading. The audit still reports such a scheme.
-- A field that's partly there isn't explained. The furthest position is the end of the last whole field, so two digits of a three-digit run don't count.
+- A field that's partly there isn't explained. The furthest position is the end of the last whole field, so two digits of a three-digit run don't count. Nor does a number outside the run's range.
 - The same cuts, with the text given to different fields, are two splits.
 - Neither `parse` nor `audit` has a work limit of its own, so an answer is never "too hard".
 - A check weighs each UTF-8 byte.
-- Codes are compared byte for byte. Nothing is trimmed or changed in case, and only ASCII digits make a run.
+- Codes are compared byte for byte. Nothing is trimmed or changed in case, and only ASCII digits make a run of digits.
 - Each field of a scheme has its own name.
 - A table can't be empty, and nor can a code or a run. Use an optional field for that.
-- Two rows of a table may share a code only if a condition on one plainly conflicts with a condition on the other, as `one_of` does with `none_of` the same codes. Otherwise one split could have two meanings.
+- Two rows of a table may share a code only if a condition on one plainly conflicts with a condition on the other, as `one_of` does with `none_of` the same codes. "Within" conflicts with "within" a range that doesn't overlap it, "outside" one that contains it, and `absent`, whatever the run's own lengths and range are. Otherwise one split could have two meanings.
 - The first field that has a mistake is the one that's reported. Within it, conditions that can never hold come after every other mistake.
 - `none_of` holds if its field was left out. In a condition's list, the code "" stands for that.
-- A condition can only ask if a run or a check digit is present, and not what it holds.
+- A condition can only ask if a check digit or a run of an alphabet is present, even if that alphabet is all digits. Of a run of digits it can also ask for the number, but never for the text.
+- A run has one range, so a second replaces the first.
+- A mistake in a condition's range is the fault of the field that has the condition, and so is asking for the number of something that has none.
+- A check that covers a run of digits needs a value for all ten, whatever the run's range.
 - A check covers earlier fields only, in the scheme's order, whatever order `over` lists them in.
 - A check digit is one ASCII character. If the result has no symbol, as when 10 comes up with modulus 11 and only digits, no check digit is right.
 - Only one of a check's symbols can be blamed as a wrong check digit, so a GTIN that ends in a letter is unexplained.
 - A character that isn't the right check digit may still be read as another field, if the check is optional and the scheme allows that.
 - A refusal expects an optional field only if some text would fit there. It expects a required one even if none would, as when no row counts, since that's what stands in the way.
-- `number()` is none for a run that's too large for an Int. Its text is still there.
+- `number()` is none for a run that's too large for an Int. Its text is still there, and ranges and conditions go by its true value.
 - The empty code is valid if every field can be left out.
