@@ -190,7 +190,7 @@ pub fn Scheme.audit(self) -> Ambiguity? {
   Ambiguity { code, first, second }
 }
 
-// A result that's longer than `horizon` may only split in two ways by giving a run too many digits.
+// A result that's longer than `horizon` may only split in two ways by giving a run too much text.
 fn Scheme.find_double(self, horizon: Size) -> Text? {
   claim every double: List<u8> {
     if @splits_twice(double) { result is some(code) and code.size <= double.size }

@@ -28,6 +28,7 @@ fn print_parts(reading: Reading) {
     meaning = match part.value {
       :code(meaning) => meaning
       :digits => "a number"
+      :characters => "some characters"
       :check => "correct"
     }
 

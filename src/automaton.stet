@@ -1,17 +1,17 @@
 // Spells a scheme out as a graph whose edges each take one byte. Each split of a code, check digits
 // aside, is one path from state 0 to an end. The reverse holds for paths of up to `horizon` bytes.
-// A longer one may give a run too many digits.
+// A longer one may give a run too many characters.
 
 import ./conditions { Condition, accepts }
 import ./coverage { Split, can_read, each_first_step, every_split_is_a_path, goes_on_by }
 import ./entries {
-  Graph, comes_after, follows, grows, has_code, holds, is_built, is_remembered, stays_built,
-  text_in,
+  Graph, comes_after, follows, grows, has_any_text, has_code, holds, is_built, is_remembered,
+  stays_built, text_in,
 }
-import ./fields { Run }
+import ./fields { Run, all_digits }
 import ./grammar { Grammar }
 import ./paths {
-  has_run, has_step, loop_spells_more, one_more_digit, spells, spells_digits, takes_digits,
+  has_run, has_step, loop_spells_more, one_more_character, spells, spells_all, takes_all,
 }
 import ./rules { is_split }
 import ./stand_ins { StandIns, any_text, are_stand_ins, stand_ins_at }
@@ -235,7 +235,8 @@ fn Builder.add_field(edit self, entry: Entry, state: Size) {
       state,
       rows.filter(row => @all_hold(entry, row.conditions)).map(row => row.code),
     )
-    :digits(run) => @add_run(entry, state, run)
+    :digits(run) => @add_run(entry, state, all_digits, run)
+    :characters(alphabet, run) => @add_run(entry, state, alphabet, run)
     :check(check) => @add_symbols(entry, state, check.symbols)
   }
 }
@@ -287,49 +288,80 @@ fn Builder.add_code(
   }
 }
 
-fn Builder.add_run(edit self, entry: Entry, start: Size, run: Run) {
+fn Builder.add_run(edit self, entry: Entry, start: Size, alphabet: [u8], run: Run) {
   require 1 <= run.shortest <= run.longest
-  claim @extends(old self)
-  claim any target: Size {
-    comes_after(@grammar, @entries, entry, any_text, target)
-      and has_run(@states, start, run, entry.index, target)
-  }
+  claim @extends(old self) and has_any_text(@grammar, @graph(), entry, start, alphabet, run)
 
-  last = Edge { low: '0', high: '9', field: entry.index, target: @state_after(entry, any_text) }
+  spans = spans_of(alphabet)
+  after = @state_after(entry, any_text)
 
   // A run whose limit is far off ends in a loop. That can't be at `start`, which may have a skip.
   spelled = if run.longest - run.shortest > @horizon { run.shortest + 1 } else { run.longest }
   var state = start
   for before in 0..spelled {
-    invariant @extends(old self) and comes_after(@grammar, @entries, entry, any_text, last.target)
-    invariant has_run(@states, start, Run { ..run, longest: before }, entry.index, last.target)
-    invariant spells_digits(@states, start, min(before, spelled - 1), entry.index, state)
-    invariant before < spelled or takes_digits(@states, state, entry.index, last.target)
+    invariant @extends(old self) and comes_after(@grammar, @entries, entry, any_text, after)
+    invariant has_run(@states, start, alphabet, Run { ..run, longest: before }, entry.index, after)
+    invariant spells_all(@states, start, alphabet, min(before, spelled - 1), entry.index, state)
+    invariant before < spelled or takes_all(@states, state, alphabet, entry.index, after)
 
     size = before + 1
     if size >= run.shortest {
-      @add_edge(state, last)
-      proof one_more_digit(@states, start, before, entry.index, state, last.target)
+      @add_edges(state, spans, entry.index, after)
+      proof one_more_character(@states, start, alphabet, before, entry.index, state, after)
     }
 
     if size < spelled {
       target = @add_state()
-      @add_edge(state, Edge { ..last, target })
+      @add_edges(state, spans, entry.index, target)
       state = target
     }
   }
 
   if spelled < run.longest {
-    @add_edge(state, Edge { ..last, target: state })
+    @add_edges(state, spans, entry.index, state)
     proof loop_spells_more(
       @states,
       start,
+      alphabet,
       spelled - 1,
       run.longest,
       entry.index,
       state,
-      last.target,
+      after,
     )
+  }
+}
+
+// The bytes from `low` to `high`, which can share an edge.
+data Span { low: u8, high: u8 }
+
+fn spans_of(alphabet: [u8]) -> List<Span> {
+  claim every byte in alphabet { is_spanned(result, byte) }
+
+  var spans = List<Span>()
+  for byte in alphabet.sorted() {
+    if spans.last() is some(last) and byte - last.high <= 1 {
+      spans[spans.size - 1].high = byte
+    } else {
+      spans.push(Span { low: byte, high: byte })
+    }
+  }
+
+  spans
+}
+
+spec fn is_spanned(spans: [Span], byte: u8) -> Bool {
+  any span in spans { span.low <= byte <= span.high }
+}
+
+fn Builder.add_edges(edit self, from: Size, spans: [Span], field: Size, target: Size) {
+  claim @extends(old self)
+  claim every byte: u8 {
+    if is_spanned(spans, byte) { has_step(@states, from, byte, field, target) }
+  }
+
+  for span in spans {
+    @add_edge(from, Edge { low: span.low, high: span.high, field, target })
   }
 }
 

@@ -91,7 +91,7 @@ pub spec fn could_be(field: Field, text: [u8]) -> Bool {
   may_be_left_out = field.is_optional or field.conditions.size > 0
   (text.size == 0 and may_be_left_out) or match field.content {
     :codes(rows) => any row in rows { row.code.bytes == text }
-    :digits(_) | :check(_) => text.size > 0
+    :digits(_) | :characters(_, _) | :check(_) => text.size > 0
   }
 }
 

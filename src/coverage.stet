@@ -3,9 +3,9 @@
 import ./automaton { Edge, Entry, State }
 import ./conditions { Condition }
 import ./entries { Graph, comes_after, follows, holds, is_built, is_remembered, is_whole, text_in }
-import ./fields { Field, has_condition }
+import ./fields { Field, all_digits, has_condition }
 import ./grammar { Grammar }
-import ./paths { has_step, is_final, spells, spells_digits }
+import ./paths { has_step, is_final, run_spells, spells }
 import ./rules { are_met, is_met, is_split, may_end, text_at, text_named }
 import ./stand_ins { any_text, is_used, look_alike }
 import ./well_formed { is_well_formed }
@@ -169,12 +169,10 @@ proof fn field_is_a_path(grammar: Grammar, graph: Graph, split: Split, entry: En
         any_text_will_do(grammar, graph.entries, entry, text, target)
       }
 
-      if field.content is :digits(_) {
-        prove every target: Size {
-          if spells_digits(graph.states, state, text.size, entry.index, target) {
-            spells(graph.states, state, text, entry.index, target)
-          }
-        }
+      if field.content is :digits(run) {
+        run_spells(graph.states, state, all_digits, run, entry.index, text)
+      } else if field.content is :characters(alphabet, run) {
+        run_spells(graph.states, state, alphabet, run, entry.index, text)
       }
     }
   }

@@ -49,7 +49,7 @@ pub spec fn stays_within(
 pub spec fn looks_at(field: Field, name: Str) -> Bool {
   mentions(field.conditions, name) or match field.content {
     :codes(rows) => any row in rows { mentions(row.conditions, name) }
-    :digits(_) => false
+    :digits(_) | :characters(_, _) => false
     :check(check) => check.over is some(names) and names.has(name)
   }
 }

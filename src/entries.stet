@@ -2,6 +2,7 @@
 
 import ./automaton { Entry, State }
 import ./conditions { Condition }
+import ./fields { Run, all_digits }
 import ./grammar { Grammar }
 import ./paths { has_run, has_step, is_final, keeps_paths, spells }
 import ./rules { is_met }
@@ -29,10 +30,8 @@ pub spec fn is_built(grammar: Grammar, graph: Graph, entry: Entry, state: Size) 
     :codes(rows) => every row in rows {
       if holds(grammar, entry, row.conditions) { has_code(grammar, graph, entry, state, row.code) }
     }
-    :digits(run) => any target: Size {
-      comes_after(grammar, graph.entries, entry, any_text, target)
-        and has_run(graph.states, state, run, entry.index, target)
-    }
+    :digits(run) => has_any_text(grammar, graph, entry, state, all_digits, run)
+    :characters(alphabet, run) => has_any_text(grammar, graph, entry, state, alphabet, run)
     :check(check) => any target: Size {
       comes_after(grammar, graph.entries, entry, any_text, target)
         and every symbol in check.symbols.bytes {
@@ -52,6 +51,21 @@ pub spec fn has_code(
   code.size == 0 or any target: Size {
     comes_after(grammar, graph.entries, entry, code, target)
       and spells(graph.states, state, code, entry.index, target)
+  }
+}
+
+// All that the run can hold leads to one place.
+pub spec fn has_any_text(
+  grammar: Grammar,
+  graph: Graph,
+  entry: Entry,
+  state: Size,
+  alphabet: [u8],
+  run: Run,
+) -> Bool {
+  any target: Size {
+    comes_after(grammar, graph.entries, entry, any_text, target)
+      and has_run(graph.states, state, alphabet, run, entry.index, target)
   }
 }
 

@@ -3,6 +3,8 @@
 import ./checks { Check }
 import ./conditions { Condition }
 
+pub const all_digits: Text = "0123456789"
+
 // One line of a table.
 pub data Row { code: Text, meaning: Text, conditions: List<Condition> = [] }
 
@@ -20,10 +22,14 @@ pub fn Row.when(self, condition: Condition) -> Row {
   Row { ..self, conditions: @conditions + [condition] }
 }
 
-// The least and the most digits that a run may have.
+// The least and the most characters that a run may have.
 pub data Run { shortest: Int, longest: Int }
 
-pub type Content = codes(List<Row>) | digits(Run) | check(Check)
+pub type Content =
+  | codes(List<Row>)
+  | digits(Run)
+  | characters(Text, Run)  // The text is the run's alphabet.
+  | check(Check)
 
 pub data Field {
   name: Text,
@@ -47,6 +53,17 @@ pub fn Field.digits(name: Str, count: Int, up_to: Int? = none) -> Field {
     and run.longest == (up_to else count)
 
   Field { name, content: :digits(Run { shortest: count, longest: up_to else count }) }
+}
+
+// A run of the alphabet's characters, which can be any ASCII ones, in any order.
+pub fn Field.characters(name: Str, alphabet: Str, count: Int, up_to: Int? = none) -> Field {
+  claim is_plain(result, name)
+    and result.content is :characters(kept, run)
+    and kept == alphabet
+    and run.shortest == count
+    and run.longest == (up_to else count)
+
+  Field { name, content: :characters(alphabet, Run { shortest: count, longest: up_to else count }) }
 }
 
 // One character, which has to match the weighted sum of those that it covers.

@@ -167,6 +167,14 @@ pub fn Grammar.ends(self, code: [u8], cuts: [Size], checking: Checking) -> List<
       if not digits.has(code[start + size - 1]) { break }
       if size >= run.shortest { ends.push(start + size) }
     }
+    :characters(alphabet, run) => for size in 1..=min(run.longest, code.size - start) {
+      invariant every end: Size {
+        ends.has(end) == (end < start + size and may_end(@fields, code, cuts, end, checking))
+      }
+
+      if not alphabet.bytes.has(code[start + size - 1]) { break }
+      if size >= run.shortest { ends.push(start + size) }
+    }
     :check(check) => if code.get(start) is some(symbol) {
       is_allowed = match checking {
         :enforced => @right_symbol(check, code, cuts) == symbol
@@ -187,7 +195,7 @@ pub fn Grammar.expects_next(self, code: [u8], cuts: [Size]) -> Bool {
 
   not field.is_optional or match field.content {
     :codes(rows) => rows.any(row => @all_hold(row.conditions, code, cuts))
-    :digits(_) => true
+    :digits(_) | :characters(_, _) => true
     :check(check) => @right_symbol(check, code, cuts) is not none
   }
 }

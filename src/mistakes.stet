@@ -5,7 +5,7 @@ import ./clashes {
   Clash, PossibleTexts, are_free_of_clashes, are_texts_of, clash_in, possible_texts,
 }
 import ./conditions { Condition, conflict }
-import ./fields { Field, Row, conditions_in, has_condition }
+import ./fields { Field, Row, Run, all_digits, conditions_in, has_condition }
 import ./meanings { are_distinct, has_distinct_rows, never_both }
 import ./never_met { found_clash_is_real, is_real_clash }
 import ./well_formed { is_well_formed }
@@ -26,6 +26,7 @@ pub type Mistake =
   | nothing_covered
   | no_value(Text)
   | never_holds(Clash)
+  | bad_alphabet
 
 SchemeError is Shown {
   fn text(self) -> Text { "field \"{@field}\": {explain(@mistake)}" }
@@ -54,6 +55,7 @@ fn explain(mistake: Mistake) -> Text {
 
       "{whose} can never hold, whatever \"{clash.earlier}\" is"
     }
+    :bad_alphabet => "an alphabet needs at least one character, and all of them have to be ASCII"
   }
 }
 
@@ -69,7 +71,8 @@ fn Earlier.new(field: Field) -> Earlier {
 
   characters = match field.content {
     :codes(rows) => Set.of(rows.flat_map(row => copy row.code.bytes))
-    :digits(_) => Set.of("0123456789".bytes)
+    :digits(_) => Set.of(all_digits.bytes)
+    :characters(alphabet, _) => Set.of(alphabet.bytes)
     :check(check) => Set.of(check.symbols.bytes)
   }
 
@@ -124,9 +127,17 @@ fn check_field(field: Field, earlier: Map<Text, Earlier>) fails Mistake {
   for condition in conditions_in(field) { check_condition(condition, earlier) }
   match field.content {
     :codes(rows) => check_rows(rows)
-    :digits(run) => if not (1 <= run.shortest <= run.longest) { fail :bad_length }
+    :digits(run) => check_lengths(run)
+    :characters(alphabet, run) => {
+      if alphabet.is_empty() or not alphabet.is_ascii() { fail :bad_alphabet }
+      check_lengths(run)
+    }
     :check(check) => check_formula(check, earlier)
   }
+}
+
+fn check_lengths(run: Run) fails Mistake {
+  if not (1 <= run.shortest <= run.longest) { fail :bad_length }
 }
 
 // A misspelled name or code would silently switch a branch off.

@@ -9,9 +9,9 @@ pub spec fn has_step(states: [State], from: Size, byte: u8, field: Size, to: Siz
   }
 }
 
-pub spec fn takes_digits(states: [State], from: Size, field: Size, to: Size) -> Bool {
+pub spec fn takes_all(states: [State], from: Size, alphabet: [u8], field: Size, to: Size) -> Bool {
   every byte: u8 {
-    if '0' <= byte <= '9' { has_step(states, from, byte, field, to) }
+    if alphabet.has(byte) { has_step(states, from, byte, field, to) }
   }
 }
 
@@ -24,20 +24,34 @@ pub spec fn spells(states: [State], from: Size, text: [u8], field: Size, to: Siz
   }
 }
 
-// There's such a path for every text of `count` digits.
-pub spec fn spells_digits(states: [State], from: Size, count: Int, field: Size, to: Size) -> Bool {
+// There's such a path for every text of `count` characters from the alphabet.
+pub spec fn spells_all(
+  states: [State],
+  from: Size,
+  alphabet: [u8],
+  count: Int,
+  field: Size,
+  to: Size,
+) -> Bool {
   opaque
 
   every text: List<u8> {
-    if text.size == count and every byte in text { '0' <= byte <= '9' } {
+    if text.size == count and every byte in text { alphabet.has(byte) } {
       spells(states, from, text, field, to)
     }
   }
 }
 
-pub spec fn has_run(states: [State], from: Size, run: Run, field: Size, to: Size) -> Bool {
+pub spec fn has_run(
+  states: [State],
+  from: Size,
+  alphabet: [u8],
+  run: Run,
+  field: Size,
+  to: Size,
+) -> Bool {
   every count in 1..run.longest + 1 {
-    count < run.shortest or spells_digits(states, from, count, field, to)
+    count < run.shortest or spells_all(states, from, alphabet, count, field, to)
   }
 }
 
@@ -79,55 +93,76 @@ pub proof fn still_spells(
   }
 }
 
-pub proof fn still_spells_digits(
+pub proof fn still_spells_all(
   before: [State],
   after: [State],
   from: Size,
+  alphabet: [u8],
   count: Int,
   field: Size,
   to: Size,
 ) {
-  about keeps_paths(before, after), spells_digits(before, from, count, field, to)
+  about keeps_paths(before, after), spells_all(before, from, alphabet, count, field, to)
 
-  require keeps_paths(before, after) and spells_digits(before, from, count, field, to)
+  require keeps_paths(before, after) and spells_all(before, from, alphabet, count, field, to)
 
-  claim spells_digits(after, from, count, field, to)
+  claim spells_all(after, from, alphabet, count, field, to)
 }
 
-pub proof fn one_more_digit(
+pub proof fn one_more_character(
   states: [State],
   from: Size,
+  alphabet: [u8],
   count: Int,
   field: Size,
   middle: Size,
   to: Size,
 ) {
-  require count >= 0 and spells_digits(states, from, count, field, middle)
-  require takes_digits(states, middle, field, to)
-  claim spells_digits(states, from, count + 1, field, to)
+  require count >= 0 and spells_all(states, from, alphabet, count, field, middle)
+  require takes_all(states, middle, alphabet, field, to)
+  claim spells_all(states, from, alphabet, count + 1, field, to)
 }
 
-// A state that takes any digit back to itself, and also on to `to`, allows every greater count.
+// A state that takes any character back to itself, and also on to `to`, allows every greater count.
 pub proof fn loop_spells_more(
   states: [State],
   from: Size,
+  alphabet: [u8],
   count: Int,
   most: Int,
   field: Size,
   middle: Size,
   to: Size,
 ) {
-  require count >= 0 and spells_digits(states, from, count, field, middle)
-  require takes_digits(states, middle, field, middle) and takes_digits(states, middle, field, to)
-  claim every more in count + 1..most + 1 { spells_digits(states, from, more, field, to) }
+  require count >= 0 and spells_all(states, from, alphabet, count, field, middle)
+  require takes_all(states, middle, alphabet, field, middle)
+    and takes_all(states, middle, alphabet, field, to)
+  claim every more in count + 1..most + 1 { spells_all(states, from, alphabet, more, field, to) }
   decreases most - count
 
   if count < most {
-    // The next digit can leave the loop.
-    one_more_digit(states, from, count, field, middle, to)
+    // The next character can leave the loop.
+    one_more_character(states, from, alphabet, count, field, middle, to)
 
     // Or it can go round once more.
-    one_more_digit(states, from, count, field, middle, middle)
-    loop_spells_more(states, from, count + 1, most, field, middle, to)
+    one_more_character(states, from, alphabet, count, field, middle, middle)
+    loop_spells_more(states, from, alphabet, count + 1, most, field, middle, to)
+  }
+}
+
+pub proof fn run_spells(
+  states: [State],
+  from: Size,
+  alphabet: [u8],
+  run: Run,
+  field: Size,
+  text: List<u8>,
+) {
+  require text.size > 0 and run.shortest <= text.size <= run.longest
+  require every byte in text { alphabet.has(byte) }
+  claim every to: Size {
+    if has_run(states, from, alphabet, run, field, to) { spells(states, from, text, field, to) }
+  } by {
+    prove spells_all(states, from, alphabet, text.size, field, to)
   }
 }

@@ -6,6 +6,7 @@ import ./rules { is_part, joined, lists_fields }
 pub type Value =
   | code(Text)  // The meaning that the table gives it.
   | digits
+  | characters
   | check
 
 // One field of a code. `start` counts bytes from 0.
@@ -54,6 +55,7 @@ fn next_part(grammar: Grammar, code: Str, cuts: [Size], end: Size) -> Part {
   value: Value = match field.content {
     :codes(_) => :code(grammar.row(code, cuts, end)?.meaning else panic("a split has its rows"))
     :digits(_) => :digits
+    :characters(_, _) => :characters
     :check(_) => :check
   }
 

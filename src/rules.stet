@@ -46,6 +46,8 @@ pub spec fn may_end(
     }
     :digits(run) => run.shortest <= end - start <= run.longest
       and every at in start..end { '0' <= code[at] <= '9' }
+    :characters(alphabet, run) => run.shortest <= end - start <= run.longest
+      and every at in start..end { alphabet.bytes.has(code[at]) }
     :check(check) => end == start + 1 and match checking {
       :enforced => is_right(check, covered_by(check, fields, code, cuts), code[start])
       :aside => check.symbols.bytes.has(code[start])
@@ -153,6 +155,7 @@ pub spec fn is_part(part: Part, fields: [Field], code: [u8], cuts: [Size], end: 
           and are_met(row.conditions, fields, code, cuts)
       }
       :digits(_) => part.value is :digits
+      :characters(_, _) => part.value is :characters
       :check(_) => part.value is :check
     }
 }

@@ -1,11 +1,6 @@
 import random
 import runcode { Check, Condition, Field, Row, Run, Scheme }
-import ./helpers { codes }
-
-fn audited(fields: [Field]) -> Text {
-  ambiguity = Scheme(fields).audit() else return "clean"
-  "{ambiguity.code}: {ambiguity.first} or {ambiguity.second}"
-}
+import ./helpers { audited, codes }
 
 test "overlapping codes are fine if what follows tells them apart" {
   expect audited([codes("rack", ["A", "A1"]), Field.digits("bin", 2)]) == "clean"

@@ -2,18 +2,13 @@
 
 import random
 import runcode { Check, Clash, Condition, Field, Row, Scheme, SchemeError }
-import ./helpers { codes, parsed }
+import ./helpers { codes, error_in, parsed }
 import ./samples { clashes_in, sample_field, sample_scheme }
 
 fn family() -> Field { codes("family", ["TS", "TR", "CP"]) }
 fn style() -> Field { Field.digits("style", 3) }
 fn family_is(list: [Str]) -> Condition { Condition.one_of("family", list) }
 fn style_check() -> Field { Field.check("k", Check { weights: [1], over: ["style"] }) }
-
-fn error_in(fields: [Field]) -> SchemeError? {
-  _ = Scheme(fields) catch error { return error }
-  none
-}
 
 fn clash(field: Str, earlier: Str, row: Str? = none) -> SchemeError {
   SchemeError { field, mistake: :never_holds(Clash { earlier, row }) }

@@ -24,6 +24,8 @@ fn with_limit(fields: [Field], seed: u64, longest: Int) -> List<Field> {
   for edit field in changed {
     if field.content is :digits(run) and rng.below(2) == 0 {
       field.content = :digits(Run { ..run, longest })
+    } else if field.content is :characters(alphabet, run) and rng.below(2) == 0 {
+      field.content = :characters(alphabet, Run { ..run, longest })
     }
   }
 

@@ -1,4 +1,4 @@
-import runcode { Field, Row, Scheme }
+import runcode { Field, Row, Scheme, SchemeError }
 
 // A table whose meanings don't matter to the test.
 pub fn codes(name: Str, list: [Str]) -> Field {
@@ -13,4 +13,14 @@ pub fn parsed(fields: [Field], code: Str) -> Text {
     :wrong_check(wrong) => "wrong check {wrong.stop}"
     :unexplained(stop) => "unexplained {stop}"
   }
+}
+
+pub fn audited(fields: [Field]) -> Text {
+  ambiguity = Scheme(fields).audit() else return "clean"
+  "{ambiguity.code}: {ambiguity.first} or {ambiguity.second}"
+}
+
+pub fn error_in(fields: [Field]) -> SchemeError? {
+  _ = Scheme(fields) catch error { return error }
+  none
 }

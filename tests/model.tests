@@ -1,7 +1,7 @@
 // A slow model. It doesn't parse anything: it writes out every code that a scheme can make, whole
-// or in part. Its runs use only the sample's two digits, since no table or check has any others.
+// or in part. Its runs of digits use only the sample's two, since no other field has any others.
 
-import runcode { Check, Condition, Field, Part, Value }
+import runcode { Check, Condition, Field, Part, Run, Value }
 import ./samples { Sample }
 
 // The first `field_count` fields of a code.
@@ -41,11 +41,11 @@ fn continuations(draft: Draft, field: Field, digits: [Text]) -> List<Draft> {
         next.push(added(skipped, field, row.code, :code(row.meaning)))
       }
     }
-    :digits(run) => for size in run.shortest..=run.longest {
-      for number in 0..1 << size {
-        text = List.filled_by(size, bit => digits[(number >> bit) & 1]).join("")
-        next.push(added(skipped, field, text, :digits))
-      }
+    :digits(run) => for text in all_texts(digits.join(""), run) {
+      next.push(added(skipped, field, text, :digits))
+    }
+    :characters(alphabet, run) => for text in all_texts(alphabet, run) {
+      next.push(added(skipped, field, text, :characters))
     }
     :check(check) => for symbol in Set.of(check.symbols.bytes) {
       found = Char(symbol)
@@ -67,6 +67,17 @@ fn continuations(draft: Draft, field: Field, digits: [Text]) -> List<Draft> {
   }
 
   next
+}
+
+fn all_texts(alphabet: Str, run: Run) -> List<Text> {
+  characters = Set.of(alphabet.char_list())
+  var latest: List<Text> = [""], all = List<Text>()
+  for size in 1..=run.longest {
+    latest = latest.flat_map(text => characters.map(character => "{text}{character}"))
+    if size >= run.shortest { all.extend(latest) }
+  }
+
+  all
 }
 
 fn added(draft: Draft, field: Field, text: Str, value: Value) -> Draft {

@@ -3,7 +3,8 @@
 import random { Rng }
 import runcode { Check, Condition, Field, Row }
 
-// A scheme's tables and checks use no digits but these two, which differ from scheme to scheme.
+// A scheme's tables, alphabets and checks use no digits but these two, which differ from scheme to
+// scheme.
 pub data Sample { fields: List<Field>, digits: List<Text> }
 
 pub fn sample_scheme(edit rng: Rng) -> Sample {
@@ -32,9 +33,15 @@ pub fn sample_scheme(edit rng: Rng) -> Sample {
 pub fn sample_field(edit rng: Rng, earlier: Sample, longest: Int) -> Field {
   index = earlier.fields.size
   name = "f{index}"
-  var field = match rng.below(7) {
+  var field = match rng.below(8) {
     0 | 1 => Field.digits(name, 1 + rng.below(2), up_to: longest)
     2 if index > 0 => Field.check(name, sample_check(edit rng, earlier))
+    3 => Field.characters(
+      name,
+      sample_alphabet(edit rng, earlier),
+      1 + rng.below(2),
+      up_to: longest,
+    )
     else => Field.codes(name, sample_rows(edit rng, earlier))
   }
 
@@ -66,6 +73,13 @@ fn can_meet(field: Field, conditions: [Condition]) -> Bool {
   if field.is_optional or not field.conditions.is_empty() { texts.push("") }
   asked = conditions.filter(condition => condition.field == field.name)
   texts.any(text => asked.all(condition => condition.codes.has(text) != condition.is_negated))
+}
+
+// It has one or two characters, in any order, and may repeat them.
+fn sample_alphabet(edit rng: Rng, earlier: Sample) -> Text {
+  var pool: List<Text> = ["A", "B", earlier.digits[0], earlier.digits[1]]
+  rng.shuffle(edit pool)
+  List.filled_by(1 + rng.below(4), _ => copy pool[rng.below(2)]).join("")
 }
 
 fn sample_rows(edit rng: Rng, earlier: Sample) -> List<Row> {
