@@ -16,6 +16,7 @@ import ./src/meanings { one_split_has_one_meaning }
 import ./src/mistakes
 import ./src/never_met { is_real_clash }
 import ./src/progress
+import ./src/ranges
 import ./src/readings
 import ./src/rules { is_beginning, is_split, joined, lists_fields }
 import ./src/search { Search }
@@ -26,6 +27,7 @@ pub type Field = fields.Field
 pub type Content = fields.Content
 pub type Row = fields.Row
 pub type Run = fields.Run
+pub type Range = ranges.Range
 pub type Condition = conditions.Condition
 pub type Check = checks.Check
 pub type Direction = checks.Direction

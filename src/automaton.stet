@@ -10,6 +10,7 @@ import ./entries {
 }
 import ./fields { Run, all_digits }
 import ./grammar { Grammar }
+import ./number_graph { NumberGraph, has_far_limit, number_graphs }
 import ./paths {
   has_run, has_step, loop_spells_more, one_more_character, spells, spells_all, takes_all,
 }
@@ -31,7 +32,9 @@ pub fn Automaton.new(grammar: Grammar, horizon: Size) -> Automaton {
     if is_split(grammar.fields, split.code, split.cuts, :aside) { result.reads(0, split, 0) }
   }
 
-  stand_ins = List.filled_by(grammar.fields.size + 1, index => stand_ins_at(grammar, index))
+  numbers = number_graphs(grammar.fields, horizon)
+  stand_ins =
+    List.filled_by(grammar.fields.size + 1, index => stand_ins_at(grammar, numbers, index))
   var builder = Builder { grammar, horizon, stand_ins }
   first = Entry { index: 0, texts: [] }
   _ = builder.state_for(first)
@@ -42,7 +45,7 @@ pub fn Automaton.new(grammar: Grammar, horizon: Size) -> Automaton {
     }
 
     spec before = builder.graph()
-    builder.add_field(entry, state)
+    builder.add_field(entry, state, numbers)
     prove every known, at in before.entries {
       if is_built(grammar, before, known, at) { is_built(grammar, builder.graph(), known, at) }
     } by {
@@ -216,7 +219,7 @@ fn Builder.all_hold(self, entry: Entry, conditions: [Condition]) -> Bool {
   conditions.all(condition => accepts(condition, @text_of(entry, condition.field)))
 }
 
-fn Builder.add_field(edit self, entry: Entry, state: Size) {
+fn Builder.add_field(edit self, entry: Entry, state: Size, numbers: [NumberGraph?]) {
   proved require @is_blank(state) and every item in @waiting { item.1 != state }
   claim @extends(old self) and is_built(@grammar, @graph(), entry, state)
 
@@ -235,7 +238,11 @@ fn Builder.add_field(edit self, entry: Entry, state: Size) {
       state,
       rows.filter(row => @all_hold(entry, row.conditions)).map(row => row.code),
     )
-    :digits(run) => @add_run(entry, state, all_digits, run)
+    :digits(run) => if numbers[entry.index] is some(graph) {
+      @add_numbers(entry, state, graph)
+    } else {
+      @add_run(entry, state, all_digits, run)
+    }
     :characters(alphabet, run) => @add_run(entry, state, alphabet, run)
     :check(check) => @add_symbols(entry, state, check.symbols)
   }
@@ -296,7 +303,7 @@ fn Builder.add_run(edit self, entry: Entry, start: Size, alphabet: [u8], run: Ru
   after = @state_after(entry, any_text)
 
   // A run whose limit is far off ends in a loop. That can't be at `start`, which may have a skip.
-  spelled = if run.longest - run.shortest > @horizon { run.shortest + 1 } else { run.longest }
+  spelled = if has_far_limit(run, @horizon) { run.shortest + 1 } else { run.longest }
   var state = start
   for before in 0..spelled {
     invariant @extends(old self) and comes_after(@grammar, @entries, entry, any_text, after)
@@ -362,6 +369,21 @@ fn Builder.add_edges(edit self, from: Size, spans: [Span], field: Size, target: 
 
   for span in spans {
     @add_edge(from, Edge { low: span.low, high: span.high, field, target })
+  }
+}
+
+// Copies the graph in, with a state for each of its places.
+fn Builder.add_numbers(edit self, entry: Entry, start: Size, numbers: NumberGraph) {
+  claim @extends(old self)
+
+  var states: List<Size> = [start]
+  for place in numbers.places[1..] {
+    states.push(if place.ending() is some(text) { @state_after(entry, text) } else { @add_state() })
+  }
+
+  for step in numbers.steps {
+    edge = Edge { low: step.low, high: step.high, field: entry.index, target: states[step.to] }
+    @add_edge(states[step.from], edge)
   }
 }
 

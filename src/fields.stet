@@ -2,6 +2,7 @@
 
 import ./checks { Check }
 import ./conditions { Condition }
+import ./ranges { Range }
 
 pub const all_digits: Text = "0123456789"
 
@@ -36,6 +37,8 @@ pub data Field {
   content: Content,
   is_optional: Bool = false,
   conditions: List<Condition> = [],
+  // Only a run of digits may have one.
+  range: Range? = none,
 }
 
 // A field that holds one of a table's codes. They can differ in length, and one can begin another.
@@ -73,15 +76,18 @@ pub fn Field.check(name: Str, check: Check) -> Field {
   Field { name, content: :check(check) }
 }
 
-// The field has this name, and is in every code.
+// The field has this name and no range, and is in every code.
 spec fn is_plain(field: Field, name: Str) -> Bool {
-  field.name == name and not field.is_optional and field.conditions.size == 0
+  field.name == name
+    and not field.is_optional
+    and field.conditions.size == 0
+    and field.range is none
 }
 
 // The field may be left out.
 pub fn Field.optional(self) -> Field {
   claim result.is_optional and result.conditions == @conditions
-  claim result.name == @name and identical(result.content, @content)
+  claim result.name == @name and identical(result.content, @content) and result.range == @range
 
   Field { ..self, is_optional: true }
 }
@@ -90,9 +96,18 @@ pub fn Field.optional(self) -> Field {
 // that share a condition make a branch.
 pub fn Field.when(self, condition: Condition) -> Field {
   claim result.conditions == @conditions + [condition] and result.is_optional == @is_optional
-  claim result.name == @name and identical(result.content, @content)
+  claim result.name == @name and identical(result.content, @content) and result.range == @range
 
   Field { ..self, conditions: @conditions + [condition] }
+}
+
+// The run's number has to be from `least` to `greatest`. This replaces any range that it had.
+pub fn Field.within(self, least: Int, greatest: Int) -> Field {
+  claim result.range == Range { least, greatest }
+  claim result.conditions == @conditions and result.is_optional == @is_optional
+  claim result.name == @name and identical(result.content, @content)
+
+  Field { ..self, range: Range { least, greatest } }
 }
 
 // Returns the conditions on a field and on its rows.

@@ -7,8 +7,11 @@
 import ./checks { Check, symbol_for }
 import ./conditions { Condition, accepts }
 import ./dead_ends { are_alike, is_needed, looks_at }
-import ./fields { Field, Row, conditions_in }
-import ./rules { are_met, covered_by, is_right, may_end, text_named, texts_named }
+import ./fields { Field, Row, Run, conditions_in }
+import ./ranges { Range, count_up_to }
+import ./rules {
+  are_digits, are_met, covered_by, is_right, keeps_to, may_end, text_named, texts_named,
+}
 
 const digits = ascii_set("0123456789")
 
@@ -159,13 +162,9 @@ pub fn Grammar.ends(self, code: [u8], cuts: [Size], checking: Checking) -> List<
 
       if @row(code, cuts, start + size) is not none { ends.push(start + size) }
     }
-    :digits(run) => for size in 1..=min(run.longest, code.size - start) {
-      invariant every end: Size {
-        ends.has(end) == (end < start + size and may_end(@fields, code, cuts, end, checking))
-      }
-
-      if not digits.has(code[start + size - 1]) { break }
-      if size >= run.shortest { ends.push(start + size) }
+    :digits(run) => {
+      (fewest, most) = digit_counts(run, field.range, code[start..])
+      for size in fewest..=most { ends.push(start + size) }
     }
     :characters(alphabet, run) => for size in 1..=min(run.longest, code.size - start) {
       invariant every end: Size {
@@ -186,6 +185,24 @@ pub fn Grammar.ends(self, code: [u8], cuts: [Size], checking: Checking) -> List<
   }
 
   ends
+}
+
+// Returns the fewest and the most digits that a run can take from the start of `rest`. One more
+// digit never makes a number smaller, so it can take any count between them too.
+fn digit_counts(run: Run, range: Range?, rest: [u8]) -> (Int, Size) {
+  require 1 <= run.shortest <= run.longest
+  claim result.0 >= 1 and result.1 <= rest.size
+  claim every size in 1..=rest.size {
+    (result.0 <= size <= result.1)
+      == (run.shortest <= size <= run.longest
+        and are_digits(rest[..size])
+        and keeps_to(range, rest[..size]))
+  }
+
+  count = rest.first_items(run.longest).skip(0, digits)
+  given = range else return (run.shortest, count)
+  too_few = count_up_to(rest[..count], given.least - 1)
+  (max(run.shortest, too_few + 1), count_up_to(rest[..count], given.greatest))
 }
 
 // True if the next field has to be there, or has some text that it could hold.

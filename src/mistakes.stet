@@ -8,6 +8,7 @@ import ./conditions { Condition, conflict }
 import ./fields { Field, Row, Run, all_digits, conditions_in, has_condition }
 import ./meanings { are_distinct, has_distinct_rows, never_both }
 import ./never_met { found_clash_is_real, is_real_clash }
+import ./ranges { Range }
 import ./well_formed { is_well_formed }
 
 pub data SchemeError { field: Text, mistake: Mistake }
@@ -27,6 +28,9 @@ pub type Mistake =
   | no_value(Text)
   | never_holds(Clash)
   | bad_alphabet
+  | bad_range
+  | least_out_of_reach
+  | not_a_number(Text)
 
 SchemeError is Shown {
   fn text(self) -> Text { "field \"{@field}\": {explain(@mistake)}" }
@@ -56,6 +60,9 @@ fn explain(mistake: Mistake) -> Text {
       "{whose} can never hold, whatever \"{clash.earlier}\" is"
     }
     :bad_alphabet => "an alphabet needs at least one character, and all of them have to be ASCII"
+    :bad_range => "a range can't have a negative bound, or its least above its greatest"
+    :least_out_of_reach => "the range's least number needs more digits than the run may have"
+    :not_a_number(name) => "\"{name}\" isn't a run of digits, so it has no number to be in a range"
   }
 }
 
@@ -134,6 +141,18 @@ fn check_field(field: Field, earlier: Map<Text, Earlier>) fails Mistake {
     }
     :check(check) => check_formula(check, earlier)
   }
+
+  if field.range is some(range) { check_own_range(field, range) }
+}
+
+fn check_own_range(field: Field, range: Range) fails Mistake {
+  :digits(run) = field.content else fail :not_a_number(field.name)
+  check_range(range)
+  if "{range.least}".size > run.longest { fail :least_out_of_reach }
+}
+
+fn check_range(range: Range) fails Mistake {
+  if not (0 <= range.least <= range.greatest) { fail :bad_range }
 }
 
 fn check_lengths(run: Run) fails Mistake {

@@ -1,7 +1,7 @@
 // Spells out a run of digits whose number matters, for the audit. Numbers that no range can tell
 // apart share a place, so the graph grows with the digits of a range's bounds, and not its width.
 
-import ./fields { Run, all_digits }
+import ./fields { Field, Run, all_digits }
 import ./ranges { Range }
 import ./thresholds { Thresholds }
 
@@ -21,6 +21,20 @@ pub data NumberGraph { places: List<Place>, steps: List<Step> }
 
 // With `is_endless`, the run may go on past its longest length.
 type Counter { range: Range?, thresholds: Thresholds, is_endless: Bool }
+
+// Returns a graph for each field that needs one.
+pub fn number_graphs(fields: [Field], horizon: Size) -> List<NumberGraph?> {
+  fields.map(field => graph_for(field, horizon))
+}
+
+fn graph_for(field: Field, horizon: Size) -> NumberGraph? {
+  :digits(run) = field.content else return none
+  if field.range is none { return none }
+  NumberGraph(run, field.range, [], has_far_limit(run, horizon))
+}
+
+// The audit sets such a run's limit aside, and lets it end in a loop.
+pub fn has_far_limit(run: Run, horizon: Size) -> Bool { run.longest - run.shortest > horizon }
 
 // `range` is the run's own, and `asked` has those that later conditions ask about.
 pub fn NumberGraph.new(run: Run, range: Range?, asked: [Range], is_endless: Bool) -> NumberGraph {

@@ -1,6 +1,7 @@
 // How far a search got, for explaining why a code has no reading.
 
 import ./grammar { Grammar }
+import ./ranges { Range }
 import ./readings { Reading, describe }
 import ./rules { lists_fields }
 
@@ -14,11 +15,16 @@ pub data Stop {
   expected: List<Text>,
   // True if the code could have ended there.
   could_end: Bool,
+  // The range of each expected field that has one.
+  ranges: Map<Text, Range> = Map(),
 }
 
 Stop is Shown {
   fn text(self) -> Text {
-    var choices = copy @expected
+    var choices = @expected.map(name => {
+      if @ranges.get(name) is some(range) { "{name} ({range})" } else { copy name }
+    })
+
     if @could_end { choices.push("the end") }
     "at {@position}: expected {choices.join(" or ")}"
   }
@@ -59,10 +65,18 @@ pub fn Progress.stop(self, grammar: Grammar, code: Str) -> Stop {
     }
   }
 
+  var names = List<Text>(), ranges = Map<Text, Range>()
+  for index in expected.keys().sorted() {
+    field = grammar.fields[index]
+    names.push(field.name)
+    if field.range is some(range) { ranges[field.name] = range }
+  }
+
   Stop {
     position: @position,
     so_far: describe(grammar, code, @beginnings[0]),
-    expected: expected.keys().sorted().map(index => grammar.fields[index].name),
+    expected: names,
     could_end,
+    ranges,
   }
 }

@@ -1,6 +1,30 @@
 // Ranges of the numbers that runs of digits spell.
 
+import ./rules { are_digits, number_in }
+
 // Both bounds are included.
 pub data Range { least: Int, greatest: Int }
 
+Range is Shown {
+  fn text(self) -> Text { "{@least} to {@greatest}" }
+}
+
 pub fn Range.has(self, number: i128) -> Bool { @least <= number <= @greatest }
+
+// Returns how many of these digits can be read before their number passes the limit.
+pub fn count_up_to(digits: [u8], limit: Int) -> Size {
+  proved require are_digits(digits)
+  claim result <= digits.size
+  claim every size in 1..=digits.size { (size <= result) == (number_in(digits[..size]) <= limit) }
+
+  var number: i128 = 0
+  for at, digit in digits {
+    invariant number == number_in(digits[..at])
+    invariant every size in 1..=at { number_in(digits[..size]) <= limit }
+
+    number = number * 10 + (digit - '0')
+    if number > limit { return at }
+  }
+
+  digits.size
+}

@@ -7,6 +7,7 @@ import ./checks { Check }
 import ./conditions { Condition }
 import ./fields { Field, Row }
 import ./grammar { Checking }
+import ./ranges { Range }
 import ./readings { Part }
 
 // The cuts divide the whole code among all the fields, and each field may hold what it gets.
@@ -46,6 +47,7 @@ pub spec fn may_end(
     }
     :digits(run) => run.shortest <= end - start <= run.longest
       and every at in start..end { '0' <= code[at] <= '9' }
+      and keeps_to(field.range, code[start..end])
     :characters(alphabet, run) => run.shortest <= end - start <= run.longest
       and every at in start..end { alphabet.bytes.has(code[at]) }
     :check(check) => end == start + 1 and match checking {
@@ -65,6 +67,24 @@ pub spec fn is_met(condition: Condition, text: [u8]) -> Bool {
   is_listed = any listed in condition.codes { listed.bytes == text }
   if condition.is_negated { not is_listed } else { is_listed }
 }
+
+// If there's a range, the text is within it.
+pub spec fn keeps_to(range: Range?, text: [u8]) -> Bool {
+  if range is some(given) { is_within(given, text) } else { true }
+}
+
+pub spec fn is_within(range: Range, text: [u8]) -> Bool {
+  opaque
+
+  text.size > 0 and are_digits(text) and range.least <= number_in(text) <= range.greatest
+}
+
+pub spec fn are_digits(text: [u8]) -> Bool {
+  every byte in text { '0' <= byte <= '9' }
+}
+
+// This is exact, however many digits there are.
+pub spec fn number_in(digits: [u8]) -> Int { value_of_digits(digits, 10) }
 
 pub spec fn text_named(name: Str, fields: [Field], code: [u8], cuts: [Size]) -> [u8] {
   index = fields.find_where(field => field.name == name) else return []

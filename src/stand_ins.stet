@@ -4,6 +4,7 @@
 import ./conditions { Condition }
 import ./fields { Field, conditions_in, has_condition }
 import ./grammar { Grammar }
+import ./number_graph { NumberGraph }
 import ./rules { is_met }
 
 // Stands for whatever a run or a check digit holds. A condition can only ask if those are present.
@@ -16,11 +17,21 @@ type Listings = Map<(Text, Text), List<Size>>
 pub type StandIns = List<Map<Text, Text>>
 
 // A text's stand-in is the first one that no condition from `index` on can tell apart from it.
-pub fn stand_ins_at(grammar: Grammar, index: Size) -> StandIns {
+pub fn stand_ins_at(grammar: Grammar, numbers: [NumberGraph?], index: Size) -> StandIns {
   claim are_stand_ins(result, grammar, index)
 
   listed_by = listings_in(grammar.fields[index..])
-  grammar.remembered[index].map(earlier => stand_ins_for(grammar.fields[earlier], listed_by))
+  grammar.remembered[index].map(earlier => {
+    field = grammar.fields[earlier]
+    stand_ins_for(field.name, texts_of(field, numbers[earlier]), listed_by)
+  })
+}
+
+// Returns each text that the audit's graph can give the field.
+fn texts_of(field: Field, numbers: NumberGraph?) -> List<Text> {
+  var texts = ["", any_text] + field.rows().map(row => row.code)
+  if numbers is some(graph) { texts += graph.places.filter_map(place => place.ending()) }
+  texts
 }
 
 fn listings_in(fields: [Field]) -> Listings {
@@ -56,16 +67,14 @@ fn listings(conditions: [Condition]) -> Listings {
   listed_by
 }
 
-fn stand_ins_for(field: Field, listed_by: Listings) -> Map<Text, Text> {
-  claim every text, stand_in in result { are_listed_alike(listed_by, field.name, text, stand_in) }
+fn stand_ins_for(name: Text, texts: [Text], listed_by: Listings) -> Map<Text, Text> {
+  claim every text, stand_in in result { are_listed_alike(listed_by, name, text, stand_in) }
 
   var firsts = Map<List<Size>, Text>(), stand_ins = Map<Text, Text>()
-  for text in ["", any_text] + field.rows().map(row => row.code) {
-    invariant every numbers, first in firsts {
-      numbers == (listed_by.get((field.name, first)) else [])
-    }
+  for text in texts {
+    invariant every numbers, first in firsts { numbers == (listed_by.get((name, first)) else []) }
 
-    stand_ins[text] = firsts.get_or_insert(listed_by.get((field.name, text)) else [], text)
+    stand_ins[text] = firsts.get_or_insert(listed_by.get((name, text)) else [], text)
   }
 
   stand_ins
