@@ -1,25 +1,42 @@
 // Conditions that clash over an earlier field, so that they can never hold.
 
-import ./conditions { Condition }
+import ./conditions { Condition, accepts }
 import ./dead_ends { mentions }
 import ./fields { Field }
-import ./rules { is_met }
+import ./possible_numbers { PossibleNumbers }
+import ./rules { are_digits, is_met, keeps_to }
 import ./stand_ins { any_text }
 
 // `row` is the code of the row that has the conditions, or none if they're the field's own.
 pub data Clash { earlier: Text, row: Text? }
 
-// What each earlier field could be, by its name.
-pub type PossibleTexts = Map<Text, Set<Text>>
+// All that a field could be, as far as a condition can tell.
+pub type Possible =
+  | listed(Set<Text>)
+  | numbers(PossibleNumbers, Bool)  // This is true if the run could be left out.
 
-// Returns all that a field could be, as far as a condition can tell.
-pub fn possible_texts(field: Field) -> Set<Text> {
+// What each earlier field could be, by its name.
+pub type PossibleTexts = Map<Text, Possible>
+
+pub spec fn Possible.has(self, text: [u8]) -> Bool {
+  match self {
+    :listed(texts) => any listed in texts { listed.bytes == text }
+    :numbers(numbers, may_be_left_out) => numbers.has(text) or (may_be_left_out and text.size == 0)
+  }
+}
+
+pub fn possible_texts(field: Field) -> Possible {
   claim are_texts_of(result, field)
+
+  may_be_left_out = field.is_optional or not field.conditions.is_empty()
+  if field.content is :digits(run) {
+    return :numbers(PossibleNumbers { longest: run.longest, range: field.range }, may_be_left_out)
+  }
 
   var texts = Set.of(field.rows().map(row => row.code))
   if field.content is not :codes(_) { texts.add(any_text) }
-  if field.is_optional or not field.conditions.is_empty() { texts.add("") }
-  texts
+  if may_be_left_out { texts.add("") }
+  :listed(texts)
 }
 
 // Looks at the field's own conditions, and then at each row's. They have to name earlier fields.
@@ -53,15 +70,28 @@ fn field_ruled_out(conditions: [Condition], possible: PossibleTexts) -> Text? {
   }
 
   for name, group in conditions.group_by(condition => condition.field) {
-    if not can_all_hold(group, possible[name]) { return name }
+    if not possible[name].can_meet(group) { return name }
   }
 
   none
 }
 
+fn Possible.can_meet(self, conditions: [Condition]) -> Bool {
+  claim result == any text: List<u8> {
+    @has(text) and every condition in conditions { is_met(condition, text) }
+  }
+
+  match self {
+    :listed(texts) => can_all_hold(conditions, texts)
+    :numbers(numbers, may_be_left_out) => numbers.can_meet(conditions)
+      or (may_be_left_out and conditions.all(condition => accepts(condition, "")))
+  }
+}
+
 // True if one of the texts meets all of the conditions. Each row of a large table may ask this of
 // another large one, so the time depends on the conditions' lists, and not on the number of texts.
 fn can_all_hold(conditions: [Condition], texts: Set<Text>) -> Bool {
+  require conditions.all(condition => condition.range is none)
   claim result == any text in texts {
     every condition in conditions { is_met(condition, text) }
   }
@@ -86,16 +116,23 @@ fn can_all_hold(conditions: [Condition], texts: Set<Text>) -> Bool {
   })
 }
 
-// Going by its own description alone, the field could have this text.
+// Going by its own description alone, the field could have this text, give or take leading zeros.
 pub spec fn could_be(field: Field, text: [u8]) -> Bool {
   may_be_left_out = field.is_optional or field.conditions.size > 0
   (text.size == 0 and may_be_left_out) or match field.content {
     :codes(rows) => any row in rows { row.code.bytes == text }
-    :digits(_) | :characters(_, _) | :check(_) => text.size > 0
+    :digits(run) =>
+      0 < text.size <= run.longest and are_digits(text) and keeps_to(field.range, text)
+    :characters(_, _) | :check(_) => text.size > 0
   }
 }
 
-pub spec fn are_texts_of(texts: Set<Text>, field: Field) -> Bool {
+pub spec fn are_texts_of(possible: Possible, field: Field) -> Bool {
+  if field.content is :digits(_) {
+    return every text: List<u8> { possible.has(text) == could_be(field, text) }
+  }
+
+  :listed(texts) = possible else return false
   (every text in texts { could_be(field, text) })
     and (not could_be(field, "") or texts.has(""))
     and if field.content is :codes(rows) {
@@ -133,14 +170,14 @@ pub spec fn are_free_of_clashes(fields: [Field]) -> Bool {
 spec fn can_hold(conditions: [Condition], possible: PossibleTexts) -> Bool {
   every condition in conditions {
     possible.get(condition.field) is some(texts)
-      and any text in texts { allow(conditions, condition.field, text) }
+      and any text: List<u8> { texts.has(text) and allow(conditions, condition.field, text) }
   }
 }
 
 pub spec fn rule_out(conditions: [Condition], name: Text, possible: PossibleTexts) -> Bool {
   mentions(conditions, name)
     and possible.get(name) is some(texts)
-    and every text in texts { not allow(conditions, name, text) }
+    and every text: List<u8> { not (texts.has(text) and allow(conditions, name, text)) }
 }
 
 pub spec fn is_found(clash: Clash, field: Field, possible: PossibleTexts) -> Bool {

@@ -1,9 +1,11 @@
 // How an earlier field decides what may follow.
 
-import ./rules { is_met }
+import ./ranges { Range, spells_within }
+import ./rules { is_met, is_within }
 
-// A test of an earlier field's text. A field that was left out has the text "".
-pub data Condition { field: Text, codes: List<Text>, is_negated: Bool }
+// A test of an earlier field's text. A field that was left out has the text "". A range is a way to
+// list every text whose number is in it.
+pub data Condition { field: Text, codes: List<Text>, is_negated: Bool, range: Range? = none }
 
 // The earlier table gave one of these codes.
 pub fn Condition.one_of(field: Str, codes: [Str]) -> Condition {
@@ -37,10 +39,32 @@ pub fn Condition.absent(field: Str) -> Condition {
   Condition.one_of(field, [""])
 }
 
+// The earlier run of digits has a number from `least` to `greatest`.
+pub fn Condition.within(field: Str, least: Int, greatest: Int) -> Condition {
+  claim result.field == field
+  claim every text: List<u8> {
+    is_met(result, text) == is_within(Range { least, greatest }, text)
+  }
+
+  Condition { field, codes: [], is_negated: false, range: Range { least, greatest } }
+}
+
+// The earlier run of digits has some other number, or was left out.
+pub fn Condition.outside(field: Str, least: Int, greatest: Int) -> Condition {
+  claim result.field == field
+  claim every text: List<u8> {
+    is_met(result, text) != is_within(Range { least, greatest }, text)
+  }
+
+  Condition { ..Condition.within(field, least, greatest), is_negated: true }
+}
+
 pub fn accepts(condition: Condition, text: [u8]) -> Bool {
   claim result == is_met(condition, text)
 
-  condition.codes.any(code => code.bytes == text) != condition.is_negated
+  is_listed = condition.codes.any(code => code.bytes == text)
+    or (condition.range is some(range) and spells_within(text, range))
+  is_listed != condition.is_negated
 }
 
 // True if the two conditions alone show that no code can meet both.
@@ -53,5 +77,21 @@ pub fn conflict(a: Condition, b: Condition) -> Bool {
 }
 
 fn rules_out(a: Condition, b: Condition) -> Bool {
-  not a.is_negated and a.codes.all(code => not accepts(b, code))
+  not a.is_negated and a.range is none and a.codes.all(code => not accepts(b, code))
+}
+
+// Returns the ranges that these conditions ask about, by the name of the run.
+pub fn ranges_asked(conditions: [Condition]) -> Map<Text, List<Range>> {
+  claim every condition in conditions {
+    if condition.range is some(range) {
+      result.get(condition.field) is some(ranges) and ranges.has(range)
+    }
+  }
+
+  var asked = Map<Text, List<Range>>()
+  for condition in conditions {
+    if condition.range is some(range) { asked.get_or_insert(condition.field, []).push(range) }
+  }
+
+  asked
 }

@@ -67,10 +67,11 @@ fn explain(mistake: Mistake) -> Text {
 }
 
 // What a field can hold, for checking the later fields that name it.
-type Earlier { codes: Set<Text>, characters: Set<u8> }
+type Earlier { codes: Set<Text>, characters: Set<u8>, has_number: Bool }
 
 spec fn Earlier.describes(self, field: Field) -> Bool {
-  field.content is :codes(_) or every code: Text { not @codes.has(code) }
+  @has_number == (field.content is :digits(_))
+    and (field.content is :codes(_) or every code: Text { not @codes.has(code) })
 }
 
 fn Earlier.new(field: Field) -> Earlier {
@@ -83,7 +84,8 @@ fn Earlier.new(field: Field) -> Earlier {
     :check(check) => Set.of(check.symbols.bytes)
   }
 
-  Earlier { codes: Set.of(field.rows().map(row => row.code)), characters }
+  codes = Set.of(field.rows().map(row => row.code))
+  Earlier { codes, characters, has_number: field.content is :digits(_) }
 }
 
 // Fails with the first mistake.
@@ -168,11 +170,21 @@ fn check_condition(condition: Condition, earlier: Map<Text, Earlier>) fails Mist
   for code in condition.codes {
     if not code.is_empty() and not known.codes.has(code) { fail :unknown_code(code) }
   }
+
+  if condition.range is some(range) {
+    if not known.has_number { fail :not_a_number(condition.field) }
+    check_range(range)
+  }
 }
 
 spec fn is_known(condition: Condition, earlier: Map<Text, Earlier>) -> Bool {
   earlier.get(condition.field) is some(known)
     and every code in condition.codes { code.size == 0 or known.codes.has(code) }
+    and if condition.range is some(range) {
+      known.has_number and 0 <= range.least <= range.greatest
+    } else {
+      true
+    }
 }
 
 fn check_rows(rows: [Row]) fails Mistake {

@@ -1,6 +1,8 @@
 // Why no code could ever meet the conditions that a scheme is refused for.
 
-import ./clashes { Clash, PossibleTexts, allow, are_texts_of, clash_over, is_found, rule_out }
+import ./clashes {
+  Clash, Possible, PossibleTexts, allow, are_texts_of, clash_over, is_found, rule_out,
+}
 import ./conditions { Condition }
 import ./dead_ends { mentions }
 import ./fields { Field, has_condition }
@@ -35,7 +37,7 @@ pub spec fn never_hold(conditions: [Condition], name: Str, fields: [Field], inde
 
 proof fn ruled_out_never_hold(
   conditions: [Condition],
-  texts: Set<Text>,
+  texts: Possible,
   fields: [Field],
   earlier: Size,
   index: Size,
@@ -43,7 +45,10 @@ proof fn ruled_out_never_hold(
   require earlier < index < fields.size and is_well_formed(fields[..index + 1])
   require every condition in conditions { has_condition(fields[index], condition) }
   require are_texts_of(texts, fields[earlier]) and mentions(conditions, fields[earlier].name)
-  require every text in texts { not allow(conditions, fields[earlier].name, text) }
+  require every text: List<u8> {
+    not (texts.has(text) and allow(conditions, fields[earlier].name, text))
+  }
+
   claim never_hold(conditions, fields[earlier].name, fields, index)
 
   // The texts stand for all that the field could be, and in any code it's one of those.

@@ -1,7 +1,8 @@
 // Spells out a run of digits whose number matters, for the audit. Numbers that no range can tell
 // apart share a place, so the graph grows with the digits of a range's bounds, and not its width.
 
-import ./fields { Field, Run, all_digits }
+import ./conditions { ranges_asked }
+import ./fields { Field, Run, all_digits, conditions_in }
 import ./ranges { Range }
 import ./thresholds { Thresholds }
 
@@ -22,15 +23,16 @@ pub data NumberGraph { places: List<Place>, steps: List<Step> }
 // With `is_endless`, the run may go on past its longest length.
 type Counter { range: Range?, thresholds: Thresholds, is_endless: Bool }
 
-// Returns a graph for each field that needs one.
+// Returns a graph for each run that has a range, or whose number a condition asks for.
 pub fn number_graphs(fields: [Field], horizon: Size) -> List<NumberGraph?> {
-  fields.map(field => graph_for(field, horizon))
+  asked = ranges_asked(fields.flat_map(field => conditions_in(field)))
+  fields.map(field => graph_for(field, asked.get(field.name) else [], horizon))
 }
 
-fn graph_for(field: Field, horizon: Size) -> NumberGraph? {
+fn graph_for(field: Field, asked: [Range], horizon: Size) -> NumberGraph? {
   :digits(run) = field.content else return none
-  if field.range is none { return none }
-  NumberGraph(run, field.range, [], has_far_limit(run, horizon))
+  if field.range is none and asked.is_empty() { return none }
+  NumberGraph(run, field.range, asked, has_far_limit(run, horizon))
 }
 
 // The audit sets such a run's limit aside, and lets it end in a loop.

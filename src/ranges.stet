@@ -1,6 +1,6 @@
 // Ranges of the numbers that runs of digits spell.
 
-import ./rules { are_digits, number_in }
+import ./rules { are_digits, is_within, number_in }
 
 // Both bounds are included.
 pub data Range { least: Int, greatest: Int }
@@ -10,6 +10,13 @@ Range is Shown {
 }
 
 pub fn Range.has(self, number: i128) -> Bool { @least <= number <= @greatest }
+
+// Digits that are too large for an Int are above every range.
+pub fn spells_within(text: [u8], range: Range) -> Bool {
+  claim result == is_within(range, text)
+
+  text.parse_digits(10) is some(number) and range.has(number)
+}
 
 // Returns how many of these digits can be read before their number passes the limit.
 pub fn count_up_to(digits: [u8], limit: Int) -> Size {

@@ -64,7 +64,8 @@ pub spec fn are_met(conditions: [Condition], fields: [Field], code: [u8], cuts: 
 }
 
 pub spec fn is_met(condition: Condition, text: [u8]) -> Bool {
-  is_listed = any listed in condition.codes { listed.bytes == text }
+  is_listed = (any listed in condition.codes { listed.bytes == text })
+    or (condition.range is some(range) and is_within(range, text))
   if condition.is_negated { not is_listed } else { is_listed }
 }
 

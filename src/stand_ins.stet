@@ -1,17 +1,21 @@
 // Picks one text to stand for all those that no later condition can tell apart. So the audit's
 // graph grows with a scheme's open branches, and not with every combination of its rows.
 
-import ./conditions { Condition }
+import ./conditions { Condition, ranges_asked }
 import ./fields { Field, conditions_in, has_condition }
 import ./grammar { Grammar }
 import ./number_graph { NumberGraph }
-import ./rules { is_met }
+import ./ranges { Range, spells_within }
+import ./rules { is_met, is_within }
 
-// Stands for whatever a run or a check digit holds. A condition can only ask if those are present.
+// Stands for whatever a run or a check digit holds, if conditions only ask whether it's present.
 pub const any_text: Text = "0"
 
 // For each field's name and code, the positions of the conditions that list it.
 type Listings = Map<(Text, Text), List<Size>>
+
+// All that conditions can see of a text: which of them list it, and which of their ranges it's in.
+data Marks { listings: List<Size>, ranges: List<Range> }
 
 // For each field that's remembered at some place, maps its texts to their stand-ins there.
 pub type StandIns = List<Map<Text, Text>>
@@ -20,10 +24,13 @@ pub type StandIns = List<Map<Text, Text>>
 pub fn stand_ins_at(grammar: Grammar, numbers: [NumberGraph?], index: Size) -> StandIns {
   claim are_stand_ins(result, grammar, index)
 
-  listed_by = listings_in(grammar.fields[index..])
+  conditions = grammar.fields[index..].flat_map(field => conditions_in(field))
+  listed_by = listings(conditions)
+  asked = ranges_asked(conditions)
   grammar.remembered[index].map(earlier => {
     field = grammar.fields[earlier]
-    stand_ins_for(field.name, texts_of(field, numbers[earlier]), listed_by)
+    texts = texts_of(field, numbers[earlier])
+    stand_ins_for(field.name, texts, listed_by, asked.get(field.name) else [])
   })
 }
 
@@ -32,18 +39,6 @@ fn texts_of(field: Field, numbers: NumberGraph?) -> List<Text> {
   var texts = ["", any_text] + field.rows().map(row => row.code)
   if numbers is some(graph) { texts += graph.places.filter_map(place => place.ending()) }
   texts
-}
-
-fn listings_in(fields: [Field]) -> Listings {
-  claim every name: Text {
-    every a: Text {
-      every b: Text {
-        if are_listed_alike(result, name, a, b) { look_alike(fields, name, a, b) }
-      }
-    }
-  }
-
-  listings(fields.flat_map(field => conditions_in(field)))
 }
 
 fn listings(conditions: [Condition]) -> Listings {
@@ -67,14 +62,30 @@ fn listings(conditions: [Condition]) -> Listings {
   listed_by
 }
 
-fn stand_ins_for(name: Text, texts: [Text], listed_by: Listings) -> Map<Text, Text> {
-  claim every text, stand_in in result { are_listed_alike(listed_by, name, text, stand_in) }
+fn stand_ins_for(
+  name: Text,
+  texts: [Text],
+  listed_by: Listings,
+  asked: [Range],
+) -> Map<Text, Text> {
+  claim every text, stand_in in result {
+    are_listed_alike(listed_by, name, text, stand_in)
+      and every range in asked { is_within(range, text) == is_within(range, stand_in) }
+  }
 
-  var firsts = Map<List<Size>, Text>(), stand_ins = Map<Text, Text>()
+  var firsts = Map<Marks, Text>(), stand_ins = Map<Text, Text>()
   for text in texts {
-    invariant every numbers, first in firsts { numbers == (listed_by.get((name, first)) else []) }
+    invariant every marks, first in firsts {
+      marks.listings == (listed_by.get((name, first)) else [])
+        and every range in asked { marks.ranges.has(range) == is_within(range, first) }
+    }
 
-    stand_ins[text] = firsts.get_or_insert(listed_by.get((name, text)) else [], text)
+    marks = Marks {
+      listings: listed_by.get((name, text)) else [],
+      ranges: asked.filter(range => spells_within(text, range)),
+    }
+
+    stand_ins[text] = firsts.get_or_insert(marks, text)
   }
 
   stand_ins

@@ -25,8 +25,9 @@ pub spec fn asks_only(field: Field, earlier: [Field]) -> Bool {
   }
 }
 
-// A run or a check digit can only be asked if it's present.
+// Only a table can be asked for its code, and only a run of digits for its number.
 pub spec fn can_answer(field: Field, condition: Condition) -> Bool {
   field.name == condition.field
     and (field.content is :codes(_) or every code in condition.codes { code.size == 0 })
+    and (field.content is :digits(_) or condition.range is none)
 }
