@@ -77,7 +77,19 @@ pub fn conflict(a: Condition, b: Condition) -> Bool {
 }
 
 fn rules_out(a: Condition, b: Condition) -> Bool {
-  not a.is_negated and a.range is none and a.codes.all(code => not accepts(b, code))
+  if a.is_negated { return false }
+  if a.range is some(range) and not refuses_all(b, range) { return false }
+  a.codes.all(code => not accepts(b, code))
+}
+
+// True if the condition asks for a number, and none in this range will do.
+fn refuses_all(condition: Condition, range: Range) -> Bool {
+  asked = condition.range else return false
+  if condition.is_negated {
+    return asked.least <= range.least and range.greatest <= asked.greatest
+  }
+
+  condition.codes.is_empty() and (asked.greatest < range.least or range.greatest < asked.least)
 }
 
 // Returns the ranges that these conditions ask about, by the name of the run.

@@ -51,6 +51,62 @@ test "the audit's example may be too large for a number" {
   expect audited(fields).starts_with("9223372036854775808X:")
 }
 
+fn plants(is_old: Condition, is_new: Condition) -> List<Field> {
+  [
+    Field.digits("year", 2).optional(),
+    Field.codes("plant", [Row("A", "old").when(is_old), Row("A", "new").when(is_new)]),
+  ]
+}
+
+fn plant_in(fields: [Field], code: Str) -> Text? {
+  :valid(reading) = Scheme(fields).parse(code) else return none
+  reading.get("plant")?.meaning()
+}
+
+test "a number decides what a code means" {
+  is_old = Condition.within("year", 0, 19)
+  fields = plants(is_old, Condition.within("year", 20, 99))
+  expect plant_in(fields, "19A") == "old" and plant_in(fields, "20A") == "new"
+  expect parsed(fields, "A") == "unexplained at 0: expected year or plant"
+  expect plant_in(plants(is_old, Condition.outside("year", 0, 19)), "A") == "new"
+  expect error_in(plants(is_old, Condition.within("year", 19, 99)))
+    == SchemeError { field: "plant", mistake: :repeated_code("A") }
+}
+
+test "rows may share a code only if no number meets both of their conditions" {
+  teens = Condition.within("year", 10, 19)
+  (other, may_share) = each(
+    (Condition.within("year", 0, 9), true),
+    (Condition.within("year", 0, 10), false),
+    (Condition.within("year", 12, 15), false),
+    (Condition.outside("year", 10, 19), true),
+    (Condition.outside("year", 5, 25), true),
+    (Condition.outside("year", 11, 19), false),
+    (Condition.outside("year", 10, 18), false),
+    (Condition.outside("year", 30, 40), false),
+    (Condition.absent("year"), true),
+    (Condition.present("year"), false),
+    (Condition.within("week", 0, 9), false),
+  )
+
+  fields = [Field.digits("week", 2)] + each(plants(teens, other), plants(other, teens))
+  expect if may_share {
+    error_in(fields) is none
+  } else {
+    error_in(fields)?.mistake == :repeated_code("A")
+  }
+}
+
+test "only the two conditions are compared, whatever the run could be" {
+  fields = each(
+    plants(Condition.within("year", 50, 200), Condition.outside("year", 50, 99)),
+    plants(Condition.outside("year", 0, 49), Condition.outside("year", 50, 99)),
+    plants(Condition.outside("year", 0, 49), Condition.absent("year")),
+  )
+
+  expect error_in([Field.digits("year", 2), fields[1]])?.mistake == :repeated_code("A")
+}
+
 // The conditions go on the field, or on its row.
 fn mark_with(conditions: [Condition], is_on_row: Bool) -> Field {
   if not is_on_row { return Field { ..mark(), conditions } }
