@@ -3,7 +3,7 @@
 import random { Rng }
 import runcode { Field, Part, Scheme, Stop }
 import ./model { Draft, WrongDigit, all_drafts, meets }
-import ./samples { sample_scheme }
+import ./samples { any_sample }
 
 // Starts from a code that the scheme can make, and sometimes spoils it.
 fn sample_code(edit rng: Rng, drafts: [Draft], digits: [Text]) -> Text {
@@ -11,7 +11,7 @@ fn sample_code(edit rng: Rng, drafts: [Draft], digits: [Text]) -> Text {
   at = max(rng.below(drafts.size), rng.below(drafts.size))
   var characters = drafts[at].code.char_list()
   if rng.below(3) == 0 {
-    extra = "AB{digits.join("")}é?".char_list()[rng.below(6)]
+    extra = "AB{digits.join("")}é?".char_list()[rng.below(digits.size + 4)]
     characters.insert(rng.below(characters.size + 1), extra)
   }
 
@@ -76,9 +76,10 @@ fn expect_outcome(scheme: Scheme, fields: [Field], drafts: [Draft], code: Str) {
 }
 
 test "the parser agrees with the model" (seed: u64) {
+  has_numbers = each(false, true)
   var rng = random.new(seed)
   for _ in 0..10 {
-    sample = sample_scheme(edit rng)
+    sample = any_sample(edit rng, has_numbers)
     scheme = Scheme(sample.fields)
     drafts = all_drafts(sample)
     for _ in 0..20 {
@@ -87,7 +88,7 @@ test "the parser agrees with the model" (seed: u64) {
   }
 }
 
-// Only a run can hold a digit that isn't one of the sample's two, and there any other does as well.
+// Only a run can hold a digit that isn't one of the sample's, and there any other does as well.
 fn respelled(text: Str, digits: [Text]) -> Text {
   text.char_list()
     .map(character => {
@@ -101,9 +102,10 @@ fn respelled(text: Str, digits: [Text]) -> Text {
 }
 
 test "the audit finds a shortest double reading whenever the model has one" (seed: u64) {
+  has_numbers = each(false, true)
   var rng = random.new(seed)
   for _ in 0..20 {
-    sample = sample_scheme(edit rng)
+    sample = any_sample(edit rng, has_numbers)
     whole = all_drafts(sample).filter(draft => draft.field_count == sample.fields.size)
     var doubles = whole.group_by(draft => draft.code)
     doubles.retain((_, drafts) => drafts.size > 1)

@@ -3,7 +3,7 @@
 import random
 import runcode { Check, Clash, Condition, Field, Row, Scheme, SchemeError }
 import ./helpers { codes, error_in, parsed }
-import ./samples { clashes_in, sample_field, sample_scheme }
+import ./samples { clashes_in, sample_field, any_sample }
 
 fn family() -> Field { codes("family", ["TS", "TR", "CP"]) }
 fn style() -> Field { Field.digits("style", 3) }
@@ -101,9 +101,10 @@ test "a field's other mistakes are reported before a clash, and a later field's 
 }
 
 test "a random scheme is refused just when its conditions clash" (seed: u64) {
+  has_numbers = each(false, true)
   var rng = random.new(seed)
   for _ in 0..10 {
-    sample = sample_scheme(edit rng)
+    sample = any_sample(edit rng, has_numbers)
     for _ in 0..20 {
       field = sample_field(edit rng, sample, 2)
       clashes = clashes_in(field, sample.fields)

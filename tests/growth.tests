@@ -18,6 +18,13 @@ test "a run with no real limit can be audited" {
   expect audit_cheaply([codes("rack", ["A", "A7"]), serial])?.code == "A70"
 }
 
+test "a wide range costs little, on a run or in a condition" {
+  serial = Field.digits("serial", each(1, 19), up_to: each(19, 60, Int.max_value()))
+  is_late = Condition.within("serial", 31_415_926_535, 2_718_281_828_459_045_235)
+  mark = codes("mark", ["X"]).when(is_late)
+  expect audit_cheaply([each(serial, serial.within(1_234_567, Int.max_value())), mark]) is none
+}
+
 // Gives this limit to the runs that the seed picks.
 fn with_limit(fields: [Field], seed: u64, longest: Int) -> List<Field> {
   var rng = random.new(seed), changed = copy fields

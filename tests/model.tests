@@ -1,8 +1,8 @@
 // A slow model. It doesn't parse anything: it writes out every code that a scheme can make, whole
-// or in part. Its runs of digits use only the sample's two, since no other field has any others.
+// or in part. Its runs of digits use only the sample's digits, since no other field has any others.
 
 import runcode { Check, Condition, Field, Part, Run, Value }
-import ./samples { Sample }
+import ./samples { Sample, is_in, passes }
 
 // The first `field_count` fields of a code.
 pub data Draft { code: Text, parts: List<Part>, field_count: Int, wrong_digits: List<WrongDigit> }
@@ -25,7 +25,7 @@ pub fn all_drafts(sample: Sample) -> List<Draft> {
 pub fn meets(draft: Draft, conditions: [Condition]) -> Bool {
   conditions.all(condition => {
     text = draft.parts.first_where(part => part.name == condition.field)?.text else ""
-    if condition.is_negated { not condition.codes.has(text) } else { condition.codes.has(text) }
+    passes(text, condition)
   })
 }
 
@@ -42,6 +42,7 @@ fn continuations(draft: Draft, field: Field, digits: [Text]) -> List<Draft> {
       }
     }
     :digits(run) => for text in all_texts(digits.join(""), run) {
+      if field.range is some(range) and not is_in(text, range) { continue }
       next.push(added(skipped, field, text, :digits))
     }
     :characters(alphabet, run) => for text in all_texts(alphabet, run) {

@@ -1,9 +1,9 @@
 // Random schemes. Their alphabet is tiny, so that codes often overlap.
 
 import random { Rng }
-import runcode { Check, Condition, Field, Row }
+import runcode { Check, Condition, Field, Range, Row }
 
-// A scheme's tables, alphabets and checks use no digits but these two, which differ from scheme to
+// A scheme's tables, alphabets and checks use no digits but these, which differ from scheme to
 // scheme.
 pub data Sample { fields: List<Field>, digits: List<Text> }
 
@@ -29,11 +29,48 @@ pub fn sample_scheme(edit rng: Rng) -> Sample {
   sample
 }
 
+// A scheme with ranges and conditions on numbers. Those need all ten digits, so it only keeps the
+// fields that leave it with few enough codes for the model to write out.
+pub fn sample_with_numbers(edit rng: Rng) -> Sample {
+  var sample = Sample { fields: [], digits: List.filled_by(10, digit => "{digit}") }, code_count = 1
+  rng.shuffle(edit sample.digits)
+  for _ in 0..2 + rng.below(6) {
+    field = sample_field(edit rng, sample, 3)
+    choices = 1 + count_texts(field)
+    if code_count * choices <= 2_000 and clashes_in(field, sample.fields).is_empty() {
+      sample.fields.push(field)
+      code_count *= choices
+    }
+  }
+
+  sample
+}
+
+fn Sample.has_all_digits(self) -> Bool { @digits.size == 10 }
+
+// This is only an estimate.
+fn count_texts(field: Field) -> Int {
+  match field.content {
+    :codes(rows) => rows.size
+    :digits(run) => {
+      range = field.range else return Int(10).pow(run.longest)
+      min(range.greatest + 1, Int(10).pow(run.longest)) - range.least
+    }
+    :characters(_, run) => 1 << run.longest
+    :check(_) => 2
+  }
+}
+
+pub fn any_sample(edit rng: Rng, has_numbers: Bool) -> Sample {
+  if has_numbers { sample_with_numbers(edit rng) } else { sample_scheme(edit rng) }
+}
+
 // Returns a field to follow these. Its conditions may clash, but it has no other mistake.
 pub fn sample_field(edit rng: Rng, earlier: Sample, longest: Int) -> Field {
   index = earlier.fields.size
   name = "f{index}"
   var field = match rng.below(8) {
+    0 | 1 | 4 | 5 if earlier.has_all_digits() => sample_number(edit rng, name, longest)
     0 | 1 => Field.digits(name, 1 + rng.below(2), up_to: longest)
     2 if index > 0 => Field.check(name, sample_check(edit rng, earlier))
     3 => Field.characters(
@@ -46,9 +83,7 @@ pub fn sample_field(edit rng: Rng, earlier: Sample, longest: Int) -> Field {
   }
 
   if rng.below(3) == 0 { field = field.optional() }
-  while index > 0 and rng.below(4) == 0 {
-    field = field.when(sample_condition(edit rng, earlier.fields))
-  }
+  while index > 0 and rng.below(4) == 0 { field = field.when(sample_condition(edit rng, earlier)) }
 
   field
 }
@@ -68,11 +103,40 @@ pub fn clashes_in(field: Field, earlier: [Field]) -> List<(Text, Text?)> {
 }
 
 fn can_meet(field: Field, conditions: [Condition]) -> Bool {
-  var texts = field.rows().map(row => row.code)
-  if field.content is not :codes(_) { texts.push("present") }
-  if field.is_optional or not field.conditions.is_empty() { texts.push("") }
   asked = conditions.filter(condition => condition.field == field.name)
-  texts.any(text => asked.all(condition => condition.codes.has(text) != condition.is_negated))
+  if asked.is_empty() { return true }
+
+  var texts = field.rows().map(row => row.code)
+  if field.content is :digits(run) {
+    texts = List.filled_by(Int(10).pow(run.longest), number => "{number}")
+    if field.range is some(range) { texts.retain(text => is_in(text, range)) }
+  } else if field.content is not :codes(_) {
+    texts.push("present")
+  }
+
+  if field.is_optional or not field.conditions.is_empty() { texts.push("") }
+  texts.any(text => asked.all(condition => passes(text, condition)))
+}
+
+pub fn passes(text: Text, condition: Condition) -> Bool {
+  range = condition.range else return condition.codes.has(text) != condition.is_negated
+  is_in(text, range) != condition.is_negated
+}
+
+pub fn is_in(text: Str, range: Range) -> Bool {
+  text.to_int() is some(number) and range.least <= number <= range.greatest
+}
+
+fn sample_number(edit rng: Rng, name: Str, longest: Int) -> Field {
+  up_to = 1 + rng.below(longest)
+  run = Field.digits(name, 1 + rng.below(up_to), up_to)
+  if rng.below(4) == 0 { run } else { Field { ..run, range: sample_range(edit rng, up_to) } }
+}
+
+// Its least number has at most this many digits, and its greatest may have more.
+fn sample_range(edit rng: Rng, longest: Int) -> Range {
+  least = rng.below(Int(10).pow(1 + rng.below(longest)))
+  Range { least, greatest: least + rng.below(2 * Int(10).pow(rng.below(longest + 1))) }
 }
 
 // It has one or two characters, in any order, and may repeat them.
@@ -96,7 +160,7 @@ fn sample_rows(edit rng: Rng, earlier: Sample) -> List<Row> {
     // The next row with this code meets the opposite of this row's last condition.
     var conditions = List<Condition>()
     loop {
-      last = sample_condition(edit rng, earlier.fields)
+      last = sample_condition(edit rng, earlier)
       rows.push(Row { code, meaning: "meaning {rows.size}", conditions: conditions + [last] })
       conditions.push(Condition { ..last, is_negated: not last.is_negated })
       if rng.below(2) == 0 { continue }
@@ -111,8 +175,13 @@ fn sample_rows(edit rng: Rng, earlier: Sample) -> List<Row> {
   rows
 }
 
-fn sample_condition(edit rng: Rng, earlier: [Field]) -> Condition {
-  field = earlier[rng.below(earlier.size)]
+fn sample_condition(edit rng: Rng, earlier: Sample) -> Condition {
+  field = earlier.fields[rng.below(earlier.fields.size)]
+  if earlier.has_all_digits() and field.content is :digits(run) and rng.below(4) > 0 {
+    range = sample_range(edit rng, run.longest)
+    return Condition { field: field.name, codes: [], is_negated: rng.below(2) == 0, range }
+  }
+
   var codes = List<Text>()
   for row in field.rows() {
     if rng.below(2) == 0 { codes.push(row.code) }
