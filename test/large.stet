@@ -88,6 +88,72 @@ fn time_clashes() {
   ]))
 }
 
+fn time_alphabets() {
+  alphabet = List.filled_by(64, number => "{Char(u8(2 * number))}").join("")
+  long = "B".repeat(1_000_000)
+  lot = Scheme([Field.characters("lot", alphabet, 1, up_to: Int.max_value())])
+  timed("read a run of a million letters", () => lot.parse(long) is :valid(_))
+
+  runs =
+    Scheme([Field.characters("a", alphabet, 1, up_to: 100), Field.characters("b", alphabet, 100)])
+  timed("audit two adjacent runs of 100, of every other character", () => runs.audit() is none)
+}
+
+fn time_ranges() {
+  (least, greatest) = (1_234_567_890_123_456, 8_765_432_109_876_543_210)
+  open_run = Field.digits("id", 1, up_to: Int.max_value()).within(least, greatest)
+  padded = "0".repeat(1_000_000) + "{least}"
+  alone = Scheme([open_run])
+  timed("read a number after a million zeros", () => alone.parse(padded) is :valid(_))
+
+  fixed = Scheme([Field.digits("id", padded.size).within(least, greatest)])
+  timed("audit a run that has to be that long", () => fixed.audit() is none)
+
+  half = Field.digits("a", 17, up_to: 18).within(50_000_000_000_000_000, 499_999_999_999_999_999)
+  clean = Scheme([half, Field.digits("b", 1, up_to: 2)])
+  timed("audit a range of 17 or 18 digits", () => clean.audit() is none)
+
+  adjacent = Scheme(List.filled_by(5, index => Field { ..open_run, name: "run {index}" }))
+  timed("audit 5 adjacent wide ranges", () => adjacent.audit()?.code.size == 81)
+
+  long = Scheme([open_run, Field.digits("b", 1_000).within(least, greatest)])
+  timed("audit a wide range of 1,000 digits, right after another", () => long.audit() is none)
+}
+
+// A table whose rows each count for their own block of serial numbers.
+fn batches(count: Size) -> List<Field> {
+  rows = List.filled_by(count, batch => {
+    first = batch * 7_919
+    Row("B{batch}", "a batch").when(Condition.within("serial", first, first + 7_918))
+  })
+
+  [Field.digits("serial", 9), Field.codes("batch", rows)]
+}
+
+fn time_conditions_on_numbers() {
+  scheme = Scheme(batches(3_000))
+  timed("audit 3,000 rows that each ask for a range", () => scheme.audit() is none)
+
+  many = batches(100_000)
+  timed("accept 100,000 such rows", () => not has_clash(many))
+
+  conditions = List.filled_by(100_000, number => Condition.outside("n", number, number)).reversed()
+  timed("refuse conditions that each bar one number", () => has_clash([
+    Field.digits("n", 5),
+    Field { ..Field.digits("serial", 6), conditions },
+  ]))
+
+  mark = Field.codes("mark", [Row("X", "a mark")]).when(Condition.outside("id", 1, 999))
+  open_run = Scheme([Field.digits("id", 1, up_to: Int.max_value()), mark])
+  for (count, digit) in [(10_000, "0"), (1_000_000, "7")] {
+    code = digit.repeat(count) + "X"
+    timed(
+      "ask for the number of {count.with_commas()} {digit}s",
+      () => open_run.parse(code) is :valid(_),
+    )
+  }
+}
+
 fn has_clash(fields: [Field]) -> Bool {
   _ = Scheme(fields) catch error { return error.mistake is :never_holds(_) or panic("{error}") }
   false
@@ -128,4 +194,7 @@ fn main() {
 
   time_costly_shapes()
   time_clashes()
+  time_alphabets()
+  time_ranges()
+  time_conditions_on_numbers()
 }
