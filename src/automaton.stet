@@ -5,12 +5,13 @@
 import ./conditions { Condition, accepts }
 import ./coverage { Split, can_read, each_first_step, every_split_is_a_path, goes_on_by }
 import ./entries {
-  Graph, comes_after, follows, grows, has_any_text, has_code, holds, is_built, is_remembered,
-  stays_built, text_in,
+  Graph, comes_after, copies_places, copies_step, copy_has_code, follows, grows, has_any_text,
+  has_code, has_each_number, holds, is_built, is_remembered, stays_built, text_in,
 }
 import ./fields { Run, all_digits }
 import ./grammar { Grammar }
-import ./number_graph { NumberGraph, has_far_limit, number_graphs }
+import ./number_graph { NumberGraph, Step, has_far_limit, number_graphs }
+import ./number_paths { ends_alike, is_graph_for }
 import ./paths {
   has_run, has_step, loop_spells_more, one_more_character, spells, spells_all, takes_all,
 }
@@ -221,6 +222,11 @@ fn Builder.all_hold(self, entry: Entry, conditions: [Condition]) -> Bool {
 
 fn Builder.add_field(edit self, entry: Entry, state: Size, numbers: [NumberGraph?]) {
   proved require @is_blank(state) and every item in @waiting { item.1 != state }
+  proved require numbers.size == @grammar.fields.size
+  proved require every index, field in @grammar.fields {
+    is_graph_for(numbers[index], @grammar.fields, field)
+  }
+
   claim @extends(old self) and is_built(@grammar, @graph(), entry, state)
 
   field = @grammar.fields.get(entry.index) else {
@@ -346,7 +352,11 @@ fn spans_of(alphabet: [u8]) -> List<Span> {
   claim every byte in alphabet { is_spanned(result, byte) }
 
   var spans = List<Span>()
-  for byte in alphabet.sorted() {
+  sorted = alphabet.sorted()
+  for at, byte in sorted {
+    invariant every done in sorted[..at] { is_spanned(spans, done) }
+    invariant if spans.last() is some(span) { at > 0 and span.low <= span.high == sorted[at - 1] }
+
     if spans.last() is some(last) and byte - last.high <= 1 {
       spans[spans.size - 1].high = byte
     } else {
@@ -374,16 +384,50 @@ fn Builder.add_edges(edit self, from: Size, spans: [Span], field: Size, target: 
 
 // Copies the graph in, with a state for each of its places.
 fn Builder.add_numbers(edit self, entry: Entry, start: Size, numbers: NumberGraph) {
+  require entry.index < @grammar.fields.size
+  spec name = (old @grammar).fields[entry.index].name
   claim @extends(old self)
-
-  var states: List<Size> = [start]
-  for place in numbers.places[1..] {
-    states.push(if place.ending() is some(text) { @state_after(entry, text) } else { @add_state() })
+  claim every text: List<u8> {
+    if text.size > 0 and ends_alike(numbers, @grammar.fields, name, text) {
+      has_code(@grammar, @graph(), entry, start, text)
+    }
   }
 
-  for step in numbers.steps {
-    edge = Edge { low: step.low, high: step.high, field: entry.index, target: states[step.to] }
-    @add_edge(states[step.from], edge)
+  copies = @add_places(entry, start, numbers)
+  @add_steps(numbers.steps, entry.index, copies)
+  prove every text: List<u8> {
+    if text.size > 0 and ends_alike(numbers, @grammar.fields, name, text) {
+      has_code(@grammar, @graph(), entry, start, text)
+    }
+  } by {
+    copy_has_code(@grammar, @graph(), entry, numbers, copies, text)
+  }
+}
+
+fn Builder.add_places(edit self, entry: Entry, start: Size, numbers: NumberGraph) -> List<Size> {
+  claim @extends(old self) and copies_places(@grammar, @graph(), entry, numbers, result)
+  claim result.size == numbers.places.size and result[0] == start
+
+  var copies: List<Size> = [start]
+  for at, place in numbers.places[1..] {
+    invariant @extends(old self) and copies_places(@grammar, @graph(), entry, numbers, copies)
+    invariant copies.size == at + 1 and copies[0] == start
+
+    copies.push(if place.ending() is some(text) { @state_after(entry, text) } else { @add_state() })
+  }
+
+  copies
+}
+
+fn Builder.add_steps(edit self, steps: [Step], field: Size, copies: [Size]) {
+  claim @extends(old self) and every step in steps { copies_step(@states, field, step, copies) }
+
+  for at, step in steps {
+    invariant @extends(old self)
+    invariant every done in steps[..at] { copies_step(@states, field, done, copies) }
+
+    edge = Edge { low: step.low, high: step.high, field, target: copies[step.to] }
+    @add_edge(copies[step.from], edge)
   }
 }
 

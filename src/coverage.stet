@@ -2,10 +2,14 @@
 
 import ./automaton { Edge, Entry, State }
 import ./conditions { Condition }
-import ./entries { Graph, comes_after, follows, holds, is_built, is_remembered, is_whole, text_in }
+import ./entries {
+  Graph, comes_after, follows, has_code, has_each_number, holds, is_built, is_remembered, is_whole,
+  stand_in_will_do, text_in,
+}
 import ./fields { Field, all_digits, has_condition }
 import ./grammar { Grammar }
-import ./paths { has_step, is_final, run_spells, spells }
+import ./number_paths { has_all_asked, may_hold }
+import ./paths { has_step, is_final, spells, spells_all }
 import ./rules { are_met, is_met, is_split, may_end, text_at, text_named }
 import ./stand_ins { any_text, is_used, look_alike }
 import ./well_formed { is_well_formed }
@@ -160,35 +164,47 @@ proof fn field_is_a_path(grammar: Grammar, graph: Graph, split: Split, entry: En
       } by {
         conditions_agree(grammar, split, entry, row.conditions)
       }
-    } else {
-      prove every target: Size {
-        if comes_after(grammar, graph.entries, entry, any_text, target) {
-          comes_after(grammar, graph.entries, entry, text, target)
+    } else if field.content is :digits(run) {
+      prove may_hold(run, field.range, text)
+      if has_each_number(grammar, graph, entry, state, run, field.range) {
+        prove has_code(grammar, graph, entry, state, text)
+      } else {
+        any_text_will_do(grammar, graph.entries, entry, text)
+        prove every target: Size {
+          if spells_all(graph.states, state, all_digits, text.size, entry.index, target) {
+            spells(graph.states, state, text, entry.index, target)
+          }
         }
-      } by {
-        any_text_will_do(grammar, graph.entries, entry, text, target)
       }
-
-      if field.content is :digits(run) {
-        run_spells(graph.states, state, all_digits, run, entry.index, text)
-      } else if field.content is :characters(alphabet, run) {
-        run_spells(graph.states, state, alphabet, run, entry.index, text)
+    } else {
+      any_text_will_do(grammar, graph.entries, entry, text)
+      if field.content is :characters(alphabet, run) {
+        prove every target: Size {
+          if spells_all(graph.states, state, alphabet, text.size, entry.index, target) {
+            spells(graph.states, state, text, entry.index, target)
+          }
+        }
       }
     }
   }
 }
 
-proof fn any_text_will_do(
-  grammar: Grammar,
-  entries: Map<Entry, Size>,
-  entry: Entry,
-  text: [u8],
-  target: Size,
-) {
+// If no condition asks for the field's number, one text stands for all that it can hold.
+proof fn any_text_will_do(grammar: Grammar, entries: Map<Entry, Size>, entry: Entry, text: [u8]) {
   require is_well_formed(grammar.fields) and entry.index < grammar.fields.size
-  require grammar.fields[entry.index].content is not :codes(_) and text.size > 0
-  require comes_after(grammar, entries, entry, any_text, target)
-  claim comes_after(grammar, entries, entry, text, target)
+
+  spec field = grammar.fields[entry.index]
+
+  require field.content is not :codes(_) and text.size > 0
+  require field.content is not :digits(_) or has_all_asked([], grammar.fields, field.name)
+
+  claim every target: Size {
+    if comes_after(grammar, entries, entry, any_text, target) {
+      comes_after(grammar, entries, entry, text, target)
+    }
+  } by {
+    stand_in_will_do(grammar, entries, entry, text, any_text, target)
+  }
 }
 
 proof fn conditions_agree(grammar: Grammar, split: Split, entry: Entry, conditions: [Condition]) {

@@ -4,7 +4,10 @@ import ./automaton { Entry, State }
 import ./conditions { Condition }
 import ./fields { Run, all_digits }
 import ./grammar { Grammar }
+import ./number_graph { NumberGraph, Step }
+import ./number_paths { can_step, ends_alike, has_all_asked, leads_to, may_hold }
 import ./paths { has_run, has_step, is_final, keeps_paths, spells }
+import ./ranges { Range }
 import ./rules { is_met }
 import ./stand_ins { any_text, look_alike }
 
@@ -30,7 +33,9 @@ pub spec fn is_built(grammar: Grammar, graph: Graph, entry: Entry, state: Size) 
     :codes(rows) => every row in rows {
       if holds(grammar, entry, row.conditions) { has_code(grammar, graph, entry, state, row.code) }
     }
-    :digits(run) => has_any_text(grammar, graph, entry, state, all_digits, run)
+    :digits(run) => has_each_number(grammar, graph, entry, state, run, field.range)
+      or (has_all_asked([], grammar.fields, field.name)
+        and has_any_text(grammar, graph, entry, state, all_digits, run))
     :characters(alphabet, run) => has_any_text(grammar, graph, entry, state, alphabet, run)
     :check(check) => any target: Size {
       comes_after(grammar, graph.entries, entry, any_text, target)
@@ -67,6 +72,113 @@ pub spec fn has_any_text(
     comes_after(grammar, graph.entries, entry, any_text, target)
       and has_run(graph.states, state, alphabet, run, entry.index, target)
   }
+}
+
+pub spec fn has_each_number(
+  grammar: Grammar,
+  graph: Graph,
+  entry: Entry,
+  state: Size,
+  run: Run,
+  range: Range?,
+) -> Bool {
+  every text: List<u8> {
+    if may_hold(run, range, text) { has_code(grammar, graph, entry, state, text) }
+  }
+}
+
+// `copies` has a state for each of the first places, and those for endings come after the entry.
+pub spec fn copies_places(
+  grammar: Grammar,
+  graph: Graph,
+  entry: Entry,
+  numbers: NumberGraph,
+  copies: [Size],
+) -> Bool {
+  0 < copies.size <= numbers.places.size and every at in 1..copies.size {
+    place = numbers.places[at]
+    place.most != 0
+      or comes_after(grammar, graph.entries, entry, signed_decimal(place.number), copies[at])
+  }
+}
+
+pub spec fn copies_step(states: [State], field: Size, step: Step, copies: [Size]) -> Bool {
+  step.from < copies.size and step.to < copies.size and every byte: u8 {
+    if step.low <= byte <= step.high {
+      has_step(states, copies[step.from], byte, field, copies[step.to])
+    }
+  }
+}
+
+proof fn copy_spells(
+  states: [State],
+  field: Size,
+  steps: [Step],
+  copies: [Size],
+  text: [u8],
+  to: Size,
+) {
+  require every step in steps { copies_step(states, field, step, copies) }
+  require to < copies.size and leads_to(steps, text, to)
+  claim spells(states, copies[0], text, field, copies[to])
+  decreases text.size
+
+  if text.size > 0 {
+    prove every from: Size {
+      if can_step(steps, from, text[text.size - 1], to)
+          and leads_to(steps, text[..text.size - 1], from) {
+        spells(states, copies[0], text, field, copies[to])
+      }
+    } by {
+      copy_spells(states, field, steps, copies, text[..text.size - 1], from)
+    }
+  }
+}
+
+pub proof fn copy_has_code(
+  grammar: Grammar,
+  graph: Graph,
+  entry: Entry,
+  numbers: NumberGraph,
+  copies: [Size],
+  text: [u8],
+) {
+  require copies.size == numbers.places.size
+    and copies_places(grammar, graph, entry, numbers, copies)
+  require every step in numbers.steps { copies_step(graph.states, entry.index, step, copies) }
+  require entry.index < grammar.fields.size and text.size > 0
+  require ends_alike(numbers, grammar.fields, grammar.fields[entry.index].name, text)
+  claim has_code(grammar, graph, entry, copies[0], text)
+
+  prove every to, place in numbers.places {
+    if leads_to(numbers.steps, text, to)
+        and place.most == 0
+        and look_alike(
+          grammar.fields,
+          grammar.fields[entry.index].name,
+          text,
+          signed_decimal(place.number),
+        ) {
+      has_code(grammar, graph, entry, copies[0], text)
+    }
+  } by {
+    copy_spells(graph.states, entry.index, numbers.steps, copies, text, to)
+    stand_in_will_do(grammar, graph.entries, entry, text, signed_decimal(place.number), copies[to])
+  }
+}
+
+pub proof fn stand_in_will_do(
+  grammar: Grammar,
+  entries: Map<Entry, Size>,
+  entry: Entry,
+  text: [u8],
+  stand_in: [u8],
+  target: Size,
+) {
+  require entry.index < grammar.fields.size
+  require look_alike(grammar.fields, grammar.fields[entry.index].name, text, stand_in)
+  require comes_after(grammar, entries, entry, stand_in, target)
+  claim comes_after(grammar, entries, entry, text, target)
 }
 
 // The target is the state of an entry that follows this one, when its field holds this text.

@@ -164,7 +164,19 @@ pub fn Grammar.ends(self, code: [u8], cuts: [Size], checking: Checking) -> List<
     }
     :digits(run) => {
       (fewest, most) = digit_counts(run, field.range, code[start..])
-      for size in fewest..=most { ends.push(start + size) }
+      prove every end in start + 1..code.size + 1 {
+        (fewest <= end - start <= most) == may_end(@fields, code, cuts, end, checking)
+      } by {
+        prove code[start..][..end - start] == code[start..end]
+      }
+
+      for size in fewest..most + 1 {
+        invariant every end: Size {
+          ends.has(end) == (end < start + size and may_end(@fields, code, cuts, end, checking))
+        }
+
+        ends.push(start + size)
+      }
     }
     :characters(alphabet, run) => for size in 1..=min(run.longest, code.size - start) {
       invariant every end: Size {

@@ -3,8 +3,14 @@
 
 import ./conditions { ranges_asked }
 import ./fields { Field, Run, all_digits, conditions_in }
+import ./number_paths {
+  can_step, ends_alike, ends_in_same_ranges, goes_on, has_all_asked, has_move, has_steps_of,
+  is_graph_for, keeps_steps, may_hold, next_digit_is_tracked, same_ranges_look_alike, still_goes_on,
+  tracked_text_ends, tracks,
+}
 import ./ranges { Range }
 import ./thresholds { Thresholds }
+import ./well_formed { is_well_formed }
 
 // From `fewest` to `most` digits are still to come. `number` stands for those that have been read.
 pub data Place { fewest: Int, most: Int, number: i128 }
@@ -21,18 +27,38 @@ pub data Step { from: Size, low: u8, high: u8, to: Size }
 pub data NumberGraph { places: List<Place>, steps: List<Step> }
 
 // With `is_endless`, the run may go on past its longest length.
-type Counter { range: Range?, thresholds: Thresholds, is_endless: Bool }
+pub data Counter { range: Range?, thresholds: Thresholds, is_endless: Bool }
 
 // Returns a graph for each run that has a range, or whose number a condition asks for.
 pub fn number_graphs(fields: [Field], horizon: Size) -> List<NumberGraph?> {
+  proved require is_well_formed(fields)
+  claim result.size == fields.size
+    and every index, field in fields { is_graph_for(result[index], fields, field) }
+
   asked = ranges_asked(fields.flat_map(field => conditions_in(field)))
-  fields.map(field => graph_for(field, asked.get(field.name) else [], horizon))
+  List.filled_by(
+    fields.size,
+    index => graph_for(fields, index, asked.get(fields[index].name) else [], horizon),
+  )
 }
 
-fn graph_for(field: Field, asked: [Range], horizon: Size) -> NumberGraph? {
+fn graph_for(fields: [Field], index: Size, asked: [Range], horizon: Size) -> NumberGraph? {
+  proved require is_well_formed(fields) and index < fields.size
+  proved require has_all_asked(asked, fields, fields[index].name)
+  claim is_graph_for(result, fields, fields[index])
+
+  field = fields[index]
   :digits(run) = field.content else return none
   if field.range is none and asked.is_empty() { return none }
-  NumberGraph(run, field.range, asked, has_far_limit(run, horizon))
+
+  graph = NumberGraph(run, field.range, asked, has_far_limit(run, horizon))
+  prove every text: List<u8> {
+    if may_hold(run, field.range, text) { ends_alike(graph, fields, field.name, text) }
+  } by {
+    same_ranges_look_alike(graph, fields, index, asked, text)
+  }
+
+  graph
 }
 
 // The audit sets such a run's limit aside, and lets it end in a loop.
@@ -41,23 +67,40 @@ pub fn has_far_limit(run: Run, horizon: Size) -> Bool { run.longest - run.shorte
 // `range` is the run's own, and `asked` has those that later conditions ask about.
 pub fn NumberGraph.new(run: Run, range: Range?, asked: [Range], is_endless: Bool) -> NumberGraph {
   require 1 <= run.shortest <= run.longest
+  claim every text: List<u8> {
+    if may_hold(run, range, text) { ends_in_same_ranges(result, asked, text) }
+  }
 
   var ranges = copy asked
   if range is some(own) { ranges.push(own) }
   counter = Counter { range, thresholds: Thresholds(ranges), is_endless }
-  counter.graph_from(Place { fewest: run.shortest, most: run.longest, number: 0 })
+  graph = counter.graph_from(Place { fewest: run.shortest, most: run.longest, number: 0 })
+  prove every text: List<u8> {
+    if may_hold(run, range, text) { ends_in_same_ranges(graph, asked, text) }
+  } by {
+    tracked_text_ends(counter, graph, asked, text)
+  }
+
+  graph
 }
 
 fn Counter.graph_from(self, first: Place) -> NumberGraph {
+  claim result.places.first() == first
+  claim every from in 0..result.places.size { goes_on(self, result, from) }
+
   var graph = NumberGraph { places: [first], steps: [] }
 
   // The first place is left out of these, so that a loop gets a place of its own.
   var positions = Map<Place, Size>(), from: Size = 0
   while from < graph.places.size {
-    for (digit, place) in @moves_from(graph.places[from]) {
-      to = positions.get_or_insert(place, graph.places.size)
-      if to == graph.places.size { graph.places.push(place) }
-      add_step(edit graph.steps, from, digit, to)
+    invariant graph.places.first() == first and are_positions(positions, graph.places)
+    invariant every done in 0..from { goes_on(self, graph, done) }
+
+    spec before = graph
+    add_moves(edit graph, edit positions, from, @moves_from(graph.places[from]))
+    prove goes_on(self, graph, from)
+    prove every done in 0..from { goes_on(self, graph, done) } by {
+      still_goes_on(self, before, graph, done)
     }
 
     from += 1
@@ -66,9 +109,38 @@ fn Counter.graph_from(self, first: Place) -> NumberGraph {
   graph
 }
 
+fn add_moves(
+  edit graph: NumberGraph,
+  edit positions: Map<Place, Size>,
+  from: Size,
+  moves: [(u8, Place)],
+) {
+  proved require are_positions(positions, graph.places)
+  claim are_positions(positions, graph.places) and keeps_steps(old graph, graph)
+  claim every move in moves { has_move(graph, from, move.0, move.1) }
+
+  for at, (digit, place) in moves {
+    invariant are_positions(positions, graph.places) and keeps_steps(old graph, graph)
+    invariant every move in moves[..at] { has_move(graph, from, move.0, move.1) }
+
+    to = positions.get_or_insert(place, graph.places.size)
+    if to == graph.places.size { graph.places.push(place) }
+    add_step(edit graph.steps, from, digit, to)
+  }
+}
+
+spec fn are_positions(positions: Map<Place, Size>, places: [Place]) -> Bool {
+  places.size > 0 and every place, at in positions { 0 < at < places.size and places[at] == place }
+}
+
 // Neighboring digits that lead to the same place share a step.
 fn add_step(edit steps: List<Step>, from: Size, digit: u8, to: Size) {
-  if steps.last() is some(last) and last.from == from and last.to == to and last.high + 1 == digit {
+  claim can_step(steps, from, digit, to) and has_steps_of(steps, old steps)
+
+  if steps.last() is some(last)
+      and last.from == from
+      and last.to == to
+      and last.low <= digit == last.high + 1 {
     steps[steps.size - 1].high = digit
   } else {
     steps.push(Step { from, low: digit, high: digit, to })
@@ -76,6 +148,16 @@ fn add_step(edit steps: List<Step>, from: Size, digit: u8, to: Size) {
 }
 
 fn Counter.moves_from(self, place: Place) -> List<(u8, Place)> {
+  claim every text: List<u8> {
+    every count in 0..text.size {
+      if tracks(self, place, text, count) {
+        any move in result {
+          move.0 == text[count] and tracks(self, move.1, text, count + 1)
+        }
+      }
+    }
+  }
+
   var moves = List<(u8, Place)>()
   for digit in all_digits.bytes {
     if @end_with(place, digit) is some(next) { moves.push((digit, next)) }
@@ -90,6 +172,14 @@ fn Counter.moves_from(self, place: Place) -> List<(u8, Place)> {
 
 // Returns where this digit leads as the run's last, if it may be that.
 fn Counter.end_with(self, place: Place, digit: u8) -> Place? {
+  claim every text: List<u8> {
+    if text.last() == digit and tracks(self, place, text, text.size - 1) {
+      result is some(next) and tracks(self, next, text, text.size)
+    }
+  } by {
+    next_digit_is_tracked(self, place, text, text.size - 1)
+  }
+
   if not (place.fewest <= 1 <= place.most) { return none }
   number = place.number * 10 + (digit - '0')
   if @range is some(range) and not range.has(number) { return none }
@@ -98,6 +188,16 @@ fn Counter.end_with(self, place: Place, digit: u8) -> Place? {
 
 // Returns where this digit leads when more follow it, if they may.
 fn Counter.go_on_with(self, place: Place, digit: u8) -> Place? {
+  claim every text: List<u8> {
+    every count in 0..text.size - 1 {
+      if text[count] == digit and tracks(self, place, text, count) {
+        result is some(next) and tracks(self, next, text, count + 1)
+      }
+    }
+  } by {
+    next_digit_is_tracked(self, place, text, count)
+  }
+
   if place.most <= 1 { return none }
   number = place.number * 10 + (digit - '0')
   fewest = max(place.fewest - 1, 1)

@@ -149,20 +149,3 @@ pub proof fn loop_spells_more(
     loop_spells_more(states, from, alphabet, count + 1, most, field, middle, to)
   }
 }
-
-pub proof fn run_spells(
-  states: [State],
-  from: Size,
-  alphabet: [u8],
-  run: Run,
-  field: Size,
-  text: List<u8>,
-) {
-  require text.size > 0 and run.shortest <= text.size <= run.longest
-  require every byte in text { alphabet.has(byte) }
-  claim every to: Size {
-    if has_run(states, from, alphabet, run, field, to) { spells(states, from, text, field, to) }
-  } by {
-    prove spells_all(states, from, alphabet, text.size, field, to)
-  }
-}

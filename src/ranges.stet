@@ -35,3 +35,22 @@ pub fn count_up_to(digits: [u8], limit: Int) -> Size {
 
   digits.size
 }
+
+pub proof fn printed_number_reads_back(number: Int) {
+  require number >= 0
+  claim every range: Range {
+    is_within(range, decimal(number)) == (range.least <= number <= range.greatest)
+  }
+
+  decimal_back(number)
+}
+
+pub proof fn printed_number_is_shortest(number: Int, digits: [u8]) {
+  require digits.size > 0 and are_digits(digits) and 0 <= number <= number_in(digits)
+  claim decimal(number).size <= digits.size
+  decreases digits.size
+
+  if number >= 10 {
+    printed_number_is_shortest(number / 10, digits[..digits.size - 1])
+  }
+}

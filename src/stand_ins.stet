@@ -24,14 +24,29 @@ pub type StandIns = List<Map<Text, Text>>
 pub fn stand_ins_at(grammar: Grammar, numbers: [NumberGraph?], index: Size) -> StandIns {
   claim are_stand_ins(result, grammar, index)
 
-  conditions = grammar.fields[index..].flat_map(field => conditions_in(field))
-  listed_by = listings(conditions)
-  asked = ranges_asked(conditions)
+  (listed_by, asked) = listings_in(grammar.fields[index..])
   grammar.remembered[index].map(earlier => {
     field = grammar.fields[earlier]
     texts = texts_of(field, numbers[earlier])
     stand_ins_for(field.name, texts, listed_by, asked.get(field.name) else [])
   })
+}
+
+// Returns the codes that these fields' conditions list, and the ranges that they ask about.
+fn listings_in(fields: [Field]) -> (Listings, Map<Text, List<Range>>) {
+  claim every name: Text {
+    every a: Text {
+      every b: Text {
+        if are_listed_alike(result.0, name, a, b)
+            and are_in_same_ranges(result.1.get(name) else [], a, b) {
+          look_alike(fields, name, a, b)
+        }
+      }
+    }
+  }
+
+  conditions = fields.flat_map(field => conditions_in(field))
+  (listings(conditions), ranges_asked(conditions))
 }
 
 // Returns each text that the audit's graph can give the field.
@@ -69,8 +84,7 @@ fn stand_ins_for(
   asked: [Range],
 ) -> Map<Text, Text> {
   claim every text, stand_in in result {
-    are_listed_alike(listed_by, name, text, stand_in)
-      and every range in asked { is_within(range, text) == is_within(range, stand_in) }
+    are_listed_alike(listed_by, name, text, stand_in) and are_in_same_ranges(asked, text, stand_in)
   }
 
   var firsts = Map<Marks, Text>(), stand_ins = Map<Text, Text>()
@@ -135,4 +149,8 @@ spec fn are_listed_alike(listed_by: Listings, name: Text, a: Text, b: Text) -> B
   every number: Size {
     has_listing(listed_by, (name, a), number) == has_listing(listed_by, (name, b), number)
   }
+}
+
+spec fn are_in_same_ranges(ranges: [Range], a: [u8], b: [u8]) -> Bool {
+  every range in ranges { is_within(range, a) == is_within(range, b) }
 }
