@@ -1,6 +1,9 @@
 // Rules about more than one call. Nothing calls these functions: their claims are the point.
 
-import ./runcode { Scheme }
+import ./runcode { Field, Part, Reading, Scheme }
+import ./src/grammar { Checking }
+import ./src/rules { is_beginning, lists_fields }
+import ./src/well_formed { has_distinct_names }
 
 // An owner who has had a clean audit never meets an ambiguous code.
 pub fn clean_audit_can_be_trusted(scheme: Scheme, code: Str) -> Bool {
@@ -9,4 +12,72 @@ pub fn clean_audit_can_be_trusted(scheme: Scheme, code: Str) -> Bool {
   is_clean = scheme.audit() is none
   is_ambiguous = scheme.parse(code) is :ambiguous(_, _)
   not (is_clean and is_ambiguous)
+}
+
+// A caller is never handed a character that's outside its run's alphabet, or a number that's
+// outside its range. This returns every reading that the two calls give, even as part of a refusal.
+pub fn runs_can_be_trusted(description: [Field], code: Str) -> List<Reading> {
+  claim if succeeds {
+    every reading in result { are_allowed(reading.parts, description) }
+  }
+
+  scheme = Scheme(description)
+  var given: List<Reading> = match scheme.parse(code) {
+    :valid(reading) => [reading]
+    :ambiguous(first, second) => [first, second]
+    :wrong_check(wrong) => [wrong.split, wrong.stop.so_far]
+    :unexplained(stop) => [stop.so_far]
+  }
+
+  if scheme.audit() is some(found) { given += [found.first, found.second] }
+  given
+}
+
+spec fn are_allowed(parts: [Part], fields: [Field]) -> Bool {
+  every part in parts {
+    every field in fields {
+      if field.name == part.name { is_allowed(part, field) }
+    }
+  }
+}
+
+spec fn is_allowed(part: Part, field: Field) -> Bool {
+  match field.content {
+    :characters(alphabet, _) => part.number() is none
+      and every byte in part.text.bytes { alphabet.bytes.has(byte) }
+    :digits(_) => {
+      range = field.range else return true
+      part.number() is some(number) and range.least <= number <= range.greatest
+    }
+    :codes(_) | :check(_) => true
+  }
+}
+
+proof fn listed_parts_are_allowed(
+  parts: [Part],
+  fields: [Field],
+  code: [u8],
+  cuts: [Size],
+  checking: Checking,
+) {
+  about lists_fields(parts, fields, code, cuts),
+    is_beginning(fields, code, cuts, checking),
+    are_allowed(parts, fields)
+
+  require has_distinct_names(fields)
+  require is_beginning(fields, code, cuts, checking) and lists_fields(parts, fields, code, cuts)
+
+  claim are_allowed(parts, fields)
+
+  decreases cuts.size
+
+  if cuts.size > 1 {
+    before = cuts[..cuts.size - 1]
+    if cuts[cuts.size - 1] == before[before.size - 1] {
+      listed_parts_are_allowed(parts, fields, code, before, checking)
+    } else {
+      listed_parts_are_allowed(parts[..parts.size - 1], fields, code, before, checking)
+      prove is_allowed(parts[parts.size - 1], fields[before.size - 1])
+    }
+  }
 }
