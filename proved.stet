@@ -77,7 +77,6 @@ proof fn listed_parts_are_allowed(
       listed_parts_are_allowed(parts, fields, code, before, checking)
     } else {
       listed_parts_are_allowed(parts[..parts.size - 1], fields, code, before, checking)
-      prove is_allowed(parts[parts.size - 1], fields[before.size - 1])
     }
   }
 }

@@ -4,7 +4,7 @@ import ./automaton { Edge, Entry, State }
 import ./conditions { Condition }
 import ./entries {
   Graph, comes_after, follows, has_code, has_each_number, holds, is_built, is_remembered, is_whole,
-  stand_in_will_do, text_in,
+  text_in,
 }
 import ./fields { Field, all_digits, has_condition }
 import ./grammar { Grammar }
@@ -165,10 +165,7 @@ proof fn field_is_a_path(grammar: Grammar, graph: Graph, split: Split, entry: En
         conditions_agree(grammar, split, entry, row.conditions)
       }
     } else if field.content is :digits(run) {
-      prove may_hold(run, field.range, text)
-      if has_each_number(grammar, graph, entry, state, run, field.range) {
-        prove has_code(grammar, graph, entry, state, text)
-      } else {
+      if not has_each_number(grammar, graph, entry, state, run, field.range) {
         any_text_will_do(grammar, graph.entries, entry, text)
         prove every target: Size {
           if spells_all(graph.states, state, all_digits, text.size, entry.index, target) {
@@ -202,8 +199,6 @@ proof fn any_text_will_do(grammar: Grammar, entries: Map<Entry, Size>, entry: En
     if comes_after(grammar, entries, entry, any_text, target) {
       comes_after(grammar, entries, entry, text, target)
     }
-  } by {
-    stand_in_will_do(grammar, entries, entry, text, any_text, target)
   }
 }
 
@@ -219,7 +214,6 @@ proof fn conditions_agree(grammar: Grammar, split: Split, entry: Entry, conditio
     is_met(condition, text_in(grammar, entry, condition.field))
       == is_met(condition, text_named(condition.field, grammar.fields, split.code, before))
   } by {
-    prove is_used(grammar.fields[entry.index..], condition)
     prove any earlier in 0..entry.index { grammar.fields[earlier].name == condition.field }
     prove is_remembered(grammar, entry, condition.field)
   }

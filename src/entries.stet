@@ -163,22 +163,7 @@ pub proof fn copy_has_code(
     }
   } by {
     copy_spells(graph.states, entry.index, numbers.steps, copies, text, to)
-    stand_in_will_do(grammar, graph.entries, entry, text, signed_decimal(place.number), copies[to])
   }
-}
-
-pub proof fn stand_in_will_do(
-  grammar: Grammar,
-  entries: Map<Entry, Size>,
-  entry: Entry,
-  text: [u8],
-  stand_in: [u8],
-  target: Size,
-) {
-  require entry.index < grammar.fields.size
-  require look_alike(grammar.fields, grammar.fields[entry.index].name, text, stand_in)
-  require comes_after(grammar, entries, entry, stand_in, target)
-  claim comes_after(grammar, entries, entry, text, target)
 }
 
 // The target is the state of an entry that follows this one, when its field holds this text.

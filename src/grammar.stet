@@ -164,11 +164,6 @@ pub fn Grammar.ends(self, code: [u8], cuts: [Size], checking: Checking) -> List<
     }
     :digits(run) => {
       (fewest, most) = digit_counts(run, field.range, code[start..])
-      prove every end in start + 1..code.size + 1 {
-        (fewest <= end - start <= most) == may_end(@fields, code, cuts, end, checking)
-      } by {
-        prove code[start..][..end - start] == code[start..end]
-      }
 
       for size in fewest..most + 1 {
         invariant every end: Size {

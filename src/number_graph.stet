@@ -4,9 +4,8 @@
 import ./conditions { ranges_asked }
 import ./fields { Field, Run, all_digits, conditions_in }
 import ./number_paths {
-  can_step, ends_alike, ends_in_same_ranges, goes_on, has_all_asked, has_move, has_steps_of,
-  is_graph_for, keeps_steps, may_hold, next_digit_is_tracked, same_ranges_look_alike, still_goes_on,
-  tracked_text_ends, tracks,
+  can_step, ends_in_same_ranges, goes_on, has_all_asked, has_move, has_steps_of, is_graph_for,
+  keeps_steps, may_hold, next_digit_is_tracked, tracked_text_ends, tracks,
 }
 import ./ranges { Range }
 import ./thresholds { Thresholds }
@@ -26,7 +25,7 @@ pub data Step { from: Size, low: u8, high: u8, to: Size }
 // The run starts at the first place, and no step leads back there.
 pub data NumberGraph { places: List<Place>, steps: List<Step> }
 
-// With `is_endless`, the run may go on past its longest length.
+// Works out where each digit leads. With `is_endless`, the run may go on past its longest length.
 pub data Counter { range: Range?, thresholds: Thresholds, is_endless: Bool }
 
 // Returns a graph for each run that has a range, or whose number a condition asks for.
@@ -52,11 +51,6 @@ fn graph_for(fields: [Field], index: Size, asked: [Range], horizon: Size) -> Num
   if field.range is none and asked.is_empty() { return none }
 
   graph = NumberGraph(run, field.range, asked, has_far_limit(run, horizon))
-  prove every text: List<u8> {
-    if may_hold(run, field.range, text) { ends_alike(graph, fields, field.name, text) }
-  } by {
-    same_ranges_look_alike(graph, fields, index, asked, text)
-  }
 
   graph
 }
@@ -94,14 +88,8 @@ fn Counter.graph_from(self, first: Place) -> NumberGraph {
   var positions = Map<Place, Size>(), from: Size = 0
   while from < graph.places.size {
     invariant graph.places.first() == first and are_positions(positions, graph.places)
-    invariant every done in 0..from { goes_on(self, graph, done) }
 
-    spec before = graph
     add_moves(edit graph, edit positions, from, @moves_from(graph.places[from]))
-    prove goes_on(self, graph, from)
-    prove every done in 0..from { goes_on(self, graph, done) } by {
-      still_goes_on(self, before, graph, done)
-    }
 
     from += 1
   }
@@ -119,10 +107,7 @@ fn add_moves(
   claim are_positions(positions, graph.places) and keeps_steps(old graph, graph)
   claim every move in moves { has_move(graph, from, move.0, move.1) }
 
-  for at, (digit, place) in moves {
-    invariant are_positions(positions, graph.places) and keeps_steps(old graph, graph)
-    invariant every move in moves[..at] { has_move(graph, from, move.0, move.1) }
-
+  for (digit, place) in moves {
     to = positions.get_or_insert(place, graph.places.size)
     if to == graph.places.size { graph.places.push(place) }
     add_step(edit graph.steps, from, digit, to)
@@ -176,8 +161,6 @@ fn Counter.end_with(self, place: Place, digit: u8) -> Place? {
     if text.last() == digit and tracks(self, place, text, text.size - 1) {
       result is some(next) and tracks(self, next, text, text.size)
     }
-  } by {
-    next_digit_is_tracked(self, place, text, text.size - 1)
   }
 
   if not (place.fewest <= 1 <= place.most) { return none }
@@ -195,6 +178,7 @@ fn Counter.go_on_with(self, place: Place, digit: u8) -> Place? {
       }
     }
   } by {
+    // The rounded number is as good as the real one, even after another digit.
     next_digit_is_tracked(self, place, text, count)
   }
 

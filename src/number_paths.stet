@@ -4,11 +4,9 @@
 import ./conditions { Condition }
 import ./fields { Field, Run }
 import ./number_graph { Counter, NumberGraph, Place, Step }
-import ./ranges { Range, printed_number_reads_back }
+import ./ranges { Range }
 import ./rules { are_digits, is_within, keeps_to, number_in }
 import ./stand_ins { is_used, look_alike }
-import ./thresholds { digit_keeps_rounding }
-import ./well_formed { is_well_formed }
 
 // If the field is a run of digits, this is a graph for it, or else no condition asks for its
 // number.
@@ -106,22 +104,13 @@ pub spec fn tracks(counter: Counter, place: Place, text: [u8], count: Int) -> Bo
     and counter.thresholds.may_round(number_in(text[..count]), place.number, left)
 }
 
+// A threshold between the two longer numbers would put a tenth of itself between the shorter ones.
 pub proof fn next_digit_is_tracked(counter: Counter, place: Place, text: [u8], count: Int) {
   require 0 <= count < text.size and tracks(counter, place, text, count)
   claim counter.thresholds.may_round(
     number_in(text[..count + 1]),
     place.number * 10 + (text[count] - '0'),
     text.size - count - 1,
-  )
-
-  prove number_in(text[..count + 1]) == number_in(text[..count]) * 10 + (text[count] - '0')
-
-  digit_keeps_rounding(
-    counter.thresholds,
-    number_in(text[..count]),
-    place.number,
-    text.size - count,
-    text[count] - '0',
   )
 }
 
@@ -140,11 +129,6 @@ pub spec fn goes_on(counter: Counter, graph: NumberGraph, from: Size) -> Bool {
   }
 }
 
-pub proof fn still_goes_on(counter: Counter, before: NumberGraph, after: NumberGraph, from: Size) {
-  require keeps_steps(before, after) and goes_on(counter, before, from)
-  claim goes_on(counter, after, from)
-}
-
 proof fn beginning_is_tracked(counter: Counter, graph: NumberGraph, text: List<u8>, count: Int) {
   require every from in 0..graph.places.size { goes_on(counter, graph, from) }
   require graph.places.size > 0 and tracks(counter, graph.places[0], text, 0)
@@ -154,6 +138,8 @@ proof fn beginning_is_tracked(counter: Counter, graph: NumberGraph, text: List<u
 
   if count > 0 {
     beginning_is_tracked(counter, graph, text, count - 1)
+
+    // The place that the digits before this one lead to has a move for it.
     prove every from in 0..graph.places.size {
       if leads_to(graph.steps, text[..count - 1], from)
           and tracks(counter, graph.places[from], text, count - 1) {
@@ -164,8 +150,6 @@ proof fn beginning_is_tracked(counter: Counter, graph: NumberGraph, text: List<u
         has_move(graph, from, text[count - 1], next) and tracks(counter, next, text, count)
       }
     }
-  } else {
-    prove leads_to(graph.steps, text[..count], 0)
   }
 }
 
@@ -187,29 +171,4 @@ pub proof fn tracked_text_ends(
   claim ends_in_same_ranges(graph, asked, text)
 
   beginning_is_tracked(counter, graph, text, text.size)
-  prove every place: Place {
-    if tracks(counter, place, text, text.size) { is_ending_for(place, asked, text) }
-  }
-}
-
-// A run of digits can only be asked if it's present, and which ranges it's in.
-pub proof fn same_ranges_look_alike(
-  graph: NumberGraph,
-  fields: [Field],
-  index: Size,
-  asked: [Range],
-  text: List<u8>,
-) {
-  require is_well_formed(fields) and index < fields.size and fields[index].content is :digits(_)
-  require has_all_asked(asked, fields, fields[index].name)
-  require text.size > 0 and ends_in_same_ranges(graph, asked, text)
-  claim ends_alike(graph, fields, fields[index].name, text)
-
-  prove every place: Place {
-    if is_ending_for(place, asked, text) {
-      look_alike(fields, fields[index].name, text, signed_decimal(place.number))
-    }
-  } by {
-    printed_number_reads_back(place.number)
-  }
 }

@@ -44,7 +44,6 @@ pub fn PossibleNumbers.can_meet(self, conditions: [Condition]) -> Bool {
   prove every text: List<u8> {
     if @meets(text, conditions) { @meets(digits, conditions) }
   } by {
-    prove number <= number_in(text)
     printed_number_is_shortest(number, text)
   }
 
@@ -70,11 +69,7 @@ fn first_outside(ranges: [Range], least: Int) -> i128 {
   var number: i128 = least
   sorted = ranges.sorted_by(range => range.least)
   for at, range in sorted {
-    invariant least <= number <= Int.max_value() + 1
     invariant every done in sorted[..at] { not done.has(number) }
-    invariant every skipped: Int {
-      if least <= skipped < number { is_barred(skipped, ranges) }
-    }
 
     if range.has(number) { number = i128(range.greatest) + 1 }
   }

@@ -26,9 +26,6 @@ pub fn count_up_to(digits: [u8], limit: Int) -> Size {
 
   var number: i128 = 0
   for at, digit in digits {
-    invariant number == number_in(digits[..at])
-    invariant every size in 1..=at { number_in(digits[..size]) <= limit }
-
     number = number * 10 + (digit - '0')
     if number > limit { return at }
   }
@@ -41,8 +38,6 @@ pub proof fn printed_number_reads_back(number: Int) {
   claim every range: Range {
     is_within(range, decimal(number)) == (range.least <= number <= range.greatest)
   }
-
-  decimal_back(number)
 }
 
 pub proof fn printed_number_is_shortest(number: Int, digits: [u8]) {

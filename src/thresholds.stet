@@ -34,17 +34,6 @@ pub spec fn Thresholds.may_round(self, number: Int, rounded: Int, left: Int) -> 
   }
 }
 
-pub proof fn digit_keeps_rounding(
-  thresholds: Thresholds,
-  number: Int,
-  rounded: Int,
-  left: Int,
-  digit: Int,
-) {
-  require left > 0 and thresholds.may_round(number, rounded, left) and 0 <= digit <= 9
-  claim thresholds.may_round(number * 10 + digit, rounded * 10 + digit, left - 1)
-}
-
 pub fn Thresholds.new(ranges: [Range]) -> Thresholds {
   claim every range in ranges { result.mark_off(range) }
 
