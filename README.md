@@ -42,14 +42,16 @@ A scheme is a list of fields, in the order that they're printed. `Scheme(fields)
 |-|-|
 | `Field.codes(name, rows)` | One of a table's codes. Each is a `Row(code, meaning)`, and one may begin another |
 | `Field.digits(name, 3)`, `Field.digits(name, 1, up_to: 4)` | A run of digits |
+| `digits.within(1, 12)` | A run of digits whose number has to be in a range |
+| `Field.characters(name, "ABC", 3)`, with or without `up_to` | A run of an alphabet's characters |
 | `Field.check(name, Check { weights: [7, 3, 1] })` | A weighted check digit |
 | `field.optional()` | A field that may be left out |
 | `field.when(condition)` | A field that's left out unless the condition holds. Fields that share one make a branch |
 | `row.when(condition)` | A row that only counts if the condition holds |
 
-A condition is about any earlier field: `Condition.one_of(name, codes)`, `none_of(name, codes)`, `present(name)` or `absent(name)`. Call `when` again to require several. For "either this field or that one", make the first optional, and give the second `Condition.absent` of the first.
+A condition is about any earlier field: `Condition.one_of(name, codes)`, `none_of(name, codes)`, `present(name)` or `absent(name)`. Of a run of digits, it can also ask `within(name, least, greatest)` or `outside(name, least, greatest)`. Call `when` again to require several. For "either this field or that one", make the first optional, and give the second `Condition.absent` of the first.
 
-`Scheme` fails with `:never_holds(clash)` if nothing that an earlier field could be meets all the conditions that one field, or one row, puts on it. So for "TS or TR", list both in one `one_of`. The earlier field could be any code in its table, or present if it's a run or a check digit. It could be left out only if it's optional or has a condition of its own. The error names the `field` at fault, and the clash has the `earlier` field, and for a `row` its code.
+`Scheme` fails with `:never_holds(clash)` if nothing that an earlier field could be meets all the conditions that one field, or one row, puts on it. So for "TS or TR", list both in one `one_of`. The earlier field could be any code in its table, any number that its lengths and its range allow if it's a run of digits, or otherwise just present. It could be left out only if it's optional or has a condition of its own. The error names the `field` at fault, and the clash has the `earlier` field, and for a `row` its code.
 
 It looks no further than that. It doesn't combine a row's conditions with its field's, or follow a clash through a third field, so an accepted scheme may still have a field or a row that no code can use.
 
@@ -65,13 +67,40 @@ A `Check` multiplies each character's value by its weight, and adds them up. The
 | `values` | 0 to 9, and A to Z as 10 to 35 | Every character that's covered needs one |
 | `over` | Everything before it | Or the names of the earlier fields that it covers |
 
+### What a run may hold
+```stet
+Scheme([
+  Field.characters("lot", "ABCDEFGHIJKLMNOPQRSTUVWXYZ", 1, up_to: 3),
+  Field.digits("year", 2),
+  Field.digits("month", 2).within(1, 12),
+  Field.digits("day", 2).within(1, 31),
+  Field.codes("plant", [
+    Row("A", "old plant").when(Condition.within("year", 0, 19)),
+    Row("A", "new plant").when(Condition.outside("year", 0, 19)),
+  ]),
+  Field.check("k", Check { weights: [1] }).when(Condition.within("year", 24, 99)),
+])
+```
+That reads `QX190704A` and `QX240704A6`, and `QX191304A` stops `at 4: expected month (1 to 12)`.
+
+- **An alphabet** is any ASCII characters, in any order, and repeats are harmless. Its part's value is `:characters`, which has no meaning or number, even if it's all digits. A check that covers it needs a value for the whole alphabet.
+- **A range** includes both bounds, which can be any Int from 0 up. Leading zeros count toward the length and don't change the number, so 1 or 2 digits from 1 to 12 take `7`, `07` and `12`, but not `00`, `13` or `007`. Text that's too large for an Int is above every range. **A range knows no calendar,** so February 31 passes unless conditions rule it out.
+- **A condition on a number** doesn't need the run to have a range of its own. If the run was left out, `within` fails and `outside` holds. Two rows may share a code if, of the same run, one asks `within`, and the other asks `within` a range that doesn't overlap it, `outside` one that contains it, or `absent`.
+
+| `Scheme` fails with | For |
+|-|-|
+| `:bad_alphabet` | An alphabet that's empty or isn't ASCII |
+| `:bad_range` | A range, on a run or in a condition, with a negative bound, or its least above its greatest |
+| `:least_out_of_reach` | A run whose least number needs more digits than it may have. Its greatest may be out of reach |
+| `:not_a_number(name)` | A range on that field, or a condition on its number, when it isn't a run of digits |
+
 ## What you get back
 | `parse(code)` returns | When |
 |-|-|
 | `:valid(reading)` | There's exactly one reading. Each of `reading.parts` has a `name`, `start`, `text` and typed `value`, which `meaning()` and `number()` read. `reading.get(name)` finds one |
 | `:ambiguous(first, second)` | There are at least two |
 | `:wrong_check(wrong)` | There would be one, but for a check digit. `wrong` has a `split` of the whole code, check digits aside, and that split's first wrong check digit: its `field`, its `position` in bytes, the character `found`, and the `right` one, which is none if the result has no symbol. It also has a `stop`, as below |
-| `:unexplained(stop)` | There's none. The stop has the furthest `position` in bytes, the reading `so_far`, the fields `expected` there, and whether the code `could_end` there |
+| `:unexplained(stop)` | There's none. The stop has the furthest `position` in bytes, the reading `so_far`, the names of the fields `expected` there, their `ranges` by name, and whether the code `could_end` there |
 
 A wrong check prints as `at 12: k is 2 where 1 is right (body=400638133393 k=2)`. If the code has several splits, it gives any one of them, and another might blame a different digit or offer a different character. Its `stop` may be past the wrong digit, since a run can take that digit for its own.
 
@@ -85,6 +114,7 @@ These hold for every scheme that's accepted and every code. src/rules.stet says 
 - A wrong check's `split` follows the scheme, check digits aside, and covers the whole code. The digit that's blamed is the first wrong one in it, and the character offered is right there. If none is offered, none is right.
 - A stop's `position` is the furthest that whole fields can explain, and `so_far` is a reading up to there.
 - A reading follows the scheme: its fields, conditions and meanings. A failed check digit is never accepted in a reading from `parse`.
+- No reading from `parse` or `audit`, even one in a refusal, has a run with a character outside its alphabet or a number outside its range (proved.stet).
 - The fields of a reading concatenate to exactly the input.
 - If any code has two splits, check digit aside, the audit finds an example, and no such code is shorter than it. So after a clean audit, `parse` never calls a code ambiguous (proved.stet).
 - The helpers that build rows, fields and conditions keep all that they're given, and `when` keeps the earlier conditions.
@@ -98,14 +128,14 @@ The proofs are about calls that return, so they don't rule out a panic, or a cal
 **Checked on every call:** an example from the audit really has two splits, check digit aside. The proved parser confirms it, and the audit would panic if it didn't. That its search never proposes a false example is only tested.
 
 **Only tested:**
-- That neither call panics, and a stop's `expected` and `could_end`. Those are compared with a model that writes out every code of small random schemes.
+- That neither call panics, and a stop's `expected` and `could_end`. Those are compared with a model that writes out every code of small random schemes. Ranges that are too wide for it are tried near their bounds.
 - That a scheme with no mistakes is accepted, and which mistake is reported otherwise. The proofs only show that an accepted scheme has distinct names, conditions on earlier fields, no clash, and no two rows that could both count for one code.
-- A check's default settings, and the helpers that read or print a result or an error.
+- A stop's `ranges`, a check's default settings, and the helpers that read or print a result or an error.
 
 ## Speed
 With 12,300 rows in its tables, a scheme takes a few µs to parse a code and about 0.2 s to audit (test/large.stet). But a small scheme of the wrong shape can take exponential time and memory, and neither call has a limit of its own. So if a scheme or a long code comes from someone you don't trust, set one around the call, as in `tasks.isolated(tasks.Limits { cpu: :total(1s), memory: 64 << 20 }, () => scheme.audit())`.
 
-**The audit** follows every combination of the earlier fields that later conditions still look back at, even if no code can be read in two ways. At any one place, multiply together the number of groups into which those conditions divide each such field's codes. A product of 100,000 is quick, and **about a million is the practical limit.** It can be lower if codes overlap, since the audit follows pairs of readings.
+**The audit** follows every combination of the earlier fields that later conditions still look back at, even if no code can be read in two ways. At any one place, multiply together the number of groups into which those conditions divide each such field's codes or numbers. A product of 100,000 is quick, and **about a million is the practical limit.** It can be lower if codes overlap, since the audit follows pairs of readings.
 
 | n tables, and then n more whose rows each count for one code of the matching table | Product | Audit |
 |-|-|-|
@@ -116,10 +146,12 @@ With 12,300 rows in its tables, a scheme takes a few µs to parse a code and abo
 
 A condition stops counting after the field or table that it's on, and an `over` list never counts. So 100 such pairs are quick if each pair is side by side.
 
-A high `up_to` costs the audit nothing, but it spells out the digits that a run has to have. Right after a run that varies in length, that cost can be squared: a run of 3,000 there takes 1 s and 310 MB.
+A high `up_to` costs the audit nothing, but it spells out the characters that a run has to have. Right after a run that varies in length, that cost can be squared: a run of 3,000 there takes 1 s and 310 MB.
+
+A range costs the audit a few steps for each digit of its bounds, however wide it is. One of 18 digits takes under a millisecond, and 3,000 rows that each ask for their own range take 0.2 s.
 
 If each code of one table has rows of its own in a later one, the time grows with the square of those codes. With 3,000 makers of 30 models each, `Scheme` takes 2 s and the audit 3 s.
 
-**Parsing** takes time in the square of a code's length if a run with no real limit is followed by a check digit, or by another such run. With a check digit, 10,000 digits take 0.3 s and 100,000 take over 30 s. So give runs their real limits.
+**Parsing** takes time in the square of a code's length if a run with no real limit is followed by a check digit, or by another such run. With a check digit, 10,000 digits take 0.3 s and 100,000 take over 30 s. The same goes for its leading zeros if a condition asks for its number, where 100,000 take 6 s. So give runs their real limits.
 
 It's also slow if the code itself can be cut in many ways among fields that later conditions or an `over` list look back at. Those ways multiply, and again about a million is the limit. Refusing one code took 0.8 s and 350 MB with 6 adjacent runs of 1 to 10 digits in an `over` list, and 2 s and 1.3 GB with 13 runs of 1 to 3. With 20 optional digits that conditions ask about, it took 4 s and 2.3 GB. The tables above parse at once.
