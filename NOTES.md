@@ -1,7 +1,7 @@
 # Notes
 
 ## Open questions
-None.
+- When case is ignored, should a check whose symbols have a letter in both cases be refused? Today it's accepted, as a repeated symbol is. Either case is then right for both results, so the check catches fewer typos than it does without the setting.
 
 ## Rules that must always hold
 1. A code with two valid readings is always reported as ambiguous.
@@ -14,6 +14,7 @@ None.
 8. A scheme is refused for conditions that can never hold only if no code could ever meet them.
 9. The check digit that's blamed is really wrong in the split that's given, and the character offered for it is really right there.
 10. No split that's given, by the parser or the audit, has a run with a character outside its alphabet or a number outside its range.
+11. If a scheme ignores case, changing the case of a code's letters A to Z never changes which kind of answer it gets, or a valid code's fields and meanings.
 
 ## Other rules
 - A check digit may settle which split is meant, since a split whose check digit fails isn't a reading. The audit still reports such a scheme.
@@ -21,7 +22,11 @@ None.
 - The same cuts, with the text given to different fields, are two splits.
 - Neither `parse` nor `audit` has a work limit of its own, so an answer is never "too hard".
 - A check weighs each UTF-8 byte.
-- Codes are compared byte for byte. Nothing is trimmed or changed in case, and only ASCII digits make a run of digits.
+- Codes are compared byte for byte, apart from the letters A to Z in a scheme that ignores case. Nothing is trimmed, and only ASCII digits make a run of digits.
+- When case is ignored, codes that differ only in case are one code in every rule about a description, such as those for shared codes and for conditions that can never hold.
+- When case is ignored, a check that gives a letter's two cases different values is a mistake, even if nothing that it covers can hold that letter.
+- An error quotes a code as the description writes it. For a repeated code, that's as the first row with the code does.
+- When case is ignored, the audit ignores it too, and its example has its letters A to Z in capitals.
 - Each field of a scheme has its own name.
 - A table can't be empty, and nor can a code or a run. Use an optional field for that.
 - Two rows of a table may share a code only if a condition on one plainly conflicts with a condition on the other, as `one_of` does with `none_of` the same codes. "Within" conflicts with "within" a range that doesn't overlap it, "outside" one that contains it, and `absent`, whatever the run's own lengths and range are. Otherwise one split could have two meanings.
