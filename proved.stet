@@ -57,15 +57,17 @@ proof fn listed_parts_are_allowed(
   parts: [Part],
   fields: [Field],
   code: [u8],
+  typed: [u8],
   cuts: [Size],
   checking: Checking,
 ) {
-  about lists_fields(parts, fields, code, cuts),
+  about lists_fields(parts, fields, code, typed, cuts),
     is_beginning(fields, code, cuts, checking),
     are_allowed(parts, fields)
 
   require has_distinct_names(fields)
-  require is_beginning(fields, code, cuts, checking) and lists_fields(parts, fields, code, cuts)
+  require is_beginning(fields, code, cuts, checking)
+    and lists_fields(parts, fields, code, typed, cuts)
 
   claim are_allowed(parts, fields)
 
@@ -74,9 +76,9 @@ proof fn listed_parts_are_allowed(
   if cuts.size > 1 {
     before = cuts[..cuts.size - 1]
     if cuts[cuts.size - 1] == before[before.size - 1] {
-      listed_parts_are_allowed(parts, fields, code, before, checking)
+      listed_parts_are_allowed(parts, fields, code, typed, before, checking)
     } else {
-      listed_parts_are_allowed(parts[..parts.size - 1], fields, code, before, checking)
+      listed_parts_are_allowed(parts[..parts.size - 1], fields, code, typed, before, checking)
     }
   }
 }

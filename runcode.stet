@@ -5,6 +5,7 @@ pub module
 
 import ./src/audit { shortest_double, start }
 import ./src/automaton { Automaton }
+import ./src/capitals { in_capitals }
 import ./src/checks
 import ./src/clashes { are_free_of_clashes }
 import ./src/conditions
@@ -18,7 +19,7 @@ import ./src/never_met { is_real_clash }
 import ./src/progress
 import ./src/ranges
 import ./src/readings
-import ./src/rules { is_beginning, is_split, joined, lists_fields }
+import ./src/rules { as_compared, is_beginning, is_split, joined, lists_fields }
 import ./src/search { Search }
 import ./src/well_formed { is_well_formed }
 import ./src/wrong_checks { blame, is_first_wrong }
@@ -57,7 +58,8 @@ pub data Ambiguity { code: Text, first: Reading, second: Reading }
 pub type Scheme { grammar: Grammar }
   claim is_well_formed(@grammar.fields)
 
-pub fn Scheme.new(description: [Field]) -> Scheme fails SchemeError {
+// With `ignore_case`, each of the letters A to Z matches itself in either case, except in a name.
+pub fn Scheme.new(description: [Field], ignore_case: Bool = false) -> Scheme fails SchemeError {
   claim if succeeds { identical(result.grammar.fields, description) }
 
   // No field or row is switched off by what its conditions ask of one earlier field.
@@ -70,11 +72,12 @@ pub fn Scheme.new(description: [Field]) -> Scheme fails SchemeError {
     }
   }
 
-  mistakes.check_fields(description)
-  Scheme { grammar: Grammar(description) }
+  compared: [Field] = if ignore_case { in_capitals(description) } else { description }
+  mistakes.check_fields(compared)
+  Scheme { grammar: Grammar(compared, ignore_case) }
 }
 
-// Reads a code exactly as it's given, without trimming it or changing its case.
+// Reads a code without trimming it. Each part has its text as it was typed.
 pub fn Scheme.parse(self, code: Str) -> Outcome {
   // A code with two valid readings is always reported as ambiguous.
   claim every a: List<Size> {
@@ -137,19 +140,27 @@ pub fn Scheme.parse(self, code: Str) -> Outcome {
   claim if result is :wrong_check(wrong) { @is_furthest(code, wrong.stop) }
   claim if result is :unexplained(stop) { @is_furthest(code, stop) }
 
-  search = Search.run(@grammar, code, :enforced)
-  match search.splits.map(cuts => readings.describe(@grammar, code, cuts)) {
+  compared: Str = if @grammar.ignores_case { code.upper_ascii() } else { code }
+  search = Search.run(@grammar, compared, :enforced)
+  match search.splits.map(cuts => readings.describe(@grammar, compared, code, cuts)) {
     [] => {
-      stop = search.progress.stop(@grammar, code)
-      aside = Search.run(@grammar, code, :aside)
+      stop = search.progress.stop(@grammar, compared, code)
+      aside = Search.run(@grammar, compared, :aside)
       cuts = aside.splits.first() else return :unexplained(stop)
-      :wrong_check(blame(@grammar, code, cuts, stop))
+      :wrong_check(blame(@grammar, compared, code, cuts, stop))
     }
     [only] => {
       prove every other: Reading {
         if @reads(code, search.splits[0], other, :enforced) { other.parts == only.parts }
       } by {
-        one_split_has_one_meaning(@grammar.fields, code, search.splits[0], other.parts, only.parts)
+        one_split_has_one_meaning(
+          @grammar.fields,
+          compared,
+          code,
+          search.splits[0],
+          other.parts,
+          only.parts,
+        )
       }
 
       :valid(only)
@@ -187,8 +198,8 @@ pub fn Scheme.audit(self) -> Ambiguity? {
   // The parser has the last word, so that a slip in the audit can't lead to a false example.
   search = Search.run(@grammar, code, :aside)
   [one, other] = search.splits else panic("the audit's example has two splits")
-  first = readings.describe(@grammar, code, one)
-  second = readings.describe(@grammar, code, other)
+  first = readings.describe(@grammar, code, code, one)
+  second = readings.describe(@grammar, code, code, other)
   Ambiguity { code, first, second }
 }
 
@@ -219,8 +230,10 @@ fn Scheme.find_double(self, horizon: Size) -> Text? {
   shortest_double(automaton)
 }
 
+spec fn Scheme.compared(self, code: [u8]) -> [u8] { as_compared(code, @grammar.ignores_case) }
+
 spec fn Scheme.splits(self, code: [u8], cuts: [Size], checking: Checking) -> Bool {
-  is_split(@grammar.fields, code, cuts, checking)
+  is_split(@grammar.fields, @compared(code), cuts, checking)
 }
 
 // The code has two splits, check digits aside.
@@ -233,7 +246,8 @@ spec fn Scheme.splits_twice(self, code: [u8]) -> Bool {
 }
 
 spec fn Scheme.reads(self, code: [u8], cuts: [Size], reading: Reading, checking: Checking) -> Bool {
-  @splits(code, cuts, checking) and lists_fields(reading.parts, @grammar.fields, code, cuts)
+  @splits(code, cuts, checking)
+    and lists_fields(reading.parts, @grammar.fields, @compared(code), code, cuts)
 }
 
 spec fn Scheme.reads_twice(
@@ -253,12 +267,12 @@ spec fn Scheme.reads_twice(
 // The stop's reading is of whole fields that end at its position, and no such reading goes further.
 spec fn Scheme.is_furthest(self, code: [u8], stop: Stop) -> Bool {
   (any cuts: List<Size> {
-    is_beginning(@grammar.fields, code, cuts, :enforced)
+    is_beginning(@grammar.fields, @compared(code), cuts, :enforced)
       and cuts[cuts.size - 1] == stop.position
-      and lists_fields(stop.so_far.parts, @grammar.fields, code, cuts)
+      and lists_fields(stop.so_far.parts, @grammar.fields, @compared(code), code, cuts)
   })
     and every cuts: List<Size> {
-      if is_beginning(@grammar.fields, code, cuts, :enforced) {
+      if is_beginning(@grammar.fields, @compared(code), cuts, :enforced) {
         cuts[cuts.size - 1] <= stop.position
       }
     }

@@ -22,7 +22,9 @@ pub type Checking = enforced | aside
 type Lookup { rows: Map<List<u8>, List<Row>>, longest: Size }
 
 pub type Grammar {
+  // If it ignores case, these are in capitals, and each `code` that it's given has to be too.
   pub readonly fields: List<Field>,
+  pub readonly ignores_case: Bool,
   lookups: List<Lookup>,
   // For each field, and for the end, the earlier fields that it or a later one looks back at.
   pub readonly remembered: List<List<Size>>,
@@ -61,11 +63,11 @@ spec fn is_lookup_of(lookup: Lookup, rows: [Row]) -> Bool {
 // All that the rest of a code's reading can depend on. `spans` is for the remembered fields.
 pub data Situation { index: Size, start: Size, spans: List<(Size, Size)> }
 
-pub fn Grammar.new(fields: [Field]) -> Grammar {
-  claim identical(result.fields, fields)
+pub fn Grammar.new(fields: [Field], ignores_case: Bool) -> Grammar {
+  claim identical(result.fields, fields) and result.ignores_case == ignores_case
 
   lookups = fields.map(field => Lookup(field.rows()))
-  Grammar { fields, lookups, remembered: remembered_fields(fields) }
+  Grammar { fields, ignores_case, lookups, remembered: remembered_fields(fields) }
 }
 
 fn remembered_fields(fields: [Field]) -> List<List<Size>> {

@@ -31,12 +31,14 @@ pub spec fn never_both(a: Row, b: Row) -> Bool {
 pub proof fn one_split_has_one_meaning(
   fields: [Field],
   code: List<u8>,
+  typed: List<u8>,
   cuts: [Size],
   first: [Part],
   second: [Part],
 ) {
   require every field in fields { has_distinct_rows(field) }
-  require lists_fields(first, fields, code, cuts) and lists_fields(second, fields, code, cuts)
+  require lists_fields(first, fields, code, typed, cuts)
+    and lists_fields(second, fields, code, typed, cuts)
   claim first == second
   decreases cuts.size
 
@@ -44,11 +46,12 @@ pub proof fn one_split_has_one_meaning(
     before = cuts[..cuts.size - 1]
     end = cuts[cuts.size - 1]
     if end == before[before.size - 1] {
-      one_split_has_one_meaning(fields, code, before, first, second)
+      one_split_has_one_meaning(fields, code, typed, before, first, second)
     } else {
       one_split_has_one_meaning(
         fields,
         code,
+        typed,
         before,
         first[..first.size - 1],
         second[..second.size - 1],

@@ -51,9 +51,9 @@ pub fn Progress.note(edit self, cuts: [Size]) {
   @beginnings.push(cuts)
 }
 
-pub fn Progress.stop(self, grammar: Grammar, code: Str) -> Stop {
+pub fn Progress.stop(self, grammar: Grammar, code: [u8], typed: Str) -> Stop {
   claim result.position == @position
-  claim lists_fields(result.so_far.parts, grammar.fields, code, @beginnings[0])
+  claim lists_fields(result.so_far.parts, grammar.fields, code, typed, @beginnings[0])
 
   var expected = Set<Size>(), could_end = false
   for cuts in @beginnings {
@@ -74,7 +74,7 @@ pub fn Progress.stop(self, grammar: Grammar, code: Str) -> Stop {
 
   Stop {
     position: @position,
-    so_far: describe(grammar, code, @beginnings[0]),
+    so_far: describe(grammar, code, typed, @beginnings[0]),
     expected: names,
     could_end,
     ranges,

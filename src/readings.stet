@@ -31,24 +31,28 @@ Reading is Shown {
 
 pub fn Reading.get(self, name: Str) -> read Part? { @parts.first_where(part => part.name == name) }
 
-pub fn describe(grammar: Grammar, code: Str, cuts: [Size]) -> Reading {
-  require 1 <= cuts.size <= grammar.fields.size + 1 and cuts[0] == 0
-  claim lists_fields(result.parts, grammar.fields, code, cuts)
+// The parts take their meanings from the code as it's compared, and their texts from it as typed.
+pub fn describe(grammar: Grammar, code: [u8], typed: Str, cuts: [Size]) -> Reading {
+  require 1 <= cuts.size <= grammar.fields.size + 1 and cuts[0] == 0 and code.size == typed.size
+  claim lists_fields(result.parts, grammar.fields, code, typed, cuts)
   claim cuts[cuts.size - 1] <= code.size
-    and joined(result.parts) == code.bytes[..cuts[cuts.size - 1]]
+    and joined(result.parts) == typed.bytes[..cuts[cuts.size - 1]]
 
   var parts = List<Part>()
   for index in 0..cuts.size - 1 {
     end = cuts[index + 1]
-    if end != cuts[index] { parts.push(next_part(grammar, code, cuts[..index + 1], end)) }
+    if end != cuts[index] {
+      parts.push(next_part(grammar, code, typed, cuts[..index + 1], end))
+    }
   }
 
   Reading { parts }
 }
 
-fn next_part(grammar: Grammar, code: Str, cuts: [Size], end: Size) -> Part {
-  require 1 <= cuts.size <= grammar.fields.size and cuts[cuts.size - 1] <= end <= code.size
-  claim is_part(result, grammar.fields, code, cuts, end)
+fn next_part(grammar: Grammar, code: [u8], typed: Str, cuts: [Size], end: Size) -> Part {
+  require 1 <= cuts.size <= grammar.fields.size
+    and cuts[cuts.size - 1] <= end <= code.size == typed.size
+  claim is_part(result, grammar.fields, code, typed, cuts, end)
 
   field = grammar.fields[cuts.size - 1]
   start = cuts[cuts.size - 1]
@@ -59,5 +63,5 @@ fn next_part(grammar: Grammar, code: Str, cuts: [Size], end: Size) -> Part {
     :check(_) => :check
   }
 
-  Part { name: field.name, start, text: code[start..end], value }
+  Part { name: field.name, start, text: typed[start..end], value }
 }

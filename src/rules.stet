@@ -1,7 +1,8 @@
 // What it means for a code to have a reading, in terms of the owner's description alone. The claims
 // are stated in these terms. Nothing here runs, and it calls none of the code that it judges.
 //
-// Field i holds code[cuts[i]..cuts[i + 1]], which is empty if the field is left out.
+// Field i holds code[cuts[i]..cuts[i + 1]], which is empty if the field is left out. `typed` is a
+// code as it was given, and `code` is the same one as it's compared.
 
 import ./checks { Check }
 import ./conditions { Condition }
@@ -9,6 +10,11 @@ import ./fields { Field, Row }
 import ./grammar { Checking }
 import ./ranges { Range }
 import ./readings { Part }
+
+// A scheme that ignores case takes each of a to z for its capital.
+pub spec fn as_compared(text: [u8], ignores_case: Bool) -> [u8] {
+  if ignores_case { text.map(byte => byte.upper_ascii()) } else { text }
+}
 
 // The cuts divide the whole code among all the fields, and each field may hold what it gets.
 pub spec fn is_split(fields: [Field], code: [u8], cuts: [Size], checking: Checking) -> Bool {
@@ -148,19 +154,32 @@ pub spec fn weighted_total(check: Check, covered: [u8], count: Int) -> Int {
 }
 
 // There's one part for each field that isn't left out, in order.
-pub spec fn lists_fields(parts: [Part], fields: [Field], code: [u8], cuts: [Size]) -> Bool {
+pub spec fn lists_fields(
+  parts: [Part],
+  fields: [Field],
+  code: [u8],
+  typed: [u8],
+  cuts: [Size],
+) -> Bool {
   if cuts.size <= 1 { return parts.size == 0 }
   before = cuts[..cuts.size - 1]
   end = cuts[cuts.size - 1]
-  if end == before[before.size - 1] { return lists_fields(parts, fields, code, before) }
+  if end == before[before.size - 1] { return lists_fields(parts, fields, code, typed, before) }
   parts.size > 0
-    and is_part(parts[parts.size - 1], fields, code, before, end)
-    and lists_fields(parts[..parts.size - 1], fields, code, before)
+    and is_part(parts[parts.size - 1], fields, code, typed, before, end)
+    and lists_fields(parts[..parts.size - 1], fields, code, typed, before)
 }
 
 // The part is the field after those in `cuts`, and has the meaning of a row that counts there.
-pub spec fn is_part(part: Part, fields: [Field], code: [u8], cuts: [Size], end: Int) -> Bool {
-  if not (1 <= cuts.size <= fields.size and cuts[cuts.size - 1] <= end <= code.size) {
+pub spec fn is_part(
+  part: Part,
+  fields: [Field],
+  code: [u8],
+  typed: [u8],
+  cuts: [Size],
+  end: Int,
+) -> Bool {
+  if not (1 <= cuts.size <= fields.size and cuts[cuts.size - 1] <= end <= code.size == typed.size) {
     return false
   }
 
@@ -168,10 +187,10 @@ pub spec fn is_part(part: Part, fields: [Field], code: [u8], cuts: [Size], end: 
   start = cuts[cuts.size - 1]
   part.name == field.name
     and part.start == start
-    and part.text.bytes == code[start..end]
+    and part.text.bytes == typed[start..end]
     and match field.content {
       :codes(rows) => any row in rows {
-        row.code == part.text
+        row.code.bytes == code[start..end]
           and part.value == :code(row.meaning)
           and are_met(row.conditions, fields, code, cuts)
       }

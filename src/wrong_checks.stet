@@ -28,11 +28,17 @@ WrongCheck is Shown {
   }
 }
 
-pub fn blame(grammar: Grammar, code: Str, cuts: [Size], take stop: Stop) -> WrongCheck {
+pub fn blame(
+  grammar: Grammar,
+  code: [u8],
+  typed: Str,
+  cuts: [Size],
+  take stop: Stop,
+) -> WrongCheck {
   proved require is_split(grammar.fields, code, cuts, :aside)
   proved require not is_split(grammar.fields, code, cuts, :enforced)
-  claim lists_fields(result.split.parts, grammar.fields, code, cuts)
-  claim joined(result.split.parts) == code.bytes
+  claim lists_fields(result.split.parts, grammar.fields, code, typed, cuts)
+  claim joined(result.split.parts) == typed.bytes
   claim is_first_wrong(result, grammar.fields, code, cuts) and identical(result.stop, stop)
 
   for index, field in grammar.fields {
@@ -44,7 +50,7 @@ pub fn blame(grammar: Grammar, code: Str, cuts: [Size], take stop: Stop) -> Wron
       if right == code[position] { continue }
 
       wrong = WrongCheck {
-        split: describe(grammar, code, cuts),
+        split: describe(grammar, code, typed, cuts),
         field: field.name,
         position,
         found: Char(code[position]),

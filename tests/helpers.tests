@@ -6,8 +6,8 @@ pub fn codes(name: Str, list: [Str]) -> Field {
 }
 
 // Puts what the parser says in one line.
-pub fn parsed(fields: [Field], code: Str) -> Text {
-  match Scheme(fields).parse(code) {
+pub fn parsed(fields: [Field], code: Str, ignore_case: Bool = false) -> Text {
+  match Scheme(fields, ignore_case).parse(code) {
     :valid(reading) => "{reading}"
     :ambiguous(first, second) => "{first} or {second}"
     :wrong_check(wrong) => "wrong check {wrong.stop}"
@@ -15,12 +15,12 @@ pub fn parsed(fields: [Field], code: Str) -> Text {
   }
 }
 
-pub fn audited(fields: [Field]) -> Text {
-  ambiguity = Scheme(fields).audit() else return "clean"
+pub fn audited(fields: [Field], ignore_case: Bool = false) -> Text {
+  ambiguity = Scheme(fields, ignore_case).audit() else return "clean"
   "{ambiguity.code}: {ambiguity.first} or {ambiguity.second}"
 }
 
-pub fn error_in(fields: [Field]) -> SchemeError? {
-  _ = Scheme(fields) catch error { return error }
+pub fn error_in(fields: [Field], ignore_case: Bool = false) -> SchemeError? {
+  _ = Scheme(fields, ignore_case) catch error { return error }
   none
 }
