@@ -74,7 +74,7 @@ pub fn Scheme.new(description: [Field], ignore_case: Bool = false) -> Scheme fai
 
   compared: [Field] = if ignore_case { in_capitals(description) } else { description }
   mistakes.check_fields(compared)
-  Scheme { grammar: Grammar(compared, ignore_case) }
+  Scheme { grammar: Grammar(compared, description, ignore_case) }
 }
 
 // Reads a code without trimming it. Each part has its text as it was typed.

@@ -1,6 +1,7 @@
 // A scheme ignores case by putting the letters A to Z in capitals, both in its description and in
 // each code that it reads. So the parser and the audit only ever compare bytes.
 
+import ./checks { Check }
 import ./conditions { Condition }
 import ./fields { Content, Field, Row }
 
@@ -22,7 +23,11 @@ fn content_in_capitals(content: Content) -> Content {
     }))
     :digits(run) => :digits(run)
     :characters(alphabet, run) => :characters(alphabet.upper_ascii(), run)
-    :check(check) => :check(check)
+    :check(check) => :check(Check {
+      ..check,
+      symbols: check.symbols.upper_ascii(),
+      values: Map.of(check.values.entry_list(), entry => (entry.key.upper_ascii(), entry.value)),
+    })
   }
 }
 

@@ -27,9 +27,11 @@ const digits_then_letters: Map<u8, u32> = Map.of(
   byte => (byte, u32(byte.to_digit(36) else panic("these are the digits of base 36"))),
 )
 
-// Returns the check digit that belongs after these characters, if there is one.
-pub fn symbol_for(check: Check, covered: [u8]) -> u8? {
-  claim every symbol: u8 { (result == symbol) == is_right(check, covered, symbol) }
+// Returns the number that the check digit after these characters has to stand for.
+pub fn result_for(check: Check, covered: [u8]) -> Int {
+  claim every symbol: u8 {
+    (check.symbols.get(result) == symbol) == is_right(check, covered, symbol)
+  }
 
   var total: i128 = 0
   for at, byte in covered {
@@ -41,5 +43,5 @@ pub fn symbol_for(check: Check, covered: [u8]) -> u8? {
   }
 
   signed = if check.formula is :remainder { total } else { -total }
-  check.symbols.get(Int(signed.floor_mod(check.modulus)))
+  Int(signed.floor_mod(check.modulus))
 }

@@ -126,3 +126,8 @@ pub spec fn has_condition(field: Field, condition: Condition) -> Bool {
 pub fn Field.rows(self) -> [Row] {
   if @content is :codes(rows) { rows } else { [] }
 }
+
+// Returns the symbols of a check. Other fields have none.
+pub fn symbols_in(field: Field) -> Text {
+  if field.content is :check(check) { check.symbols } else { "" }
+}

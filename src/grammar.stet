@@ -4,10 +4,10 @@
 // list that's still being built also says which field is next, and where it starts. A field that's
 // left out ends where it starts.
 
-import ./checks { Check, symbol_for }
+import ./checks { Check, result_for }
 import ./conditions { Condition, accepts }
 import ./dead_ends { are_alike, is_needed, looks_at }
-import ./fields { Field, Row, Run, conditions_in }
+import ./fields { Field, Row, Run, conditions_in, symbols_in }
 import ./ranges { Range, count_up_to }
 import ./rules {
   are_digits, are_met, covered_by, is_right, keeps_to, may_end, text_named, texts_named,
@@ -25,6 +25,8 @@ pub type Grammar {
   // If it ignores case, these are in capitals, and each `code` that it's given has to be too.
   pub readonly fields: List<Field>,
   pub readonly ignores_case: Bool,
+  // Each field's symbols as the description writes them, for offering the right check digit.
+  pub readonly written_symbols: List<Text>,
   lookups: List<Lookup>,
   // For each field, and for the end, the earlier fields that it or a later one looks back at.
   pub readonly remembered: List<List<Size>>,
@@ -63,11 +65,12 @@ spec fn is_lookup_of(lookup: Lookup, rows: [Row]) -> Bool {
 // All that the rest of a code's reading can depend on. `spans` is for the remembered fields.
 pub data Situation { index: Size, start: Size, spans: List<(Size, Size)> }
 
-pub fn Grammar.new(fields: [Field], ignores_case: Bool) -> Grammar {
+pub fn Grammar.new(fields: [Field], written: [Field], ignores_case: Bool) -> Grammar {
   claim identical(result.fields, fields) and result.ignores_case == ignores_case
 
   lookups = fields.map(field => Lookup(field.rows()))
-  Grammar { fields, ignores_case, lookups, remembered: remembered_fields(fields) }
+  written_symbols = written.map(field => symbols_in(field))
+  Grammar { fields, ignores_case, written_symbols, lookups, remembered: remembered_fields(fields) }
 }
 
 fn remembered_fields(fields: [Field]) -> List<List<Size>> {
@@ -270,11 +273,11 @@ pub fn Grammar.right_symbol(self, check: Check, code: [u8], cuts: [Size]) -> u8?
     (result == symbol) == is_right(check, covered_by(check, @fields, code, cuts), symbol)
   }
 
-  symbol_for(check, @covered(check, code, cuts))
+  check.symbols.get(result_for(check, @covered(check, code, cuts)))
 }
 
 // Joins the text of the fields that a check covers.
-fn Grammar.covered(self, check: Check, code: [u8], cuts: [Size]) -> List<u8> {
+pub fn Grammar.covered(self, check: Check, code: [u8], cuts: [Size]) -> List<u8> {
   claim result == covered_by(check, @fields, code, cuts)
 
   names = check.over else return copy code[..cuts[cuts.size - 1]]

@@ -1,6 +1,6 @@
 // Finds the check digit to blame, when a code has a split but no reading.
 
-import ./checks { Check }
+import ./checks { Check, result_for }
 import ./fields { Field }
 import ./grammar { Grammar }
 import ./progress { Stop }
@@ -14,8 +14,9 @@ pub data WrongCheck {
   field: Text,
   // This counts bytes from 0.
   position: Size,
+  // This is as it was typed.
   found: Char,
-  // This is none if the check's result has no symbol.
+  // This is as the check's symbols write it, or none if the check's result has no symbol.
   right: Char?,
   // The furthest that any reading gets, which may be past the wrong digit.
   stop: Stop,
@@ -46,14 +47,15 @@ pub fn blame(
 
     position = cuts[index]
     if field.content is :check(check) and cuts[index + 1] > position {
-      right = grammar.right_symbol(check, code, cuts[..index + 1])
-      if right == code[position] { continue }
+      number = result_for(check, grammar.covered(check, code, cuts[..index + 1]))
+      if check.symbols.get(number) == code[position] { continue }
 
+      right = grammar.written_symbols[index].get(number)
       wrong = WrongCheck {
         split: describe(grammar, code, typed, cuts),
         field: field.name,
         position,
-        found: Char(code[position]),
+        found: Char(typed[position]),
         right: right.map(symbol => Char(symbol)),
         stop,
       }

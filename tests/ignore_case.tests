@@ -1,6 +1,6 @@
 // Schemes that ignore case.
 
-import runcode { Condition, Field, Row, Scheme }
+import runcode { Check, Condition, Field, Row, Scheme }
 import ./helpers { audited, codes, error_in, parsed }
 
 fn clothing() -> List<Field> {
@@ -74,4 +74,48 @@ test "ignoring case can give a code two readings, and the audit finds it" {
   expect audited(fields) == "clean"
   expect audited(fields, ignore_case: true) == "ML: unit=ML or prefix=M unit=L"
   expect in_any_case(fields, "ml") == "unit=ml or prefix=m unit=l"
+}
+
+fn blamed(fields: [Field], code: Str) -> Text {
+  :wrong_check(wrong) =
+    Scheme(fields, ignore_case: true).parse(code) else panic("not a wrong check")
+  "{wrong}"
+}
+
+fn isbn(symbols: Str) -> List<Field> {
+  check = Check { weights: [1, 2, 3, 4, 5, 6, 7, 8, 9], modulus: 11, symbols }
+  [Field.digits("body", 9), Field.check("k", check)]
+}
+
+test "a check digit matches in either case, is found as typed, and is offered as written" {
+  ten = each("X", "x")
+  fields = isbn("0123456789{ten}")
+  expect in_any_case(fields, "080442957x") == "body=080442957 k=x"
+  expect in_any_case(fields, "080442957X") == "body=080442957 k=X"
+  expect blamed(fields, "030640615x") == "at 9: k is x where 2 is right (body=030640615 k=x)"
+  expect blamed(fields, "0804429570") == "at 9: k is 0 where {ten} is right (body=080442957 k=0)"
+}
+
+test "the default values cover small letters" {
+  fields = [Field.characters("lot", "abcdef", 2), Field.check("k", Check { weights: [1] })]
+  expect in_any_case(fields, "ab1") == "lot=ab k=1"
+  expect in_any_case(fields, "AB1") == "lot=AB k=1"
+  expect blamed(fields, "aB2") == "at 2: k is 2 where 1 is right (lot=aB k=2)"
+  expect error_in(fields)?.mistake == :no_value("lot")
+}
+
+test "a value that's given for a small letter serves for its capital" {
+  check = Field.check("k", Check { weights: [1], values: Map.of_pairs([('q', 7)]) })
+  letter = each("q", "Q")
+  expect in_any_case([codes("lot", ["Q"]), check], "{letter}7") == "lot={letter} k=7"
+  expect error_in([codes("lot", ["r"]), check], ignore_case: true)?.mistake == :no_value("lot")
+}
+
+test "a letter that a check's symbols have in both cases is a repeated symbol" {
+  check = Check { weights: [1], modulus: 3, symbols: "0xX" }
+  fields = [Field.digits("n", 1), Field.check("k", check)]
+  expect in_any_case(fields, "1X") == "n=1 k=X"
+  expect in_any_case(fields, "2x") == "n=2 k=x"
+  expect blamed(fields, "10") == "at 1: k is 0 where x is right (n=1 k=0)"
+  expect blamed(fields, "20") == "at 1: k is 0 where X is right (n=2 k=0)"
 }
