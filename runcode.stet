@@ -68,12 +68,12 @@ pub fn Scheme.new(description: [Field], ignore_case: Bool = false) -> Scheme fai
   // Conditions that are refused really clash, and no code could ever meet them.
   claim if fails SchemeError { field: name, mistake: :never_holds(clash) } {
     any index in 0..description.size {
-      description[index].name == name and is_real_clash(clash, description, index)
+      description[index].name == name and is_real_clash(clash, description, description, index)
     }
   }
 
   compared: [Field] = if ignore_case { in_capitals(description) } else { description }
-  mistakes.check_fields(compared)
+  mistakes.check_fields(compared, description, ignore_case)
   Scheme { grammar: Grammar(compared, description, ignore_case) }
 }
 

@@ -40,9 +40,10 @@ pub fn possible_texts(field: Field) -> Possible {
 }
 
 // Looks at the field's own conditions, and then at each row's. They have to name earlier fields.
-pub fn clash_in(field: Field, possible: PossibleTexts) -> Clash? {
+// A row is named by its code in `written`, which is the same field as its owner wrote it.
+pub fn clash_in(field: Field, written: Field, possible: PossibleTexts) -> Clash? {
   claim if result is some(clash) {
-    is_found(clash, field, possible)
+    is_found(clash, field, written, possible)
   } else {
     can_hold(field.conditions, possible)
       and every row in field.rows() { can_hold(row.conditions, possible) }
@@ -52,9 +53,9 @@ pub fn clash_in(field: Field, possible: PossibleTexts) -> Clash? {
     return Clash { earlier: name, row: none }
   }
 
-  for row in field.rows() {
+  for at, row in field.rows() {
     if field_ruled_out(row.conditions, possible) is some(name) {
-      return Clash { earlier: name, row: row.code }
+      return Clash { earlier: name, row: written.rows()[at].code }
     }
   }
 
@@ -180,9 +181,9 @@ pub spec fn rule_out(conditions: [Condition], name: Text, possible: PossibleText
     and every text: List<u8> { not (texts.has(text) and allow(conditions, name, text)) }
 }
 
-pub spec fn is_found(clash: Clash, field: Field, possible: PossibleTexts) -> Bool {
+pub spec fn is_found(clash: Clash, field: Field, written: Field, possible: PossibleTexts) -> Bool {
   code = clash.row else return rule_out(field.conditions, clash.earlier, possible)
-  field.content is :codes(rows) and any row in rows {
-    row.code == code and rule_out(row.conditions, clash.earlier, possible)
+  field.content is :codes(rows) and any at, row in rows {
+    written.rows().get(at)?.code == code and rule_out(row.conditions, clash.earlier, possible)
   }
 }

@@ -5,7 +5,7 @@ import ./clashes {
   Clash, PossibleTexts, are_free_of_clashes, are_texts_of, clash_in, possible_texts,
 }
 import ./conditions { Condition, conflict }
-import ./fields { Field, Row, Run, all_digits, conditions_in, has_condition }
+import ./fields { Field, Row, Run, all_digits, has_condition }
 import ./meanings { are_distinct, has_distinct_rows, never_both }
 import ./never_met { found_clash_is_real, is_real_clash }
 import ./ranges { Range }
@@ -31,6 +31,7 @@ pub type Mistake =
   | bad_range
   | least_out_of_reach
   | not_a_number(Text)
+  | two_values(Char)  // This is the letter, as a capital.
 
 SchemeError is Shown {
   fn text(self) -> Text { "field \"{@field}\": {explain(@mistake)}" }
@@ -63,6 +64,7 @@ fn explain(mistake: Mistake) -> Text {
     :bad_range => "a range can't have a negative bound, or its least above its greatest"
     :least_out_of_reach => "the range's least number needs more digits than the run may have"
     :not_a_number(name) => "\"{name}\" isn't a run of digits, so it has no number to be in a range"
+    :two_values(letter) => "case is ignored, but the check gives {letter} a different value in each"
   }
 }
 
@@ -88,12 +90,13 @@ fn Earlier.new(field: Field) -> Earlier {
   Earlier { codes, characters, has_number: field.content is :digits(_) }
 }
 
-// Fails with the first mistake.
-pub fn check_fields(fields: [Field]) fails SchemeError {
+// Fails with the first mistake in the fields as they're compared. An error quotes a code from
+// `written`, which has the same fields as their owner wrote them.
+pub fn check_fields(fields: [Field], written: [Field], ignores_case: Bool) fails SchemeError {
   claim if succeeds { is_well_formed(fields) and are_free_of_clashes(fields) }
   claim if fails SchemeError { field: name, mistake: :never_holds(clash) } {
     any index in 0..fields.size {
-      fields[index].name == name and is_real_clash(clash, fields, index)
+      fields[index].name == name and is_real_clash(clash, fields, written, index)
     }
   }
 
@@ -109,11 +112,13 @@ pub fn check_fields(fields: [Field]) fails SchemeError {
       any other in fields[..index] { other.name == name and are_texts_of(texts, other) }
     }
 
-    check_field(field, earlier) catch mistake { fail SchemeError { field: field.name, mistake } }
+    check_field(field, written[index], earlier, ignores_case) catch mistake {
+      fail SchemeError { field: field.name, mistake }
+    }
 
     // Conditions that can never hold would silently switch their field or row off.
-    if clash_in(field, possible) is some(clash) {
-      proof found_clash_is_real(clash, possible, fields, index)
+    if clash_in(field, written[index], possible) is some(clash) {
+      proof found_clash_is_real(clash, possible, fields, written, index)
       fail SchemeError { field: field.name, mistake: :never_holds(clash) }
     }
 
@@ -122,7 +127,8 @@ pub fn check_fields(fields: [Field]) fails SchemeError {
   }
 }
 
-fn check_field(field: Field, earlier: Map<Text, Earlier>) fails Mistake {
+fn check_field(field: Field, written: Field, earlier: Map<Text, Earlier>, ignores_case: Bool)
+    fails Mistake {
   claim if succeeds { has_distinct_rows(field) and not earlier.has(field.name) }
   claim if succeeds {
     every condition: Condition {
@@ -133,9 +139,13 @@ fn check_field(field: Field, earlier: Map<Text, Earlier>) fails Mistake {
   claim never (fails :never_holds(_))
 
   if earlier.has(field.name) { fail :repeated_name }
-  for condition in conditions_in(field) { check_condition(condition, earlier) }
+  check_conditions(field.conditions, written.conditions, earlier)
+  for at, row in field.rows() {
+    check_conditions(row.conditions, written.rows()[at].conditions, earlier)
+  }
+
   match field.content {
-    :codes(rows) => check_rows(rows)
+    :codes(rows) => check_rows(rows, written.rows())
     :digits(run) => check_lengths(run)
     :characters(alphabet, run) => {
       if alphabet.is_empty() or not alphabet.is_ascii() { fail :bad_alphabet }
@@ -144,6 +154,7 @@ fn check_field(field: Field, earlier: Map<Text, Earlier>) fails Mistake {
     :check(check) => check_formula(check, earlier)
   }
 
+  if ignores_case and written.content is :check(check) { check_both_cases(check.values) }
   if field.range is some(range) { check_own_range(field, range) }
 }
 
@@ -161,14 +172,20 @@ fn check_lengths(run: Run) fails Mistake {
   if not (1 <= run.shortest <= run.longest) { fail :bad_length }
 }
 
+fn check_conditions(conditions: [Condition], written: [Condition], earlier: Map<Text, Earlier>)
+    fails Mistake {
+  for at, condition in conditions { check_condition(condition, written[at], earlier) }
+}
+
 // A misspelled name or code would silently switch a branch off.
-fn check_condition(condition: Condition, earlier: Map<Text, Earlier>) fails Mistake {
+fn check_condition(condition: Condition, written: Condition, earlier: Map<Text, Earlier>)
+    fails Mistake {
   claim succeeds == is_known(condition, earlier)
   claim never (fails :never_holds(_))
 
   known = earlier.get(condition.field) else fail :unknown_field(condition.field)
-  for code in condition.codes {
-    if not code.is_empty() and not known.codes.has(code) { fail :unknown_code(code) }
+  for at, code in condition.codes {
+    if not code.is_empty() and not known.codes.has(code) { fail :unknown_code(written.codes[at]) }
   }
 
   if condition.range is some(range) {
@@ -187,7 +204,7 @@ spec fn is_known(condition: Condition, earlier: Map<Text, Earlier>) -> Bool {
     }
 }
 
-fn check_rows(rows: [Row]) fails Mistake {
+fn check_rows(rows: [Row], written: [Row]) fails Mistake {
   claim if succeeds { are_distinct(rows) }
 
   if rows.is_empty() { fail :empty_table }
@@ -195,7 +212,10 @@ fn check_rows(rows: [Row]) fails Mistake {
     if code.is_empty() { fail :empty_code }
 
     // If two rows could count at once, one split would have two meanings.
-    if not are_all_exclusive(group) { fail :repeated_code(code) }
+    if not are_all_exclusive(group) {
+      first = rows.find_where(row => row.code == code) else panic("a group has a row")
+      fail :repeated_code(written[first].code)
+    }
   }
 }
 
@@ -233,6 +253,14 @@ fn check_formula(check: Check, earlier: Map<Text, Earlier>) fails Mistake {
     if covers(check, name) and not field.characters.all(byte => check.values.has(byte)) {
       fail :no_value(name)
     }
+  }
+}
+
+// A letter has to weigh the same in either case, and to pick one of two values would be a guess.
+fn check_both_cases(values: Map<u8, u32>) fails Mistake {
+  for byte, value in values {
+    capital = byte.upper_ascii()
+    if values.get(capital) is some(other) and other != value { fail :two_values(Char(capital)) }
   }
 }
 

@@ -9,12 +9,13 @@ import ./fields { Field, has_condition }
 import ./rules { are_met, is_beginning }
 import ./well_formed { is_well_formed }
 
-// The field at `index`, or its row, really has this clash.
-pub spec fn is_real_clash(clash: Clash, fields: [Field], index: Int) -> Bool {
-  if not (0 <= index < fields.size) { return false }
+// The field at `index`, or its row, really has this clash. A row is named as in `written`.
+pub spec fn is_real_clash(clash: Clash, fields: [Field], written: [Field], index: Int) -> Bool {
+  if not (0 <= index < fields.size and index < written.size) { return false }
   code = clash.row else return never_hold(fields[index].conditions, clash.earlier, fields, index)
-  fields[index].content is :codes(rows) and any row in rows {
-    row.code == code and never_hold(row.conditions, clash.earlier, fields, index)
+  fields[index].content is :codes(rows) and any at, row in rows {
+    written[index].rows().get(at)?.code == code
+      and never_hold(row.conditions, clash.earlier, fields, index)
   }
 }
 
@@ -59,20 +60,21 @@ pub proof fn found_clash_is_real(
   clash: Clash,
   possible: PossibleTexts,
   fields: [Field],
+  written: [Field],
   index: Size,
 ) {
   require index < fields.size and is_well_formed(fields[..index + 1])
-  require is_found(clash, fields[index], possible)
+  require index < written.size and is_found(clash, fields[index], written[index], possible)
   require every name, texts in possible {
     any other in fields[..index] { other.name == name and are_texts_of(texts, other) }
   }
 
-  claim is_real_clash(clash, fields, index)
+  claim is_real_clash(clash, fields, written, index)
 
   texts = possible[clash.earlier]
   prove every at in 0..index {
     if fields[at].name == clash.earlier and are_texts_of(texts, fields[at]) {
-      is_real_clash(clash, fields, index)
+      is_real_clash(clash, fields, written, index)
     }
   } by {
     if clash.row is none {

@@ -1,6 +1,6 @@
 // Schemes that ignore case.
 
-import runcode { Check, Condition, Field, Row, Scheme }
+import runcode { Check, Clash, Condition, Field, Row, Scheme }
 import ./helpers { audited, codes, error_in, parsed }
 
 fn clothing() -> List<Field> {
@@ -118,4 +118,61 @@ test "a letter that a check's symbols have in both cases is a repeated symbol" {
   expect in_any_case(fields, "2x") == "n=2 k=x"
   expect blamed(fields, "10") == "at 1: k is 0 where x is right (n=1 k=0)"
   expect blamed(fields, "20") == "at 1: k is 0 where X is right (n=2 k=0)"
+}
+
+test "a check can't give a letter's two cases different values" {
+  (first, second) = each((u8('q'), u8('Q')), (u8('Q'), u8('q')))
+  lot = codes("lot", [each("q", "r")])
+  same = Check { weights: [1], values: Map.of_pairs([(first, 7), (second, 7), ('R', 1)]) }
+  expect error_in([lot, Field.check("k", same)], ignore_case: true) is none
+
+  different = Check { ..same, values: Map.of_pairs([(first, 7), (second, 8), ('r', 1)]) }
+  fields = [lot, Field.check("k", different)]
+  expect error_in(fields) is none
+
+  error = try error_in(fields, ignore_case: true)
+  expect error.mistake == :two_values('Q')
+  expect "{error}" == `field "k": case is ignored, but the check gives Q a different value in each`
+}
+
+test "rows whose codes differ only in case need conditions that conflict" {
+  kind = codes("kind", ["a", "b"])
+  small = Row("mL", "milliliter").when(Condition.one_of("kind", ["a"]))
+  large = Row("ML", "megaliter")
+  overlapping = each(
+    large,
+    large.when(Condition.one_of("kind", ["A"])),
+    large.when(Condition.none_of("kind", ["B"])),
+  )
+
+  expect error_in([kind, Field.codes("unit", [small, overlapping])], ignore_case: true)?.mistake
+    == :repeated_code("mL")
+  expect error_in([kind, Field.codes("unit", [small, large])]) is none
+
+  fields = [kind, Field.codes("unit", [small, large.when(Condition.none_of("kind", ["A"]))])]
+  expect meanings(fields, "AML") == ["kind a", "milliliter"]
+  expect meanings(fields, "bmL") == ["kind b", "megaliter"]
+}
+
+test "conditions clash, or don't, whichever case they're written in" {
+  unit = codes("unit", ["mL", "kg"])
+  row = Row("f", "fluid").when(Condition.one_of("unit", ["ml"]))
+  agreeing = row.when(Condition.one_of("unit", ["ML"]))
+  expect error_in([unit, Field.codes("form", [agreeing])], ignore_case: true) is none
+
+  // The error has to name the row f, since the row F has no clash.
+  flakes = Row("F", "flakes").when(Condition.one_of("unit", ["KG"]))
+  clashing = row.when(Condition.none_of("unit", ["ML"]))
+  expect error_in([unit, Field.codes("form", [flakes, clashing])], ignore_case: true)?.mistake
+    == :never_holds(Clash { earlier: "unit", row: "f" })
+}
+
+test "an unknown code is quoted as it's written" {
+  is_listed = Condition.one_of("unit", ["KG", "dL"])
+  form = each(
+    codes("form", ["F"]).when(is_listed),
+    Field.codes("form", [Row("P", "powder"), Row("F", "fluid").when(is_listed)]),
+  )
+  expect error_in([codes("unit", ["mL", "kg"]), form], ignore_case: true)?.mistake
+    == :unknown_code("dL")
 }
