@@ -2,6 +2,7 @@
 
 import random { Rng }
 import runcode { Field, Part, Scheme, Stop }
+import ./mixed_case { ignoring_case }
 import ./model { Draft, WrongDigit, all_drafts, meets }
 import ./samples { any_sample }
 
@@ -11,7 +12,7 @@ fn sample_code(edit rng: Rng, drafts: [Draft], digits: [Text]) -> Text {
   at = max(rng.below(drafts.size), rng.below(drafts.size))
   var characters = drafts[at].code.char_list()
   if rng.below(3) == 0 {
-    extra = "AB{digits.join("")}é?".char_list()[rng.below(digits.size + 4)]
+    extra = "ABa{digits.join("")}é?".char_list()[rng.below(digits.size + 5)]
     characters.insert(rng.below(characters.size + 1), extra)
   }
 
@@ -77,10 +78,12 @@ fn expect_outcome(scheme: Scheme, fields: [Field], drafts: [Draft], code: Str) {
 
 test "the parser agrees with the model" (seed: u64) {
   has_numbers = each(false, true)
+  ignores_case = each(false, true)
   var rng = random.new(seed)
   for _ in 0..10 {
-    sample = any_sample(edit rng, has_numbers)
-    scheme = Scheme(sample.fields)
+    var sample = any_sample(edit rng, has_numbers)
+    if ignores_case { sample = ignoring_case(edit rng, sample) }
+    scheme = Scheme(sample.fields, ignores_case)
     drafts = all_drafts(sample)
     for _ in 0..20 {
       expect_outcome(scheme, sample.fields, drafts, sample_code(edit rng, drafts, sample.digits))
@@ -103,14 +106,16 @@ fn respelled(text: Str, digits: [Text]) -> Text {
 
 test "the audit finds a shortest double reading whenever the model has one" (seed: u64) {
   has_numbers = each(false, true)
+  ignores_case = each(false, true)
   var rng = random.new(seed)
   for _ in 0..20 {
-    sample = any_sample(edit rng, has_numbers)
+    var sample = any_sample(edit rng, has_numbers)
+    if ignores_case { sample = ignoring_case(edit rng, sample) }
     whole = all_drafts(sample).filter(draft => draft.field_count == sample.fields.size)
     var doubles = whole.group_by(draft => draft.code)
     doubles.retain((_, drafts) => drafts.size > 1)
 
-    ambiguity = Scheme(sample.fields).audit() else {
+    ambiguity = Scheme(sample.fields, ignores_case).audit() else {
       expect doubles.is_empty()
       continue
     }

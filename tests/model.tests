@@ -1,18 +1,33 @@
 // A slow model. It doesn't parse anything: it writes out every code that a scheme can make, whole
 // or in part. Its runs of digits use only the sample's digits, since no other field has any others.
+// If the scheme ignores case, it writes each code out in every mix of cases.
 
 import runcode { Check, Condition, Field, Part, Run, Value }
-import ./samples { Sample, is_in, passes }
+import ./samples { Sample, is_in, passes, spellings }
 
 // The first `field_count` fields of a code.
-pub data Draft { code: Text, parts: List<Part>, field_count: Int, wrong_digits: List<WrongDigit> }
+pub data Draft {
+  code: Text,
+  parts: List<Part>,
+  field_count: Int,
+  wrong_digits: List<WrongDigit>,
+  ignores_case: Bool,
+}
 
 pub data WrongDigit { field: Text, position: Size, found: Char, right: Char? }
 
 pub fn Draft.has_right_checks(self) -> Bool { @wrong_digits.is_empty() }
 
 pub fn all_drafts(sample: Sample) -> List<Draft> {
-  var latest: List<Draft> = [Draft { code: "", parts: [], field_count: 0, wrong_digits: [] }]
+  var latest: List<Draft> = [
+    Draft {
+      code: "",
+      parts: [],
+      field_count: 0,
+      wrong_digits: [],
+      ignores_case: sample.ignores_case,
+    },
+  ]
   var all = copy latest
   for field in sample.fields {
     latest = latest.flat_map(draft => continuations(draft, field, sample.digits))
@@ -25,7 +40,7 @@ pub fn all_drafts(sample: Sample) -> List<Draft> {
 pub fn meets(draft: Draft, conditions: [Condition]) -> Bool {
   conditions.all(condition => {
     text = draft.parts.first_where(part => part.name == condition.field)?.text else ""
-    passes(text, condition)
+    passes(text, condition, draft.ignores_case)
   })
 }
 
@@ -37,21 +52,22 @@ fn continuations(draft: Draft, field: Field, digits: [Text]) -> List<Draft> {
   if field.is_optional { next.push(skipped) }
   match field.content {
     :codes(rows) => for row in rows {
-      if meets(draft, row.conditions) {
-        next.push(added(skipped, field, row.code, :code(row.meaning)))
+      if not meets(draft, row.conditions) { continue }
+      for text in spellings(row.code, draft.ignores_case) {
+        next.push(added(skipped, field, text, :code(row.meaning)))
       }
     }
     :digits(run) => for text in all_texts(digits.join(""), run) {
       if field.range is some(range) and not is_in(text, range) { continue }
       next.push(added(skipped, field, text, :digits))
     }
-    :characters(alphabet, run) => for text in all_texts(alphabet, run) {
+    :characters(alphabet, run) => for text in all_texts(draft.matching(alphabet), run) {
       next.push(added(skipped, field, text, :characters))
     }
-    :check(check) => for symbol in Set.of(check.symbols.bytes) {
+    :check(check) => for symbol in Set.of(draft.matching(check.symbols).bytes) {
       found = Char(symbol)
       var longer = added(skipped, field, "{found}", :check)
-      if not is_right(check, draft, symbol) {
+      if not draft.matching("{found}").bytes.any(other => is_right(check, draft, other)) {
         right = check.symbols.bytes
           .first_where(other => is_right(check, draft, other))
           .map(byte => Char(byte))
@@ -68,6 +84,11 @@ fn continuations(draft: Draft, field: Field, digits: [Text]) -> List<Draft> {
   }
 
   next
+}
+
+// Returns every character that matches one of these.
+fn Draft.matching(self, characters: Str) -> Text {
+  characters.char_list().flat_map(character => spellings("{character}", @ignores_case)).join("")
 }
 
 fn all_texts(alphabet: Str, run: Run) -> List<Text> {
@@ -94,7 +115,9 @@ fn is_right(check: Check, draft: Draft, symbol: u8) -> Bool {
 
   if check.direction is :from_right { covered.reverse() }
   for at, byte in covered {
-    total += Int(check.values[byte]) * check.weights[at % check.weights.size]
+    // A value that's given for one case serves for the other.
+    key = if draft.ignores_case and not check.values.has(byte) { byte ^ 32 } else { byte }
+    total += Int(check.values[key]) * check.weights[at % check.weights.size]
   }
 
   any digit in 0..check.symbols.size {

@@ -5,7 +5,7 @@ import runcode { Check, Condition, Field, Range, Row }
 
 // A scheme's tables, alphabets and checks use no digits but these, which differ from scheme to
 // scheme.
-pub data Sample { fields: List<Field>, digits: List<Text> }
+pub data Sample { fields: List<Field>, digits: List<Text>, ignores_case: Bool = false }
 
 pub fn sample_scheme(edit rng: Rng) -> Sample {
   var digits = List.filled_by(10, digit => "{digit}")
@@ -49,7 +49,7 @@ pub fn sample_with_numbers(edit rng: Rng) -> Sample {
 fn Sample.has_all_digits(self) -> Bool { @digits.size == 10 }
 
 // This is only an estimate.
-fn count_texts(field: Field) -> Int {
+pub fn count_texts(field: Field) -> Int {
   match field.content {
     :codes(rows) => rows.size
     :digits(run) => {
@@ -118,9 +118,24 @@ fn can_meet(field: Field, conditions: [Condition]) -> Bool {
   texts.any(text => asked.all(condition => passes(text, condition)))
 }
 
-pub fn passes(text: Text, condition: Condition) -> Bool {
-  range = condition.range else return condition.codes.has(text) != condition.is_negated
-  is_in(text, range) != condition.is_negated
+pub fn passes(text: Text, condition: Condition, ignores_case: Bool = false) -> Bool {
+  if condition.range is some(range) { return is_in(text, range) != condition.is_negated }
+  spellings(text, ignores_case).any(spelling => condition.codes.has(spelling))
+    != condition.is_negated
+}
+
+// Returns every text that matches this one.
+pub fn spellings(text: Str, ignores_case: Bool) -> List<Text> {
+  if not ignores_case { return [text] }
+
+  var all: List<Text> = [""]
+  for character in text.chars {
+    var choices: List<Text> = ["{character}"]
+    if character is 'A'..='Z' | 'a'..='z' { choices.push("{Char(u8(Int(character) ^ 32))}") }
+    all = all.flat_map(before => choices.map(choice => before + choice))
+  }
+
+  all
 }
 
 pub fn is_in(text: Str, range: Range) -> Bool {
