@@ -9,19 +9,22 @@ fn timed(title: Str, work: fn() -> Bool) {
 }
 
 // 300 makers with 30 models each, and 3,000 finishes that any of them can have.
-fn catalog() -> Scheme {
+fn catalog(ignore_case: Bool = false) -> Scheme {
   makers = List.filled_by(300, maker => Row("M{maker}", "maker {maker}"))
   models = makers.flat_map(maker => List.filled_by(30, model => {
     Row("T{model}", "model {model}").when(Condition.one_of("maker", [maker.code]))
   }))
 
-  Scheme([
-    Field.codes("maker", makers),
-    Field.codes("finish", List.filled_by(3_000, finish => Row("F{finish}", "finish {finish}"))),
-    Field.codes("model", models),
-    Field.digits("serial", 6),
-    Field.check("check", Check { weights: [1], over: ["serial"] }),
-  ]) catch error {
+  Scheme(
+    [
+      Field.codes("maker", makers),
+      Field.codes("finish", List.filled_by(3_000, finish => Row("F{finish}", "finish {finish}"))),
+      Field.codes("model", models),
+      Field.digits("serial", 6),
+      Field.check("check", Check { weights: [1], over: ["serial"] }),
+    ],
+    ignore_case,
+  ) catch error {
     panic("{error}")
   }
 }
@@ -154,6 +157,39 @@ fn time_conditions_on_numbers() {
   }
 }
 
+fn time_ignoring_case() {
+  scheme = catalog(ignore_case: true)
+  timed("audit 12,300 rows, ignoring case", () => scheme.audit() is none)
+  timed("parse 20,000 codes in small letters", () => {
+    for number in 0..20_000 {
+      code = "m{number % 300}f{number % 3_000}t{number % 30}1234561"
+      if scheme.parse(code) is not :valid(_) { return false }
+    }
+
+    true
+  })
+
+  long = "aB".repeat(500_000)
+  lot = Field.characters("lot", "Ab", long.size)
+  checked = Scheme([lot, Field.check("check", Check { weights: [1] })], ignore_case: true)
+  timed("blame the check digit of a million letters in both cases", () => {
+    checked.parse(long + "1") is :wrong_check(wrong)
+      and wrong.split.parts[0].text == long
+      and wrong.right == '0'
+  })
+
+  wordy = Scheme([Field.codes("word", [Row(long[..10_000], "a word")])], ignore_case: true)
+  timed("audit a code of 10,000 letters, ignoring case", () => wordy.audit() is none)
+
+  rows = List.filled_by(100_000, number => Row("m{number}", "a maker"))
+  linked = rows.map(row => row.when(Condition.one_of("maker", [row.code.upper_ascii()])))
+  timed("accept 100,000 rows that each ask for a code in the other case", () => {
+    fields = [Field.codes("maker", rows), Field.codes("model", linked)]
+    large = Scheme(fields, ignore_case: true) catch error { panic("{error}") }
+    large.parse("M77m77") is :valid(_)
+  })
+}
+
 fn has_clash(fields: [Field]) -> Bool {
   _ = Scheme(fields) catch error { return error.mistake is :never_holds(_) or panic("{error}") }
   false
@@ -197,4 +233,5 @@ fn main() {
   time_alphabets()
   time_ranges()
   time_conditions_on_numbers()
+  time_ignoring_case()
 }
