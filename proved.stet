@@ -1,8 +1,9 @@
 // Rules about more than one call. Nothing calls these functions: their claims are the point.
 
 import ./runcode { Field, Part, Reading, Scheme }
+import ./src/capitals { are_compared_as }
 import ./src/grammar { Checking }
-import ./src/rules { is_beginning, lists_fields }
+import ./src/rules { as_compared, is_beginning, lists_fields }
 import ./src/well_formed { has_distinct_names }
 
 // An owner who has had a clean audit never meets an ambiguous code.
@@ -16,12 +17,12 @@ pub fn clean_audit_can_be_trusted(scheme: Scheme, code: Str) -> Bool {
 
 // A caller is never handed a character that's outside its run's alphabet, or a number that's
 // outside its range. This returns every reading that the two calls give, even as part of a refusal.
-pub fn runs_can_be_trusted(description: [Field], code: Str) -> List<Reading> {
+pub fn runs_can_be_trusted(description: [Field], ignore_case: Bool, code: Str) -> List<Reading> {
   claim if succeeds {
-    every reading in result { are_allowed(reading.parts, description) }
+    every reading in result { are_allowed(reading.parts, description, ignore_case) }
   }
 
-  scheme = Scheme(description)
+  scheme = Scheme(description, ignore_case)
   var given: List<Reading> = match scheme.parse(code) {
     :valid(reading) => [reading]
     :ambiguous(first, second) => [first, second]
@@ -33,18 +34,21 @@ pub fn runs_can_be_trusted(description: [Field], code: Str) -> List<Reading> {
   given
 }
 
-spec fn are_allowed(parts: [Part], fields: [Field]) -> Bool {
+spec fn are_allowed(parts: [Part], fields: [Field], ignore_case: Bool) -> Bool {
   every part in parts {
     every field in fields {
-      if field.name == part.name { is_allowed(part, field) }
+      if field.name == part.name { is_allowed(part, field, ignore_case) }
     }
   }
 }
 
-spec fn is_allowed(part: Part, field: Field) -> Bool {
+spec fn is_allowed(part: Part, field: Field, ignore_case: Bool) -> Bool {
   match field.content {
-    :characters(alphabet, _) => part.number() is none
-      and every byte in part.text.bytes { alphabet.bytes.has(byte) }
+    :characters(alphabet, _) => part.number() is none and every byte in part.text.bytes {
+      alphabet.bytes.has(byte)
+        or (ignore_case
+          and any letter in alphabet.bytes { letter.lower_ascii() == byte.lower_ascii() })
+    }
     :digits(_) => {
       range = field.range else return true
       part.number() is some(number) and range.least <= number <= range.greatest
@@ -55,6 +59,8 @@ spec fn is_allowed(part: Part, field: Field) -> Bool {
 
 proof fn listed_parts_are_allowed(
   parts: [Part],
+  description: [Field],
+  ignore_case: Bool,
   fields: [Field],
   code: [u8],
   typed: [u8],
@@ -63,22 +69,35 @@ proof fn listed_parts_are_allowed(
 ) {
   about lists_fields(parts, fields, code, typed, cuts),
     is_beginning(fields, code, cuts, checking),
-    are_allowed(parts, fields)
+    are_allowed(parts, description, ignore_case)
 
+  require are_compared_as(description, fields, ignore_case)
+    and code == as_compared(typed, ignore_case)
   require has_distinct_names(fields)
   require is_beginning(fields, code, cuts, checking)
     and lists_fields(parts, fields, code, typed, cuts)
 
-  claim are_allowed(parts, fields)
+  claim are_allowed(parts, description, ignore_case)
 
   decreases cuts.size
 
   if cuts.size > 1 {
     before = cuts[..cuts.size - 1]
     if cuts[cuts.size - 1] == before[before.size - 1] {
-      listed_parts_are_allowed(parts, fields, code, typed, before, checking)
+      listed_parts_are_allowed(
+        parts, description, ignore_case, fields, code, typed, before, checking,
+      )
     } else {
-      listed_parts_are_allowed(parts[..parts.size - 1], fields, code, typed, before, checking)
+      listed_parts_are_allowed(
+        parts[..parts.size - 1],
+        description,
+        ignore_case,
+        fields,
+        code,
+        typed,
+        before,
+        checking,
+      )
     }
   }
 }

@@ -5,7 +5,7 @@ pub module
 
 import ./src/audit { shortest_double, start }
 import ./src/automaton { Automaton }
-import ./src/capitals { in_capitals }
+import ./src/capitals { are_compared_as, in_capitals }
 import ./src/checks
 import ./src/clashes { are_free_of_clashes }
 import ./src/conditions
@@ -60,15 +60,21 @@ pub type Scheme { grammar: Grammar }
 
 // With `ignore_case`, each of the letters A to Z matches itself in either case, except in a name.
 pub fn Scheme.new(description: [Field], ignore_case: Bool = false) -> Scheme fails SchemeError {
-  claim if succeeds { identical(result.grammar.fields, description) }
+  claim if succeeds {
+    are_compared_as(description, result.grammar.fields, ignore_case)
+  }
+
+  claim if succeeds { result.grammar.ignores_case == ignore_case }
 
   // No field or row is switched off by what its conditions ask of one earlier field.
-  claim if succeeds { are_free_of_clashes(description) }
+  claim if succeeds { are_free_of_clashes(result.grammar.fields) }
 
   // Conditions that are refused really clash, and no code could ever meet them.
   claim if fails SchemeError { field: name, mistake: :never_holds(clash) } {
-    any index in 0..description.size {
-      description[index].name == name and is_real_clash(clash, description, description, index)
+    any checked: List<Field> {
+      are_compared_as(description, checked, ignore_case) and any index in 0..description.size {
+        description[index].name == name and is_real_clash(clash, checked, description, index)
+      }
     }
   }
 
@@ -132,7 +138,8 @@ pub fn Scheme.parse(self, code: Str) -> Outcome {
   // character offered for it is right there.
   claim if result is :wrong_check(wrong) {
     any cuts: List<Size> {
-      @reads(code, cuts, wrong.split, :aside) and is_first_wrong(wrong, @grammar.fields, code, cuts)
+      @reads(code, cuts, wrong.split, :aside)
+        and is_first_wrong(wrong, @grammar.fields, code, cuts, @grammar.ignores_case)
     }
   }
 
@@ -168,7 +175,7 @@ pub fn Scheme.parse(self, code: Str) -> Outcome {
     [first, second, ..] => {
       // Both readings are also splits with their check digits set aside.
       prove every cuts in search.splits { @splits(code, cuts, :aside) } by {
-        reading_is_a_split(@grammar.fields, code, cuts)
+        reading_is_a_split(@grammar.fields, compared, cuts)
       }
 
       :ambiguous(first, second)
@@ -196,10 +203,11 @@ pub fn Scheme.audit(self) -> Ambiguity? {
   }
 
   // The parser has the last word, so that a slip in the audit can't lead to a false example.
-  search = Search.run(@grammar, code, :aside)
+  compared: Str = if @grammar.ignores_case { code.upper_ascii() } else { code }
+  search = Search.run(@grammar, compared, :aside)
   [one, other] = search.splits else panic("the audit's example has two splits")
-  first = readings.describe(@grammar, code, code, one)
-  second = readings.describe(@grammar, code, code, other)
+  first = readings.describe(@grammar, compared, code, one)
+  second = readings.describe(@grammar, compared, code, other)
   Ambiguity { code, first, second }
 }
 
@@ -222,8 +230,8 @@ fn Scheme.find_double(self, horizon: Size) -> Text? {
     two_splits_are_a_double(
       @grammar.fields,
       automaton,
-      Split { code: double, cuts: a },
-      Split { code: double, cuts: b },
+      Split { code: @compared(double), cuts: a },
+      Split { code: @compared(double), cuts: b },
     )
   }
 

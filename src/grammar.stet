@@ -4,13 +4,15 @@
 // list that's still being built also says which field is next, and where it starts. A field that's
 // left out ends where it starts.
 
+import ./capitals { are_compared_as }
 import ./checks { Check, result_for }
 import ./conditions { Condition, accepts }
 import ./dead_ends { are_alike, is_needed, looks_at }
 import ./fields { Field, Row, Run, conditions_in, symbols_in }
 import ./ranges { Range, count_up_to }
 import ./rules {
-  are_digits, are_met, covered_by, is_right, keeps_to, may_end, text_named, texts_named,
+  are_digits, are_met, as_compared, covered_by, is_right, keeps_to, may_end, text_named,
+  texts_named,
 }
 
 const digits = ascii_set("0123456789")
@@ -31,11 +33,20 @@ pub type Grammar {
   // For each field, and for the end, the earlier fields that it or a later one looks back at.
   pub readonly remembered: List<List<Size>>,
 }
+  claim are_written_symbols(@written_symbols, @fields, @ignores_case)
   claim @lookups.size == @fields.size
   claim every index, field in @fields {
     if field.content is :codes(rows) { is_lookup_of(@lookups[index], rows) }
   }
   claim remembers_enough(@remembered, @fields)
+
+spec fn are_written_symbols(symbols: [Text], fields: [Field], ignores_case: Bool) -> Bool {
+  symbols.size == fields.size and every index, field in fields {
+    if field.content is :check(check) {
+      check.symbols.bytes == as_compared(symbols[index], ignores_case)
+    }
+  }
+}
 
 spec fn remembers_enough(remembered: [List<Size>], fields: [Field]) -> Bool {
   remembered.size == fields.size + 1
@@ -66,6 +77,7 @@ spec fn is_lookup_of(lookup: Lookup, rows: [Row]) -> Bool {
 pub data Situation { index: Size, start: Size, spans: List<(Size, Size)> }
 
 pub fn Grammar.new(fields: [Field], written: [Field], ignores_case: Bool) -> Grammar {
+  proved require are_compared_as(written, fields, ignores_case)
   claim identical(result.fields, fields) and result.ignores_case == ignores_case
 
   lookups = fields.map(field => Lookup(field.rows()))

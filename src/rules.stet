@@ -16,6 +16,10 @@ pub spec fn as_compared(text: [u8], ignores_case: Bool) -> [u8] {
   if ignores_case { text.map(byte => byte.upper_ascii()) } else { text }
 }
 
+pub spec fn byte_as_compared(byte: u8, ignores_case: Bool) -> u8 {
+  if ignores_case { byte.upper_ascii() } else { byte }
+}
+
 // The cuts divide the whole code among all the fields, and each field may hold what it gets.
 pub spec fn is_split(fields: [Field], code: [u8], cuts: [Size], checking: Checking) -> Bool {
   cuts.size == fields.size + 1

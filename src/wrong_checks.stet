@@ -5,7 +5,9 @@ import ./fields { Field }
 import ./grammar { Grammar }
 import ./progress { Stop }
 import ./readings { Reading, describe }
-import ./rules { covered_by, is_beginning, is_right, is_split, joined, lists_fields }
+import ./rules {
+  as_compared, byte_as_compared, covered_by, is_beginning, is_right, is_split, joined, lists_fields,
+}
 
 // The first wrong check digit in one split of a code.
 pub data WrongCheck {
@@ -36,11 +38,13 @@ pub fn blame(
   cuts: [Size],
   take stop: Stop,
 ) -> WrongCheck {
+  proved require code == as_compared(typed, grammar.ignores_case)
   proved require is_split(grammar.fields, code, cuts, :aside)
   proved require not is_split(grammar.fields, code, cuts, :enforced)
   claim lists_fields(result.split.parts, grammar.fields, code, typed, cuts)
   claim joined(result.split.parts) == typed.bytes
-  claim is_first_wrong(result, grammar.fields, code, cuts) and identical(result.stop, stop)
+  claim is_first_wrong(result, grammar.fields, typed, cuts, grammar.ignores_case)
+    and identical(result.stop, stop)
 
   for index, field in grammar.fields {
     invariant is_beginning(grammar.fields, code, cuts[..index + 1], :enforced)
@@ -64,7 +68,11 @@ pub fn blame(
       prove if right is some(symbol) {
         wrong.right is some(offered)
           and Int(offered) == symbol
-          and is_right(check, covered_by(check, grammar.fields, code, cuts[..index + 1]), symbol)
+          and is_right(
+            check,
+            covered_by(check, grammar.fields, code, cuts[..index + 1]),
+            byte_as_compared(symbol, grammar.ignores_case),
+          )
       }
 
       return wrong
@@ -75,27 +83,43 @@ pub fn blame(
 }
 
 // In this split, the check digit that's blamed is wrong, and all that comes before it is valid.
-pub spec fn is_first_wrong(wrong: WrongCheck, fields: [Field], code: [u8], cuts: [Size]) -> Bool {
+pub spec fn is_first_wrong(
+  wrong: WrongCheck,
+  fields: [Field],
+  typed: [u8],
+  cuts: [Size],
+  ignores_case: Bool,
+) -> Bool {
+  code = as_compared(typed, ignores_case)
   any next in 1..cuts.size {
     is_beginning(fields, code, cuts[..next], :enforced)
       and cuts[next] == wrong.position + 1
-      and is_wrong_after(wrong, fields, code, cuts[..next])
+      and is_wrong_after(wrong, fields, typed, cuts[..next], ignores_case)
   }
 }
 
 // It's about the check that follows the fields in `cuts`. What was found there is wrong, and what's
 // offered is right. If nothing is offered, nothing is right.
-spec fn is_wrong_after(wrong: WrongCheck, fields: [Field], code: [u8], cuts: [Size]) -> Bool {
+spec fn is_wrong_after(
+  wrong: WrongCheck,
+  fields: [Field],
+  typed: [u8],
+  cuts: [Size],
+  ignores_case: Bool,
+) -> Bool {
+  code = as_compared(typed, ignores_case)
   if not (1 <= cuts.size <= fields.size and wrong.position < code.size) { return false }
   field = fields[cuts.size - 1]
   :check(check) = field.content else return false
   covered = covered_by(check, fields, code, cuts)
   wrong.field == field.name
     and wrong.position == cuts[cuts.size - 1]
-    and Int(wrong.found) == code[wrong.position]
+    and Int(wrong.found) == typed[wrong.position]
     and not is_right(check, covered, code[wrong.position])
     and if wrong.right is some(offered) {
-      any symbol: u8 { Int(offered) == symbol and is_right(check, covered, symbol) }
+      any symbol: u8 {
+        Int(offered) == symbol and is_right(check, covered, byte_as_compared(symbol, ignores_case))
+      }
     } else {
       every symbol: u8 { not is_right(check, covered, symbol) }
     }
