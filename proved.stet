@@ -1,8 +1,9 @@
 // Rules about more than one call. Nothing calls these functions: their claims are the point.
 
-import ./runcode { Field, Part, Reading, Scheme }
+import ./runcode { Field, Outcome, Part, Reading, Scheme }
 import ./src/capitals { are_compared_as }
 import ./src/grammar { Checking }
+import ./src/meanings { mean_the_same }
 import ./src/rules { as_compared, is_beginning, lists_fields }
 import ./src/well_formed { has_distinct_names }
 
@@ -32,6 +33,22 @@ pub fn runs_can_be_trusted(description: [Field], ignore_case: Bool, code: Str) -
 
   if scheme.audit() is some(found) { given += [found.first, found.second] }
   given
+}
+
+// If a scheme ignores case, the case of a code's letters never changes which kind of answer it
+// gets, or a valid code's fields and meanings.
+pub fn case_never_matters(description: [Field], one: Str, other: Str) -> (Outcome, Outcome) {
+  claim if succeeds and one.upper_ascii() == other.upper_ascii() {
+    match result.0 {
+      :valid(first) => result.1 is :valid(second) and mean_the_same(first.parts, second.parts)
+      :ambiguous(_, _) => result.1 is :ambiguous(_, _)
+      :wrong_check(_) => result.1 is :wrong_check(_)
+      :unexplained(_) => result.1 is :unexplained(_)
+    }
+  }
+
+  scheme = Scheme(description, ignore_case: true)
+  (scheme.parse(one), scheme.parse(other))
 }
 
 spec fn are_allowed(parts: [Part], fields: [Field], ignore_case: Bool) -> Bool {

@@ -164,6 +164,7 @@ pub fn Scheme.parse(self, code: Str) -> Outcome {
           @grammar.fields,
           compared,
           code,
+          code,
           search.splits[0],
           other.parts,
           only.parts,
