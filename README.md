@@ -94,6 +94,17 @@ That reads `QX190704A` and `QX240704A6`, and `QX191304A` stops `at 4: expected m
 | `:least_out_of_reach` | A run whose least number needs more digits than it may have. Its greatest may be out of reach |
 | `:not_a_number(name)` | A range on that field, or a condition on its number, when it isn't a run of digits |
 
+### Ignoring case
+```stet
+scheme = Scheme(fields, ignore_case: true)
+```
+With that, the scheme at the top reads `tsxlnv042` as `family=ts size=xl color=nv style=042`. Each part has its row's meaning, and its text as it was typed. The setting is off unless you ask for it.
+
+- **It covers only A to Z.** Each matches itself in either case in a table's code, an alphabet, a condition's codes or a check digit, whichever case the description uses. `å` still isn't `Å`, spaces and dashes aren't skipped, and the names of fields are exact.
+- **A check** weighs a letter the same in either case. A value for one case serves for the other, so the default values cover small letters. If the two cases have different values, `Scheme` fails with `:two_values(letter)`. A wrong check digit is `found` as it was typed, and the `right` one is as the check's symbols write it. If those have both `x` and `X`, either is accepted for both results.
+- **Codes that differ only in case are one code.** So a table with both `mL` and `ML` fails with `:repeated_code`, unless those rows' conditions conflict.
+- **Audit the scheme again** when you turn it on, since more codes may split in two ways. An optional `M` before a table of `mL` and `L` is clean only while case matters.
+
 ## What you get back
 | `parse(code)` returns | When |
 |-|-|
@@ -107,7 +118,7 @@ A wrong check prints as `at 12: k is 2 where 1 is right (body=400638133393 k=2)`
 `audit()` returns one of the shortest codes that split in two ways, with both splits, or none. It lets a check digit be any of its symbols, so the example's may be wrong.
 
 ## What's proved
-These hold for every scheme that's accepted and every code. src/rules.stet says what a valid reading is.
+These hold for every scheme that's accepted and every code. src/rules.stet says what a valid reading is. If the scheme ignores case, that goes by the description and the code with their letters A to Z in capitals (src/capitals.stet), and so does a clash.
 - A code with two valid readings is always reported as ambiguous, and only such a code is.
 - A code that's called valid has no other meaning, since two rows with one code can never count at once.
 - A code is refused only if it has no valid reading. The refusal blames a check digit exactly when nothing else is wrong.
@@ -115,7 +126,8 @@ These hold for every scheme that's accepted and every code. src/rules.stet says 
 - A stop's `position` is the furthest that whole fields can explain, and `so_far` is a reading up to there.
 - A reading follows the scheme: its fields, conditions and meanings. A failed check digit is never accepted in a reading from `parse`.
 - No reading from `parse` or `audit`, even one in a refusal, has a run with a character outside its alphabet or a number outside its range (proved.stet).
-- The fields of a reading concatenate to exactly the input.
+- The fields of a reading concatenate to exactly the input, as it was typed.
+- If the scheme ignores case, changing the case of a code's letters A to Z never changes which kind of answer it gets, or a valid code's fields and meanings (proved.stet).
 - If any code has two splits, check digit aside, the audit finds an example, and no such code is shorter than it. So after a clean audit, `parse` never calls a code ambiguous (proved.stet).
 - The helpers that build rows, fields and conditions keep all that they're given, and `when` keeps the earlier conditions.
 
@@ -130,10 +142,11 @@ The proofs are about calls that return, so they don't rule out a panic, or a cal
 **Only tested:**
 - That neither call panics, and a stop's `expected` and `could_end`. Those are compared with a model that writes out every code of small random schemes. Ranges that are too wide for it are tried near their bounds.
 - That a scheme with no mistakes is accepted, and which mistake is reported otherwise. The proofs only show that an accepted scheme has distinct names, conditions on earlier fields, no clash, and no two rows that could both count for one code.
+- That two values for one letter are refused when case is ignored, and that the right check digit is offered in its symbols' own case.
 - A stop's `ranges`, a check's default settings, and the helpers that read or print a result or an error.
 
 ## Speed
-With 12,300 rows in its tables, a scheme takes a few µs to parse a code and about 0.2 s to audit (test/large.stet). But a small scheme of the wrong shape can take exponential time and memory, and neither call has a limit of its own. So if a scheme or a long code comes from someone you don't trust, set one around the call, as in `tasks.isolated(tasks.Limits { cpu: :total(1s), memory: 64 << 20 }, () => scheme.audit())`.
+With 12,300 rows in its tables, a scheme takes a few µs to parse a code and about 0.2 s to audit (test/large.stet), whether or not it ignores case. But a small scheme of the wrong shape can take exponential time and memory, and neither call has a limit of its own. So if a scheme or a long code comes from someone you don't trust, set one around the call, as in `tasks.isolated(tasks.Limits { cpu: :total(1s), memory: 64 << 20 }, () => scheme.audit())`.
 
 **The audit** follows every combination of the earlier fields that later conditions still look back at, even if no code can be read in two ways. At any one place, multiply together the number of groups into which those conditions divide each such field's codes or numbers. A product of 100,000 is quick, and **about a million is the practical limit.** It can be lower if codes overlap, since the audit follows pairs of readings.
 
