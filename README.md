@@ -118,26 +118,30 @@ A wrong check prints as `at 12: k is 2 where 1 is right (body=400638133393 k=2)`
 `audit()` returns one of the shortest codes that split in two ways, with both splits, or none. It lets a check digit be any of its symbols, so the example's may be wrong.
 
 ## What's proved
-These hold for every scheme that's accepted and every code. src/rules.stet says what a valid reading is. If the scheme ignores case, that goes by the description and the code with their letters A to Z in capitals (src/capitals.stet), and so does a clash.
-- A code with two valid readings is always reported as ambiguous, and only such a code is.
-- A code that's called valid has no other meaning, since two rows with one code can never count at once.
-- A code is refused only if it has no valid reading. The refusal blames a check digit exactly when nothing else is wrong.
-- A wrong check's `split` follows the scheme, check digits aside, and covers the whole code. The digit that's blamed is the first wrong one in it, and the character offered is right there. If none is offered, none is right.
-- A stop's `position` is the furthest that whole fields can explain, and `so_far` is a reading up to there.
-- A reading follows the scheme: its fields, conditions and meanings. A failed check digit is never accepted in a reading from `parse`.
-- No reading from `parse` or `audit`, even one in a refusal, has a run with a character outside its alphabet or a number outside its range (proved.stet).
-- The fields of a reading concatenate to exactly the input, as it was typed.
-- If the scheme ignores case, changing the case of a code's letters A to Z never changes which kind of answer it gets, or a valid code's fields and meanings (proved.stet).
-- If any code has two splits, check digit aside, the audit finds an example, and no such code is shorter than it. So after a clean audit, `parse` never calls a code ambiguous (proved.stet).
-- The helpers that build rows, fields and conditions keep all that they're given, and `when` keeps the earlier conditions.
+A *split* divides a whole code among the scheme's fields, keeping to their tables, runs and conditions. A check digit in it may be any of the check's symbols. A *valid reading* is a split whose check digits are all right. If the scheme ignores case, a to z count as A to Z, in both the description and the code.
 
-These hold for every description. src/clashes.stet says what a clash is.
-- A scheme is never accepted if the conditions on one field, or on one row, clash over an earlier field.
-- If it's refused with `:never_holds`, the field or row that's named really has that clash, and no code could meet its conditions.
+For every scheme that's accepted, and every code:
+- A code with two or more valid readings is always reported as ambiguous, and only such a code is.
+- A code that's called valid has just one valid reading, and no other meaning.
+- A valid or ambiguous code comes with valid readings, so they have the scheme's meanings and never a failed check digit. A mistyped code can still be valid in another way, as when a run takes an optional check digit for its own.
+- The fields of such a reading, or of a wrong check's `split`, concatenate to exactly the input, as it was typed.
+- A code is refused only if it has no valid reading. It's `:wrong_check` if it has a split, and `:unexplained` if it has none.
+- A wrong check's `split` really is a split of the code. The digit that's blamed is the first wrong one in it, and the character offered is the right one for that place. If none is offered, none is right.
+- A stop's `position` is the furthest that whole fields can explain with their check digits right, and `so_far` reads the code up to there.
+- Nothing from `parse` or `audit`, even a refusal, has a run with a character outside its alphabet or a number outside its range.
+- If the scheme ignores case, changing the case of a code's letters A to Z never changes which kind of answer it gets, or a valid code's fields and meanings.
+- If any code has two splits, the audit finds an example, and no such code is shorter than it. So after a clean audit, `parse` never calls a code ambiguous.
+
+For every description:
+- The helpers that build rows, fields and conditions keep all that they're given. `when` adds to the earlier conditions, but a run's second `within` replaces its first.
+- A scheme with a *clash* is never accepted. That's a field, or a row, whose own conditions ask of one earlier field something that it can never be.
+- If a scheme is refused with `:never_holds`, the field or row that's named really has that clash, and no code could meet its conditions.
+
+The main claims are in runcode.stet and proved.stet. Their terms are defined in src/rules.stet, src/clashes.stet and src/capitals.stet.
 
 The proofs are about calls that return, so they don't rule out a panic, or a call that runs out of time or memory (see Speed).
 
-**Checked on every call:** an example from the audit really has two splits, check digit aside. The proved parser confirms it, and the audit would panic if it didn't. That its search never proposes a false example is only tested.
+**Checked on every call:** an example from the audit really has two splits. The proved parser confirms it, and the audit would panic if it didn't. That its search never proposes a false example is only tested.
 
 **Only tested:**
 - That neither call panics, and a stop's `expected` and `could_end`. Those are compared with a model that writes out every code of small random schemes. Ranges that are too wide for it are tried near their bounds.
