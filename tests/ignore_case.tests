@@ -120,6 +120,19 @@ test "a letter that a check's symbols have in both cases is a repeated symbol" {
   expect blamed(fields, "20") == "at 1: k is 0 where X is right (n=2 k=0)"
 }
 
+fn base_62() -> List<Field> {
+  symbols = "0123456789ABCDEFGHIJKLMNOPQRSTUVWXYZabcdefghijklmnopqrstuvwxyz"
+  check = Check { weights: [1, 3, 7, 13, 17, 19], modulus: 62, symbols }
+  [Field.digits("n", 6), Field.check("k", check)]
+}
+
+test "a check that needs both cases of a letter can't ignore case" {
+  expect parsed(base_62(), "187244w") == "n=187244 k=w"
+  expect Scheme(base_62()).parse("187044w") is :wrong_check(wrong)
+    and "{wrong}" == "at 6: k is w where W is right (n=187044 k=w)"
+  expect error_in(base_62(), ignore_case: true)?.field == "k"
+}
+
 test "a check can't give a letter's two cases different values" {
   (first, second) = each((u8('q'), u8('Q')), (u8('Q'), u8('q')))
   lot = codes("lot", [each("q", "r")])
