@@ -19,7 +19,9 @@ import ./src/never_met { is_real_clash }
 import ./src/progress
 import ./src/ranges
 import ./src/readings
-import ./src/rules { as_compared, is_beginning, is_split, joined, lists_fields }
+import ./src/rules {
+  as_compared, is_beginning, is_split, joined, lists_fields, tells_symbols_apart,
+}
 import ./src/search { Search }
 import ./src/well_formed { is_well_formed }
 import ./src/wrong_checks { blame, is_first_wrong }
@@ -65,6 +67,11 @@ pub fn Scheme.new(description: [Field], ignore_case: Bool = false) -> Scheme fai
   }
 
   claim if succeeds { result.grammar.ignores_case == ignore_case }
+
+  // No symbol of a check can pass for a different one, and so for a right check digit.
+  claim if succeeds {
+    every field in description { tells_symbols_apart(field, ignore_case) }
+  }
 
   // No field or row is switched off by what its conditions ask of one earlier field.
   claim if succeeds { are_free_of_clashes(result.grammar.fields) }

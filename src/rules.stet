@@ -143,6 +143,16 @@ pub spec fn is_right(check: Check, covered: [u8], symbol: u8) -> Bool {
   0 <= number < check.symbols.size and check.symbols.bytes[number] == symbol
 }
 
+// If the field is a check, two of its symbols only match if they're written the same.
+pub spec fn tells_symbols_apart(field: Field, ignores_case: Bool) -> Bool {
+  :check(check) = field.content else return true
+  every one in check.symbols.bytes {
+    every other in check.symbols.bytes {
+      one == other or byte_as_compared(one, ignores_case) != byte_as_compared(other, ignores_case)
+    }
+  }
+}
+
 // Adds up the first `count` of the covered characters.
 pub spec fn weighted_total(check: Check, covered: [u8], count: Int) -> Int {
   claim result >= 0
