@@ -1,13 +1,10 @@
 # Notes
 
-## Open questions
-- When case is ignored, should a check whose symbols have a letter in both cases be refused? Today it's accepted, as a repeated symbol is. Either case is then right for both results, so the check catches fewer typos than it does without the setting.
-
 ## Rules that must always hold
 1. A code with two valid readings is always reported as ambiguous.
 2. A code with just one valid reading gets that reading, and one split never has two meanings.
 3. The fields of a reading concatenate to exactly the input.
-4. A failed check digit is never accepted.
+4. A failed check digit is never accepted, whether or not case is ignored.
 5. Every example from the audit really has two splits, check digit aside.
 6. If the audit finds nothing, no code has two splits. If it finds one, none is shorter.
 7. A refused code comes with the furthest position that the scheme can explain.
@@ -25,6 +22,7 @@
 - Codes are compared byte for byte, apart from the letters A to Z in a scheme that ignores case. Nothing is trimmed, and only ASCII digits make a run of digits.
 - When case is ignored, codes that differ only in case are one code in every rule about a description, such as those for shared codes and for conditions that can never hold.
 - When case is ignored, a check that gives a letter's two cases different values is a mistake, even if nothing that it covers can hold that letter.
+- A letter that a check's symbols have in both cases is named by its capital. If there are several, it's the first that they write small.
 - An error quotes a code as the description writes it. For a repeated code, that's as the first row with the code does.
 - When case is ignored, the audit ignores it too, and its example has its letters A to Z in capitals.
 - Each field of a scheme has its own name.

@@ -101,7 +101,7 @@ scheme = Scheme(fields, ignore_case: true)
 With that, the scheme at the top reads `tsxlnv042` as `family=ts size=xl color=nv style=042`. Each part has its row's meaning, and its text as it was typed. The setting is off unless you ask for it.
 
 - **It covers only A to Z.** Each matches itself in either case in a table's code, an alphabet, a condition's codes or a check digit, whichever case the description uses. `å` still isn't `Å`, spaces and dashes aren't skipped, and the names of fields are exact.
-- **A check** weighs a letter the same in either case. A value for one case serves for the other, so the default values cover small letters. If the two cases have different values, `Scheme` fails with `:two_values(letter)`. A wrong check digit is `found` as it was typed, and the `right` one is as the check's symbols write it. If those have both `x` and `X`, either is accepted for both results.
+- **A check** weighs a letter the same in either case. A value for one case serves for the other, so the default values cover small letters. If the two cases have different values, `Scheme` fails with `:two_values(letter)`. A wrong check digit is `found` as it was typed, and the `right` one is as the check's symbols write it. If those have a letter in both cases, as base 62 does, `Scheme` fails with `:two_cases(letter)`, since each would pass for the other. A symbol may still be repeated exactly.
 - **Codes that differ only in case are one code.** So a table with both `mL` and `ML` fails with `:repeated_code`, unless those rows' conditions conflict.
 - **Audit the scheme again** when you turn it on, since more codes may split in two ways. An optional `M` before a table of `mL` and `L` is clean only while case matters.
 
@@ -134,6 +134,7 @@ For every scheme that's accepted, and every code:
 
 For every description:
 - The helpers that build rows, fields and conditions keep all that they're given. `when` adds to the earlier conditions, but a run's second `within` replaces its first.
+- No scheme is accepted in which a symbol of a check could pass for a different one, as `w` would for `W` with case ignored.
 - A scheme with a *clash* is never accepted. That's a field, or a row, whose own conditions ask of one earlier field something that it can never be.
 - If a scheme is refused with `:never_holds`, the field or row that's named really has that clash, and no code could meet its conditions.
 

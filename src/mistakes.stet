@@ -9,6 +9,7 @@ import ./fields { Field, Row, Run, all_digits, has_condition }
 import ./meanings { are_distinct, has_distinct_rows, never_both }
 import ./never_met { found_clash_is_real, is_real_clash }
 import ./ranges { Range }
+import ./rules { tells_symbols_apart }
 import ./well_formed { is_well_formed }
 
 pub data SchemeError { field: Text, mistake: Mistake }
@@ -32,6 +33,7 @@ pub type Mistake =
   | least_out_of_reach
   | not_a_number(Text)
   | two_values(Char)  // This is the letter, as a capital.
+  | two_cases(Char)   // So is this.
 
 SchemeError is Shown {
   fn text(self) -> Text { "field \"{@field}\": {explain(@mistake)}" }
@@ -65,6 +67,7 @@ fn explain(mistake: Mistake) -> Text {
     :least_out_of_reach => "the range's least number needs more digits than the run may have"
     :not_a_number(name) => "\"{name}\" isn't a run of digits, so it has no number to be in a range"
     :two_values(letter) => "case is ignored, but the check gives {letter} a different value in each"
+    :two_cases(letter) => "case is ignored, but the check's symbols have {letter} in both cases"
   }
 }
 
@@ -94,6 +97,10 @@ fn Earlier.new(field: Field) -> Earlier {
 // `written`, which has the same fields as their owner wrote them.
 pub fn check_fields(fields: [Field], written: [Field], ignores_case: Bool) fails SchemeError {
   claim if succeeds { is_well_formed(fields) and are_free_of_clashes(fields) }
+  claim if succeeds {
+    every field in written[..fields.size] { tells_symbols_apart(field, ignores_case) }
+  }
+
   claim if fails SchemeError { field: name, mistake: :never_holds(clash) } {
     any index in 0..fields.size {
       fields[index].name == name and is_real_clash(clash, fields, written, index)
@@ -103,6 +110,8 @@ pub fn check_fields(fields: [Field], written: [Field], ignores_case: Bool) fails
   var earlier = Map<Text, Earlier>(), possible = PossibleTexts()
   for index, field in fields {
     invariant is_well_formed(fields[..index]) and are_free_of_clashes(fields[..index])
+    invariant index <= written.size
+    invariant every other in written[..index] { tells_symbols_apart(other, ignores_case) }
     invariant every other in fields[..index] { earlier.has(other.name) }
     invariant every name, known in earlier {
       any other in fields[..index] { other.name == name and known.describes(other) }
@@ -130,6 +139,7 @@ pub fn check_fields(fields: [Field], written: [Field], ignores_case: Bool) fails
 fn check_field(field: Field, written: Field, earlier: Map<Text, Earlier>, ignores_case: Bool)
     fails Mistake {
   claim if succeeds { has_distinct_rows(field) and not earlier.has(field.name) }
+  claim if succeeds { tells_symbols_apart(written, ignores_case) }
   claim if succeeds {
     every condition: Condition {
       if has_condition(field, condition) { is_known(condition, earlier) }
@@ -156,6 +166,7 @@ fn check_field(field: Field, written: Field, earlier: Map<Text, Earlier>, ignore
 
   if ignores_case and written.content is :check(check) { check_both_cases(check.values) }
   if field.range is some(range) { check_own_range(field, range) }
+  if ignores_case and written.content is :check(check) { check_one_case(check.symbols) }
 }
 
 fn check_own_range(field: Field, range: Range) fails Mistake {
@@ -261,6 +272,19 @@ fn check_both_cases(values: Map<u8, u32>) fails Mistake {
   for byte, value in values {
     capital = byte.upper_ascii()
     if values.get(capital) is some(other) and other != value { fail :two_values(Char(capital)) }
+  }
+}
+
+// The two cases would stand for different results, and each would pass for the other.
+fn check_one_case(symbols: [u8]) fails Mistake {
+  claim succeeds == every one in symbols {
+    every other in symbols { one == other or one.upper_ascii() != other.upper_ascii() }
+  }
+
+  listed = Set.of(symbols)
+  for symbol in symbols {
+    capital = symbol.upper_ascii()
+    if capital != symbol and listed.has(capital) { fail :two_cases(Char(capital)) }
   }
 }
 

@@ -111,13 +111,37 @@ test "a value that's given for a small letter serves for its capital" {
   expect error_in([codes("lot", ["r"]), check], ignore_case: true)?.mistake == :no_value("lot")
 }
 
-test "a letter that a check's symbols have in both cases is a repeated symbol" {
-  check = Check { weights: [1], modulus: 3, symbols: "0xX" }
-  fields = [Field.digits("n", 1), Field.check("k", check)]
-  expect in_any_case(fields, "1X") == "n=1 k=X"
-  expect in_any_case(fields, "2x") == "n=2 k=x"
-  expect blamed(fields, "10") == "at 1: k is 0 where x is right (n=1 k=0)"
-  expect blamed(fields, "20") == "at 1: k is 0 where X is right (n=2 k=0)"
+fn dozen(symbols: Str) -> List<Field> {
+  [Field.digits("n", 2), Field.check("k", Check { weights: [1], modulus: 12, symbols })]
+}
+
+test "a check's symbols can't have a letter in both cases" {
+  fields = dozen(each("0123456789xX", "0123456789Xx", "x123456789aX"))
+  expect error_in(fields) is none
+
+  error = try error_in(fields, ignore_case: true)
+  expect error.mistake == :two_cases('X')
+  expect "{error}" == `field "k": case is ignored, but the check's symbols have X in both cases`
+}
+
+test "a symbol may be repeated exactly" {
+  fields = dozen(each("0123456789XX", "0123456789xx"))
+  expect in_any_case(fields, "55x") == "n=55 k=x"
+  expect in_any_case(fields, "56x") == "n=56 k=x"
+}
+
+test "only two cases of one letter are refused as symbols" {
+  (one, other) = (u8(each(0..128)), u8(each('A', 'Z', 'a', 'z', '@', '[', '`', '{', '0')))
+  is_one_letter = one.is_letter() and (one ^ 32) == other
+  error = error_in(dozen("{Char(one)}{Char(other)}"), ignore_case: true)
+  expect (error is not none) == is_one_letter
+}
+
+test "two cases are reported before a clash, and before a later field's mistake" {
+  fields = dozen("xX")
+  never_there = fields[1].when(Condition.absent("n"))
+  error = try error_in([fields[0], never_there, codes("empty", [])], ignore_case: true)
+  expect error.field == "k" and error.mistake == :two_cases('X')
 }
 
 fn base_62() -> List<Field> {

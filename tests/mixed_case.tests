@@ -58,7 +58,9 @@ fn mixed_check(edit rng: Rng, check: Check) -> Check {
     }
   }
 
-  Check { ..check, symbols: mixed(edit rng, check.symbols), values }
+  // A check's symbols can't have a letter in both cases, and a sample's have only one letter.
+  symbols = if rng.below(2) == 0 { check.symbols.lower_ascii() } else { check.symbols }
+  Check { ..check, symbols, values }
 }
 
 fn mixed(edit rng: Rng, text: Str) -> Text {
