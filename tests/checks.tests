@@ -1,7 +1,7 @@
 // Where a test names a standard, its numbers are well-known examples of it.
 
 import runcode { Check, Field, Scheme }
-import ./helpers { codes, parsed }
+import ./helpers { codes, error_in, parsed }
 
 // Returns each character that's accepted as the check digit of `body`.
 fn accepted(fields: [Field], body: Str) -> Text {
@@ -87,6 +87,20 @@ test "a check can cover just some fields" {
   ]
 
   expect accepted(fields, "27-15") == "4"
+}
+
+fn two_digits(check: Check) -> List<Field> {
+  [Field.digits("a", 1), Field.digits("b", 1), Field.check("k", check)]
+}
+
+test "a check has to list its fields in the scheme's order, each once" {
+  check = each(
+    Check { weights: [1, 3], over: ["b", "a"] },
+    Check { weights: [1, 3], over: ["a", "a"] },
+    Check { weights: [1], over: ["b", "a"] },
+  )
+
+  expect error_in(two_digits(check))?.field == "k"
 }
 
 test "a split whose check digit fails isn't a reading" {
