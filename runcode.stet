@@ -20,7 +20,7 @@ import ./src/progress
 import ./src/ranges
 import ./src/readings
 import ./src/rules {
-  as_compared, is_beginning, is_split, joined, lists_fields, tells_symbols_apart,
+  as_compared, is_beginning, is_split, joined, lists_fields, lists_in_order, tells_symbols_apart,
 }
 import ./src/search { Search }
 import ./src/well_formed { is_well_formed }
@@ -71,6 +71,11 @@ pub fn Scheme.new(description: [Field], ignore_case: Bool = false) -> Scheme fai
   // No symbol of a check can pass for a different one, and so for a right check digit.
   claim if succeeds {
     every field in description { tells_symbols_apart(field, ignore_case) }
+  }
+
+  // A check weighs the fields that it lists just as it lists them.
+  claim if succeeds {
+    every field in description { lists_in_order(field, description) }
   }
 
   // No field or row is switched off by what its conditions ask of one earlier field.

@@ -114,6 +114,19 @@ pub spec fn covered_by(check: Check, fields: [Field], code: [u8], cuts: [Size]) 
   texts_named(names, fields, code, cuts, cuts.size - 1)
 }
 
+// If the field is a check with a list, each name in it is of a later field than the one before.
+pub spec fn lists_in_order(field: Field, fields: [Field]) -> Bool {
+  :check(check) = field.content else return true
+  names = check.over else return true
+  every at in 1..names.size {
+    any later in 0..fields.size {
+      any earlier in 0..later {
+        fields[earlier].name == names[at - 1] and fields[later].name == names[at]
+      }
+    }
+  }
+}
+
 // Joins the texts of those among the first `count` fields that have one of these names.
 pub spec fn texts_named(
   names: [Text],
