@@ -28,13 +28,12 @@
 - Each field of a scheme has its own name.
 - A table can't be empty, and nor can a code or a run. Use an optional field for that.
 - Two rows of a table may share a code only if a condition on one plainly conflicts with a condition on the other, as `one_of` does with `none_of` the same codes. "Within" conflicts with "within" a range that doesn't overlap it, "outside" one that contains it, and `absent`, whatever the run's own lengths and range are. Otherwise one split could have two meanings.
-- The first field that has a mistake is the one that's reported. Within it, conditions that can never hold come after every other mistake.
+- The first field that has a mistake is the one that's reported. Within it, the last to be looked for are a letter in both cases among a check's symbols, then the order of its list, and then conditions that can never hold.
 - `none_of` holds if its field was left out. In a condition's list, the code "" stands for that.
 - A condition can only ask if a check digit or a run of an alphabet is present, even if that alphabet is all digits. Of a run of digits it can also ask for the number, but never for the text.
 - A run has one range, so a second replaces the first.
 - A mistake in a condition's range is the fault of the field that has the condition, and so is asking for the number of something that has none.
 - A check that covers a run of digits needs a value for all ten, whatever the run's range.
-- A check covers earlier fields only, in the scheme's order, whatever order `over` lists them in.
 - A check digit is one ASCII character. If the result has no symbol, as when 10 comes up with modulus 11 and only digits, no check digit is right.
 - Only one of a check's symbols can be blamed as a wrong check digit, so a GTIN that ends in a letter is unexplained.
 - A character that isn't the right check digit may still be read as another field, if the check is optional and the scheme allows that.

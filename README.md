@@ -65,7 +65,9 @@ A `Check` multiplies each character's value by its weight, and adds them up. The
 | `formula` | `:remainder` | Or `:complement`, which brings the total to a multiple of the modulus |
 | `symbols` | `"0123456789"` | How each result is written. An ISBN-10 adds `X` |
 | `values` | 0 to 9, and A to Z as 10 to 35 | Every character that's covered needs one |
-| `over` | Everything before it | Or the names of the earlier fields that it covers |
+| `over` | Everything before it | Or the names of the earlier fields that it covers, in the scheme's order and each once |
+
+A check can't weigh fields in another order than the scheme's, or one field twice. An `over` list may skip fields, but for any other order or a repeat, `Scheme` fails with `:out_of_order(names)`, which is the list as it has to be written. That goes for either direction, and any weights.
 
 ### What a run may hold
 ```stet
@@ -135,6 +137,7 @@ For every scheme that's accepted, and every code:
 For every description:
 - The helpers that build rows, fields and conditions keep all that they're given. `when` adds to the earlier conditions, but a run's second `within` replaces its first.
 - No scheme is accepted in which a symbol of a check could pass for a different one, as `w` would for `W` with case ignored.
+- No scheme is accepted in which a check lists its fields out of the scheme's order, or one of them twice.
 - A scheme with a *clash* is never accepted. That's a field, or a row, whose own conditions ask of one earlier field something that it can never be.
 - If a scheme is refused with `:never_holds`, the field or row that's named really has that clash, and no code could meet its conditions.
 

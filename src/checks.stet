@@ -18,7 +18,7 @@ pub data Check {
   symbols: Text = "0123456789",
   // What each character counts as.
   values: Map<u8, u32> = digits_then_letters,
-  // The fields that it covers. With none, it covers everything before it.
+  // The fields that it covers, in the scheme's order. With none, it covers everything before it.
   over: List<Text>? = none,
 }
 

@@ -9,7 +9,7 @@ import ./fields { Field, Row, Run, all_digits, has_condition }
 import ./meanings { are_distinct, has_distinct_rows, never_both }
 import ./never_met { found_clash_is_real, is_real_clash }
 import ./ranges { Range }
-import ./rules { tells_symbols_apart }
+import ./rules { lists_in_order, tells_symbols_apart }
 import ./well_formed { is_well_formed }
 
 pub data SchemeError { field: Text, mistake: Mistake }
@@ -32,8 +32,9 @@ pub type Mistake =
   | bad_range
   | least_out_of_reach
   | not_a_number(Text)
-  | two_values(Char)  // This is the letter, as a capital.
-  | two_cases(Char)   // So is this.
+  | two_values(Char)          // This is the letter, as a capital.
+  | two_cases(Char)           // So is this.
+  | out_of_order(List<Text>)  // This is the list as it has to be written.
 
 SchemeError is Shown {
   fn text(self) -> Text { "field \"{@field}\": {explain(@mistake)}" }
@@ -68,19 +69,23 @@ fn explain(mistake: Mistake) -> Text {
     :not_a_number(name) => "\"{name}\" isn't a run of digits, so it has no number to be in a range"
     :two_values(letter) => "case is ignored, but the check gives {letter} a different value in each"
     :two_cases(letter) => "case is ignored, but the check's symbols have {letter} in both cases"
+    :out_of_order(names) => {
+      list = names.map(name => "\"{name}\"").join(", ")
+      "the check has to list its fields in the scheme's order, each once, as [{list}]"
+    }
   }
 }
 
 // What a field can hold, for checking the later fields that name it.
-type Earlier { codes: Set<Text>, characters: Set<u8>, has_number: Bool }
+type Earlier { index: Size, codes: Set<Text>, characters: Set<u8>, has_number: Bool }
 
 spec fn Earlier.describes(self, field: Field) -> Bool {
   @has_number == (field.content is :digits(_))
     and (field.content is :codes(_) or every code: Text { not @codes.has(code) })
 }
 
-fn Earlier.new(field: Field) -> Earlier {
-  claim result.describes(field)
+fn Earlier.new(index: Size, field: Field) -> Earlier {
+  claim result.index == index and result.describes(field)
 
   characters = match field.content {
     :codes(rows) => Set.of(rows.flat_map(row => copy row.code.bytes))
@@ -90,13 +95,17 @@ fn Earlier.new(field: Field) -> Earlier {
   }
 
   codes = Set.of(field.rows().map(row => row.code))
-  Earlier { codes, characters, has_number: field.content is :digits(_) }
+  Earlier { index, codes, characters, has_number: field.content is :digits(_) }
 }
 
 // Fails with the first mistake in the fields as they're compared. An error quotes a code from
 // `written`, which has the same fields as their owner wrote them.
 pub fn check_fields(fields: [Field], written: [Field], ignores_case: Bool) fails SchemeError {
   claim if succeeds { is_well_formed(fields) and are_free_of_clashes(fields) }
+  claim if succeeds {
+    every field in fields { lists_in_order(field, fields) }
+  }
+
   claim if succeeds {
     every field in written[..fields.size] { tells_symbols_apart(field, ignores_case) }
   }
@@ -111,10 +120,13 @@ pub fn check_fields(fields: [Field], written: [Field], ignores_case: Bool) fails
   for index, field in fields {
     invariant is_well_formed(fields[..index]) and are_free_of_clashes(fields[..index])
     invariant index <= written.size
+    invariant every other in fields[..index] { lists_in_order(other, fields) }
     invariant every other in written[..index] { tells_symbols_apart(other, ignores_case) }
     invariant every other in fields[..index] { earlier.has(other.name) }
     invariant every name, known in earlier {
-      any other in fields[..index] { other.name == name and known.describes(other) }
+      known.index < index
+        and fields[known.index].name == name
+        and known.describes(fields[known.index])
     }
 
     invariant every name, texts in possible {
@@ -131,7 +143,7 @@ pub fn check_fields(fields: [Field], written: [Field], ignores_case: Bool) fails
       fail SchemeError { field: field.name, mistake: :never_holds(clash) }
     }
 
-    earlier[field.name] = Earlier(field)
+    earlier[field.name] = Earlier(index, field)
     possible[field.name] = possible_texts(field)
   }
 }
@@ -140,6 +152,10 @@ fn check_field(field: Field, written: Field, earlier: Map<Text, Earlier>, ignore
     fails Mistake {
   claim if succeeds { has_distinct_rows(field) and not earlier.has(field.name) }
   claim if succeeds { tells_symbols_apart(written, ignores_case) }
+  claim if succeeds and field.content is :check(check) and check.over is some(names) {
+    are_in_order(names, earlier)
+  }
+
   claim if succeeds {
     every condition: Condition {
       if has_condition(field, condition) { is_known(condition, earlier) }
@@ -167,6 +183,7 @@ fn check_field(field: Field, written: Field, earlier: Map<Text, Earlier>, ignore
   if ignores_case and written.content is :check(check) { check_both_cases(check.values) }
   if field.range is some(range) { check_own_range(field, range) }
   if ignores_case and written.content is :check(check) { check_one_case(check.symbols) }
+  if field.content is :check(check) and check.over is some(names) { check_order(names, earlier) }
 }
 
 fn check_own_range(field: Field, range: Range) fails Mistake {
@@ -285,6 +302,25 @@ fn check_one_case(symbols: [u8]) fails Mistake {
   for symbol in symbols {
     capital = symbol.upper_ascii()
     if capital != symbol and listed.has(capital) { fail :two_cases(Char(capital)) }
+  }
+}
+
+// Nobody can tell whether any other list is meant to be weighed as it's written.
+fn check_order(names: [Text], earlier: Map<Text, Earlier>) fails Mistake {
+  claim succeeds == are_in_order(names, earlier)
+
+  for at in 1..names.size {
+    if earlier[names[at - 1]].index >= earlier[names[at]].index {
+      fail :out_of_order(Set.of(names).keys().sorted_by(name => earlier[name].index))
+    }
+  }
+}
+
+spec fn are_in_order(names: [Text], earlier: Map<Text, Earlier>) -> Bool {
+  every at in 1..names.size {
+    earlier.get(names[at - 1]) is some(before)
+      and earlier.get(names[at]) is some(after)
+      and before.index < after.index
   }
 }
 

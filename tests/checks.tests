@@ -1,6 +1,6 @@
 // Where a test names a standard, its numbers are well-known examples of it.
 
-import runcode { Check, Field, Scheme }
+import runcode { Check, Condition, Field, Scheme }
 import ./helpers { codes, error_in, parsed }
 
 // Returns each character that's accepted as the check digit of `body`.
@@ -101,6 +101,45 @@ test "a check has to list its fields in the scheme's order, each once" {
   )
 
   expect error_in(two_digits(check))?.field == "k"
+}
+
+test "a list that's in order is weighed as it's written" {
+  fields = two_digits(Check { weights: [1, 3], over: ["a", "b"] })
+  expect parsed(fields, "127") == "a=1 b=2 k=7"
+  expect Scheme(fields).parse("125") is :wrong_check(wrong)
+    and "{wrong}" == "at 2: k is 5 where 7 is right (a=1 b=2 k=5)"
+}
+
+fn three_digits(check: Check) -> List<Field> {
+  ["a", "b", "c"].map(name => Field.digits(name, 1)) + [Field.check("k", check)]
+}
+
+test "a list may skip fields, and keeps the scheme's order even from the right" {
+  fields = three_digits(Check { weights: [1, 3], direction: :from_right, over: ["a", "c"] })
+  expect accepted(fields, "192") == "5"
+}
+
+test "the error for any other list says how to write it" {
+  names: List<Text> = ["a", "b", "c"]
+  over = List.filled_by(each(1..=4), _ => copy names[each(0..3)])
+  check = Check { weights: [1, 3], direction: each(:from_left, :from_right), over }
+  right = names.filter(name => over.has(name))
+  mistake = error_in(three_digits(check), ignore_case: each(false, true))?.mistake
+  expect if over == right { mistake is none } else { mistake == :out_of_order(right) }
+
+  error = try error_in(two_digits(Check { weights: [1], over: ["b", "a", "b"] }))
+  expect "{error}"
+    == `field "k": the check has to list its fields in the scheme's order, each once, as ["a", "b"]`
+}
+
+test "a list's order is reported after an unknown name, and before a clash" {
+  unknown = two_digits(Check { weights: [1, 3], over: ["b", "a", "z"] })
+  expect error_in(unknown)?.mistake == :unknown_field("z")
+
+  fields = two_digits(Check { weights: [1, 3], over: ["b", "a"] })
+  never_there = fields[2].when(Condition.absent("a"))
+  expect error_in(fields[..2] + [never_there, codes("empty", [])])?.mistake
+    == :out_of_order(["a", "b"])
 }
 
 test "a split whose check digit fails isn't a reading" {

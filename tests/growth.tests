@@ -72,10 +72,11 @@ test "a check that lists the fields that it covers doesn't make them multiply" {
 test "codes only multiply as far as the conditions that are still ahead tell them apart" (
   seed: u64,
 ) {
-  var rng = random.new(seed), over: List<Text> = ["second 0"], conditions = List<Condition>()
+  var rng = random.new(seed), over = List<Text>(), conditions = List<Condition>()
   for number in 0..8 {
     name = "first {number}"
     if rng.below(2) == 0 { over.push(name) }
+    if number == 0 { over.push("second 0") }
     match rng.below(4) {
       0 => conditions.push(Condition.present(name))
       1 => conditions.push(Condition.one_of(name, ["C", "D"]))
