@@ -1,0 +1,66 @@
+// Large schemes of plain shapes. Each job has to take under 5 s and 500 MB.
+
+import runcode { Condition, Field, Row, Scheme, SchemeError }
+import tasks
+
+fn in_budget(title: Str, work: fn() -> Bool) {
+  start = Clock.monotonic()
+  is_right = tasks.isolated(
+    tasks.Limits { cpu: :total(5s), memory: 500_000_000 },
+    work,
+  ) catch stop {
+    panic("{title}: {stop}")
+  }
+
+  if not is_right { panic("wrong answer: {title}") }
+  Console.print("{title}: {(Clock.monotonic() - start).ms()} ms")
+}
+
+fn scheme_of(fields: [Field], ignore_case: Bool = false) -> Scheme {
+  Scheme(fields, ignore_case) catch error { panic("{error}") }
+}
+
+fn error_in(fields: [Field], ignore_case: Bool = false) -> SchemeError? {
+  _ = Scheme(fields, ignore_case) catch error { return error }
+  none
+}
+
+fn codes(name: Str, list: [Text]) -> Field { Field.codes(name, list.map(code => Row(code, name))) }
+
+fn one_of(name: Str, list: [Text]) -> Condition {
+  Condition.one_of(name, list.map(code => code[..]))
+}
+
+// Each of 100 codes has a row for each of these regions.
+fn services(regions: [Condition]) -> List<Row> {
+  var rows = List<Row>()
+  for number in 0..100 {
+    for at, region in regions {
+      rows.push(Row(number.zero_pad(2), "region {at}").when(region))
+    }
+  }
+
+  rows
+}
+
+fn meaning(scheme: Scheme, code: Str) -> Text? {
+  :valid(reading) = scheme.parse(code) else return none
+  copy (try reading.get("service")?.meaning())
+}
+
+fn east_and_west() {
+  zips = List.filled_by(40_000, number => number.zero_pad(5))
+  var rows = services([one_of("zip", zips[..20_000]), one_of("zip", zips[20_000..])])
+  in_budget("accept rows that share codes in the east and the west", () => {
+    scheme = scheme_of([codes("zip", zips), Field.codes("service", rows)])
+    meaning(scheme, "1999901") == "region 0" and meaning(scheme, "2000001") == "region 1"
+  })
+
+  rows[199].conditions[0].codes.push("19999")
+  in_budget("refuse them if one zip is in both", () => {
+    error_in([codes("zip", zips), Field.codes("service", rows)])
+      == SchemeError { field: "service", mistake: :repeated_code("99") }
+  })
+}
+
+fn main() { east_and_west() }
