@@ -1,5 +1,6 @@
 // Large schemes of plain shapes. Each job has to take under 5 s and 500 MB.
 
+import random { Rng }
 import runcode { Condition, Field, Row, Scheme, SchemeError }
 import tasks
 
@@ -63,4 +64,35 @@ fn east_and_west() {
   })
 }
 
-fn main() { east_and_west() }
+// Deals the zips out among regions. The last may be written as none of the others.
+fn any_regions(edit rng: Rng, count: Size, has_rest: Bool) {
+  var zips = List.filled_by(40_000, number => "z{number}")
+  table = codes("zip", zips)
+  rng.shuffle(edit zips)
+
+  size = zips.size / count
+  var regions = List.filled_by(count, at => one_of("zip", zips[at * size..(at + 1) * size]))
+  if has_rest {
+    regions[count - 1] = Condition { ..one_of("zip", zips[..zips.size - size]), is_negated: true }
+  }
+
+  rng.shuffle(edit regions)
+  var rows = services(regions)
+  ignore_case = rng.below(2) == 0
+  in_budget("accept rows that share codes in {count} regions", () => {
+    error_in([table, Field.codes("service", rows)], ignore_case) is none
+  })
+
+  rows.push(Row("99", "a stray").when(one_of("zip", [zips[rng.below(zips.size)]])))
+  in_budget("refuse a stray row among them", () => {
+    error_in([table, Field.codes("service", rows)], ignore_case)?.mistake == :repeated_code("99")
+  })
+}
+
+fn main() {
+  var rng = random.new(1)
+  east_and_west()
+  for (count, has_rest) in [(2, true), (10, false), (50, true), (400, false)] {
+    any_regions(edit rng, count, has_rest)
+  }
+}
