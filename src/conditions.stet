@@ -62,24 +62,58 @@ pub fn Condition.outside(field: Str, least: Int, greatest: Int) -> Condition {
 pub fn accepts(condition: Condition, text: [u8]) -> Bool {
   claim result == is_met(condition, text)
 
-  is_listed = condition.codes.any(code => code.bytes == text)
-    or (condition.range is some(range) and spells_within(text, range))
+  is_listed = condition.codes.any(code => code.bytes == text) or has_in_range(condition, text)
   is_listed != condition.is_negated
 }
 
-// True if the two conditions alone show that no code can meet both.
-pub fn conflict(a: Condition, b: Condition) -> Bool {
-  claim if result {
-    a.field == b.field and every text: List<u8> { not (is_met(a, text) and is_met(b, text)) }
-  }
-
-  a.field == b.field and (rules_out(a, b) or rules_out(b, a))
+fn has_in_range(condition: Condition, text: [u8]) -> Bool {
+  condition.range is some(range) and spells_within(text, range)
 }
 
-fn rules_out(a: Condition, b: Condition) -> Bool {
+// Going through this many codes is as quick as looking one up.
+const short_list = 8
+
+// A condition that can be asked about many codes, however many it lists.
+pub type Indexed { pub readonly condition: read Condition, codes: Set<Str>? }
+  claim if @codes is some(codes) {
+    every code: Text { codes.has(code) == @condition.codes.has(code) }
+  }
+
+pub fn Indexed.new(condition: Condition) -> Indexed {
+  claim result.condition == condition
+
+  codes = if condition.codes.size > short_list {
+    Set.of(condition.codes.map(code => code[..]))
+  } else {
+    none
+  }
+
+  Indexed { condition, codes }
+}
+
+fn Indexed.accepts(self, code: Text) -> Bool {
+  claim result == is_met(@condition, code)
+
+  codes = @codes else return accepts(@condition, code)
+  (codes.has(code) or has_in_range(@condition, code)) != @condition.is_negated
+}
+
+// True if the two conditions alone show that no code can meet both.
+pub fn conflict(a: Indexed, b: Indexed) -> Bool {
+  claim if result {
+    a.condition.field == b.condition.field and every text: List<u8> {
+      not (is_met(a.condition, text) and is_met(b.condition, text))
+    }
+  }
+
+  a.condition.field == b.condition.field
+    and (rules_out(a.condition, b) or rules_out(b.condition, a))
+}
+
+fn rules_out(a: Condition, b: Indexed) -> Bool {
   if a.is_negated { return false }
-  if a.range is some(range) and not refuses_all(b, range) { return false }
-  a.codes.all(code => not accepts(b, code))
+  if a.range is some(range) and not refuses_all(b.condition, range) { return false }
+  a.codes.all(code => not b.accepts(code))
 }
 
 // True if the condition asks for a number, and none in this range will do.

@@ -8,7 +8,7 @@ import ./capitals { are_compared_as }
 import ./checks { Check, result_for }
 import ./conditions { Condition, accepts }
 import ./dead_ends { are_alike, is_needed, looks_at }
-import ./fields { Field, Row, Run, conditions_in, symbols_in }
+import ./fields { Field, Row, Run, symbols_in }
 import ./ranges { Range, count_up_to }
 import ./rules {
   are_digits, are_met, as_compared, covered_by, is_right, keeps_to, may_end, text_named,
@@ -107,7 +107,8 @@ fn add_names(edit names: Set<Text>, field: Field) {
     if (old names).has(name) or looks_at(field, name) { names.has(name) }
   }
 
-  names.extend(conditions_in(field).map(condition => condition.field))
+  names.extend(field.conditions.map(condition => condition.field))
+  names.extend(field.rows().flat_map(row => row.conditions.map(condition => condition.field)))
   if field.content is :check(check) and check.over is some(over) { names.extend(over) }
 }
 

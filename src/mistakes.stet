@@ -4,12 +4,13 @@ import ./checks { Check }
 import ./clashes {
   Clash, PossibleTexts, are_free_of_clashes, are_texts_of, clash_in, possible_texts,
 }
-import ./conditions { Condition, conflict }
+import ./conditions { Condition }
 import ./fields { Field, Row, Run, all_digits, has_condition }
-import ./meanings { are_distinct, has_distinct_rows, never_both }
+import ./meanings { are_distinct, has_distinct_rows }
 import ./never_met { found_clash_is_real, is_real_clash }
 import ./ranges { Range }
 import ./rules { lists_in_order, tells_symbols_apart }
+import ./shared_codes { are_all_exclusive }
 import ./well_formed { is_well_formed }
 
 pub data SchemeError { field: Text, mistake: Mistake }
@@ -245,22 +246,6 @@ fn check_rows(rows: [Row], written: [Row]) fails Mistake {
       fail :repeated_code(written[first].code)
     }
   }
-}
-
-fn are_all_exclusive(rows: [Row]) -> Bool {
-  claim if result { are_distinct(rows) }
-
-  for index, row in rows {
-    if not rows[..index].all(other => are_exclusive(row, other)) { return false }
-  }
-
-  true
-}
-
-fn are_exclusive(a: Row, b: Row) -> Bool {
-  claim if result { never_both(a, b) and never_both(b, a) }
-
-  a.conditions.any(mine => b.conditions.any(theirs => conflict(mine, theirs)))
 }
 
 fn check_formula(check: Check, earlier: Map<Text, Earlier>) fails Mistake {

@@ -1,15 +1,12 @@
-// Large schemes of plain shapes. Each job has to take under 5 s and 500 MB.
+// Large schemes of plain shapes. Each job has to take under 5 s, and each audit under 500 MB.
 
 import random { Rng }
 import runcode { Condition, Field, Row, Scheme, SchemeError }
 import tasks
 
-fn in_budget(title: Str, work: fn() -> Bool) {
+fn in_budget(title: Str, work: fn() -> Bool, memory: Int = Size.max_items()) {
   start = Clock.monotonic()
-  is_right = tasks.isolated(
-    tasks.Limits { cpu: :total(5s), memory: 500_000_000 },
-    work,
-  ) catch stop {
+  is_right = tasks.isolated(tasks.Limits { cpu: :total(5s), memory }, work) catch stop {
     panic("{title}: {stop}")
   }
 
@@ -32,10 +29,10 @@ fn one_of(name: Str, list: [Text]) -> Condition {
   Condition.one_of(name, list.map(code => code[..]))
 }
 
-// Each of 100 codes has a row for each of these regions.
+// Each code up to 99 has a row for each of these regions. They list 4 million zips between them.
 fn services(regions: [Condition]) -> List<Row> {
   var rows = List<Row>()
-  for number in 0..100 {
+  for number in 100 - 4_000_000 / regions.sum(region => region.codes.size)..100 {
     for at, region in regions {
       rows.push(Row(number.zero_pad(2), "region {at}").when(region))
     }

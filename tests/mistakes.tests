@@ -1,3 +1,4 @@
+import random
 import runcode { Check, Condition, Field, Mistake, Row, Scheme, SchemeError }
 
 fn mistake_in(fields: [Field]) -> Mistake? {
@@ -79,6 +80,45 @@ test "every two rows with one code have to conflict, however far apart they are"
   mistake = mistake_in([sizes(["S", "M", "L"]), Field.codes("fit", rows)])
   are_apart = Set.of(picked.filter_map(size => size)).size == 3
   expect if are_apart { mistake is none } else { mistake == :repeated_code("N") }
+}
+
+// Lists of any length, about either of two tables, that may or may not have a code in common.
+test "rows may share a code just when every two have lists that conflict" (seed: u64) {
+  var rng = random.new(seed)
+  all = List.filled_by(40, number => "{number}")
+  tables = ["a", "b"].map(name => Field.codes(name, all.map(code => Row(code, "a code"))))
+  for _ in 0..20 {
+    rows = List.filled_by(2 + rng.below(3), _ => {
+      var row = Row("N", "a row")
+      for name in ["a", "b"] {
+        if rng.below(4) == 0 { continue }
+        first = rng.below(30)
+        codes = all[first..].first_items(1 + rng.below(25))
+        row = row.when(Condition { field: name, codes, is_negated: rng.below(4) == 0 })
+      }
+
+      row
+    })
+
+    are_apart = every later in 0..rows.size {
+      every earlier in 0..later {
+        shuts_out(rows[earlier], rows[later]) or shuts_out(rows[later], rows[earlier])
+      }
+    }
+
+    mistake = mistake_in(tables + [Field.codes("fit", rows)])
+    expect if are_apart { mistake is none } else { mistake == :repeated_code("N") }
+  }
+}
+
+// The first row asks for some codes of a table, and the second allows none of them.
+fn shuts_out(first: Row, second: Row) -> Bool {
+  first.conditions.any(
+    mine => not mine.is_negated and second.conditions.any(theirs => {
+      theirs.field == mine.field
+        and mine.codes.all(code => theirs.codes.has(code) == theirs.is_negated)
+    })
+  )
 }
 
 fn mistake_in_check(check: Check) -> Mistake? {
