@@ -86,8 +86,41 @@ fn any_regions(edit rng: Rng, count: Size, has_rest: Bool) {
   })
 }
 
+// Returns the first of AAA, AAB and so on.
+fn families(count: Size) -> List<Text> {
+  letters = "ABCDEFGHIJKLMNOPQRSTUVWXYZ".char_list()
+  List.filled_by(count, at => "{letters[at / 676]}{letters[at / 26 % 26]}{letters[at % 26]}")
+}
+
+// Each family in turn has five runs of its own.
+fn branches(count: Size) -> List<Field> {
+  all = families(count)
+  [codes("family", all)] + all.flat_map(family => List.filled_by(5, at => {
+    Field.digits("{family} {at + 1}", 2).when(one_of("family", [family]))
+  }))
+}
+
+fn read_branches() {
+  scheme = scheme_of(branches(500))
+  for family in ["AAA", "ATF"] {
+    parts = "family={family} {family} 1=11 {family} 2=22 {family} 3=33 {family} 4=44 {family} 5=55"
+    in_budget("read a code of {family} 20,000 times, among 500 families", () => {
+      every _ in 0..20_000 {
+        scheme.parse("{family}1122334455") is :valid(reading) and "{reading}" == parts
+      }
+    })
+  }
+
+  in_budget("refuse a short one 20,000 times", () => {
+    every _ in 0..20_000 {
+      scheme.parse("ATF11223344") is :unexplained(stop) and "{stop}" == "at 11: expected ATF 5"
+    }
+  })
+}
+
 fn main() {
   var rng = random.new(1)
+  read_branches()
   east_and_west()
   for (count, has_rest) in [(2, true), (10, false), (50, true), (400, false)] {
     any_regions(edit rng, count, has_rest)
