@@ -118,8 +118,56 @@ fn read_branches() {
   })
 }
 
+// A family's fields may be together or spread out, and each may ask for the one before it instead.
+type Layout = together | spread | chained
+
+// Each family has five fields of any kind, which can hold 11, 22, 33, 44 and 55.
+fn any_branches(edit rng: Rng, count: Size, layout: Layout) -> List<Field> {
+  all = families(count)
+  var fields = List<Field>()
+  for family in all {
+    for place in 1..=5 {
+      name = "{family} {place}"
+      field = match rng.below(4) {
+        0 => Field.digits(name, 2).within(1, 59)
+        1 => codes(name, ["{place}{place}", "X{place}"])
+        2 => Field.characters(name, "12345Y", 2)
+        else => if place == 5 { Field.digits(name, 1, up_to: 3) } else { Field.digits(name, 2) }
+      }
+
+      fields.push(
+        field.when(
+          if layout is :chained and place > 1 {
+            Condition.present("{family} {place - 1}")
+          } else {
+            one_of("family", [family])
+          }
+        )
+      )
+    }
+  }
+
+  if layout is :spread { fields.sort_by(field => field.name[4]) }
+  [codes("family", all)] + fields
+}
+
+fn read_any_branches(edit rng: Rng, layout: Layout) {
+  scheme = scheme_of(any_branches(edit rng, 500, layout), ignore_case: rng.below(2) == 0)
+  all = families(500)
+  in_budget("read 20,000 codes of 500 families, {layout}", () => {
+    every at in 0..20_000 { scheme.parse("{all[at % 500]}1122334455") is :valid(_) }
+  })
+
+  in_budget("refuse as many that go on too long", () => {
+    every at in 0..20_000 {
+      scheme.parse("{all[at % 500]}1122334455?") is :unexplained(stop) and stop.position == 13
+    }
+  })
+}
+
 fn main() {
   var rng = random.new(1)
+  for layout in Layout.all { read_any_branches(edit rng, layout) }
   read_branches()
   east_and_west()
   for (count, has_rest) in [(2, true), (10, false), (50, true), (400, false)] {
