@@ -9,11 +9,13 @@ import ./checks { Check, result_for }
 import ./conditions { Condition, accepts }
 import ./dead_ends { are_alike, is_needed, looks_at }
 import ./fields { Field, Row, Run, symbols_in }
+import ./passing { is_open, passes_over, same_conditions_hold }
 import ./ranges { Range, count_up_to }
 import ./rules {
   are_digits, are_met, as_compared, covered_by, is_right, keeps_to, may_end, text_named,
   texts_named,
 }
+import ./well_formed { has_distinct_names }
 
 const digits = ascii_set("0123456789")
 
@@ -32,19 +34,29 @@ pub type Grammar {
   lookups: List<Lookup>,
   // For each field, and for the end, the earlier fields that it or a later one looks back at.
   pub readonly remembered: List<List<Size>>,
+  // For each field, the index of the next one that has other conditions, or else of the end.
+  pub readonly branch_ends: List<Size>,
 }
   claim are_written_symbols(@written_symbols, @fields, @ignores_case)
   claim @lookups.size == @fields.size
   claim every index, field in @fields {
     if field.content is :codes(rows) { is_lookup_of(@lookups[index], rows) }
   }
-  claim remembers_enough(@remembered, @fields)
+  claim remembers_enough(@remembered, @fields) and has_distinct_names(@fields)
+  claim are_branch_ends(@branch_ends, @fields, 0)
 
 spec fn are_written_symbols(symbols: [Text], fields: [Field], ignores_case: Bool) -> Bool {
   symbols.size == fields.size and every index, field in fields {
     if field.content is :check(check) {
       check.symbols.bytes == as_compared(symbols[index], ignores_case)
     }
+  }
+}
+
+spec fn are_branch_ends(ends: [Size], fields: [Field], from: Size) -> Bool {
+  ends.size == fields.size and every index in from..fields.size {
+    index < ends[index] <= fields.size
+      and every later in index..ends[index] { fields[later].conditions == fields[index].conditions }
   }
 }
 
@@ -77,12 +89,35 @@ spec fn is_lookup_of(lookup: Lookup, rows: [Row]) -> Bool {
 pub data Situation { index: Size, start: Size, spans: List<(Size, Size)> }
 
 pub fn Grammar.new(fields: [Field], written: [Field], ignores_case: Bool) -> Grammar {
-  proved require are_compared_as(written, fields, ignores_case)
+  proved require are_compared_as(written, fields, ignores_case) and has_distinct_names(fields)
   claim identical(result.fields, fields) and result.ignores_case == ignores_case
 
   lookups = fields.map(field => Lookup(field.rows()))
   written_symbols = written.map(field => symbols_in(field))
-  Grammar { fields, ignores_case, written_symbols, lookups, remembered: remembered_fields(fields) }
+  remembered = remembered_fields(fields)
+  Grammar {
+    fields,
+    ignores_case,
+    written_symbols,
+    lookups,
+    remembered,
+    branch_ends: ends_of_branches(fields),
+  }
+}
+
+fn ends_of_branches(fields: [Field]) -> List<Size> {
+  claim are_branch_ends(result, fields, 0)
+
+  var ends = List.filled(fields.size, Size(0))
+  for index in reverse 0..fields.size {
+    invariant are_branch_ends(ends, fields, index)
+
+    next = index + 1
+    is_shared = next < fields.size and fields[next].conditions == fields[index].conditions
+    ends[index] = if is_shared { ends[next] } else { next }
+  }
+
+  ends
 }
 
 fn remembered_fields(fields: [Field]) -> List<List<Size>> {
@@ -159,9 +194,24 @@ pub proof fn one_situation_is_alike(grammar: Grammar, situation: Situation, a: [
   claim are_alike(grammar.fields, a, b)
 }
 
-// Returns every position at which the next field can end, in rising order.
+// Leaves out each field whose conditions don't hold, up to the next one whose conditions do.
+pub fn Grammar.pass_over(self, code: [u8], edit cuts: List<Size>) {
+  require 1 <= cuts.size <= @fields.size + 1
+  claim passes_over(@fields, code, old cuts, cuts) and is_open(@fields, code, cuts)
+
+  start = cuts[cuts.size - 1]
+  while @fields.get(cuts.size - 1) is some(field) and not @all_hold(field.conditions, code, cuts) {
+    invariant passes_over(@fields, code, old cuts, cuts)
+
+    proof same_conditions_hold(@fields, code, old cuts, cuts)
+    cuts.grow_to(@branch_ends[cuts.size - 1] + 1, start)
+  }
+}
+
+// Returns every position at which the next field can end, in rising order. Its conditions hold.
 pub fn Grammar.ends(self, code: [u8], cuts: [Size], checking: Checking) -> List<Size> {
   require 1 <= cuts.size <= @fields.size and cuts[cuts.size - 1] <= code.size
+  proved require is_open(@fields, code, cuts)
   claim every end: Size {
     result.has(end) == may_end(@fields, code, cuts, end, checking)
   }
@@ -169,7 +219,6 @@ pub fn Grammar.ends(self, code: [u8], cuts: [Size], checking: Checking) -> List<
   index = cuts.size - 1
   start = cuts[index]
   field = @fields[index]
-  if not @all_hold(field.conditions, code, cuts) { return [start] }
 
   var ends: List<Size> = if field.is_optional { [start] } else { [] }
   match field.content {
@@ -273,7 +322,7 @@ fn Grammar.all_hold(self, conditions: [Condition], code: [u8], cuts: [Size]) -> 
 fn Grammar.text_of(self, name: Str, code: [u8], cuts: [Size]) -> [u8] {
   claim result == text_named(name, @fields, code, cuts)
 
-  index = @fields[..cuts.size - 1].find_where(field => field.name == name) else {
+  index = @remembered[cuts.size - 1].first_where(earlier => @fields[earlier].name == name) else {
     panic("a condition names an earlier field")
   }
 
@@ -291,6 +340,7 @@ pub fn Grammar.right_symbol(self, check: Check, code: [u8], cuts: [Size]) -> u8?
 
 // Joins the text of the fields that a check covers.
 pub fn Grammar.covered(self, check: Check, code: [u8], cuts: [Size]) -> List<u8> {
+  require cuts.size <= @fields.size
   claim result == covered_by(check, @fields, code, cuts)
 
   names = check.over else return copy code[..cuts[cuts.size - 1]]
@@ -298,7 +348,8 @@ pub fn Grammar.covered(self, check: Check, code: [u8], cuts: [Size]) -> List<u8>
   for index in 0..cuts.size - 1 {
     invariant covered == texts_named(names, @fields, code, cuts, index)
 
-    if names.has(@fields[index].name) { covered.extend(code[cuts[index]..cuts[index + 1]]) }
+    text = code[cuts[index]..cuts[index + 1]]
+    if not text.is_empty() and names.has(@fields[index].name) { covered.extend(text) }
   }
 
   covered

@@ -3,6 +3,7 @@
 import ./dead_ends { alike_reach_alike, beginning_is_reached, can_finish, can_reach, stays_within }
 import ./fields { Field }
 import ./grammar { Checking, Grammar, Situation, one_situation_is_alike }
+import ./passing { is_open, passing_loses_nothing }
 import ./progress { Progress }
 import ./rules { is_beginning, is_split }
 
@@ -49,14 +50,23 @@ pub fn Search.run(grammar: Grammar, code: [u8], checking: Checking) -> Search {
   search
 }
 
-// Records the splits that begin with these cuts, and returns true if there are any.
+// Records the splits that begin with these cuts, and returns true if there are any. With `applies`,
+// the next field's conditions are known to hold.
 // allow(deep-input): it goes one level deeper for each field of the scheme, whatever the code is.
-fn Search.extend(edit self, grammar: Grammar, code: [u8], edit cuts: List<Size>) -> Bool {
+fn Search.extend(
+  edit self,
+  grammar: Grammar,
+  code: [u8],
+  edit cuts: List<Size>,
+  applies: Bool = false,
+) -> Bool {
   require 1 <= cuts.size <= grammar.fields.size + 1
   proved require is_beginning(grammar.fields, code, cuts, @checking)
+  proved require not applies or is_open(grammar.fields, code, cuts)
   proved require @is_sound(grammar, code) and @splits.size < 2
   claim cuts == old cuts and @checking == old @checking
   claim @is_sound(grammar, code) and (old @splits).is_prefix_of(@splits)
+  claim result or @splits.size < 2
   claim if not result { not can_finish(grammar.fields, code, cuts, @checking) }
   claim @splits.size == 2 or @has_all_from(grammar, code, cuts)
   claim @progress.position >= old @progress.position
@@ -73,8 +83,17 @@ fn Search.extend(edit self, grammar: Grammar, code: [u8], edit cuts: List<Size>)
     return false
   }
 
-  @progress.note(cuts)
   index = cuts.size - 1
+  if not applies { grammar.pass_over(code, edit cuts) }
+  if cuts.size - 1 > index {
+    proof passing_loses_nothing(grammar.fields, code, old cuts, cuts, @checking)
+    found = @extend(grammar, code, edit cuts, applies: true)
+    cuts.truncate(index + 1)
+    if not found { @note_dead_end(grammar, code, cuts) }
+    return found
+  }
+
+  @progress.note(cuts)
   if index == grammar.fields.size {
     if cuts[index] == code.size { @splits.push_unique(cuts) }
     return cuts[index] == code.size
@@ -109,13 +128,18 @@ fn Search.extend(edit self, grammar: Grammar, code: [u8], edit cuts: List<Size>)
   }
 
   prove stays_within(grammar.fields, code, cuts, @progress.position, @checking)
-  if not has_split {
-    situation = grammar.situation(cuts)
-    proof leads_nowhere(grammar, code, situation, cuts, @progress.position, @checking)
-    @dead_ends.add(situation)
-  }
-
+  if not has_split { @note_dead_end(grammar, code, cuts) }
   has_split
+}
+
+fn Search.note_dead_end(edit self, grammar: Grammar, code: [u8], cuts: [Size]) {
+  proved require @is_sound(grammar, code)
+  proved require is_stuck(grammar.fields, code, cuts, @progress.position, @checking)
+  claim @is_sound(grammar, code)
+
+  situation = grammar.situation(cuts)
+  proof leads_nowhere(grammar, code, situation, cuts, @progress.position, @checking)
+  @dead_ends.add(situation)
 }
 
 // All that it has recorded is true.
