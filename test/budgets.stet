@@ -1,7 +1,7 @@
 // Large schemes of plain shapes. Each job has to take under 5 s, and each audit under 500 MB.
 
 import random { Rng }
-import runcode { Condition, Field, Row, Scheme, SchemeError }
+import runcode { Ambiguity, Condition, Field, Row, Scheme, SchemeError }
 import tasks
 
 fn in_budget(title: Str, work: fn() -> Bool, memory: Int = Size.max_items()) {
@@ -12,6 +12,16 @@ fn in_budget(title: Str, work: fn() -> Bool, memory: Int = Size.max_items()) {
 
   if not is_right { panic("wrong answer: {title}") }
   Console.print("{title}: {(Clock.monotonic() - start).ms()} ms")
+}
+
+fn audit_in_budget(
+  title: Str,
+  fields: [Field],
+  ignore_case: Bool,
+  is_right: fn(Ambiguity?) -> Bool,
+) {
+  scheme = scheme_of(fields, ignore_case)
+  in_budget("audit {title}", () => is_right(scheme.audit()), memory: 500_000_000)
 }
 
 fn scheme_of(fields: [Field], ignore_case: Bool = false) -> Scheme {
@@ -165,8 +175,30 @@ fn read_any_branches(edit rng: Rng, layout: Layout) {
   })
 }
 
+// Gives the family's last two runs a third digit, so that five digits split in two ways.
+fn with_double(fields: [Field], family: Str) -> List<Field> {
+  fields.map(field => if field.name == "{family} 4" or field.name == "{family} 5" {
+    Field { ..Field.digits(field.name, 2, up_to: 3), conditions: field.conditions }
+  } else {
+    field
+  })
+}
+
+fn audit_branches(title: Str, fields: [Field], family: Str, ignore_case: Bool = false) {
+  audit_in_budget("2,000 families, {title}", fields, ignore_case, found => found is none)
+  audit_in_budget(
+    "them with a double in {family}",
+    with_double(fields, family),
+    ignore_case,
+    found => {
+      found is some(double) and double.code.size == 14 and double.code.starts_with(family)
+    },
+  )
+}
+
 fn main() {
   var rng = random.new(1)
+  audit_branches("of plain runs", branches(2_000), "CYX")
   for layout in Layout.all { read_any_branches(edit rng, layout) }
   read_branches()
   east_and_west()
