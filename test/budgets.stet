@@ -198,6 +198,11 @@ fn audit_branches(title: Str, fields: [Field], family: Str, ignore_case: Bool = 
 
 fn main() {
   var rng = random.new(1)
+  for layout in Layout.all {
+    fields = any_branches(edit rng, 2_000, layout)
+    audit_branches("{layout}", fields, families(2_000)[rng.below(2_000)], rng.below(2) == 0)
+  }
+
   audit_branches("of plain runs", branches(2_000), "CYX")
   for layout in Layout.all { read_any_branches(edit rng, layout) }
   read_branches()
