@@ -6,7 +6,8 @@ import ./conditions { Condition, accepts }
 import ./coverage { Split, can_read, each_first_step, every_split_is_a_path, goes_on_by }
 import ./entries {
   Graph, comes_after, copies_places, copies_step, copy_has_code, follows, grows, has_any_text,
-  has_code, has_each_number, holds, is_built, is_remembered, stays_built, text_in,
+  has_code, has_each_number, holds, is_built, none_apply, stand_in_for, stand_ins_follow,
+  stays_built, text_in,
 }
 import ./fields { Run, all_digits }
 import ./grammar { Grammar }
@@ -16,7 +17,7 @@ import ./paths {
   has_run, has_step, loop_spells_more, one_more_character, spells, spells_all, takes_all,
 }
 import ./rules { is_split }
-import ./stand_ins { StandIns, any_text, are_stand_ins, stand_ins_at }
+import ./stand_ins { StandIns, any_text }
 import ./well_formed { is_well_formed }
 
 // Gives any byte from `low` to `high` to the field with this index.
@@ -34,9 +35,7 @@ pub fn Automaton.new(grammar: Grammar, horizon: Size) -> Automaton {
   }
 
   numbers = number_graphs(grammar.fields, horizon)
-  stand_ins =
-    List.filled_by(grammar.fields.size + 1, index => stand_ins_at(grammar, numbers, index))
-  var builder = Builder { grammar, horizon, stand_ins }
+  var builder = Builder { grammar, horizon, stand_ins: StandIns(grammar.fields) }
   first = Entry { index: 0, texts: [] }
   _ = builder.state_for(first)
   while builder.waiting.pop() is some((entry, state)) {
@@ -125,14 +124,13 @@ pub data Entry { index: Size, texts: List<Text> }
 type Builder {
   grammar: read Grammar,
   horizon: Size,
-  // These are for the start of each field, and for the end.
-  stand_ins: List<StandIns>,
+  stand_ins: StandIns,
   states: List<State> = [],
   entries: Map<Entry, Size> = Map(),
   // The entries whose states have no edges yet.
   waiting: List<(Entry, Size)> = [],
 }
-  claim every index, stand_ins in @stand_ins { are_stand_ins(stand_ins, @grammar, index) }
+  claim identical(@stand_ins.fields, @grammar.fields)
   claim every item in @waiting { @is_blank(item.1) }
   claim every later in 0..@waiting.size {
     every earlier in 0..later { @waiting[earlier].1 < @waiting[later].1 }
@@ -186,38 +184,59 @@ fn Builder.state_after(edit self, entry: Entry, text: Str) -> Size {
   claim (old @states).is_prefix_of(@states)
   claim every item in @waiting { (old @waiting).has(item) or item.1 >= old @states.size }
 
-  @state_for(@entry_after(entry, text))
+  @state_for(@entry_at(entry.index + 1, entry, text))
 }
 
-fn Builder.entry_after(self, entry: Entry, text: Str) -> Entry {
+// Returns the entry at a later index, if this entry's field holds the text and none between has
+// any.
+fn Builder.entry_at(edit self, index: Size, entry: Entry, text: Str) -> Entry {
+  require entry.index < index <= @grammar.fields.size
+  proved require index == entry.index + 1 or (text.size == 0 and none_apply(@grammar, entry, index))
   claim follows(@grammar, entry, text, result)
+  claim identical(self, Builder { ..old self, stand_ins: @stand_ins })
 
-  index = entry.index + 1
-  texts = List.filled_by(@grammar.remembered[index].size, at => {
-    earlier = @grammar.remembered[index][at]
-    held: Str = if earlier == entry.index {
-      text
-    } else {
-      @text_of(entry, @grammar.fields[earlier].name)
-    }
+  var texts = List<Text>()
+  for at, earlier in @grammar.remembered[index] {
+    invariant identical(self, Builder { ..old self, stand_ins: @stand_ins }) and texts.size == at
+    invariant stand_in_for(@grammar, entry, text, index, texts)
 
-    copy @stand_ins[index][at][held]
-  })
+    name = @grammar.fields[earlier].name
+    held = if earlier == entry.index { text } else { text_of(@grammar, entry, name) }
+    texts.push(@stand_ins.get(index, earlier, held))
+  }
 
-  Entry { index, texts }
+  next = Entry { index, texts }
+  proof stand_ins_follow(@grammar, entry, text, next)
+  next
 }
 
-fn Builder.text_of(self, entry: Entry, name: Str) -> read Text {
-  claim is_remembered(@grammar, entry, name) and result.bytes == text_in(@grammar, entry, name)
+// Returns the index of the first field from the entry's on whose conditions hold, or of the end.
+fn Builder.next_to_apply(self, entry: Entry) -> Size {
+  require entry.index <= @grammar.fields.size
+  claim result >= entry.index and none_apply(@grammar, entry, result)
 
-  at = @grammar.remembered[entry.index].find_where(index => @grammar.fields[index].name == name)
-  entry.texts[at else panic("a field is remembered until its last use")]
+  var index = entry.index
+  while @grammar.fields.get(index) is some(field) and not @all_hold(entry, field.conditions) {
+    invariant index >= entry.index and none_apply(@grammar, entry, index)
+
+    index = @grammar.branch_ends[index]
+  }
+
+  index
+}
+
+// A field that comes at or after the entry has no text yet.
+fn text_of(grammar: Grammar, entry: Entry, name: Str) -> Str {
+  claim result.bytes == text_in(grammar, entry, name)
+
+  at = grammar.remembered[entry.index].find_where(index => grammar.fields[index].name == name)
+  entry.texts[at else return ""]
 }
 
 fn Builder.all_hold(self, entry: Entry, conditions: [Condition]) -> Bool {
   claim result == holds(@grammar, entry, conditions)
 
-  conditions.all(condition => accepts(condition, @text_of(entry, condition.field)))
+  conditions.all(condition => accepts(condition, text_of(@grammar, entry, condition.field)))
 }
 
 fn Builder.add_field(edit self, entry: Entry, state: Size, numbers: [NumberGraph?]) {
@@ -235,8 +254,12 @@ fn Builder.add_field(edit self, entry: Entry, state: Size, numbers: [NumberGraph
   }
 
   applies = @all_hold(entry, field.conditions)
-  if field.is_optional or not applies { @states[state].skip = @state_after(entry, "") }
-  if not applies { return }
+  if not applies {
+    @states[state].skip = @state_for(@entry_at(@next_to_apply(entry), entry, ""))
+    return
+  }
+
+  if field.is_optional { @states[state].skip = @state_after(entry, "") }
 
   match field.content {
     :codes(rows) => @add_codes(

@@ -127,7 +127,7 @@ fn refuses_all(condition: Condition, range: Range) -> Bool {
 }
 
 // Returns the ranges that these conditions ask about, by the name of the run.
-pub fn ranges_asked(conditions: [Condition]) -> Map<Text, List<Range>> {
+pub fn ranges_asked(conditions: [read Condition]) -> Map<Text, List<Range>> {
   claim every condition in conditions {
     if condition.range is some(range) {
       result.get(condition.field) is some(ranges) and ranges.has(range)

@@ -3,15 +3,16 @@
 import ./automaton { Edge, Entry, State }
 import ./conditions { Condition }
 import ./entries {
-  Graph, comes_after, follows, has_code, has_each_number, holds, is_built, is_remembered, is_whole,
+  Graph, comes_after, follows, has_code, has_each_number, holds, is_built, is_whole, none_apply,
   text_in,
 }
 import ./fields { Field, all_digits, has_condition }
 import ./grammar { Grammar }
 import ./number_paths { has_all_asked, may_hold }
+import ./passing { passes_over, same_conditions_hold }
 import ./paths { has_step, is_final, spells, spells_all }
 import ./rules { are_met, is_met, is_split, may_end, text_at, text_named }
-import ./stand_ins { any_text, is_used, look_alike }
+import ./stand_ins { any_text, is_used }
 import ./well_formed { is_well_formed }
 
 pub data Split { code: List<u8>, cuts: List<Size> }
@@ -78,14 +79,66 @@ pub proof fn every_split_is_a_path(grammar: Grammar, graph: Graph, split: Split)
 
 // No later condition can tell what the entry remembers from what the split's earlier fields hold.
 spec fn stands_for(grammar: Grammar, entry: Entry, split: Split) -> Bool {
-  entry.index <= grammar.fields.size and every earlier, field in grammar.fields {
-    if is_remembered(grammar, entry, field.name) {
-      look_alike(
-        grammar.fields[entry.index..],
-        field.name,
-        text_in(grammar, entry, field.name),
-        text_at(earlier, split.code, split.cuts),
-      )
+  entry.index <= grammar.fields.size
+    and entry.index < split.cuts.size
+    and every condition: Condition {
+      text = text_named(condition.field, grammar.fields, split.code, split.cuts[..entry.index + 1])
+      if is_used(grammar.fields[entry.index..], condition) {
+        is_met(condition, text_in(grammar, entry, condition.field)) == is_met(condition, text)
+      }
+    }
+}
+
+// The split leaves out the same fields as the entry does.
+proof fn same_fields_are_left_out(grammar: Grammar, split: Split, entry: Entry, end: Size) {
+  require is_split(grammar.fields, split.code, split.cuts, :aside)
+  require stands_for(grammar, entry, split)
+    and entry.index <= end
+    and none_apply(grammar, entry, end)
+  claim passes_over(
+    grammar.fields,
+    split.code,
+    split.cuts[..entry.index + 1],
+    split.cuts[..end + 1],
+  )
+  decreases end
+
+  if end > entry.index {
+    same_fields_are_left_out(grammar, split, entry, end - 1)
+    conditions = grammar.fields[end - 1].conditions
+    prove every condition in conditions { is_used(grammar.fields[entry.index..], condition) }
+    prove not are_met(conditions, grammar.fields, split.code, split.cuts[..entry.index + 1])
+    same_conditions_hold(
+      grammar.fields,
+      split.code,
+      split.cuts[..entry.index + 1],
+      split.cuts[..end],
+    )
+    prove may_end(grammar.fields, split.code, split.cuts[..end], split.cuts[end], :aside)
+  }
+}
+
+proof fn next_entry_stands_too(grammar: Grammar, split: Split, entry: Entry, next: Entry) {
+  require is_split(grammar.fields, split.code, split.cuts, :aside) and are_rising(split.cuts)
+  require entry.index < grammar.fields.size and stands_for(grammar, entry, split)
+  require follows(grammar, entry, text_at(entry.index, split.code, split.cuts), next)
+  claim entry.index < next.index and stands_for(grammar, next, split)
+  claim split.cuts[next.index] == split.cuts[entry.index + 1]
+
+  if next.index > entry.index + 1 { same_fields_are_left_out(grammar, split, entry, next.index) }
+  prove split.cuts[next.index] == split.cuts[entry.index + 1]
+  prove every name: Text {
+    text_named(name, grammar.fields, split.code, split.cuts[..next.index + 1])
+      == if name == grammar.fields[entry.index].name {
+        text_at(entry.index, split.code, split.cuts)
+      } else {
+        text_named(name, grammar.fields, split.code, split.cuts[..entry.index + 1])
+      }
+  }
+
+  prove every condition: Condition {
+    if is_used(grammar.fields[next.index..], condition) {
+      is_used(grammar.fields[entry.index..], condition)
     }
   }
 }
@@ -122,8 +175,7 @@ proof fn rest_is_a_path(
             and reads_within(graph.states, target, split, end, skips - 1)
         }
       } by {
-        // The next entry still stands for the split, so the induction can go on from there.
-        prove next.index == entry.index + 1 and stands_for(grammar, next, split)
+        next_entry_stands_too(grammar, split, entry, next)
         rest_is_a_path(grammar, graph, split, next, target, skips)
         rest_is_a_path(grammar, graph, split, next, target, skips - 1)
       }
@@ -210,13 +262,7 @@ proof fn conditions_agree(grammar: Grammar, split: Split, entry: Entry, conditio
   spec before = split.cuts[..entry.index + 1]
   claim holds(grammar, entry, conditions) == are_met(conditions, grammar.fields, split.code, before)
 
-  prove every condition in conditions {
-    is_met(condition, text_in(grammar, entry, condition.field))
-      == is_met(condition, text_named(condition.field, grammar.fields, split.code, before))
-  } by {
-    prove any earlier in 0..entry.index { grammar.fields[earlier].name == condition.field }
-    prove is_remembered(grammar, entry, condition.field)
-  }
+  prove every condition in conditions { is_used(grammar.fields[entry.index..], condition) }
 }
 
 // A path for the field's text up to `end`, and one from there on, make a path from the field's

@@ -2,6 +2,7 @@
 
 import ./automaton { Entry, State }
 import ./conditions { Condition }
+import ./dead_ends { is_needed }
 import ./fields { Run, all_digits }
 import ./grammar { Grammar }
 import ./number_graph { NumberGraph, Step }
@@ -9,7 +10,7 @@ import ./number_paths { can_step, ends_alike, has_all_asked, leads_to, may_hold 
 import ./paths { has_run, has_step, is_final, keeps_paths, spells }
 import ./ranges { Range }
 import ./rules { is_met }
-import ./stand_ins { any_text, look_alike }
+import ./stand_ins { any_text, is_used, look_alike }
 
 pub spec data Graph { states: List<State>, entries: Map<Entry, Size> }
 
@@ -179,31 +180,87 @@ pub spec fn comes_after(
   }
 }
 
+// No later condition can tell the next entry from this one with the text in its field. If there
+// are fields between them, this one was left out, and their conditions don't hold.
 pub spec fn follows(grammar: Grammar, entry: Entry, text: [u8], next: Entry) -> Bool {
   opaque
 
-  next.index == entry.index + 1
-    and next.index <= grammar.fields.size
-    and next.texts.size == grammar.remembered[next.index].size
-    and every at, earlier in grammar.remembered[next.index] {
-      name = grammar.fields[earlier].name
-      ahead = grammar.fields[next.index..]
-      if earlier == entry.index {
-        look_alike(ahead, name, text, next.texts[at])
+  entry.index < next.index <= grammar.fields.size
+    and (next.index == entry.index + 1
+      or (text.size == 0 and none_apply(grammar, entry, next.index)))
+    and every condition: Condition {
+      name = condition.field
+      held = if name == grammar.fields[entry.index].name {
+        text
       } else {
-        is_remembered(grammar, entry, name)
-          and look_alike(ahead, name, text_in(grammar, entry, name), next.texts[at])
+        text_in(grammar, entry, name)
+      }
+
+      if is_used(grammar.fields[next.index..], condition) {
+        is_met(condition, text_in(grammar, next, name)) == is_met(condition, held)
       }
     }
 }
 
-pub spec fn holds(grammar: Grammar, entry: Entry, conditions: [Condition]) -> Bool {
-  every condition in conditions { is_met(condition, text_in(grammar, entry, condition.field)) }
+// The texts stand in for the first fields that are remembered at `index`.
+pub spec fn stand_in_for(
+  grammar: Grammar,
+  entry: Entry,
+  text: [u8],
+  index: Size,
+  texts: [Text],
+) -> Bool {
+  index <= grammar.fields.size
+    and texts.size <= grammar.remembered[index].size
+    and every at, stand_in in texts {
+      earlier = grammar.remembered[index][at]
+      name = grammar.fields[earlier].name
+      held = if earlier == entry.index { text } else { text_in(grammar, entry, name) }
+      look_alike(grammar.fields[index..], name, held, stand_in)
+    }
 }
 
-pub spec fn is_remembered(grammar: Grammar, entry: Entry, name: Str) -> Bool {
-  entry.index <= grammar.fields.size
-    and any earlier in grammar.remembered[entry.index] { grammar.fields[earlier].name == name }
+pub proof fn stand_ins_follow(grammar: Grammar, entry: Entry, text: [u8], next: Entry) {
+  require entry.index < next.index and stand_in_for(grammar, entry, text, next.index, next.texts)
+  require next.texts.size == grammar.remembered[next.index].size
+  require next.index == entry.index + 1
+    or (text.size == 0 and none_apply(grammar, entry, next.index))
+  claim follows(grammar, entry, text, next)
+
+  // An earlier field that a later condition asks about is remembered.
+  prove every condition: Condition {
+    if is_used(grammar.fields[next.index..], condition) {
+      is_needed(grammar.fields, next.index, condition.field)
+    }
+  }
+
+  prove every condition: Condition {
+    name = condition.field
+    held = if name == grammar.fields[entry.index].name {
+      text
+    } else {
+      text_in(grammar, entry, name)
+    }
+
+    if is_used(grammar.fields[next.index..], condition) {
+      is_met(condition, text_in(grammar, next, name)) == is_met(condition, held)
+    }
+  } by {
+    cases any earlier in grammar.remembered[next.index] {
+      grammar.fields[earlier].name == condition.field
+    }
+  }
+}
+
+// From the entry up to `end`, each field has a condition that doesn't hold.
+pub spec fn none_apply(grammar: Grammar, entry: Entry, end: Size) -> Bool {
+  end <= grammar.fields.size and every index in entry.index..end {
+    not holds(grammar, entry, grammar.fields[index].conditions)
+  }
+}
+
+pub spec fn holds(grammar: Grammar, entry: Entry, conditions: [Condition]) -> Bool {
+  every condition in conditions { is_met(condition, text_in(grammar, entry, condition.field)) }
 }
 
 pub spec fn text_in(grammar: Grammar, entry: Entry, name: Str) -> [u8] {

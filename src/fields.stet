@@ -111,10 +111,16 @@ pub fn Field.within(self, least: Int, greatest: Int) -> Field {
 }
 
 // Returns the conditions on a field and on its rows.
-pub fn conditions_in(field: Field) -> List<Condition> {
+pub fn conditions_in(field: Field) -> List<read Condition> {
   claim every condition: Condition { result.has(condition) == has_condition(field, condition) }
 
-  field.conditions + field.rows().flat_map(row => row.conditions)
+  var conditions = List<read Condition>()
+  for condition in field.conditions { conditions.push(condition) }
+  for row in field.rows() {
+    for condition in row.conditions { conditions.push(condition) }
+  }
+
+  conditions
 }
 
 pub spec fn has_condition(field: Field, condition: Condition) -> Bool {
