@@ -196,8 +196,42 @@ fn audit_branches(title: Str, fields: [Field], family: Str, ignore_case: Bool = 
   )
 }
 
+// Each maker has ten models of its own, which come after the fields in the middle.
+fn catalog(makers: [Text], middle: [Field], model: fn(Size, Char) -> Text) -> List<Field> {
+  var models = List<Row>()
+  for at, maker in makers {
+    for letter in "ABCDEFGHIJ".chars {
+      models.push(Row(model(at, letter), "a model").when(one_of("maker", [maker])))
+    }
+  }
+
+  [codes("maker", makers)] + middle + [Field.codes("model", models)]
+}
+
+fn audit_catalog() {
+  makers = List.filled_by(1_000, number => number.zero_pad(3))
+  items = codes("item", List.filled_by(30_000, number => "{10_000_000 + 2_999 * number}"))
+  fields = catalog(makers, [items], (_, letter) => "{letter}")
+  audit_in_budget("a catalog with its items in the middle", fields, false, found => found is none)
+
+  runs = ["first", "second"].map(name => Field.digits(name, 1, up_to: 2))
+  audit_in_budget("it with two runs at the end", fields + runs, false, found => {
+    double = found else return false
+    sizes = [double.first, double.second].filter_map(reading => reading.get("first")?.text.size)
+    double.code.size == 15 and sizes.sorted() == [1, 2]
+  })
+
+  scheme = scheme_of(fields)
+  in_budget("read its codes", () => {
+    scheme.parse("00710002999C") is :valid(_)
+      and scheme.parse("00710003000C") is :unexplained(stop)
+      and "{stop}" == "at 3: expected item"
+  })
+}
+
 fn main() {
   var rng = random.new(1)
+  audit_catalog()
   for layout in Layout.all {
     fields = any_branches(edit rng, 2_000, layout)
     audit_branches("{layout}", fields, families(2_000)[rng.below(2_000)], rng.below(2) == 0)
