@@ -229,8 +229,51 @@ fn audit_catalog() {
   })
 }
 
+// What comes between a catalog's makers and its models.
+type Middle = one_length | many_lengths | after_many_lengths | optional | two_tables | partly_linked
+
+fn any_items(edit rng: Rng, name: Str, shortest: Size, longest: Size) -> Field {
+  var items = Set<Text>()
+  while items.size < 30_000 {
+    size = shortest + rng.below(longest - shortest + 1)
+    items.add(rng.below(Int(10).pow(size)).zero_pad(size))
+  }
+
+  codes(name, items.keys())
+}
+
+// Makers and items have only digits, and at most one of them varies in length. A model begins with
+// a letter. So no code splits in two ways, until an item is given a model's first letter.
+fn audit_any_catalog(edit rng: Rng, shape: Middle) {
+  makers = List.filled_by(
+    1_000,
+    number => number.zero_pad(if shape is :after_many_lengths { 1 } else { 3 }),
+  )
+  var items = any_items(edit rng, "item", if shape is :many_lengths { 4 } else { 8 }, 8)
+    .rows()
+    .map(row => row)
+  if shape is :partly_linked { items[0] = items[0].when(one_of("maker", makers[..500])) }
+
+  before: List<Field> = if shape is :two_tables { [any_items(edit rng, "line", 6, 6)] } else { [] }
+  item = items[1 + rng.below(items.size - 1)].code
+  (maker, ignore_case) = (rng.below(makers.size), rng.below(2) == 0)
+  for has_double in [false, true] {
+    if has_double { items.push(Row("{item}A", "an item")) }
+    middle = Field { ..Field.codes("item", items), is_optional: shape is :optional }
+    fields = catalog(makers, copy before + [middle], (at, letter) => {
+      if at == maker and letter == 'A' { "AB{at}" } else { "{letter}{at}" }
+    })
+
+    size = makers[maker].size + 6 * before.size + "{item}AB{maker}".size
+    audit_in_budget("a catalog, {shape}, double: {has_double}", fields, ignore_case, found => {
+      if has_double { found?.code.size == size } else { found is none }
+    })
+  }
+}
+
 fn main() {
   var rng = random.new(1)
+  for shape in Middle.all { audit_any_catalog(edit rng, shape) }
   audit_catalog()
   for layout in Layout.all {
     fields = any_branches(edit rng, 2_000, layout)
