@@ -1,19 +1,21 @@
 // Follows two readings of the same bytes through a scheme, until they differ and can both end.
 
-import ./automaton { Automaton, Edge }
-import ./doubles {
-  has_joint_step, is_explored, is_in_order, leads_to_double, some_step_goes_on,
-  some_visit_is_waiting,
-}
+import ./automaton { Automaton, Spot }
+import ./crossings { Hop, first_hops }
+import ./doubles { is_explored, is_in_order, leads_to_double, some_visit_is_waiting }
 
 // Two readings differ once they've given some byte to different fields.
-pub data Pair { first: Size, second: Size, differs: Bool }
+pub data Pair { first: Spot, second: Spot, differs: Bool }
 
 // How a pair was first reached: from the pair at `previous` in the list of visits, by `byte`.
 // `depth` counts the bytes on the way there.
 pub data Visit { pair: Pair, previous: Size, byte: u8, depth: ProofOnly<Size> }
 
-pub const start = Pair { first: 0, second: 0, differs: false }
+pub const start = Pair {
+  first: Spot { state: 0, node: 0 },
+  second: Spot { state: 0, node: 0 },
+  differs: false,
+}
 
 // Returns one of the shortest codes that split in two ways, if there is one.
 pub fn shortest_double(automaton: Automaton) -> Text? {
@@ -86,43 +88,39 @@ fn steps_from(automaton: Automaton, pair: Pair) -> List<(Pair, u8)> {
     }
   }
 
-  ones = automaton.edges_from(pair.first)
-  others = automaton.edges_from(pair.second)
-  steps = joint_steps(ones, others, pair.differs)
-  prove every left: Size {
-    if left > 0 and leads_to_double(automaton, pair, left) {
-      any step in steps { leads_to_double(automaton, step.0, left - 1) }
+  ones = automaton.openings(pair.first)
+  others = automaton.openings(pair.second)
+  var steps = List<(Pair, u8)>()
+  for one in ones {
+    for other in others {
+      differs =
+        pair.differs or automaton.states[one.state].field != automaton.states[other.state].field
+      hops = first_hops(automaton.edges_from(one), automaton.edges_from(other))
+      for hop in hops {
+        steps.push(
+          (
+            pair_of(
+              automaton.spot_at(one.state, hop.first),
+              automaton.spot_at(other.state, hop.second),
+              differs,
+            ),
+            hop.byte,
+          )
+        )
+      }
     }
-  } by {
-    some_step_goes_on(automaton, pair, ones, others, steps, left)
   }
 
   steps
 }
 
-fn joint_steps(ones: [Edge], others: [Edge], differs: Bool) -> List<(Pair, u8)> {
-  claim every one in ones {
-    every other in others { has_joint_step(result, one, other, differs) }
+// It doesn't matter which reading is which, so a pair is kept in one order.
+fn pair_of(one: Spot, other: Spot, differs: Bool) -> Pair {
+  if (one.state, one.node) <= (other.state, other.node) {
+    Pair { first: one, second: other, differs }
+  } else {
+    Pair { first: other, second: one, differs }
   }
-
-  var steps = List<(Pair, u8)>()
-  for one in ones {
-    for other in others {
-      byte = max(one.low, other.low)
-      if byte > min(one.high, other.high) { continue }
-
-      // It doesn't matter which reading is which, so a pair is kept in one order.
-      next = Pair {
-        first: min(one.target, other.target),
-        second: max(one.target, other.target),
-        differs: differs or one.field != other.field,
-      }
-
-      steps.push((next, byte))
-    }
-  }
-
-  steps
 }
 
 fn code_up_to(visits: [Visit], last: Size) -> Text {

@@ -1,19 +1,17 @@
 // Why the audit's graph misses nothing: every split of every code is a path from state 0 to an end.
 
-import ./automaton { Edge, Entry, State }
+import ./automaton { Automaton, Entry, State }
 import ./conditions { Condition }
 import ./entries {
-  Graph, comes_after, follows, has_code, has_each_number, holds, is_built, is_whole, none_apply,
-  text_in,
+  Graph, comes_after, could_hold, follows, holds, is_built, none_apply, offers, serves, text_in,
 }
-import ./fields { Field, all_digits, has_condition }
+import ./fields { Field, has_condition }
 import ./grammar { Grammar }
-import ./number_paths { has_all_asked, may_hold }
 import ./passing { passes_over, same_conditions_hold }
-import ./paths { has_step, is_final, spells, spells_all }
+import ./paths { has_step, spells }
+import ./pieces { Edge, Piece, Target }
 import ./rules { are_met, is_met, is_split, may_end, text_at, text_named }
-import ./stand_ins { any_text, is_used }
-import ./well_formed { is_well_formed }
+import ./stand_ins { is_used, look_alike }
 
 pub data Split { code: List<u8>, cuts: List<Size> }
 
@@ -22,59 +20,114 @@ pub spec fn owns(cuts: [Size], field: Size, at: Int) -> Bool {
   field + 1 < cuts.size and cuts[field] <= at < cuts[field + 1]
 }
 
-pub spec fn takes(edge: Edge, split: Split, at: Int) -> Bool {
+// The split gives the byte at `at` to the state's field, and the edge takes it.
+pub spec fn takes(automaton: Automaton, state: Size, edge: Edge, split: Split, at: Int) -> Bool {
   0 <= at < split.code.size
     and edge.low <= split.code[at] <= edge.high
-    and owns(split.cuts, edge.field, at)
+    and state < automaton.states.size
+    and owns(split.cuts, automaton.states[state].field, at)
 }
 
-// A path from this state reads the rest of the code as the split does, and then ends.
-pub spec fn can_read(states: [State], state: Size, split: Split, at: Int) -> Bool {
+pub spec fn nodes_of(automaton: Automaton, state: Size) -> [List<Edge>] {
+  here = automaton.states.get(state) else return []
+  piece = here.piece else return []
+  if piece < automaton.pieces.size { automaton.pieces[piece].nodes } else { [] }
+}
+
+pub spec fn edges_at(automaton: Automaton, state: Size, node: Size) -> [Edge] {
+  nodes = nodes_of(automaton, state)
+  if node < nodes.size { nodes[node] } else { [] }
+}
+
+// From this place in the state's piece, a path reads the rest of the code as the split does, and
+// then ends.
+pub spec fn can_read(
+  automaton: Automaton,
+  state: Size,
+  place: Target,
+  split: Split,
+  at: Int,
+) -> Bool {
   opaque
 
-  any skips: Size { reads_within(states, state, split, at, skips) }
+  any fields: Size { reads_within(automaton, state, place, split, at, fields) }
 }
 
-// The same, by a path that leaves out at most `skips` fields.
-spec fn reads_within(states: [State], state: Size, split: Split, at: Int, skips: Int) -> Bool {
-  decreases (split.code.size - at, skips)
+// The same, by a path that goes on to at most this many more fields.
+spec fn reads_within(
+  automaton: Automaton,
+  state: Size,
+  place: Target,
+  split: Split,
+  at: Int,
+  fields: Int,
+) -> Bool {
+  decreases (split.code.size - at, fields)
 
-  if state >= states.size or at > split.code.size { return false }
-  here = states[state]
-  (at == split.code.size and is_final(here))
-    or (skips > 0 and here.skip is some(next) and reads_within(states, next, split, at, skips - 1))
-    or any edge in here.edges {
-      takes(edge, split, at) and reads_within(states, edge.target, split, at + 1, skips)
-    }
+  if state >= automaton.states.size or at > split.code.size { return false }
+  here = automaton.states[state]
+  match place {
+    :ending(ending) => fields > 0
+      and ending < here.exits.size
+      and reads_within(automaton, here.exits[ending], :node(0), split, at, fields - 1)
+    :node(node) => (node == 0 and at == split.code.size and is_final(here))
+      or (node == 0
+        and fields > 0
+        and here.skip is some(next)
+        and reads_within(automaton, next, :node(0), split, at, fields - 1))
+      or any edge in edges_at(automaton, state, node) {
+        takes(automaton, state, edge, split, at)
+          and reads_within(automaton, state, edge.target, split, at + 1, fields)
+      }
+  }
 }
+
+pub spec fn is_final(state: State) -> Bool { state.is_end and state.skip is none }
 
 // A path ends here, or it begins with the skip or an edge.
-pub proof fn each_first_step(states: [State], state: Size) {
-  require state < states.size
+pub proof fn each_first_step(automaton: Automaton, state: Size, node: Size) {
   claim every split: Split {
     every at: Size {
-      if can_read(states, state, split, at) {
-        (at == split.code.size and is_final(states[state]))
-          or (states[state].skip is some(next) and can_read(states, next, split, at))
-          or goes_on_by(states[state].edges, states, split, at)
+      if can_read(automaton, state, :node(node), split, at) {
+        state < automaton.states.size
+          and ((node == 0 and at == split.code.size and is_final(automaton.states[state]))
+            or (node == 0
+              and automaton.states[state].skip is some(next)
+              and can_read(automaton, next, :node(0), split, at))
+            or goes_on(automaton, state, node, split, at))
       }
     }
   }
 }
 
-// Such a path begins with one of these edges.
-pub spec fn goes_on_by(edges: [Edge], states: [State], split: Split, at: Int) -> Bool {
-  any edge in edges {
-    takes(edge, split, at) and can_read(states, edge.target, split, at + 1)
+// Such a path begins with an edge from this node.
+pub spec fn goes_on(automaton: Automaton, state: Size, node: Size, split: Split, at: Int) -> Bool {
+  any edge in edges_at(automaton, state, node) {
+    takes(automaton, state, edge, split, at)
+      and can_read(automaton, state, edge.target, split, at + 1)
   }
 }
 
-pub proof fn every_split_is_a_path(grammar: Grammar, graph: Graph, split: Split) {
-  require is_well_formed(grammar.fields) and is_whole(grammar, graph)
-  require is_split(grammar.fields, split.code, split.cuts, :aside)
-  claim can_read(graph.states, 0, split, 0)
+// Reading starts at state 0, and no entry is left unbuilt.
+spec fn is_whole(grammar: Grammar, graph: Graph, automaton: Automaton) -> Bool {
+  graph.entries.first() == Entry { index: 0, texts: [] }
+    and identical(graph.pieces, automaton.pieces)
+    and graph.entries.size == automaton.states.size
+    and every at, state in automaton.states { is_built(grammar, graph, graph.entries[at], state) }
+}
 
-  rest_is_a_path(grammar, graph, split, Entry { index: 0, texts: [] }, 0, grammar.fields.size)
+pub proof fn every_split_is_a_path(
+  grammar: Grammar,
+  graph: Graph,
+  automaton: Automaton,
+  split: Split,
+) {
+  require is_whole(grammar, graph, automaton)
+  require is_split(grammar.fields, split.code, split.cuts, :aside)
+  claim can_read(automaton, 0, :node(0), split, 0)
+
+  cuts_rise(grammar.fields, split.code, split.cuts)
+  rest_is_a_path(grammar, graph, automaton, split, 0, grammar.fields.size)
 }
 
 // No later condition can tell what the entry remembers from what the split's earlier fields hold.
@@ -146,69 +199,76 @@ proof fn next_entry_stands_too(grammar: Grammar, split: Split, entry: Entry, nex
 proof fn rest_is_a_path(
   grammar: Grammar,
   graph: Graph,
+  automaton: Automaton,
   split: Split,
-  entry: Entry,
   state: Size,
-  skips: Int,
+  fields: Int,
 ) {
-  require is_well_formed(grammar.fields) and is_whole(grammar, graph)
-  require is_split(grammar.fields, split.code, split.cuts, :aside) and are_rising(split.cuts)
-  require graph.entries.get(entry) == state and stands_for(grammar, entry, split)
-  require skips >= grammar.fields.size - entry.index
-  claim reads_within(graph.states, state, split, split.cuts[entry.index], skips)
-  decreases grammar.fields.size - entry.index
+  require is_whole(grammar, graph, automaton) and state < graph.entries.size
 
+  spec entry = graph.entries[state]
+
+  require is_split(grammar.fields, split.code, split.cuts, :aside) and are_rising(split.cuts)
+  require stands_for(grammar, entry, split) and fields >= grammar.fields.size - entry.index
+
+  claim reads_within(automaton, state, :node(0), split, split.cuts[entry.index], fields)
+
+  decreases fields
+
+  here = automaton.states[state]
+  prove is_built(grammar, graph, entry, here)
   if entry.index < grammar.fields.size {
     start = split.cuts[entry.index]
     end = split.cuts[entry.index + 1]
-    text = split.code[start..end]
-    field_is_a_path(grammar, graph, split, entry, state)
+    text = text_at(entry.index, split.code, split.cuts)
+    field_is_a_path(grammar, graph, split, entry, here)
     prove every target: Size {
-      if comes_after(grammar, graph.entries, entry, text, target)
-          and crosses(graph.states, state, text, entry.index, target) {
-        reads_within(graph.states, state, split, start, skips)
+      if comes_after(grammar, graph, entry, text, target) {
+        reads_within(automaton, target, :node(0), split, end, fields - 1)
       }
     } by {
-      prove every next: Entry {
-        if graph.entries.get(next) == target and follows(grammar, entry, text, next) {
-          reads_within(graph.states, target, split, end, skips)
-            and reads_within(graph.states, target, split, end, skips - 1)
+      next_entry_stands_too(grammar, split, entry, graph.entries[target])
+      rest_is_a_path(grammar, graph, automaton, split, target, fields - 1)
+    }
+
+    if start < end {
+      prove every ending in 0..here.exits.size {
+        if spells(nodes_of(automaton, state), text, :ending(ending))
+            and comes_after(grammar, graph, entry, text, here.exits[ending]) {
+          reads_within(automaton, state, :node(0), split, start, fields)
         }
       } by {
-        next_entry_stands_too(grammar, split, entry, next)
-        rest_is_a_path(grammar, graph, split, next, target, skips)
-        rest_is_a_path(grammar, graph, split, next, target, skips - 1)
-      }
-
-      if start < end {
-        paths_join(graph.states, state, split, entry.index, end, target, skips)
+        paths_join(automaton, state, split, end, :ending(ending), fields)
       }
     }
   }
 }
 
 // A field is crossed by its text, or by a skip if it's left out.
-spec fn crosses(states: [State], from: Size, text: [u8], field: Size, to: Size) -> Bool {
-  from < states.size
-    and if text.size == 0 { states[from].skip == to } else { spells(states, from, text, field, to) }
-}
-
-proof fn field_is_a_path(grammar: Grammar, graph: Graph, split: Split, entry: Entry, state: Size) {
-  require is_well_formed(grammar.fields) and is_built(grammar, graph, entry, state)
+proof fn field_is_a_path(grammar: Grammar, graph: Graph, split: Split, entry: Entry, state: State) {
+  require is_built(grammar, graph, entry, state)
   require is_split(grammar.fields, split.code, split.cuts, :aside) and are_rising(split.cuts)
   require entry.index < grammar.fields.size and stands_for(grammar, entry, split)
 
-  spec text = split.code[split.cuts[entry.index]..split.cuts[entry.index + 1]]
-  claim any target: Size {
-    comes_after(grammar, graph.entries, entry, text, target)
-      and crosses(graph.states, state, text, entry.index, target)
+  spec text = text_at(entry.index, split.code, split.cuts)
+  claim if text.size == 0 {
+    state.skip is some(target) and comes_after(grammar, graph, entry, text, target)
+  } else {
+    state.field == entry.index
+      and state.piece is some(at)
+      and at < graph.pieces.size
+      and any ending in 0..state.exits.size {
+        spells(graph.pieces[at].nodes, text, :ending(ending))
+          and comes_after(grammar, graph, entry, text, state.exits[ending])
+      }
   }
 
   field = grammar.fields[entry.index]
   before = split.cuts[..entry.index + 1]
   prove may_end(grammar.fields, split.code, before, split.cuts[entry.index + 1], :aside)
   conditions_agree(grammar, split, entry, field.conditions)
-  if text.size > 0 {
+  if text.size > 0 and state.piece is some(at) {
+    piece = graph.pieces[at]
     if field.content is :codes(rows) {
       prove every row in rows {
         holds(grammar, entry, row.conditions)
@@ -216,46 +276,21 @@ proof fn field_is_a_path(grammar: Grammar, graph: Graph, split: Split, entry: En
       } by {
         conditions_agree(grammar, split, entry, row.conditions)
       }
-    } else if field.content is :digits(run) {
-      if not has_each_number(grammar, graph, entry, state, run, field.range) {
-        any_text_will_do(grammar, graph.entries, entry, text)
-        prove every target: Size {
-          if spells_all(graph.states, state, all_digits, text.size, entry.index, target) {
-            spells(graph.states, state, text, entry.index, target)
-          }
-        }
-      }
     } else {
-      any_text_will_do(grammar, graph.entries, entry, text)
-      if field.content is :characters(alphabet, run) {
-        prove every target: Size {
-          if spells_all(graph.states, state, alphabet, text.size, entry.index, target) {
-            spells(graph.states, state, text, entry.index, target)
-          }
-        }
-      }
+      prove could_hold(field, text)
     }
-  }
-}
 
-// If no condition asks for the field's number, one text stands for all that it can hold.
-proof fn any_text_will_do(grammar: Grammar, entries: Map<Entry, Size>, entry: Entry, text: [u8]) {
-  require is_well_formed(grammar.fields) and entry.index < grammar.fields.size
-
-  spec field = grammar.fields[entry.index]
-
-  require field.content is not :codes(_) and text.size > 0
-  require field.content is not :digits(_) or has_all_asked([], grammar.fields, field.name)
-
-  claim every target: Size {
-    if comes_after(grammar, entries, entry, any_text, target) {
-      comes_after(grammar, entries, entry, text, target)
+    prove offers(piece, grammar.fields, entry.index, text)
+    prove every ending in 0..state.exits.size {
+      if look_alike(grammar.fields[entry.index + 1..], field.name, text, piece.endings[ending]) {
+        comes_after(grammar, graph, entry, text, state.exits[ending])
+      }
     }
   }
 }
 
 proof fn conditions_agree(grammar: Grammar, split: Split, entry: Entry, conditions: [Condition]) {
-  require is_well_formed(grammar.fields) and split.cuts.size == grammar.fields.size + 1
+  require split.cuts.size == grammar.fields.size + 1
   require entry.index < grammar.fields.size and stands_for(grammar, entry, split)
   require every condition in conditions { has_condition(grammar.fields[entry.index], condition) }
 
@@ -268,30 +303,36 @@ proof fn conditions_agree(grammar: Grammar, split: Split, entry: Entry, conditio
 // A path for the field's text up to `end`, and one from there on, make a path from the field's
 // start.
 proof fn paths_join(
-  states: [State],
-  from: Size,
+  automaton: Automaton,
+  state: Size,
   split: Split,
-  field: Size,
   end: Size,
-  to: Size,
-  skips: Int,
+  to: Target,
+  fields: Int,
 ) {
+  require state < automaton.states.size
+
+  spec field = automaton.states[state].field
+
   require field + 1 < split.cuts.size
   require split.cuts[field] <= end <= split.cuts[field + 1] <= split.code.size
-  require spells(states, from, split.code[split.cuts[field]..end], field, to)
-  require reads_within(states, to, split, end, skips)
-  claim reads_within(states, from, split, split.cuts[field], skips)
+  require spells(nodes_of(automaton, state), split.code[split.cuts[field]..end], to)
+  require reads_within(automaton, state, to, split, end, fields)
+
+  claim reads_within(automaton, state, :node(0), split, split.cuts[field], fields)
+
   decreases end
 
   start = split.cuts[field]
+  nodes = nodes_of(automaton, state)
   if start < end {
     prove every middle: Size {
-      if has_step(states, middle, split.code[end - 1], field, to)
-          and spells(states, from, split.code[start..end - 1], field, middle) {
-        reads_within(states, from, split, start, skips)
+      if has_step(nodes, middle, split.code[end - 1], to)
+          and spells(nodes, split.code[start..end - 1], :node(middle)) {
+        reads_within(automaton, state, :node(0), split, start, fields)
       }
     } by {
-      paths_join(states, from, split, field, end - 1, middle, skips)
+      paths_join(automaton, state, split, end - 1, :node(middle), fields)
     }
   }
 }

@@ -1,7 +1,7 @@
 // Why the audit's search finds a shortest code with two splits, whenever there is one.
 
 import ./audit { Pair, Visit, start }
-import ./automaton { Automaton, Edge }
+import ./automaton { Automaton }
 import ./coverage { Split, cuts_rise, owns }
 import ./fields { Field }
 import ./rules { is_split }
@@ -30,8 +30,8 @@ spec fn differ_at(a: [Size], b: [Size], at: Int) -> Bool {
 
 pub proof fn two_splits_are_a_double(fields: [Field], automaton: Automaton, a: Split, b: Split) {
   require a.code == b.code and a.cuts != b.cuts
-  require is_split(fields, a.code, a.cuts, :aside) and automaton.reads(0, a, 0)
-  require is_split(fields, b.code, b.cuts, :aside) and automaton.reads(0, b, 0)
+  require is_split(fields, a.code, a.cuts, :aside) and automaton.reads(start.first, a, 0)
+  require is_split(fields, b.code, b.cuts, :aside) and automaton.reads(start.second, b, 0)
   claim leads_to_double(automaton, start, a.code.size)
 
   cuts_rise(fields, a.code, a.cuts)
@@ -41,32 +41,6 @@ pub proof fn two_splits_are_a_double(fields: [Field], automaton: Automaton, a: S
   } by {
     prove differ_at(a.cuts, b.cuts, min(a.cuts[index], b.cuts[index]))
   }
-}
-
-// If the two edges have a byte in common, the pair that they lead to is among the steps.
-pub spec fn has_joint_step(steps: [(Pair, u8)], one: Edge, other: Edge, differs: Bool) -> Bool {
-  max(one.low, other.low) > min(one.high, other.high) or any step in steps {
-    step.0.first == min(one.target, other.target)
-      and step.0.second == max(one.target, other.target)
-      and step.0.differs == (differs or one.field != other.field)
-  }
-}
-
-pub proof fn some_step_goes_on(
-  automaton: Automaton,
-  pair: Pair,
-  ones: [Edge],
-  others: [Edge],
-  steps: [(Pair, u8)],
-  left: Int,
-) {
-  require left > 0 and leads_to_double(automaton, pair, left)
-  require automaton.lists_edges(ones, pair.first) and automaton.lists_edges(others, pair.second)
-  require every one in ones {
-    every other in others { has_joint_step(steps, one, other, pair.differs) }
-  }
-
-  claim any step in steps { leads_to_double(automaton, step.0, left - 1) }
 }
 
 // The visits are in breadth-first order, and none is more than one byte past the one at `at`.

@@ -3,181 +3,91 @@
 import ./automaton { Entry, State }
 import ./conditions { Condition }
 import ./dead_ends { is_needed }
-import ./fields { Run, all_digits }
+import ./fields { Field }
 import ./grammar { Grammar }
-import ./number_graph { NumberGraph, Step }
-import ./number_paths { can_step, ends_alike, has_all_asked, leads_to, may_hold }
-import ./paths { has_run, has_step, is_final, keeps_paths, spells }
-import ./ranges { Range }
+import ./number_paths { may_hold }
+import ./pieces { Piece }
 import ./rules { is_met }
-import ./stand_ins { any_text, is_used, look_alike }
+import ./stand_ins { is_used, look_alike }
 
-pub spec data Graph { states: List<State>, entries: Map<Entry, Size> }
-
-// Reading starts at state 0, and no entry is left unbuilt.
-pub spec fn is_whole(grammar: Grammar, graph: Graph) -> Bool {
-  graph.entries.get(Entry { index: 0, texts: [] }) == 0
-    and every entry, state in graph.entries { is_built(grammar, graph, entry, state) }
-}
+// Each entry's position is the number of its state.
+pub spec data Graph { entries: List<Entry>, pieces: List<Piece> }
 
 // The entry's state has a path for all that its field may hold, and a skip if it may be left out.
-pub spec fn is_built(grammar: Grammar, graph: Graph, entry: Entry, state: Size) -> Bool {
+pub spec fn is_built(grammar: Grammar, graph: Graph, entry: Entry, state: State) -> Bool {
   opaque
 
-  if state >= graph.states.size { return false }
-  field = grammar.fields.get(entry.index) else return is_final(graph.states[state])
-  applies = holds(grammar, entry, field.conditions)
-  can_skip = graph.states[state].skip is some(target)
-    and comes_after(grammar, graph.entries, entry, "", target)
-  if not applies { return can_skip }
-  (can_skip or not field.is_optional) and match field.content {
-    :codes(rows) => every row in rows {
-      if holds(grammar, entry, row.conditions) { has_code(grammar, graph, entry, state, row.code) }
-    }
-    :digits(run) => has_each_number(grammar, graph, entry, state, run, field.range)
-      or (has_all_asked([], grammar.fields, field.name)
-        and has_any_text(grammar, graph, entry, state, all_digits, run))
-    :characters(alphabet, run) => has_any_text(grammar, graph, entry, state, alphabet, run)
-    :check(check) => any target: Size {
-      comes_after(grammar, graph.entries, entry, any_text, target)
-        and every symbol in check.symbols.bytes {
-          has_step(graph.states, state, symbol, entry.index, target)
-        }
-    }
-  }
+  field = grammar.fields.get(entry.index) else return state.is_end and state.skip is none
+  can_skip = state.skip is some(target) and comes_after(grammar, graph, entry, "", target)
+  if not holds(grammar, entry, field.conditions) { return can_skip }
+  (can_skip or not field.is_optional)
+    and state.field == entry.index
+    and state.piece is some(at)
+    and at < graph.pieces.size
+    and serves(graph.pieces[at], grammar, entry)
+    and state.exits.size == graph.pieces[at].endings.size
+    and are_exits(grammar, graph, entry, graph.pieces[at], state.exits)
 }
 
-pub spec fn has_code(
+// These are the states that follow the piece's first endings.
+pub spec fn are_exits(
   grammar: Grammar,
   graph: Graph,
   entry: Entry,
-  state: Size,
-  code: [u8],
+  piece: Piece,
+  exits: [Size],
 ) -> Bool {
-  code.size == 0 or any target: Size {
-    comes_after(grammar, graph.entries, entry, code, target)
-      and spells(graph.states, state, code, entry.index, target)
+  exits.size <= piece.endings.size and every at, target in exits {
+    comes_after(grammar, graph, entry, piece.endings[at], target)
   }
 }
 
-// All that the run can hold leads to one place.
-pub spec fn has_any_text(
-  grammar: Grammar,
-  graph: Graph,
-  entry: Entry,
-  state: Size,
-  alphabet: [u8],
-  run: Run,
-) -> Bool {
-  any target: Size {
-    comes_after(grammar, graph.entries, entry, any_text, target)
-      and has_run(graph.states, state, alphabet, run, entry.index, target)
-  }
-}
+// The piece has all that the entry's field may hold.
+pub spec fn serves(piece: Piece, grammar: Grammar, entry: Entry) -> Bool {
+  opaque
 
-pub spec fn has_each_number(
-  grammar: Grammar,
-  graph: Graph,
-  entry: Entry,
-  state: Size,
-  run: Run,
-  range: Range?,
-) -> Bool {
-  every text: List<u8> {
-    if may_hold(run, range, text) { has_code(grammar, graph, entry, state, text) }
-  }
-}
-
-// `copies` has a state for each of the first places, and those for endings come after the entry.
-pub spec fn copies_places(
-  grammar: Grammar,
-  graph: Graph,
-  entry: Entry,
-  numbers: NumberGraph,
-  copies: [Size],
-) -> Bool {
-  0 < copies.size <= numbers.places.size and every at in 1..copies.size {
-    place = numbers.places[at]
-    place.most != 0
-      or comes_after(grammar, graph.entries, entry, signed_decimal(place.number), copies[at])
-  }
-}
-
-pub spec fn copies_step(states: [State], field: Size, step: Step, copies: [Size]) -> Bool {
-  step.from < copies.size and step.to < copies.size and every byte: u8 {
-    if step.low <= byte <= step.high {
-      has_step(states, copies[step.from], byte, field, copies[step.to])
+  field = grammar.fields.get(entry.index) else return false
+  :codes(rows) = field.content else return offers_all(piece, grammar.fields, entry.index)
+  every row in rows {
+    if row.code.size > 0 and holds(grammar, entry, row.conditions) {
+      offers(piece, grammar.fields, entry.index, row.code)
     }
   }
 }
 
-proof fn copy_spells(
-  states: [State],
-  field: Size,
-  steps: [Step],
-  copies: [Size],
-  text: [u8],
-  to: Size,
-) {
-  require every step in steps { copies_step(states, field, step, copies) }
-  require to < copies.size and leads_to(steps, text, to)
-  claim spells(states, copies[0], text, field, copies[to])
-  decreases text.size
-
-  if text.size > 0 {
-    prove every from: Size {
-      if can_step(steps, from, text[text.size - 1], to)
-          and leads_to(steps, text[..text.size - 1], from) {
-        spells(states, copies[0], text, field, copies[to])
-      }
-    } by {
-      copy_spells(states, field, steps, copies, text[..text.size - 1], from)
-    }
+// The piece has all that the field could hold, whatever came before it.
+pub spec fn offers_all(piece: Piece, fields: [Field], index: Size) -> Bool {
+  index < fields.size and every text: List<u8> {
+    if text.size > 0 and could_hold(fields[index], text) { offers(piece, fields, index, text) }
   }
 }
 
-pub proof fn copy_has_code(
-  grammar: Grammar,
-  graph: Graph,
-  entry: Entry,
-  numbers: NumberGraph,
-  copies: [Size],
-  text: [u8],
-) {
-  require copies.size == numbers.places.size
-    and copies_places(grammar, graph, entry, numbers, copies)
-  require every step in numbers.steps { copies_step(graph.states, entry.index, step, copies) }
-  require entry.index < grammar.fields.size and text.size > 0
-  require ends_alike(numbers, grammar.fields, grammar.fields[entry.index].name, text)
-  claim has_code(grammar, graph, entry, copies[0], text)
+pub spec fn could_hold(field: Field, text: [u8]) -> Bool {
+  match field.content {
+    :codes(rows) => any row in rows { row.code.bytes == text }
+    :digits(run) => may_hold(run, field.range, text)
+    :characters(alphabet, run) => run.shortest <= text.size <= run.longest
+      and every byte in text { alphabet.bytes.has(byte) }
+    :check(check) => text.size == 1 and check.symbols.bytes.has(text[0])
+  }
+}
 
-  prove every to, place in numbers.places {
-    if leads_to(numbers.steps, text, to)
-        and place.most == 0
-        and look_alike(
-          grammar.fields,
-          grammar.fields[entry.index].name,
-          text,
-          signed_decimal(place.number),
-        ) {
-      has_code(grammar, graph, entry, copies[0], text)
-    }
-  } by {
-    copy_spells(graph.states, entry.index, numbers.steps, copies, text, to)
+// The text leads to an ending that no later condition can tell apart from it.
+pub spec fn offers(piece: Piece, fields: [Field], index: Size, text: [u8]) -> Bool {
+  index < fields.size and any ending in piece.endings {
+    piece.takes(text, ending) and look_alike(fields[index + 1..], fields[index].name, text, ending)
   }
 }
 
 // The target is the state of an entry that follows this one, when its field holds this text.
 pub spec fn comes_after(
   grammar: Grammar,
-  entries: Map<Entry, Size>,
+  graph: Graph,
   entry: Entry,
   text: [u8],
   target: Size,
 ) -> Bool {
-  any next: Entry {
-    entries.get(next) == target and follows(grammar, entry, text, next)
-  }
+  target < graph.entries.size and follows(grammar, entry, text, graph.entries[target])
 }
 
 // No later condition can tell the next entry from this one with the text in its field. If there
@@ -270,11 +180,16 @@ pub spec fn text_in(grammar: Grammar, entry: Entry, name: Str) -> [u8] {
 }
 
 pub spec fn grows(before: Graph, after: Graph) -> Bool {
-  keeps_paths(before.states, after.states)
-    and every entry, state in before.entries { after.entries.get(entry) == state }
+  before.entries.is_prefix_of(after.entries) and before.pieces.is_prefix_of(after.pieces)
 }
 
-pub proof fn stays_built(grammar: Grammar, before: Graph, after: Graph, entry: Entry, state: Size) {
+pub proof fn stays_built(
+  grammar: Grammar,
+  before: Graph,
+  after: Graph,
+  entry: Entry,
+  state: State,
+) {
   require grows(before, after) and is_built(grammar, before, entry, state)
   claim is_built(grammar, after, entry, state)
 }

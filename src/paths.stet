@@ -1,151 +1,106 @@
-// Paths through the audit's graph. Nothing here runs.
+// Paths through one field's piece of the audit's graph. Nothing here runs.
 
-import ./automaton { State }
 import ./fields { Run }
+import ./number_graph { Step }
+import ./number_paths { can_step, leads_to }
+import ./pieces { Edge, Target }
 
-pub spec fn has_step(states: [State], from: Size, byte: u8, field: Size, to: Size) -> Bool {
-  from < states.size and any edge in states[from].edges {
-    edge.low <= byte <= edge.high and edge.field == field and edge.target == to
-  }
+pub spec fn has_step(nodes: [List<Edge>], from: Size, byte: u8, to: Target) -> Bool {
+  from < nodes.size
+    and any edge in nodes[from] { edge.low <= byte <= edge.high and edge.target == to }
 }
 
-pub spec fn takes_all(states: [State], from: Size, alphabet: [u8], field: Size, to: Size) -> Bool {
-  every byte: u8 {
-    if alphabet.has(byte) { has_step(states, from, byte, field, to) }
-  }
-}
-
-// Some path gives all of this text to one field.
-pub spec fn spells(states: [State], from: Size, text: [u8], field: Size, to: Size) -> Bool {
-  if text.size == 0 { return from == to }
+// The text leads from the start of the field to this target.
+pub spec fn spells(nodes: [List<Edge>], text: [u8], to: Target) -> Bool {
+  if text.size == 0 { return to == :node(0) }
   any middle: Size {
-    has_step(states, middle, text[text.size - 1], field, to)
-      and spells(states, from, text[..text.size - 1], field, middle)
+    has_step(nodes, middle, text[text.size - 1], to)
+      and spells(nodes, text[..text.size - 1], :node(middle))
   }
 }
 
-// There's such a path for every text of `count` characters from the alphabet.
-pub spec fn spells_all(
-  states: [State],
-  from: Size,
-  alphabet: [u8],
-  count: Int,
-  field: Size,
-  to: Size,
-) -> Bool {
-  opaque
-
-  every text: List<u8> {
-    if text.size == count and every byte in text { alphabet.has(byte) } {
-      spells(states, from, text, field, to)
-    }
+// The graph has lost no edge.
+pub spec fn keeps_paths(before: [List<Edge>], after: [List<Edge>]) -> Bool {
+  before.size <= after.size and every at, edges in before {
+    every edge in edges { after[at].has(edge) }
   }
 }
 
-pub spec fn has_run(
-  states: [State],
-  from: Size,
-  alphabet: [u8],
-  run: Run,
-  field: Size,
-  to: Size,
-) -> Bool {
-  every count in 1..run.longest + 1 {
-    count < run.shortest or spells_all(states, from, alphabet, count, field, to)
-  }
-}
+pub proof fn still_spells(before: [List<Edge>], after: [List<Edge>], text: [u8], to: Target) {
+  about keeps_paths(before, after), spells(before, text, to)
 
-pub spec fn is_final(state: State) -> Bool { state.is_end and state.skip is none }
+  require keeps_paths(before, after) and spells(before, text, to)
 
-// The graph has lost no edge, skip or end.
-pub spec fn keeps_paths(before: [State], after: [State]) -> Bool {
-  before.size <= after.size and every at, state in before {
-    (every edge in state.edges { after[at].edges.has(edge) })
-      and (state.skip is none or after[at].skip == state.skip)
-      and (not is_final(state) or is_final(after[at]))
-  }
-}
-
-pub proof fn still_spells(
-  before: [State],
-  after: [State],
-  from: Size,
-  text: [u8],
-  field: Size,
-  to: Size,
-) {
-  about keeps_paths(before, after), spells(before, from, text, field, to)
-
-  require keeps_paths(before, after) and spells(before, from, text, field, to)
-
-  claim spells(after, from, text, field, to)
+  claim spells(after, text, to)
 
   decreases text.size
 
   if text.size > 0 {
     prove every middle: Size {
-      if spells(before, from, text[..text.size - 1], field, middle) {
-        spells(after, from, text[..text.size - 1], field, middle)
+      if spells(before, text[..text.size - 1], :node(middle)) {
+        spells(after, text[..text.size - 1], :node(middle))
       }
     } by {
-      still_spells(before, after, from, text[..text.size - 1], field, middle)
+      still_spells(before, after, text[..text.size - 1], :node(middle))
     }
   }
 }
 
-pub proof fn still_spells_all(
-  before: [State],
-  after: [State],
-  from: Size,
-  alphabet: [u8],
-  count: Int,
-  field: Size,
-  to: Size,
-) {
-  about keeps_paths(before, after), spells_all(before, from, alphabet, count, field, to)
-
-  require keeps_paths(before, after) and spells_all(before, from, alphabet, count, field, to)
-
-  claim spells_all(after, from, alphabet, count, field, to)
+// Node n comes after n characters. If the run may be longer than that, the last node is a loop.
+pub spec fn is_run(nodes: [List<Edge>], alphabet: [u8], run: Run) -> Bool {
+  1 <= run.shortest <= nodes.size <= 1 << 56 and every node in 0..nodes.size {
+    every byte in alphabet {
+      (node + 1 < run.shortest or has_step(nodes, node, byte, :ending(0)))
+        and if node + 1 < nodes.size or nodes.size < run.longest {
+          has_step(nodes, node, byte, :node(min(node + 1, nodes.size - 1)))
+        } else {
+          true
+        }
+    }
+  }
 }
 
-pub proof fn one_more_character(
-  states: [State],
-  from: Size,
-  alphabet: [u8],
-  count: Int,
-  field: Size,
-  middle: Size,
-  to: Size,
-) {
-  require count >= 0 and spells_all(states, from, alphabet, count, field, middle)
-  require takes_all(states, middle, alphabet, field, to)
-  claim spells_all(states, from, alphabet, count + 1, field, to)
+pub proof fn run_spells(nodes: [List<Edge>], alphabet: [u8], run: Run, text: [u8]) {
+  require is_run(nodes, alphabet, run) and every byte in text { alphabet.has(byte) }
+  claim if text.size < run.longest { spells(nodes, text, :node(min(text.size, nodes.size - 1))) }
+  claim if run.shortest <= text.size <= run.longest { spells(nodes, text, :ending(0)) }
+  decreases text.size
+
+  if text.size > 0 { run_spells(nodes, alphabet, run, text[..text.size - 1]) }
 }
 
-// A state that takes any character back to itself, and also on to `to`, allows every greater count.
-pub proof fn loop_spells_more(
-  states: [State],
-  from: Size,
-  alphabet: [u8],
-  count: Int,
-  most: Int,
-  field: Size,
-  middle: Size,
+// `targets` has what each of a number graph's places became.
+pub spec fn copies_step(nodes: [List<Edge>], step: Step, targets: [Target]) -> Bool {
+  step.from < targets.size
+    and step.to < targets.size
+    and targets[step.from] == :node(step.from)
+    and every byte: u8 {
+      if step.low <= byte <= step.high { has_step(nodes, step.from, byte, targets[step.to]) }
+    }
+}
+
+pub proof fn copy_spells(
+  nodes: [List<Edge>],
+  steps: [Step],
+  targets: [Target],
+  text: [u8],
   to: Size,
 ) {
-  require count >= 0 and spells_all(states, from, alphabet, count, field, middle)
-  require takes_all(states, middle, alphabet, field, middle)
-    and takes_all(states, middle, alphabet, field, to)
-  claim every more in count + 1..most + 1 { spells_all(states, from, alphabet, more, field, to) }
-  decreases most - count
+  require every step in steps { copies_step(nodes, step, targets) }
+  require to < targets.size and leads_to(steps, text, to) and text.size > 0
+  claim spells(nodes, text, targets[to])
+  decreases text.size
 
-  if count < most {
-    // The next character can leave the loop.
-    one_more_character(states, from, alphabet, count, field, middle, to)
+  prove every from: Size {
+    if can_step(steps, from, text[text.size - 1], to)
+        and leads_to(steps, text[..text.size - 1], from) {
+      spells(nodes, text, targets[to])
+    }
+  } by {
+    if text.size > 1 {
+      copy_spells(nodes, steps, targets, text[..text.size - 1], from)
+    }
 
-    // Or it can go round once more.
-    one_more_character(states, from, alphabet, count, field, middle, middle)
-    loop_spells_more(states, from, alphabet, count + 1, most, field, middle, to)
+    prove spells(nodes, text[..text.size - 1], :node(from))
   }
 }
