@@ -1,15 +1,36 @@
 // Follows two readings of the same bytes through a scheme, until they differ and can both end.
 
-import ./automaton { Automaton, Spot }
-import ./crossings { Hop, first_hops }
-import ./doubles { is_explored, is_in_order, leads_to_double, some_visit_is_waiting }
+import ./automaton { Automaton, Move, Spot }
+import ./crossings { Crossings, Hop }
+import ./doubles {
+  are_steps, has_joint_step, has_steps, hops_go_on, improves, is_explored, is_explored_before,
+  is_pair_of, is_stuck, leads_to_double, setting_of, some_step_goes_on, some_visit_is_waiting,
+  takes_hops,
+}
+import ./hops { leads_from }
+
+// This only affects the audit's speed. Most readings that part ways do so within a few bytes.
+const steps_to_look_ahead = 32
 
 // Two readings differ once they've given some byte to different fields.
 pub data Pair { first: Spot, second: Spot, differs: Bool }
 
-// How a pair was first reached: from the pair at `previous` in the list of visits, by `byte`.
-// `depth` counts the bytes on the way there.
-pub data Visit { pair: Pair, previous: Size, byte: u8, depth: ProofOnly<Size> }
+// It doesn't matter which reading is which, so a pair is kept in one order.
+fn Pair.new(one: Spot, other: Spot, differs: Bool) -> Pair {
+  claim is_pair_of(result, one, other, differs)
+
+  if one.state < other.state or (one.state == other.state and one.node <= other.node) {
+    Pair { first: one, second: other, differs }
+  } else {
+    Pair { first: other, second: one, differs }
+  }
+}
+
+// Leads to a pair by `size` bytes, the last of which has the link `last`.
+pub data Step { pair: Pair, size: u32, last: u32 } where size > 0
+
+// The shortest way to a pair so far has `depth` bytes, and comes from the visit at `previous`.
+pub data Visit { depth: u32, previous: u32, last: u32 }
 
 pub const start = Pair {
   first: Spot { state: 0, node: 0 },
@@ -17,122 +38,224 @@ pub const start = Pair {
   differs: false,
 }
 
+// Level n has the pairs that wait at a depth of n, with the positions of their visits.
+pub data Queue { visits: Map<Pair, Visit>, levels: List<List<(Pair, u32)>> }
+
 // Returns one of the shortest codes that split in two ways, if there is one.
 pub fn shortest_double(automaton: Automaton) -> Text? {
   claim every size: Size {
     if leads_to_double(automaton, start, size) { result is some(code) and code.size <= size }
   }
 
-  var visits: List<Visit> = [Visit { pair: start, previous: 0, byte: 0, depth: proof_only(0) }]
-  var seen = Set.of([start]), at: Size = 0
-  while at < visits.size {
-    invariant at <= visits.size and is_in_order(visits, at) and visits[0].pair == start
-    invariant every pair in seen {
-      any visit in visits { visit.pair == pair }
+  var crossings = Crossings(automaton), depth: Size = 0
+  var queue = Queue {
+    visits: Map.of_pairs([(start, Visit { depth: 0, previous: 0, last: 0 })]),
+    levels: [[(start, 0)]],
+  }
+
+  while depth < queue.levels.size {
+    invariant identical(crossings.automaton, automaton) and queue.visits.get(start)?.depth == 0
+    invariant queue.has_waiting(depth) and is_explored_before(automaton, queue.visits, depth)
+
+    prove every size: Size {
+      if leads_to_double(automaton, start, size) { depth <= size }
+    } by {
+      some_visit_is_waiting(automaton, queue.visits, depth, start, size)
     }
 
-    invariant every done in 0..at { is_explored(automaton, visits, done) }
-
-    pair = visits[at].pair
-    if pair.differs and automaton.can_end(pair.first) and automaton.can_end(pair.second) {
-      prove every size: Size {
-        if leads_to_double(automaton, start, size) { visits[at].depth <= size }
-      } by {
-        some_visit_is_waiting(automaton, visits, at, 0, size)
-      }
-
-      return code_up_to(visits, at)
+    if explore(edit queue, edit crossings, depth) is some(at) {
+      return code_up_to(queue.visits, crossings, at, depth)
     }
 
-    prove not leads_to_double(automaton, pair, 0)
-    add_visits(edit visits, edit seen, at, steps_from(automaton, pair))
-    prove is_explored(automaton, visits, at)
-    at += 1
+    depth += 1
   }
 
   prove every size: Size { not leads_to_double(automaton, start, size) } by {
     if leads_to_double(automaton, start, size) {
-      some_visit_is_waiting(automaton, visits, at, 0, size)
+      some_visit_is_waiting(automaton, queue.visits, depth, start, size)
     }
   }
 
   none
 }
 
-// Queues each step from the visit at `at` that leads to a new pair.
-fn add_visits(edit visits: List<Visit>, edit seen: Set<Pair>, at: Size, steps: [(Pair, u8)]) {
-  proved require at < visits.size and is_in_order(visits, at)
-  proved require every pair in seen {
-    any visit in visits { visit.pair == pair }
+// Queues all that follows one level. If that has a double, returns the position of its visit.
+fn explore(edit queue: Queue, edit crossings: Crossings, depth: Size) -> u32? {
+  spec automaton = old crossings.automaton
+  proved require queue.has_waiting(depth) and depth < queue.levels.size
+  claim identical(crossings.automaton, automaton) and queue.has_waiting(depth + 1)
+  claim improves(queue.visits, old queue.visits, depth)
+  claim result is not none or every pair, visit in queue.visits {
+    if visit.depth == depth { is_explored(automaton, queue.visits, pair, depth) }
   }
 
-  claim is_in_order(visits, at) and (old visits).is_prefix_of(visits)
-  claim every pair in seen {
-    any visit in visits { visit.pair == pair }
+  level = replace(edit queue.levels[depth], [])
+  for done, (pair, at) in level {
+    invariant identical(crossings.automaton, automaton) and queue.has_waiting(depth + 1)
+    invariant improves(queue.visits, old queue.visits, depth)
+    invariant every item in level[..done] { is_explored(automaton, queue.visits, item.0, depth) }
+
+    if is_double(crossings.automaton, pair) { return at }
+    queue.add(steps_from(edit crossings, pair), at, depth)
   }
 
-  claim every step in steps { seen.has(step.0) }
+  none
+}
 
-  for (pair, byte) in steps {
-    if seen.add(pair) {
-      visits.push(Visit { pair, previous: at, byte, depth: proof_only(visits[at].depth + 1) })
+fn is_double(automaton: Automaton, pair: Pair) -> Bool {
+  claim result or not leads_to_double(automaton, pair, 0)
+
+  pair.differs and automaton.can_end(pair.first) and automaton.can_end(pair.second)
+}
+
+// Each pair that's at least this deep is waiting in its level.
+spec fn Queue.has_waiting(self, depth: Int) -> Bool {
+  every pair, visit in @visits {
+    if visit.depth >= depth {
+      visit.depth < @levels.size and any item in @levels[visit.depth] { item.0 == pair }
     }
   }
 }
 
-// Returns each pair that one more byte leads to, with that byte.
-fn steps_from(automaton: Automaton, pair: Pair) -> List<(Pair, u8)> {
+// Queues each step from the visit at `previous` that reaches a pair sooner than before.
+fn Queue.add(edit self, steps: [Step], previous: u32, depth: Size) {
+  proved require @has_waiting(depth + 1)
+  claim @has_waiting(depth + 1) and improves(@visits, old @visits, depth)
+  claim has_steps(@visits, steps, depth)
+
+  for done, step in steps {
+    invariant @has_waiting(depth + 1) and improves(@visits, old @visits, depth)
+    invariant has_steps(@visits, steps[..done], depth)
+
+    visit = Visit { depth: u32(depth + step.size), previous, last: step.last }
+    count = @visits.size
+    at = @visits.position_or_insert(step.pair, visit)
+    if at < count and @visits.value_at(at).depth <= visit.depth { continue }
+
+    @visits.value_at(at) = visit
+    @levels.grow_to(visit.depth + 1, [])
+    @levels[visit.depth].push((step.pair, u32(at)))
+  }
+}
+
+// Returns the steps that cross a shared table, or else those that take one byte.
+fn steps_from(edit crossings: Crossings, pair: Pair) -> List<Step> {
+  spec automaton = old crossings.automaton
+  claim identical(crossings.automaton, automaton) and are_steps(automaton, pair, result)
+
+  place =
+    crossings.place_of(pair.first, pair.second) else return byte_steps(crossings.automaton, pair)
+
+  hops = crossings.hops_from(place)
+  states = crossings.automaton.states
+  differs = pair.differs or states[pair.first.state].field != states[pair.second.state].field
+  steps = hop_steps(crossings.automaton, Pair { ..pair, differs }, hops)
+  proof hops_go_on(automaton, pair, place, differs, hops, steps)
+  steps
+}
+
+fn hop_steps(automaton: Automaton, pair: Pair, hops: [Hop]) -> List<Step> {
+  claim takes_hops(automaton, pair, hops, result)
+
+  var steps = List<Step>(), stuck = Set<Pair>()
+  for at, hop in hops {
+    invariant takes_hops(automaton, pair, hops[..at], steps)
+    invariant every known in stuck { is_stuck(automaton, known) }
+
+    next = pair_after(automaton, pair, hop)
+
+    // Each code that begins another has such a hop, and to queue them for each state would take
+    // gigabytes.
+    is_inside = hop.first is :node(_) or hop.second is :node(_)
+    var fuel = steps_to_look_ahead
+    if is_inside and not may_go_on(automaton, next, edit stuck, edit fuel) { continue }
+
+    steps.push(Step { pair: next, size: hop.size, last: hop.last })
+  }
+
+  steps
+}
+
+fn pair_after(automaton: Automaton, pair: Pair, hop: Hop) -> Pair {
   claim every left: Size {
-    if left > 0 and leads_to_double(automaton, pair, left) {
-      any step in result { leads_to_double(automaton, step.0, left - 1) }
+    if leads_from(automaton, setting_of(pair), hop.first, hop.second, left) {
+      leads_to_double(automaton, result, left)
     }
   }
 
-  ones = automaton.openings(pair.first)
-  others = automaton.openings(pair.second)
-  var steps = List<(Pair, u8)>()
-  for one in ones {
-    for other in others {
-      differs =
-        pair.differs or automaton.states[one.state].field != automaton.states[other.state].field
-      hops = first_hops(automaton.edges_from(one), automaton.edges_from(other))
-      for hop in hops {
-        steps.push(
-          (
-            pair_of(
-              automaton.spot_at(one.state, hop.first),
-              automaton.spot_at(other.state, hop.second),
-              differs,
-            ),
-            hop.byte,
-          )
-        )
-      }
+  one = automaton.spot_at(pair.first.state, hop.first)
+  other = automaton.spot_at(pair.second.state, hop.second)
+  Pair(one, other, pair.differs)
+}
+
+// Returns false if it takes only this many steps to show that the pair leads to no double.
+// allow(deep-input): each level uses up some of the fuel, which starts small.
+fn may_go_on(automaton: Automaton, pair: Pair, edit stuck: Set<Pair>, edit fuel: Int) -> Bool {
+  proved require every known in stuck { is_stuck(automaton, known) }
+  claim every known in stuck { is_stuck(automaton, known) }
+  claim result or is_stuck(automaton, pair)
+  claim fuel <= old fuel
+  decreases fuel
+
+  if stuck.has(pair) { return false }
+  if fuel <= 0 or is_double(automaton, pair) { return true }
+  fuel -= 1
+  steps = byte_steps(automaton, pair)
+  for at, step in steps {
+    invariant fuel < old fuel and every done in steps[..at] { is_stuck(automaton, done.pair) }
+    invariant every known in stuck { is_stuck(automaton, known) }
+
+    if may_go_on(automaton, step.pair, edit stuck, edit fuel) { return true }
+  }
+
+  stuck.add(pair)
+  false
+}
+
+// Returns each pair that one more byte leads to.
+fn byte_steps(automaton: Automaton, pair: Pair) -> List<Step> {
+  claim are_steps(automaton, pair, result)
+
+  ones = automaton.moves_from(pair.first)
+  others = automaton.moves_from(pair.second)
+  steps = joint_steps(ones, others, pair.differs)
+  proof some_step_goes_on(automaton, pair, ones, others, steps)
+  steps
+}
+
+fn joint_steps(ones: [Move], others: [Move], differs: Bool) -> List<Step> {
+  claim every one in ones {
+    every other in others { has_joint_step(result, one, other, differs) }
+  }
+
+  // Two readings at one spot have the same moves, and it doesn't matter which makes which.
+  is_mirrored = ones == others
+  var steps = List<Step>()
+  for at, one in ones {
+    for other in others[if is_mirrored { at } else { 0 }..] {
+      byte = max(one.low, other.low)
+      if byte > min(one.high, other.high) { continue }
+
+      pair = Pair(one.to, other.to, differs or one.field != other.field)
+      steps.push(Step { pair, size: 1, last: byte })
     }
   }
 
   steps
 }
 
-// It doesn't matter which reading is which, so a pair is kept in one order.
-fn pair_of(one: Spot, other: Spot, differs: Bool) -> Pair {
-  if (one.state, one.node) <= (other.state, other.node) {
-    Pair { first: one, second: other, differs }
-  } else {
-    Pair { first: other, second: one, differs }
-  }
-}
+fn code_up_to(visits: Map<Pair, Visit>, crossings: Crossings, last: u32, depth: Size) -> Text {
+  claim result.size == depth
 
-fn code_up_to(visits: [Visit], last: Size) -> Text {
-  proved require last < visits.size and is_in_order(visits, last)
-  claim result.size == visits[last].depth
+  var bytes = List<u8>(), left = u32(depth), at = last
+  while left > 0 {
+    invariant bytes.size + left == depth
 
-  var bytes = List<u8>(), at = last
-  while at > 0 {
-    invariant at <= last and bytes.size + visits[at].depth == visits[last].depth
-
-    bytes.push(visits[at].byte)
-    at = visits[at].previous
+    visit = visits.value_at(at)
+    at = visit.previous
+    size = left - visits.value_at(at).depth
+    crossings.add_backward(edit bytes, size, visit.last)
+    left -= size
   }
 
   bytes.reverse()

@@ -3,7 +3,7 @@
 // too many characters.
 
 import ./conditions { Condition, accepts }
-import ./coverage { Split, can_read, each_first_step, edges_at, every_split_is_a_path, goes_on }
+import ./coverage { Split, can_read, each_first_step, every_split_is_a_path, goes_on, owns }
 import ./entries {
   Graph, are_exits, comes_after, follows, grows, holds, is_built, none_apply, offers, offers_all,
   serves, stand_in_for, stand_ins_follow, stays_built, text_in,
@@ -12,7 +12,7 @@ import ./fields { Field, all_digits }
 import ./grammar { Grammar }
 import ./number_graph { NumberGraph, number_graphs }
 import ./number_paths { is_graph_for }
-import ./pieces { Edge, Piece, Target }
+import ./pieces { Piece, Target }
 import ./rules { is_split }
 import ./stand_ins { StandIns, look_alike }
 import ./well_formed { is_well_formed }
@@ -30,6 +30,9 @@ pub data State {
 
 // A state, and a node of its piece. The audit keeps millions of these, so they're small.
 pub data Spot { state: u32, node: u32 }
+
+// Gives any byte from `low` to `high` to the field with this index.
+pub data Move { low: u8, high: u8, field: u32, to: Spot }
 
 pub data Automaton { states: List<State>, pieces: List<Piece> }
 
@@ -82,43 +85,70 @@ pub spec fn Automaton.reads(self, spot: Spot, split: Split, at: Int) -> Bool {
   can_read(self, spot.state, :node(spot.node), split, at)
 }
 
-// It can do so by way of an edge from one of these spots.
-pub spec fn Automaton.goes_on_from(self, spots: [Spot], split: Split, at: Int) -> Bool {
-  any spot in spots { goes_on(self, spot.state, spot.node, split, at) }
+// It can do so by way of one of these moves.
+pub spec fn Automaton.goes_on_by(self, moves: [Move], split: Split, at: Int) -> Bool {
+  any move in moves {
+    0 <= at < split.code.size
+      and move.low <= split.code[at] <= move.high
+      and owns(split.cuts, move.field, at)
+      and @reads(move.to, split, at + 1)
+  }
 }
 
-// Whatever can be read from this spot, and isn't at its end, goes on from one of these.
-pub spec fn Automaton.are_openings(self, spots: [Spot], spot: Spot) -> Bool {
+// Whatever can be read from this spot, and isn't at its end, goes on by one of these moves.
+pub spec fn Automaton.lists_moves(self, moves: [Move], spot: Spot) -> Bool {
   every split: Split {
     every at in 0..split.code.size {
-      if @reads(spot, split, at) { @goes_on_from(spots, split, at) }
+      if @reads(spot, split, at) { @goes_on_by(moves, split, at) }
     }
   }
 }
 
-// Returns the spots that may take the next byte, including those beyond fields that can be left
-// out.
-pub fn Automaton.openings(self, spot: Spot) -> List<Spot> {
-  claim @are_openings(result, spot)
+// Returns the moves that can be made next, including those beyond fields that can be left out.
+pub fn Automaton.moves_from(self, spot: Spot) -> List<Move> {
+  claim @lists_moves(result, spot)
 
-  var spots = List<Spot>(), at = spot
+  var moves = List<Move>(), at = spot
   loop {
     invariant every split: Split {
       every done in 0..split.code.size {
-        if @reads(spot, split, done) {
-          @goes_on_from(spots, split, done) or @reads(at, split, done)
-        }
+        if @reads(spot, split, done) { @goes_on_by(moves, split, done) or @reads(at, split, done) }
       }
     }
 
     // A path from here takes one of its edges, or skips the field.
     proof each_first_step(self, at.state, at.node)
-    state = @states[at.state]
-    if state.piece is not none { spots.push(at) }
-    if at.node > 0 { return spots }
-    next = state.skip else return spots
+    @add_moves(edit moves, at)
+    next = @skip_from(at) else return moves
     at = Spot { state: u32(next), node: 0 }
   }
+}
+
+fn Automaton.add_moves(self, edit moves: List<Move>, spot: Spot) {
+  claim (old moves).is_prefix_of(moves)
+  claim every split: Split {
+    every at: Size {
+      if goes_on(self, spot.state, spot.node, split, at) { @goes_on_by(moves, split, at) }
+    }
+  }
+
+  state = @states[spot.state]
+  piece = state.piece else return
+  edges = @pieces[piece].nodes[spot.node]
+  moves.reserve(edges.size)
+  for edge in edges {
+    moves.push(Move {
+      low: edge.low,
+      high: edge.high,
+      field: u32(state.field),
+      to: @spot_at(spot.state, edge.target),
+    })
+  }
+}
+
+// A field can only be left out at its start.
+pub fn Automaton.skip_from(self, spot: Spot) -> Size? {
+  if spot.node == 0 { @states[spot.state].skip } else { none }
 }
 
 pub fn Automaton.can_end(self, spot: Spot) -> Bool {
@@ -130,18 +160,6 @@ pub fn Automaton.can_end(self, spot: Spot) -> Bool {
   var at: Size = spot.state
   while @states[at].skip is some(next) { at = next }
   @states[at].is_end
-}
-
-pub fn Automaton.piece_at(self, spot: Spot) -> Size {
-  claim spot.state < @states.size and @states[spot.state].piece == result
-
-  @states[spot.state].piece else panic("an opening has a piece")
-}
-
-pub fn Automaton.edges_from(self, spot: Spot) -> [Edge] {
-  claim result == edges_at(self, spot.state, spot.node)
-
-  @pieces[@piece_at(spot)].nodes[spot.node]
 }
 
 // Returns where an edge of this state's piece leads.

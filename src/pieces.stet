@@ -14,7 +14,7 @@ pub type Target = node(Size) | ending(Size)
 pub data Edge { low: u8, high: u8, target: Target } where target != :node(0)
 
 // The field starts at node 0. Each ending has a text that stands for all those that lead to it.
-pub data Piece { nodes: List<List<Edge>>, endings: List<Text> }
+pub data Piece { nodes: List<List<Edge>>, endings: List<Text>, is_table: Bool = false }
 
 // The text leads to an ending that has this stand-in.
 pub spec fn Piece.takes(self, text: [u8], stand_in: [u8]) -> Bool {
@@ -28,7 +28,7 @@ pub fn Piece.of_codes(codes: [Str], stand_ins: [Text]) -> Piece {
   require codes.size == stand_ins.size
   claim every at, code in codes { code.size == 0 or result.takes(code, stand_ins[at]) }
 
-  var piece = Piece { nodes: [[]], endings: [] }
+  var piece = Piece { nodes: [[]], endings: [], is_table: true }
   var endings = Map<Text, Size>(), children = Map<(Size, u8), Size>()
   for at, code in codes {
     invariant every text, ending in endings { piece.endings.get(ending) == text }
