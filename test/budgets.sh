@@ -1,0 +1,5 @@
+#!/bin/sh
+# The budgets are for optimized code, and a .stet script isn't optimized.
+set -e
+stet build test/budgets/main.stet -o tmp/budgets
+tmp/budgets
