@@ -61,16 +61,29 @@ fn add_code(
     invariant are_children(children, nodes) and keeps_paths(old nodes, nodes)
     invariant spells(nodes, code[..at], :node(node))
 
-    child = children.get_or_insert((node, byte), nodes.size)
-    if child == nodes.size {
-      nodes.push([])
-      add_edge(edit nodes, node, Edge { low: byte, high: byte, target: :node(child) })
-    }
-
-    node = child
+    node = child_of(edit nodes, edit children, node, byte)
   }
 
   add_edge(edit nodes, node, Edge { low: last, high: last, target: :ending(ending) })
+}
+
+fn child_of(
+  edit nodes: List<List<Edge>>,
+  edit children: Map<(Size, u8), Size>,
+  node: Size,
+  byte: u8,
+) -> Size {
+  proved require are_children(children, nodes)
+  claim are_children(children, nodes) and keeps_paths(old nodes, nodes)
+  claim has_step(nodes, node, byte, :node(result))
+
+  child = children.get_or_insert((node, byte), nodes.size)
+  if child == nodes.size {
+    nodes.push([])
+    add_edge(edit nodes, node, Edge { low: byte, high: byte, target: :node(child) })
+  }
+
+  child
 }
 
 spec fn are_children(children: Map<(Size, u8), Size>, nodes: [List<Edge>]) -> Bool {
