@@ -1,16 +1,18 @@
 // Follows two readings of the same bytes through a scheme, until they differ and can both end.
 
 import ./automaton { Automaton, Move, Spot }
-import ./crossings { Crossings, Hop }
+import ./crossings { Crossings, Hop, Place }
 import ./doubles {
   are_steps, has_joint_step, has_steps, hops_go_on, improves, is_explored, is_explored_before,
   is_pair_of, is_stuck, leads_to_double, setting_of, some_step_goes_on, some_visit_is_waiting,
   takes_hops,
 }
-import ./hops { leads_from }
+import ./hops { is_place_of, leads_from }
 
-// This only affects the audit's speed. Most readings that part ways do so within a few bytes.
+// These only affect the audit's speed. Most readings that part ways do so within a few bytes, and a
+// step costs about as much as queueing this many hops.
 const steps_to_look_ahead = 32
+const hops_per_spare_step = 16
 
 // Two readings differ once they've given some byte to different fields.
 pub data Pair { first: Spot, second: Spot, differs: Bool }
@@ -41,13 +43,16 @@ pub const start = Pair {
 // Level n has the pairs that wait at a depth of n, with the positions of their visits.
 pub data Queue { visits: Map<Pair, Visit>, levels: List<List<(Pair, u32)>> }
 
+// Lists that are used again for each pair, since making them would be much of the audit's work.
+data Scratch { ones: List<Move> = [], others: List<Move> = [], steps: List<Step> = [] }
+
 // Returns one of the shortest codes that split in two ways, if there is one.
 pub fn shortest_double(automaton: Automaton) -> Text? {
   claim every size: Size {
     if leads_to_double(automaton, start, size) { result is some(code) and code.size <= size }
   }
 
-  var crossings = Crossings(automaton), depth: Size = 0
+  var crossings = Crossings(automaton), scratch = Scratch {}, depth: Size = 0
   var queue = Queue {
     visits: Map.of_pairs([(start, Visit { depth: 0, previous: 0, last: 0 })]),
     levels: [[(start, 0)]],
@@ -63,7 +68,7 @@ pub fn shortest_double(automaton: Automaton) -> Text? {
       some_visit_is_waiting(automaton, queue.visits, depth, start, size)
     }
 
-    if explore(edit queue, edit crossings, depth) is some(at) {
+    if explore(edit queue, edit crossings, edit scratch, depth) is some(at) {
       return code_up_to(queue.visits, crossings, at, depth)
     }
 
@@ -80,7 +85,12 @@ pub fn shortest_double(automaton: Automaton) -> Text? {
 }
 
 // Queues all that follows one level. If that has a double, returns the position of its visit.
-fn explore(edit queue: Queue, edit crossings: Crossings, depth: Size) -> u32? {
+fn explore(
+  edit queue: Queue,
+  edit crossings: Crossings,
+  edit scratch: Scratch,
+  depth: Size,
+) -> u32? {
   spec automaton = old crossings.automaton
   proved require queue.has_waiting(depth) and depth < queue.levels.size
   claim identical(crossings.automaton, automaton) and queue.has_waiting(depth + 1)
@@ -96,7 +106,12 @@ fn explore(edit queue: Queue, edit crossings: Crossings, depth: Size) -> u32? {
     invariant every item in level[..done] { is_explored(automaton, queue.visits, item.0, depth) }
 
     if is_double(crossings.automaton, pair) { return at }
-    queue.add(steps_from(edit crossings, pair), at, depth)
+    if crossings.place_of(pair.first, pair.second) is some(place) {
+      queue.add(steps_across(edit crossings, edit scratch, pair, place), at, depth)
+    } else {
+      list_steps(crossings.automaton, pair, edit scratch)
+      queue.add(scratch.steps, at, depth)
+    }
   }
 
   none
@@ -138,37 +153,43 @@ fn Queue.add(edit self, steps: [Step], previous: u32, depth: Size) {
   }
 }
 
-// Returns the steps that cross a shared table, or else those that take one byte.
-fn steps_from(edit crossings: Crossings, pair: Pair) -> List<Step> {
+// Returns the steps that lead from a pair in a shared table to the end of either reading's field.
+fn steps_across(
+  edit crossings: Crossings,
+  edit scratch: Scratch,
+  pair: Pair,
+  place: Place,
+) -> List<Step> {
   spec automaton = old crossings.automaton
+  proved require is_place_of(crossings.automaton, pair.first, pair.second, place)
   claim identical(crossings.automaton, automaton) and are_steps(automaton, pair, result)
-
-  place =
-    crossings.place_of(pair.first, pair.second) else return byte_steps(crossings.automaton, pair)
 
   hops = crossings.hops_from(place)
   states = crossings.automaton.states
   differs = pair.differs or states[pair.first.state].field != states[pair.second.state].field
-  steps = hop_steps(crossings.automaton, Pair { ..pair, differs }, hops)
+  steps = hop_steps(crossings.automaton, Pair { ..pair, differs }, hops, edit scratch)
   proof hops_go_on(automaton, pair, place, differs, hops, steps)
   steps
 }
 
-fn hop_steps(automaton: Automaton, pair: Pair, hops: [Hop]) -> List<Step> {
+fn hop_steps(automaton: Automaton, pair: Pair, hops: [Hop], edit scratch: Scratch) -> List<Step> {
   claim takes_hops(automaton, pair, hops, result)
 
-  var steps = List<Step>(), stuck = Set<Pair>()
+  var steps = List<Step>(), stuck = Set<Pair>(), spare = hops.size / hops_per_spare_step
   for at, hop in hops {
     invariant takes_hops(automaton, pair, hops[..at], steps)
     invariant every known in stuck { is_stuck(automaton, known) }
 
     next = pair_after(automaton, pair, hop)
 
-    // Each code that begins another has such a hop, and to queue them for each state would take
-    // gigabytes.
-    is_inside = hop.first is :node(_) or hop.second is :node(_)
-    var fuel = steps_to_look_ahead
-    if is_inside and not may_go_on(automaton, next, edit stuck, edit fuel) { continue }
+    // Each code that begins another leaves one reading inside the table, and to queue all of those
+    // for each state would take gigabytes. A look that rules nothing out is paid for from `spare`.
+    if spare > 0 and (hop.first is :node(_) or hop.second is :node(_)) {
+      given = min(spare, steps_to_look_ahead)
+      var fuel = given
+      if not may_go_on(automaton, next, edit stuck, edit fuel, edit scratch) { continue }
+      spare -= given - fuel
+    }
 
     steps.push(Step { pair: next, size: hop.size, last: hop.last })
   }
@@ -190,7 +211,13 @@ fn pair_after(automaton: Automaton, pair: Pair, hop: Hop) -> Pair {
 
 // Returns false if it takes only this many steps to show that the pair leads to no double.
 // allow(deep-input): each level uses up some of the fuel, which starts small.
-fn may_go_on(automaton: Automaton, pair: Pair, edit stuck: Set<Pair>, edit fuel: Int) -> Bool {
+fn may_go_on(
+  automaton: Automaton,
+  pair: Pair,
+  edit stuck: Set<Pair>,
+  edit fuel: Int,
+  edit scratch: Scratch,
+) -> Bool {
   proved require every known in stuck { is_stuck(automaton, known) }
   claim every known in stuck { is_stuck(automaton, known) }
   claim result or is_stuck(automaton, pair)
@@ -200,37 +227,37 @@ fn may_go_on(automaton: Automaton, pair: Pair, edit stuck: Set<Pair>, edit fuel:
   if stuck.has(pair) { return false }
   if fuel <= 0 or is_double(automaton, pair) { return true }
   fuel -= 1
-  steps = byte_steps(automaton, pair)
+  list_steps(automaton, pair, edit scratch)
+  steps = copy scratch.steps
   for at, step in steps {
     invariant fuel < old fuel and every done in steps[..at] { is_stuck(automaton, done.pair) }
     invariant every known in stuck { is_stuck(automaton, known) }
 
-    if may_go_on(automaton, step.pair, edit stuck, edit fuel) { return true }
+    if may_go_on(automaton, step.pair, edit stuck, edit fuel, edit scratch) { return true }
   }
 
   stuck.add(pair)
   false
 }
 
-// Returns each pair that one more byte leads to.
-fn byte_steps(automaton: Automaton, pair: Pair) -> List<Step> {
-  claim are_steps(automaton, pair, result)
+// Lists each pair that one more byte leads to.
+fn list_steps(automaton: Automaton, pair: Pair, edit scratch: Scratch) {
+  claim are_steps(automaton, pair, scratch.steps)
 
-  ones = automaton.moves_from(pair.first)
-  others = automaton.moves_from(pair.second)
-  steps = joint_steps(ones, others, pair.differs)
-  proof some_step_goes_on(automaton, pair, ones, others, steps)
-  steps
+  automaton.list_moves(pair.first, edit scratch.ones)
+  automaton.list_moves(pair.second, edit scratch.others)
+  join(scratch.ones, scratch.others, pair.differs, edit scratch.steps)
+  proof some_step_goes_on(automaton, pair, scratch.ones, scratch.others, scratch.steps)
 }
 
-fn joint_steps(ones: [Move], others: [Move], differs: Bool) -> List<Step> {
+fn join(ones: [Move], others: [Move], differs: Bool, edit steps: List<Step>) {
   claim every one in ones {
-    every other in others { has_joint_step(result, one, other, differs) }
+    every other in others { has_joint_step(steps, one, other, differs) }
   }
 
   // Two readings at one spot have the same moves, and it doesn't matter which makes which.
   is_mirrored = ones == others
-  var steps = List<Step>()
+  steps.clear()
   for at, one in ones {
     for other in others[if is_mirrored { at } else { 0 }..] {
       byte = max(one.low, other.low)
@@ -240,8 +267,6 @@ fn joint_steps(ones: [Move], others: [Move], differs: Bool) -> List<Step> {
       steps.push(Step { pair, size: 1, last: byte })
     }
   }
-
-  steps
 }
 
 fn code_up_to(visits: Map<Pair, Visit>, crossings: Crossings, last: u32, depth: Size) -> Text {

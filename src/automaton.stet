@@ -104,11 +104,12 @@ pub spec fn Automaton.lists_moves(self, moves: [Move], spot: Spot) -> Bool {
   }
 }
 
-// Returns the moves that can be made next, including those beyond fields that can be left out.
-pub fn Automaton.moves_from(self, spot: Spot) -> List<Move> {
-  claim @lists_moves(result, spot)
+// Lists the moves that can be made next, including those beyond fields that can be left out.
+pub fn Automaton.list_moves(self, spot: Spot, edit moves: List<Move>) {
+  claim @lists_moves(moves, spot)
 
-  var moves = List<Move>(), at = spot
+  moves.clear()
+  var at = spot
   loop {
     invariant every split: Split {
       every done in 0..split.code.size {
@@ -119,7 +120,7 @@ pub fn Automaton.moves_from(self, spot: Spot) -> List<Move> {
     // A path from here takes one of its edges, or skips the field.
     proof each_first_step(self, at.state, at.node)
     @add_moves(edit moves, at)
-    next = @skip_from(at) else return moves
+    next = @skip_from(at) else return
     at = Spot { state: u32(next), node: 0 }
   }
 }
@@ -134,9 +135,7 @@ fn Automaton.add_moves(self, edit moves: List<Move>, spot: Spot) {
 
   state = @states[spot.state]
   piece = state.piece else return
-  edges = @pieces[piece].nodes[spot.node]
-  moves.reserve(edges.size)
-  for edge in edges {
+  for edge in @pieces[piece].nodes[spot.node] {
     moves.push(Move {
       low: edge.low,
       high: edge.high,
