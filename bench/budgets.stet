@@ -271,10 +271,26 @@ fn audit_any_catalog(edit rng: Rng, shape: Middle) {
   }
 }
 
+// Half of the items begin others, and every maker's models can take what's left over.
+fn audit_many_doubles(edit rng: Rng) {
+  makers = List.filled_by(1_000, number => number.zero_pad(3))
+  items = any_items(edit rng, "item", 8, 8).rows()[..15_000].map(row => row.code)
+  middle = codes("item", items + items.map(item => item + "A"))
+  fields =
+    catalog(makers, [middle], (at, letter) => if letter == 'A' { "AB{at}" } else { "{letter}{at}" })
+  audit_in_budget(
+    "a catalog with 15 million doubles",
+    fields,
+    false,
+    found => found?.code.size == 14,
+  )
+}
+
 fn main() {
   var rng = random.new(1)
   for shape in Middle.all { audit_any_catalog(edit rng, shape) }
   audit_catalog()
+  audit_many_doubles(edit rng)
   for layout in Layout.all {
     fields = any_branches(edit rng, 2_000, layout)
     audit_branches("{layout}", fields, families(2_000)[rng.below(2_000)], rng.below(2) == 0)
