@@ -3,7 +3,7 @@
 
 pub module
 
-import ./src/audit { shortest_double, start }
+import ./src/audit { shortest_double }
 import ./src/automaton { Automaton }
 import ./src/capitals { are_compared_as, in_capitals }
 import ./src/checks
@@ -23,6 +23,7 @@ import ./src/rules {
   as_compared, is_beginning, is_split, joined, lists_fields, lists_in_order, tells_symbols_apart,
 }
 import ./src/search { Search }
+import ./src/steps { start }
 import ./src/well_formed { is_well_formed }
 import ./src/wrong_checks { blame, is_first_wrong }
 

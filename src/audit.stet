@@ -1,50 +1,18 @@
 // Follows two readings of the same bytes through a scheme, until they differ and can both end.
 
-import ./automaton { Automaton, Move, Spot }
-import ./crossings { Crossings, Hop, Place }
+import ./automaton { Automaton }
+import ./crossings { Crossings }
 import ./doubles {
-  are_steps, has_joint_step, has_steps, hops_go_on, improves, is_explored, is_explored_before,
-  is_pair_of, is_stuck, leads_to_double, setting_of, some_step_goes_on, some_visit_is_waiting,
-  takes_hops,
+  has_steps, improves, is_explored, is_explored_before, leads_to_double, some_visit_is_waiting,
 }
-import ./hops { is_place_of, leads_from }
-
-// These only affect the audit's speed. Most readings that part ways do so within a few bytes, and a
-// step costs about as much as queueing this many hops.
-const steps_to_look_ahead = 32
-const hops_per_spare_step = 16
-
-// Two readings differ once they've given some byte to different fields.
-pub data Pair { first: Spot, second: Spot, differs: Bool }
-
-// It doesn't matter which reading is which, so a pair is kept in one order.
-fn Pair.new(one: Spot, other: Spot, differs: Bool) -> Pair {
-  claim is_pair_of(result, one, other, differs)
-
-  if one.state < other.state or (one.state == other.state and one.node <= other.node) {
-    Pair { first: one, second: other, differs }
-  } else {
-    Pair { first: other, second: one, differs }
-  }
-}
-
-// Leads to a pair by `size` bytes, the last of which has the link `last`.
-pub data Step { pair: Pair, size: u32, last: u32 } where size > 0
+import ./lookout { steps_across }
+import ./steps { Pair, Scratch, Step, is_double, list_steps, start }
 
 // The shortest way to a pair so far has `depth` bytes, and comes from the visit at `previous`.
 pub data Visit { depth: u32, previous: u32, last: u32 }
 
-pub const start = Pair {
-  first: Spot { state: 0, node: 0 },
-  second: Spot { state: 0, node: 0 },
-  differs: false,
-}
-
 // Level n has the pairs that wait at a depth of n, with the positions of their visits.
 pub data Queue { visits: Map<Pair, Visit>, levels: List<List<(Pair, u32)>> }
-
-// Lists that are used again for each pair, since making them would be much of the audit's work.
-data Scratch { ones: List<Move> = [], others: List<Move> = [], steps: List<Step> = [] }
 
 // Returns one of the shortest codes that split in two ways, if there is one.
 pub fn shortest_double(automaton: Automaton) -> Text? {
@@ -117,12 +85,6 @@ fn explore(
   none
 }
 
-fn is_double(automaton: Automaton, pair: Pair) -> Bool {
-  claim result or not leads_to_double(automaton, pair, 0)
-
-  pair.differs and automaton.can_end(pair.first) and automaton.can_end(pair.second)
-}
-
 // Each pair that's at least this deep is waiting in its level.
 spec fn Queue.has_waiting(self, depth: Int) -> Bool {
   every pair, visit in @visits {
@@ -150,122 +112,6 @@ fn Queue.add(edit self, steps: [Step], previous: u32, depth: Size) {
     @visits.value_at(at) = visit
     @levels.grow_to(visit.depth + 1, [])
     @levels[visit.depth].push((step.pair, u32(at)))
-  }
-}
-
-// Returns the steps that lead from a pair in a shared table to the end of either reading's field.
-fn steps_across(
-  edit crossings: Crossings,
-  edit scratch: Scratch,
-  pair: Pair,
-  place: Place,
-) -> List<Step> {
-  spec automaton = old crossings.automaton
-  proved require is_place_of(crossings.automaton, pair.first, pair.second, place)
-  claim identical(crossings.automaton, automaton) and are_steps(automaton, pair, result)
-
-  hops = crossings.hops_from(place)
-  states = crossings.automaton.states
-  differs = pair.differs or states[pair.first.state].field != states[pair.second.state].field
-  steps = hop_steps(crossings.automaton, Pair { ..pair, differs }, hops, edit scratch)
-  proof hops_go_on(automaton, pair, place, differs, hops, steps)
-  steps
-}
-
-fn hop_steps(automaton: Automaton, pair: Pair, hops: [Hop], edit scratch: Scratch) -> List<Step> {
-  claim takes_hops(automaton, pair, hops, result)
-
-  var steps = List<Step>(), stuck = Set<Pair>(), spare = hops.size / hops_per_spare_step
-  for at, hop in hops {
-    invariant takes_hops(automaton, pair, hops[..at], steps)
-    invariant every known in stuck { is_stuck(automaton, known) }
-
-    next = pair_after(automaton, pair, hop)
-
-    // Each code that begins another leaves one reading inside the table, and to queue all of those
-    // for each state would take gigabytes. A look that rules nothing out is paid for from `spare`.
-    if spare > 0 and (hop.first is :node(_) or hop.second is :node(_)) {
-      given = min(spare, steps_to_look_ahead)
-      var fuel = given
-      if not may_go_on(automaton, next, edit stuck, edit fuel, edit scratch) { continue }
-      spare -= given - fuel
-    }
-
-    steps.push(Step { pair: next, size: hop.size, last: hop.last })
-  }
-
-  steps
-}
-
-fn pair_after(automaton: Automaton, pair: Pair, hop: Hop) -> Pair {
-  claim every left: Size {
-    if leads_from(automaton, setting_of(pair), hop.first, hop.second, left) {
-      leads_to_double(automaton, result, left)
-    }
-  }
-
-  one = automaton.spot_at(pair.first.state, hop.first)
-  other = automaton.spot_at(pair.second.state, hop.second)
-  Pair(one, other, pair.differs)
-}
-
-// Returns false if it takes only this many steps to show that the pair leads to no double.
-// allow(deep-input): each level uses up some of the fuel, which starts small.
-fn may_go_on(
-  automaton: Automaton,
-  pair: Pair,
-  edit stuck: Set<Pair>,
-  edit fuel: Int,
-  edit scratch: Scratch,
-) -> Bool {
-  proved require every known in stuck { is_stuck(automaton, known) }
-  claim every known in stuck { is_stuck(automaton, known) }
-  claim result or is_stuck(automaton, pair)
-  claim fuel <= old fuel
-  decreases fuel
-
-  if stuck.has(pair) { return false }
-  if fuel <= 0 or is_double(automaton, pair) { return true }
-  fuel -= 1
-  list_steps(automaton, pair, edit scratch)
-  steps = copy scratch.steps
-  for at, step in steps {
-    invariant fuel < old fuel and every done in steps[..at] { is_stuck(automaton, done.pair) }
-    invariant every known in stuck { is_stuck(automaton, known) }
-
-    if may_go_on(automaton, step.pair, edit stuck, edit fuel, edit scratch) { return true }
-  }
-
-  stuck.add(pair)
-  false
-}
-
-// Lists each pair that one more byte leads to.
-fn list_steps(automaton: Automaton, pair: Pair, edit scratch: Scratch) {
-  claim are_steps(automaton, pair, scratch.steps)
-
-  automaton.list_moves(pair.first, edit scratch.ones)
-  automaton.list_moves(pair.second, edit scratch.others)
-  join(scratch.ones, scratch.others, pair.differs, edit scratch.steps)
-  proof some_step_goes_on(automaton, pair, scratch.ones, scratch.others, scratch.steps)
-}
-
-fn join(ones: [Move], others: [Move], differs: Bool, edit steps: List<Step>) {
-  claim every one in ones {
-    every other in others { has_joint_step(steps, one, other, differs) }
-  }
-
-  // Two readings at one spot have the same moves, and it doesn't matter which makes which.
-  is_mirrored = ones == others
-  steps.clear()
-  for at, one in ones {
-    for other in others[if is_mirrored { at } else { 0 }..] {
-      byte = max(one.low, other.low)
-      if byte > min(one.high, other.high) { continue }
-
-      pair = Pair(one.to, other.to, differs or one.field != other.field)
-      steps.push(Step { pair, size: 1, last: byte })
-    }
   }
 }
 

@@ -169,6 +169,19 @@ spec fn are_queued(hops: [Hop], seen: Set<(Target, Target)>, limit: Int) -> Bool
     }
 }
 
+// Returns a link for the last of these bytes, which follow the one at `previous`.
+pub fn Crossings.link(edit self, previous: u32, bytes: [u8]) -> u32 {
+  claim identical(@automaton, old @automaton)
+
+  var last = previous
+  for byte in bytes {
+    @links.push(Link { byte, previous: last })
+    last = u32(@links.size - 1)
+  }
+
+  last
+}
+
 // Adds the bytes of a hop, from its last to its first.
 pub fn Crossings.add_backward(self, edit bytes: List<u8>, size: u32, last: u32) {
   claim bytes.size == old bytes.size + size

@@ -1,6 +1,6 @@
 // Why the audit's search finds a shortest code with two splits, whenever there is one.
 
-import ./audit { Pair, Step, Visit, start }
+import ./audit { Visit }
 import ./automaton { Automaton, Move, Spot }
 import ./coverage { Split, cuts_rise, each_first_step }
 import ./crossings { Hop, Place }
@@ -9,10 +9,18 @@ import ./hops {
   Setting, are_hops, differ_at, fits, has_way, is_place_of, leads_from, leads_on, will_differ,
 }
 import ./rules { is_split }
+import ./steps { Pair, Step, finish, start }
 
 // From this pair, two different splits of one code can each read its last `left` bytes and end.
 pub spec fn leads_to_double(automaton: Automaton, pair: Pair, left: Int) -> Bool {
-  leads_from(automaton, setting_of(pair), :node(pair.first.node), :node(pair.second.node), left)
+  (pair == finish and left == 0)
+    or leads_from(
+      automaton,
+      setting_of(pair),
+      :node(pair.first.node),
+      :node(pair.second.node),
+      left,
+    )
 }
 
 pub spec fn setting_of(pair: Pair) -> Setting {
@@ -34,10 +42,6 @@ pub proof fn two_splits_are_a_double(fields: [Field], automaton: Automaton, a: S
   }
 }
 
-pub spec fn is_stuck(automaton: Automaton, pair: Pair) -> Bool {
-  every left: Size { not leads_to_double(automaton, pair, left) }
-}
-
 pub spec fn is_pair_of(pair: Pair, one: Spot, other: Spot, differs: Bool) -> Bool {
   pair.differs == differs
     and ((pair.first == one and pair.second == other)
@@ -45,7 +49,7 @@ pub spec fn is_pair_of(pair: Pair, one: Spot, other: Spot, differs: Bool) -> Boo
 }
 
 // One of the steps is on the way to a double that has at most `total` bytes left, with its own.
-spec fn has_step(automaton: Automaton, steps: [Step], total: Int) -> Bool {
+pub spec fn has_step(automaton: Automaton, steps: [Step], total: Int) -> Bool {
   any step in steps {
     any left: Size {
       step.size + left <= total and leads_to_double(automaton, step.pair, left)
@@ -90,14 +94,12 @@ pub proof fn some_step_goes_on(
   }
 }
 
-// Each of the pair's hops that's on the way to a double has a step that is too.
-pub spec fn takes_hops(automaton: Automaton, pair: Pair, hops: [Hop], steps: [Step]) -> Bool {
+// Each of the pair's hops that's on the way to a double has a step that does as well.
+spec fn takes_hops(automaton: Automaton, pair: Pair, hops: [Hop], steps: [Step]) -> Bool {
   every hop in hops {
     every left: Size {
       if leads_from(automaton, setting_of(pair), hop.first, hop.second, left) {
-        any step in steps {
-          step.size == hop.size and leads_to_double(automaton, step.pair, left)
-        }
+        has_step(automaton, steps, hop.size + left)
       }
     }
   }

@@ -1,10 +1,11 @@
 // Compares the package with the model, on random schemes.
 
 import random { Rng }
-import runcode { Field, Part, Scheme, Stop }
+import runcode { Condition, Field, Part, Row, Scheme, Stop }
+import ./helpers { codes }
 import ./mixed_case { ignoring_case }
 import ./model { Draft, WrongDigit, all_drafts, meets }
-import ./samples { any_sample }
+import ./samples { Sample, any_sample }
 
 // Starts from a code that the scheme can make, and sometimes spoils it.
 fn sample_code(edit rng: Rng, drafts: [Draft], digits: [Text]) -> Text {
@@ -104,6 +105,28 @@ fn respelled(text: Str, digits: [Text]) -> Text {
     .join("")
 }
 
+fn expect_audit(sample: Sample) {
+  whole = all_drafts(sample).filter(draft => draft.field_count == sample.fields.size)
+  var doubles = whole.group_by(draft => draft.code)
+  doubles.retain((_, drafts) => drafts.size > 1)
+
+  ambiguity = Scheme(sample.fields, sample.ignores_case).audit() else {
+    expect doubles.is_empty()
+    return
+  }
+
+  expect doubles.keys().map(code => code.size).min() == ambiguity.code.size
+  expect ambiguity.first.parts != ambiguity.second.parts
+  splits = doubles[respelled(ambiguity.code, sample.digits)].map(draft => draft.parts)
+  for reading in [ambiguity.first, ambiguity.second] {
+    expect reading.parts.map(part => part.text).join("") == ambiguity.code
+    expect splits.has(reading.parts.map(part => Part {
+      ..part,
+      text: respelled(part.text, sample.digits),
+    }))
+  }
+}
+
 test "the audit finds a shortest double reading whenever the model has one" (seed: u64) {
   has_numbers = each(false, true)
   ignores_case = each(false, true)
@@ -111,24 +134,41 @@ test "the audit finds a shortest double reading whenever the model has one" (see
   for _ in 0..20 {
     var sample = any_sample(edit rng, has_numbers)
     if ignores_case { sample = ignoring_case(edit rng, sample) }
-    whole = all_drafts(sample).filter(draft => draft.field_count == sample.fields.size)
-    var doubles = whole.group_by(draft => draft.code)
-    doubles.retain((_, drafts) => drafts.size > 1)
+    expect_audit(sample)
+  }
+}
 
-    ambiguity = Scheme(sample.fields, ignores_case).audit() else {
-      expect doubles.is_empty()
-      continue
+// Returns up to this many codes. They're short, and have so few characters that many begin others.
+fn overlapping_codes(edit rng: Rng, count: Size, shortest: Size, longest: Size) -> List<Text> {
+  Set.of(List.filled_by(count, _ => {
+    List.filled_by(shortest + rng.below(longest - shortest + 1), _ => "{rng.below(2)}").join("")
+  })).keys()
+}
+
+// The items' table is shared by the makers, and is large enough for the audit to look ahead.
+test "the audit agrees with the model when a table lies between two linked ones" (seed: u64) {
+  var rng = random.new(seed)
+  for _ in 0..3 {
+    makers = overlapping_codes(edit rng, 3, 2 - rng.below(2), 2)
+    items = overlapping_codes(edit rng, 1 + rng.below(80), 1 + rng.below(4), 6)
+    var models = List<Row>()
+    for maker in makers {
+      for code in overlapping_codes(edit rng, 2, 2 - rng.below(2), 2 + rng.below(2)) {
+        ending = if rng.below(2) == 0 { "A" } else { "" }
+        models.push(Row(code + ending, "a model").when(Condition.one_of("maker", [maker])))
+      }
     }
 
-    expect doubles.keys().map(code => code.size).min() == ambiguity.code.size
-    expect ambiguity.first.parts != ambiguity.second.parts
-    splits = doubles[respelled(ambiguity.code, sample.digits)].map(draft => draft.parts)
-    for reading in [ambiguity.first, ambiguity.second] {
-      expect reading.parts.map(part => part.text).join("") == ambiguity.code
-      expect splits.has(reading.parts.map(part => Part {
-        ..part,
-        text: respelled(part.text, sample.digits),
-      }))
+    var fields: List<Field> = [
+      codes("maker", makers.map(code => code[..])),
+      Field { ..codes("item", items.map(code => code[..])), is_optional: rng.below(4) == 0 },
+      Field.codes("model", models),
+    ]
+
+    if rng.below(3) == 0 {
+      fields.insert(1 + rng.below(3), Field.digits("run", 1, up_to: 1 + rng.below(2)))
     }
+
+    expect_audit(Sample { fields, digits: ["0", "1"] })
   }
 }
