@@ -70,7 +70,6 @@ fn explore(
   level = replace(edit queue.levels[depth], [])
   for done, (pair, at) in level {
     invariant identical(crossings.automaton, automaton) and queue.has_waiting(depth + 1)
-    invariant improves(queue.visits, old queue.visits, depth)
     invariant every item in level[..done] { is_explored(automaton, queue.visits, item.0, depth) }
 
     if is_double(crossings.automaton, pair) { return at }

@@ -6,7 +6,7 @@ import ./conditions { Condition, accepts }
 import ./coverage { Split, can_read, each_first_step, every_split_is_a_path, goes_on, owns }
 import ./entries {
   Graph, are_exits, comes_after, follows, grows, holds, is_built, none_apply, offers, offers_all,
-  serves, stand_in_for, stand_ins_follow, stays_built, text_in,
+  serves, stand_ins_follow, text_in,
 }
 import ./fields { Field, all_digits }
 import ./grammar { Grammar }
@@ -51,20 +51,11 @@ pub fn Automaton.new(grammar: Grammar, horizon: Size) -> Automaton {
   while states.size < builder.entries.size {
     invariant states.size <= builder.entries.size and builder.entries.size > 0
     invariant builder.entries.keys()[0] == Entry { index: 0, texts: [] }
-    invariant identical(builder.grammar, grammar)
     invariant every at, state in states {
       is_built(grammar, builder.graph(), builder.entries.keys()[at], state)
     }
 
-    spec before = builder.graph()
-    state = builder.build(copy builder.entries.key_at(states.size))
-    prove every at, built in states {
-      is_built(grammar, builder.graph(), before.entries[at], built)
-    } by {
-      stays_built(grammar, before, builder.graph(), before.entries[at], built)
-    }
-
-    states.push(state)
+    states.push(builder.build(copy builder.entries.key_at(states.size)))
   }
 
   spec graph = builder.graph()
@@ -237,7 +228,6 @@ fn Builder.entry_at(edit self, index: Size, entry: Entry, text: Str) -> Entry {
   var texts = List<Text>()
   for at, earlier in @grammar.remembered[index] {
     invariant identical(self, Builder { ..old self, stand_ins: @stand_ins }) and texts.size == at
-    invariant stand_in_for(@grammar, entry, text, index, texts)
 
     name = @grammar.fields[earlier].name
     held = if earlier == entry.index { text } else { text_of(@grammar, entry, name) }

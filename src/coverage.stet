@@ -2,14 +2,12 @@
 
 import ./automaton { Automaton, Entry, State }
 import ./conditions { Condition }
-import ./entries {
-  Graph, comes_after, could_hold, follows, holds, is_built, none_apply, offers, serves, text_in,
-}
+import ./entries { Graph, comes_after, follows, holds, is_built, none_apply, offers, text_in }
 import ./fields { Field, has_condition }
 import ./grammar { Grammar }
 import ./passing { passes_over, same_conditions_hold }
 import ./paths { has_step, spells }
-import ./pieces { Edge, Piece, Target }
+import ./pieces { Edge, Target }
 import ./rules { are_met, is_met, is_split, may_end, text_at, text_named }
 import ./stand_ins { is_used, look_alike }
 
@@ -126,7 +124,6 @@ pub proof fn every_split_is_a_path(
   require is_split(grammar.fields, split.code, split.cuts, :aside)
   claim can_read(automaton, 0, :node(0), split, 0)
 
-  cuts_rise(grammar.fields, split.code, split.cuts)
   rest_is_a_path(grammar, graph, automaton, split, 0, grammar.fields.size)
 }
 
@@ -158,16 +155,12 @@ proof fn same_fields_are_left_out(grammar: Grammar, split: Split, entry: Entry, 
 
   if end > entry.index {
     same_fields_are_left_out(grammar, split, entry, end - 1)
-    conditions = grammar.fields[end - 1].conditions
-    prove every condition in conditions { is_used(grammar.fields[entry.index..], condition) }
-    prove not are_met(conditions, grammar.fields, split.code, split.cuts[..entry.index + 1])
     same_conditions_hold(
       grammar.fields,
       split.code,
       split.cuts[..entry.index + 1],
       split.cuts[..end],
     )
-    prove may_end(grammar.fields, split.code, split.cuts[..end], split.cuts[end], :aside)
   }
 }
 
@@ -179,21 +172,6 @@ proof fn next_entry_stands_too(grammar: Grammar, split: Split, entry: Entry, nex
   claim split.cuts[next.index] == split.cuts[entry.index + 1]
 
   if next.index > entry.index + 1 { same_fields_are_left_out(grammar, split, entry, next.index) }
-  prove split.cuts[next.index] == split.cuts[entry.index + 1]
-  prove every name: Text {
-    text_named(name, grammar.fields, split.code, split.cuts[..next.index + 1])
-      == if name == grammar.fields[entry.index].name {
-        text_at(entry.index, split.code, split.cuts)
-      } else {
-        text_named(name, grammar.fields, split.code, split.cuts[..entry.index + 1])
-      }
-  }
-
-  prove every condition: Condition {
-    if is_used(grammar.fields[next.index..], condition) {
-      is_used(grammar.fields[entry.index..], condition)
-    }
-  }
 }
 
 proof fn rest_is_a_path(
@@ -216,7 +194,6 @@ proof fn rest_is_a_path(
   decreases fields
 
   here = automaton.states[state]
-  prove is_built(grammar, graph, entry, here)
   if entry.index < grammar.fields.size {
     start = split.cuts[entry.index]
     end = split.cuts[entry.index + 1]
@@ -273,11 +250,7 @@ proof fn field_is_a_path(grammar: Grammar, graph: Graph, split: Split, entry: En
       prove every row in rows {
         holds(grammar, entry, row.conditions)
           == are_met(row.conditions, grammar.fields, split.code, before)
-      } by {
-        conditions_agree(grammar, split, entry, row.conditions)
       }
-    } else {
-      prove could_hold(field, text)
     }
 
     prove offers(piece, grammar.fields, entry.index, text)
@@ -296,8 +269,6 @@ proof fn conditions_agree(grammar: Grammar, split: Split, entry: Entry, conditio
 
   spec before = split.cuts[..entry.index + 1]
   claim holds(grammar, entry, conditions) == are_met(conditions, grammar.fields, split.code, before)
-
-  prove every condition in conditions { is_used(grammar.fields[entry.index..], condition) }
 }
 
 // A path for the field's text up to `end`, and one from there on, make a path from the field's

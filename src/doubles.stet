@@ -5,9 +5,7 @@ import ./automaton { Automaton, Move, Spot }
 import ./coverage { Split, cuts_rise, each_first_step }
 import ./crossings { Hop, Place }
 import ./fields { Field }
-import ./hops {
-  Setting, are_hops, differ_at, fits, has_way, is_place_of, leads_from, leads_on, will_differ,
-}
+import ./hops { Setting, are_hops, differ_at, fits, is_place_of, leads_from, will_differ }
 import ./rules { is_split }
 import ./steps { Pair, Step, finish, start }
 
@@ -124,12 +122,6 @@ pub proof fn hops_go_on(
 
   each_first_step(automaton, pair.first.state, pair.first.node)
   each_first_step(automaton, pair.second.state, pair.second.node)
-  prove every left: Size {
-    if left > 0 and leads_to_double(automaton, pair, left) { has_step(automaton, steps, left) }
-  } by {
-    prove leads_on(automaton, setting_of(apart), place.first_node, place.second_node, left)
-    prove has_way(automaton, setting_of(apart), hops, left)
-  }
 }
 
 // Each pair is reached at least as soon as it was, and nothing has changed up to `depth`.

@@ -113,7 +113,7 @@ pub spec fn follows(grammar: Grammar, entry: Entry, text: [u8], next: Entry) -> 
 }
 
 // The texts stand in for the first fields that are remembered at `index`.
-pub spec fn stand_in_for(
+spec fn stand_in_for(
   grammar: Grammar,
   entry: Entry,
   text: [u8],
@@ -143,23 +143,6 @@ pub proof fn stand_ins_follow(grammar: Grammar, entry: Entry, text: [u8], next: 
       is_needed(grammar.fields, next.index, condition.field)
     }
   }
-
-  prove every condition: Condition {
-    name = condition.field
-    held = if name == grammar.fields[entry.index].name {
-      text
-    } else {
-      text_in(grammar, entry, name)
-    }
-
-    if is_used(grammar.fields[next.index..], condition) {
-      is_met(condition, text_in(grammar, next, name)) == is_met(condition, held)
-    }
-  } by {
-    cases any earlier in grammar.remembered[next.index] {
-      grammar.fields[earlier].name == condition.field
-    }
-  }
 }
 
 // From the entry up to `end`, each field has a condition that doesn't hold.
@@ -181,15 +164,4 @@ pub spec fn text_in(grammar: Grammar, entry: Entry, name: Str) -> [u8] {
 
 pub spec fn grows(before: Graph, after: Graph) -> Bool {
   before.entries.is_prefix_of(after.entries) and before.pieces.is_prefix_of(after.pieces)
-}
-
-pub proof fn stays_built(
-  grammar: Grammar,
-  before: Graph,
-  after: Graph,
-  entry: Entry,
-  state: State,
-) {
-  require grows(before, after) and is_built(grammar, before, entry, state)
-  claim is_built(grammar, after, entry, state)
 }

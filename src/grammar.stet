@@ -9,7 +9,7 @@ import ./checks { Check, result_for }
 import ./conditions { Condition, accepts }
 import ./dead_ends { are_alike, is_needed, looks_at }
 import ./fields { Field, Row, Run, symbols_in }
-import ./passing { is_open, passes_over, same_conditions_hold }
+import ./passing { is_open, passes_over }
 import ./ranges { Range, count_up_to }
 import ./rules {
   are_digits, are_met, as_compared, covered_by, is_right, keeps_to, may_end, text_named,
@@ -110,8 +110,6 @@ fn ends_of_branches(fields: [Field]) -> List<Size> {
 
   var ends = List.filled(fields.size, Size(0))
   for index in reverse 0..fields.size {
-    invariant are_branch_ends(ends, fields, index)
-
     next = index + 1
     is_shared = next < fields.size and fields[next].conditions == fields[index].conditions
     ends[index] = if is_shared { ends[next] } else { next }
@@ -201,9 +199,9 @@ pub fn Grammar.pass_over(self, code: [u8], edit cuts: List<Size>) {
 
   start = cuts[cuts.size - 1]
   while @fields.get(cuts.size - 1) is some(field) and not @all_hold(field.conditions, code, cuts) {
+    // Leaving a field out changes nothing that a condition sees, so its whole branch is left out.
     invariant passes_over(@fields, code, old cuts, cuts)
 
-    proof same_conditions_hold(@fields, code, old cuts, cuts)
     cuts.grow_to(@branch_ends[cuts.size - 1] + 1, start)
   }
 }

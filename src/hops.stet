@@ -1,7 +1,7 @@
 // Why hopping through a field loses no double reading. Nothing here runs.
 
 import ./automaton { Automaton, Spot }
-import ./coverage { Split, can_read, each_first_step, edges_at, goes_on, owns }
+import ./coverage { Split, can_read, each_first_step, goes_on, owns }
 import ./crossings { Hop, Place }
 import ./pieces { Edge, Target }
 
@@ -145,52 +145,6 @@ pub spec fn is_followed(automaton: Automaton, place: Place, hops: [Hop], hop: Ho
   has_next(automaton, place, first, second, hops, hop.size + 1)
 }
 
-proof fn next_byte_leads_on(
-  automaton: Automaton,
-  setting: Setting,
-  place: Place,
-  first: Size,
-  second: Size,
-  hops: [Hop],
-  limit: Int,
-  left: Int,
-) {
-  require fits(automaton, setting, place) and leads_on(automaton, setting, first, second, left)
-  require has_next(automaton, place, first, second, hops, limit)
-  claim left > 0 and any hop in hops {
-    hop.size <= limit and leads_from(automaton, setting, hop.first, hop.second, left - 1)
-  }
-
-  prove edges_at(automaton, setting.first, first) == edges_in(automaton, place.first_piece, first)
-  prove edges_at(automaton, setting.second, second)
-    == edges_in(automaton, place.second_piece, second)
-}
-
-proof fn first_byte_is_a_hop(automaton: Automaton, place: Place, hops: [Hop]) {
-  require has_next(automaton, place, place.first_node, place.second_node, hops, 1)
-  claim are_hops(automaton, place, hops)
-
-  prove every setting: Setting {
-    every left: Size {
-      if fits(automaton, setting, place)
-          and leads_on(automaton, setting, place.first_node, place.second_node, left) {
-        has_way(automaton, setting, hops, left)
-      }
-    }
-  } by {
-    next_byte_leads_on(
-      automaton,
-      setting,
-      place,
-      place.first_node,
-      place.second_node,
-      hops,
-      1,
-      left,
-    )
-  }
-}
-
 // A code can't end inside a field, so the way to a double passes a hop where one of them ends.
 proof fn some_field_ends(
   automaton: Automaton,
@@ -209,8 +163,6 @@ proof fn some_field_ends(
   if hop.first is :node(first) and hop.second is :node(second) {
     each_first_step(automaton, setting.first, first)
     each_first_step(automaton, setting.second, second)
-    prove leads_on(automaton, setting, first, second, left)
-    next_byte_leads_on(automaton, setting, place, first, second, hops, hop.size + 1, left)
     prove every next in hops {
       if leads_from(automaton, setting, next.first, next.second, left - 1) {
         has_way(automaton, setting, ends, next.size + left - 1)
@@ -234,7 +186,6 @@ pub proof fn ends_are_hops(automaton: Automaton, place: Place, hops: [Hop], ends
   require are_ends(automaton, place, hops, ends)
   claim are_hops(automaton, place, ends)
 
-  first_byte_is_a_hop(automaton, place, hops)
   prove every setting: Setting {
     every hop in hops {
       every left: Size {

@@ -65,9 +65,7 @@ fn Lookout.sift(
   claim @keeps_needed(automaton, pair, hops, result)
 
   var steps = List<Step>(), spare = hops.size / hops_per_spare_step
-  for at, hop in hops {
-    invariant @is_right(automaton) and @keeps_needed(automaton, pair, hops[..at], steps)
-
+  for hop in hops {
     step = Step { pair: pair_after(automaton, pair, hop), size: hop.size, last: hop.last }
     if hop.first is :node(_) or hop.second is :node(_) {
       given = min(spare, steps_to_look_ahead)

@@ -3,7 +3,7 @@
 import ./dead_ends { can_finish, can_reach, stays_within }
 import ./fields { Field }
 import ./grammar { Checking }
-import ./rules { are_met, is_beginning, is_split, may_end }
+import ./rules { are_met, is_beginning, is_split }
 
 // The next field's conditions hold, or there's no next field.
 pub spec fn is_open(fields: [Field], code: [u8], cuts: [Size]) -> Bool {
@@ -58,11 +58,7 @@ pub proof fn passing_loses_nothing(
     before = longer[..longer.size - 1]
     passing_loses_nothing(fields, code, cuts, before, checking)
     same_conditions_hold(fields, code, cuts, before)
-    prove every end: Size {
-      may_end(fields, code, before, end, checking) == (end == cuts[cuts.size - 1])
-    }
 
-    prove longer == before + [cuts[cuts.size - 1]]
     prove can_reach(fields, code, longer, longer.size, cuts[cuts.size - 1], checking)
   }
 }

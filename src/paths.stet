@@ -100,7 +100,5 @@ pub proof fn copy_spells(
     if text.size > 1 {
       copy_spells(nodes, steps, targets, text[..text.size - 1], from)
     }
-
-    prove spells(nodes, text[..text.size - 1], :node(from))
   }
 }

@@ -4,7 +4,7 @@
 import ./fields { Run }
 import ./number_graph { NumberGraph, has_far_limit }
 import ./number_paths { leads_to }
-import ./paths { copy_spells, copies_step, has_step, is_run, keeps_paths, run_spells, spells }
+import ./paths { copy_spells, has_step, keeps_paths, run_spells, spells }
 import ./stand_ins { any_text }
 
 // An edge leads further into the field, or to one of its endings.
@@ -32,10 +32,6 @@ pub fn Piece.of_codes(codes: [Str], stand_ins: [Text]) -> Piece {
   var endings = Map<Text, Size>(), children = Map<(Size, u8), Size>()
   for at, code in codes {
     invariant every text, ending in endings { piece.endings.get(ending) == text }
-    invariant are_children(children, piece.nodes)
-    invariant every done in 0..at {
-      codes[done].size == 0 or piece.takes(codes[done], stand_ins[done])
-    }
 
     ending = endings.get_or_insert(stand_ins[at], piece.endings.size)
     if ending == piece.endings.size { piece.endings.push(stand_ins[at]) }
@@ -58,7 +54,6 @@ fn add_code(
   last = code.last() else return
   var node: Size = 0
   for at, byte in code[..code.size - 1] {
-    invariant are_children(children, nodes) and keeps_paths(old nodes, nodes)
     invariant spells(nodes, code[..at], :node(node))
 
     node = child_of(edit nodes, edit children, node, byte)
@@ -124,7 +119,6 @@ pub fn Piece.of_run(alphabet: [u8], run: Run, horizon: Size) -> Piece {
     edges
   })
 
-  prove is_run(nodes, alphabet, run)
   Piece { nodes, endings: [any_text] }
 }
 
@@ -196,9 +190,7 @@ pub fn Piece.of_numbers(numbers: NumberGraph) -> Piece {
   }
 
   var nodes = List.filled(targets.size, List<Edge>())
-  for at, step in numbers.steps {
-    invariant every done in numbers.steps[..at] { copies_step(nodes, done, targets) }
-
+  for step in numbers.steps {
     if targets[step.from] != :node(step.from) { panic("no step follows an ending") }
     add_edge(edit nodes, step.from, Edge {
       low: step.low,

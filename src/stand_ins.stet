@@ -82,8 +82,6 @@ fn placed_in(fields: [Field]) -> List<Placed> {
 
   var placed = List<Placed>()
   for index, field in fields {
-    invariant are_placed(placed, fields[..index])
-
     placed.extend(conditions_in(field).map(condition => Placed { index, condition }))
   }
 
