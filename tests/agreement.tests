@@ -145,7 +145,7 @@ fn overlapping_codes(edit rng: Rng, count: Size, shortest: Size, longest: Size) 
   })).keys()
 }
 
-// The items' table is shared by the makers, and is large enough for the audit to look ahead.
+// The items' table is shared by the makers.
 test "the audit agrees with the model when a table lies between two linked ones" (seed: u64) {
   var rng = random.new(seed)
   for _ in 0..3 {
@@ -171,4 +171,31 @@ test "the audit agrees with the model when a table lies between two linked ones"
 
     expect_audit(Sample { fields, digits: ["0", "1"] })
   }
+}
+
+// The audit only looks ahead if many items begin others. Here a hundred do, with one of two tails.
+test "the audit agrees with the model when it looks ahead for a double" (seed: u64) {
+  var rng = random.new(seed), items = List<Text>(), models = List<Row>()
+  tails = overlapping_codes(edit rng, 2, 1, 3).map(code => "B" + code)
+  for item in overlapping_codes(edit rng, 100, 8, 9) {
+    items += [item, item + tails[rng.below(tails.size)]]
+  }
+
+  for maker in ["0", "1"] {
+    for code in overlapping_codes(edit rng, 2, 1, 4) {
+      for start in ["", "B", tails[0]].filter(_ => rng.below(3) > 0) {
+        row = Row("{start}{code}A", "a model").when(Condition.one_of("maker", [maker]))
+        models.push_unique(row)
+      }
+    }
+  }
+
+  models.push(Row("A", "a model of either maker"))
+  fields = [
+    codes("maker", ["0", "1"]),
+    codes("item", items.map(code => code[..])),
+    Field.codes("model", models),
+  ]
+
+  expect_audit(Sample { fields, digits: ["0", "1"] })
 }
