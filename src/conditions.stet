@@ -94,8 +94,8 @@ pub fn Indexed.new(condition: Condition) -> Indexed {
 fn Indexed.accepts(self, code: Text) -> Bool {
   claim result == is_met(@condition, code)
 
-  codes = @codes else return accepts(@condition, code)
-  (codes.has(code) or has_in_range(@condition, code)) != @condition.is_negated
+  is_listed = if @codes is some(codes) { codes.has(code) } else { @condition.codes.has(code) }
+  (is_listed or has_in_range(@condition, code)) != @condition.is_negated
 }
 
 // True if the two conditions alone show that no code can meet both.

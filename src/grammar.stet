@@ -311,7 +311,7 @@ pub fn Grammar.row(self, code: [u8], cuts: [Size], end: Size) -> read Row? {
 }
 
 // True if the fields that have been read meet all of these conditions.
-fn Grammar.all_hold(self, conditions: [Condition], code: [u8], cuts: [Size]) -> Bool {
+inline fn Grammar.all_hold(self, conditions: [Condition], code: [u8], cuts: [Size]) -> Bool {
   claim result == are_met(conditions, @fields, code, cuts)
 
   conditions.all(condition => accepts(condition, @text_of(condition.field, code, cuts)))

@@ -77,7 +77,7 @@ fn IndexedRow.new(row: Row) -> IndexedRow {
   IndexedRow { row, conditions: row.conditions.map(condition => Indexed(condition)) }
 }
 
-fn IndexedRow.excludes(self, other: IndexedRow) -> Bool {
+inline fn IndexedRow.excludes(self, other: IndexedRow) -> Bool {
   claim if result { are_apart(@row, other.row) }
 
   @conditions.any(mine => other.conditions.any(theirs => conflict(mine, theirs)))
