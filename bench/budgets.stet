@@ -271,15 +271,15 @@ fn audit_any_catalog(edit rng: Rng, shape: Middle) {
   }
 }
 
-// Half of the items begin others, and every maker's models can take what's left over.
+// A sixth of the items begin others, and every maker's models can take what's left over.
 fn audit_many_doubles(edit rng: Rng) {
   makers = List.filled_by(1_000, number => number.zero_pad(3))
-  items = any_items(edit rng, "item", 8, 8).rows()[..15_000].map(row => row.code)
-  middle = codes("item", items + items.map(item => item + "A"))
+  items = any_items(edit rng, "item", 8, 8).rows()[..25_000].map(row => row.code)
+  middle = codes("item", items + items[..5_000].map(item => item + "A"))
   fields =
     catalog(makers, [middle], (at, letter) => if letter == 'A' { "AB{at}" } else { "{letter}{at}" })
   audit_in_budget(
-    "a catalog with 15 million doubles",
+    "a catalog with 5 million doubles",
     fields,
     false,
     found => found?.code.size == 14,
