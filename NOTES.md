@@ -24,6 +24,7 @@
 - When case is ignored, a check that gives a letter's two cases different values is a mistake, even if nothing that it covers can hold that letter.
 - A letter that a check's symbols have in both cases is named by its capital. If there are several, it's the first that they write small.
 - An error quotes a code as the description writes it. For a repeated code, that's as the first row with the code does.
+- If several codes are as short, the audit may give any of them.
 - When case is ignored, the audit ignores it too, and its example has its letters A to Z in capitals.
 - Each field of a scheme has its own name.
 - A table can't be empty, and nor can a code or a run. Use an optional field for that.

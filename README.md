@@ -149,30 +149,42 @@ The proofs are about calls that return, so they don't rule out a panic, or a cal
 
 **Only tested:**
 - That neither call panics, and a stop's `expected` and `could_end`. Those are compared with a model that writes out every code of small random schemes. Ranges that are too wide for it are tried near their bounds.
-- That a scheme with no mistakes is accepted, and which mistake is reported otherwise. The proofs only show that an accepted scheme has distinct names, conditions on earlier fields, no clash, and no two rows that could both count for one code.
-- That two values for one letter are refused when case is ignored, and that the right check digit is offered in its symbols' own case.
+- That a scheme with no mistakes is accepted, and which mistake is reported otherwise. The proofs only show that an accepted scheme has distinct names, conditions on earlier fields, no clash, no two rows that could both count for one code, and neither of the two mistakes in a check that are named above.
+- Which letter or list an error about a check gives, that two values for one letter are refused when case is ignored, and that the right check digit is offered in its symbols' own case.
 - A stop's `ranges`, a check's default settings, and the helpers that read or print a result or an error.
 
 ## Speed
-With 12,300 rows in its tables, a scheme takes a few µs to parse a code and about 0.2 s to audit (test/large.stet), whether or not it ignores case. But a small scheme of the wrong shape can take exponential time and memory, and neither call has a limit of its own. So if a scheme or a long code comes from someone you don't trust, set one around the call, as in `tasks.isolated(tasks.Limits { cpu: :total(1s), memory: 64 << 20 }, () => scheme.audit())`.
+With 12,300 rows in its tables, a scheme takes a few µs to parse a code and 0.03 s to audit (test/large.stet). These larger ones are quick too, whether or not they ignore case or have a double reading. bench/budgets.stet holds them, and others of their shapes, to 5 s, and each audit to 500 MB.
+
+| Scheme | Job | Cost |
+|-|-|-|
+| 1,000 makers, then 30,000 items, then ten models for each maker | Audit | 0.1 s, 40 MB |
+| The same, with items of 4 to 8 digits, thousands of which begin others | Audit | 1 to 3 s, 35 MB |
+| 500 families, each with five runs of its own | Read 20,000 codes | 0.2 s, or 0.4 s to refuse them |
+| 2,000 such families | `Scheme`, and then audit | 0.1 s each, 20 MB |
+| 100 codes, each with one row for 20,000 zips and one for 20,000 others | `Scheme` | 0.8 s |
+
+But a small scheme of the wrong shape can take exponential time and memory, and neither call has a limit of its own. So if a scheme or a long code comes from someone you don't trust, set one around the call, as in `tasks.isolated(tasks.Limits { cpu: :total(1s), memory: 64 << 20 }, () => scheme.audit())`.
 
 **The audit** follows every combination of the earlier fields that later conditions still look back at, even if no code can be read in two ways. At any one place, multiply together the number of groups into which those conditions divide each such field's codes or numbers. A product of 100,000 is quick, and **about a million is the practical limit.** It can be lower if codes overlap, since the audit follows pairs of readings.
 
 | n tables, and then n more whose rows each count for one code of the matching table | Product | Audit |
 |-|-|-|
 | n = 5, ten codes each | 100,000 | 0.1 s, 50 MB |
-| n = 6, ten codes each | 1,000,000 | 2 to 3 s, 500 MB |
+| n = 6, ten codes each | 1,000,000 | 1.5 s, 470 MB |
 | n = 8, ten codes each, which is only 160 rows | 100,000,000 | Out of reach: each further pair costs at least ten times as much |
 | n = 19, two codes each | 524,288 | 4 s, 1.4 GB |
 
-A condition stops counting after the field or table that it's on, and an `over` list never counts. So 100 such pairs are quick if each pair is side by side.
+A condition stops counting after the field or table that it's on, and an `over` list never counts. So 100 such pairs are quick if each pair is side by side. A table in between is only gone through once, however large the product is: "n = 5" with 250 more codes in the middle takes 0.2 s and 80 MB. But each of its codes that begins another costs a little for every combination.
 
-A high `up_to` costs the audit nothing, but it spells out the characters that a run has to have. Right after a run that varies in length, that cost can be squared: a run of 3,000 there takes 1 s and 310 MB.
+A high `up_to` costs the audit nothing, but it spells out the characters that a run has to have. Right after a run that varies in length, that cost can be squared: a run of 3,000 there takes 0.8 s and 240 MB.
 
-A range costs the audit a few steps for each digit of its bounds, however wide it is. One of 18 digits takes under a millisecond, and 3,000 rows that each ask for their own range take 0.2 s.
+A range costs the audit a few steps for each digit of its bounds, however wide it is. One of 18 digits takes under a millisecond, and 3,000 rows that each ask for their own range take 0.1 s. That grows with the square of such rows, so 10,000 take 1.5 s.
 
-If each code of one table has rows of its own in a later one, the time grows with the square of those codes. With 3,000 makers of 30 models each, `Scheme` takes 2 s and the audit 3 s.
+If each code of one table has rows of its own in a later one, the time grows with the square of those codes. With 3,000 makers of 30 models each, the audit takes 2.5 s.
 
-**Parsing** takes time in the square of a code's length if a run with no real limit is followed by a check digit, or by another such run. With a check digit, 10,000 digits take 0.3 s and 100,000 take over 30 s. The same goes for its leading zeros if a condition asks for its number, where 100,000 take 6 s. So give runs their real limits.
+**`Scheme`** compares the rows that share a code in pairs, unless each lists its own codes of one earlier field. So 10,000 rows with one code, each for its own range, take 0.4 s.
+
+**Parsing** asks of each branch whether it applies, which takes about 20 ns, so keep the fields of a branch together and give them the same conditions. It takes time in the square of a code's length if a run with no real limit is followed by a check digit, or by another such run. With a check digit, 10,000 digits take 0.3 s and 100,000 take over 30 s. The same goes for its leading zeros if a condition asks for its number, where 100,000 take 6 s. So give runs their real limits.
 
 It's also slow if the code itself can be cut in many ways among fields that later conditions or an `over` list look back at. Those ways multiply, and again about a million is the limit. Refusing one code took 0.8 s and 350 MB with 6 adjacent runs of 1 to 10 digits in an `over` list, and 2 s and 1.3 GB with 13 runs of 1 to 3. With 20 optional digits that conditions ask about, it took 4 s and 2.3 GB. The tables above parse at once.

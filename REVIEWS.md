@@ -6,6 +6,8 @@ I read the code, and called the library from a separate project. I found one bug
 I gave it 20,000 random schemes, of which 15,224 were accepted. They had conditions, checks, 19-digit ranges, runs with no real limit, codes with Å, and both settings for case. For about 118,000 codes, the kind of answer and the stop's position agreed with a separate model. I also timed large schemes while moving one field or changing one size: up to 3,000 makers, 10,000 ranges, and conditions that list 100,000 codes. Apart from the bug, each took under 4 s. README.md's first example works, and its `tasks.isolated` limit does stop a runaway audit.
 
 ### Bug: the audit takes gigabytes for a catalog that README.md says is quick
+Since fixed.
+
 **Input.** Call `audit()` on a scheme of three tables, in this order:
 1. `maker`: 1,000 codes, `000` to `999`.
 2. `item`: 30,000 codes of eight digits, 10,000,000 + 2,999 × i for each i from 0. It has no conditions, and none asks about it.
@@ -25,8 +27,8 @@ I gave it 20,000 random schemes, of which 15,224 were accepted. They had conditi
 README.md or NOTES.md names each of these, so they aren't bugs, but they could hurt a user. The checks have `weights: [1]` unless it says otherwise.
 - **An optional check can turn a typo into a valid code.** With 3 or 4 digits and then an optional check, the mistyped `1237` is valid as `id=1237`, and the right `1236` is ambiguous. The audit does report this scheme.
 - **A clash through a third field turns a check off, with no warning.** Take a family of `TS` or `TR`, a waist only for `TR`, three digits, and a check that asks for both `TS` and a waist. The scheme is accepted and audits clean, and `TS123` and `TR32123` are both valid with no check digit.
-- **The order of `over` is ignored.** With one-digit fields `a` and `b`, `weights: [1, 3]` and `over: ["b", "a"]`, someone who means that order expects `125`. That's refused, and `127` is valid.
-- **Ignoring case can let a wrong check digit through** (the open question in NOTES.md). With two digits, modulus 12 and the symbols `0123456789xX`, `55X` has a wrong check digit, but it's valid with `ignore_case`.
+- **The order of `over` is ignored.** With one-digit fields `a` and `b`, `weights: [1, 3]` and `over: ["b", "a"]`, someone who means that order expects `125`. That's refused, and `127` is valid. Such a list is now refused.
+- **Ignoring case can let a wrong check digit through** (the open question in NOTES.md). With two digits, modulus 12 and the symbols `0123456789xX`, `55X` has a wrong check digit, but it's valid with `ignore_case`. Such a scheme is now refused.
 - **A valid run of digits may have no `number()`.** Twenty nines in a 20-digit run give none, so a caller's `else 0` would read them as 0.
 - **Neither call has a work limit.** So a costly scheme, like the one in the bug, keeps taking the caller's memory unless the caller sets a limit.
 
@@ -38,6 +40,8 @@ I compared 30,000 random descriptions with a separate model, in both settings fo
 Known container, CAS and NHS numbers were valid, as was a passport line with five checks, and a wrong one of each was refused. The demo builds as README.md says, and copes with an empty code and one that isn't UTF-8. A scheme of 100,000 fields doesn't overflow the stack.
 
 ### Bug: many branches make each parse take milliseconds, and the audit gigabytes
+Since fixed.
+
 **Input.** A table `family` has the first 500 of the codes `AAA`, `AAB` and so on. Then each family in turn has five runs of two digits, each with `Condition.one_of("family", [that family])`. Parse `AAA1122334455` 20,000 times.
 
 **Right answer.** Valid, in about a second for them all. The code has 13 characters, and only one way to be cut. README.md gives a few µs for a code in a catalog of 12,300 rows, and this is none of the shapes that it says are slow. For the audit, its product is just the number of families, and no codes overlap.
@@ -45,6 +49,8 @@ Known container, CAS and NHS numbers were valid, as was a passport line with fiv
 **What it did.** The answers were right, but took 95 s, or 4.8 ms each. If the 500 families share five runs, the same code takes 1 µs. With 2,000 families, one parse took 115 ms, and `audit()` took 25 s and 3.6 GB to return none.
 
 ### Bug: `Scheme` takes a minute and a half if rows that share a code have long lists
+Since fixed.
+
 **Input.** Call `Scheme` on two tables:
 1. `zip`: 40,000 codes, `00000` to `39999`. The first 20,000 are the east, and the rest the west.
 2. `service`: the codes `00` to `99`, with two rows for each. One has `Condition.one_of("zip", east)`, and the other `Condition.one_of("zip", west)`.
