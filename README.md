@@ -175,7 +175,7 @@ But a small scheme of the wrong shape can take exponential time and memory, and 
 | n = 8, ten codes each, which is only 160 rows | 100,000,000 | Out of reach: each further pair costs at least ten times as much |
 | n = 19, two codes each | 524,288 | 4 s, 1.4 GB |
 
-A condition stops counting after the field or table that it's on, and an `over` list never counts. So 100 such pairs are quick if each pair is side by side. A table in between is only gone through once, however large the product is: "n = 5" with 250 more codes in the middle takes 0.2 s and 80 MB. But each of its codes that begins another costs a little for every combination.
+A condition stops counting after the field or table that it's on, and an `over` list never counts. So 100 such pairs are quick if each pair is side by side. A table in between whose rows have no conditions is only gone through once, however large the product is: "n = 5" with 250 more codes in the middle takes 0.2 s and 80 MB. But each of its codes that begins another costs a little for every combination.
 
 A high `up_to` costs the audit nothing, but it spells out the characters that a run has to have. Right after a run that varies in length, that cost can be squared: a run of 3,000 there takes 0.8 s and 240 MB.
 
