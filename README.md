@@ -179,7 +179,7 @@ A condition stops counting after the field or table that it's on, and an `over` 
 
 A high `up_to` costs the audit nothing, but it spells out the characters that a run has to have. Right after a run that varies in length, that cost can be squared: a run of 3,000 there takes 0.8 s and 240 MB.
 
-A range costs the audit a few steps for each digit of its bounds, however wide it is. One of 18 digits takes under a millisecond, and 3,000 rows that each ask for their own range take 0.1 s. That grows with the square of such rows, so 10,000 take 1.5 s.
+A range costs the audit a few steps for each digit of its bounds, however wide it is. One of 18 digits takes under a millisecond, and 3,000 rows that each ask for their own range take 0.1 s. That grows with the square of such rows, so 10,000 take 1.5 s. A run of varying length before many ranges is far more costly. With 1 to 4 digits, then 8 digits, and then 10,000 rows that each ask for their own range of the second run, the audit takes 12 to 22 s and 2.7 GB.
 
 If each code of one table has rows of its own in a later one, the time grows with the square of those codes. With 3,000 makers of 30 models each, the audit takes 2.5 s.
 
