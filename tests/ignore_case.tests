@@ -213,3 +213,19 @@ test "an unknown code is quoted as it's written" {
   expect error_in([codes("unit", ["mL", "kg"]), form], ignore_case: true)?.mistake
     == :unknown_code("dL")
 }
+
+test "of several letters in both cases, the first that's written small is named" {
+  check = Check { weights: [1], modulus: 4, symbols: "ABba" }
+  expect error_in([Field.digits("n", 2), Field.check("k", check)], ignore_case: true)?.mistake
+    == :two_cases('B')
+}
+
+test "the audit's example has only its letters A to Z in capitals" {
+  fields = [codes("site", ["Å", "ÅÄ"]), codes("unit", ["Äg", "g"])]
+  expect Scheme(fields).audit()?.code == "ÅÄg"
+
+  scheme = Scheme(fields, ignore_case: true)
+  expect scheme.audit()?.code == "ÅÄG"
+  expect scheme.parse("ÅÄg") is :ambiguous(_, _)
+  expect in_any_case(fields, "Åäg") == "unexplained at 2: expected unit"
+}

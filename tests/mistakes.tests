@@ -1,5 +1,6 @@
 import random
 import runcode { Check, Condition, Field, Mistake, Row, Scheme, SchemeError }
+import ./helpers { error_in }
 
 fn mistake_in(fields: [Field]) -> Mistake? {
   _ = Scheme(fields) catch error { return error.mistake }
@@ -157,4 +158,45 @@ test "every character that a check covers needs a value, or parsing would have n
   var values = Check { weights: [] }.values
   _ = values.swap_remove(u8(each('0'..='9')))
   expect mistake_in_check(Check { weights: [1], over: ["serial"], values }) == :no_value("serial")
+}
+
+test "a check needs a value for every digit, whatever the run's range" {
+  check = Check { weights: [1], values: Map.of_pairs([('0', 0), ('1', 1)]) }
+  error = try error_in([Field.digits("n", 1).within(0, 1), Field.check("k", check)])
+  expect "{error}"
+    == `field "k": the check covers "n", which can hold a character that has no value`
+}
+
+test "a check's mistakes are reported in order: its values, a range, its symbols, its list" {
+  digits = [Field.digits("a", 1), Field.digits("b", 1)]
+  check = Check { weights: [1], symbols: "xX", over: ["b", "a"] }
+  k = Field.check("k", check)
+  expect error_in(digits + [k])?.mistake == :out_of_order(["a", "b"])
+  expect error_in(digits + [k], ignore_case: true)?.mistake == :two_cases('X')
+  expect error_in(digits + [k.within(0, 9)], ignore_case: true)?.mistake == :not_a_number("k")
+
+  var values = Map.of("0123456789".bytes, digit => (digit, u32(digit - '0')))
+  values['q'] = 1
+  values['Q'] = 2
+  with_values = Field.check("k", Check { ..check, values })
+  last = each(with_values, with_values.within(0, 9))
+  expect error_in(digits + [last], ignore_case: true)?.mistake == :two_values('Q')
+}
+
+test "a condition can't list a text of a run or a check, even one that it could hold" {
+  earlier = each(
+    Field.digits("n", 1),
+    Field.characters("n", "0", 1),
+    Field.check("n", Check { weights: [1] }),
+  )
+
+  mark = sizes(["S"]).when(Condition.one_of("n", ["0"]))
+  expect mistake_in([Field.digits("body", 1), earlier, mark]) == :unknown_code("0")
+}
+
+test "an error says what's wrong with a range or a table" {
+  expect "{try error_in([Field.digits("n", 2).within(100, 200)])}"
+    == `field "n": the range's least number needs more digits than the run may have`
+  expect "{try error_in([sizes(["S", "S"])])}"
+    == `field "size": two rows have the code "S", and their conditions don't conflict`
 }

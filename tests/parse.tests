@@ -76,3 +76,8 @@ test "a code that can be begun in countless ways is still answered" {
   expect scheme.parse(digits + "Z") is :ambiguous(_, _)
   expect scheme.parse(digits + digits + "Z") is :valid(_)
 }
+
+test "a scheme with no fields reads only the empty code" {
+  expect Scheme([]).parse("") is :valid(reading) and reading.parts.is_empty()
+  expect parsed([], "A") == "unexplained at 0: expected the end"
+}

@@ -58,3 +58,27 @@ test "a check digit that's left out isn't blamed, and a position counts bytes" {
   ]
   expect "{wrong_check(fields, "4Å5")}" == "at 3: k is 5 where 4 is right (a=4 site=Å k=5)"
 }
+
+test "a check covers an earlier check digit too" {
+  fields = [
+    Field.digits("a", 2),
+    Field.check("j", Check { weights: [1] }),
+    Field.check("k", Check { weights: [1, 2, 3] }),
+  ]
+
+  expect Scheme(fields).parse("1234") is :valid(_)
+  expect "{wrong_check(fields, "1235")}" == "at 3: k is 5 where 4 is right (a=12 j=3 k=5)"
+  expect "{wrong_check(fields, "1204")}" == "at 2: j is 0 where 3 is right (a=12 j=0 k=4)"
+}
+
+test "a check whose fields are left out covers nothing, and still has a right digit" {
+  fields = [
+    codes("site", ["A"]),
+    Field.digits("n", 2).optional(),
+    Field.check("k", Check { weights: [1], formula: :complement, over: ["n"] }),
+  ]
+
+  expect Scheme(fields).parse(each("A127", "A0")) is :valid(_)
+  expect "{wrong_check(fields, "A5")}" == "at 1: k is 5 where 0 is right (site=A k=5)"
+  expect Scheme(fields).audit() is none
+}
