@@ -10,10 +10,10 @@ import ./src/checks
 import ./src/clashes { are_free_of_clashes }
 import ./src/conditions
 import ./src/coverage { Split }
-import ./src/doubles { leads_to_double, reading_is_a_split, two_splits_are_a_double }
+import ./src/doubles { leads_to_double, two_splits_are_a_double }
 import ./src/fields
 import ./src/grammar { Checking, Grammar }
-import ./src/meanings { one_split_has_one_meaning }
+import ./src/meanings { one_split_has_one_meaning, reading_is_a_split }
 import ./src/mistakes
 import ./src/never_met { is_real_clash }
 import ./src/progress

@@ -1,11 +1,9 @@
 // Conditions that clash over an earlier field, so that they can never hold.
 
-import ./conditions { Condition, accepts }
-import ./dead_ends { mentions }
+import ./conditions { Condition, accepts, any_text, mentions }
 import ./fields { Field }
 import ./possible_numbers { PossibleNumbers }
 import ./rules { are_digits, is_met, keeps_to }
-import ./stand_ins { any_text }
 
 // `row` is the code of the row that has the conditions, or none if they're the field's own.
 pub data Clash { earlier: Text, row: Text? }

@@ -7,6 +7,9 @@ import ./rules { is_met, is_within }
 // list every text whose number is in it.
 pub data Condition { field: Text, codes: List<Text>, is_negated: Bool, range: Range? = none }
 
+// Stands for whatever a run or a check digit holds, if conditions only ask whether it's present.
+pub const any_text: Text = "0"
+
 // The earlier table gave one of these codes.
 pub fn Condition.one_of(field: Str, codes: [Str]) -> Condition {
   claim result.field == field
@@ -140,4 +143,8 @@ pub fn ranges_asked(conditions: [read Condition]) -> Map<Text, List<Range>> {
   }
 
   asked
+}
+
+pub spec fn mentions(conditions: [Condition], name: Str) -> Bool {
+  any condition in conditions { condition.field == name }
 }

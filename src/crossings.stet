@@ -2,7 +2,7 @@
 // the earlier fields, so a table that many states share only has to be crossed once.
 
 import ./automaton { Automaton, Spot }
-import ./hops { are_hops, ends_are_hops, has_next, is_followed, is_place_of, has_joint_hops }
+import ./hops { are_hops, ends_are_hops, has_joint_hops, has_next, is_followed, is_place_of }
 import ./pieces { Edge, Target }
 
 // Two pieces, and a node of each.

@@ -1,7 +1,7 @@
 // Why the search may skip a situation that has led nowhere before: two beginnings that agree on all
 // that later fields look back at can go on in just the same ways.
 
-import ./conditions { Condition }
+import ./conditions { Condition, mentions }
 import ./fields { Field }
 import ./grammar { Checking }
 import ./rules { are_met, is_beginning, may_end, texts_named }
@@ -52,10 +52,6 @@ pub spec fn looks_at(field: Field, name: Str) -> Bool {
     :digits(_) | :characters(_, _) => false
     :check(check) => check.over is some(names) and names.has(name)
   }
-}
-
-pub spec fn mentions(conditions: [Condition], name: Str) -> Bool {
-  any condition in conditions { condition.field == name }
 }
 
 // Some field from `index` on looks back at this name.

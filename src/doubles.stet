@@ -191,9 +191,3 @@ pub proof fn some_visit_is_waiting(
     }
   }
 }
-
-// A right check digit is one of its check's symbols, so the audit covers every valid reading.
-pub proof fn reading_is_a_split(fields: [Field], code: [u8], cuts: [Size]) {
-  require is_split(fields, code, cuts, :enforced)
-  claim is_split(fields, code, cuts, :aside)
-}

@@ -1,32 +1,10 @@
-// Why one split has just one meaning: no two rows with the same code can count at once.
+// Why a valid reading is a split, and why one split has just one meaning: no two rows with the same
+// code can count at once.
 
-import ./fields { Field, Row }
+import ./fields { Field }
 import ./readings { Part }
-import ./rules { is_met, lists_fields }
-
-pub spec fn has_distinct_rows(field: Field) -> Bool {
-  if field.content is :codes(rows) { are_distinct(rows) } else { true }
-}
-
-pub spec fn are_distinct(rows: [Row]) -> Bool {
-  every a in rows {
-    every b in rows {
-      if a.code == b.code and a != b { never_both(a, b) }
-    }
-  }
-}
-
-// The rows each have a condition on the same field, and no text meets both of those.
-pub spec fn never_both(a: Row, b: Row) -> Bool {
-  opaque
-
-  any mine in a.conditions {
-    any theirs in b.conditions {
-      mine.field == theirs.field
-        and every text: List<u8> { not (is_met(mine, text) and is_met(theirs, text)) }
-    }
-  }
-}
+import ./rules { is_split, lists_fields }
+import ./well_formed { has_distinct_rows }
 
 pub proof fn one_split_has_one_meaning(
   fields: [Field],
@@ -76,4 +54,10 @@ pub spec fn mean_the_same(first: [Part], second: [Part]) -> Bool {
       and part.start == second[at].start
       and part.value == second[at].value
   }
+}
+
+// A right check digit is one of its check's symbols.
+pub proof fn reading_is_a_split(fields: [Field], code: [u8], cuts: [Size]) {
+  require is_split(fields, code, cuts, :enforced)
+  claim is_split(fields, code, cuts, :aside)
 }

@@ -6,12 +6,11 @@ import ./clashes {
 }
 import ./conditions { Condition }
 import ./fields { Field, Row, Run, all_digits, has_condition }
-import ./meanings { are_distinct, has_distinct_rows }
 import ./never_met { found_clash_is_real, is_real_clash }
 import ./ranges { Range }
 import ./rules { lists_in_order, tells_symbols_apart }
 import ./shared_codes { are_all_exclusive }
-import ./well_formed { is_well_formed }
+import ./well_formed { are_distinct, has_distinct_rows, is_well_formed }
 
 pub data SchemeError { field: Text, mistake: Mistake }
 

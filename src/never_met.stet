@@ -3,8 +3,7 @@
 import ./clashes {
   Clash, Possible, PossibleTexts, allow, are_texts_of, clash_over, is_found, rule_out,
 }
-import ./conditions { Condition }
-import ./dead_ends { mentions }
+import ./conditions { Condition, mentions }
 import ./fields { Field, has_condition }
 import ./rules { are_met, is_beginning }
 import ./well_formed { is_well_formed }

@@ -1,11 +1,11 @@
 // Spells out what one field may hold, as a graph whose edges each take one byte. A piece knows
 // nothing of the fields before it, so it can serve for all that they might have held.
 
+import ./conditions { any_text }
 import ./fields { Run }
 import ./number_graph { NumberGraph, has_far_limit }
 import ./number_paths { leads_to }
 import ./paths { copy_spells, has_step, keeps_paths, run_spells, spells }
-import ./stand_ins { any_text }
 
 // An edge leads further into the field, or to one of its endings.
 pub type Target = node(Size) | ending(Size)

@@ -6,7 +6,7 @@
 
 import ./checks { Check }
 import ./conditions { Condition }
-import ./fields { Field, Row }
+import ./fields { Field }
 import ./grammar { Checking }
 import ./ranges { Range }
 import ./readings { Part }

@@ -2,7 +2,7 @@
 
 import ./conditions { Condition, Indexed, conflict }
 import ./fields { Row }
-import ./meanings { are_distinct, never_both }
+import ./well_formed { are_distinct, never_both }
 
 // True if every two of the rows have conditions that conflict.
 pub fn are_all_exclusive(rows: [Row]) -> Bool {

@@ -6,9 +6,6 @@ import ./fields { Field, conditions_in, has_condition }
 import ./ranges { Range }
 import ./rules { is_met, is_within }
 
-// Stands for whatever a run or a check digit holds, if conditions only ask whether it's present.
-pub const any_text: Text = "0"
-
 // A condition, and the index of the field that it's on.
 data Placed { index: Size, condition: read Condition }
 

@@ -1,8 +1,8 @@
 // What the proofs may assume of a scheme that was accepted.
 
 import ./conditions { Condition }
-import ./fields { Field, has_condition }
-import ./meanings { has_distinct_rows }
+import ./fields { Field, Row, has_condition }
+import ./rules { is_met }
 
 pub spec fn is_well_formed(fields: [Field]) -> Bool {
   has_distinct_names(fields) and every index, field in fields {
@@ -13,6 +13,30 @@ pub spec fn is_well_formed(fields: [Field]) -> Bool {
 pub spec fn has_distinct_names(fields: [Field]) -> Bool {
   every later in 0..fields.size {
     every earlier in 0..later { fields[earlier].name != fields[later].name }
+  }
+}
+
+pub spec fn has_distinct_rows(field: Field) -> Bool {
+  if field.content is :codes(rows) { are_distinct(rows) } else { true }
+}
+
+pub spec fn are_distinct(rows: [Row]) -> Bool {
+  every a in rows {
+    every b in rows {
+      if a.code == b.code and a != b { never_both(a, b) }
+    }
+  }
+}
+
+// The rows each have a condition on the same field, and no text meets both of those.
+pub spec fn never_both(a: Row, b: Row) -> Bool {
+  opaque
+
+  any mine in a.conditions {
+    any theirs in b.conditions {
+      mine.field == theirs.field
+        and every text: List<u8> { not (is_met(mine, text) and is_met(theirs, text)) }
+    }
   }
 }
 

@@ -1,6 +1,6 @@
 // Finds the check digit to blame, when a code has a split but no reading.
 
-import ./checks { Check, result_for }
+import ./checks { result_for }
 import ./fields { Field }
 import ./grammar { Grammar }
 import ./progress { Stop }
