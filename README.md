@@ -141,7 +141,7 @@ For every description:
 - A scheme with a *clash* is never accepted. That's a field, or a row, whose own conditions ask of one earlier field something that it can never be.
 - If a scheme is refused with `:never_holds`, the field or row that's named really has that clash, and no code could meet its conditions.
 
-The main claims are in runcode.stet and proved.stet. Their terms are defined in src/rules.stet, src/clashes.stet and src/capitals.stet.
+The main claims are in runcode.stet and proved.stet. Their terms are defined in src/spec/rules.stet, and in clashes.stet and capitals.stet in src/description.
 
 The proofs are about calls that return, so they don't rule out a panic, or a call that runs out of time or memory (see Speed).
 

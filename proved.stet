@@ -1,11 +1,11 @@
 // Rules about more than one call. Nothing calls these functions: their claims are the point.
 
 import ./runcode { Field, Outcome, Part, Reading, Scheme }
-import ./src/capitals { are_compared_as }
-import ./src/grammar { Checking }
-import ./src/meanings { mean_the_same }
-import ./src/rules { as_compared, is_beginning, lists_fields }
-import ./src/well_formed { has_distinct_names }
+import ./src/description/capitals { are_compared_as }
+import ./src/parser/grammar { Checking }
+import ./src/parser/readings_proof { mean_the_same }
+import ./src/spec/rules { as_compared, is_beginning, lists_fields }
+import ./src/spec/well_formed { has_distinct_names }
 
 // An owner who has had a clean audit never meets an ambiguous code.
 pub fn clean_audit_can_be_trusted(scheme: Scheme, code: Str) -> Bool {

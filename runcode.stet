@@ -3,29 +3,29 @@
 
 pub module
 
-import ./src/audit { shortest_double }
-import ./src/automaton { Automaton }
-import ./src/capitals { are_compared_as, in_capitals }
-import ./src/checks
-import ./src/clashes { are_free_of_clashes }
-import ./src/conditions
-import ./src/coverage { Split }
-import ./src/doubles { leads_to_double, two_splits_are_a_double }
-import ./src/fields
-import ./src/grammar { Checking, Grammar }
-import ./src/meanings { one_split_has_one_meaning, reading_is_a_split }
-import ./src/mistakes
-import ./src/never_met { is_real_clash }
-import ./src/progress
-import ./src/ranges
-import ./src/readings
-import ./src/rules {
+import ./src/audit/audit { shortest_double }
+import ./src/audit/audit_proof { leads_to_double, two_splits_are_a_double }
+import ./src/audit/graph/automaton { Automaton }
+import ./src/audit/graph/automaton_proof { Split }
+import ./src/audit/steps { start }
+import ./src/description/capitals { are_compared_as, in_capitals }
+import ./src/description/checks
+import ./src/description/clashes { are_free_of_clashes }
+import ./src/description/clashes_proof { is_real_clash }
+import ./src/description/conditions
+import ./src/description/fields
+import ./src/description/mistakes
+import ./src/description/ranges
+import ./src/parser/grammar { Checking, Grammar }
+import ./src/parser/progress
+import ./src/parser/readings
+import ./src/parser/readings_proof { one_split_has_one_meaning, reading_is_a_split }
+import ./src/parser/search { Search }
+import ./src/parser/wrong_checks { blame, is_first_wrong }
+import ./src/spec/rules {
   as_compared, is_beginning, is_split, joined, lists_fields, lists_in_order, tells_symbols_apart,
 }
-import ./src/search { Search }
-import ./src/steps { start }
-import ./src/well_formed { is_well_formed }
-import ./src/wrong_checks { blame, is_first_wrong }
+import ./src/spec/well_formed { is_well_formed }
 
 pub type Field = fields.Field
 pub type Content = fields.Content

@@ -1,194 +1,0 @@
-// Follows two readings of the same bytes inside the fields that they're in. That doesn't depend on
-// the earlier fields, so a table that many states share only has to be crossed once.
-
-import ./automaton { Automaton, Spot }
-import ./hops { are_hops, ends_are_hops, has_joint_hops, has_next, is_followed, is_place_of }
-import ./pieces { Edge, Target }
-
-// Two pieces, and a node of each.
-pub data Place { first_piece: u32, first_node: u32, second_piece: u32, second_node: u32 }
-
-// Where the two readings are after `size` bytes. `last` is the link that has the last of those.
-pub data Hop { first: Target, second: Target, size: u32, last: u32 }
-  where size > 0 and first != :node(0) and second != :node(0)
-
-// A byte, and the link of the one before it.
-data Link { byte: u8, previous: u32 }
-
-pub type Crossings {
-  pub readonly automaton: read Automaton,
-  // Whether each piece is a table that several states share.
-  is_shared: List<Bool>,
-  known: Map<Place, List<Hop>> = Map(),
-  // Each byte has the link with its own number, for a hop that begins with it.
-  links: List<Link>,
-}
-  claim every place, hops in @known { are_hops(@automaton, place, hops) }
-
-pub fn Crossings.new(automaton: Automaton) -> Crossings {
-  claim identical(result.automaton, automaton)
-
-  var counts = List.filled(automaton.pieces.size, 0)
-  for state in automaton.states {
-    if state.piece is some(piece) { counts[piece] += 1 }
-  }
-
-  Crossings {
-    automaton,
-    is_shared: List.filled_by(
-      counts.size,
-      piece => automaton.pieces[piece].is_table and counts[piece] > 1,
-    ),
-    links: List.filled_by(256, byte => Link { byte: u8(byte), previous: 0 }),
-  }
-}
-
-// Returns the place of these spots if either is in a shared table, and neither can skip its field.
-pub fn Crossings.place_of(self, one: Spot, other: Spot) -> Place? {
-  claim if result is some(place) { is_place_of(@automaton, one, other, place) }
-
-  first = try @automaton.states[one.state].piece
-  second = try @automaton.states[other.state].piece
-  if not (@is_shared[first] or @is_shared[second]) { return none }
-  if @automaton.skip_from(one) is not none or @automaton.skip_from(other) is not none {
-    return none
-  }
-
-  Place {
-    first_piece: u32(first),
-    first_node: one.node,
-    second_piece: u32(second),
-    second_node: other.node,
-  }
-}
-
-// Returns where the readings can be when the first of their fields ends.
-pub fn Crossings.hops_from(edit self, place: Place) -> List<Hop> {
-  claim identical(@automaton, old @automaton) and are_hops(@automaton, place, result)
-
-  if @known.get(place) is some(hops) { return hops }
-  hops = cross(@automaton, place, edit @links)
-  @known[place] = hops
-  hops
-}
-
-// Returns the hops of one byte from these nodes of the place's pieces.
-fn first_hops(automaton: Automaton, place: Place, first: Size, second: Size) -> List<Hop> {
-  claim has_next(automaton, place, first, second, result, 1)
-
-  joint_hops(
-    automaton.pieces[place.first_piece].nodes[first],
-    automaton.pieces[place.second_piece].nodes[second],
-  )
-}
-
-fn joint_hops(ones: [Edge], others: [Edge]) -> List<Hop> {
-  claim has_joint_hops(result, ones, others, 1)
-
-  var hops = List<Hop>()
-  for one in ones {
-    for other in others {
-      byte = max(one.low, other.low)
-      if byte <= min(one.high, other.high) {
-        hops.push(Hop { first: one.target, second: other.target, size: 1, last: byte })
-      }
-    }
-  }
-
-  hops
-}
-
-// Returns a shortest hop to each two targets of which one is an ending, with no ending on the way.
-fn cross(automaton: Automaton, place: Place, edit links: List<Link>) -> List<Hop> {
-  claim are_hops(automaton, place, result)
-
-  var hops = List<Hop>(), seen = Set<(Target, Target)>(), at: Size = 0
-  add_hops(
-    edit hops,
-    edit seen,
-    edit links,
-    first_hops(automaton, place, place.first_node, place.second_node),
-    0,
-    0,
-  )
-  while at < hops.size {
-    invariant at <= hops.size
-      and are_queued(hops, seen, if at < hops.size { hops[at].size + 1 } else { u32.max_value() })
-    invariant has_next(automaton, place, place.first_node, place.second_node, hops, 1)
-    invariant every done in 0..at { is_followed(automaton, place, hops, hops[done]) }
-
-    hop = hops[at]
-    if hop.first is :node(first) and hop.second is :node(second) {
-      add_hops(
-        edit hops,
-        edit seen,
-        edit links,
-        first_hops(automaton, place, first, second),
-        hop.size,
-        hop.last,
-      )
-    }
-
-    at += 1
-  }
-
-  ends = hops.filter(hop => hop.first is :ending(_) or hop.second is :ending(_))
-  proof ends_are_hops(automaton, place, hops, ends)
-  ends
-}
-
-// Queues each step that leads somewhere new, after a hop of `size` bytes that ends with `previous`.
-fn add_hops(
-  edit hops: List<Hop>,
-  edit seen: Set<(Target, Target)>,
-  edit links: List<Link>,
-  steps: [Hop],
-  size: u32,
-  previous: u32,
-) {
-  proved require are_queued(hops, seen, size + 1)
-  claim are_queued(hops, seen, size + 1) and (old hops).is_prefix_of(hops)
-  claim every added in hops[(old hops).size..] { added.size == size + 1 }
-  claim every step in steps { seen.has((step.first, step.second)) }
-
-  for step in steps {
-    if seen.add((step.first, step.second)) {
-      hops.push(Hop { ..step, size: size + 1, last: u32(links.size) })
-      links.push(Link { byte: u8(step.last), previous })
-    }
-  }
-}
-
-// The hops are in breadth-first order, none is longer than `limit`, and all that's seen has one.
-spec fn are_queued(hops: [Hop], seen: Set<(Target, Target)>, limit: Int) -> Bool {
-  (every later, hop in hops {
-    hop.size <= limit and every earlier in 0..later { hops[earlier].size <= hop.size }
-  })
-    and every targets in seen {
-      any hop in hops { (hop.first, hop.second) == targets }
-    }
-}
-
-// Returns a link for the last of these bytes, which follow the one at `previous`.
-pub fn Crossings.link(edit self, previous: u32, bytes: [u8]) -> u32 {
-  claim identical(@automaton, old @automaton)
-
-  var last = previous
-  for byte in bytes {
-    @links.push(Link { byte, previous: last })
-    last = u32(@links.size - 1)
-  }
-
-  last
-}
-
-// Adds the bytes of a hop, from its last to its first.
-pub fn Crossings.add_backward(self, edit bytes: List<u8>, size: u32, last: u32) {
-  claim bytes.size == old bytes.size + size
-
-  var at = last
-  for _ in 0..size {
-    bytes.push(@links[at].byte)
-    at = @links[at].previous
-  }
-}

@@ -1,0 +1,91 @@
+// Why no code could ever meet the conditions that a scheme is refused for.
+
+import /src/spec/rules { are_met, is_beginning }
+import /src/spec/well_formed { is_well_formed }
+import ./clashes {
+  Clash, Possible, PossibleTexts, allow, are_texts_of, clash_over, is_found, rule_out,
+}
+import ./conditions { Condition, mentions }
+import ./fields { Field, has_condition }
+
+// The field at `index`, or its row, really has this clash. A row is named as in `written`.
+pub spec fn is_real_clash(clash: Clash, fields: [Field], written: [Field], index: Int) -> Bool {
+  if not (0 <= index < fields.size and index < written.size) { return false }
+  code = clash.row else return never_hold(fields[index].conditions, clash.earlier, fields, index)
+  fields[index].content is :codes(rows) and any at, row in rows {
+    written[index].rows().get(at)?.code == code
+      and never_hold(row.conditions, clash.earlier, fields, index)
+  }
+}
+
+// The conditions clash over the named field, and no code that gets as far as `index` meets them.
+pub spec fn never_hold(conditions: [Condition], name: Str, fields: [Field], index: Int) -> Bool {
+  opaque
+
+  0 <= index < fields.size
+    and (any earlier in 0..index {
+      fields[earlier].name == name and clash_over(conditions, fields[earlier])
+    })
+    and every code: List<u8> {
+      every cuts: List<Size> {
+        if cuts.size == index + 1 and is_beginning(fields, code, cuts, :aside) {
+          not are_met(conditions, fields, code, cuts)
+        }
+      }
+    }
+}
+
+proof fn ruled_out_never_hold(
+  conditions: [Condition],
+  texts: Possible,
+  fields: [Field],
+  earlier: Size,
+  index: Size,
+) {
+  require earlier < index < fields.size and is_well_formed(fields[..index + 1])
+  require every condition in conditions { has_condition(fields[index], condition) }
+  require are_texts_of(texts, fields[earlier]) and mentions(conditions, fields[earlier].name)
+  require every text: List<u8> {
+    not (texts.has(text) and allow(conditions, fields[earlier].name, text))
+  }
+
+  claim never_hold(conditions, fields[earlier].name, fields, index)
+
+  // The texts stand for all that the field could be, and in any code it's one of those.
+  prove clash_over(conditions, fields[earlier])
+}
+
+pub proof fn found_clash_is_real(
+  clash: Clash,
+  possible: PossibleTexts,
+  fields: [Field],
+  written: [Field],
+  index: Size,
+) {
+  require index < fields.size and is_well_formed(fields[..index + 1])
+  require index < written.size and is_found(clash, fields[index], written[index], possible)
+  require every name, texts in possible {
+    any other in fields[..index] { other.name == name and are_texts_of(texts, other) }
+  }
+
+  claim is_real_clash(clash, fields, written, index)
+
+  texts = possible[clash.earlier]
+  prove every at in 0..index {
+    if fields[at].name == clash.earlier and are_texts_of(texts, fields[at]) {
+      is_real_clash(clash, fields, written, index)
+    }
+  } by {
+    if clash.row is none {
+      ruled_out_never_hold(fields[index].conditions, texts, fields, at, index)
+    } else if fields[index].content is :codes(rows) {
+      prove every row in rows {
+        if rule_out(row.conditions, clash.earlier, possible) {
+          never_hold(row.conditions, clash.earlier, fields, index)
+        }
+      } by {
+        ruled_out_never_hold(row.conditions, texts, fields, at, index)
+      }
+    }
+  }
+}

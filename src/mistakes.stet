@@ -1,314 +1,0 @@
-// Finds the mistakes in a scheme's description, before any code is read by it.
-
-import ./checks { Check }
-import ./clashes {
-  Clash, PossibleTexts, are_free_of_clashes, are_texts_of, clash_in, possible_texts,
-}
-import ./conditions { Condition }
-import ./fields { Field, Row, Run, all_digits, has_condition }
-import ./never_met { found_clash_is_real, is_real_clash }
-import ./ranges { Range }
-import ./rules { lists_in_order, tells_symbols_apart }
-import ./shared_codes { are_all_exclusive }
-import ./well_formed { are_distinct, has_distinct_rows, is_well_formed }
-
-pub data SchemeError { field: Text, mistake: Mistake }
-
-pub type Mistake =
-  | repeated_name
-  | empty_table
-  | empty_code
-  | repeated_code(Text)
-  | bad_length
-  | unknown_field(Text)
-  | unknown_code(Text)
-  | no_weights
-  | bad_modulus
-  | bad_symbols
-  | nothing_covered
-  | no_value(Text)
-  | never_holds(Clash)
-  | bad_alphabet
-  | bad_range
-  | least_out_of_reach
-  | not_a_number(Text)
-  | two_values(Char)          // This is the letter, as a capital.
-  | two_cases(Char)           // So is this.
-  | out_of_order(List<Text>)  // This is the list as it has to be written.
-
-SchemeError is Shown {
-  fn text(self) -> Text { "field \"{@field}\": {explain(@mistake)}" }
-}
-
-fn explain(mistake: Mistake) -> Text {
-  match mistake {
-    :repeated_name => "an earlier field has the same name"
-    :empty_table => "the table has no rows"
-    :empty_code => "a row's code is empty"
-    :repeated_code(code) => "two rows have the code \"{code}\", and their conditions don't conflict"
-    :bad_length => "a run needs at least one digit, and can't end below its shortest length"
-    :unknown_field(name) => "no earlier field is named \"{name}\""
-    :unknown_code(code) => "a condition lists \"{code}\", which isn't in the table that it tests"
-    :no_weights => "a check needs at least one weight"
-    :bad_modulus => "a check's modulus has to be at least 2"
-    :bad_symbols => "a check needs ASCII symbols, and no more of them than its modulus"
-    :nothing_covered => "the check covers no field"
-    :no_value(name) => "the check covers \"{name}\", which can hold a character that has no value"
-    :never_holds(clash) => {
-      whose = if clash.row is some(code) {
-        "the conditions of row \"{code}\""
-      } else {
-        "its conditions"
-      }
-
-      "{whose} can never hold, whatever \"{clash.earlier}\" is"
-    }
-    :bad_alphabet => "an alphabet needs at least one character, and all of them have to be ASCII"
-    :bad_range => "a range can't have a negative bound, or its least above its greatest"
-    :least_out_of_reach => "the range's least number needs more digits than the run may have"
-    :not_a_number(name) => "\"{name}\" isn't a run of digits, so it has no number to be in a range"
-    :two_values(letter) => "case is ignored, but the check gives {letter} a different value in each"
-    :two_cases(letter) => "case is ignored, but the check's symbols have {letter} in both cases"
-    :out_of_order(names) => {
-      list = names.map(name => "\"{name}\"").join(", ")
-      "the check has to list its fields in the scheme's order, each once, as [{list}]"
-    }
-  }
-}
-
-// What a field can hold, for checking the later fields that name it.
-type Earlier { index: Size, codes: Set<Text>, characters: Set<u8>, has_number: Bool }
-
-spec fn Earlier.describes(self, field: Field) -> Bool {
-  @has_number == (field.content is :digits(_))
-    and (field.content is :codes(_) or every code: Text { not @codes.has(code) })
-}
-
-fn Earlier.new(index: Size, field: Field) -> Earlier {
-  claim result.index == index and result.describes(field)
-
-  characters = match field.content {
-    :codes(rows) => Set.of(rows.flat_map(row => copy row.code.bytes))
-    :digits(_) => Set.of(all_digits.bytes)
-    :characters(alphabet, _) => Set.of(alphabet.bytes)
-    :check(check) => Set.of(check.symbols.bytes)
-  }
-
-  codes = Set.of(field.rows().map(row => row.code))
-  Earlier { index, codes, characters, has_number: field.content is :digits(_) }
-}
-
-// Fails with the first mistake in the fields as they're compared. An error quotes a code from
-// `written`, which has the same fields as their owner wrote them.
-pub fn check_fields(fields: [Field], written: [Field], ignores_case: Bool) fails SchemeError {
-  claim if succeeds { is_well_formed(fields) and are_free_of_clashes(fields) }
-  claim if succeeds {
-    every field in fields { lists_in_order(field, fields) }
-  }
-
-  claim if succeeds {
-    every field in written[..fields.size] { tells_symbols_apart(field, ignores_case) }
-  }
-
-  claim if fails SchemeError { field: name, mistake: :never_holds(clash) } {
-    any index in 0..fields.size {
-      fields[index].name == name and is_real_clash(clash, fields, written, index)
-    }
-  }
-
-  var earlier = Map<Text, Earlier>(), possible = PossibleTexts()
-  for index, field in fields {
-    invariant is_well_formed(fields[..index]) and are_free_of_clashes(fields[..index])
-    invariant index <= written.size
-    invariant every other in fields[..index] { lists_in_order(other, fields) }
-    invariant every other in written[..index] { tells_symbols_apart(other, ignores_case) }
-    invariant every other in fields[..index] { earlier.has(other.name) }
-    invariant every name, known in earlier {
-      known.index < index
-        and fields[known.index].name == name
-        and known.describes(fields[known.index])
-    }
-
-    invariant every name, texts in possible {
-      any other in fields[..index] { other.name == name and are_texts_of(texts, other) }
-    }
-
-    check_field(field, written[index], earlier, ignores_case) catch mistake {
-      fail SchemeError { field: field.name, mistake }
-    }
-
-    // Conditions that can never hold would silently switch their field or row off.
-    if clash_in(field, written[index], possible) is some(clash) {
-      proof found_clash_is_real(clash, possible, fields, written, index)
-      fail SchemeError { field: field.name, mistake: :never_holds(clash) }
-    }
-
-    earlier[field.name] = Earlier(index, field)
-    possible[field.name] = possible_texts(field)
-  }
-}
-
-fn check_field(field: Field, written: Field, earlier: Map<Text, Earlier>, ignores_case: Bool)
-    fails Mistake {
-  claim if succeeds { has_distinct_rows(field) and not earlier.has(field.name) }
-  claim if succeeds { tells_symbols_apart(written, ignores_case) }
-  claim if succeeds and field.content is :check(check) and check.over is some(names) {
-    are_in_order(names, earlier)
-  }
-
-  claim if succeeds {
-    every condition: Condition {
-      if has_condition(field, condition) { is_known(condition, earlier) }
-    }
-  }
-
-  claim never (fails :never_holds(_))
-
-  if earlier.has(field.name) { fail :repeated_name }
-  check_conditions(field.conditions, written.conditions, earlier)
-  for at, row in field.rows() {
-    check_conditions(row.conditions, written.rows()[at].conditions, earlier)
-  }
-
-  match field.content {
-    :codes(rows) => check_rows(rows, written.rows())
-    :digits(run) => check_lengths(run)
-    :characters(alphabet, run) => {
-      if alphabet.is_empty() or not alphabet.is_ascii() { fail :bad_alphabet }
-      check_lengths(run)
-    }
-    :check(check) => check_formula(check, earlier)
-  }
-
-  if ignores_case and written.content is :check(check) { check_both_cases(check.values) }
-  if field.range is some(range) { check_own_range(field, range) }
-  if ignores_case and written.content is :check(check) { check_one_case(check.symbols) }
-  if field.content is :check(check) and check.over is some(names) { check_order(names, earlier) }
-}
-
-fn check_own_range(field: Field, range: Range) fails Mistake {
-  :digits(run) = field.content else fail :not_a_number(field.name)
-  check_range(range)
-  if "{range.least}".size > run.longest { fail :least_out_of_reach }
-}
-
-fn check_range(range: Range) fails Mistake {
-  if not (0 <= range.least <= range.greatest) { fail :bad_range }
-}
-
-fn check_lengths(run: Run) fails Mistake {
-  if not (1 <= run.shortest <= run.longest) { fail :bad_length }
-}
-
-fn check_conditions(conditions: [Condition], written: [Condition], earlier: Map<Text, Earlier>)
-    fails Mistake {
-  for at, condition in conditions { check_condition(condition, written[at], earlier) }
-}
-
-// A misspelled name or code would silently switch a branch off.
-fn check_condition(condition: Condition, written: Condition, earlier: Map<Text, Earlier>)
-    fails Mistake {
-  claim succeeds == is_known(condition, earlier)
-  claim never (fails :never_holds(_))
-
-  known = earlier.get(condition.field) else fail :unknown_field(condition.field)
-  for at, code in condition.codes {
-    if not code.is_empty() and not known.codes.has(code) { fail :unknown_code(written.codes[at]) }
-  }
-
-  if condition.range is some(range) {
-    if not known.has_number { fail :not_a_number(condition.field) }
-    check_range(range)
-  }
-}
-
-spec fn is_known(condition: Condition, earlier: Map<Text, Earlier>) -> Bool {
-  earlier.get(condition.field) is some(known)
-    and every code in condition.codes { code.size == 0 or known.codes.has(code) }
-    and if condition.range is some(range) {
-      known.has_number and 0 <= range.least <= range.greatest
-    } else {
-      true
-    }
-}
-
-fn check_rows(rows: [Row], written: [Row]) fails Mistake {
-  claim if succeeds { are_distinct(rows) }
-
-  if rows.is_empty() { fail :empty_table }
-  for code, group in rows.group_by(row => row.code) {
-    if code.is_empty() { fail :empty_code }
-
-    // If two rows could count at once, one split would have two meanings.
-    if not are_all_exclusive(group) {
-      first = rows.find_where(row => row.code == code) else panic("a group has a row")
-      fail :repeated_code(written[first].code)
-    }
-  }
-}
-
-fn check_formula(check: Check, earlier: Map<Text, Earlier>) fails Mistake {
-  if check.weights.is_empty() { fail :no_weights }
-  if check.modulus < 2 { fail :bad_modulus }
-  if not (check.symbols.is_ascii() and 1 <= check.symbols.size <= check.modulus) {
-    fail :bad_symbols
-  }
-
-  if check.over is some(names) and names.first_where(name => not earlier.has(name)) is some(name) {
-    fail :unknown_field(name)
-  }
-
-  if not earlier.any((name, _) => covers(check, name)) { fail :nothing_covered }
-
-  // Skipping such a character would let a typo in it through.
-  for name, field in earlier {
-    if covers(check, name) and not field.characters.all(byte => check.values.has(byte)) {
-      fail :no_value(name)
-    }
-  }
-}
-
-// A letter has to weigh the same in either case, and to pick one of two values would be a guess.
-fn check_both_cases(values: Map<u8, u32>) fails Mistake {
-  for byte, value in values {
-    capital = byte.upper_ascii()
-    if values.get(capital) is some(other) and other != value { fail :two_values(Char(capital)) }
-  }
-}
-
-// The two cases would stand for different results, and each would pass for the other.
-fn check_one_case(symbols: [u8]) fails Mistake {
-  claim succeeds == every one in symbols {
-    every other in symbols { one == other or one.upper_ascii() != other.upper_ascii() }
-  }
-
-  listed = Set.of(symbols)
-  for symbol in symbols {
-    capital = symbol.upper_ascii()
-    if capital != symbol and listed.has(capital) { fail :two_cases(Char(capital)) }
-  }
-}
-
-// Nobody can tell whether any other list is meant to be weighed as it's written.
-fn check_order(names: [Text], earlier: Map<Text, Earlier>) fails Mistake {
-  claim succeeds == are_in_order(names, earlier)
-
-  for at in 1..names.size {
-    if earlier[names[at - 1]].index >= earlier[names[at]].index {
-      fail :out_of_order(Set.of(names).keys().sorted_by(name => earlier[name].index))
-    }
-  }
-}
-
-spec fn are_in_order(names: [Text], earlier: Map<Text, Earlier>) -> Bool {
-  every at in 1..names.size {
-    earlier.get(names[at - 1]) is some(before)
-      and earlier.get(names[at]) is some(after)
-      and before.index < after.index
-  }
-}
-
-fn covers(check: Check, name: Str) -> Bool {
-  names = check.over else return true
-  names.any(each => each == name)
-}

@@ -1,190 +1,0 @@
-// Spells out a run of digits whose number matters, for the audit. Numbers that no range can tell
-// apart share a place, so the graph grows with the digits of a range's bounds, and not its width.
-
-import ./conditions { ranges_asked }
-import ./fields { Field, Run, all_digits, conditions_in }
-import ./number_paths {
-  can_step, ends_in_same_ranges, goes_on, has_all_asked, has_move, has_steps_of, is_graph_for,
-  keeps_steps, may_hold, next_digit_is_tracked, tracked_text_ends, tracks,
-}
-import ./ranges { Range }
-import ./thresholds { Thresholds }
-import ./well_formed { is_well_formed }
-
-// From `fewest` to `most` digits are still to come. `number` stands for those that have been read.
-pub data Place { fewest: Int, most: Int, number: i128 }
-
-// If the run is over at this place, returns a text that stands for what it held.
-pub fn Place.ending(self) -> Text? {
-  if @most == 0 { "{@number}" } else { none }
-}
-
-// Any digit from `low` to `high` leads from one place to another, by their positions.
-pub data Step { from: Size, low: u8, high: u8, to: Size }
-
-// The run starts at the first place, and no step leads back there.
-pub data NumberGraph { places: List<Place>, steps: List<Step> }
-
-// Works out where each digit leads. With `is_endless`, the run may go on past its longest length.
-pub data Counter { range: Range?, thresholds: Thresholds, is_endless: Bool }
-
-// Returns a graph for each run that has a range, or whose number a condition asks for.
-pub fn number_graphs(fields: [Field], horizon: Size) -> List<NumberGraph?> {
-  proved require is_well_formed(fields)
-  claim result.size == fields.size
-    and every index, field in fields { is_graph_for(result[index], fields, field) }
-
-  asked = ranges_asked(fields.flat_map(field => conditions_in(field)))
-  List.filled_by(
-    fields.size,
-    index => graph_for(fields, index, asked.get(fields[index].name) else [], horizon),
-  )
-}
-
-fn graph_for(fields: [Field], index: Size, asked: [Range], horizon: Size) -> NumberGraph? {
-  proved require is_well_formed(fields) and index < fields.size
-  proved require has_all_asked(asked, fields, fields[index].name)
-  claim is_graph_for(result, fields, fields[index])
-
-  field = fields[index]
-  :digits(run) = field.content else return none
-  if field.range is none and asked.is_empty() { return none }
-
-  graph = NumberGraph(run, field.range, asked, has_far_limit(run, horizon))
-
-  graph
-}
-
-// The audit sets such a run's limit aside, and lets it end in a loop.
-pub fn has_far_limit(run: Run, horizon: Size) -> Bool { run.longest - run.shortest > horizon }
-
-// `range` is the run's own, and `asked` has those that later conditions ask about.
-pub fn NumberGraph.new(run: Run, range: Range?, asked: [Range], is_endless: Bool) -> NumberGraph {
-  require 1 <= run.shortest <= run.longest
-  claim every text: List<u8> {
-    if may_hold(run, range, text) { ends_in_same_ranges(result, asked, text) }
-  }
-
-  var ranges = copy asked
-  if range is some(own) { ranges.push(own) }
-  counter = Counter { range, thresholds: Thresholds(ranges), is_endless }
-  graph = counter.graph_from(Place { fewest: run.shortest, most: run.longest, number: 0 })
-  prove every text: List<u8> {
-    if may_hold(run, range, text) { ends_in_same_ranges(graph, asked, text) }
-  } by {
-    tracked_text_ends(counter, graph, asked, text)
-  }
-
-  graph
-}
-
-fn Counter.graph_from(self, first: Place) -> NumberGraph {
-  claim result.places.first() == first
-  claim every from in 0..result.places.size { goes_on(self, result, from) }
-
-  var graph = NumberGraph { places: [first], steps: [] }
-
-  // The first place is left out of these, so that a loop gets a place of its own.
-  var positions = Map<Place, Size>(), from: Size = 0
-  while from < graph.places.size {
-    invariant graph.places.first() == first and are_positions(positions, graph.places)
-
-    add_moves(edit graph, edit positions, from, @moves_from(graph.places[from]))
-
-    from += 1
-  }
-
-  graph
-}
-
-fn add_moves(
-  edit graph: NumberGraph,
-  edit positions: Map<Place, Size>,
-  from: Size,
-  moves: [(u8, Place)],
-) {
-  proved require are_positions(positions, graph.places)
-  claim are_positions(positions, graph.places) and keeps_steps(old graph, graph)
-  claim every move in moves { has_move(graph, from, move.0, move.1) }
-
-  for (digit, place) in moves {
-    to = positions.get_or_insert(place, graph.places.size)
-    if to == graph.places.size { graph.places.push(place) }
-    add_step(edit graph.steps, from, digit, to)
-  }
-}
-
-spec fn are_positions(positions: Map<Place, Size>, places: [Place]) -> Bool {
-  places.size > 0 and every place, at in positions { 0 < at < places.size and places[at] == place }
-}
-
-// Neighboring digits that lead to the same place share a step.
-fn add_step(edit steps: List<Step>, from: Size, digit: u8, to: Size) {
-  claim can_step(steps, from, digit, to) and has_steps_of(steps, old steps)
-
-  if steps.last() is some(last)
-      and last.from == from
-      and last.to == to
-      and last.low <= digit == last.high + 1 {
-    steps[steps.size - 1].high = digit
-  } else {
-    steps.push(Step { from, low: digit, high: digit, to })
-  }
-}
-
-fn Counter.moves_from(self, place: Place) -> List<(u8, Place)> {
-  claim every text: List<u8> {
-    every count in 0..text.size {
-      if tracks(self, place, text, count) {
-        any move in result {
-          move.0 == text[count] and tracks(self, move.1, text, count + 1)
-        }
-      }
-    }
-  }
-
-  var moves = List<(u8, Place)>()
-  for digit in all_digits.bytes {
-    if @end_with(place, digit) is some(next) { moves.push((digit, next)) }
-  }
-
-  for digit in all_digits.bytes {
-    if @go_on_with(place, digit) is some(next) { moves.push((digit, next)) }
-  }
-
-  moves
-}
-
-// Returns where this digit leads as the run's last, if it may be that.
-fn Counter.end_with(self, place: Place, digit: u8) -> Place? {
-  claim every text: List<u8> {
-    if text.last() == digit and tracks(self, place, text, text.size - 1) {
-      result is some(next) and tracks(self, next, text, text.size)
-    }
-  }
-
-  if not (place.fewest <= 1 <= place.most) { return none }
-  number = place.number * 10 + (digit - '0')
-  if @range is some(range) and not range.has(number) { return none }
-  Place { fewest: 0, most: 0, number: @thresholds.round_down(number, 0, 0) }
-}
-
-// Returns where this digit leads when more follow it, if they may.
-fn Counter.go_on_with(self, place: Place, digit: u8) -> Place? {
-  claim every text: List<u8> {
-    every count in 0..text.size - 1 {
-      if text[count] == digit and tracks(self, place, text, count) {
-        result is some(next) and tracks(self, next, text, count + 1)
-      }
-    }
-  } by {
-    // The rounded number is as good as the real one, even after another digit.
-    next_digit_is_tracked(self, place, text, count)
-  }
-
-  if place.most <= 1 { return none }
-  number = place.number * 10 + (digit - '0')
-  fewest = max(place.fewest - 1, 1)
-  most = if @is_endless { place.most } else { place.most - 1 }
-  Place { fewest, most, number: @thresholds.round_down(number, fewest, most) }
-}

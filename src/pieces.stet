@@ -1,218 +1,0 @@
-// Spells out what one field may hold, as a graph whose edges each take one byte. A piece knows
-// nothing of the fields before it, so it can serve for all that they might have held.
-
-import ./conditions { any_text }
-import ./fields { Run }
-import ./number_graph { NumberGraph, has_far_limit }
-import ./number_paths { leads_to }
-import ./paths { copy_spells, has_step, keeps_paths, run_spells, spells }
-
-// An edge leads further into the field, or to one of its endings.
-pub type Target = node(Size) | ending(Size)
-
-// Takes any byte from `low` to `high`. None leads back to the start, where a field may be left out.
-pub data Edge { low: u8, high: u8, target: Target } where target != :node(0)
-
-// The field starts at node 0. Each ending has a text that stands for all those that lead to it.
-pub data Piece { nodes: List<List<Edge>>, endings: List<Text>, is_table: Bool = false }
-
-// The text leads to an ending that has this stand-in.
-pub spec fn Piece.takes(self, text: [u8], stand_in: [u8]) -> Bool {
-  any at in 0..@endings.size {
-    @endings[at].bytes == stand_in and spells(@nodes, text, :ending(at))
-  }
-}
-
-// Codes that begin alike share their nodes, as in a trie.
-pub fn Piece.of_codes(codes: [Str], stand_ins: [Text]) -> Piece {
-  require codes.size == stand_ins.size
-  claim every at, code in codes { code.size == 0 or result.takes(code, stand_ins[at]) }
-
-  var piece = Piece { nodes: [[]], endings: [], is_table: true }
-  var endings = Map<Text, Size>(), children = Map<(Size, u8), Size>()
-  for at, code in codes {
-    invariant every text, ending in endings { piece.endings.get(ending) == text }
-
-    ending = endings.get_or_insert(stand_ins[at], piece.endings.size)
-    if ending == piece.endings.size { piece.endings.push(stand_ins[at]) }
-    add_code(edit piece.nodes, edit children, code, ending)
-  }
-
-  piece
-}
-
-fn add_code(
-  edit nodes: List<List<Edge>>,
-  edit children: Map<(Size, u8), Size>,
-  code: [u8],
-  ending: Size,
-) {
-  proved require are_children(children, nodes)
-  claim are_children(children, nodes) and keeps_paths(old nodes, nodes)
-  claim code.size == 0 or spells(nodes, code, :ending(ending))
-
-  last = code.last() else return
-  var node: Size = 0
-  for at, byte in code[..code.size - 1] {
-    invariant spells(nodes, code[..at], :node(node))
-
-    node = child_of(edit nodes, edit children, node, byte)
-  }
-
-  add_edge(edit nodes, node, Edge { low: last, high: last, target: :ending(ending) })
-}
-
-fn child_of(
-  edit nodes: List<List<Edge>>,
-  edit children: Map<(Size, u8), Size>,
-  node: Size,
-  byte: u8,
-) -> Size {
-  proved require are_children(children, nodes)
-  claim are_children(children, nodes) and keeps_paths(old nodes, nodes)
-  claim has_step(nodes, node, byte, :node(result))
-
-  child = children.get_or_insert((node, byte), nodes.size)
-  if child == nodes.size {
-    nodes.push([])
-    add_edge(edit nodes, node, Edge { low: byte, high: byte, target: :node(child) })
-  }
-
-  child
-}
-
-spec fn are_children(children: Map<(Size, u8), Size>, nodes: [List<Edge>]) -> Bool {
-  every key, child in children {
-    child < nodes.size and has_step(nodes, key.0, key.1, :node(child))
-  }
-}
-
-fn add_edge(edit nodes: List<List<Edge>>, from: Size, edge: Edge) {
-  claim keeps_paths(old nodes, nodes)
-  claim every byte: u8 {
-    if edge.low <= byte <= edge.high { has_step(nodes, from, byte, edge.target) }
-  }
-
-  nodes[from].push(edge)
-}
-
-// A run whose limit is far off ends in a loop.
-pub fn Piece.of_run(alphabet: [u8], run: Run, horizon: Size) -> Piece {
-  require 1 <= run.shortest <= run.longest
-  claim every text: List<u8> {
-    if run.shortest <= text.size <= run.longest and every byte in text { alphabet.has(byte) } {
-      result.takes(text, any_text)
-    }
-  } by {
-    run_spells(result.nodes, alphabet, run, text)
-  }
-
-  spans = spans_of(alphabet)
-  count = if has_far_limit(run, horizon) { run.shortest + 1 } else { run.longest }
-  nodes = List.filled_by(count, node => {
-    var edges = List<Edge>()
-    if node + 1 >= run.shortest { add_spans(edit edges, spans, :ending(0)) }
-    if node + 1 < count or count < run.longest {
-      add_spans(edit edges, spans, :node(min(node + 1, count - 1)))
-    }
-
-    edges
-  })
-
-  Piece { nodes, endings: [any_text] }
-}
-
-// The bytes from `low` to `high`, which can share an edge.
-data Span { low: u8, high: u8 }
-
-fn spans_of(alphabet: [u8]) -> List<Span> {
-  claim every byte in alphabet { is_spanned(result, byte) }
-
-  var spans = List<Span>()
-  sorted = alphabet.sorted()
-  for at, byte in sorted {
-    invariant every done in sorted[..at] { is_spanned(spans, done) }
-    invariant if spans.last() is some(span) { at > 0 and span.low <= span.high == sorted[at - 1] }
-
-    if spans.last() is some(last) and byte - last.high <= 1 {
-      spans[spans.size - 1].high = byte
-    } else {
-      spans.push(Span { low: byte, high: byte })
-    }
-  }
-
-  spans
-}
-
-spec fn is_spanned(spans: [Span], byte: u8) -> Bool {
-  any span in spans { span.low <= byte <= span.high }
-}
-
-fn add_spans(edit edges: List<Edge>, spans: [Span], target: Target) {
-  claim (old edges).is_prefix_of(edges)
-  claim every byte: u8 {
-    if is_spanned(spans, byte) {
-      any edge in edges { edge.low <= byte <= edge.high and edge.target == target }
-    }
-  }
-
-  for span in spans { edges.push(Edge { low: span.low, high: span.high, target }) }
-}
-
-// Each of the graph's places becomes a node, or an ending if the run is over there.
-pub fn Piece.of_numbers(numbers: NumberGraph) -> Piece {
-  claim every text: List<u8> {
-    every to, place in numbers.places {
-      if text.size > 0 and leads_to(numbers.steps, text, to) and place.most == 0 {
-        result.takes(text, signed_decimal(place.number))
-      }
-    }
-  }
-
-  var targets = List<Target>(), endings = List<Text>()
-  for at, place in numbers.places {
-    invariant targets.size == at and every done, target in targets {
-      if numbers.places[done].most == 0 {
-        target is :ending(ending)
-          and ending < endings.size
-          and endings[ending].bytes == signed_decimal(numbers.places[done].number)
-      } else {
-        target == :node(done)
-      }
-    }
-
-    if place.ending() is some(text) {
-      targets.push(:ending(endings.size))
-      endings.push(text)
-    } else {
-      targets.push(:node(at))
-    }
-  }
-
-  var nodes = List.filled(targets.size, List<Edge>())
-  for step in numbers.steps {
-    if targets[step.from] != :node(step.from) { panic("no step follows an ending") }
-    add_edge(edit nodes, step.from, Edge {
-      low: step.low,
-      high: step.high,
-      target: targets[step.to],
-    })
-  }
-
-  prove every text: List<u8> {
-    every to, target in targets {
-      if text.size > 0 and leads_to(numbers.steps, text, to) { spells(nodes, text, target) }
-    }
-  } by {
-    copy_spells(nodes, numbers.steps, targets, text, to)
-  }
-
-  Piece { nodes, endings }
-}
-
-pub fn Piece.of_symbols(symbols: [u8]) -> Piece {
-  claim every symbol in symbols { result.takes([symbol], any_text) }
-
-  edges = symbols.map(symbol => Edge { low: symbol, high: symbol, target: :ending(0) })
-  Piece { nodes: [edges], endings: [any_text] }
-}
