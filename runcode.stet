@@ -5,8 +5,8 @@ pub module
 
 import ./src/audit/audit { shortest_double }
 import ./src/audit/audit_proof { leads_to_double, two_splits_are_a_double }
-import ./src/audit/graph/automaton { Automaton }
 import ./src/audit/graph/automaton_proof { Split }
+import ./src/audit/graph/builder { build_automaton }
 import ./src/audit/steps { start }
 import ./src/description/capitals { are_compared_as, in_capitals }
 import ./src/description/checks
@@ -231,7 +231,7 @@ fn Scheme.find_double(self, horizon: Size) -> Text? {
     if @splits_twice(double) { result is some(code) and code.size <= double.size }
   }
 
-  automaton = Automaton(@grammar, horizon)
+  automaton = build_automaton(@grammar, horizon)
   prove every double: List<u8> {
     every a: List<Size> {
       every b: List<Size> {

@@ -5,7 +5,8 @@ import /src/description/fields { Field, has_condition }
 import /src/parser/grammar { Grammar }
 import /src/parser/passing_proof { passes_over, same_conditions_hold }
 import /src/spec/rules { are_met, is_met, is_split, may_end, text_at, text_named }
-import ./automaton { Automaton, Entry, State }
+import ./automaton { Automaton, State }
+import ./builder { Entry }
 import ./builder_proof { Graph, comes_after, follows, holds, is_built, none_apply, offers, text_in }
 import ./pieces { Edge, Target }
 import ./pieces_proof { has_step, spells }

@@ -5,7 +5,8 @@ import /src/description/fields { Field }
 import /src/parser/dead_ends_proof { is_needed }
 import /src/parser/grammar { Grammar }
 import /src/spec/rules { is_met }
-import ./automaton { Entry, State }
+import ./automaton { State }
+import ./builder { Entry }
 import ./number_graph_proof { may_hold }
 import ./pieces { Piece }
 import ./stand_ins { is_used, look_alike }
