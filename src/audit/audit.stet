@@ -1,7 +1,7 @@
 // Follows two readings of the same bytes through a scheme, until they differ and can both end.
 
 import ./audit_proof {
-  has_steps, improves, is_explored, is_explored_before, leads_to_double, some_visit_is_waiting,
+  has_visits_for, improves, is_explored, is_explored_before, leads_to_double, some_visit_is_waiting,
 }
 import ./crossings { Crossings }
 import ./graph/automaton { Automaton }
@@ -97,11 +97,11 @@ spec fn Queue.has_waiting(self, depth: Int) -> Bool {
 fn Queue.add(edit self, steps: [Step], previous: u32, depth: Size) {
   proved require @has_waiting(depth + 1)
   claim @has_waiting(depth + 1) and improves(@visits, old @visits, depth)
-  claim has_steps(@visits, steps, depth)
+  claim has_visits_for(@visits, steps, depth)
 
   for done, step in steps {
     invariant @has_waiting(depth + 1) and improves(@visits, old @visits, depth)
-    invariant has_steps(@visits, steps[..done], depth)
+    invariant has_visits_for(@visits, steps[..done], depth)
 
     visit = Visit { depth: u32(depth + step.size), previous, last: step.last }
     count = @visits.size

@@ -133,7 +133,7 @@ pub spec fn improves(visits: Map<Pair, Visit>, before: Map<Pair, Visit>, depth: 
 }
 
 // Each step's pair is reached at least as soon as by that step from this depth.
-pub spec fn has_steps(visits: Map<Pair, Visit>, steps: [Step], depth: Size) -> Bool {
+pub spec fn has_visits_for(visits: Map<Pair, Visit>, steps: [Step], depth: Size) -> Bool {
   every step in steps {
     visits.get(step.pair) is some(visit) and visit.depth <= depth + step.size
   }

@@ -9,7 +9,7 @@ import ./automaton { Automaton, State }
 import ./builder { Entry }
 import ./builder_proof { Graph, comes_after, follows, holds, is_built, none_apply, offers, text_in }
 import ./pieces { Edge, Target }
-import ./pieces_proof { has_step, spells }
+import ./pieces_proof { has_edge, spells }
 import ./stand_ins { is_used, look_alike }
 
 pub data Split { code: List<u8>, cuts: List<Size> }
@@ -38,25 +38,25 @@ pub spec fn edges_at(automaton: Automaton, state: Size, node: Size) -> [Edge] {
   if node < nodes.size { nodes[node] } else { [] }
 }
 
-// From this place in the state's piece, a path reads the rest of the code as the split does, and
+// From this target in the state's piece, a path reads the rest of the code as the split does, and
 // then ends.
 pub spec fn can_read(
   automaton: Automaton,
   state: Size,
-  place: Target,
+  from: Target,
   split: Split,
   at: Int,
 ) -> Bool {
   opaque
 
-  any fields: Size { reads_within(automaton, state, place, split, at, fields) }
+  any fields: Size { reads_within(automaton, state, from, split, at, fields) }
 }
 
 // The same, by a path that goes on to at most this many more fields.
 spec fn reads_within(
   automaton: Automaton,
   state: Size,
-  place: Target,
+  from: Target,
   split: Split,
   at: Int,
   fields: Int,
@@ -65,7 +65,7 @@ spec fn reads_within(
 
   if state >= automaton.states.size or at > split.code.size { return false }
   here = automaton.states[state]
-  match place {
+  match from {
     :ending(ending) => fields > 0
       and ending < here.exits.size
       and reads_within(automaton, here.exits[ending], :node(0), split, at, fields - 1)
@@ -299,7 +299,7 @@ proof fn paths_join(
   nodes = nodes_of(automaton, state)
   if start < end {
     prove every middle: Size {
-      if has_step(nodes, middle, split.code[end - 1], to)
+      if has_edge(nodes, middle, split.code[end - 1], to)
           and spells(nodes, split.code[start..end - 1], :node(middle)) {
         reads_within(automaton, state, :node(0), split, start, fields)
       }

@@ -1,29 +1,29 @@
 // Spells out a run of digits whose number matters, for the audit. Numbers that no range can tell
-// apart share a place, so the graph grows with the digits of a range's bounds, and not its width.
+// apart share a stage, so the graph grows with the digits of a range's bounds, and not its width.
 
 import /src/description/conditions { ranges_asked }
 import /src/description/fields { Field, Run, all_digits, conditions_in }
 import /src/description/ranges { Range }
 import /src/spec/well_formed { is_well_formed }
 import ./number_graph_proof {
-  can_step, ends_in_same_ranges, goes_on, has_all_asked, has_move, has_steps_of, is_graph_for,
-  keeps_steps, may_hold, next_digit_is_tracked, tracked_text_ends, tracks,
+  ends_in_same_ranges, has_all_asked, has_arc, has_arcs_of, has_move, is_graph_for, keeps_arcs,
+  keeps_track, may_hold, next_digit_is_tracked, tracked_text_ends, tracks,
 }
 import ./thresholds { Thresholds }
 
 // From `fewest` to `most` digits are still to come. `number` stands for those that have been read.
-pub data Place { fewest: Int, most: Int, number: i128 }
+pub data Stage { fewest: Int, most: Int, number: i128 }
 
-// If the run is over at this place, returns a text that stands for what it held.
-pub fn Place.ending(self) -> Text? {
+// If the run is over at this stage, returns a text that stands for what it held.
+pub fn Stage.ending(self) -> Text? {
   if @most == 0 { "{@number}" } else { none }
 }
 
-// Any digit from `low` to `high` leads from one place to another, by their positions.
-pub data Step { from: Size, low: u8, high: u8, to: Size }
+// Any digit from `low` to `high` leads from one stage to another, by their positions.
+pub data Arc { from: Size, low: u8, high: u8, to: Size }
 
-// The run starts at the first place, and no step leads back there.
-pub data NumberGraph { places: List<Place>, steps: List<Step> }
+// The run starts at the first stage, and no arc leads back there.
+pub data NumberGraph { stages: List<Stage>, arcs: List<Arc> }
 
 // Works out where each digit leads. With `is_endless`, the run may go on past its longest length.
 pub data Counter { range: Range?, thresholds: Thresholds, is_endless: Bool }
@@ -68,7 +68,7 @@ pub fn NumberGraph.new(run: Run, range: Range?, asked: [Range], is_endless: Bool
   var ranges = copy asked
   if range is some(own) { ranges.push(own) }
   counter = Counter { range, thresholds: Thresholds(ranges), is_endless }
-  graph = counter.graph_from(Place { fewest: run.shortest, most: run.longest, number: 0 })
+  graph = counter.graph_from(Stage { fewest: run.shortest, most: run.longest, number: 0 })
   prove every text: List<u8> {
     if may_hold(run, range, text) { ends_in_same_ranges(graph, asked, text) }
   } by {
@@ -78,18 +78,18 @@ pub fn NumberGraph.new(run: Run, range: Range?, asked: [Range], is_endless: Bool
   graph
 }
 
-fn Counter.graph_from(self, first: Place) -> NumberGraph {
-  claim result.places.first() == first
-  claim every from in 0..result.places.size { goes_on(self, result, from) }
+fn Counter.graph_from(self, first: Stage) -> NumberGraph {
+  claim result.stages.first() == first
+  claim every from in 0..result.stages.size { keeps_track(self, result, from) }
 
-  var graph = NumberGraph { places: [first], steps: [] }
+  var graph = NumberGraph { stages: [first], arcs: [] }
 
-  // The first place is left out of these, so that a loop gets a place of its own.
-  var positions = Map<Place, Size>(), from: Size = 0
-  while from < graph.places.size {
-    invariant graph.places.first() == first and are_positions(positions, graph.places)
+  // The first stage is left out of these, so that a loop gets a stage of its own.
+  var positions = Map<Stage, Size>(), from: Size = 0
+  while from < graph.stages.size {
+    invariant graph.stages.first() == first and are_positions(positions, graph.stages)
 
-    add_moves(edit graph, edit positions, from, @moves_from(graph.places[from]))
+    add_moves(edit graph, edit positions, from, @moves_from(graph.stages[from]))
 
     from += 1
   }
@@ -99,43 +99,43 @@ fn Counter.graph_from(self, first: Place) -> NumberGraph {
 
 fn add_moves(
   edit graph: NumberGraph,
-  edit positions: Map<Place, Size>,
+  edit positions: Map<Stage, Size>,
   from: Size,
-  moves: [(u8, Place)],
+  moves: [(u8, Stage)],
 ) {
-  proved require are_positions(positions, graph.places)
-  claim are_positions(positions, graph.places) and keeps_steps(old graph, graph)
+  proved require are_positions(positions, graph.stages)
+  claim are_positions(positions, graph.stages) and keeps_arcs(old graph, graph)
   claim every move in moves { has_move(graph, from, move.0, move.1) }
 
-  for (digit, place) in moves {
-    to = positions.get_or_insert(place, graph.places.size)
-    if to == graph.places.size { graph.places.push(place) }
-    add_step(edit graph.steps, from, digit, to)
+  for (digit, stage) in moves {
+    to = positions.get_or_insert(stage, graph.stages.size)
+    if to == graph.stages.size { graph.stages.push(stage) }
+    add_arc(edit graph.arcs, from, digit, to)
   }
 }
 
-spec fn are_positions(positions: Map<Place, Size>, places: [Place]) -> Bool {
-  places.size > 0 and every place, at in positions { 0 < at < places.size and places[at] == place }
+spec fn are_positions(positions: Map<Stage, Size>, stages: [Stage]) -> Bool {
+  stages.size > 0 and every stage, at in positions { 0 < at < stages.size and stages[at] == stage }
 }
 
-// Neighboring digits that lead to the same place share a step.
-fn add_step(edit steps: List<Step>, from: Size, digit: u8, to: Size) {
-  claim can_step(steps, from, digit, to) and has_steps_of(steps, old steps)
+// Neighboring digits that lead to the same stage share an arc.
+fn add_arc(edit arcs: List<Arc>, from: Size, digit: u8, to: Size) {
+  claim has_arc(arcs, from, digit, to) and has_arcs_of(arcs, old arcs)
 
-  if steps.last() is some(last)
+  if arcs.last() is some(last)
       and last.from == from
       and last.to == to
       and last.low <= digit == last.high + 1 {
-    steps[steps.size - 1].high = digit
+    arcs[arcs.size - 1].high = digit
   } else {
-    steps.push(Step { from, low: digit, high: digit, to })
+    arcs.push(Arc { from, low: digit, high: digit, to })
   }
 }
 
-fn Counter.moves_from(self, place: Place) -> List<(u8, Place)> {
+fn Counter.moves_from(self, stage: Stage) -> List<(u8, Stage)> {
   claim every text: List<u8> {
     every count in 0..text.size {
-      if tracks(self, place, text, count) {
+      if tracks(self, stage, text, count) {
         any move in result {
           move.0 == text[count] and tracks(self, move.1, text, count + 1)
         }
@@ -143,48 +143,48 @@ fn Counter.moves_from(self, place: Place) -> List<(u8, Place)> {
     }
   }
 
-  var moves = List<(u8, Place)>()
+  var moves = List<(u8, Stage)>()
   for digit in all_digits.bytes {
-    if @end_with(place, digit) is some(next) { moves.push((digit, next)) }
+    if @end_with(stage, digit) is some(next) { moves.push((digit, next)) }
   }
 
   for digit in all_digits.bytes {
-    if @go_on_with(place, digit) is some(next) { moves.push((digit, next)) }
+    if @go_on_with(stage, digit) is some(next) { moves.push((digit, next)) }
   }
 
   moves
 }
 
 // Returns where this digit leads as the run's last, if it may be that.
-fn Counter.end_with(self, place: Place, digit: u8) -> Place? {
+fn Counter.end_with(self, stage: Stage, digit: u8) -> Stage? {
   claim every text: List<u8> {
-    if text.last() == digit and tracks(self, place, text, text.size - 1) {
+    if text.last() == digit and tracks(self, stage, text, text.size - 1) {
       result is some(next) and tracks(self, next, text, text.size)
     }
   }
 
-  if not (place.fewest <= 1 <= place.most) { return none }
-  number = place.number * 10 + (digit - '0')
+  if not (stage.fewest <= 1 <= stage.most) { return none }
+  number = stage.number * 10 + (digit - '0')
   if @range is some(range) and not range.has(number) { return none }
-  Place { fewest: 0, most: 0, number: @thresholds.round_down(number, 0, 0) }
+  Stage { fewest: 0, most: 0, number: @thresholds.round_down(number, 0, 0) }
 }
 
 // Returns where this digit leads when more follow it, if they may.
-fn Counter.go_on_with(self, place: Place, digit: u8) -> Place? {
+fn Counter.go_on_with(self, stage: Stage, digit: u8) -> Stage? {
   claim every text: List<u8> {
     every count in 0..text.size - 1 {
-      if text[count] == digit and tracks(self, place, text, count) {
+      if text[count] == digit and tracks(self, stage, text, count) {
         result is some(next) and tracks(self, next, text, count + 1)
       }
     }
   } by {
     // The rounded number is as good as the real one, even after another digit.
-    next_digit_is_tracked(self, place, text, count)
+    next_digit_is_tracked(self, stage, text, count)
   }
 
-  if place.most <= 1 { return none }
-  number = place.number * 10 + (digit - '0')
-  fewest = max(place.fewest - 1, 1)
-  most = if @is_endless { place.most } else { place.most - 1 }
-  Place { fewest, most, number: @thresholds.round_down(number, fewest, most) }
+  if stage.most <= 1 { return none }
+  number = stage.number * 10 + (digit - '0')
+  fewest = max(stage.fewest - 1, 1)
+  most = if @is_endless { stage.most } else { stage.most - 1 }
+  Stage { fewest, most, number: @thresholds.round_down(number, fewest, most) }
 }

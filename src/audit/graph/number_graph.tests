@@ -2,12 +2,12 @@
 fn endings_of(graph: NumberGraph, text: Str) -> List<Text> {
   var positions: List<Size> = [0]
   for digit in text.bytes {
-    positions = graph.steps
-      .filter(step => positions.has(step.from) and step.low <= digit <= step.high)
-      .map(step => step.to)
+    positions = graph.arcs
+      .filter(arc => positions.has(arc.from) and arc.low <= digit <= arc.high)
+      .map(arc => arc.to)
   }
 
-  positions.filter_map(position => graph.places[position].ending())
+  positions.filter_map(position => graph.stages[position].ending())
 }
 
 test "a text ends just if the run may hold it, and stands for its side of each range" {
@@ -15,7 +15,7 @@ test "a text ends just if the run may hold it, and stands for its side of each r
   is_endless = each(false, true)
   own = Range { least: 7, greatest: 365 }
   graph = NumberGraph(run, own, [Range { least: 32, greatest: 59 }], is_endless)
-  expect graph.steps.all(step => step.to > 0)
+  expect graph.arcs.all(arc => arc.to > 0)
   for size in 1..=4 {
     for number in 0..Int(10).pow(size) {
       is_allowed = run.shortest <= size and (size <= 3 or is_endless) and 7 <= number <= 365
@@ -26,8 +26,8 @@ test "a text ends just if the run may hold it, and stands for its side of each r
   }
 }
 
-test "a wide range takes only a few places for each digit" {
+test "a wide range takes only a few stages for each digit" {
   wide = Range { least: 1_234_567_890_123, greatest: Int.max_value() }
-  expect NumberGraph(Run { shortest: 19, longest: 19 }, wide, [], false).places.size <= 5 * 19
-  expect NumberGraph(Run { shortest: 1, longest: 1 << 60 }, wide, [], true).places.size <= 5 * 19
+  expect NumberGraph(Run { shortest: 19, longest: 19 }, wide, [], false).stages.size <= 5 * 19
+  expect NumberGraph(Run { shortest: 1, longest: 1 << 60 }, wide, [], true).stages.size <= 5 * 19
 }

@@ -5,7 +5,7 @@ import /src/description/conditions { Condition }
 import /src/description/fields { Field, Run }
 import /src/description/ranges { Range }
 import /src/spec/rules { are_digits, is_within, keeps_to, number_in }
-import ./number_graph { Counter, NumberGraph, Place, Step }
+import ./number_graph { Arc, Counter, NumberGraph, Stage }
 import ./stand_ins { is_used, look_alike }
 
 // If the field is a run of digits, this is a graph for it, or else no condition asks for its
@@ -35,63 +35,63 @@ pub spec fn has_all_asked(asked: [Range], fields: [Field], name: Str) -> Bool {
 }
 
 pub spec fn ends_alike(graph: NumberGraph, fields: [Field], name: Str, text: [u8]) -> Bool {
-  any to in 0..graph.places.size {
-    place = graph.places[to]
-    leads_to(graph.steps, text, to)
-      and place.most == 0
-      and look_alike(fields, name, text, signed_decimal(place.number))
+  any to in 0..graph.stages.size {
+    stage = graph.stages[to]
+    leads_to(graph.arcs, text, to)
+      and stage.most == 0
+      and look_alike(fields, name, text, signed_decimal(stage.number))
   }
 }
 
 pub spec fn ends_in_same_ranges(graph: NumberGraph, asked: [Range], text: [u8]) -> Bool {
-  any to in 0..graph.places.size {
-    leads_to(graph.steps, text, to) and is_ending_for(graph.places[to], asked, text)
+  any to in 0..graph.stages.size {
+    leads_to(graph.arcs, text, to) and is_ending_for(graph.stages[to], asked, text)
   }
 }
 
-spec fn is_ending_for(place: Place, asked: [Range], text: [u8]) -> Bool {
-  place.most == 0 and place.number >= 0 and every range in asked {
-    is_within(range, text) == (range.least <= place.number <= range.greatest)
+spec fn is_ending_for(stage: Stage, asked: [Range], text: [u8]) -> Bool {
+  stage.most == 0 and stage.number >= 0 and every range in asked {
+    is_within(range, text) == (range.least <= stage.number <= range.greatest)
   }
 }
 
-// The text leads from the first place to this one.
-pub spec fn leads_to(steps: [Step], text: [u8], to: Size) -> Bool {
+// The text leads from the first stage to this one.
+pub spec fn leads_to(arcs: [Arc], text: [u8], to: Size) -> Bool {
   if text.size == 0 { return to == 0 }
   to > 0 and any from: Size {
-    can_step(steps, from, text[text.size - 1], to) and leads_to(steps, text[..text.size - 1], from)
+    has_arc(arcs, from, text[text.size - 1], to) and leads_to(arcs, text[..text.size - 1], from)
   }
 }
 
-pub spec fn can_step(steps: [Step], from: Size, digit: u8, to: Size) -> Bool {
-  any step in steps {
-    step.from == from and step.low <= digit <= step.high and step.to == to
+pub spec fn has_arc(arcs: [Arc], from: Size, digit: u8, to: Size) -> Bool {
+  any arc in arcs {
+    arc.from == from and arc.low <= digit <= arc.high and arc.to == to
   }
 }
 
-pub spec fn has_move(graph: NumberGraph, from: Size, digit: u8, place: Place) -> Bool {
-  any to in 1..graph.places.size {
-    graph.places[to] == place and can_step(graph.steps, from, digit, to)
+pub spec fn has_move(graph: NumberGraph, from: Size, digit: u8, stage: Stage) -> Bool {
+  any to in 1..graph.stages.size {
+    graph.stages[to] == stage and has_arc(graph.arcs, from, digit, to)
   }
 }
 
-// The graph has lost no place or step.
-pub spec fn keeps_steps(before: NumberGraph, after: NumberGraph) -> Bool {
-  before.places.is_prefix_of(after.places) and has_steps_of(after.steps, before.steps)
+// The graph has lost no stage or arc.
+pub spec fn keeps_arcs(before: NumberGraph, after: NumberGraph) -> Bool {
+  before.stages.is_prefix_of(after.stages) and has_arcs_of(after.arcs, before.arcs)
 }
 
-pub spec fn has_steps_of(after: [Step], before: [Step]) -> Bool {
+pub spec fn has_arcs_of(after: [Arc], before: [Arc]) -> Bool {
   every from: Size {
     every digit: u8 {
       every to: Size {
-        if can_step(before, from, digit, to) { can_step(after, from, digit, to) }
+        if has_arc(before, from, digit, to) { has_arc(after, from, digit, to) }
       }
     }
   }
 }
 
-// The text is in the run's range, and the place may stand for its first `count` digits.
-pub spec fn tracks(counter: Counter, place: Place, text: [u8], count: Int) -> Bool {
+// The text is in the run's range, and the stage may stand for its first `count` digits.
+pub spec fn tracks(counter: Counter, stage: Stage, text: [u8], count: Int) -> Bool {
   opaque
 
   left = text.size - count
@@ -99,29 +99,29 @@ pub spec fn tracks(counter: Counter, place: Place, text: [u8], count: Int) -> Bo
     and are_digits(text)
     and keeps_to(counter.range, text)
     and if counter.range is some(range) { counter.thresholds.mark_off(range) } else { true }
-    and place.fewest <= left <= place.most
-    and (left > 0 or place.most == 0)
-    and counter.thresholds.may_round(number_in(text[..count]), place.number, left)
+    and stage.fewest <= left <= stage.most
+    and (left > 0 or stage.most == 0)
+    and counter.thresholds.may_round(number_in(text[..count]), stage.number, left)
 }
 
 // A threshold between the two longer numbers would put a tenth of itself between the shorter ones.
-pub proof fn next_digit_is_tracked(counter: Counter, place: Place, text: [u8], count: Int) {
-  require 0 <= count < text.size and tracks(counter, place, text, count)
+pub proof fn next_digit_is_tracked(counter: Counter, stage: Stage, text: [u8], count: Int) {
+  require 0 <= count < text.size and tracks(counter, stage, text, count)
   claim counter.thresholds.may_round(
     number_in(text[..count + 1]),
-    place.number * 10 + (text[count] - '0'),
+    stage.number * 10 + (text[count] - '0'),
     text.size - count - 1,
   )
 }
 
-// Whatever the place at `from` tracks, its next digit leads to a place that tracks it too.
-pub spec fn goes_on(counter: Counter, graph: NumberGraph, from: Size) -> Bool {
+// Whatever the stage at `from` tracks, its next digit leads to a stage that tracks it too.
+pub spec fn keeps_track(counter: Counter, graph: NumberGraph, from: Size) -> Bool {
   opaque
 
-  from < graph.places.size and every text: List<u8> {
+  from < graph.stages.size and every text: List<u8> {
     every count in 0..text.size {
-      if tracks(counter, graph.places[from], text, count) {
-        any next: Place {
+      if tracks(counter, graph.stages[from], text, count) {
+        any next: Stage {
           has_move(graph, from, text[count], next) and tracks(counter, next, text, count + 1)
         }
       }
@@ -130,8 +130,8 @@ pub spec fn goes_on(counter: Counter, graph: NumberGraph, from: Size) -> Bool {
 }
 
 proof fn beginning_is_tracked(counter: Counter, graph: NumberGraph, text: List<u8>, count: Int) {
-  require every from in 0..graph.places.size { goes_on(counter, graph, from) }
-  require graph.places.size > 0 and tracks(counter, graph.places[0], text, 0)
+  require every from in 0..graph.stages.size { keeps_track(counter, graph, from) }
+  require graph.stages.size > 0 and tracks(counter, graph.stages[0], text, 0)
   require 0 <= count <= text.size
   claim is_tracked(counter, graph, text, count)
   decreases count
@@ -139,14 +139,14 @@ proof fn beginning_is_tracked(counter: Counter, graph: NumberGraph, text: List<u
   if count > 0 {
     beginning_is_tracked(counter, graph, text, count - 1)
 
-    // The place that the digits before this one lead to has a move for it.
-    prove every from in 0..graph.places.size {
-      if leads_to(graph.steps, text[..count - 1], from)
-          and tracks(counter, graph.places[from], text, count - 1) {
+    // The stage that the digits before this one lead to has a move for it.
+    prove every from in 0..graph.stages.size {
+      if leads_to(graph.arcs, text[..count - 1], from)
+          and tracks(counter, graph.stages[from], text, count - 1) {
         is_tracked(counter, graph, text, count)
       }
     } by {
-      prove any next: Place {
+      prove any next: Stage {
         has_move(graph, from, text[count - 1], next) and tracks(counter, next, text, count)
       }
     }
@@ -154,8 +154,8 @@ proof fn beginning_is_tracked(counter: Counter, graph: NumberGraph, text: List<u
 }
 
 spec fn is_tracked(counter: Counter, graph: NumberGraph, text: [u8], count: Int) -> Bool {
-  0 <= count <= text.size and any to in 0..graph.places.size {
-    leads_to(graph.steps, text[..count], to) and tracks(counter, graph.places[to], text, count)
+  0 <= count <= text.size and any to in 0..graph.stages.size {
+    leads_to(graph.arcs, text[..count], to) and tracks(counter, graph.stages[to], text, count)
   }
 }
 
@@ -165,8 +165,8 @@ pub proof fn tracked_text_ends(
   asked: [Range],
   text: List<u8>,
 ) {
-  require every from in 0..graph.places.size { goes_on(counter, graph, from) }
-  require graph.places.size > 0 and tracks(counter, graph.places[0], text, 0)
+  require every from in 0..graph.stages.size { keeps_track(counter, graph, from) }
+  require graph.stages.size > 0 and tracks(counter, graph.stages[0], text, 0)
   require text.size > 0 and every range in asked { counter.thresholds.mark_off(range) }
   claim ends_in_same_ranges(graph, asked, text)
 

@@ -5,7 +5,7 @@ import /src/description/conditions { any_text }
 import /src/description/fields { Run }
 import ./number_graph { NumberGraph, has_far_limit }
 import ./number_graph_proof { leads_to }
-import ./pieces_proof { copy_spells, has_step, keeps_paths, run_spells, spells }
+import ./pieces_proof { copy_spells, has_edge, keeps_paths, run_spells, spells }
 
 // An edge leads further into the field, or to one of its endings.
 pub type Target = node(Size) | ending(Size)
@@ -70,7 +70,7 @@ fn child_of(
 ) -> Size {
   proved require are_children(children, nodes)
   claim are_children(children, nodes) and keeps_paths(old nodes, nodes)
-  claim has_step(nodes, node, byte, :node(result))
+  claim has_edge(nodes, node, byte, :node(result))
 
   child = children.get_or_insert((node, byte), nodes.size)
   if child == nodes.size {
@@ -83,14 +83,14 @@ fn child_of(
 
 spec fn are_children(children: Map<(Size, u8), Size>, nodes: [List<Edge>]) -> Bool {
   every key, child in children {
-    child < nodes.size and has_step(nodes, key.0, key.1, :node(child))
+    child < nodes.size and has_edge(nodes, key.0, key.1, :node(child))
   }
 }
 
 fn add_edge(edit nodes: List<List<Edge>>, from: Size, edge: Edge) {
   claim keeps_paths(old nodes, nodes)
   claim every byte: u8 {
-    if edge.low <= byte <= edge.high { has_step(nodes, from, byte, edge.target) }
+    if edge.low <= byte <= edge.high { has_edge(nodes, from, byte, edge.target) }
   }
 
   nodes[from].push(edge)
@@ -159,29 +159,29 @@ fn add_spans(edit edges: List<Edge>, spans: [Span], target: Target) {
   for span in spans { edges.push(Edge { low: span.low, high: span.high, target }) }
 }
 
-// Each of the graph's places becomes a node, or an ending if the run is over there.
+// Each of the graph's stages becomes a node, or an ending if the run is over there.
 pub fn Piece.of_numbers(numbers: NumberGraph) -> Piece {
   claim every text: List<u8> {
-    every to, place in numbers.places {
-      if text.size > 0 and leads_to(numbers.steps, text, to) and place.most == 0 {
-        result.takes(text, signed_decimal(place.number))
+    every to, stage in numbers.stages {
+      if text.size > 0 and leads_to(numbers.arcs, text, to) and stage.most == 0 {
+        result.takes(text, signed_decimal(stage.number))
       }
     }
   }
 
   var targets = List<Target>(), endings = List<Text>()
-  for at, place in numbers.places {
+  for at, stage in numbers.stages {
     invariant targets.size == at and every done, target in targets {
-      if numbers.places[done].most == 0 {
+      if numbers.stages[done].most == 0 {
         target is :ending(ending)
           and ending < endings.size
-          and endings[ending].bytes == signed_decimal(numbers.places[done].number)
+          and endings[ending].bytes == signed_decimal(numbers.stages[done].number)
       } else {
         target == :node(done)
       }
     }
 
-    if place.ending() is some(text) {
+    if stage.ending() is some(text) {
       targets.push(:ending(endings.size))
       endings.push(text)
     } else {
@@ -190,21 +190,17 @@ pub fn Piece.of_numbers(numbers: NumberGraph) -> Piece {
   }
 
   var nodes = List.filled(targets.size, List<Edge>())
-  for step in numbers.steps {
-    if targets[step.from] != :node(step.from) { panic("no step follows an ending") }
-    add_edge(edit nodes, step.from, Edge {
-      low: step.low,
-      high: step.high,
-      target: targets[step.to],
-    })
+  for arc in numbers.arcs {
+    if targets[arc.from] != :node(arc.from) { panic("no arc follows an ending") }
+    add_edge(edit nodes, arc.from, Edge { low: arc.low, high: arc.high, target: targets[arc.to] })
   }
 
   prove every text: List<u8> {
     every to, target in targets {
-      if text.size > 0 and leads_to(numbers.steps, text, to) { spells(nodes, text, target) }
+      if text.size > 0 and leads_to(numbers.arcs, text, to) { spells(nodes, text, target) }
     }
   } by {
-    copy_spells(nodes, numbers.steps, targets, text, to)
+    copy_spells(nodes, numbers.arcs, targets, text, to)
   }
 
   Piece { nodes, endings }

@@ -1,11 +1,11 @@
 // Paths through one field's piece of the audit's graph. Nothing here runs.
 
 import /src/description/fields { Run }
-import ./number_graph { Step }
-import ./number_graph_proof { can_step, leads_to }
+import ./number_graph { Arc }
+import ./number_graph_proof { has_arc, leads_to }
 import ./pieces { Edge, Target }
 
-pub spec fn has_step(nodes: [List<Edge>], from: Size, byte: u8, to: Target) -> Bool {
+pub spec fn has_edge(nodes: [List<Edge>], from: Size, byte: u8, to: Target) -> Bool {
   from < nodes.size
     and any edge in nodes[from] { edge.low <= byte <= edge.high and edge.target == to }
 }
@@ -14,7 +14,7 @@ pub spec fn has_step(nodes: [List<Edge>], from: Size, byte: u8, to: Target) -> B
 pub spec fn spells(nodes: [List<Edge>], text: [u8], to: Target) -> Bool {
   if text.size == 0 { return to == :node(0) }
   any middle: Size {
-    has_step(nodes, middle, text[text.size - 1], to)
+    has_edge(nodes, middle, text[text.size - 1], to)
       and spells(nodes, text[..text.size - 1], :node(middle))
   }
 }
@@ -50,9 +50,9 @@ pub proof fn still_spells(before: [List<Edge>], after: [List<Edge>], text: [u8],
 pub spec fn is_run(nodes: [List<Edge>], alphabet: [u8], run: Run) -> Bool {
   1 <= run.shortest <= nodes.size <= 1 << 56 and every node in 0..nodes.size {
     every byte in alphabet {
-      (node + 1 < run.shortest or has_step(nodes, node, byte, :ending(0)))
+      (node + 1 < run.shortest or has_edge(nodes, node, byte, :ending(0)))
         and if node + 1 < nodes.size or nodes.size < run.longest {
-          has_step(nodes, node, byte, :node(min(node + 1, nodes.size - 1)))
+          has_edge(nodes, node, byte, :node(min(node + 1, nodes.size - 1)))
         } else {
           true
         }
@@ -69,36 +69,36 @@ pub proof fn run_spells(nodes: [List<Edge>], alphabet: [u8], run: Run, text: [u8
   if text.size > 0 { run_spells(nodes, alphabet, run, text[..text.size - 1]) }
 }
 
-// `targets` has what each of a number graph's places became.
-pub spec fn copies_step(nodes: [List<Edge>], step: Step, targets: [Target]) -> Bool {
-  step.from < targets.size
-    and step.to < targets.size
-    and targets[step.from] == :node(step.from)
+// `targets` has what each of a number graph's stages became.
+pub spec fn copies_arc(nodes: [List<Edge>], arc: Arc, targets: [Target]) -> Bool {
+  arc.from < targets.size
+    and arc.to < targets.size
+    and targets[arc.from] == :node(arc.from)
     and every byte: u8 {
-      if step.low <= byte <= step.high { has_step(nodes, step.from, byte, targets[step.to]) }
+      if arc.low <= byte <= arc.high { has_edge(nodes, arc.from, byte, targets[arc.to]) }
     }
 }
 
 pub proof fn copy_spells(
   nodes: [List<Edge>],
-  steps: [Step],
+  arcs: [Arc],
   targets: [Target],
   text: [u8],
   to: Size,
 ) {
-  require every step in steps { copies_step(nodes, step, targets) }
-  require to < targets.size and leads_to(steps, text, to) and text.size > 0
+  require every arc in arcs { copies_arc(nodes, arc, targets) }
+  require to < targets.size and leads_to(arcs, text, to) and text.size > 0
   claim spells(nodes, text, targets[to])
   decreases text.size
 
   prove every from: Size {
-    if can_step(steps, from, text[text.size - 1], to)
-        and leads_to(steps, text[..text.size - 1], from) {
+    if has_arc(arcs, from, text[text.size - 1], to)
+        and leads_to(arcs, text[..text.size - 1], from) {
       spells(nodes, text, targets[to])
     }
   } by {
     if text.size > 1 {
-      copy_spells(nodes, steps, targets, text[..text.size - 1], from)
+      copy_spells(nodes, arcs, targets, text[..text.size - 1], from)
     }
   }
 }

@@ -26,7 +26,7 @@ pub type StandIns {
 }
   claim are_placed(@placed, @fields) and are_listings(@listed_by, @placed, @placed.size)
   claim are_asked(@asked, @placed)
-  claim every key, known in @known { is_right(known, @placed, @fields, key.0, key.1) }
+  claim every key, known in @known { is_sound(known, @placed, @fields, key.0, key.1) }
 
 // The first text that was seen with each list of marks, and each text's stand-in.
 type Known { firsts: Map<List<Size>, Text> = Map(), stand_ins: Map<Text, Text> = Map() }
@@ -188,7 +188,7 @@ spec fn are_marks(marks: [Size], placed: [Placed], index: Size, name: Str, text:
   }
 }
 
-spec fn is_right(
+spec fn is_sound(
   known: Known,
   placed: [Placed],
   fields: [Field],
