@@ -1,7 +1,7 @@
 // Why the audit's search finds a shortest code with two splits, whenever there is one.
 
-import /src/description/fields { Field }
-import /src/spec/rules { is_split }
+import ../description/fields { Field }
+import ../spec/rules { is_split }
 import ./audit { Visit }
 import ./crossings { Hop, Place }
 import ./crossings_proof {

@@ -1,7 +1,7 @@
 // A scheme ignores case by putting the letters A to Z in capitals, both in its description and in
 // each code that it reads. So the parser and the audit only ever compare bytes.
 
-import /src/spec/rules { as_compared }
+import ../spec/rules { as_compared }
 import ./checks { Check }
 import ./conditions { Condition }
 import ./fields { Content, Field, Row }

@@ -1,6 +1,6 @@
 // Weighted check digits.
 
-import /src/spec/rules { is_right, weighted_total }
+import ../spec/rules { is_right, weighted_total }
 
 // The end of the covered characters that gets the first weight.
 pub type Direction = from_left | from_right

@@ -1,6 +1,6 @@
 // Conditions that clash over an earlier field, so that they can never hold.
 
-import /src/spec/rules { are_digits, is_met, keeps_to }
+import ../spec/rules { are_digits, is_met, keeps_to }
 import ./conditions { Condition, accepts, any_text, mentions }
 import ./fields { Field }
 import ./possible_numbers { PossibleNumbers }

@@ -1,7 +1,7 @@
 // Why no code could ever meet the conditions that a scheme is refused for.
 
-import /src/spec/rules { are_met, is_beginning }
-import /src/spec/well_formed { is_well_formed }
+import ../spec/rules { are_met, is_beginning }
+import ../spec/well_formed { is_well_formed }
 import ./clashes {
   Clash, Possible, PossibleTexts, allow, are_texts_of, clash_over, is_found, rule_out,
 }

@@ -1,6 +1,6 @@
 // How an earlier field decides what may follow.
 
-import /src/spec/rules { is_met, is_within }
+import ../spec/rules { is_met, is_within }
 import ./ranges { Range, spells_within }
 
 // A test of an earlier field's text. A field that was left out has the text "". A range is a way to

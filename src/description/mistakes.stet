@@ -1,7 +1,7 @@
 // Finds the mistakes in a scheme's description, before any code is read by it.
 
-import /src/spec/rules { lists_in_order, tells_symbols_apart }
-import /src/spec/well_formed { are_distinct, has_distinct_rows, is_well_formed }
+import ../spec/rules { lists_in_order, tells_symbols_apart }
+import ../spec/well_formed { are_distinct, has_distinct_rows, is_well_formed }
 import ./checks { Check }
 import ./clashes {
   Clash, PossibleTexts, are_free_of_clashes, are_texts_of, clash_in, possible_texts,

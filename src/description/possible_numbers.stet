@@ -1,6 +1,6 @@
 // Whether a run of digits could have a number that meets some conditions.
 
-import /src/spec/rules { are_digits, is_met, keeps_to, number_in }
+import ../spec/rules { are_digits, is_met, keeps_to, number_in }
 import ./conditions { Condition, accepts }
 import ./ranges { Range, printed_number_is_shortest, printed_number_reads_back }
 

@@ -1,6 +1,6 @@
 // Ranges of the numbers that runs of digits spell.
 
-import /src/spec/rules { are_digits, is_within, number_in }
+import ../spec/rules { are_digits, is_within, number_in }
 
 // Both bounds are included.
 pub data Range { least: Int, greatest: Int }

@@ -1,6 +1,6 @@
 // Decides whether rows may share a code.
 
-import /src/spec/well_formed { are_distinct, never_both }
+import ../spec/well_formed { are_distinct, never_both }
 import ./conditions { Condition, Indexed, conflict }
 import ./fields { Row }
 

@@ -1,9 +1,9 @@
 // Why the search may skip a situation that has led nowhere before: two beginnings that agree on all
 // that later fields look back at can go on in just the same ways.
 
-import /src/description/conditions { Condition, mentions }
-import /src/description/fields { Field }
-import /src/spec/rules { are_met, is_beginning, may_end, texts_named }
+import ../description/conditions { Condition, mentions }
+import ../description/fields { Field }
+import ../spec/rules { are_met, is_beginning, may_end, texts_named }
 import ./grammar { Checking }
 
 // These cuts can be continued until there are `count`, with the last one at `position`.

@@ -4,16 +4,16 @@
 // list that's still being built also says which field is next, and where it starts. A field that's
 // left out ends where it starts.
 
-import /src/description/capitals { are_compared_as }
-import /src/description/checks { Check, result_for }
-import /src/description/conditions { Condition, accepts }
-import /src/description/fields { Field, Row, Run, symbols_in }
-import /src/description/ranges { Range, count_up_to }
-import /src/spec/rules {
+import ../description/capitals { are_compared_as }
+import ../description/checks { Check, result_for }
+import ../description/conditions { Condition, accepts }
+import ../description/fields { Field, Row, Run, symbols_in }
+import ../description/ranges { Range, count_up_to }
+import ../spec/rules {
   are_digits, are_met, as_compared, covered_by, is_right, keeps_to, may_end, text_named,
   texts_named,
 }
-import /src/spec/well_formed { has_distinct_names }
+import ../spec/well_formed { has_distinct_names }
 import ./dead_ends_proof { are_alike, is_needed, looks_at }
 import ./passing_proof { is_open, passes_over }
 

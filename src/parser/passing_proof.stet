@@ -1,7 +1,7 @@
 // Why the search may pass over the fields of other branches all at once. Nothing here runs.
 
-import /src/description/fields { Field }
-import /src/spec/rules { are_met, is_beginning, is_split }
+import ../description/fields { Field }
+import ../spec/rules { are_met, is_beginning, is_split }
 import ./dead_ends_proof { can_finish, can_reach, stays_within }
 import ./grammar { Checking }
 

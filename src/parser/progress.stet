@@ -1,7 +1,7 @@
 // How far a search got, for explaining why a code has no reading.
 
-import /src/description/ranges { Range }
-import /src/spec/rules { lists_fields }
+import ../description/ranges { Range }
+import ../spec/rules { lists_fields }
 import ./grammar { Grammar }
 import ./readings { Reading, describe }
 

@@ -1,6 +1,6 @@
 // What a split means: its fields, with their types and meanings.
 
-import /src/spec/rules { is_part, joined, lists_fields }
+import ../spec/rules { is_part, joined, lists_fields }
 import ./grammar { Grammar }
 
 pub type Value =

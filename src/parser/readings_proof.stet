@@ -1,9 +1,9 @@
 // Why a valid reading is a split, and why one split has just one meaning: no two rows with the same
 // code can count at once.
 
-import /src/description/fields { Field }
-import /src/spec/rules { is_split, lists_fields }
-import /src/spec/well_formed { has_distinct_rows }
+import ../description/fields { Field }
+import ../spec/rules { is_split, lists_fields }
+import ../spec/well_formed { has_distinct_rows }
 import ./readings { Part }
 
 pub proof fn one_split_has_one_meaning(

@@ -1,7 +1,7 @@
 // Looks for the splits of a code, depth first.
 
-import /src/description/fields { Field }
-import /src/spec/rules { is_beginning, is_split }
+import ../description/fields { Field }
+import ../spec/rules { is_beginning, is_split }
 import ./dead_ends_proof {
   alike_reach_alike, beginning_is_reached, can_finish, can_reach, stays_within,
 }

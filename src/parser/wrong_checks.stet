@@ -1,8 +1,8 @@
 // Finds the check digit to blame, when a code has a split but no reading.
 
-import /src/description/checks { result_for }
-import /src/description/fields { Field }
-import /src/spec/rules {
+import ../description/checks { result_for }
+import ../description/fields { Field }
+import ../spec/rules {
   as_compared, byte_as_compared, covered_by, is_beginning, is_right, is_split, joined, lists_fields,
 }
 import ./grammar { Grammar }

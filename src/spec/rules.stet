@@ -4,12 +4,12 @@
 // Field i holds code[cuts[i]..cuts[i + 1]], which is empty if the field is left out. `typed` is a
 // code as it was given, and `code` is the same one as it's compared.
 
-import /src/description/checks { Check }
-import /src/description/conditions { Condition }
-import /src/description/fields { Field }
-import /src/description/ranges { Range }
-import /src/parser/grammar { Checking }
-import /src/parser/readings { Part }
+import ../description/checks { Check }
+import ../description/conditions { Condition }
+import ../description/fields { Field }
+import ../description/ranges { Range }
+import ../parser/grammar { Checking }
+import ../parser/readings { Part }
 
 // A scheme that ignores case takes each of a to z for its capital.
 pub spec fn as_compared(text: [u8], ignores_case: Bool) -> [u8] {

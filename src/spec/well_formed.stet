@@ -1,7 +1,7 @@
 // What the proofs may assume of a scheme that was accepted.
 
-import /src/description/conditions { Condition }
-import /src/description/fields { Field, Row, has_condition }
+import ../description/conditions { Condition }
+import ../description/fields { Field, Row, has_condition }
 import ./rules { is_met }
 
 pub spec fn is_well_formed(fields: [Field]) -> Bool {

@@ -1,10 +1,10 @@
 // Why the audit's graph misses nothing: every split of every code is a path from state 0 to an end.
 
-import /src/description/conditions { Condition }
-import /src/description/fields { Field, has_condition }
-import /src/parser/grammar { Grammar }
-import /src/parser/passing_proof { passes_over, same_conditions_hold }
-import /src/spec/rules { are_met, is_met, is_split, may_end, text_at, text_named }
+import ../../description/conditions { Condition }
+import ../../description/fields { Field, has_condition }
+import ../../parser/grammar { Grammar }
+import ../../parser/passing_proof { passes_over, same_conditions_hold }
+import ../../spec/rules { are_met, is_met, is_split, may_end, text_at, text_named }
 import ./automaton { Automaton, State }
 import ./builder { Entry }
 import ./builder_proof { Graph, comes_after, follows, holds, is_built, none_apply, offers, text_in }

@@ -1,11 +1,11 @@
 // Builds a scheme's automaton, a state at a time. There's one for each field, and for each
 // combination of earlier texts that the conditions from there on can tell apart.
 
-import /src/description/conditions { Condition, accepts }
-import /src/description/fields { Field, all_digits }
-import /src/parser/grammar { Grammar }
-import /src/spec/rules { is_split }
-import /src/spec/well_formed { is_well_formed }
+import ../../description/conditions { Condition, accepts }
+import ../../description/fields { Field, all_digits }
+import ../../parser/grammar { Grammar }
+import ../../spec/rules { is_split }
+import ../../spec/well_formed { is_well_formed }
 import ./automaton { Automaton, State }
 import ./automaton_proof { Split, can_read, every_split_is_a_path }
 import ./builder_proof {

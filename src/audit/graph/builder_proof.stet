@@ -1,10 +1,10 @@
 // What the audit's graph needs at the start of each field. Nothing here runs.
 
-import /src/description/conditions { Condition }
-import /src/description/fields { Field }
-import /src/parser/dead_ends_proof { is_needed }
-import /src/parser/grammar { Grammar }
-import /src/spec/rules { is_met }
+import ../../description/conditions { Condition }
+import ../../description/fields { Field }
+import ../../parser/dead_ends_proof { is_needed }
+import ../../parser/grammar { Grammar }
+import ../../spec/rules { is_met }
 import ./automaton { State }
 import ./builder { Entry }
 import ./number_graph_proof { may_hold }

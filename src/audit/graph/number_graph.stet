@@ -1,10 +1,10 @@
 // Spells out a run of digits whose number matters, for the audit. Numbers that no range can tell
 // apart share a stage, so the graph grows with the digits of a range's bounds, and not its width.
 
-import /src/description/conditions { ranges_asked }
-import /src/description/fields { Field, Run, all_digits, conditions_in }
-import /src/description/ranges { Range }
-import /src/spec/well_formed { is_well_formed }
+import ../../description/conditions { ranges_asked }
+import ../../description/fields { Field, Run, all_digits, conditions_in }
+import ../../description/ranges { Range }
+import ../../spec/well_formed { is_well_formed }
 import ./number_graph_proof {
   ends_in_same_ranges, has_all_asked, has_arc, has_arcs_of, has_move, is_graph_for, keeps_arcs,
   keeps_track, may_hold, next_digit_is_tracked, tracked_text_ends, tracks,

@@ -1,10 +1,10 @@
 // Why a run's number graph misses nothing: all that the run may hold leads to an ending that no
 // condition can tell apart from it. Nothing here runs.
 
-import /src/description/conditions { Condition }
-import /src/description/fields { Field, Run }
-import /src/description/ranges { Range }
-import /src/spec/rules { are_digits, is_within, keeps_to, number_in }
+import ../../description/conditions { Condition }
+import ../../description/fields { Field, Run }
+import ../../description/ranges { Range }
+import ../../spec/rules { are_digits, is_within, keeps_to, number_in }
 import ./number_graph { Arc, Counter, NumberGraph, Stage }
 import ./stand_ins { is_used, look_alike }
 

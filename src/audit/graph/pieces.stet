@@ -1,8 +1,8 @@
 // Spells out what one field may hold, as a graph whose edges each take one byte. A piece knows
 // nothing of the fields before it, so it can serve for all that they might have held.
 
-import /src/description/conditions { any_text }
-import /src/description/fields { Run }
+import ../../description/conditions { any_text }
+import ../../description/fields { Run }
 import ./number_graph { NumberGraph, has_far_limit }
 import ./number_graph_proof { leads_to }
 import ./pieces_proof { copy_spells, has_edge, keeps_paths, run_spells, spells }

@@ -1,6 +1,6 @@
 // Paths through one field's piece of the audit's graph. Nothing here runs.
 
-import /src/description/fields { Run }
+import ../../description/fields { Run }
 import ./number_graph { Arc }
 import ./number_graph_proof { has_arc, leads_to }
 import ./pieces { Edge, Target }

@@ -1,10 +1,10 @@
 // Picks one text to stand for all those that no later condition can tell apart. So the audit's
 // graph grows with a scheme's open branches, and not with every combination of its rows.
 
-import /src/description/conditions { Condition }
-import /src/description/fields { Field, conditions_in, has_condition }
-import /src/description/ranges { Range }
-import /src/spec/rules { is_met, is_within }
+import ../../description/conditions { Condition }
+import ../../description/fields { Field, conditions_in, has_condition }
+import ../../description/ranges { Range }
+import ../../spec/rules { is_met, is_within }
 
 // A condition, and the index of the field that it's on.
 data Placed { index: Size, condition: read Condition }

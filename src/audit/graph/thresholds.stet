@@ -1,6 +1,6 @@
 // Which numbers some ranges can tell apart, even while digits are still to come.
 
-import /src/description/ranges { Range }
+import ../../description/ranges { Range }
 
 // A threshold is the first number inside a range, or the first one past it. Level n has the
 // thresholds for a number that lacks its last n digits, and the last level serves for all the rest.
