@@ -7,9 +7,11 @@ import ./crossings { Crossings }
 import ./graph/automaton { Automaton }
 import ./lookout { steps_across }
 import ./steps { Pair, Scratch, Step, is_double, list_steps, start }
+import ./trails { Trail, Trails, empty_trail }
 
-// The shortest way to a pair so far has `depth` bytes, and comes from the visit at `previous`.
-pub data Visit { depth: u32, previous: u32, last: u32 }
+// The shortest way to a pair so far has `depth` bytes, and comes from the visit at `previous` by
+// the trail.
+pub data Visit { depth: u32, previous: u32, trail: Trail }
 
 // Level n has the pairs that wait at a depth of n, with the positions of their visits.
 pub data Queue { visits: Map<Pair, Visit>, levels: List<List<(Pair, u32)>> }
@@ -20,9 +22,9 @@ pub fn shortest_double(automaton: Automaton) -> Text? {
     if leads_to_double(automaton, start, size) { result is some(code) and code.size <= size }
   }
 
-  var crossings = Crossings(automaton), scratch = Scratch {}, depth: Size = 0
+  var crossings = Crossings(automaton), trails = Trails(), scratch = Scratch {}, depth: Size = 0
   var queue = Queue {
-    visits: Map.of_pairs([(start, Visit { depth: 0, previous: 0, last: 0 })]),
+    visits: Map.of_pairs([(start, Visit { depth: 0, previous: 0, trail: empty_trail })]),
     levels: [[(start, 0)]],
   }
 
@@ -36,8 +38,8 @@ pub fn shortest_double(automaton: Automaton) -> Text? {
       some_visit_is_waiting(automaton, queue.visits, depth, start, size)
     }
 
-    if explore(edit queue, edit crossings, edit scratch, depth) is some(at) {
-      return code_up_to(queue.visits, crossings, at, depth)
+    if explore(edit queue, edit crossings, edit trails, edit scratch, depth) is some(at) {
+      return code_up_to(queue.visits, trails, at, depth)
     }
 
     depth += 1
@@ -56,6 +58,7 @@ pub fn shortest_double(automaton: Automaton) -> Text? {
 fn explore(
   edit queue: Queue,
   edit crossings: Crossings,
+  edit trails: Trails,
   edit scratch: Scratch,
   depth: Size,
 ) -> u32? {
@@ -74,7 +77,7 @@ fn explore(
 
     if is_double(crossings.automaton, pair) { return at }
     if crossings.place_of(pair.first, pair.second) is some(place) {
-      queue.add(steps_across(edit crossings, edit scratch, pair, place), at, depth)
+      queue.add(steps_across(edit crossings, edit trails, edit scratch, pair, place), at, depth)
     } else {
       list_steps(crossings.automaton, pair, edit scratch)
       queue.add(scratch.steps, at, depth)
@@ -103,7 +106,7 @@ fn Queue.add(edit self, steps: [Step], previous: u32, depth: Size) {
     invariant @has_waiting(depth + 1) and improves(@visits, old @visits, depth)
     invariant has_visits_for(@visits, steps[..done], depth)
 
-    visit = Visit { depth: u32(depth + step.size), previous, last: step.last }
+    visit = Visit { depth: u32(depth + step.size), previous, trail: step.trail }
     count = @visits.size
     at = @visits.position_or_insert(step.pair, visit)
     if at < count and @visits.value_at(at).depth <= visit.depth { continue }
@@ -114,7 +117,7 @@ fn Queue.add(edit self, steps: [Step], previous: u32, depth: Size) {
   }
 }
 
-fn code_up_to(visits: Map<Pair, Visit>, crossings: Crossings, last: u32, depth: Size) -> Text {
+fn code_up_to(visits: Map<Pair, Visit>, trails: Trails, last: u32, depth: Size) -> Text {
   claim result.size == depth
 
   var bytes = List<u8>(), left = u32(depth), at = last
@@ -124,7 +127,7 @@ fn code_up_to(visits: Map<Pair, Visit>, crossings: Crossings, last: u32, depth: 
     visit = visits.value_at(at)
     at = visit.previous
     size = left - visits.value_at(at).depth
-    crossings.add_backward(edit bytes, size, visit.last)
+    trails.spell_backward(visit.trail, size, edit bytes)
     left -= size
   }
 

@@ -6,24 +6,20 @@ import ./crossings_proof {
 }
 import ./graph/automaton { Automaton, Spot }
 import ./graph/pieces { Edge, Target }
+import ./trails { Trail, Trails, empty_trail }
 
 // Two pieces, and a node of each.
 pub data Place { first_piece: u32, first_node: u32, second_piece: u32, second_node: u32 }
 
-// Where the two readings are after `size` bytes. `last` is the link that has the last of those.
-pub data Hop { first: Target, second: Target, size: u32, last: u32 }
+// Where the two readings are after the trail's `size` bytes.
+pub data Hop { first: Target, second: Target, size: u32, trail: Trail }
   where size > 0 and first != :node(0) and second != :node(0)
-
-// A byte, and the link of the one before it.
-data Link { byte: u8, previous: u32 }
 
 pub type Crossings {
   pub readonly automaton: read Automaton,
   // Whether each piece is a table that several states share.
   is_shared: List<Bool>,
   known: Map<Place, List<Hop>> = Map(),
-  // Each byte has the link with its own number, for a hop that begins with it.
-  links: List<Link>,
 }
   claim every place, hops in @known { are_hops(@automaton, place, hops) }
 
@@ -41,7 +37,6 @@ pub fn Crossings.new(automaton: Automaton) -> Crossings {
       counts.size,
       piece => automaton.pieces[piece].is_table and counts[piece] > 1,
     ),
-    links: List.filled_by(256, byte => Link { byte: u8(byte), previous: 0 }),
   }
 }
 
@@ -65,11 +60,11 @@ pub fn Crossings.place_of(self, one: Spot, other: Spot) -> Place? {
 }
 
 // Returns where the readings can be when the first of their fields ends.
-pub fn Crossings.hops_from(edit self, place: Place) -> List<Hop> {
+pub fn Crossings.hops_from(edit self, place: Place, edit trails: Trails) -> List<Hop> {
   claim identical(@automaton, old @automaton) and are_hops(@automaton, place, result)
 
   if @known.get(place) is some(hops) { return hops }
-  hops = cross(@automaton, place, edit @links)
+  hops = cross(@automaton, place, edit trails)
   @known[place] = hops
   hops
 }
@@ -92,7 +87,7 @@ fn joint_hops(ones: [Edge], others: [Edge]) -> List<Hop> {
     for other in others {
       byte = max(one.low, other.low)
       if byte <= min(one.high, other.high) {
-        hops.push(Hop { first: one.target, second: other.target, size: 1, last: byte })
+        hops.push(Hop { first: one.target, second: other.target, size: 1, trail: Trail.of(byte) })
       }
     }
   }
@@ -101,17 +96,17 @@ fn joint_hops(ones: [Edge], others: [Edge]) -> List<Hop> {
 }
 
 // Returns a shortest hop to each two targets of which one is an ending, with no ending on the way.
-fn cross(automaton: Automaton, place: Place, edit links: List<Link>) -> List<Hop> {
+fn cross(automaton: Automaton, place: Place, edit trails: Trails) -> List<Hop> {
   claim are_hops(automaton, place, result)
 
   var hops = List<Hop>(), seen = Set<(Target, Target)>(), at: Size = 0
   add_hops(
     edit hops,
     edit seen,
-    edit links,
+    edit trails,
     first_hops(automaton, place, place.first_node, place.second_node),
     0,
-    0,
+    empty_trail,
   )
   while at < hops.size {
     invariant at <= hops.size
@@ -124,10 +119,10 @@ fn cross(automaton: Automaton, place: Place, edit links: List<Link>) -> List<Hop
       add_hops(
         edit hops,
         edit seen,
-        edit links,
+        edit trails,
         first_hops(automaton, place, first, second),
         hop.size,
-        hop.last,
+        hop.trail,
       )
     }
 
@@ -139,14 +134,14 @@ fn cross(automaton: Automaton, place: Place, edit links: List<Link>) -> List<Hop
   ends
 }
 
-// Queues each step that leads somewhere new, after a hop of `size` bytes that ends with `previous`.
+// Queues each step that leads somewhere new, after the `size` bytes of the trail `before`.
 fn add_hops(
   edit hops: List<Hop>,
   edit seen: Set<(Target, Target)>,
-  edit links: List<Link>,
+  edit trails: Trails,
   steps: [Hop],
   size: u32,
-  previous: u32,
+  before: Trail,
 ) {
   proved require are_queued(hops, seen, size + 1)
   claim are_queued(hops, seen, size + 1) and (old hops).is_prefix_of(hops)
@@ -155,8 +150,7 @@ fn add_hops(
 
   for step in steps {
     if seen.add((step.first, step.second)) {
-      hops.push(Hop { ..step, size: size + 1, last: u32(links.size) })
-      links.push(Link { byte: u8(step.last), previous })
+      hops.push(Hop { ..step, size: size + 1, trail: trails.add(before, step.trail.only_byte()) })
     }
   }
 }
@@ -169,28 +163,4 @@ spec fn are_queued(hops: [Hop], seen: Set<(Target, Target)>, limit: Int) -> Bool
     and every targets in seen {
       any hop in hops { (hop.first, hop.second) == targets }
     }
-}
-
-// Returns a link for the last of these bytes, which follow the one at `previous`.
-pub fn Crossings.link(edit self, previous: u32, bytes: [u8]) -> u32 {
-  claim identical(@automaton, old @automaton)
-
-  var last = previous
-  for byte in bytes {
-    @links.push(Link { byte, previous: last })
-    last = u32(@links.size - 1)
-  }
-
-  last
-}
-
-// Adds the bytes of a hop, from its last to its first.
-pub fn Crossings.add_backward(self, edit bytes: List<u8>, size: u32, last: u32) {
-  claim bytes.size == old bytes.size + size
-
-  var at = last
-  for _ in 0..size {
-    bytes.push(@links[at].byte)
-    at = @links[at].previous
-  }
 }

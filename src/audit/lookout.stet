@@ -7,14 +7,15 @@ import ./crossings { Crossings, Hop, Place }
 import ./crossings_proof { is_place_of, leads_from }
 import ./graph/automaton { Automaton }
 import ./steps { Pair, Scratch, Step, finish, is_double, list_steps }
+import ./trails { Trail, Trails }
 
 // These only affect the audit's speed. Most readings that part ways do so within a few bytes, and a
 // step costs about as much as queueing this many hops.
 const steps_to_look_ahead = 32
 const hops_per_spare_step = 16
 
-// A double that's `size` bytes away: those up to the link `last`, and then the tail.
-data Double { size: u32, last: u32, tail: List<u8> }
+// A double that's `size` bytes away: those of a hop's trail, and then the tail.
+data Double { size: u32, trail: Trail, tail: List<u8> }
 
 type Lookout {
   nearest: Double? = none,
@@ -28,6 +29,7 @@ type Lookout {
 // Returns the steps that lead from a pair in a shared table to the end of either reading's field.
 pub fn steps_across(
   edit crossings: Crossings,
+  edit trails: Trails,
   edit scratch: Scratch,
   pair: Pair,
   place: Place,
@@ -36,17 +38,15 @@ pub fn steps_across(
   proved require is_place_of(crossings.automaton, pair.first, pair.second, place)
   claim identical(crossings.automaton, automaton) and are_steps(automaton, pair, result)
 
-  hops = crossings.hops_from(place)
+  hops = crossings.hops_from(place, edit trails)
   states = crossings.automaton.states
   differs = pair.differs or states[pair.first.state].field != states[pair.second.state].field
   var lookout = Lookout {}
   var steps = lookout.sift(crossings.automaton, Pair { ..pair, differs }, hops, edit scratch)
   if lookout.nearest is some(double) {
-    steps.push(Step {
-      pair: finish,
-      size: double.size,
-      last: crossings.link(double.last, double.tail),
-    })
+    var trail = double.trail
+    for byte in double.tail { trail = trails.add(trail, byte) }
+    steps.push(Step { pair: finish, size: double.size, trail })
   }
 
   proof hops_go_on(automaton, pair, place, differs, hops, steps)
@@ -66,7 +66,7 @@ fn Lookout.sift(
 
   var steps = List<Step>(), spare = hops.size / hops_per_spare_step
   for hop in hops {
-    step = Step { pair: pair_after(automaton, pair, hop), size: hop.size, last: hop.last }
+    step = Step { pair: pair_after(automaton, pair, hop), size: hop.size, trail: hop.trail }
     if hop.first is :node(_) or hop.second is :node(_) {
       given = min(spare, steps_to_look_ahead)
       @fuel = given
@@ -106,7 +106,7 @@ fn Lookout.rules_out(edit self, automaton: Automaton, step: Step, edit scratch: 
   if @nearest is some(double) and double.size <= step.size { return true }
   if @needless.has((step.pair, step.size)) { return true }
   if is_double(automaton, step.pair) {
-    @nearest = Double { size: step.size, last: step.last, tail: @tail }
+    @nearest = Double { size: step.size, trail: step.trail, tail: @tail }
     return true
   }
 
@@ -120,7 +120,7 @@ fn Lookout.rules_out(edit self, automaton: Automaton, step: Step, edit scratch: 
       @is_needless(automaton, done.pair, step.size + done.size)
     }
 
-    @tail.push(u8(next.last))
+    @tail.push(next.trail.only_byte())
     is_out = @rules_out(
       automaton,
       Step { ..step, pair: next.pair, size: step.size + next.size },

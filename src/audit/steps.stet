@@ -2,6 +2,7 @@
 
 import ./audit_proof { are_steps, has_joint_step, is_pair_of, leads_to_double, some_step_goes_on }
 import ./graph/automaton { Automaton, Move, Spot }
+import ./trails { Trail }
 
 // Two readings differ once they've given some byte to different fields.
 pub data Pair { first: Spot, second: Spot, differs: Bool }
@@ -17,8 +18,8 @@ pub fn Pair.new(one: Spot, other: Spot, differs: Bool) -> Pair {
   }
 }
 
-// Leads to a pair by `size` bytes, the last of which has the link `last`.
-pub data Step { pair: Pair, size: u32, last: u32 } where size > 0
+// Leads to a pair by the trail's `size` bytes.
+pub data Step { pair: Pair, size: u32, trail: Trail } where size > 0
 
 pub const start = Pair {
   first: Spot { state: 0, node: 0 },
@@ -67,7 +68,7 @@ fn join(ones: [Move], others: [Move], differs: Bool, edit steps: List<Step>) {
       if byte > min(one.high, other.high) { continue }
 
       pair = Pair(one.to, other.to, differs or one.field != other.field)
-      steps.push(Step { pair, size: 1, last: byte })
+      steps.push(Step { pair, size: 1, trail: Trail.of(byte) })
     }
   }
 }
