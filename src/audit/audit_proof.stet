@@ -66,7 +66,7 @@ pub spec fn are_steps(automaton: Automaton, pair: Pair, steps: [Step]) -> Bool {
 
 // If the two moves have a byte in common, the pair that they lead to is among the steps.
 pub spec fn has_joint_step(steps: [Step], one: Move, other: Move, differs: Bool) -> Bool {
-  max(one.low, other.low) > min(one.high, other.high) or any step in steps {
+  not one.span.overlaps(other.span) or any step in steps {
     step.size == 1 and is_pair_of(step.pair, one.to, other.to, differs or one.field != other.field)
   }
 }

@@ -69,98 +69,70 @@ pub fn Crossings.hops_from(edit self, place: Place, edit trails: Trails) -> List
   hops
 }
 
-// Returns the hops of one byte from these nodes of the place's pieces.
-fn first_hops(automaton: Automaton, place: Place, first: Size, second: Size) -> List<Hop> {
-  claim has_next(automaton, place, first, second, result, 1)
-
-  joint_hops(
-    automaton.pieces[place.first_piece].nodes[first],
-    automaton.pieces[place.second_piece].nodes[second],
-  )
-}
-
-fn joint_hops(ones: [Edge], others: [Edge]) -> List<Hop> {
-  claim has_joint_hops(result, ones, others, 1)
-
-  var hops = List<Hop>()
-  for one in ones {
-    for other in others {
-      byte = max(one.low, other.low)
-      if byte <= min(one.high, other.high) {
-        hops.push(Hop { first: one.target, second: other.target, size: 1, trail: Trail.of(byte) })
-      }
-    }
-  }
-
-  hops
-}
-
 // Returns a shortest hop to each two targets of which one is an ending, with no ending on the way.
 fn cross(automaton: Automaton, place: Place, edit trails: Trails) -> List<Hop> {
   claim are_hops(automaton, place, result)
 
-  var hops = List<Hop>(), seen = Set<(Target, Target)>(), at: Size = 0
-  add_hops(
-    edit hops,
-    edit seen,
-    edit trails,
-    first_hops(automaton, place, place.first_node, place.second_node),
-    0,
-    empty_trail,
-  )
-  while at < hops.size {
-    invariant at <= hops.size
-      and are_queued(hops, seen, if at < hops.size { hops[at].size + 1 } else { u32.max_value() })
-    invariant has_next(automaton, place, place.first_node, place.second_node, hops, 1)
-    invariant every done in 0..at { is_followed(automaton, place, hops, hops[done]) }
-
-    hop = hops[at]
-    if hop.first is :node(first) and hop.second is :node(second) {
-      add_hops(
-        edit hops,
-        edit seen,
-        edit trails,
-        first_hops(automaton, place, first, second),
-        hop.size,
-        hop.trail,
+  ones = automaton.pieces[place.first_piece].nodes
+  others = automaton.pieces[place.second_piece].nodes
+  var found = Found {}, at: Size = 0
+  found.add_hops(ones[place.first_node], others[place.second_node], 0, empty_trail, edit trails)
+  while at < found.hops.size {
+    invariant at <= found.hops.size
+      and found.are_queued(
+        if at < found.hops.size { found.hops[at].size + 1 } else { u32.max_value() }
       )
+    invariant has_next(automaton, place, place.first_node, place.second_node, found.hops, 1)
+    invariant every done in 0..at { is_followed(automaton, place, found.hops, found.hops[done]) }
+
+    hop = found.hops[at]
+    if hop.first is :node(first) and hop.second is :node(second) {
+      found.add_hops(ones[first], others[second], hop.size, hop.trail, edit trails)
     }
 
     at += 1
   }
 
-  ends = hops.filter(hop => hop.first is :ending(_) or hop.second is :ending(_))
-  proof ends_are_hops(automaton, place, hops, ends)
+  ends = found.hops.filter(hop => hop.first is :ending(_) or hop.second is :ending(_))
+  proof ends_are_hops(automaton, place, found.hops, ends)
   ends
 }
 
-// Queues each step that leads somewhere new, after the `size` bytes of the trail `before`.
-fn add_hops(
-  edit hops: List<Hop>,
-  edit seen: Set<(Target, Target)>,
-  edit trails: Trails,
-  steps: [Hop],
+// The hops from one place that have been found so far, and the targets that they lead to.
+type Found { hops: List<Hop> = [], seen: Set<(Target, Target)> = Set() }
+
+// The readings have come to these edges by the `size` bytes of `before`. Adds a hop to each new two
+// targets that one more byte leads to.
+fn Found.add_hops(
+  edit self,
+  ones: [Edge],
+  others: [Edge],
   size: u32,
   before: Trail,
+  edit trails: Trails,
 ) {
-  proved require are_queued(hops, seen, size + 1)
-  claim are_queued(hops, seen, size + 1) and (old hops).is_prefix_of(hops)
-  claim every added in hops[(old hops).size..] { added.size == size + 1 }
-  claim every step in steps { seen.has((step.first, step.second)) }
+  proved require @are_queued(size + 1)
+  claim @are_queued(size + 1) and (old @hops).is_prefix_of(@hops)
+  claim every added in @hops[(old @hops).size..] { added.size == size + 1 }
+  claim has_joint_hops(@hops, ones, others, size + 1)
 
-  for step in steps {
-    if seen.add((step.first, step.second)) {
-      hops.push(Hop { ..step, size: size + 1, trail: trails.add(before, step.trail.only_byte()) })
+  for one in ones {
+    for other in others {
+      byte = one.span.common_byte(other.span) else continue
+      if @seen.add((one.target, other.target)) {
+        trail = trails.add(before, byte)
+        @hops.push(Hop { first: one.target, second: other.target, size: size + 1, trail })
+      }
     }
   }
 }
 
 // The hops are in breadth-first order, none is longer than `limit`, and all that's seen has one.
-spec fn are_queued(hops: [Hop], seen: Set<(Target, Target)>, limit: Int) -> Bool {
-  (every later, hop in hops {
-    hop.size <= limit and every earlier in 0..later { hops[earlier].size <= hop.size }
+spec fn Found.are_queued(self, limit: Int) -> Bool {
+  (every later, hop in @hops {
+    hop.size <= limit and every earlier in 0..later { @hops[earlier].size <= hop.size }
   })
-    and every targets in seen {
-      any hop in hops { (hop.first, hop.second) == targets }
+    and every targets in @seen {
+      any hop in @hops { (hop.first, hop.second) == targets }
     }
 }

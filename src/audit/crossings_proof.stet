@@ -106,7 +106,7 @@ spec fn is_in(automaton: Automaton, spot: Spot, piece: Size, node: Size) -> Bool
 pub spec fn has_joint_hops(hops: [Hop], ones: [Edge], others: [Edge], limit: Int) -> Bool {
   every one in ones {
     every other in others {
-      max(one.low, other.low) > min(one.high, other.high) or any hop in hops {
+      not one.span.overlaps(other.span) or any hop in hops {
         hop.first == one.target and hop.second == other.target and hop.size <= limit
       }
     }

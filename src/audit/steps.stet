@@ -64,9 +64,7 @@ fn join(ones: [Move], others: [Move], differs: Bool, edit steps: List<Step>) {
   steps.clear()
   for at, one in ones {
     for other in others[if is_mirrored { at } else { 0 }..] {
-      byte = max(one.low, other.low)
-      if byte > min(one.high, other.high) { continue }
-
+      byte = one.span.common_byte(other.span) else continue
       pair = Pair(one.to, other.to, differs or one.field != other.field)
       steps.push(Step { pair, size: 1, trail: Trail.of(byte) })
     }

@@ -2,7 +2,7 @@
 // its piece spells out what the field may hold, a byte at a time.
 
 import ./automaton_proof { Split, can_read, each_first_step, goes_on, owns }
-import ./pieces { Piece, Target }
+import ./pieces { Piece, Span, Target }
 
 // The start of the field with this index, or else the end of the code.
 pub data State {
@@ -18,8 +18,8 @@ pub data State {
 // A state, and a node of its piece. The audit keeps millions of these, so they're small.
 pub data Spot { state: u32, node: u32 }
 
-// Gives any byte from `low` to `high` to the field with this index.
-pub data Move { low: u8, high: u8, field: u32, to: Spot }
+// Gives any byte of its span to the field with this index.
+pub data Move { span: Span, field: u32, to: Spot }
 
 pub data Automaton { states: List<State>, pieces: List<Piece> }
 
@@ -32,7 +32,7 @@ pub spec fn Automaton.reads(self, spot: Spot, split: Split, at: Int) -> Bool {
 pub spec fn Automaton.goes_on_by(self, moves: [Move], split: Split, at: Int) -> Bool {
   any move in moves {
     0 <= at < split.code.size
-      and move.low <= split.code[at] <= move.high
+      and move.span.has(split.code[at])
       and owns(split.cuts, move.field, at)
       and @reads(move.to, split, at + 1)
   }
@@ -80,8 +80,7 @@ fn Automaton.add_moves(self, edit moves: List<Move>, spot: Spot) {
   piece = state.piece else return
   for edge in @pieces[piece].nodes[spot.node] {
     moves.push(Move {
-      low: edge.low,
-      high: edge.high,
+      span: edge.span,
       field: u32(state.field),
       to: @spot_at(spot.state, edge.target),
     })

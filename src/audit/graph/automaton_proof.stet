@@ -22,7 +22,7 @@ pub spec fn owns(cuts: [Size], field: Size, at: Int) -> Bool {
 // The split gives the byte at `at` to the state's field, and the edge takes it.
 pub spec fn takes(automaton: Automaton, state: Size, edge: Edge, split: Split, at: Int) -> Bool {
   0 <= at < split.code.size
-    and edge.low <= split.code[at] <= edge.high
+    and edge.span.has(split.code[at])
     and state < automaton.states.size
     and owns(split.cuts, automaton.states[state].field, at)
 }

@@ -10,8 +10,26 @@ import ./pieces_proof { copy_spells, has_edge, keeps_paths, run_spells, spells }
 // An edge leads further into the field, or to one of its endings.
 pub type Target = node(Size) | ending(Size)
 
-// Takes any byte from `low` to `high`. None leads back to the start, where a field may be left out.
-pub data Edge { low: u8, high: u8, target: Target } where target != :node(0)
+// The bytes from `low` to `high`.
+pub data Span { low: u8, high: u8 }
+
+pub fn Span.of(byte: u8) -> Span { Span { low: byte, high: byte } }
+
+// Returns the least byte that's in both spans. It stands for them all, since they lead the same
+// way.
+pub fn Span.common_byte(self, other: Span) -> u8? {
+  byte = max(@low, other.low)
+  if byte <= min(@high, other.high) { byte } else { none }
+}
+
+pub spec fn Span.has(self, byte: u8) -> Bool { @low <= byte <= @high }
+
+pub spec fn Span.overlaps(self, other: Span) -> Bool {
+  max(@low, other.low) <= min(@high, other.high)
+}
+
+// Takes any byte of its span. None leads back to the start, where a field may be left out.
+pub data Edge { span: Span, target: Target } where target != :node(0)
 
 // The field starts at node 0. Each ending has a text that stands for all those that lead to it.
 pub data Piece { nodes: List<List<Edge>>, endings: List<Text>, is_table: Bool = false }
@@ -59,7 +77,7 @@ fn add_code(
     node = child_of(edit nodes, edit children, node, byte)
   }
 
-  add_edge(edit nodes, node, Edge { low: last, high: last, target: :ending(ending) })
+  add_edge(edit nodes, node, Edge { span: Span.of(last), target: :ending(ending) })
 }
 
 fn child_of(
@@ -75,7 +93,7 @@ fn child_of(
   child = children.get_or_insert((node, byte), nodes.size)
   if child == nodes.size {
     nodes.push([])
-    add_edge(edit nodes, node, Edge { low: byte, high: byte, target: :node(child) })
+    add_edge(edit nodes, node, Edge { span: Span.of(byte), target: :node(child) })
   }
 
   child
@@ -90,7 +108,7 @@ spec fn are_children(children: Map<(Size, u8), Size>, nodes: [List<Edge>]) -> Bo
 fn add_edge(edit nodes: List<List<Edge>>, from: Size, edge: Edge) {
   claim keeps_paths(old nodes, nodes)
   claim every byte: u8 {
-    if edge.low <= byte <= edge.high { has_edge(nodes, from, byte, edge.target) }
+    if edge.span.has(byte) { has_edge(nodes, from, byte, edge.target) }
   }
 
   nodes[from].push(edge)
@@ -122,9 +140,6 @@ pub fn Piece.of_run(alphabet: [u8], run: Run, horizon: Size) -> Piece {
   Piece { nodes, endings: [any_text] }
 }
 
-// The bytes from `low` to `high`, which can share an edge.
-data Span { low: u8, high: u8 }
-
 fn spans_of(alphabet: [u8]) -> List<Span> {
   claim every byte in alphabet { is_spanned(result, byte) }
 
@@ -137,7 +152,7 @@ fn spans_of(alphabet: [u8]) -> List<Span> {
     if spans.last() is some(last) and byte - last.high <= 1 {
       spans[spans.size - 1].high = byte
     } else {
-      spans.push(Span { low: byte, high: byte })
+      spans.push(Span.of(byte))
     }
   }
 
@@ -145,18 +160,18 @@ fn spans_of(alphabet: [u8]) -> List<Span> {
 }
 
 spec fn is_spanned(spans: [Span], byte: u8) -> Bool {
-  any span in spans { span.low <= byte <= span.high }
+  any span in spans { span.has(byte) }
 }
 
 fn add_spans(edit edges: List<Edge>, spans: [Span], target: Target) {
   claim (old edges).is_prefix_of(edges)
   claim every byte: u8 {
     if is_spanned(spans, byte) {
-      any edge in edges { edge.low <= byte <= edge.high and edge.target == target }
+      any edge in edges { edge.span.has(byte) and edge.target == target }
     }
   }
 
-  for span in spans { edges.push(Edge { low: span.low, high: span.high, target }) }
+  for span in spans { edges.push(Edge { span, target }) }
 }
 
 // Each of the graph's stages becomes a node, or an ending if the run is over there.
@@ -192,7 +207,8 @@ pub fn Piece.of_numbers(numbers: NumberGraph) -> Piece {
   var nodes = List.filled(targets.size, List<Edge>())
   for arc in numbers.arcs {
     if targets[arc.from] != :node(arc.from) { panic("no arc follows an ending") }
-    add_edge(edit nodes, arc.from, Edge { low: arc.low, high: arc.high, target: targets[arc.to] })
+    span = Span { low: arc.low, high: arc.high }
+    add_edge(edit nodes, arc.from, Edge { span, target: targets[arc.to] })
   }
 
   prove every text: List<u8> {
@@ -209,6 +225,6 @@ pub fn Piece.of_numbers(numbers: NumberGraph) -> Piece {
 pub fn Piece.of_symbols(symbols: [u8]) -> Piece {
   claim every symbol in symbols { result.takes([symbol], any_text) }
 
-  edges = symbols.map(symbol => Edge { low: symbol, high: symbol, target: :ending(0) })
+  edges = symbols.map(symbol => Edge { span: Span.of(symbol), target: :ending(0) })
   Piece { nodes: [edges], endings: [any_text] }
 }

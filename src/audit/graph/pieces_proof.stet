@@ -6,8 +6,7 @@ import ./number_graph_proof { has_arc, leads_to }
 import ./pieces { Edge, Target }
 
 pub spec fn has_edge(nodes: [List<Edge>], from: Size, byte: u8, to: Target) -> Bool {
-  from < nodes.size
-    and any edge in nodes[from] { edge.low <= byte <= edge.high and edge.target == to }
+  from < nodes.size and any edge in nodes[from] { edge.span.has(byte) and edge.target == to }
 }
 
 // The text leads from the start of the field to this target.
