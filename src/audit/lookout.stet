@@ -17,6 +17,9 @@ const hops_per_spare_step = 16
 // A double that's `size` bytes away: those of a hop's trail, and then the tail.
 data Double { size: u32, trail: Trail, tail: List<u8> }
 
+// A step is needless if it leads to no double that's nearer than the nearest one seen.
+type Verdict = needless | may_be_needed
+
 type Lookout {
   nearest: Double? = none,
   // The pairs that aren't needed if they're this many bytes away.
@@ -70,7 +73,7 @@ fn Lookout.sift(
     if hop.first is :node(_) or hop.second is :node(_) {
       given = min(spare, steps_to_look_ahead)
       @fuel = given
-      if @rules_out(automaton, step, edit scratch) { continue }
+      if @look_past(automaton, step, edit scratch) is :needless { continue }
 
       // Where readings stay side by side, looking ahead would only repeat the search's work.
       spare -= given
@@ -94,44 +97,48 @@ fn pair_after(automaton: Automaton, pair: Pair, hop: Hop) -> Pair {
   Pair(one, other, pair.differs)
 }
 
-// True if, within its fuel, it shows that the step leads to no double that's nearer than the
-// nearest.
+// Follows the step as far as the fuel lasts, and records any double that's the nearest so far.
 // allow(deep-input): each level uses up some of the fuel, which starts small.
-fn Lookout.rules_out(edit self, automaton: Automaton, step: Step, edit scratch: Scratch) -> Bool {
+fn Lookout.look_past(
+  edit self,
+  automaton: Automaton,
+  step: Step,
+  edit scratch: Scratch,
+) -> Verdict {
   proved require @is_right(automaton)
   claim @is_right(automaton) and @fuel <= old @fuel and @sees_as_near(old self)
-  claim if result { @is_needless(automaton, step.pair, step.size) }
+  claim if result is :needless { @is_needless(automaton, step.pair, step.size) }
   decreases @fuel
 
-  if @nearest is some(double) and double.size <= step.size { return true }
-  if @needless.has((step.pair, step.size)) { return true }
+  if @nearest is some(double) and double.size <= step.size { return :needless }
+  if @needless.has((step.pair, step.size)) { return :needless }
   if is_double(automaton, step.pair) {
     @nearest = Double { size: step.size, trail: step.trail, tail: @tail }
-    return true
+    return :needless
   }
 
-  if @fuel <= 0 { return false }
+  if @fuel <= 0 { return :may_be_needed }
   @fuel -= 1
   list_steps(automaton, step.pair, edit scratch)
-  bytes = copy scratch.steps
-  for at, next in bytes {
+  next_steps = copy scratch.steps
+  for at, next in next_steps {
     invariant @is_right(automaton) and @fuel < old @fuel and @sees_as_near(old self)
-    invariant every done in bytes[..at] {
+    invariant every done in next_steps[..at] {
       @is_needless(automaton, done.pair, step.size + done.size)
     }
 
     @tail.push(next.trail.only_byte())
-    is_out = @rules_out(
+    verdict = @look_past(
       automaton,
       Step { ..step, pair: next.pair, size: step.size + next.size },
       edit scratch,
     )
     _ = @tail.pop()
-    if not is_out { return false }
+    if verdict is :may_be_needed { return :may_be_needed }
   }
 
   @needless.add((step.pair, step.size))
-  true
+  :needless
 }
 
 spec fn Lookout.sees_within(self, size: Int) -> Bool {
