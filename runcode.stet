@@ -92,7 +92,7 @@ pub fn Scheme.new(description: [Field], ignore_case: Bool = false) -> Scheme fai
   }
 
   compared: [Field] = if ignore_case { in_capitals(description) } else { description }
-  mistakes.check_fields(compared, description, ignore_case)
+  mistakes.vet_fields(compared, description, ignore_case)
   Scheme { grammar: Grammar(compared, description, ignore_case) }
 }
 

@@ -1,7 +1,9 @@
-// Finds the mistakes in a scheme's description, before any code is read by it.
+// Finds the mistakes in a scheme's description, before any code is read by it. To *vet* is to look
+// for a mistake, and a *check* is always a check digit.
 
 import ../spec/rules { lists_in_order, tells_symbols_apart }
 import ../spec/well_formed { are_distinct, has_distinct_rows, is_well_formed }
+import ./capitals { are_compared_as }
 import ./checks { Check }
 import ./clashes {
   Clash, PossibleTexts, are_free_of_clashes, are_texts_of, clash_in, possible_texts,
@@ -15,23 +17,29 @@ import ./shared_codes { are_all_exclusive }
 pub data SchemeError { field: Text, mistake: Mistake }
 
 pub type Mistake =
+  // In any field.
   | repeated_name
+  // In a condition. A check's list can have an unknown field too.
+  | unknown_field(Text)
+  | unknown_code(Text)
+  | never_holds(Clash)
+  // In a table.
   | empty_table
   | empty_code
   | repeated_code(Text)
+  // In a run.
+  | bad_alphabet
   | bad_length
-  | unknown_field(Text)
-  | unknown_code(Text)
+  // In a range, whether it's a field's or a condition's.
+  | not_a_number(Text)
+  | bad_range
+  | least_out_of_reach
+  // In a check.
   | no_weights
   | bad_modulus
   | bad_symbols
   | nothing_covered
   | no_value(Text)
-  | never_holds(Clash)
-  | bad_alphabet
-  | bad_range
-  | least_out_of_reach
-  | not_a_number(Text)
   | two_values(Char)          // This is the letter, as a capital.
   | two_cases(Char)           // So is this.
   | out_of_order(List<Text>)  // This is the list as it has to be written.
@@ -43,17 +51,8 @@ SchemeError is Shown {
 fn explain(mistake: Mistake) -> Text {
   match mistake {
     :repeated_name => "an earlier field has the same name"
-    :empty_table => "the table has no rows"
-    :empty_code => "a row's code is empty"
-    :repeated_code(code) => "two rows have the code \"{code}\", and their conditions don't conflict"
-    :bad_length => "a run needs at least one digit, and can't end below its shortest length"
     :unknown_field(name) => "no earlier field is named \"{name}\""
     :unknown_code(code) => "a condition lists \"{code}\", which isn't in the table that it tests"
-    :no_weights => "a check needs at least one weight"
-    :bad_modulus => "a check's modulus has to be at least 2"
-    :bad_symbols => "a check needs ASCII symbols, and no more of them than its modulus"
-    :nothing_covered => "the check covers no field"
-    :no_value(name) => "the check covers \"{name}\", which can hold a character that has no value"
     :never_holds(clash) => {
       whose = if clash.row is some(code) {
         "the conditions of row \"{code}\""
@@ -63,10 +62,19 @@ fn explain(mistake: Mistake) -> Text {
 
       "{whose} can never hold, whatever \"{clash.earlier}\" is"
     }
+    :empty_table => "the table has no rows"
+    :empty_code => "a row's code is empty"
+    :repeated_code(code) => "two rows have the code \"{code}\", and their conditions don't conflict"
     :bad_alphabet => "an alphabet needs at least one character, and all of them have to be ASCII"
+    :bad_length => "a run needs at least one digit, and can't end below its shortest length"
+    :not_a_number(name) => "\"{name}\" isn't a run of digits, so it has no number to be in a range"
     :bad_range => "a range can't have a negative bound, or its least above its greatest"
     :least_out_of_reach => "the range's least number needs more digits than the run may have"
-    :not_a_number(name) => "\"{name}\" isn't a run of digits, so it has no number to be in a range"
+    :no_weights => "a check needs at least one weight"
+    :bad_modulus => "a check's modulus has to be at least 2"
+    :bad_symbols => "a check needs ASCII symbols, and no more of them than its modulus"
+    :nothing_covered => "the check covers no field"
+    :no_value(name) => "the check covers \"{name}\", which can hold a character that has no value"
     :two_values(letter) => "case is ignored, but the check gives {letter} a different value in each"
     :two_cases(letter) => "case is ignored, but the check's symbols have {letter} in both cases"
     :out_of_order(names) => {
@@ -76,7 +84,7 @@ fn explain(mistake: Mistake) -> Text {
   }
 }
 
-// What a field can hold, for checking the later fields that name it.
+// What a field can hold, for vetting the later fields that name it.
 type Earlier { index: Size, codes: Set<Text>, characters: Set<u8>, has_number: Bool }
 
 spec fn Earlier.describes(self, field: Field) -> Bool {
@@ -100,7 +108,8 @@ fn Earlier.new(index: Size, field: Field) -> Earlier {
 
 // Fails with the first mistake in the fields as they're compared. An error quotes a code from
 // `written`, which has the same fields as their owner wrote them.
-pub fn check_fields(fields: [Field], written: [Field], ignores_case: Bool) fails SchemeError {
+pub fn vet_fields(fields: [Field], written: [Field], ignores_case: Bool) fails SchemeError {
+  proved require are_compared_as(written, fields, ignores_case)
   claim if succeeds { is_well_formed(fields) and are_free_of_clashes(fields) }
   claim if succeeds {
     every field in fields { lists_in_order(field, fields) }
@@ -133,11 +142,12 @@ pub fn check_fields(fields: [Field], written: [Field], ignores_case: Bool) fails
       any other in fields[..index] { other.name == name and are_texts_of(texts, other) }
     }
 
-    check_field(field, written[index], earlier, ignores_case) catch mistake {
+    vet_field(field, written[index], earlier, ignores_case) catch mistake {
       fail SchemeError { field: field.name, mistake }
     }
 
-    // Conditions that can never hold would silently switch their field or row off.
+    // Conditions that can never hold would silently switch their field or row off. They come last,
+    // since looking for them relies on the field having no other mistake.
     if clash_in(field, written[index], possible) is some(clash) {
       proof found_clash_is_real(clash, possible, fields, written, index)
       fail SchemeError { field: field.name, mistake: :never_holds(clash) }
@@ -148,8 +158,11 @@ pub fn check_fields(fields: [Field], written: [Field], ignores_case: Bool) fails
   }
 }
 
-fn check_field(field: Field, written: Field, earlier: Map<Text, Earlier>, ignores_case: Bool)
+// A field may have several mistakes, and only the first that's found is reported. So to reorder
+// these lines, or those of the functions that they call, changes the error that a user sees.
+fn vet_field(field: Field, written: Field, earlier: Map<Text, Earlier>, ignores_case: Bool)
     fails Mistake {
+  proved require field.content is :check(_) or written.content is not :check(_)
   claim if succeeds { has_distinct_rows(field) and not earlier.has(field.name) }
   claim if succeeds { tells_symbols_apart(written, ignores_case) }
   claim if succeeds and field.content is :check(check) and check.over is some(names) {
@@ -165,48 +178,62 @@ fn check_field(field: Field, written: Field, earlier: Map<Text, Earlier>, ignore
   claim never (fails :never_holds(_))
 
   if earlier.has(field.name) { fail :repeated_name }
-  check_conditions(field.conditions, written.conditions, earlier)
+  vet_conditions(field.conditions, written.conditions, earlier)
   for at, row in field.rows() {
-    check_conditions(row.conditions, written.rows()[at].conditions, earlier)
+    vet_conditions(row.conditions, written.rows()[at].conditions, earlier)
   }
 
   match field.content {
-    :codes(rows) => check_rows(rows, written.rows())
-    :digits(run) => check_lengths(run)
+    :codes(rows) => {
+      vet_rows(rows, written.rows())
+      vet_lack_of_range(field)
+    }
+    :digits(run) => {
+      vet_lengths(run)
+      if field.range is some(range) { vet_own_range(run, range) }
+    }
     :characters(alphabet, run) => {
       if alphabet.is_empty() or not alphabet.is_ascii() { fail :bad_alphabet }
-      check_lengths(run)
+      vet_lengths(run)
+      vet_lack_of_range(field)
     }
-    :check(check) => check_formula(check, earlier)
+    :check(check) => {
+      // Only the written check still has its letters in both cases.
+      :check(as_written) = written.content else panic("a check is written as a check")
+      vet_formula(check, earlier)
+      if ignores_case { vet_values_of_letters(as_written.values) }
+      vet_lack_of_range(field)
+      if ignores_case { vet_letters_in_symbols(as_written.symbols) }
+      if check.over is some(names) { vet_order(names, earlier) }
+    }
   }
-
-  if ignores_case and written.content is :check(check) { check_both_cases(check.values) }
-  if field.range is some(range) { check_own_range(field, range) }
-  if ignores_case and written.content is :check(check) { check_one_case(check.symbols) }
-  if field.content is :check(check) and check.over is some(names) { check_order(names, earlier) }
 }
 
-fn check_own_range(field: Field, range: Range) fails Mistake {
-  :digits(run) = field.content else fail :not_a_number(field.name)
-  check_range(range)
+// Only a run of digits may have a range.
+fn vet_lack_of_range(field: Field) fails Mistake {
+  if field.range is not none { fail :not_a_number(field.name) }
+}
+
+fn vet_own_range(run: Run, range: Range) fails Mistake {
+  vet_range(range)
   if "{range.least}".size > run.longest { fail :least_out_of_reach }
 }
 
-fn check_range(range: Range) fails Mistake {
+fn vet_range(range: Range) fails Mistake {
   if not (0 <= range.least <= range.greatest) { fail :bad_range }
 }
 
-fn check_lengths(run: Run) fails Mistake {
+fn vet_lengths(run: Run) fails Mistake {
   if not (1 <= run.shortest <= run.longest) { fail :bad_length }
 }
 
-fn check_conditions(conditions: [Condition], written: [Condition], earlier: Map<Text, Earlier>)
+fn vet_conditions(conditions: [Condition], written: [Condition], earlier: Map<Text, Earlier>)
     fails Mistake {
-  for at, condition in conditions { check_condition(condition, written[at], earlier) }
+  for at, condition in conditions { vet_condition(condition, written[at], earlier) }
 }
 
 // A misspelled name or code would silently switch a branch off.
-fn check_condition(condition: Condition, written: Condition, earlier: Map<Text, Earlier>)
+fn vet_condition(condition: Condition, written: Condition, earlier: Map<Text, Earlier>)
     fails Mistake {
   claim succeeds == is_known(condition, earlier)
   claim never (fails :never_holds(_))
@@ -218,7 +245,7 @@ fn check_condition(condition: Condition, written: Condition, earlier: Map<Text, 
 
   if condition.range is some(range) {
     if not known.has_number { fail :not_a_number(condition.field) }
-    check_range(range)
+    vet_range(range)
   }
 }
 
@@ -232,7 +259,7 @@ spec fn is_known(condition: Condition, earlier: Map<Text, Earlier>) -> Bool {
     }
 }
 
-fn check_rows(rows: [Row], written: [Row]) fails Mistake {
+fn vet_rows(rows: [Row], written: [Row]) fails Mistake {
   claim if succeeds { are_distinct(rows) }
 
   if rows.is_empty() { fail :empty_table }
@@ -247,7 +274,7 @@ fn check_rows(rows: [Row], written: [Row]) fails Mistake {
   }
 }
 
-fn check_formula(check: Check, earlier: Map<Text, Earlier>) fails Mistake {
+fn vet_formula(check: Check, earlier: Map<Text, Earlier>) fails Mistake {
   if check.weights.is_empty() { fail :no_weights }
   if check.modulus < 2 { fail :bad_modulus }
   if not (check.symbols.is_ascii() and 1 <= check.symbols.size <= check.modulus) {
@@ -269,7 +296,7 @@ fn check_formula(check: Check, earlier: Map<Text, Earlier>) fails Mistake {
 }
 
 // A letter has to weigh the same in either case, and to pick one of two values would be a guess.
-fn check_both_cases(values: Map<u8, u32>) fails Mistake {
+fn vet_values_of_letters(values: Map<u8, u32>) fails Mistake {
   for byte, value in values {
     capital = byte.upper_ascii()
     if values.get(capital) is some(other) and other != value { fail :two_values(Char(capital)) }
@@ -277,7 +304,7 @@ fn check_both_cases(values: Map<u8, u32>) fails Mistake {
 }
 
 // The two cases would stand for different results, and each would pass for the other.
-fn check_one_case(symbols: [u8]) fails Mistake {
+fn vet_letters_in_symbols(symbols: [u8]) fails Mistake {
   claim succeeds == every one in symbols {
     every other in symbols { one == other or one.upper_ascii() != other.upper_ascii() }
   }
@@ -290,7 +317,7 @@ fn check_one_case(symbols: [u8]) fails Mistake {
 }
 
 // Nobody can tell whether any other list is meant to be weighed as it's written.
-fn check_order(names: [Text], earlier: Map<Text, Earlier>) fails Mistake {
+fn vet_order(names: [Text], earlier: Map<Text, Earlier>) fails Mistake {
   claim succeeds == are_in_order(names, earlier)
 
   for at in 1..names.size {
