@@ -5,12 +5,11 @@ import ../spec/rules { lists_in_order, tells_symbols_apart }
 import ../spec/well_formed { are_distinct, has_distinct_rows, is_well_formed }
 import ./capitals { are_compared_as }
 import ./checks { Check }
-import ./clashes {
-  Clash, PossibleTexts, are_free_of_clashes, are_texts_of, clash_in, possible_texts,
-}
+import ./clashes { Clash, are_free_of_clashes, clash_in }
 import ./clashes_proof { found_clash_is_real, is_real_clash }
 import ./conditions { Condition }
-import ./fields { Field, Row, Run, all_digits, has_condition }
+import ./earlier { Earlier, EarlierFields, describe_fields }
+import ./fields { Field, Row, Run, has_condition }
 import ./ranges { Range }
 import ./shared_codes { are_all_exclusive }
 
@@ -84,28 +83,6 @@ fn explain(mistake: Mistake) -> Text {
   }
 }
 
-// What a field can hold, for vetting the later fields that name it.
-type Earlier { index: Size, codes: Set<Text>, characters: Set<u8>, has_number: Bool }
-
-spec fn Earlier.describes(self, field: Field) -> Bool {
-  @has_number == (field.content is :digits(_))
-    and (field.content is :codes(_) or every code: Text { not @codes.has(code) })
-}
-
-fn Earlier.new(index: Size, field: Field) -> Earlier {
-  claim result.index == index and result.describes(field)
-
-  characters = match field.content {
-    :codes(rows) => Set.of(rows.flat_map(row => copy row.code.bytes))
-    :digits(_) => Set.of(all_digits.bytes)
-    :characters(alphabet, _) => Set.of(alphabet.bytes)
-    :check(check) => Set.of(check.symbols.bytes)
-  }
-
-  codes = Set.of(field.rows().map(row => row.code))
-  Earlier { index, codes, characters, has_number: field.content is :digits(_) }
-}
-
 // Fails with the first mistake in the fields as they're compared. An error quotes a code from
 // `written`, which has the same fields as their owner wrote them.
 pub fn vet_fields(fields: [Field], written: [Field], ignores_case: Bool) fails SchemeError {
@@ -125,22 +102,14 @@ pub fn vet_fields(fields: [Field], written: [Field], ignores_case: Bool) fails S
     }
   }
 
-  var earlier = Map<Text, Earlier>(), possible = PossibleTexts()
+  var earlier = EarlierFields()
   for index, field in fields {
     invariant is_well_formed(fields[..index]) and are_free_of_clashes(fields[..index])
     invariant index <= written.size
     invariant every other in fields[..index] { lists_in_order(other, fields) }
     invariant every other in written[..index] { tells_symbols_apart(other, ignores_case) }
     invariant every other in fields[..index] { earlier.has(other.name) }
-    invariant every name, known in earlier {
-      known.index < index
-        and fields[known.index].name == name
-        and known.describes(fields[known.index])
-    }
-
-    invariant every name, texts in possible {
-      any other in fields[..index] { other.name == name and are_texts_of(texts, other) }
-    }
+    invariant describe_fields(earlier, fields, index)
 
     vet_field(field, written[index], earlier, ignores_case) catch mistake {
       fail SchemeError { field: field.name, mistake }
@@ -148,19 +117,18 @@ pub fn vet_fields(fields: [Field], written: [Field], ignores_case: Bool) fails S
 
     // Conditions that can never hold would silently switch their field or row off. They come last,
     // since looking for them relies on the field having no other mistake.
-    if clash_in(field, written[index], possible) is some(clash) {
-      proof found_clash_is_real(clash, possible, fields, written, index)
+    if clash_in(field, written[index], earlier) is some(clash) {
+      proof found_clash_is_real(clash, earlier, fields, written, index)
       fail SchemeError { field: field.name, mistake: :never_holds(clash) }
     }
 
     earlier[field.name] = Earlier(index, field)
-    possible[field.name] = possible_texts(field)
   }
 }
 
 // A field may have several mistakes, and only the first that's found is reported. So to reorder
 // these lines, or those of the functions that they call, changes the error that a user sees.
-fn vet_field(field: Field, written: Field, earlier: Map<Text, Earlier>, ignores_case: Bool)
+fn vet_field(field: Field, written: Field, earlier: EarlierFields, ignores_case: Bool)
     fails Mistake {
   proved require field.content is :check(_) or written.content is not :check(_)
   claim if succeeds { has_distinct_rows(field) and not earlier.has(field.name) }
@@ -227,33 +195,34 @@ fn vet_lengths(run: Run) fails Mistake {
   if not (1 <= run.shortest <= run.longest) { fail :bad_length }
 }
 
-fn vet_conditions(conditions: [Condition], written: [Condition], earlier: Map<Text, Earlier>)
+fn vet_conditions(conditions: [Condition], written: [Condition], earlier: EarlierFields)
     fails Mistake {
   for at, condition in conditions { vet_condition(condition, written[at], earlier) }
 }
 
 // A misspelled name or code would silently switch a branch off.
-fn vet_condition(condition: Condition, written: Condition, earlier: Map<Text, Earlier>)
-    fails Mistake {
+fn vet_condition(condition: Condition, written: Condition, earlier: EarlierFields) fails Mistake {
   claim succeeds == is_known(condition, earlier)
   claim never (fails :never_holds(_))
 
   known = earlier.get(condition.field) else fail :unknown_field(condition.field)
   for at, code in condition.codes {
-    if not code.is_empty() and not known.codes.has(code) { fail :unknown_code(written.codes[at]) }
+    if not code.is_empty() and not known.has_code(code) { fail :unknown_code(written.codes[at]) }
   }
 
   if condition.range is some(range) {
-    if not known.has_number { fail :not_a_number(condition.field) }
+    if not known.has_number() { fail :not_a_number(condition.field) }
     vet_range(range)
   }
 }
 
-spec fn is_known(condition: Condition, earlier: Map<Text, Earlier>) -> Bool {
+spec fn is_known(condition: Condition, earlier: EarlierFields) -> Bool {
   earlier.get(condition.field) is some(known)
-    and every code in condition.codes { code.size == 0 or known.codes.has(code) }
+    and every code in condition.codes {
+      code.size == 0 or (known.texts is :codes(codes) and codes.has(code))
+    }
     and if condition.range is some(range) {
-      known.has_number and 0 <= range.least <= range.greatest
+      known.texts is :numbers(_) and 0 <= range.least <= range.greatest
     } else {
       true
     }
@@ -274,7 +243,7 @@ fn vet_rows(rows: [Row], written: [Row]) fails Mistake {
   }
 }
 
-fn vet_formula(check: Check, earlier: Map<Text, Earlier>) fails Mistake {
+fn vet_formula(check: Check, earlier: EarlierFields) fails Mistake {
   if check.weights.is_empty() { fail :no_weights }
   if check.modulus < 2 { fail :bad_modulus }
   if not (check.symbols.is_ascii() and 1 <= check.symbols.size <= check.modulus) {
@@ -317,7 +286,7 @@ fn vet_letters_in_symbols(symbols: [u8]) fails Mistake {
 }
 
 // Nobody can tell whether any other list is meant to be weighed as it's written.
-fn vet_order(names: [Text], earlier: Map<Text, Earlier>) fails Mistake {
+fn vet_order(names: [Text], earlier: EarlierFields) fails Mistake {
   claim succeeds == are_in_order(names, earlier)
 
   for at in 1..names.size {
@@ -327,7 +296,7 @@ fn vet_order(names: [Text], earlier: Map<Text, Earlier>) fails Mistake {
   }
 }
 
-spec fn are_in_order(names: [Text], earlier: Map<Text, Earlier>) -> Bool {
+spec fn are_in_order(names: [Text], earlier: EarlierFields) -> Bool {
   every at in 1..names.size {
     earlier.get(names[at - 1]) is some(before)
       and earlier.get(names[at]) is some(after)
