@@ -52,19 +52,10 @@ pub fn Search.run(grammar: Grammar, code: [u8], checking: Checking) -> Search {
   search
 }
 
-// Records the splits that begin with these cuts, and returns true if there are any. With `applies`,
-// the next field's conditions are known to hold.
-// allow(deep-input): it goes one level deeper for each field of the scheme, whatever the code is.
-fn Search.extend(
-  edit self,
-  grammar: Grammar,
-  code: [u8],
-  edit cuts: List<Size>,
-  applies: Bool = false,
-) -> Bool {
+// Records the splits that begin with these cuts, and returns true if there are any.
+fn Search.extend(edit self, grammar: Grammar, code: [u8], edit cuts: List<Size>) -> Bool {
   require 1 <= cuts.size <= grammar.fields.size + 1
   proved require is_beginning(grammar.fields, code, cuts, @checking)
-  proved require not applies or is_open(grammar.fields, code, cuts)
   proved require @is_sound(grammar, code) and @splits.size < 2
   claim cuts == old cuts and @checking == old @checking
   claim @is_sound(grammar, code) and (old @splits).is_prefix_of(@splits)
@@ -73,28 +64,44 @@ fn Search.extend(
   claim @splits.size == 2 or @has_all_from(grammar, code, cuts)
   claim @progress.position >= old @progress.position
   claim @splits.size == 2 or stays_within(grammar.fields, code, cuts, @progress.position, @checking)
-  decreases grammar.fields.size + 1 - cuts.size
+  decreases (grammar.fields.size + 1 - cuts.size, 1)
 
-  if not @dead_ends.is_empty() and @dead_ends.has(grammar.situation(cuts)) {
-    prove every split: List<Size> {
-      if is_split(grammar.fields, code, split, @checking) { not cuts.is_prefix_of(split) }
-    } by {
-      beginning_is_reached(grammar.fields, code, split, cuts.size, @checking)
-    }
+  if @is_known_dead_end(grammar, code, cuts) { return false }
 
-    return false
-  }
+  size = cuts.size
+  grammar.pass_over(code, edit cuts)
+  proof passing_loses_nothing(grammar.fields, code, old cuts, cuts, @checking)
+  has_passed = cuts.size > size
+  has_split = not (has_passed and @is_known_dead_end(grammar, code, cuts))
+    and @read_next_field(grammar, code, edit cuts)
+  cuts.truncate(size)
+  if has_passed and not has_split { @note_dead_end(grammar, code, cuts) }
+  has_split
+}
+
+// Does the same once the next field's conditions are known to hold, by trying each of its ends.
+// It's inline so that each field takes only one frame of the stack.
+// allow(deep-input): it goes one level deeper for each field of the scheme, whatever the code is.
+inline fn Search.read_next_field(
+  edit self,
+  grammar: Grammar,
+  code: [u8],
+  edit cuts: List<Size>,
+) -> Bool {
+  require 1 <= cuts.size <= grammar.fields.size + 1
+  proved require is_beginning(grammar.fields, code, cuts, @checking)
+  proved require is_open(grammar.fields, code, cuts)
+  proved require @is_sound(grammar, code) and @splits.size < 2
+  claim cuts == old cuts and @checking == old @checking
+  claim @is_sound(grammar, code) and (old @splits).is_prefix_of(@splits)
+  claim result or @splits.size < 2
+  claim if not result { not can_finish(grammar.fields, code, cuts, @checking) }
+  claim @splits.size == 2 or @has_all_from(grammar, code, cuts)
+  claim @progress.position >= old @progress.position
+  claim @splits.size == 2 or stays_within(grammar.fields, code, cuts, @progress.position, @checking)
+  decreases (grammar.fields.size + 1 - cuts.size, 0)
 
   index = cuts.size - 1
-  if not applies { grammar.pass_over(code, edit cuts) }
-  if cuts.size - 1 > index {
-    proof passing_loses_nothing(grammar.fields, code, old cuts, cuts, @checking)
-    found = @extend(grammar, code, edit cuts, applies: true)
-    cuts.truncate(index + 1)
-    if not found { @note_dead_end(grammar, code, cuts) }
-    return found
-  }
-
   @progress.note(cuts)
   if index == grammar.fields.size {
     if cuts[index] == code.size { @splits.push_unique(cuts) }
@@ -132,6 +139,25 @@ fn Search.extend(
   prove stays_within(grammar.fields, code, cuts, @progress.position, @checking)
   if not has_split { @note_dead_end(grammar, code, cuts) }
   has_split
+}
+
+inline fn Search.is_known_dead_end(self, grammar: Grammar, code: [u8], cuts: [Size]) -> Bool {
+  proved require @is_sound(grammar, code)
+  claim if result {
+    is_stuck(grammar.fields, code, cuts, @progress.position, @checking)
+  }
+
+  claim if result { @has_all_from(grammar, code, cuts) }
+
+  if @dead_ends.is_empty() or not @dead_ends.has(grammar.situation(cuts)) { return false }
+
+  prove every split: List<Size> {
+    if is_split(grammar.fields, code, split, @checking) { not cuts.is_prefix_of(split) }
+  } by {
+    beginning_is_reached(grammar.fields, code, split, cuts.size, @checking)
+  }
+
+  true
 }
 
 fn Search.note_dead_end(edit self, grammar: Grammar, code: [u8], cuts: [Size]) {
