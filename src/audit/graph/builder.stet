@@ -28,7 +28,16 @@ pub fn build_automaton(grammar: Grammar, horizon: Size) -> Automaton {
   }
 
   numbers = number_graphs(grammar.fields, horizon)
-  var builder = Builder { grammar, horizon, numbers, stand_ins: StandIns(grammar.fields) }
+  has_row_conditions =
+    grammar.fields.map(field => field.rows().any(row => not row.conditions.is_empty()))
+  var builder = Builder {
+    grammar,
+    horizon,
+    numbers,
+    stand_ins: StandIns(grammar.fields),
+    has_row_conditions,
+  }
+
   var states = List<State>()
   _ = builder.state_for(Entry { index: 0, texts: [] })
   while states.size < builder.entries.size {
@@ -65,6 +74,8 @@ type Builder {
   horizon: Size,
   numbers: [NumberGraph?],
   stand_ins: StandIns,
+  // This is worked out once for each field, since a great many entries may share a large table.
+  has_row_conditions: List<Bool>,
   // Each entry's position is the number of its state.
   entries: Set<Entry> = Set(),
   pieces: List<Piece> = [],
@@ -191,16 +202,14 @@ fn Builder.piece_for(edit self, entry: Entry) -> Size {
   require entry.index < @grammar.fields.size
   claim @extends(old self) and result < @pieces.size and serves(@pieces[result], @grammar, entry)
 
-  var choice = Choice { index: entry.index, codes: none }
-  if @chosen.get(choice) is some(piece) { return piece }
-
   grammar = @grammar
-  rows = grammar.fields[entry.index].rows()
-  if rows.any(row => not row.conditions.is_empty()) {
+  var choice = Choice { index: entry.index, codes: none }
+  if grammar.fields[entry.index].content is :codes(rows) and @has_row_conditions[entry.index] {
     choice.codes =
       rows.filter_map(row => if @all_hold(entry, row.conditions) { row.code[..] } else { none })
-    if @chosen.get(choice) is some(piece) { return piece }
   }
+
+  if @chosen.get(choice) is some(piece) { return piece }
 
   @pieces.push(@spell(choice))
   @chosen[choice] = @pieces.size - 1
