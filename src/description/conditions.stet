@@ -129,22 +129,6 @@ fn refuses_all(condition: Condition, range: Range) -> Bool {
   condition.codes.is_empty() and (asked.greatest < range.least or range.greatest < asked.least)
 }
 
-// Returns the ranges that these conditions ask about, by the name of the run.
-pub fn ranges_asked(conditions: [read Condition]) -> Map<Text, List<Range>> {
-  claim every condition in conditions {
-    if condition.range is some(range) {
-      result.get(condition.field) is some(ranges) and ranges.has(range)
-    }
-  }
-
-  var asked = Map<Text, List<Range>>()
-  for condition in conditions {
-    if condition.range is some(range) { asked.get_or_insert(condition.field, []).push(range) }
-  }
-
-  asked
-}
-
 pub spec fn mentions(conditions: [Condition], name: Str) -> Bool {
   any condition in conditions { condition.field == name }
 }

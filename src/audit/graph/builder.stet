@@ -12,7 +12,7 @@ import ./builder_proof {
   Graph, are_exits, comes_after, follows, grows, holds, is_built, none_apply, offers, offers_all,
   serves, stand_ins_follow, text_in,
 }
-import ./number_graph { NumberGraph, number_graphs }
+import ./number_graph { NumberGraph, graph_for }
 import ./number_graph_proof { is_graph_for }
 import ./pieces { Piece }
 import ./stand_ins { StandIns, look_alike }
@@ -27,16 +27,11 @@ pub fn build_automaton(grammar: Grammar, horizon: Size) -> Automaton {
     }
   }
 
-  numbers = number_graphs(grammar.fields, horizon)
+  stand_ins = StandIns(grammar.fields)
+  numbers = number_graphs(stand_ins, horizon)
   has_row_conditions =
     grammar.fields.map(field => field.rows().any(row => not row.conditions.is_empty()))
-  var builder = Builder {
-    grammar,
-    horizon,
-    numbers,
-    stand_ins: StandIns(grammar.fields),
-    has_row_conditions,
-  }
+  var builder = Builder { grammar, horizon, numbers, stand_ins, has_row_conditions }
 
   var states = List<State>()
   _ = builder.state_for(Entry { index: 0, texts: [] })
@@ -61,6 +56,19 @@ pub fn build_automaton(grammar: Grammar, horizon: Size) -> Automaton {
   }
 
   automaton
+}
+
+fn number_graphs(stand_ins: StandIns, horizon: Size) -> List<NumberGraph?> {
+  proved require is_well_formed(stand_ins.fields)
+  claim result.size == stand_ins.fields.size and every index, field in stand_ins.fields {
+    is_graph_for(result[index], stand_ins.fields, field)
+  }
+
+  fields = stand_ins.fields
+  List.filled_by(
+    fields.size,
+    index => graph_for(fields, index, stand_ins.ranges_asked(fields[index].name), horizon),
+  )
 }
 
 // The start of a field. `texts` has a stand-in for each field that the grammar remembers there.

@@ -1,8 +1,7 @@
 // Spells out a run of digits whose number matters, for the audit. Numbers that no range can tell
 // apart share a stage, so the graph grows with the digits of a range's bounds, and not its width.
 
-import ../../description/conditions { ranges_asked }
-import ../../description/fields { Field, Run, all_digits, conditions_in }
+import ../../description/fields { Field, Run, all_digits }
 import ../../description/ranges { Range }
 import ../../spec/well_formed { is_well_formed }
 import ./number_graph_proof {
@@ -28,20 +27,8 @@ pub data NumberGraph { stages: List<Stage>, arcs: List<Arc> }
 // Works out where each digit leads. With `is_endless`, the run may go on past its longest length.
 pub data Counter { range: Range?, thresholds: Thresholds, is_endless: Bool }
 
-// Returns a graph for each run that has a range, or whose number a condition asks for.
-pub fn number_graphs(fields: [Field], horizon: Size) -> List<NumberGraph?> {
-  proved require is_well_formed(fields)
-  claim result.size == fields.size
-    and every index, field in fields { is_graph_for(result[index], fields, field) }
-
-  asked = ranges_asked(fields.flat_map(field => conditions_in(field)))
-  List.filled_by(
-    fields.size,
-    index => graph_for(fields, index, asked.get(fields[index].name) else [], horizon),
-  )
-}
-
-fn graph_for(fields: [Field], index: Size, asked: [Range], horizon: Size) -> NumberGraph? {
+// Returns a graph if the field is a run that has a range, or whose number a condition asks for.
+pub fn graph_for(fields: [Field], index: Size, asked: [Range], horizon: Size) -> NumberGraph? {
   proved require is_well_formed(fields) and index < fields.size
   proved require has_all_asked(asked, fields, fields[index].name)
   claim is_graph_for(result, fields, fields[index])
@@ -50,9 +37,7 @@ fn graph_for(fields: [Field], index: Size, asked: [Range], horizon: Size) -> Num
   :digits(run) = field.content else return none
   if field.range is none and asked.is_empty() { return none }
 
-  graph = NumberGraph(run, field.range, asked, has_far_limit(run, horizon))
-
-  graph
+  NumberGraph(run, field.range, asked, has_far_limit(run, horizon))
 }
 
 // The audit sets such a run's limit aside, and lets it end in a loop.

@@ -5,6 +5,7 @@ import ../../description/conditions { Condition }
 import ../../description/fields { Field, conditions_in, has_condition }
 import ../../description/ranges { Range }
 import ../../spec/rules { is_met, is_within }
+import ./number_graph_proof { has_all_asked }
 
 // A condition, and the index of the field that it's on.
 data Placed { index: Size, condition: read Condition }
@@ -53,6 +54,13 @@ pub fn StandIns.get(edit self, index: Size, earlier: Size, text: Str) -> Text {
   stand_in = copy known.firsts.get_or_insert(marks, text)
   known.stand_ins[text] = stand_in
   stand_in
+}
+
+// Returns the ranges that any condition asks the named run about.
+pub fn StandIns.ranges_asked(self, name: Str) -> List<Range> {
+  claim has_all_asked(result, @fields, name)
+
+  (@asked.get(name) else []).map(item => item.1)
 }
 
 // Returns all that the conditions from `index` on can see of the text: which of them take it in.
