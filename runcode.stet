@@ -8,7 +8,7 @@ import ./src/audit/audit_proof { leads_to_double, two_splits_are_a_double }
 import ./src/audit/graph/automaton_proof { Split }
 import ./src/audit/graph/builder { build_automaton }
 import ./src/audit/steps { start }
-import ./src/description/capitals { are_compared_as, in_capitals }
+import ./src/description/capitals { ComparedCode, are_compared_as, in_capitals }
 import ./src/description/checks
 import ./src/description/clashes { are_free_of_clashes }
 import ./src/description/clashes_proof { is_real_clash }
@@ -160,7 +160,7 @@ pub fn Scheme.parse(self, code: Str) -> Outcome {
   claim if result is :wrong_check(wrong) { @is_furthest(code, wrong.stop) }
   claim if result is :unexplained(stop) { @is_furthest(code, stop) }
 
-  compared: Str = if @grammar.ignores_case { code.upper_ascii() } else { code }
+  compared = ComparedCode(code, @grammar.ignores_case).text()
   search = Search.run(@grammar, compared, :enforced)
   match search.splits.map(cuts => readings.describe(@grammar, compared, code, cuts)) {
     [] => {
@@ -217,7 +217,7 @@ pub fn Scheme.audit(self) -> Ambiguity? {
   }
 
   // The parser has the last word, so that a slip in the audit can't lead to a false example.
-  compared: Str = if @grammar.ignores_case { code.upper_ascii() } else { code }
+  compared = ComparedCode(code, @grammar.ignores_case).text()
   search = Search.run(@grammar, compared, :aside)
   [one, other] = search.splits else panic("the audit's example has two splits")
   first = readings.describe(@grammar, compared, code, one)

@@ -45,6 +45,17 @@ fn conditions_in_capitals(conditions: [Condition]) -> List<Condition> {
   })
 }
 
+// A code as a scheme compares it. It's only copied if it has to be put in capitals.
+pub type ComparedCode { typed: Str, capitals: Text? }
+
+pub fn ComparedCode.new(typed: Str, ignores_case: Bool) -> ComparedCode {
+  claim result.text().bytes == as_compared(typed, ignores_case)
+
+  ComparedCode { typed, capitals: if ignores_case { typed.upper_ascii() } else { none } }
+}
+
+pub fn ComparedCode.text(self) -> Str { @capitals else @typed }
+
 // These are the fields that a scheme with this description compares its codes with.
 pub spec fn are_compared_as(description: [Field], fields: [Field], ignores_case: Bool) -> Bool {
   if not ignores_case { return identical(fields, description) }

@@ -7,7 +7,7 @@
 import ../description/capitals { are_compared_as }
 import ../description/checks { Check, result_for }
 import ../description/conditions { Condition, accepts }
-import ../description/fields { Field, Row, Run, symbols_in }
+import ../description/fields { Field, Row, Run, all_digits, symbols_in }
 import ../description/ranges { Range, count_up_to }
 import ../spec/rules {
   are_digits, are_met, as_compared, covered_by, is_right, keeps_to, may_end, text_named,
@@ -17,7 +17,7 @@ import ../spec/well_formed { has_distinct_names }
 import ./dead_ends_proof { are_alike, is_needed, looks_at }
 import ./passing_proof { is_open, passes_over }
 
-const digits = ascii_set("0123456789")
+const digits = ascii_set_where(byte => all_digits.bytes.has(byte))
 
 // With check digits set aside, any of a check's symbols will do.
 pub type Checking = enforced | aside
