@@ -1,4 +1,20 @@
-// Follows two readings of the same bytes through a scheme, until they differ and can both end.
+// Follows two readings of the same bytes through a scheme, until they differ and can both end. Such
+// a code is a *double*. Read the audit's parts in this order.
+//
+// First, graph/ spells the scheme out as a graph in which each split of a code is a path.
+// - automaton is that graph, with *states* where fields start, and builder makes it.
+// - pieces spells out what one field may hold, as *nodes* and *edges*. States can share a piece.
+// - stand_ins keeps the states few, by merging the texts that no later condition tells apart.
+// - number_graph and thresholds do the like for the digits of a run whose number matters.
+//
+// Then this module searches the *pairs* of spots that two readings can be at, nearest first.
+// - steps lists the pairs that one more byte leads to.
+// - crossings is a shortcut. It goes through a shared table once, and keeps the result as *hops*.
+// - lookout turns those hops into steps for one pair, and drops the ones that lead nowhere.
+// - trails records the bytes of each step, from which the example is spelled out.
+//
+// Last, `Scheme.audit` has the parser confirm the example. Nothing in a module that ends in _proof
+// runs: it shows that the module which it's named for loses no double.
 
 import ./audit_proof {
   has_visits_for, improves, is_explored, is_explored_before, leads_to_double, some_visit_is_waiting,
