@@ -160,8 +160,8 @@ test "the audit agrees with the model when a table lies between two linked ones"
     }
 
     var fields: List<Field> = [
-      codes("maker", makers.map(code => code[..])),
-      Field { ..codes("item", items.map(code => code[..])), is_optional: rng.below(4) == 0 },
+      codes("maker", makers),
+      Field { ..codes("item", items), is_optional: rng.below(4) == 0 },
       Field.codes("model", models),
     ]
 
@@ -191,11 +191,7 @@ test "the audit agrees with the model when it looks ahead for a double" (seed: u
   }
 
   models.push(Row("A", "a model of either maker"))
-  fields = [
-    codes("maker", ["0", "1"]),
-    codes("item", items.map(code => code[..])),
-    Field.codes("model", models),
-  ]
+  fields = [codes("maker", ["0", "1"]), codes("item", items), Field.codes("model", models)]
 
   expect_audit(Sample { fields, digits: ["0", "1"] })
 }

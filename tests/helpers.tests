@@ -1,7 +1,7 @@
-import runcode { Field, Row, Scheme, SchemeError }
+import runcode { Field, Row, Scheme, SchemeError, WrongCheck }
 
 // A table whose meanings don't matter to the test.
-pub fn codes(name: Str, list: [Str]) -> Field {
+pub fn codes(name: Str, list: [Text]) -> Field {
   Field.codes(name, list.map(code => Row(code, "{name} {code}")))
 }
 
@@ -23,4 +23,9 @@ pub fn audited(fields: [Field], ignore_case: Bool = false) -> Text {
 pub fn error_in(fields: [Field], ignore_case: Bool = false) -> SchemeError? {
   _ = Scheme(fields, ignore_case) catch error { return error }
   none
+}
+
+pub fn wrong_check(fields: [Field], code: Str, ignore_case: Bool = false) -> WrongCheck {
+  :wrong_check(wrong) = Scheme(fields, ignore_case).parse(code) else panic("not a wrong check")
+  wrong
 }

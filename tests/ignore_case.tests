@@ -1,7 +1,7 @@
 // Schemes that ignore case.
 
 import runcode { Check, Clash, Condition, Field, Row, Scheme }
-import ./helpers { audited, codes, error_in, parsed }
+import ./helpers { audited, codes, error_in, parsed, wrong_check }
 
 fn clothing() -> List<Field> {
   [
@@ -76,12 +76,6 @@ test "ignoring case can give a code two readings, and the audit finds it" {
   expect in_any_case(fields, "ml") == "unit=ml or prefix=m unit=l"
 }
 
-fn blamed(fields: [Field], code: Str) -> Text {
-  :wrong_check(wrong) =
-    Scheme(fields, ignore_case: true).parse(code) else panic("not a wrong check")
-  "{wrong}"
-}
-
 fn isbn(symbols: Str) -> List<Field> {
   check = Check { weights: [1, 2, 3, 4, 5, 6, 7, 8, 9], modulus: 11, symbols }
   [Field.digits("body", 9), Field.check("k", check)]
@@ -92,15 +86,18 @@ test "a check digit matches in either case, is found as typed, and is offered as
   fields = isbn("0123456789{ten}")
   expect in_any_case(fields, "080442957x") == "body=080442957 k=x"
   expect in_any_case(fields, "080442957X") == "body=080442957 k=X"
-  expect blamed(fields, "030640615x") == "at 9: k is x where 2 is right (body=030640615 k=x)"
-  expect blamed(fields, "0804429570") == "at 9: k is 0 where {ten} is right (body=080442957 k=0)"
+  expect "{wrong_check(fields, "030640615x", ignore_case: true)}"
+    == "at 9: k is x where 2 is right (body=030640615 k=x)"
+  expect "{wrong_check(fields, "0804429570", ignore_case: true)}"
+    == "at 9: k is 0 where {ten} is right (body=080442957 k=0)"
 }
 
 test "the default values cover small letters" {
   fields = [Field.characters("lot", "abcdef", 2), Field.check("k", Check { weights: [1] })]
   expect in_any_case(fields, "ab1") == "lot=ab k=1"
   expect in_any_case(fields, "AB1") == "lot=AB k=1"
-  expect blamed(fields, "aB2") == "at 2: k is 2 where 1 is right (lot=aB k=2)"
+  expect "{wrong_check(fields, "aB2", ignore_case: true)}"
+    == "at 2: k is 2 where 1 is right (lot=aB k=2)"
   expect error_in(fields)?.mistake == :no_value("lot")
 }
 

@@ -1,31 +1,24 @@
 import random
 import runcode { Check, Condition, Field, Mistake, Row, Scheme, SchemeError }
-import ./helpers { error_in }
-
-fn mistake_in(fields: [Field]) -> Mistake? {
-  _ = Scheme(fields) catch error { return error.mistake }
-  none
-}
-
-fn sizes(codes: [Str]) -> Field { Field.codes("size", codes.map(code => Row(code, "a size"))) }
+import ./helpers { codes, error_in }
 
 test "one code may begin another" {
-  expect mistake_in([sizes(["X", "XL"]), Field.digits("serial", 1, up_to: 3)]) is none
+  expect error_in([codes("size", ["X", "XL"]), Field.digits("serial", 1, up_to: 3)]) is none
 }
 
 test "a table needs codes, and each has one meaning" {
-  expect mistake_in([sizes([])]) == :empty_table
-  expect mistake_in([sizes(["S", ""])]) == :empty_code
-  expect mistake_in([sizes(["S", "M", "S"])]) == :repeated_code("S")
+  expect error_in([codes("size", [])])?.mistake == :empty_table
+  expect error_in([codes("size", ["S", ""])])?.mistake == :empty_code
+  expect error_in([codes("size", ["S", "M", "S"])])?.mistake == :repeated_code("S")
 }
 
 test "a run needs a length that it can have" {
-  expect mistake_in([Field.digits("serial", each(0, -1))]) == :bad_length
-  expect mistake_in([Field.digits("serial", 3, up_to: 2)]) == :bad_length
+  expect error_in([Field.digits("serial", each(0, -1))])?.mistake == :bad_length
+  expect error_in([Field.digits("serial", 3, up_to: 2)])?.mistake == :bad_length
 }
 
 test "an error names its field" {
-  _ = Scheme([sizes(["S"]), sizes(["M"])]) catch error {
+  _ = Scheme([codes("size", ["S"]), codes("size", ["M"])]) catch error {
     expect error == SchemeError { field: "size", mistake: :repeated_name }
     expect "{error}" == `field "size": an earlier field has the same name`
     return
@@ -36,19 +29,19 @@ test "an error names its field" {
 
 test "a condition names an earlier field, and codes that it has" {
   serial = Field.digits("serial", 2)
-  expect mistake_in([serial.when(Condition.present("size")), sizes(["S"])])
+  expect error_in([serial.when(Condition.present("size")), codes("size", ["S"])])?.mistake
     == :unknown_field("size")
-  expect mistake_in([serial.when(Condition.absent("serial"))]) == :unknown_field("serial")
-  expect mistake_in([sizes(["S"]), serial.when(Condition.none_of("size", ["Z"]))])
+  expect error_in([serial.when(Condition.absent("serial"))])?.mistake == :unknown_field("serial")
+  expect error_in([codes("size", ["S"]), serial.when(Condition.none_of("size", ["Z"]))])?.mistake
     == :unknown_code("Z")
 
   fit = Field.codes("fit", [Row("N", "narrow").when(Condition.one_of("serial", ["01"]))])
-  expect mistake_in([serial, fit]) == :unknown_code("01")
+  expect error_in([serial, fit])?.mistake == :unknown_code("01")
 }
 
 fn mistake_in_pair(first: Condition, second: Condition) -> Mistake? {
   fit = Field.codes("fit", [Row("N", "narrow").when(first), Row("N", "normal").when(second)])
-  mistake_in([sizes(["S", "M", "L"]), Field.digits("serial", 1).optional(), fit])
+  error_in([codes("size", ["S", "M", "L"]), Field.digits("serial", 1).optional(), fit])?.mistake
 }
 
 test "rows may share a code only if their conditions conflict" {
@@ -78,7 +71,7 @@ test "every two rows with one code have to conflict, however far apart they are"
     rows.push(Row("W{at}", "another fit"))
   }
 
-  mistake = mistake_in([sizes(["S", "M", "L"]), Field.codes("fit", rows)])
+  mistake = error_in([codes("size", ["S", "M", "L"]), Field.codes("fit", rows)])?.mistake
   are_apart = Set.of(picked.filter_map(size => size)).size == 3
   expect if are_apart { mistake is none } else { mistake == :repeated_code("N") }
 }
@@ -87,15 +80,15 @@ test "every two rows with one code have to conflict, however far apart they are"
 test "rows may share a code just when every two have lists that conflict" (seed: u64) {
   var rng = random.new(seed)
   all = List.filled_by(40, number => "{number}")
-  tables = ["a", "b"].map(name => Field.codes(name, all.map(code => Row(code, "a code"))))
+  tables = ["a", "b"].map(name => codes(name, all))
   for _ in 0..20 {
     rows = List.filled_by(2 + rng.below(3), _ => {
       var row = Row("N", "a row")
       for name in ["a", "b"] {
         if rng.below(4) == 0 { continue }
         first = rng.below(30)
-        codes = all[first..].first_items(1 + rng.below(25))
-        row = row.when(Condition { field: name, codes, is_negated: rng.below(4) == 0 })
+        listed = all[first..].first_items(1 + rng.below(25))
+        row = row.when(Condition { field: name, codes: listed, is_negated: rng.below(4) == 0 })
       }
 
       row
@@ -107,7 +100,7 @@ test "rows may share a code just when every two have lists that conflict" (seed:
       }
     }
 
-    mistake = mistake_in(tables + [Field.codes("fit", rows)])
+    mistake = error_in(tables + [Field.codes("fit", rows)])?.mistake
     expect if are_apart { mistake is none } else { mistake == :repeated_code("N") }
   }
 }
@@ -123,7 +116,7 @@ fn shuts_out(first: Row, second: Row) -> Bool {
 }
 
 fn mistake_in_check(check: Check) -> Mistake? {
-  mistake_in([sizes(["s"]), Field.digits("serial", 2), Field.check("check", check)])
+  error_in([codes("size", ["s"]), Field.digits("serial", 2), Field.check("check", check)])?.mistake
 }
 
 test "a check has to be one that can be worked out" {
@@ -147,13 +140,13 @@ test "every name in a check's list is looked at, wherever it stands" {
 
 test "every character that a check covers needs a value, or parsing would have none to add" {
   covered = each(
-    sizes(["S", "Mx"]),
-    sizes(["S", "x", "M"]),
+    codes("size", ["S", "Mx"]),
+    codes("size", ["S", "x", "M"]),
     Field.check("size", Check { weights: [1], modulus: 11, symbols: "0123456789x" }),
   )
 
   fields = [Field.digits("serial", 2), covered, Field.check("check", Check { weights: [1] })]
-  expect mistake_in(fields) == :no_value("size")
+  expect error_in(fields)?.mistake == :no_value("size")
 
   var values = Check { weights: [] }.values
   _ = values.swap_remove(u8(each('0'..='9')))
@@ -190,13 +183,13 @@ test "a condition can't list a text of a run or a check, even one that it could 
     Field.check("n", Check { weights: [1] }),
   )
 
-  mark = sizes(["S"]).when(Condition.one_of("n", ["0"]))
-  expect mistake_in([Field.digits("body", 1), earlier, mark]) == :unknown_code("0")
+  mark = codes("size", ["S"]).when(Condition.one_of("n", ["0"]))
+  expect error_in([Field.digits("body", 1), earlier, mark])?.mistake == :unknown_code("0")
 }
 
 test "an error says what's wrong with a range or a table" {
   expect "{try error_in([Field.digits("n", 2).within(100, 200)])}"
     == `field "n": the range's least number needs more digits than the run may have`
-  expect "{try error_in([sizes(["S", "S"])])}"
+  expect "{try error_in([codes("size", ["S", "S"])])}"
     == `field "size": two rows have the code "S", and their conditions don't conflict`
 }

@@ -1,12 +1,7 @@
 // Which check digit a refusal blames.
 
-import runcode { Check, Field, Scheme, WrongCheck }
-import ./helpers { codes }
-
-fn wrong_check(fields: [Field], code: Str) -> WrongCheck {
-  :wrong_check(wrong) = Scheme(fields).parse(code) else panic("not a wrong check")
-  wrong
-}
+import runcode { Check, Field, Scheme }
+import ./helpers { codes, wrong_check }
 
 fn sum_of(name: Str, covered: Str) -> Field {
   Field.check(name, Check { weights: [1], over: [covered] })
