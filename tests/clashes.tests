@@ -3,7 +3,8 @@
 import random
 import runcode { Check, Clash, Condition, Field, Row, Scheme, SchemeError }
 import ./helpers { codes, error_in, parsed }
-import ./samples { clashes_in, sample_field, any_sample }
+import ./model { clashes_in }
+import ./samples { any_sample, sample_field }
 
 fn family() -> Field { codes("family", ["TS", "TR", "CP"]) }
 fn style() -> Field { Field.digits("style", 3) }

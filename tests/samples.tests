@@ -2,6 +2,7 @@
 
 import random { Rng }
 import runcode { Check, Condition, Field, Range, Row }
+import ./model { clashes_in }
 
 // A scheme's tables, alphabets and checks use no digits but these, which differ from scheme to
 // scheme.
@@ -86,60 +87,6 @@ pub fn sample_field(edit rng: Rng, earlier: Sample, longest: Int) -> Field {
   while index > 0 and rng.below(4) == 0 { field = field.when(sample_condition(edit rng, earlier)) }
 
   field
-}
-
-// Lists each earlier field that can't be anything that the conditions ask for, with the code of the
-// row that has them, if it's a row.
-pub fn clashes_in(field: Field, earlier: [Field]) -> List<(Text, Text?)> {
-  var clashes = List<(Text, Text?)>()
-  for other in earlier {
-    if not can_meet(other, field.conditions) { clashes.push((other.name, none)) }
-    for row in field.rows() {
-      if not can_meet(other, row.conditions) { clashes.push((other.name, row.code)) }
-    }
-  }
-
-  clashes
-}
-
-fn can_meet(field: Field, conditions: [Condition]) -> Bool {
-  asked = conditions.filter(condition => condition.field == field.name)
-  if asked.is_empty() { return true }
-
-  var texts = field.rows().map(row => row.code)
-  if field.content is :digits(run) {
-    texts = List.filled_by(Int(10).pow(run.longest), number => "{number}")
-    if field.range is some(range) { texts.retain(text => is_in(text, range)) }
-  } else if field.content is not :codes(_) {
-    texts.push("present")
-  }
-
-  if field.is_optional or not field.conditions.is_empty() { texts.push("") }
-  texts.any(text => asked.all(condition => passes(text, condition)))
-}
-
-pub fn passes(text: Text, condition: Condition, ignores_case: Bool = false) -> Bool {
-  if condition.range is some(range) { return is_in(text, range) != condition.is_negated }
-  spellings(text, ignores_case).any(spelling => condition.codes.has(spelling))
-    != condition.is_negated
-}
-
-// Returns every text that matches this one.
-pub fn spellings(text: Str, ignores_case: Bool) -> List<Text> {
-  if not ignores_case { return [text] }
-
-  var all: List<Text> = [""]
-  for character in text.chars {
-    var choices: List<Text> = ["{character}"]
-    if character is 'A'..='Z' | 'a'..='z' { choices.push("{Char(u8(Int(character) ^ 32))}") }
-    all = all.flat_map(before => choices.map(choice => before + choice))
-  }
-
-  all
-}
-
-pub fn is_in(text: Str, range: Range) -> Bool {
-  text.to_int() is some(number) and range.least <= number <= range.greatest
 }
 
 fn sample_number(edit rng: Rng, name: Str, longest: Int) -> Field {
