@@ -1,3 +1,5 @@
+// What the tests share. This isn't a .tests file, so that the program in bench/ can use it too.
+
 import runcode { Field, Row, Scheme, SchemeError, WrongCheck }
 
 // A table whose meanings don't matter to the test.
