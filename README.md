@@ -154,7 +154,7 @@ The proofs are about calls that return, so they don't rule out a panic, or a cal
 - A stop's `ranges`, a check's default settings, and the helpers that read or print a result or an error.
 
 ## Speed
-With 12,300 rows in its tables, a scheme takes a few µs to parse a code and 0.03 s to audit (test/large.stet). These larger ones are quick too, whether or not they ignore case or have a double reading. bench/main.stet holds them, and others of their shapes, to 5 s, and each audit to 500 MB.
+With 12,300 rows in its tables, a scheme takes a few µs to parse a code and 0.03 s to audit. These larger ones are quick too, whether or not they ignore case or have a double reading. bench/main.stet holds them, and others of their shapes, to 5 s, and each audit to 500 MB.
 
 | Scheme | Job | Cost |
 |-|-|-|

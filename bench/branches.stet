@@ -105,13 +105,11 @@ fn with_double(fields: [Field], family: Str) -> List<Field> {
 }
 
 fn audit_branches(title: Str, fields: [Field], family: Str, ignore_case: Bool = false) {
-  audit_in_budget("2,000 families, {title}", fields, ignore_case, found => found is none)
+  audit_in_budget("2,000 families, {title}", fields, found => found is none, ignore_case)
   audit_in_budget(
     "them with a double in {family}",
     with_double(fields, family),
+    found => found is some(double) and double.code.size == 14 and double.code.starts_with(family),
     ignore_case,
-    found => {
-      found is some(double) and double.code.size == 14 and double.code.starts_with(family)
-    },
   )
 }

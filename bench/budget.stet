@@ -3,9 +3,14 @@
 import runcode { Ambiguity, Condition, Field, Scheme }
 import tasks
 
-pub fn in_budget(title: Str, work: fn() -> Bool, memory: Int = Size.max_items()) {
+pub fn in_budget(
+  title: Str,
+  work: fn() -> Bool,
+  memory: Int = Size.max_items(),
+  cpu: Duration = 5s,
+) {
   start = Clock.monotonic()
-  is_right = tasks.isolated(tasks.Limits { cpu: :total(5s), memory }, work) catch stop {
+  is_right = tasks.isolated(tasks.Limits { cpu: :total(cpu), memory }, work) catch stop {
     panic("{title}: {stop}")
   }
 
@@ -16,8 +21,8 @@ pub fn in_budget(title: Str, work: fn() -> Bool, memory: Int = Size.max_items())
 pub fn audit_in_budget(
   title: Str,
   fields: [Field],
-  ignore_case: Bool,
   is_right: fn(Ambiguity?) -> Bool,
+  ignore_case: Bool = false,
 ) {
   scheme = scheme_of(fields, ignore_case)
   in_budget("audit {title}", () => is_right(scheme.audit()), memory: 500_000_000)

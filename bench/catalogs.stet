@@ -1,7 +1,7 @@
 // Makers, then large tables, and then the models that each maker has.
 
 import random { Rng }
-import runcode { Field, Row }
+import runcode { Check, Field, Row }
 import ../tests/helpers { codes }
 import ./budget { audit_in_budget, in_budget, one_of, scheme_of }
 
@@ -9,28 +9,60 @@ pub fn run(edit rng: Rng) {
   for shape in Middle.all { audit_any_catalog(edit rng, shape) }
   audit_catalog()
   audit_many_doubles(edit rng)
+  for ignore_case in [false, true] { use_everyday_catalog(ignore_case) }
 }
 
-// Each maker has ten models of its own, which come after the fields in the middle.
-fn catalog(makers: [Text], middle: [Field], model: fn(Size, Char) -> Text) -> List<Field> {
+// Each maker has models of its own, which come after the fields in the middle. `models_of` is given
+// a maker's position.
+fn catalog(makers: [Text], middle: [Field], models_of: fn(Size) -> List<Text>) -> List<Field> {
   var models = List<Row>()
   for at, maker in makers {
-    for letter in "ABCDEFGHIJ".chars {
-      models.push(Row(model(at, letter), "a model").when(one_of("maker", [maker])))
+    for code in models_of(at) {
+      models.push(Row(code, "a model").when(one_of("maker", [maker])))
     }
   }
 
   [codes("maker", makers)] + middle + [Field.codes("model", models)]
 }
 
+// Returns the ten models A to J, each with this ending. With `can_overlap`, the first is AB
+// instead, so that its A could be the end of an item.
+fn ten_models(ending: Str, can_overlap: Bool = false) -> List<Text> {
+  "ABCDEFGHIJ".char_list().map(letter => {
+    if can_overlap and letter == 'A' { "AB{ending}" } else { "{letter}{ending}" }
+  })
+}
+
+// 300 makers with 30 models each, and 3,000 finishes that any of them can have.
+fn use_everyday_catalog(ignore_case: Bool) {
+  makers = List.filled_by(300, maker => "M{maker}")
+  finishes = codes("finish", List.filled_by(3_000, finish => "F{finish}"))
+  fields = catalog(makers, [finishes], _ => List.filled_by(30, model => "T{model}"))
+    + [Field.digits("serial", 6), Field.check("check", Check { weights: [1], over: ["serial"] })]
+
+  title = if ignore_case { "12,300 rows, ignoring case" } else { "12,300 rows" }
+  audit_in_budget(title, fields, found => found is none, ignore_case)
+
+  scheme = scheme_of(fields, ignore_case)
+  in_budget("read 20,000 codes by {title}", () => {
+    every number in 0..20_000 {
+      code = "M{number % 300}F{number % 3_000}T{number % 30}1234561"
+      scheme.parse(if ignore_case { code.lower_ascii() } else { code }) is :valid(_)
+    }
+  })
+
+  long = "7".repeat(1_000_000)
+  in_budget("refuse a megabyte", () => scheme.parse(long) is :unexplained(_))
+}
+
 fn audit_catalog() {
   makers = List.filled_by(1_000, number => number.zero_pad(3))
   items = codes("item", List.filled_by(30_000, number => "{10_000_000 + 2_999 * number}"))
-  fields = catalog(makers, [items], (_, letter) => "{letter}")
-  audit_in_budget("a catalog with its items in the middle", fields, false, found => found is none)
+  fields = catalog(makers, [items], _ => ten_models(""))
+  audit_in_budget("a catalog with its items in the middle", fields, found => found is none)
 
   runs = ["first", "second"].map(name => Field.digits(name, 1, up_to: 2))
-  audit_in_budget("it with two runs at the end", fields + runs, false, found => {
+  audit_in_budget("it with two runs at the end", fields + runs, found => {
     double = found else return false
     sizes = [double.first, double.second].filter_map(reading => reading.get("first")?.text.size)
     double.code.size == 15 and sizes.sorted() == [1, 2]
@@ -75,14 +107,16 @@ fn audit_any_catalog(edit rng: Rng, shape: Middle) {
   for has_double in [false, true] {
     if has_double { items.push(Row("{item}A", "an item")) }
     middle = Field { ..Field.codes("item", items), is_optional: shape is :optional }
-    fields = catalog(makers, copy before + [middle], (at, letter) => {
-      if at == maker and letter == 'A' { "AB{at}" } else { "{letter}{at}" }
-    })
+    fields =
+      catalog(makers, copy before + [middle], at => ten_models("{at}", can_overlap: at == maker))
 
     size = makers[maker].size + 6 * before.size + "{item}AB{maker}".size
-    audit_in_budget("a catalog, {shape}, double: {has_double}", fields, ignore_case, found => {
-      if has_double { found?.code.size == size } else { found is none }
-    })
+    audit_in_budget(
+      "a catalog, {shape}, double: {has_double}",
+      fields,
+      found => if has_double { found?.code.size == size } else { found is none },
+      ignore_case,
+    )
   }
 }
 
@@ -91,12 +125,6 @@ fn audit_many_doubles(edit rng: Rng) {
   makers = List.filled_by(1_000, number => number.zero_pad(3))
   items = any_items(edit rng, "item", 8, 8).rows()[..25_000].map(row => row.code)
   middle = codes("item", items + items[..5_000].map(item => item + "A"))
-  fields =
-    catalog(makers, [middle], (at, letter) => if letter == 'A' { "AB{at}" } else { "{letter}{at}" })
-  audit_in_budget(
-    "a catalog with 5 million doubles",
-    fields,
-    false,
-    found => found?.code.size == 14,
-  )
+  fields = catalog(makers, [middle], at => ten_models("{at}", can_overlap: true))
+  audit_in_budget("a catalog with 5 million doubles", fields, found => found?.code.size == 14)
 }

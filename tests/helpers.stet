@@ -1,6 +1,6 @@
 // What the tests share. This isn't a .tests file, so that the program in bench/ can use it too.
 
-import runcode { Field, Row, Scheme, SchemeError, WrongCheck }
+import runcode { Condition, Field, Row, Scheme, SchemeError, WrongCheck }
 
 // A table whose meanings don't matter to the test.
 pub fn codes(name: Str, list: [Text]) -> Field {
@@ -30,4 +30,17 @@ pub fn error_in(fields: [Field], ignore_case: Bool = false) -> SchemeError? {
 pub fn wrong_check(fields: [Field], code: Str, ignore_case: Bool = false) -> WrongCheck {
   :wrong_check(wrong) = Scheme(fields, ignore_case).parse(code) else panic("not a wrong check")
   wrong
+}
+
+// Pairs of tables of ten codes, side by side. Each row of a pair's second counts for just one code
+// of its first.
+pub fn linked_tables(pair_count: Size) -> List<Field> {
+  rows = "ABCDEFGHIJ".char_list().map(letter => Row("{letter}", "a letter"))
+  var fields = List<Field>()
+  for number in 0..pair_count {
+    linked = rows.map(row => row.when(Condition.one_of("first {number}", [row.code])))
+    fields += [Field.codes("first {number}", rows), Field.codes("second {number}", linked)]
+  }
+
+  fields
 }

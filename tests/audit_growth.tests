@@ -1,10 +1,11 @@
-// How much memory the audit needs. A simple scheme takes little, however many codes it has.
+// A small description takes the audit little memory, however many codes it allows. Descriptions
+// and codes that are large themselves go in bench/.
 
 import random
 import runcode { Ambiguity, Check, Condition, Field, Row, Run, Scheme }
 import sim
 import tasks
-import ./helpers { codes }
+import ./helpers { codes, linked_tables }
 import ./samples { sample_scheme }
 
 fn audit_cheaply(fields: [Field]) -> Ambiguity? {
@@ -51,20 +52,8 @@ test "a limit that no example reaches changes neither the audit's answer nor its
   }
 }
 
-// Eight pairs of tables. Each row of a pair's second counts for just one code of its first.
-fn linked_pairs() -> List<Field> {
-  rows = "ABCDEFGHIJ".char_list().map(letter => Row("{letter}", "a letter"))
-  var fields = List<Field>()
-  for number in 0..8 {
-    linked = rows.map(row => row.when(Condition.one_of("first {number}", [row.code])))
-    fields += [Field.codes("first {number}", rows), Field.codes("second {number}", linked)]
-  }
-
-  fields
-}
-
 test "a check that lists the fields that it covers doesn't make them multiply" {
-  pairs = linked_pairs()
+  pairs = linked_tables(8)
   check = Field.check("check", Check { weights: [1], over: pairs.map(field => field.name) })
   expect audit_cheaply(pairs + [check]) is none
 }
@@ -89,13 +78,13 @@ test "codes only multiply as far as the conditions that are still ahead tell the
     Row { code: "X", meaning: "a mark", conditions },
   ]))
 
-  fields = linked_pairs() + [Field.check("check", Check { weights: [1], over }), mark.optional()]
+  fields = linked_tables(8) + [Field.check("check", Check { weights: [1], over }), mark.optional()]
   expect audit_cheaply(fields) is none
   expect audit_cheaply(fields + [codes("other", ["X"]).optional()])?.code.size == 18
 }
 
 test "a caller's limit stops an audit that's out of reach" {
   sim.allow_panics(1)
-  firsts_then_seconds = linked_pairs().sorted_by(field => field.name[..])
+  firsts_then_seconds = linked_tables(8).sorted_by(field => field.name[..])
   expect audit_cheaply(firsts_then_seconds) fails tasks.StopReport { reason: :memory, .. }
 }
