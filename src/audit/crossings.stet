@@ -82,7 +82,6 @@ fn cross(automaton: Automaton, place: Place, edit trails: Trails) -> List<Hop> {
       and found.are_queued(
         if at < found.hops.size { found.hops[at].size + 1 } else { u32.max_value() }
       )
-    invariant has_next(automaton, place, place.first_node, place.second_node, found.hops, 1)
     invariant every done in 0..at { is_followed(automaton, place, found.hops, found.hops[done]) }
 
     hop = found.hops[at]

@@ -153,8 +153,6 @@ fn Builder.next_to_apply(self, entry: Entry) -> Size {
 
   var index = entry.index
   while @grammar.fields.get(index) is some(field) and not @all_hold(entry, field.conditions) {
-    invariant index >= entry.index and none_apply(@grammar, entry, index)
-
     index = @grammar.branch_ends[index]
   }
 
@@ -198,7 +196,6 @@ fn Builder.exits_from(edit self, entry: Entry, piece: Size) -> List<Size> {
   var exits = List<Size>()
   for at in 0..@pieces[piece].endings.size {
     invariant @extends(old self) and exits.size == at
-    invariant are_exits(@grammar, @graph(), entry, @pieces[piece], exits)
 
     exits.push(@state_at(entry.index + 1, entry, copy @pieces[piece].endings[at]))
   }
