@@ -27,8 +27,10 @@ pub fn error_in(fields: [Field], ignore_case: Bool = false) -> SchemeError? {
   none
 }
 
+pub data NotAWrongCheck {}
+
 pub fn wrong_check(fields: [Field], code: Str, ignore_case: Bool = false) -> WrongCheck {
-  :wrong_check(wrong) = Scheme(fields, ignore_case).parse(code) else panic("not a wrong check")
+  :wrong_check(wrong) = Scheme(fields, ignore_case).parse(code) else fail NotAWrongCheck {}
   wrong
 }
 
